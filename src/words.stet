@@ -1,0 +1,16 @@
+// The values that people type, and the rules for their spelling.
+
+const max_word_size = 35  // This is long enough for a language tag with a script and a region.
+
+// Upper case is folded as a word is read, so each name and language has just one spelling.
+fn is_word(text: Str) -> Bool {
+  1 <= text.size <= max_word_size and text.bytes.all(byte => byte is 'a'..='z' | '0'..='9' | '-')
+}
+
+pub type Name = Text where is_word(it)
+pub type Language = Text where is_word(it)
+
+// The way that somebody interprets. It's written `en>fr`, and says nothing about `fr>en`.
+pub data Direction { source: Language, target: Language }
+
+pub fn Direction.text(self) -> Text { "{@source}>{@target}" }
