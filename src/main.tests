@@ -74,3 +74,58 @@ test "somebody who has dialed in may wait for hours, and is told of a shutdown" 
     expect receive("ann") == "BYE shutdown"
   })
 }
+
+// ## Calls
+
+test "a call rings, is answered, and ends for both when one hangs up" {
+  with_server(() => {
+    caller("ann", "en")
+    caller("bo", "en")
+    expect send("ann", "CALL bo") == "OK 1"
+    expect receive("bo") == "RING ann en"
+    expect send("bo", "ANSWER ann") == "OK\nCONNECTED 1 ann en"
+    expect receive("ann") == "CONNECTED 1 bo en"
+
+    expect send("bo", "HANGUP") == "OK\nENDED 1 bo"
+    expect receive("ann") == "ENDED 1 bo"
+    expect send("bo", "CALL ann") == "OK 2"
+  })
+}
+
+test "a caller who leaves ends the call, and leaves nothing for the name's next holder" {
+  with_server(() => {
+    caller("ann", "en")
+    caller("bo", "fr")
+    expect send("ann", "CALL bo") == "OK 1"
+    expect send("ann", "QUIT") == "BYE quit"
+    expect receive("bo") == "RING ann en\nENDED 1 ann"
+    expect send("another", "CALLER ann de") == "OK ann"
+  })
+}
+
+test "only a free caller can be called, and only the one who was called can answer" {
+  with_server(() => {
+    for name in ["ann", "bo", "cy"] { caller(name, "en") }
+    expect send("ivo", "INTERPRETER ivo en>fr") == "OK ivo"
+    for name in ["ann", "ivo", "nobody"] { expect refusal("ann", "CALL {name}") == "absent" }
+    for line in ["CALL ann", "HANGUP"] { expect refusal("ivo", line) == "callers_only" }
+    expect refusal("ann", "HANGUP") == "no_call"
+    expect refusal("ann", "DANCE") == "unknown"
+
+    expect send("ann", "CALL bo") == "OK 1"
+    expect receive("bo") == "RING ann en"
+    expect refusal("ann", "CALL cy") == "on_call"
+    expect refusal("cy", "CALL bo") == "busy"
+    expect refusal("cy", "ANSWER ann") == "not_ringing"
+    expect refusal("ann", "ANSWER ann") == "not_ringing"
+    expect refusal("bo", "ANSWER cy") == "not_ringing"
+  })
+}
+
+test "when two callers ring a third at once, one gets through" {
+  with_server(() => {
+    for name in ["ann", "bo", "cy"] { caller(name, "en") }
+    replies = simulate(only: [], () => tasks.map(["ann", "bo"], name => refusal(name, "CALL cy")))
+    expect replies.sorted() == ["OK 1", "busy"]
+  })
+}

@@ -9,6 +9,12 @@ pub type Role = caller(Language) | interpreter(List<Direction>)
 // The first line of a connection.
 pub data Greeting { name: Name, role: Role }
 
+// The commands that change something.
+pub type Command = call(Name) | answer(Name) | hang_up
+
+// Every line after the greeting.
+pub type Request = command(Command) | quit
+
 pub fn parse_greeting(line: [u8]) -> Greeting {
   (verb, rest) = split_verb(line)
   (name, details) = split_word(rest)
@@ -19,6 +25,22 @@ pub fn parse_greeting(line: [u8]) -> Greeting {
   }
 
   Greeting { name: parse_name(name), role }
+}
+
+pub fn parse_request(line: [u8]) -> Request {
+  (verb, rest) = split_verb(line)
+  match verb {
+    "CALL" => :command(:call(parse_name(rest)))
+    "ANSWER" => :command(:answer(parse_name(rest)))
+    "HANGUP" => without_arguments(rest, :command(:hang_up))
+    "QUIT" => without_arguments(rest, :quit)
+    else => fail Refusal.unknown
+  }
+}
+
+fn without_arguments(rest: Str, take request: Request) -> Request {
+  if not rest.is_empty() { fail Refusal.malformed }
+  request
 }
 
 fn split_verb(line: [u8]) -> (Text, Str) {

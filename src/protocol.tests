@@ -26,3 +26,7 @@ test "a name has up to 35 characters, and an interpreter up to 32 directions" {
   expect parse_greeting("INTERPRETER ivo{" en>fr".repeat(32)}").name == "ivo"
   expect parse_greeting("INTERPRETER ivo{" en>fr".repeat(33)}") fails :malformed
 }
+
+test "a request with too few or too many arguments is refused" {
+  expect parse_request(each("CALL", "CALL ann bo", "ANSWER", "HANGUP now")) fails :malformed
+}

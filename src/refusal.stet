@@ -3,4 +3,10 @@ pub table Refusal | hint: Str {
   unknown         | "there is no such command"
   malformed       | "an argument is missing or badly written"
   name_taken      | "somebody has already dialed in under that name"
+  callers_only    | "only a caller can do that"
+  absent          | "no other caller has that name"
+  busy            | "that caller is on another call"
+  on_call         | "you are on a call already"
+  no_call         | "you are not on a call"
+  not_ringing     | "that caller is not ringing you"
 }

@@ -1,8 +1,10 @@
 // Carries out requests. Each function edits a draft of the State, which is discarded if it fails.
-import ./protocol { Greeting }
+import ./calls { Call }
+import ./notices { Message }
+import ./protocol { Command, Greeting }
 import ./refusal { Refusal }
 import ./state { Person, State }
-import ./words { Name }
+import ./words { Caller, Name }
 
 pub fn dial_in(edit state: State, greeting: Greeting, session: Str) {
   if state.people.has(greeting.name) { fail Refusal.name_taken }
@@ -13,4 +15,54 @@ pub fn dial_in(edit state: State, greeting: Greeting, session: Str) {
 pub fn leave(edit state: State, name: Name, session: Str) {
   if not (state.people.get(name) is some(person) and person.session == session) { return }
   state.people.remove(name)
+  if state.call_of(name) is some(call) { end_call(edit state, call, name) }
+  _ = state.outboxes.drain(name)
+}
+
+// Returns the reply.
+pub fn run(edit state: State, name: Name, command: Command) -> Text {
+  match command {
+    :call(other) => return "OK {dial(edit state, name, other)}"
+    :answer(dialer) => answer(edit state, name, dialer)
+    :hang_up => hang_up(edit state, name)
+  }
+
+  "OK"
+}
+
+fn find_caller(state: State, name: Name) -> Caller? {
+  :caller(language) = (try state.people.get(name)).role else return none
+  Caller { name, language }
+}
+
+// Returns the new call's number.
+fn dial(edit state: State, name: Name, other: Name) -> Int {
+  dialer = find_caller(state, name) else fail Refusal.callers_only
+  if state.call_of(name) is not none { fail Refusal.on_call }
+  dialed = find_caller(state, other) else fail Refusal.absent
+  if other == name { fail Refusal.absent }
+  if state.call_of(other) is not none { fail Refusal.busy }
+
+  state.calls_dialed += 1
+  number = state.calls_dialed
+  state.calls.insert(number, Call(number, dialer, dialed))
+  state.outboxes.post([Message { to: other, notice: :ring(dialer) }])
+  number
+}
+
+fn answer(edit state: State, name: Name, dialer: Name) {
+  var call = state.call_of(name) else fail Refusal.not_ringing
+  state.outboxes.post(call.answer(name, dialer))
+  state.calls.put(call.number, call)
+}
+
+fn hang_up(edit state: State, name: Name) {
+  if find_caller(state, name) is none { fail Refusal.callers_only }
+  call = state.call_of(name) else fail Refusal.no_call
+  end_call(edit state, call, name)
+}
+
+fn end_call(edit state: State, call: Call, by: Name) {
+  state.outboxes.post(call.farewells(by))
+  state.calls.remove(call.number)
 }

@@ -6,6 +6,7 @@ import net
 import system
 import server/listener
 import server/rules
+import ./notices { Notice }
 import ./protocol
 import ./refusal { Refusal }
 import ./relay
@@ -48,12 +49,52 @@ pub fn handle_connection(edit connection: listener.Connection) {
   serve(edit connection, session.name)
 }
 
-fn serve(edit connection: listener.Connection, _name: Name) {
+fn serve(edit connection: listener.Connection, name: Name) {
   loop {
+    notices = take_notices(name) catch e { fail aborted_by(e) }
+    for notice in notices {
+      connection.send("{notice.line()}\n")
+      if notice is :too_slow { return }
+    }
+
+    news = database.watch(state => state.outboxes.has_notices(name)) catch e { fail aborted_by(e) }
     connection.mark_idle()
-    _ = connection.read_line(max_line_size)
-    connection.send(refusal_line(:unknown))
+    line = connection.read_line_or(max_line_size, news.key, () => news.is_due()) else continue
+    request = protocol.parse_request(line) catch reason {
+      connection.send(refusal_line(reason))
+      continue
+    }
+
+    match request {
+      :command(command) => connection.send(run_command(name, command))
+      :quit => return connection.send("BYE quit\n")
+    }
   }
+}
+
+// Returns the reply, once whatever the command saves is on disk.
+fn run_command(name: Name, command: protocol.Command) -> Text {
+  reply = database.change(
+    rules.no_caller(),
+    (state, _) => relay.run(edit state, name, command),
+  ) catch e {
+    return match e {
+      Refusal(reason) => refusal_line(reason)
+      error.Error(failure) => store_failure_line(failure)
+    }
+  }
+
+  "{reply}\n"
+}
+
+fn take_notices(name: Name) -> List<Notice> {
+  if not database.state().outboxes.has_notices(name) { return [] }
+
+  // If an attempt may have emptied the outbox, another would skip notices, so that isn't retried.
+  backoff.retry(
+    () => database.change(rules.no_caller(), (state, _) => state.outboxes.drain(name)),
+    should_retry: failure => failure.had_no_effect(),
+  )
 }
 
 // Nobody else would free the name, so this keeps trying until the server stops.
@@ -68,6 +109,11 @@ fn leave(name: Name, session: Str) {
   ) catch e {
     Log.line("couldn't sign {name} out: {e}")
   }
+}
+
+fn aborted_by(failure: error.Error) -> listener.EndReason {
+  Log.line("can't use the store: {failure}")
+  :aborted
 }
 
 fn refusal_line(reason: Refusal) -> Text { "ERR {reason.name} {reason.hint}\n" }

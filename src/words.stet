@@ -14,3 +14,5 @@ pub type Language = Text where is_word(it)
 pub data Direction { source: Language, target: Language }
 
 pub fn Direction.text(self) -> Text { "{@source}>{@target}" }
+
+pub data Caller { name: Name, language: Language }

@@ -1,0 +1,17 @@
+fn endings(to: Name, count: Size) -> List<Message> {
+  List.filled_by(count, call => Message { to, notice: :ended(call, "eve") })
+}
+
+test "each person's notices come out once, in order" {
+  var outboxes = Outboxes()
+  outboxes.post(endings("an", 2) + endings("ann", 1))
+  expect outboxes.drain("an") == [:ended(0, "eve"), :ended(1, "eve")]
+  expect not outboxes.has_notices("an") and outboxes.has_notices("ann")
+}
+
+test "an outbox that overflows ends with a goodbye, and has no gap" {
+  var outboxes = Outboxes()
+  messages = endings("ann", 1_005)
+  outboxes.post(messages)
+  expect outboxes.drain("ann") == messages[..1_000].map(message => message.notice) + [:too_slow]
+}
