@@ -1,0 +1,108 @@
+// Finds the shortest chain of interpreters for one direction of a call.
+import ./words { Direction, Language, Name }
+
+pub data Interpreter { name: Name, offers: List<Direction> }
+
+// One link of a chain. It's empty until it's filled, and again when its interpreter leaves.
+pub data Seat { direction: Direction, interpreter: Interpreter? = none }
+
+pub fn Seat.is_empty(self) -> Bool { @interpreter is none }
+
+pub fn Seat.holder(self) -> Name? { @interpreter?.name }
+
+// Whether the seats lead from one language to the other, by way of at most one more.
+pub spec fn leads(seats: [Seat], wanted: Direction) -> Bool {
+  match seats.size {
+    0 => wanted.source == wanted.target
+    1 => seats[0].direction == wanted
+    2 => seats[0].direction.source == wanted.source
+      and seats[0].direction.target == seats[1].direction.source
+      and seats[1].direction.target == wanted.target
+    else => false
+  }
+}
+
+// Whether one of these interpreters is in the seat, and offered its direction.
+pub spec fn is_filled_from(seat: Seat, candidates: [Interpreter]) -> Bool {
+  seat.interpreter is some(sitter) and candidates.has(sitter) and sitter.offers.has(seat.direction)
+}
+
+pub spec fn can_use_one(wanted: Direction, candidates: [Interpreter]) -> Bool {
+  any candidate in candidates { candidate.offers.has(wanted) }
+}
+
+pub spec fn can_use_two(wanted: Direction, candidates: [Interpreter]) -> Bool {
+  any first in candidates {
+    any second in candidates {
+      first.name != second.name and any offer in first.offers {
+        offer.source == wanted.source
+          and second.offers.has(Direction { source: offer.target, target: wanted.target })
+      }
+    }
+  }
+}
+
+// Among chains of the same length, this favors the candidates who come first.
+pub fn shortest(wanted: Direction, candidates: [Interpreter]) -> List<Seat>? {
+  claim if result is some(seats) {
+    leads(seats, wanted)
+      and (every seat in seats { is_filled_from(seat, candidates) })
+      and (seats.size < 2 or seats[0].holder() != seats[1].holder())
+  }
+
+  claim if wanted.source == wanted.target {
+    result?.size == 0
+  } else if can_use_one(wanted, candidates) {
+    result?.size == 1
+  } else if can_use_two(wanted, candidates) {
+    result?.size == 2
+  } else {
+    result is none
+  }
+
+  if wanted.source == wanted.target { return List<Seat>() }
+  if fill(wanted, candidates, none) is some(seat) { return [seat] }
+
+  // With this set, a pair is only looked for by way of a language that somebody can finish from.
+  pivots = languages_into(wanted.target, candidates)
+  for first in candidates {
+    for offer in first.offers {
+      if offer.source != wanted.source or not pivots.has(offer.target) { continue }
+      onward = Direction { source: offer.target, target: wanted.target }
+      if fill(onward, candidates, first.name) is some(second) {
+        return [Seat { direction: offer, interpreter: first }, second]
+      }
+    }
+  }
+
+  none
+}
+
+// Seats the first candidate who offers the direction. `partner` has the chain's other seat.
+pub fn fill(direction: Direction, candidates: [Interpreter], partner: Name?) -> Seat? {
+  claim if result is some(seat) {
+    seat.direction == direction and is_filled_from(seat, candidates) and seat.holder() != partner
+  } else {
+    every candidate in candidates {
+      candidate.name == partner or not candidate.offers.has(direction)
+    }
+  }
+
+  chosen = try candidates.first_where(each => each.name != partner and each.offers.has(direction))
+  Seat { direction, interpreter: chosen }
+}
+
+fn languages_into(target: Language, candidates: [Interpreter]) -> Set<Language> {
+  claim every candidate in candidates {
+    every offer in candidate.offers { offer.target != target or result.has(offer.source) }
+  }
+
+  var sources = Set<Language>()
+  for candidate in candidates {
+    for offer in candidate.offers {
+      if offer.target == target { sources.add(offer.source) }
+    }
+  }
+
+  sources
+}
