@@ -1,19 +1,32 @@
 // What the relay tells people without being asked. README.md describes each notice.
-import ./words { Caller, Name }
+import ./chains { Seat }
+import ./words { Caller, Direction, LineId, Name }
 
 pub type Notice =
   | ring(Caller)
   | connected(call: Int, other: Caller)
+  | chain(speaker: Name, seats: List<Seat>)
+  | assigned(call: Int, speaker: Name, direction: Direction)
+  | translate(id: LineId, direction: Direction, text: Text)
+  | line(id: LineId, text: Text)
+  | delivered(LineId)
   | ended(call: Int, by: Name)
   | too_slow
 
 pub data Message { to: Name, notice: Notice }
 
-pub fn Notice.line(self) -> Text {
+pub fn Notice.text(self) -> Text {
   match self {
     :ring(caller) => "RING {caller.name} {caller.language}"
     :connected(call, other) => "CONNECTED {call} {other.name} {other.language}"
+    :chain(speaker, seats) => "CHAIN {speaker}{seats.map(seat => " {seat_text(seat)}").join("")}"
+    :assigned(call, speaker, direction) => "ASSIGNED {call} {speaker} {direction.text()}"
+    :translate(id, direction, text) => "TRANSLATE {id.text()} {direction.text()} {text}"
+    :line(id, text) => "LINE {id.text()} {text}"
+    :delivered(id) => "DELIVERED {id.text()}"
     :ended(call, by) => "ENDED {call} {by}"
     :too_slow => "BYE too_slow"
   }
 }
+
+fn seat_text(seat: Seat) -> Text { "{seat.direction.text()}:{seat.holder() else "?"}" }

@@ -9,4 +9,7 @@ pub table Refusal | hint: Str {
   on_call         | "you are on a call already"
   no_call         | "you are not on a call"
   not_ringing     | "that caller is not ringing you"
+  backlog         | "too many of your lines are still on their way"
+  not_yours       | "you have no such part in that line"
+  not_next        | "that is not your oldest unfinished line"
 }

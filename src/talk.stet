@@ -53,7 +53,7 @@ fn serve(edit connection: listener.Connection, name: Name) {
   loop {
     notices = take_notices(name) catch e { fail aborted_by(e) }
     for notice in notices {
-      connection.send("{notice.line()}\n")
+      connection.send("{notice.text()}\n")
       if notice is :too_slow { return }
     }
 

@@ -16,3 +16,9 @@ pub data Direction { source: Language, target: Language }
 pub fn Direction.text(self) -> Text { "{@source}>{@target}" }
 
 pub data Caller { name: Name, language: Language }
+
+// Names one spoken line at every stage. It's written `7/ann/3`, for Ann's third line on call 7. The
+// call is part of it so that a late translation can't attach itself to a line of the next call.
+pub data LineId { call: Int, speaker: Name, number: Int }
+
+pub fn LineId.text(self) -> Text { "{@call}/{@speaker}/{@number}" }
