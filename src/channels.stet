@@ -1,7 +1,7 @@
 // One direction of a call: a speaker, a listener, the seats between them, and the lines on their
 // way. The methods return the messages that have to be sent.
 import ./chains { Interpreter, Seat }
-import ./notices { Message }
+import ./notices { Message, Notice }
 import ./refusal { Refusal }
 import ./words { Caller, Direction, LineId, Name }
 
@@ -112,6 +112,15 @@ fn Channel.delivery(self, line: Line) -> List<Message> {
   ]
 }
 
+// Tells both callers which lines will never arrive, as the call ends.
+pub fn Channel.losses(self) -> List<Message> {
+  @originals.flat_map(line => @to_callers(:undelivered(@line_id(line.number))))
+}
+
+fn Channel.to_callers(self, notice: Notice) -> List<Message> {
+  [Message { to: @speaker.name, notice }, Message { to: @listener.name, notice }]
+}
+
 // ## Filling seats
 
 // Seats the shortest chain that the candidates allow, if the channel has none yet.
@@ -130,9 +139,4 @@ pub fn Channel.staff(edit self, candidates: [Interpreter]) -> List<Message> {
 }
 
 // Tells both callers who is in each seat.
-pub fn Channel.announcement(self) -> List<Message> {
-  [@speaker, @listener].map(caller => Message {
-    to: caller.name,
-    notice: :chain(@speaker.name, @seats),
-  })
-}
+pub fn Channel.announcement(self) -> List<Message> { @to_callers(:chain(@speaker.name, @seats)) }

@@ -25,6 +25,27 @@ fn refusal(person: Str, line: Str) -> Text {
 
 fn caller(name: Str, language: Str) { expect send(name, "CALLER {name} {language}") == "OK {name}" }
 
+fn interpreter(name: Str, offers: Str) {
+  expect send(name, "INTERPRETER {name} {offers}") == "OK {name}"
+}
+
+// Puts a call through, and reads what the callers are told about it.
+fn connect(dialer: Str, dialed: Str) {
+  expect send(dialer, "CALL {dialed}").starts_with("OK")
+  expect receive(dialed).starts_with("RING {dialer}")
+  expect send(dialed, "ANSWER {dialer}").starts_with("OK\nCONNECTED")
+  expect receive(dialer).starts_with("CONNECTED")
+}
+
+// Ann, who speaks English, calls Bo, who speaks French. Returns what each interpreter is told.
+fn call_through(interpreters: [(Str, Str)]) -> List<Text> {
+  for (name, offers) in interpreters { interpreter(name, offers) }
+  caller("ann", "en")
+  caller("bo", "fr")
+  connect("ann", "bo")
+  interpreters.map(((name, _)) => receive(name))
+}
+
 fn disconnect(person: Str) {
   close(person)
   wait(100ms)
@@ -127,5 +148,91 @@ test "when two callers ring a third at once, one gets through" {
     for name in ["ann", "bo", "cy"] { caller(name, "en") }
     replies = simulate(only: [], () => tasks.map(["ann", "bo"], name => refusal(name, "CALL cy")))
     expect replies.sorted() == ["OK 1", "busy"]
+  })
+}
+
+// ## Interpreting
+
+test "each direction gets its own shortest chain" {
+  with_server(() => {
+    expect call_through([("ivo", "en>es"), ("mia", "es>fr fr>es"), ("zoe", "fr>en")])
+      == ["ASSIGNED 1 ann en>es", "ASSIGNED 1 ann es>fr", "ASSIGNED 1 bo fr>en"]
+
+    expect send("ann", "SAY Is the box sealed?") == "OK 1/ann/1"
+    expect receive("ivo") == "TRANSLATE 1/ann/1 en>es Is the box sealed?"
+    expect send("ivo", "RENDER 1/ann/1 ¿Está sellada la urna?") == "OK"
+    expect receive("mia") == "TRANSLATE 1/ann/1 es>fr ¿Está sellada la urna?"
+    expect send("mia", "RENDER 1/ann/1 L'urne est-elle scellée ?") == "OK"
+    expect receive("bo") == "LINE 1/ann/1 L'urne est-elle scellée ?"
+
+    expect send("bo", "SAY Oui.") == "OK 1/bo/1"
+    expect receive("zoe") == "TRANSLATE 1/bo/1 fr>en Oui."
+    expect send("zoe", "RENDER 1/bo/1 Yes.") == "OK"
+    expect receive("ann") == "DELIVERED 1/ann/1\nLINE 1/bo/1 Yes."
+  })
+}
+
+test "one interpreter takes both directions if they can, and the next call goes to another" {
+  with_server(() => {
+    expect call_through([("abe", "en>fr"), ("ivo", "en>fr fr>en"), ("zoe", "en>fr fr>en")])
+      == ["", "ASSIGNED 1 ann en>fr\nASSIGNED 1 bo fr>en", ""]
+
+    _ = send("ann", "HANGUP")
+    expect receive("bo") == "ENDED 1 ann"
+    connect("ann", "bo")
+    expect receive("zoe") == "ASSIGNED 2 ann en>fr\nASSIGNED 2 bo fr>en"
+  })
+}
+
+test "a new call holds nobody until it can have both chains" {
+  with_server(() => {
+    interpreter("ivo", "en>fr")
+    caller("ann", "en")
+    caller("bo", "fr")
+    expect send("ann", "CALL bo") == "OK 1"
+    expect refusal("ann", "SAY too soon") == "no_call"
+    _ = send("bo", "ANSWER ann")
+    expect receive("ann").ends_with("\nCHAIN ann en>fr:?\nCHAIN bo fr>en:?")
+    expect send("ann", "SAY Hello?") == "OK 1/ann/1"
+    expect receive("ivo") == ""
+
+    expect send("zoe", "INTERPRETER zoe fr>en") == "OK zoe\nASSIGNED 1 bo fr>en"
+    expect receive("ivo") == "ASSIGNED 1 ann en>fr\nTRANSLATE 1/ann/1 en>fr Hello?"
+    expect receive("ann") == "CHAIN ann en>fr:ivo\nCHAIN bo fr>en:zoe"
+  })
+}
+
+test "a hang-up names the lines that were lost, and a late translation can't join the next call" {
+  with_server(() => {
+    _ = call_through([("ivo", "en>fr fr>en")])
+    expect send("ann", "SAY A secret.") == "OK 1/ann/1"
+    expect send("ann", "HANGUP") == "OK\nUNDELIVERED 1/ann/1\nENDED 1 ann"
+    expect receive("bo") == "UNDELIVERED 1/ann/1\nENDED 1 ann"
+
+    caller("cy", "fr")
+    connect("ann", "cy")
+    expect send("ann", "SAY Hello.") == "OK 2/ann/1"
+    _ = receive("ivo")
+    expect refusal("ivo", "RENDER 1/ann/1 Un secret.") == "not_yours"
+    expect refusal("ivo", "SAY Bonjour.") == "callers_only"
+    expect refusal("bo", "RENDER 2/ann/1 Bonjour.") == "no_call"
+    expect receive("cy") == ""
+  })
+}
+
+test "when two calls are answered at once, one waits for the other's interpreter" {
+  with_server(() => {
+    interpreter("ivo", "en>fr fr>en")
+    for i in 1..=2 {
+      caller("en-{i}", "en")
+      caller("fr-{i}", "fr")
+      expect send("en-{i}", "CALL fr-{i}") == "OK {i}"
+    }
+
+    _ = simulate(only: [], () => tasks.map([1, 2], i => send("fr-{i}", "ANSWER en-{i}")))
+    duties = [1, 2].map(i => "ASSIGNED {i} en-{i} en>fr\nASSIGNED {i} fr-{i} fr>en")
+    first = duties.find(receive("ivo")) else panic("ivo should be on just one call")
+    _ = send("en-{first + 1}", "HANGUP")
+    expect receive("ivo") == "ENDED {first + 1} en-{first + 1}\n{duties[1 - first]}"
   })
 }

@@ -10,6 +10,7 @@ pub type Notice =
   | translate(id: LineId, direction: Direction, text: Text)
   | line(id: LineId, text: Text)
   | delivered(LineId)
+  | undelivered(LineId)
   | ended(call: Int, by: Name)
   | too_slow
 
@@ -24,6 +25,7 @@ pub fn Notice.text(self) -> Text {
     :translate(id, direction, text) => "TRANSLATE {id.text()} {direction.text()} {text}"
     :line(id, text) => "LINE {id.text()} {text}"
     :delivered(id) => "DELIVERED {id.text()}"
+    :undelivered(id) => "UNDELIVERED {id.text()}"
     :ended(call, by) => "ENDED {call} {by}"
     :too_slow => "BYE too_slow"
   }

@@ -1,8 +1,9 @@
 // Parses the lines that clients send. README.md describes them.
 import ./refusal { Refusal }
-import ./words { Direction, Language, Name }
+import ./words { Direction, Language, LineId, Name }
 
 const max_offers = 32
+const max_text_size = 2_000
 
 pub type Role = caller(Language) | interpreter(List<Direction>)
 
@@ -10,7 +11,7 @@ pub type Role = caller(Language) | interpreter(List<Direction>)
 pub data Greeting { name: Name, role: Role }
 
 // The commands that change something.
-pub type Command = call(Name) | answer(Name) | hang_up
+pub type Command = call(Name) | answer(Name) | hang_up | say(Text) | render(id: LineId, text: Text)
 
 // Every line after the greeting.
 pub type Request = command(Command) | quit
@@ -33,6 +34,11 @@ pub fn parse_request(line: [u8]) -> Request {
     "CALL" => :command(:call(parse_name(rest)))
     "ANSWER" => :command(:answer(parse_name(rest)))
     "HANGUP" => without_arguments(rest, :command(:hang_up))
+    "SAY" => :command(:say(parse_text(rest)))
+    "RENDER" => {
+      (id, text) = split_word(rest)
+      :command(:render(parse_line_id(id), parse_text(text)))
+    }
     "QUIT" => without_arguments(rest, :quit)
     else => fail Refusal.unknown
   }
@@ -72,3 +78,27 @@ fn parse_direction(word: Str) -> Direction {
   if direction.source == direction.target { fail Refusal.malformed }
   direction
 }
+
+fn parse_line_id(word: Str) -> LineId {
+  [call, speaker, number] = word.split('/').list() else fail Refusal.malformed
+  LineId { call: parse_number(call), speaker: parse_name(speaker), number: parse_number(number) }
+}
+
+fn parse_number(word: Str) -> Int {
+  number = word.parse_digits(10) else fail Refusal.malformed
+  Size.of(number) else fail Refusal.malformed
+}
+
+fn parse_text(text: Str) -> Text {
+  if text.is_empty() { fail Refusal.malformed }
+  if text.size > max_text_size { fail Refusal.too_long }
+  for char in text.chars {
+    if breaks_line(char) { fail Refusal.malformed }
+  }
+
+  text
+}
+
+// With a control character or a line separator, text could pass for a notice of its own. The marks
+// that set the direction of writing are allowed, since Arabic and Hebrew need them.
+fn breaks_line(char: Char) -> Bool { Int(char) is 0..=0x1f | 0x7f..=0x9f | 0x2028 | 0x2029 }

@@ -30,3 +30,21 @@ test "a name has up to 35 characters, and an interpreter up to 32 directions" {
 test "a request with too few or too many arguments is refused" {
   expect parse_request(each("CALL", "CALL ann bo", "ANSWER", "HANGUP now")) fails :malformed
 }
+
+test "a translation names its line" {
+  id = LineId { call: 7, speaker: "ann", number: 3 }
+  expect parse_request("render 7/Ann/3  Ça va  bien") == :command(:render(id, "Ça va  bien"))
+
+  bad = each("7/ann", "7/ann/3/1", "7/ann/-3", "x/ann/3", "7/ann/99999999999999999999")
+  expect parse_request("RENDER {bad} oui") fails :malformed
+}
+
+test "a text is one line of UTF-8, of up to 2000 bytes" {
+  expect parse_request("SAY \u{200f}نعم") == :command(:say("\u{200f}نعم"))
+  expect parse_request("SAY {"é".repeat(1_000)}") is :command(:say(_))
+  expect parse_request("SAY {"é".repeat(1_000)}!") fails :too_long
+  expect parse_request(
+    "SAY {each("", "a\rb", "a\u{1b}b", "a\u{85}b", "a\u{2028}b")}"
+  ) fails :malformed
+  expect parse_request(concat(["SAY ", [0xff]])) fails :malformed
+}

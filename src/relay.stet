@@ -3,12 +3,14 @@ import ./calls { Call }
 import ./notices { Message }
 import ./protocol { Command, Greeting }
 import ./refusal { Refusal }
+import ./staffing
 import ./state { Person, State }
-import ./words { Caller, Name }
+import ./words { Caller, LineId, Name }
 
 pub fn dial_in(edit state: State, greeting: Greeting, session: Str) {
   if state.people.has(greeting.name) { fail Refusal.name_taken }
   state.people.insert(greeting.name, Person { session, role: greeting.role })
+  if greeting.role is :interpreter(_) { staffing.staff_calls(edit state) }
 }
 
 // This does nothing unless the session holds the name, so it's safe to repeat.
@@ -25,6 +27,8 @@ pub fn run(edit state: State, name: Name, command: Command) -> Text {
     :call(other) => return "OK {dial(edit state, name, other)}"
     :answer(dialer) => answer(edit state, name, dialer)
     :hang_up => hang_up(edit state, name)
+    :say(text) => return "OK {say(edit state, name, text).text()}"
+    :render(id, text) => render(edit state, name, id, text)
   }
 
   "OK"
@@ -38,22 +42,25 @@ fn find_caller(state: State, name: Name) -> Caller? {
 // Returns the new call's number.
 fn dial(edit state: State, name: Name, other: Name) -> Int {
   dialer = find_caller(state, name) else fail Refusal.callers_only
-  if state.call_of(name) is not none { fail Refusal.on_call }
+  if state.is_on_call(name) { fail Refusal.on_call }
   dialed = find_caller(state, other) else fail Refusal.absent
   if other == name { fail Refusal.absent }
-  if state.call_of(other) is not none { fail Refusal.busy }
+  if state.is_on_call(other) { fail Refusal.busy }
 
   state.calls_dialed += 1
   number = state.calls_dialed
-  state.calls.insert(number, Call(number, dialer, dialed))
-  state.outboxes.post([Message { to: other, notice: :ring(dialer) }])
+  state.save_call(Call(number, dialer, dialed), [Message { to: other, notice: :ring(dialer) }])
   number
 }
 
 fn answer(edit state: State, name: Name, dialer: Name) {
   var call = state.call_of(name) else fail Refusal.not_ringing
-  state.outboxes.post(call.answer(name, dialer))
-  state.calls.put(call.number, call)
+  messages = call.answer(name, dialer)
+  state.save_call(call, messages)
+  staffing.staff_calls(edit state)
+
+  answered = state.call_of(name) else panic("staffing ends no call")
+  state.outboxes.post(answered.shortages())
 }
 
 fn hang_up(edit state: State, name: Name) {
@@ -65,4 +72,18 @@ fn hang_up(edit state: State, name: Name) {
 fn end_call(edit state: State, call: Call, by: Name) {
   state.outboxes.post(call.farewells(by))
   state.calls.remove(call.number)
+  if not call.interpreters().is_empty() { staffing.staff_calls(edit state) }
+}
+
+fn say(edit state: State, name: Name, text: Str) -> LineId {
+  var call = state.call_of(name) else fail Refusal.no_call
+  (id, messages) = call.say(name, text)
+  state.save_call(call, messages)
+  id
+}
+
+fn render(edit state: State, name: Name, id: LineId, text: Str) {
+  var call = state.call_of(name) else fail Refusal.no_call
+  messages = call.render(name, id, text)
+  state.save_call(call, messages)
 }

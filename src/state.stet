@@ -4,24 +4,43 @@
 import server/saved_state
 import server/store
 import ./calls { Call }
+import ./notices { Message }
 import ./outboxes { Outboxes }
 import ./protocol { Role }
 import ./words { Name }
 
-// `session` tells this connection from any other that has had the name, or has asked for it.
-pub data Person { session: Text, role: Role }
+pub data Person {
+  // This tells the connection from any other that has had the name, or has asked for it.
+  session: Text,
+  role: Role,
+  last_call: Int = 0,  // the latest call that they interpreted
+}
 
-pub data CallIndexes { member: store.Index<Name> }
+pub data PersonIndexes { interpreter_turn: store.Index<Int> }
+
+pub PersonIndexes is store.Indexes<Name, Person> {
+  fn add_keys(edit self, _name: Name, person: Person) {
+    if person.role is :interpreter(_) { @interpreter_turn.add(person.last_call) }
+  }
+}
+
+pub data CallIndexes { member: store.Index<Name>, place_in_line: store.Index<Int> }
 
 pub CallIndexes is store.Indexes<Int, Call> {
   fn add_keys(edit self, _number: Int, call: Call) {
     // Nobody is on two calls. The store refuses any change that would break this.
     for name in call.members() { @member.add_unique(name) }
+
+    // A conversation that's been interrupted comes before one that hasn't begun, and then the older
+    // call comes first.
+    if call.needs_interpreters() {
+      @place_in_line.add(if call.phase is :live { 0 } else { 1 })
+    }
   }
 }
 
 pub type State {
-  pub people: store.Table<Name, Person, store.Unsaved> = store.Table(),
+  pub people: store.Table<Name, Person, store.Unsaved, PersonIndexes> = store.Table(),
   pub calls: store.Table<Int, Call, store.Unsaved, CallIndexes> = store.Table(),
   pub outboxes: Outboxes = Outboxes.new(),
   pub calls_dialed: Int = 0,
@@ -38,4 +57,11 @@ pub State is saved_state.Stored {
 pub fn State.call_of(self, name: Name) -> Call? {
   (_, call) = try @calls.find(it => it.member, name)
   call
+}
+
+pub fn State.is_on_call(self, name: Name) -> Bool { @calls.count_by(it => it.member, name) > 0 }
+
+pub fn State.save_call(edit self, take call: Call, messages: [Message]) {
+  @calls.put(call.number, call)
+  @outboxes.post(messages)
 }

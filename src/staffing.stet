@@ -1,0 +1,43 @@
+// Hands free interpreters to the calls that need them.
+import ./calls { Call }
+import ./chains { Interpreter }
+import ./state { State }
+
+// Call this whenever an interpreter may have become free, or a call may have come to need one.
+pub fn staff_calls(edit state: State) {
+  while staff_next_call(edit state) {}
+}
+
+// Fills seats on the first call in line that can have any, and returns whether there was one.
+fn staff_next_call(edit state: State) -> Bool {
+  in_line = state.calls.all_by(it => it.place_in_line).keys()
+  if in_line.is_empty() { return false }
+
+  free = free_interpreters(state)
+  for number in in_line {
+    var call = state.calls.get(number) else panic("the index has just listed this call")
+    messages = call.staff(free)
+    if messages.is_empty() { continue }
+
+    note_turns(edit state, call)
+    state.save_call(call, messages)
+    return true
+  }
+
+  false
+}
+
+// Those whose last call was longest ago come first, which shares out the work.
+fn free_interpreters(state: State) -> List<Interpreter> {
+  state.people.all_by(it => it.interpreter_turn).to_list().filter_map(((name, person)) => {
+    :interpreter(offers) = person.role else panic("only interpreters have turns")
+    if state.is_on_call(name) { none } else { Interpreter { name, offers } }
+  })
+}
+
+fn note_turns(edit state: State, call: Call) {
+  for name in call.interpreters() {
+    was_found = state.people.update(name, person => { person.last_call = call.number })
+    if not was_found { panic("somebody who has left is in a seat") }
+  }
+}
