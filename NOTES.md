@@ -11,8 +11,20 @@
 3. The other caller's lines reach me in the order spoken, each once, with none skipped.
 4. When I replace an interpreter, I get exactly the lines that they left unfinished, and then those
    that came since.
-5. My words go through as few interpreters as can be had when the chain is chosen, and I never wait
-   while a chain is free.
+5. My words go through as few interpreters as can be had when the chain is chosen.
 6. The record has every line at every stage that anyone was sent, tied to its original, and it never
    changes.
 7. Nobody outside my call reads or changes what's said on it, unless they have its record key.
+
+## Other rules
+- A chain that works is kept, even if a shorter one becomes free.
+- An interpreter is never taken off a line that they're working on. While the remaining one of a
+  pair has unfinished lines, only the empty seat can be filled. Once they have none, a single
+  interpreter or a pair by way of another language may take over.
+- A chain that goes another way gets the unfinished lines as they were spoken, since it can't use
+  the old middle language.
+- The two interpreters of a chain are different people. One person may serve both directions of a
+  call.
+- Interrupted calls get interpreters before calls that haven't begun, and older calls before newer.
+- Among chains of the same length, the relay favors interpreters who are on the call already, then
+  those who also offer the opposite direction, then those whose last call was longest ago.

@@ -78,12 +78,17 @@ fn Call.side_carrying(self, id: LineId) -> Size {
 
 // ## Interpreters
 
+pub fn Call.vacate(edit self, name: Name) -> List<Message> {
+  @channels[0].vacate(name) + @channels[1].vacate(name)
+}
+
 // Fills what seats it can, and returns no messages if there are none. A waiting call takes nobody
 // until it can have both chains, so that two new calls can't each hold what the other lacks.
 pub fn Call.staff(edit self, free: [Interpreter]) -> List<Message> {
   var staffed = copy self, messages = List<Message>()
   for side in 0..2 {
-    candidates = staffed.candidates_for(staffed.channels[side].direction(), free)
+    // Whoever the first side has just hired or released can take the second.
+    candidates = staffed.seated() + @seated() + ranked_for(@channels[side].direction(), free)
     messages.append(staffed.channels[side].staff(candidates))
   }
 
@@ -93,12 +98,14 @@ pub fn Call.staff(edit self, free: [Interpreter]) -> List<Message> {
   messages
 }
 
-// To tie up few people, this puts first those who are on the call already, and then those who could
-// also take the opposite direction.
-fn Call.candidates_for(self, wanted: Direction, free: [Interpreter]) -> List<Interpreter> {
+fn Call.seated(self) -> List<Interpreter> {
+  @channels.flat_map(channel => channel.seats.filter_map(seat => seat.interpreter))
+}
+
+// To tie up few people, this puts first those who could also take the opposite direction.
+fn ranked_for(wanted: Direction, free: [Interpreter]) -> List<Interpreter> {
   opposite = Direction { source: wanted.target, target: wanted.source }
-  seated = @channels.flat_map(channel => channel.seats.filter_map(seat => seat.interpreter))
-  seated + free.sorted_by(interpreter => not interpreter.offers.has(opposite))
+  free.sorted_by(interpreter => not interpreter.offers.has(opposite))
 }
 
 // Tells the callers about each chain that has an empty seat.

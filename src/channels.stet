@@ -123,19 +123,62 @@ fn Channel.to_callers(self, notice: Notice) -> List<Message> {
 
 // ## Filling seats
 
-// Seats the shortest chain that the candidates allow, if the channel has none yet.
+// Empties the seat of an interpreter who has left. Their unfinished lines stay at it.
+pub fn Channel.vacate(edit self, name: Name) -> List<Message> {
+  at = @seat_of(name) else return []
+  @seats[at] = Seat { direction: @seats[at].direction }
+  @announcement()
+}
+
+// Completes the chain if it has an empty seat and the candidates allow, and sends each newcomer the
+// lines that are unfinished at their seat. A chain that works is never changed.
 pub fn Channel.staff(edit self, candidates: [Interpreter]) -> List<Message> {
   if not @has_empty_seat() { return [] }
-  @seats = chains.shortest(@direction(), candidates) else return []
+  chain = @best_chain(candidates) else return []
+  released = @seats.filter(seat => not chain.has(seat)).filter_map(seat => seat.holder())
+  var messages = released.map(to => Message { to, notice: :released(@call, @speaker.name) })
 
-  var messages = List<Message>()
+  // Half-translated lines are no use to a chain that goes another way, so it starts from their
+  // originals.
+  if chain[0].direction != @seats[0].direction { @relayed.clear() }
+  former = replace(edit @seats, chain)
   for at, seat in @seats {
-    to = seat.holder() else panic("a chain that was just found has no empty seat")
-    messages.push(Message { to, notice: :assigned(@call, @speaker.name, seat.direction) })
-    messages.append(@assignments(at, @unfinished(at)))
+    if not former.has(seat) { messages.append(@briefing(at)) }
   }
 
   messages + @announcement()
+}
+
+// Filling just the empty seats repeats the least work, so it wins a tie.
+fn Channel.best_chain(self, candidates: [Interpreter]) -> List<Seat>? {
+  refilled = @refilled_pair(candidates)
+  if not @can_start_over() { return refilled }
+  fresh = chains.shortest(@direction(), candidates)
+  if fresh?.size == 1 { fresh } else { refilled else fresh }
+}
+
+// Nobody is taken off a line that they're working on, so it's never sent to a second interpreter.
+fn Channel.can_start_over(self) -> Bool {
+  every at, seat in @seats { seat.is_empty() or @unfinished(at).is_empty() }
+}
+
+// A chain of two as it is, but with somebody in each seat.
+fn Channel.refilled_pair(self, candidates: [Interpreter]) -> List<Seat>? {
+  [first, second] = @seats else return none
+  new_first = try refilled(first, candidates, second.holder())
+  [new_first, try refilled(second, candidates, new_first.holder())]
+}
+
+fn refilled(seat: Seat, candidates: [Interpreter], partner: Name?) -> Seat? {
+  if seat.is_empty() { chains.fill(seat.direction, candidates, partner) } else { seat }
+}
+
+// What an interpreter is sent as they take a seat.
+fn Channel.briefing(self, at: Size) -> List<Message> {
+  seat = @seats[at]
+  to = seat.holder() else panic("only a seat that has been filled is briefed")
+  welcome = Message { to, notice: :assigned(@call, @speaker.name, seat.direction) }
+  [welcome] + @assignments(at, @unfinished(at))
 }
 
 // Tells both callers who is in each seat.

@@ -64,3 +64,73 @@ test "a speaker can be fifty lines ahead of the listener" {
   _ = channel.translate("zoe", 1, "encore")
   expect shown(channel.say("again")) == ["zoe: TRANSLATE 7/ann/51 en>fr again"]
 }
+
+// ## Replacing an interpreter
+
+// Of Ann's four lines, Bo has the first, Mia is working on the second, and Ivo on the last two.
+fn busy_pair() -> Channel {
+  var channel = staffed_by(["ivo en>es", "mia es>fr"])
+  for text in ["one", "two", "three", "four"] { _ = channel.say(text) }
+  _ = channel.translate("ivo", 1, "uno")
+  _ = channel.translate("ivo", 2, "dos")
+  _ = channel.translate("mia", 1, "un")
+  channel
+}
+
+// What the interpreters are told when these candidates are offered.
+fn Channel.hire(edit self, candidates: [Str]) -> List<Text> {
+  @offer(candidates).filter(line => not line.contains("CHAIN"))
+}
+
+test "the first of two is replaced, and only their unfinished lines are resent" {
+  var channel = busy_pair()
+  expect shown(channel.vacate("ivo"))
+    == ["ann: CHAIN ann en>es:? es>fr:mia", "bo: CHAIN ann en>es:? es>fr:mia"]
+  expect channel.hire(["abe en>es"]) == [
+    "abe: ASSIGNED 7 ann en>es",
+    "abe: TRANSLATE 7/ann/3 en>es three",
+    "abe: TRANSLATE 7/ann/4 en>es four",
+  ]
+}
+
+test "the second of two is replaced, and gets the first one's wording" {
+  var channel = busy_pair()
+  _ = channel.vacate("mia")
+  expect channel.translate("ivo", 3, "tres").is_empty()
+  expect channel.hire(["abe es>fr"]) == [
+    "abe: ASSIGNED 7 ann es>fr",
+    "abe: TRANSLATE 7/ann/2 es>fr dos",
+    "abe: TRANSLATE 7/ann/3 es>fr tres",
+  ]
+}
+
+test "one interpreter replaces two, once the one who stayed has finished" {
+  var channel = busy_pair()
+  _ = channel.vacate("ivo")
+  expect channel.hire(["zoe en>fr"]).is_empty()
+
+  _ = channel.translate("mia", 2, "deux")
+  expect channel.hire(["abe en>es", "zoe en>fr"]) == [
+    "mia: RELEASED 7 ann",
+    "zoe: ASSIGNED 7 ann en>fr",
+    "zoe: TRANSLATE 7/ann/3 en>fr three",
+    "zoe: TRANSLATE 7/ann/4 en>fr four",
+  ]
+}
+
+test "a chain through another language starts from the originals" {
+  var channel = busy_pair()
+  for name in ["ivo", "mia"] { _ = channel.vacate(name) }
+  expect channel.hire(["abe en>de", "zoe de>fr"]) == [
+    "abe: ASSIGNED 7 ann en>de",
+    "abe: TRANSLATE 7/ann/2 en>de two",
+    "abe: TRANSLATE 7/ann/3 en>de three",
+    "abe: TRANSLATE 7/ann/4 en>de four",
+    "zoe: ASSIGNED 7 ann de>fr",
+  ]
+}
+
+test "a chain that works is kept when a shorter one turns up" {
+  var channel = staffed_by(["ivo en>es", "mia es>fr"])
+  expect channel.offer(["zoe en>fr"]).is_empty()
+}

@@ -236,3 +236,76 @@ test "when two calls are answered at once, one waits for the other's interpreter
     expect receive("ivo") == "ENDED {first + 1} en-{first + 1}\n{duties[1 - first]}"
   })
 }
+
+// ## Replacing an interpreter
+
+test "two interpreters replace one whose connection drops" {
+  with_server(() => {
+    _ = call_through([("zoe", "en>fr fr>en"), ("ivo", "en>es fr>en"), ("mia", "es>fr")])
+    for text in ["one", "two"] { _ = send("ann", "SAY {text}") }
+    _ = send("bo", "SAY oui")
+    _ = send("zoe", "RENDER 1/ann/1 un")
+    disconnect("zoe")
+
+    expect receive("ivo") == """
+      ASSIGNED 1 ann en>es
+      TRANSLATE 1/ann/2 en>es two
+      ASSIGNED 1 bo fr>en
+      TRANSLATE 1/bo/1 fr>en oui
+      """
+    expect receive("mia") == "ASSIGNED 1 ann es>fr"
+    expect receive("bo") == """
+      LINE 1/ann/1 un
+      CHAIN ann en>fr:?
+      CHAIN bo fr>en:?
+      CHAIN ann en>es:ivo es>fr:mia
+      CHAIN bo fr>en:ivo
+      """
+  })
+}
+
+test "an interrupted call is served before an older one that hasn't begun" {
+  with_server(() => {
+    caller("cy", "de")
+    caller("di", "it")
+    connect("cy", "di")
+    _ = call_through([("zoe", "en>fr fr>en")])
+    expect send("zoe", "QUIT") == "BYE quit"
+    expect send("ivo", "INTERPRETER ivo de>it it>de en>fr") == "OK ivo\nASSIGNED 2 ann en>fr"
+  })
+}
+
+test "an interpreter who is released goes to a call that's waiting" {
+  with_server(() => {
+    _ = call_through([("ivo", "en>es"), ("mia", "es>fr fr>es"), ("zoe", "fr>en")])
+    caller("cy", "es")
+    caller("di", "fr")
+    connect("cy", "di")
+    _ = send("ann", "SAY one")
+    _ = send("ivo", "RENDER 1/ann/1 uno")
+    disconnect("ivo")
+    interpreter("abe", "en>fr")
+
+    expect receive("mia") == "TRANSLATE 1/ann/1 es>fr uno"
+    expect send("mia", "RENDER 1/ann/1 un")
+      == "OK\nRELEASED 1 ann\nASSIGNED 2 cy es>fr\nASSIGNED 2 di fr>es"
+    expect receive("abe") == "ASSIGNED 1 ann en>fr"
+  })
+}
+
+test "lines that are spoken as an interpreter leaves reach the replacement once, in order" {
+  with_server(() => {
+    _ = call_through([("ivo", "en>fr fr>en"), ("zoe", "en>fr")])
+    _ = send("ann", "SAY one")
+    _ = simulate(
+      only: [],
+      () => tasks.all(
+        () => send("ann", "SAY two\nSAY three"),
+        () => send("ivo", "RENDER 1/ann/1 un\nQUIT"),
+      ),
+    )
+
+    expect receive("zoe")
+      == "ASSIGNED 1 ann en>fr\nTRANSLATE 1/ann/2 en>fr two\nTRANSLATE 1/ann/3 en>fr three"
+  })
+}

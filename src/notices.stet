@@ -7,6 +7,7 @@ pub type Notice =
   | connected(call: Int, other: Caller)
   | chain(speaker: Name, seats: List<Seat>)
   | assigned(call: Int, speaker: Name, direction: Direction)
+  | released(call: Int, speaker: Name)
   | translate(id: LineId, direction: Direction, text: Text)
   | line(id: LineId, text: Text)
   | delivered(LineId)
@@ -22,6 +23,7 @@ pub fn Notice.text(self) -> Text {
     :connected(call, other) => "CONNECTED {call} {other.name} {other.language}"
     :chain(speaker, seats) => "CHAIN {speaker}{seats.map(seat => " {seat_text(seat)}").join("")}"
     :assigned(call, speaker, direction) => "ASSIGNED {call} {speaker} {direction.text()}"
+    :released(call, speaker) => "RELEASED {call} {speaker}"
     :translate(id, direction, text) => "TRANSLATE {id.text()} {direction.text()} {text}"
     :line(id, text) => "LINE {id.text()} {text}"
     :delivered(id) => "DELIVERED {id.text()}"

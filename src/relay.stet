@@ -15,10 +15,24 @@ pub fn dial_in(edit state: State, greeting: Greeting, session: Str) {
 
 // This does nothing unless the session holds the name, so it's safe to repeat.
 pub fn leave(edit state: State, name: Name, session: Str) {
-  if not (state.people.get(name) is some(person) and person.session == session) { return }
+  person = state.people.get(name) else return
+  if person.session != session { return }
+
   state.people.remove(name)
-  if state.call_of(name) is some(call) { end_call(edit state, call, name) }
+  if state.call_of(name) is some(call) {
+    match person.role {
+      :caller(_) => end_call(edit state, call, name)
+      :interpreter(_) => replace_interpreter(edit state, call, name)
+    }
+  }
+
   _ = state.outboxes.drain(name)
+}
+
+fn replace_interpreter(edit state: State, take call: Call, name: Name) {
+  messages = call.vacate(name)
+  state.save_call(call, messages)
+  staffing.staff_calls(edit state)
 }
 
 // Returns the reply.
@@ -86,4 +100,7 @@ fn render(edit state: State, name: Name, id: LineId, text: Str) {
   var call = state.call_of(name) else fail Refusal.no_call
   messages = call.render(name, id, text)
   state.save_call(call, messages)
+
+  // A broken chain may have been waiting for this interpreter to finish.
+  if call.needs_interpreters() { staffing.staff_calls(edit state) }
 }
