@@ -3,20 +3,22 @@ import ./chains { Interpreter }
 import ./channels { Channel, Line }
 import ./notices { Message }
 import ./refusal { Refusal }
-import ./words { Caller, Direction, LineId, Name }
+import ./words { Caller, Direction, Language, LineId, Name }
 
 // An answered call is waiting until it has first had a chain in both directions.
 pub type Phase = ringing | waiting | live
 
 pub type Call {
   pub readonly number: Int,
+  record_key: Text,
   pub readonly phase: Phase = :ringing,
   // The dialer speaks on the first.
   pub readonly channels: [Channel; 2],
 }
 
-pub fn Call.new(number: Int, dialer: Caller, dialed: Caller) -> Call {
-  Call { number, channels: [Channel(number, dialer, dialed), Channel(number, dialed, dialer)] }
+pub fn Call.new(number: Int, record_key: Str, dialer: Caller, dialed: Caller) -> Call {
+  channels = [Channel(number, dialer, dialed), Channel(number, dialed, dialer)]
+  Call { number, record_key, channels }
 }
 
 pub fn Call.dialer(self) -> Caller { @channels[0].speaker }
@@ -42,7 +44,7 @@ pub fn Call.answer(edit self, name: Name, dialer: Name) -> List<Message> {
 
   @phase = :waiting
   @channels.map(channel => {
-    Message { to: channel.speaker.name, notice: :connected(@number, channel.listener) }
+    Message { to: channel.speaker.name, notice: :connected(@number, channel.listener, @record_key) }
   })
 }
 
@@ -65,6 +67,12 @@ pub fn Call.say(edit self, name: Name, text: Str) -> (LineId, List<Message>) {
 pub fn Call.render(edit self, name: Name, id: LineId, text: Str) -> List<Message> {
   side = @side_carrying(id)
   @channels[side].render(name, Line { number: id.number, text })
+}
+
+// The language that somebody on the call uses for this line.
+pub fn Call.language_written(self, name: Name, id: LineId) -> Language {
+  side = @side_carrying(id)
+  @channels[side].language_written(name)
 }
 
 fn Call.side_of(self, speaker: Name) -> Size? {

@@ -3,7 +3,7 @@
 import ./chains { Interpreter, Seat }
 import ./notices { Message, Notice }
 import ./refusal { Refusal }
-import ./words { Caller, Direction, LineId, Name }
+import ./words { Caller, Direction, Language, LineId, Name }
 
 const max_undelivered = 50
 
@@ -57,6 +57,12 @@ pub fn Channel.interpreters(self) -> List<Name> { @seats.filter_map(seat => seat
 pub fn Channel.has_empty_seat(self) -> Bool { @seats.any(seat => seat.is_empty()) }
 
 fn Channel.seat_of(self, name: Name) -> Size? { @seats.find_where(seat => seat.holder() == name) }
+
+pub fn Channel.language_written(self, name: Name) -> Language {
+  if name == @speaker.name { return @speaker.language }
+  at = @seat_of(name) else fail Refusal.not_yours
+  @seats[at].direction.target
+}
 
 // The lines that have reached a seat and haven't been translated there, oldest first.
 fn Channel.unfinished(self, at: Size) -> [Line] {

@@ -7,6 +7,7 @@ import system
 import tasks
 import server/listener
 import server/saved_state
+import server/saved_state_disk
 import ./state { database }
 import ./talk
 
@@ -33,7 +34,7 @@ fn main() {
   system.private_file_modes()  // so that this machine's other users can't read the records
   options = cli.read<Options>("relay")
   folder: Path = options.data?.path() else "data"
-  with saved_state.Store = database.open_in(folder) {
+  with saved_state.Store = saved_state_disk.open_in(database, folder) {
     database.upkeep().run(() => run_listener(options.listen))
   }
 }

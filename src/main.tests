@@ -1,6 +1,8 @@
 // These tests run the real main on a simulated network, disk and clock.
 import tasks
-import server/scenarios { close, send_sigterm, wait, write_bytes }
+import server/scenarios {
+  close, power_loss, send_sigterm, set_disk_fault, start, wait, write_bytes,
+}
 
 with scenarios
 
@@ -30,11 +32,15 @@ fn interpreter(name: Str, offers: Str) {
 }
 
 // Puts a call through, and reads what the callers are told about it.
-fn connect(dialer: Str, dialed: Str) {
+fn connect(dialer: Str, dialed: Str) { _ = connect_for_key(dialer, dialed) }
+
+// Also returns the key to the call's record.
+fn connect_for_key(dialer: Str, dialed: Str) -> Text {
   expect send(dialer, "CALL {dialed}").starts_with("OK")
   expect receive(dialed).starts_with("RING {dialer}")
   expect send(dialed, "ANSWER {dialer}").starts_with("OK\nCONNECTED")
-  expect receive(dialer).starts_with("CONNECTED")
+  ["CONNECTED", _, _, _, key, ..] = receive(dialer).words().list() else panic("no connection")
+  key
 }
 
 // Ann, who speaks English, calls Bo, who speaks French. Returns what each interpreter is told.
@@ -104,8 +110,10 @@ test "a call rings, is answered, and ends for both when one hangs up" {
     caller("bo", "en")
     expect send("ann", "CALL bo") == "OK 1"
     expect receive("bo") == "RING ann en"
-    expect send("bo", "ANSWER ann") == "OK\nCONNECTED 1 ann en"
-    expect receive("ann") == "CONNECTED 1 bo en"
+    reply = send("bo", "ANSWER ann")
+    key = reply.last_bytes(32)
+    expect reply == "OK\nCONNECTED 1 ann en {key}"
+    expect receive("ann") == "CONNECTED 1 bo en {key}"
 
     expect send("bo", "HANGUP") == "OK\nENDED 1 bo"
     expect receive("ann") == "ENDED 1 bo"
@@ -307,5 +315,119 @@ test "lines that are spoken as an interpreter leaves reach the replacement once,
 
     expect receive("zoe")
       == "ASSIGNED 1 ann en>fr\nTRANSLATE 1/ann/2 en>fr two\nTRANSLATE 1/ann/3 en>fr three"
+  })
+}
+
+// ## The record
+
+// Ann calls Bo through Ivo, and this returns the record's key.
+fn recorded_call() -> Text {
+  interpreter("ivo", "en>fr fr>en")
+  caller("ann", "en")
+  caller("bo", "fr")
+  key = connect_for_key("ann", "bo")
+  _ = receive("ivo")
+  key
+}
+
+// Sends a query, and returns its reply without the entries' times.
+fn listing(person: Str, query: Str) -> Text {
+  _ = receive(person)
+  lines = send(person, query).lines().map(line => {
+    var words = line.words().list()
+    if words is ["ENTRY", ..] { _ = words.remove(2) }
+    words.join(" ")
+  })
+
+  lines.join("\n")
+}
+
+test "the record has each line at every stage, and outlasts a power failure" {
+  with_server(() => {
+    key = recorded_call()
+    for text in ["one", "two", "three"] { _ = send("ann", "SAY {text}") }
+    _ = send("ivo", "RENDER 1/ann/1 un")
+    disconnect("ivo")
+    interpreter("abe", "en>es")
+    _ = send("mia", "INTERPRETER mia es>fr")
+    _ = send("abe", "RENDER 1/ann/2 dos")
+    _ = send("mia", "RENDER 1/ann/2 deux")
+
+    power_loss()
+    start([])
+    expect send("later", "CALLER cy de") == "OK cy"
+    expect listing("later", "RECORD {key}") == """
+      OK 1 ann en bo fr
+      ENTRY 1/ann/1 said ann en one
+      ENTRY 1/ann/2 said ann en two
+      ENTRY 1/ann/3 said ann en three
+      ENTRY 1/ann/1 rendered ivo fr un
+      ENTRY 1/ann/2 rendered abe es dos
+      ENTRY 1/ann/2 rendered mia fr deux
+      END
+      """
+    expect send("later", "RECORD {key}").contains("ENTRY 1/ann/1 2027-03-01T09:00:")
+
+    // Names are free again after a restart, but a call's number is never reused.
+    expect send("again", "CALLER ann en") == "OK ann"
+    expect send("again", "CALL cy") == "OK 2"
+  })
+}
+
+test "those on a call can see a line's stages, and others need the key" {
+  with_server(() => {
+    key = recorded_call()
+    for text in ["one", "two"] { _ = send("ann", "SAY {text}") }
+    _ = send("ivo", "RENDER 1/ann/1 un")
+    for name in ["ann", "bo", "ivo"] {
+      expect listing(name, "SHOW 1/ann/1")
+        == "OK\nENTRY 1/ann/1 said ann en one\nENTRY 1/ann/1 rendered ivo fr un\nEND"
+    }
+
+    for name in ["cy", "di"] { caller(name, "en") }
+    expect refusal("cy", "SHOW 1/ann/1") == "no_call"
+    expect connect_for_key("cy", "di") != key
+    expect refusal("cy", "SHOW 1/ann/1") == "not_yours"
+    for guess in ["1", key.first_bytes(31)] {
+      expect refusal("cy", "RECORD {guess}") == "no_record"
+    }
+  })
+}
+
+test "while the disk is full, no line is passed on, but interpreters are still replaced" {
+  with_server(() => {
+    _ = recorded_call()
+    interpreter("zoe", "en>fr")
+    _ = send("ann", "SAY one")
+    _ = receive("ivo")
+
+    set_disk_fault(:full)
+    expect refusal("ann", "SAY two") == "try_later"
+    expect refusal("ivo", "RENDER 1/ann/1 un") == "try_later"
+    expect receive("bo") == ""
+    disconnect("ivo")
+    expect receive("zoe") == "ASSIGNED 1 ann en>fr\nTRANSLATE 1/ann/1 en>fr one"
+
+    set_disk_fault(:ok)
+    wait(1m)  // The store refuses writes until it has set its reserve of disk space aside again.
+    _ = receive("ann")
+    expect send("ann", "SAY two") == "OK 1/ann/2"
+  })
+}
+
+// This runs many times, with a crash, a power loss or a bad disk at each write and sync in turn.
+test "whatever fails, a translation that was confirmed or delivered is in the record" {
+  with_server(() => {
+    key = recorded_call()
+    expect send("ann", "SAY one") == "OK 1/ann/1"
+    _ = receive("ivo")
+    (reply, heard) = simulate(() => (send("ivo", "RENDER 1/ann/1 un"), receive("bo")))
+
+    expect send("later", "CALLER cy de") == "OK cy"
+    record = listing("later", "RECORD {key}")
+    before = "OK 1 ann en bo fr\nENTRY 1/ann/1 said ann en one\n"
+    was_saved = record == "{before}ENTRY 1/ann/1 rendered ivo fr un\nEND"
+    was_dropped = record == "{before}END"
+    expect was_saved or (was_dropped and reply != "OK" and not heard.contains("LINE"))
   })
 }

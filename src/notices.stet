@@ -4,7 +4,7 @@ import ./words { Caller, Direction, LineId, Name }
 
 pub type Notice =
   | ring(Caller)
-  | connected(call: Int, other: Caller)
+  | connected(call: Int, other: Caller, record_key: Text)
   | chain(speaker: Name, seats: List<Seat>)
   | assigned(call: Int, speaker: Name, direction: Direction)
   | released(call: Int, speaker: Name)
@@ -20,7 +20,7 @@ pub data Message { to: Name, notice: Notice }
 pub fn Notice.text(self) -> Text {
   match self {
     :ring(caller) => "RING {caller.name} {caller.language}"
-    :connected(call, other) => "CONNECTED {call} {other.name} {other.language}"
+    :connected(call, other, key) => "CONNECTED {call} {other.name} {other.language} {key}"
     :chain(speaker, seats) => "CHAIN {speaker}{seats.map(seat => " {seat_text(seat)}").join("")}"
     :assigned(call, speaker, direction) => "ASSIGNED {call} {speaker} {direction.text()}"
     :released(call, speaker) => "RELEASED {call} {speaker}"

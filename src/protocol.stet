@@ -13,8 +13,11 @@ pub data Greeting { name: Name, role: Role }
 // The commands that change something.
 pub type Command = call(Name) | answer(Name) | hang_up | say(Text) | render(id: LineId, text: Text)
 
+// The commands that read the record.
+pub type Query = record(key: Text) | show(LineId)
+
 // Every line after the greeting.
-pub type Request = command(Command) | quit
+pub type Request = command(Command) | query(Query) | quit
 
 pub fn parse_greeting(line: [u8]) -> Greeting {
   (verb, rest) = split_verb(line)
@@ -39,6 +42,8 @@ pub fn parse_request(line: [u8]) -> Request {
       (id, text) = split_word(rest)
       :command(:render(parse_line_id(id), parse_text(text)))
     }
+    "RECORD" => :query(:record(parse_text(rest)))
+    "SHOW" => :query(:show(parse_line_id(rest)))
     "QUIT" => without_arguments(rest, :quit)
     else => fail Refusal.unknown
   }

@@ -13,4 +13,5 @@ pub table Refusal | hint: Str {
   backlog         | "too many of your lines are still on their way"
   not_yours       | "you have no such part in that line"
   not_next        | "that is not your oldest unfinished line"
+  no_record       | "no record has that key"
 }

@@ -1,7 +1,9 @@
 // Carries out requests. Each function edits a draft of the State, which is discarded if it fails.
+import codec
 import ./calls { Call }
 import ./notices { Message }
-import ./protocol { Command, Greeting }
+import ./protocol { Command, Greeting, Query }
+import ./records { Entry, Heading, Selection, Stage }
 import ./refusal { Refusal }
 import ./staffing
 import ./state { Person, State }
@@ -36,13 +38,13 @@ fn replace_interpreter(edit state: State, take call: Call, name: Name) {
 }
 
 // Returns the reply.
-pub fn run(edit state: State, name: Name, command: Command) -> Text {
+pub fn run(edit state: State, name: Name, command: Command, now: Moment) -> Text {
   match command {
     :call(other) => return "OK {dial(edit state, name, other)}"
     :answer(dialer) => answer(edit state, name, dialer)
     :hang_up => hang_up(edit state, name)
-    :say(text) => return "OK {say(edit state, name, text).text()}"
-    :render(id, text) => render(edit state, name, id, text)
+    :say(text) => return "OK {say(edit state, name, text, now).text()}"
+    :render(id, text) => render(edit state, name, id, text, now)
   }
 
   "OK"
@@ -61,9 +63,9 @@ fn dial(edit state: State, name: Name, other: Name) -> Int {
   if other == name { fail Refusal.absent }
   if state.is_on_call(other) { fail Refusal.busy }
 
-  state.calls_dialed += 1
-  number = state.calls_dialed
-  state.save_call(Call(number, dialer, dialed), [Message { to: other, notice: :ring(dialer) }])
+  key = codec.hex(Random.bytes(16))
+  number = state.records.open(Heading { key, dialer, dialed })
+  state.save_call(Call(number, key, dialer, dialed), [Message { to: other, notice: :ring(dialer) }])
   number
 }
 
@@ -89,18 +91,39 @@ fn end_call(edit state: State, call: Call, by: Name) {
   if not call.interpreters().is_empty() { staffing.staff_calls(edit state) }
 }
 
-fn say(edit state: State, name: Name, text: Str) -> LineId {
+fn say(edit state: State, name: Name, text: Str, now: Moment) -> LineId {
   var call = state.call_of(name) else fail Refusal.no_call
   (id, messages) = call.say(name, text)
+  state.records.add(entry(call, id, :said, name, text, now))
   state.save_call(call, messages)
   id
 }
 
-fn render(edit state: State, name: Name, id: LineId, text: Str) {
+fn render(edit state: State, name: Name, id: LineId, text: Str, now: Moment) {
   var call = state.call_of(name) else fail Refusal.no_call
   messages = call.render(name, id, text)
+  state.records.add(entry(call, id, :rendered, name, text, now))
   state.save_call(call, messages)
 
   // A broken chain may have been waiting for this interpreter to finish.
   if call.needs_interpreters() { staffing.staff_calls(edit state) }
+}
+
+fn entry(call: Call, line: LineId, stage: Stage, by: Name, text: Str, time: Moment) -> Entry {
+  Entry { line, time, stage, by, language: call.language_written(by, line), text }
+}
+
+// Returns the reply's first line, and which entries follow it.
+pub fn look_up(state: State, name: Name, query: Query) -> (Text, Selection) {
+  match query {
+    :record(key) => {
+      (call, heading) = state.records.find(key) else fail Refusal.no_record
+      ("OK {call} {heading.callers_text()}", :call(call))
+    }
+    :show(id) => {
+      call = state.call_of(name) else fail Refusal.no_call
+      if id.call != call.number { fail Refusal.not_yours }
+      ("OK", :line(id))
+    }
+  }
 }

@@ -7,6 +7,7 @@ import ./calls { Call }
 import ./notices { Message }
 import ./outboxes { Outboxes }
 import ./protocol { Role }
+import ./records { Records }
 import ./words { Name }
 
 pub data Person {
@@ -43,7 +44,7 @@ pub type State {
   pub people: store.Table<Name, Person, store.Unsaved, PersonIndexes> = store.Table(),
   pub calls: store.Table<Int, Call, store.Unsaved, CallIndexes> = store.Table(),
   pub outboxes: Outboxes = Outboxes.new(),
-  pub calls_dialed: Int = 0,
+  pub records: Records = Records.new(),
 }
 
 pub State is store.Tables
@@ -51,7 +52,13 @@ pub State is store.Tables
 pub const database = saved_state.Database<State>.new()
 
 pub State is saved_state.Stored {
-  fn rules(_before: State, _after: State, edit _tx: saved_state.Tx) {}
+  // This runs after every change, and nothing is saved or sent if a rule is broken.
+  fn rules(before: State, after: State, edit tx: saved_state.Tx) {
+    tx.guard_rule("a record is only added to", after.records.keeps_all_of(before.records))
+
+    are_tied = after.records.ties_new_entries_to_originals(before.records)
+    tx.guard_rule("every entry is about a line whose original is in the record", are_tied)
+  }
 }
 
 pub fn State.call_of(self, name: Name) -> Call? {

@@ -6,8 +6,10 @@ import net
 import system
 import server/listener
 import server/rules
+import server/store
 import ./notices { Notice }
 import ./protocol
+import ./records
 import ./refusal { Refusal }
 import ./relay
 import ./state { database }
@@ -60,31 +62,53 @@ fn serve(edit connection: listener.Connection, name: Name) {
     news = database.watch(state => state.outboxes.has_notices(name)) catch e { fail aborted_by(e) }
     connection.mark_idle()
     line = connection.read_line_or(max_line_size, news.key, () => news.is_due()) else continue
-    request = protocol.parse_request(line) catch reason {
-      connection.send(refusal_line(reason))
-      continue
+    should_go_on = respond(edit connection, name, line) catch e {
+      match e {
+        Refusal(reason) => connection.send(refusal_line(reason))
+        error.Error(failure) => connection.send(store_failure_line(failure))
+        listener.EndReason(reason) => fail reason
+      }
+
+      true
     }
 
-    match request {
-      :command(command) => connection.send(run_command(name, command))
-      :quit => return connection.send("BYE quit\n")
-    }
+    if not should_go_on { return }
   }
 }
 
-// Returns the reply, once whatever the command saves is on disk.
-fn run_command(name: Name, command: protocol.Command) -> Text {
-  reply = database.change(
-    rules.no_caller(),
-    (state, _) => relay.run(edit state, name, command),
-  ) catch e {
-    return match e {
-      Refusal(reason) => refusal_line(reason)
-      error.Error(failure) => store_failure_line(failure)
+// Returns false if the client has quit. A command's reply waits until its entry is on disk.
+fn respond(edit connection: listener.Connection, name: Name, line: [u8]) -> Bool {
+  match protocol.parse_request(line) {
+    :command(command) => {
+      reply = database.change(rules.no_caller(), (state, tx) => {
+        relay.run(edit state, name, command, tx.now)
+      })
+
+      connection.send("{reply}\n")
+    }
+    :query(query) => send_entries(edit connection, name, query)
+    :quit => {
+      connection.send("BYE quit\n")
+      return false
     }
   }
 
-  "{reply}\n"
+  true
+}
+
+// A record can be any length, so it's read a page at a time.
+fn send_entries(edit connection: listener.Connection, name: Name, query: protocol.Query) {
+  (reply, selection) =
+    store.read_state(database.state(), state => relay.look_up(state, name, query))
+  connection.send("{reply}\n")
+
+  var last: records.EntryKey? = none
+  loop {
+    page = store.read_state(database.state(), state => state.records.page(selection, last))
+    (key, _) = page.last() else return connection.send("END\n")
+    connection.send(page.map(((_, entry)) => "{entry.protocol_line()}\n").join(""))
+    last = key
+  }
 }
 
 fn take_notices(name: Name) -> List<Notice> {

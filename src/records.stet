@@ -1,0 +1,99 @@
+// The record of every call, which is kept on disk. Only this module edits it, and only by adding.
+import server/store
+import ./words { Caller, Language, LineId, Name }
+
+const page_size = 100
+
+// Whoever has the `key` may read the call's record.
+pub data Heading { key: Text, dialer: Caller, dialed: Caller }
+
+pub type Stage = said | rendered
+
+pub data Entry {
+  line: LineId,
+  time: Moment,
+  stage: Stage,
+  by: Name,
+  language: Language,
+  text: Text,
+}
+
+// A call's number, and the entry's position in that call's record.
+pub type EntryKey = (Int, Int)
+
+pub type Selection = call(Int) | line(LineId)
+
+data HeadingIndexes { key: store.Index<Text> }
+
+HeadingIndexes is store.Indexes<Int, Heading> {
+  fn add_keys(edit self, _call: Int, heading: Heading) { @key.add_unique(heading.key) }
+}
+
+data EntryIndexes { line: store.Index<(Int, Name, Int)> }
+
+EntryIndexes is store.Indexes<EntryKey, Entry> {
+  fn add_keys(edit self, _key: EntryKey, entry: Entry) { @line.add(line_key(entry.line)) }
+}
+
+fn line_key(id: LineId) -> (Int, Name, Int) { (id.call, id.speaker, id.number) }
+
+pub type Records {
+  headings: store.Table<Int, Heading, store.OnDisk, HeadingIndexes> = store.Table(),
+  entries: store.Table<EntryKey, Entry, store.OnDisk, EntryIndexes> = store.Table(),
+}
+
+pub Records is store.Tables
+
+pub fn Records.new() -> Records { Records {} }
+
+// Starts a call's record, and returns the call's number.
+pub fn Records.open(edit self, take heading: Heading) -> Int {
+  call = @headings.size() + 1
+  @headings.insert(call, heading)
+  call
+}
+
+pub fn Records.add(edit self, take entry: Entry) {
+  call = entry.line.call
+  @entries.insert((call, @entries.count_under(call)), entry)
+}
+
+pub fn Records.find(self, key: Str) -> (Int, Heading)? { @headings.find(it => it.key, key) }
+
+// Returns some of the entries that follow `last`, in the order they happened, or none at the end.
+pub fn Records.page(self, selection: Selection, last: EntryKey?) -> List<(EntryKey, Entry)> {
+  match selection {
+    :call(call) => @entries.all().under(call).after(last).limit(page_size).to_list()
+    :line(id) => {
+      @entries.all_with_key(it => it.line, line_key(id)).after(last).limit(page_size).to_list()
+    }
+  }
+}
+
+// ## Rules for every change
+
+pub fn Records.keeps_all_of(self, before: Records) -> Bool {
+  @headings.all_old_rows(before.headings, _ => false)
+    and @entries.all_old_rows(before.entries, _ => false)
+}
+
+pub fn Records.ties_new_entries_to_originals(self, before: Records) -> Bool {
+  @entries.all_new_values(
+    before.entries,
+    entry => entry.line,
+    id => {
+      earliest = @entries.all_with_key(it => it.line, line_key(id)).limit(1).values()
+      earliest is [original] and original.stage is :said and original.by == id.speaker
+    },
+  )
+}
+
+// ## As clients see it
+
+pub fn Heading.callers_text(self) -> Text {
+  "{@dialer.name} {@dialer.language} {@dialed.name} {@dialed.language}"
+}
+
+pub fn Entry.protocol_line(self) -> Text {
+  "ENTRY {@line.text()} {@time} {@stage.name} {@by} {@language} {@text}"
+}
