@@ -28,3 +28,6 @@
 - Interrupted calls get interpreters before calls that haven't begun, and older calls before newer.
 - Among chains of the same length, the relay favors interpreters who are on the call already, then
   those who also offer the opposite direction, then those whose last call was longest ago.
+- A question stays open when an interpreter is replaced, and the replacement is sent it. It's dropped
+  only if it's about the middle language of a chain that now goes another way.
+- An explanation that reaches an empty seat is only in the record, where the replacement can read it.

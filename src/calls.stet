@@ -3,7 +3,7 @@ import ./chains { Interpreter }
 import ./channels { Channel, Line }
 import ./notices { Message }
 import ./refusal { Refusal }
-import ./words { Caller, Direction, Language, LineId, Name }
+import ./words { Caller, Direction, LineId, Name }
 
 // An answered call is waiting until it has first had a chain in both directions.
 pub type Phase = ringing | waiting | live
@@ -69,11 +69,17 @@ pub fn Call.render(edit self, name: Name, id: LineId, text: Str) -> List<Message
   @channels[side].render(name, Line { number: id.number, text })
 }
 
-// The language that somebody on the call uses for this line.
-pub fn Call.language_written(self, name: Name, id: LineId) -> Language {
+pub fn Call.ask(edit self, name: Name, id: LineId, note: Str) -> List<Message> {
   side = @side_carrying(id)
-  @channels[side].language_written(name)
+  @channels[side].ask(name, id.number, note)
 }
+
+pub fn Call.explain(edit self, name: Name, id: LineId, text: Str) -> List<Message> {
+  side = @side_carrying(id)
+  @channels[side].explain(name, id.number, text)
+}
+
+pub fn Call.channel_carrying(self, id: LineId) -> read Channel { @channels[@side_carrying(id)] }
 
 fn Call.side_of(self, speaker: Name) -> Size? {
   @channels.find_where(channel => channel.speaker.name == speaker)

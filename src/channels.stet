@@ -1,5 +1,7 @@
 // One direction of a call: a speaker, a listener, the seats between them, and the lines on their
 // way. The methods return the messages that have to be sent.
+part questions
+
 import ./chains { Interpreter, Seat }
 import ./notices { Message, Notice }
 import ./refusal { Refusal }
@@ -20,6 +22,7 @@ pub type Channel {
   originals: List<Line> = [],
   // The oldest of those, as the first of two interpreters has put them.
   relayed: List<Line> = [],
+  questions: List<Question> = [],
 }
   claim chains.leads(@seats, Direction { source: @speaker.language, target: @listener.language })
 
@@ -62,6 +65,12 @@ pub fn Channel.language_written(self, name: Name) -> Language {
   if name == @speaker.name { return @speaker.language }
   at = @seat_of(name) else fail Refusal.not_yours
   @seats[at].direction.target
+}
+
+pub fn Channel.language_read(self, name: Name) -> Language {
+  if name == @listener.name { return @listener.language }
+  at = @seat_of(name) else fail Refusal.not_yours
+  @seats[at].direction.source
 }
 
 // The lines that have reached a seat and haven't been translated there, oldest first.
@@ -144,15 +153,21 @@ pub fn Channel.staff(edit self, candidates: [Interpreter]) -> List<Message> {
   released = @seats.filter(seat => not chain.has(seat)).filter_map(seat => seat.holder())
   var messages = released.map(to => Message { to, notice: :released(@call, @speaker.name) })
 
-  // Half-translated lines are no use to a chain that goes another way, so it starts from their
-  // originals.
-  if chain[0].direction != @seats[0].direction { @relayed.clear() }
+  if chain[0].direction != @seats[0].direction { @forget_middle_language() }
   former = replace(edit @seats, chain)
   for at, seat in @seats {
     if not former.has(seat) { messages.append(@briefing(at)) }
   }
 
   messages + @announcement()
+}
+
+// Half-translated lines are no use to a chain that goes another way, so it starts from their
+// originals. Nobody on it could answer a question about them, either.
+fn Channel.forget_middle_language(edit self) {
+  @relayed.clear()
+  ends = [@speaker.language, @listener.language]
+  @questions.retain(question => ends.has(question.language))
 }
 
 // Filling just the empty seats repeats the least work, so it wins a tie.
@@ -184,7 +199,11 @@ fn Channel.briefing(self, at: Size) -> List<Message> {
   seat = @seats[at]
   to = seat.holder() else panic("only a seat that has been filled is briefed")
   welcome = Message { to, notice: :assigned(@call, @speaker.name, seat.direction) }
-  [welcome] + @assignments(at, @unfinished(at))
+  questions = @questions_in(seat.direction.target).map(question => {
+    Message { to, notice: :question(@line_id(question.number), question.note) }
+  })
+
+  [welcome] + @assignments(at, @unfinished(at)) + questions
 }
 
 // Tells both callers who is in each seat.

@@ -134,3 +134,49 @@ test "a chain that works is kept when a shorter one turns up" {
   var channel = staffed_by(["ivo en>es", "mia es>fr"])
   expect channel.offer(["zoe en>fr"]).is_empty()
 }
+
+// ## Questions
+
+test "somebody can only ask about a line that has reached them" {
+  var channel = busy_pair()
+  (name, last) = each(("bo", 1), ("mia", 2), ("ivo", 4))
+  expect channel.ask(name, last + 1, "") fails :not_yours
+  expect channel.ask(name, 0, "") fails :not_yours
+  expect channel.ask("ann", 1, "") fails :not_yours
+  expect channel.ask(name, last, "").size == 1
+  expect channel.ask(name, last, "") fails :already_asked
+}
+
+test "only the one who was asked can explain, and only once" {
+  var channel = busy_pair()
+  _ = channel.ask("bo", 1, "")
+  expect channel.explain(each("ann", "ivo"), 1, "no") fails :no_question
+  expect channel.explain("bo", 1, "non") fails :not_yours
+  expect shown(channel.explain("mia", 1, "le chiffre")) == ["bo: EXPLANATION 7/ann/1 le chiffre"]
+  expect channel.explain("mia", 1, "encore") fails :no_question
+}
+
+test "an open question goes to the replacement, unless its language has left the chain" {
+  var channel = busy_pair()
+  _ = channel.ask("bo", 1, "un quoi ?")
+  _ = channel.ask("mia", 1, "")
+  for name in ["ivo", "mia"] { _ = channel.vacate(name) }
+  expect channel.hire(["abe en>es", "zoe es>fr"]).filter(line => line.contains("QUESTION"))
+    == ["abe: QUESTION 7/ann/1", "zoe: QUESTION 7/ann/1 un quoi ?"]
+
+  for name in ["abe", "zoe"] { _ = channel.vacate(name) }
+  expect channel.hire(["eve en>fr"]).last() == "eve: QUESTION 7/ann/1 un quoi ?"
+  expect channel.questions.size == 1
+}
+
+test "a listener's twenty questions don't stop the interpreter from passing one back" {
+  var channel = staffed_by(["zoe en>fr"])
+  for number in 1..=21 {
+    _ = channel.say("more")
+    _ = channel.translate("zoe", number, "encore")
+  }
+
+  for number in 1..=20 { _ = channel.ask("bo", number, "") }
+  expect channel.ask("bo", 21, "") fails :many_questions
+  expect shown(channel.ask("zoe", 20, "")) == ["ann: QUESTION 7/ann/20"]
+}

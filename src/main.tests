@@ -431,3 +431,44 @@ test "whatever fails, a translation that was confirmed or delivered is in the re
     expect was_saved or (was_dropped and reply != "OK" and not heard.contains("LINE"))
   })
 }
+
+// ## Clarification
+
+test "a question travels back to the speaker, and the explanation comes forward" {
+  with_server(() => {
+    _ = call_through([("ivo", "en>es"), ("mia", "es>fr"), ("zoe", "fr>en")])
+    _ = send("ann", "SAY Show me the returns.")
+    _ = send("ivo", "RENDER 1/ann/1 Muéstreme las devoluciones.")
+    _ = send("mia", "RENDER 1/ann/1 Montrez-moi les retours.")
+    for name in ["ann", "bo"] { _ = receive(name) }
+
+    expect send("bo", "ASK 1/ann/1 Quels retours ?") == "OK"
+    expect receive("mia") == "QUESTION 1/ann/1 Quels retours ?"
+    expect send("mia", "ASK 1/ann/1") == "OK"
+    expect receive("ivo") == "QUESTION 1/ann/1"
+    expect send("ivo", "ASK 1/ann/1 Which returns?") == "OK"
+    expect receive("ann") == "QUESTION 1/ann/1 Which returns?"
+
+    expect send("ann", "EXPLAIN 1/ann/1 The tally sheets.") == "OK"
+    expect receive("ivo") == "EXPLANATION 1/ann/1 The tally sheets."
+    expect send("ivo", "EXPLAIN 1/ann/1 Las actas.") == "OK"
+    expect receive("mia") == "EXPLANATION 1/ann/1 Las actas."
+    expect send("mia", "EXPLAIN 1/ann/1 Les procès-verbaux.") == "OK"
+    expect receive("bo") == "EXPLANATION 1/ann/1 Les procès-verbaux."
+
+    expect receive("zoe") == ""
+    expect listing("bo", "SHOW 1/ann/1") == """
+      OK
+      ENTRY 1/ann/1 said ann en Show me the returns.
+      ENTRY 1/ann/1 rendered ivo es Muéstreme las devoluciones.
+      ENTRY 1/ann/1 rendered mia fr Montrez-moi les retours.
+      ENTRY 1/ann/1 asked bo fr Quels retours ?
+      ENTRY 1/ann/1 asked mia es
+      ENTRY 1/ann/1 asked ivo en Which returns?
+      ENTRY 1/ann/1 explained ann en The tally sheets.
+      ENTRY 1/ann/1 explained ivo es Las actas.
+      ENTRY 1/ann/1 explained mia fr Les procès-verbaux.
+      END
+      """
+  })
+}

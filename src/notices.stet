@@ -12,6 +12,8 @@ pub type Notice =
   | line(id: LineId, text: Text)
   | delivered(LineId)
   | undelivered(LineId)
+  | question(id: LineId, note: Text)
+  | explanation(id: LineId, text: Text)
   | ended(call: Int, by: Name)
   | too_slow
 
@@ -28,6 +30,8 @@ pub fn Notice.text(self) -> Text {
     :line(id, text) => "LINE {id.text()} {text}"
     :delivered(id) => "DELIVERED {id.text()}"
     :undelivered(id) => "UNDELIVERED {id.text()}"
+    :question(id, note) => "QUESTION {id.text()} {note}".trim_end()
+    :explanation(id, text) => "EXPLANATION {id.text()} {text}"
     :ended(call, by) => "ENDED {call} {by}"
     :too_slow => "BYE too_slow"
   }

@@ -11,7 +11,14 @@ pub type Role = caller(Language) | interpreter(List<Direction>)
 pub data Greeting { name: Name, role: Role }
 
 // The commands that change something.
-pub type Command = call(Name) | answer(Name) | hang_up | say(Text) | render(id: LineId, text: Text)
+pub type Command =
+  | call(Name)
+  | answer(Name)
+  | hang_up
+  | say(Text)
+  | render(id: LineId, text: Text)
+  | ask(id: LineId, note: Text)
+  | explain(id: LineId, text: Text)
 
 // The commands that read the record.
 pub type Query = record(key: Text) | show(LineId)
@@ -33,15 +40,16 @@ pub fn parse_greeting(line: [u8]) -> Greeting {
 
 pub fn parse_request(line: [u8]) -> Request {
   (verb, rest) = split_verb(line)
+  (word, text) = split_word(rest)
   match verb {
     "CALL" => :command(:call(parse_name(rest)))
     "ANSWER" => :command(:answer(parse_name(rest)))
     "HANGUP" => without_arguments(rest, :command(:hang_up))
     "SAY" => :command(:say(parse_text(rest)))
-    "RENDER" => {
-      (id, text) = split_word(rest)
-      :command(:render(parse_line_id(id), parse_text(text)))
-    }
+    "RENDER" => :command(:render(parse_line_id(word), parse_text(text)))
+    "ASK" =>
+      :command(:ask(parse_line_id(word), if text.is_empty() { "" } else { parse_text(text) }))
+    "EXPLAIN" => :command(:explain(parse_line_id(word), parse_text(text)))
     "RECORD" => :query(:record(parse_text(rest)))
     "SHOW" => :query(:show(parse_line_id(rest)))
     "QUIT" => without_arguments(rest, :quit)

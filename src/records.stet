@@ -7,7 +7,7 @@ const page_size = 100
 // Whoever has the `key` may read the call's record.
 pub data Heading { key: Text, dialer: Caller, dialed: Caller }
 
-pub type Stage = said | rendered
+pub type Stage = said | rendered | asked | explained
 
 pub data Entry {
   line: LineId,
@@ -95,5 +95,5 @@ pub fn Heading.callers_text(self) -> Text {
 }
 
 pub fn Entry.protocol_line(self) -> Text {
-  "ENTRY {@line.text()} {@time} {@stage.name} {@by} {@language} {@text}"
+  "ENTRY {@line.text()} {@time} {@stage.name} {@by} {@language} {@text}".trim_end()
 }

@@ -13,5 +13,8 @@ pub table Refusal | hint: Str {
   backlog         | "too many of your lines are still on their way"
   not_yours       | "you have no such part in that line"
   not_next        | "that is not your oldest unfinished line"
+  already_asked   | "a question about that line is waiting for its answer"
+  many_questions  | "too many of your questions are waiting for answers"
+  no_question     | "nobody is waiting for you to explain that line"
   no_record       | "no record has that key"
 }

@@ -45,6 +45,8 @@ pub fn run(edit state: State, name: Name, command: Command, now: Moment) -> Text
     :hang_up => hang_up(edit state, name)
     :say(text) => return "OK {say(edit state, name, text, now).text()}"
     :render(id, text) => render(edit state, name, id, text, now)
+    :ask(id, note) => ask(edit state, name, id, note, now)
+    :explain(id, text) => explain(edit state, name, id, text, now)
   }
 
   "OK"
@@ -109,8 +111,28 @@ fn render(edit state: State, name: Name, id: LineId, text: Str, now: Moment) {
   if call.needs_interpreters() { staffing.staff_calls(edit state) }
 }
 
+fn ask(edit state: State, name: Name, id: LineId, note: Str, now: Moment) {
+  var call = state.call_of(name) else fail Refusal.no_call
+  messages = call.ask(name, id, note)
+  state.records.add(entry(call, id, :asked, name, note, now))
+  state.save_call(call, messages)
+}
+
+fn explain(edit state: State, name: Name, id: LineId, text: Str, now: Moment) {
+  var call = state.call_of(name) else fail Refusal.no_call
+  messages = call.explain(name, id, text)
+  state.records.add(entry(call, id, :explained, name, text, now))
+  state.save_call(call, messages)
+}
+
 fn entry(call: Call, line: LineId, stage: Stage, by: Name, text: Str, time: Moment) -> Entry {
-  Entry { line, time, stage, by, language: call.language_written(by, line), text }
+  channel = call.channel_carrying(line)
+  language = match stage {
+    :said | :rendered | :explained => channel.language_written(by)
+    :asked => channel.language_read(by)
+  }
+
+  Entry { line, time, stage, by, language, text }
 }
 
 // Returns the reply's first line, and which entries follow it.
