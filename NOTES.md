@@ -31,3 +31,5 @@
 - A question stays open when an interpreter is replaced, and the replacement is sent it. It's dropped
   only if it's about the middle language of a chain that now goes another way.
 - An explanation that reaches an empty seat is only in the record, where the replacement can read it.
+- An interpreter who has a line to translate and sends nothing for five minutes counts as having
+  left. That time doesn't run while they wait for an explanation in that direction.

@@ -78,6 +78,18 @@ fn Channel.unfinished(self, at: Size) -> [Line] {
   if at == 0 { @originals[@relayed.size..] } else { @relayed }
 }
 
+// The interpreters who have a line to translate, and aren't waiting for an explanation.
+pub fn Channel.awaited(self) -> List<Name> {
+  var names = List<Name>()
+  for at, seat in @seats {
+    name = seat.holder() else continue
+    has_asked = not @questions_in(seat.direction.source).is_empty()
+    if not @unfinished(at).is_empty() and not has_asked { names.push(name) }
+  }
+
+  names
+}
+
 // ## Passing lines along
 
 // The new line's number is what `spoken` then returns.

@@ -472,3 +472,38 @@ test "a question travels back to the speaker, and the explanation comes forward"
       """
   })
 }
+
+// ## Silence
+
+test "an interpreter who sits silently on a line for five minutes is replaced" {
+  with_server(() => {
+    _ = call_through([("ivo", "en>fr fr>en"), ("zoe", "en>fr")])
+    wait(2h)  // Silence doesn't count while there's nothing to translate.
+    _ = send("ann", "SAY one")
+    wait(4m)
+    expect send("ivo", "PING") == "TRANSLATE 1/ann/1 en>fr one\nOK"
+
+    wait(4m)
+    _ = send("ann", "SAY two")
+    wait(50s)
+    expect receive("zoe") == ""
+    wait(20s)
+    expect receive("ivo") == "TRANSLATE 1/ann/2 en>fr two\nBYE silent"
+    expect receive("zoe")
+      == "ASSIGNED 1 ann en>fr\nTRANSLATE 1/ann/1 en>fr one\nTRANSLATE 1/ann/2 en>fr two"
+  })
+}
+
+test "an interpreter's five minutes don't run while they wait for an explanation" {
+  with_server(() => {
+    _ = call_through([("ivo", "en>fr fr>en")])
+    _ = send("ann", "SAY one")
+    _ = send("ivo", "ASK 1/ann/1")
+    wait(1h)
+    _ = send("ann", "EXPLAIN 1/ann/1 the number")
+    wait(4m)
+    expect receive("ivo") == "EXPLANATION 1/ann/1 the number"
+    wait(2m)
+    expect receive("ivo") == "BYE silent"
+  })
+}

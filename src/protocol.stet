@@ -24,7 +24,7 @@ pub type Command =
 pub type Query = record(key: Text) | show(LineId)
 
 // Every line after the greeting.
-pub type Request = command(Command) | query(Query) | quit
+pub type Request = command(Command) | query(Query) | ping | quit
 
 pub fn parse_greeting(line: [u8]) -> Greeting {
   (verb, rest) = split_verb(line)
@@ -52,6 +52,7 @@ pub fn parse_request(line: [u8]) -> Request {
     "EXPLAIN" => :command(:explain(parse_line_id(word), parse_text(text)))
     "RECORD" => :query(:record(parse_text(rest)))
     "SHOW" => :query(:show(parse_line_id(rest)))
+    "PING" => without_arguments(rest, :ping)
     "QUIT" => without_arguments(rest, :quit)
     else => fail Refusal.unknown
   }

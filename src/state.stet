@@ -25,12 +25,17 @@ pub PersonIndexes is store.Indexes<Name, Person> {
   }
 }
 
-pub data CallIndexes { member: store.Index<Name>, place_in_line: store.Index<Int> }
+pub data CallIndexes {
+  member: store.Index<Name>,
+  place_in_line: store.Index<Int>,
+  awaited: store.Index<Name>,
+}
 
 pub CallIndexes is store.Indexes<Int, Call> {
   fn add_keys(edit self, _number: Int, call: Call) {
     // Nobody is on two calls. The store refuses any change that would break this.
     for name in call.members() { @member.add_unique(name) }
+    for name in call.channels.flat_map(channel => channel.awaited()) { @awaited.add(name) }
 
     // A conversation that's been interrupted comes before one that hasn't begun, and then the older
     // call comes first.
@@ -67,6 +72,8 @@ pub fn State.call_of(self, name: Name) -> Call? {
 }
 
 pub fn State.is_on_call(self, name: Name) -> Bool { @calls.count_by(it => it.member, name) > 0 }
+
+pub fn State.is_awaited(self, name: Name) -> Bool { @calls.count_by(it => it.awaited, name) > 0 }
 
 pub fn State.save_call(edit self, take call: Call, messages: [Message]) {
   @calls.put(call.number, call)

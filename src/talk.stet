@@ -12,6 +12,7 @@ import ./protocol
 import ./records
 import ./refusal { Refusal }
 import ./relay
+import ./silence { SilenceTimer }
 import ./state { database }
 import ./words { Name }
 
@@ -47,11 +48,11 @@ pub fn handle_connection(edit connection: listener.Connection) {
   }
 
   connection.send("OK {session.name}\n")
-  connection.idle_timeout = forever  // People wait for calls. TCP keepalive drops a dead one.
   serve(edit connection, session.name)
 }
 
 fn serve(edit connection: listener.Connection, name: Name) {
+  var timer = SilenceTimer(Clock.monotonic())
   loop {
     notices = take_notices(name) catch e { fail aborted_by(e) }
     for notice in notices {
@@ -60,8 +61,10 @@ fn serve(edit connection: listener.Connection, name: Name) {
     }
 
     news = database.watch(state => state.outboxes.has_notices(name)) catch e { fail aborted_by(e) }
+    connection.idle_timeout = timer.allowance(database.state().is_awaited(name), Clock.monotonic())
     connection.mark_idle()
     line = connection.read_line_or(max_line_size, news.key, () => news.is_due()) else continue
+    timer = SilenceTimer(Clock.monotonic())
     should_go_on = respond(edit connection, name, line) catch e {
       match e {
         Refusal(reason) => connection.send(refusal_line(reason))
@@ -87,6 +90,7 @@ fn respond(edit connection: listener.Connection, name: Name, line: [u8]) -> Bool
       connection.send("{reply}\n")
     }
     :query(query) => send_entries(edit connection, name, query)
+    :ping => connection.send("OK\n")
     :quit => {
       connection.send("BYE quit\n")
       return false
