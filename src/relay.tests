@@ -1,0 +1,271 @@
+// Plays long random sessions, and checks the rules in NOTES.md after each step. The observer knows
+// only what people sent and were sent, and uses none of the relay's own logic.
+import random
+import ./notices { Notice }
+import ./words { Direction, Language }
+
+const languages: List<Language> = ["en", "fr", "es", "de"]
+const caller_names: List<Name> = ["ann", "bo", "cy", "di"]
+const interpreter_names: List<Name> = ["ivo", "mia", "zoe", "abe", "eve"]
+
+// An interpreter's job for one speaker, with the lines that they've been sent and haven't finished.
+data Desk { name: Name, direction: Direction, lines: List<(Int, Text)> = [] }
+
+// One speaker's half of an answered call.
+data Stream {
+  call: Int,
+  listener: Name,
+  direction: Direction,
+  has_begun: Bool = false,
+  desks: List<Desk> = [],
+  // For each line, what was said and then each translation of it.
+  wordings: List<List<(Language, Text)>> = [],
+  heard: Int = 0,
+  // The translations that have been made since the chain last went another way.
+  finished: Set<(Int, Text)> = Set(),
+  route: List<Direction> = [],
+}
+
+data Observer {
+  state: State = State {},
+  speaks: Map<Name, Language> = Map(),
+  offers: Map<Name, List<Direction>> = Map(),
+  rung_by: Map<Name, Name> = Map(),
+  streams: Map<Name, Stream> = Map(),
+  accepted: List<(LineId, Name, Text)> = [],
+}
+
+// ## Acting
+
+fn Observer.step(edit self, edit rng: random.Rng, text: Str) {
+  caller = caller_names[rng.below(caller_names.size)]
+  interpreter = interpreter_names[rng.below(interpreter_names.size)]
+  match rng.below(40) {
+    0..=2 => @toggle_interpreter(edit rng, interpreter)
+    3 => if rng.below(3) == 0 or not @speaks.has(caller) { @toggle_caller(edit rng, caller) }
+    4 => if rng.below(2) == 0 { _ = @attempt(caller, :hang_up) }
+    5..=8 => _ = @attempt(caller, :call(caller_names[rng.below(caller_names.size)]))
+    9..=12 => if @rung_by.get(caller) is some(dialer) { _ = @attempt(caller, :answer(dialer)) }
+    13..=19 => @speak(caller, text)
+    20..=22 => {
+      // Anybody tries anything on any line, and mostly should be refused.
+      stream = @streams.get(caller) else return
+      id = LineId {
+        call: stream.call,
+        speaker: caller,
+        number: rng.below(stream.wordings.size + 2),
+      }
+
+      @translate(if rng.below(4) == 0 { stream.listener } else { interpreter }, id, text)
+    }
+    else => {
+      stream = @streams.get(caller) else return
+      desk = rng.choice(stream.desks) else return
+      (number, _) = desk.lines.first() else return
+      @translate(desk.name, LineId { call: stream.call, speaker: caller, number }, text)
+    }
+  }
+}
+
+fn Observer.toggle_caller(edit self, edit rng: random.Rng, name: Name) {
+  if @speaks.swap_remove(name) is not none { return leave(edit @state, name, name) }
+  language = languages[rng.below(3)]
+  @speaks[name] = language
+  dial_in(edit @state, Greeting { name, role: :caller(language) }, name)
+}
+
+fn Observer.toggle_interpreter(edit self, edit rng: random.Rng, name: Name) {
+  if @offers.swap_remove(name) is not none {
+    for _, edit stream in @streams { stream.desks.retain(desk => desk.name != name) }
+    return leave(edit @state, name, name)
+  }
+
+  pairs = languages.flat_map(source => languages.map(target => Direction { source, target }))
+  offers = pairs.filter(pair => pair.source != pair.target and rng.below(3) == 0)
+  @offers[name] = offers
+  dial_in(edit @state, Greeting { name, role: :interpreter(offers) }, name)
+}
+
+// Returns the reply, or none if the command was refused.
+fn Observer.attempt(edit self, name: Name, command: Command) -> Text? {
+  if not (@speaks.has(name) or @offers.has(name)) { return none }
+  var draft = copy @state
+  reply = run(edit draft, name, command, Moment.epoch()) catch _ { return none }
+  @state = draft
+  reply
+}
+
+fn Observer.speak(edit self, name: Name, text: Str) {
+  reply = @attempt(name, :say(text))
+  edit stream = @streams.get(name) else {
+    expect reply is none
+    return
+  }
+
+  expect (reply is none) == (stream.wordings.size - stream.heard == 50)
+  if reply is none { return }
+  stream.wordings.push([(stream.direction.source, text)])
+  expect reply == "OK {stream.call}/{name}/{stream.wordings.size}"
+  @accepted.push(
+    (LineId { call: stream.call, speaker: name, number: stream.wordings.size }, name, text)
+  )
+}
+
+fn Observer.translate(edit self, name: Name, id: LineId, text: Str) {
+  reply = @attempt(name, :render(id, text))
+  edit stream = @streams[id.speaker]
+  at = stream.desks.find_where(desk => desk.name == name and desk.lines.first()?.0 == id.number)
+  expect (reply is none) == (at is none)
+
+  edit desk = stream.desks[at else return]
+  _ = desk.lines.remove(0)
+  stream.wordings[id.number - 1].push((desk.direction.target, text))
+  stream.finished.add((id.number, desk.direction.text()))
+  @accepted.push((id, name, text))
+}
+
+// ## Watching
+
+fn Observer.read_notices(edit self) {
+  for name in caller_names + interpreter_names {
+    for notice in @state.outboxes.drain(name) { @observe(name, notice) }
+  }
+}
+
+fn Observer.observe(edit self, name: Name, notice: Notice) {
+  match notice {
+    :ring(dialer) => @rung_by[name] = dialer.name
+    :connected(call, other, _) => {
+      direction = Direction { source: @speaks[name], target: other.language }
+      @streams[name] = Stream { call, listener: other.name, direction }
+    }
+    :ended(call, _) => @streams.retain((_, stream) => stream.call != call)
+    :chain(speaker, seats) => {
+      // The listener's copy may be read before the speaker's CONNECTED.
+      if name == speaker {
+        @streams[speaker].take_route(seats.map(seat => seat.direction))
+      }
+    }
+    :assigned(call, speaker, direction) => {
+      expect @offers[name].has(direction)  // Rule 1
+      expect @streams[speaker].call == call
+      @streams[speaker].desks.push(Desk { name, direction })
+      @streams[speaker].has_begun = true
+    }
+    :released(_, speaker) => {
+      edit desks = @streams[speaker].desks
+      at = desks.find_where(desk => desk.name == name) else panic("released from no seat")
+      expect desks.remove(at).lines.is_empty()
+    }
+    :translate(id, direction, text) => {
+      edit stream = @streams[id.speaker]
+      expect stream.call == id.call and stream.latest(id.number, direction.source) == text
+      expect not stream.finished.has((id.number, direction.text()))  // Rule 4: not too much
+
+      edit desk = stream.desks.first_where(desk => desk.name == name) else panic("no such seat")
+      expect desk.direction == direction
+      expect desk.lines.all(((earlier, _)) => earlier < id.number)
+      desk.lines.push((id.number, text))
+    }
+    :line(id, text) => {
+      edit stream = @streams[id.speaker]
+      expect name == stream.listener and id.call == stream.call  // Rule 7
+      expect id.number == stream.heard + 1                       // Rule 3
+      expect stream.latest(id.number, stream.direction.target) == text
+      stream.heard += 1
+    }
+    :delivered(_) | :undelivered(_) => {}
+    :question(_, _) | :explanation(_, _) | :too_slow => panic("nothing here causes that")
+  }
+}
+
+fn Stream.latest(self, number: Int, wanted: Language) -> Text? {
+  (try @wordings[number - 1].last_where(((language, _)) => language == wanted)).1
+}
+
+fn Stream.take_route(edit self, take route: List<Direction>) {
+  if route != @route { @finished.clear() }
+  @route = route
+}
+
+fn Stream.is_staffed(self) -> Bool { @desks.size == @route.size }
+
+fn Stream.is_idle(self) -> Bool { @desks.all(desk => desk.lines.is_empty()) }
+
+// ## Checking
+
+fn Observer.calls_of(self, name: Name) -> Set<Int> {
+  served = @streams.values().filter(stream => stream.desks.any(desk => desk.name == name))
+  Set.of(served.map(stream => stream.call))
+}
+
+fn Observer.available_to(self, call: Int) -> List<Name> {
+  @offers.keys().filter(name => @calls_of(name).keys().all(other => other == call))
+}
+
+// Tries every interpreter and every pair.
+fn Observer.fewest_needed(self, wanted: Direction, names: [Name]) -> Int? {
+  if wanted.source == wanted.target { return 0 }
+  if names.any(name => @offers[name].has(wanted)) { return 1 }
+  for middle in languages {
+    firsts = names.filter(name => @offers[name].has(Direction { ..wanted, target: middle }))
+    seconds = names.filter(name => @offers[name].has(Direction { ..wanted, source: middle }))
+    if firsts.any(first => seconds.any(second => first != second)) { return 2 }
+  }
+
+  none
+}
+
+fn Observer.check_rules(self, before: Observer) {
+  for name in @offers.keys() { expect @calls_of(name).size <= 1 }  // Rule 2
+
+  for speaker, stream in @streams {
+    available = @available_to(stream.call)
+    if stream.is_staffed() {
+      // Rule 4, not too little: each line that hasn't arrived is with exactly one interpreter.
+      held = stream.desks.flat_map(desk => desk.lines.map(((number, _)) => number))
+      expect held.sorted()
+        == List.filled_by(stream.wordings.size - stream.heard, i => stream.heard + i + 1)
+    } else if stream.has_begun or @streams[stream.listener].has_begun {
+      // Nobody waits while a chain is free.
+      expect not stream.is_idle() or @fewest_needed(stream.direction, available) is none
+    } else {
+      expect @fewest_needed(stream.direction, available) is none
+        or @fewest_needed(@streams[stream.listener].direction, available) is none
+    }
+
+    // Rule 5: a pair isn't newly seated while one person, who was free throughout, could do it.
+    former = before.streams.get(speaker)?.desks else []
+    if stream.desks.size == 2
+        and not stream.desks.any(desk => former.any(it => it.name == desk.name)) {
+      always_free = available.filter(name => before.calls_of(name).is_empty())
+      expect @fewest_needed(stream.direction, always_free) != 1
+    }
+  }
+}
+
+// Rule 6
+fn Observer.check_records(self) {
+  for call, expected in @accepted.group_by(((id, _, _)) => id.call) {
+    var found = List<(LineId, Name, Text)>(), last: (Int, Int)? = none
+    loop {
+      page = @state.records.page(:call(call), last)
+      last = (page.last() else break).0
+      found.extend(page.map(((_, entry)) => (entry.line, entry.by, entry.text)))
+    }
+
+    expect found == expected
+  }
+}
+
+test "the rules hold through random calls, lines and departures" {
+  var rng = random.new(each(0..60)), observer = Observer {}
+  for step in 0..1_000 {
+    before = copy observer
+    observer.step(edit rng, "text {step}")
+    observer.read_notices()
+    observer.check_rules(before)
+  }
+
+  observer.check_records()
+}
