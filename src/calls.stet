@@ -104,9 +104,9 @@ pub fn Call.staff(edit self, free: [Interpreter]) -> List<Message> {
     // Whoever the first side has just hired or released can take the second.
     candidates = staffed.seated() + @seated() + ranked_for(@channels[side].direction(), free)
     messages.append(staffed.channels[side].staff(candidates))
+    if @phase is :waiting and staffed.channels[side].has_empty_seat() { return [] }
   }
 
-  if @phase is :waiting and staffed.needs_interpreters() { return [] }
   @phase = :live
   @channels = staffed.channels
   messages
@@ -119,7 +119,8 @@ fn Call.seated(self) -> List<Interpreter> {
 // To tie up few people, this puts first those who could also take the opposite direction.
 fn ranked_for(wanted: Direction, free: [Interpreter]) -> List<Interpreter> {
   opposite = Direction { source: wanted.target, target: wanted.source }
-  free.sorted_by(interpreter => not interpreter.offers.has(opposite))
+  free.filter(interpreter => interpreter.offers.has(opposite))
+    + free.filter(interpreter => not interpreter.offers.has(opposite))
 }
 
 // Tells the callers about each chain that has an empty seat.

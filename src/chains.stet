@@ -1,7 +1,7 @@
 // Finds the shortest chain of interpreters for one direction of a call.
-import ./words { Direction, Language, Name }
+import ./words { Direction, Language, Name, Offers }
 
-pub data Interpreter { name: Name, offers: List<Direction> }
+pub data Interpreter { name: Name, offers: Offers }
 
 // One link of a chain. It's empty until it's filled, and again when its interpreter leaves.
 pub data Seat { direction: Direction, interpreter: Interpreter? = none }
@@ -34,7 +34,7 @@ pub spec fn can_use_one(wanted: Direction, candidates: [Interpreter]) -> Bool {
 pub spec fn can_use_two(wanted: Direction, candidates: [Interpreter]) -> Bool {
   any first in candidates {
     any second in candidates {
-      first.name != second.name and any offer in first.offers {
+      first.name != second.name and any offer in first.offers.value {
         offer.source == wanted.source
           and second.offers.has(Direction { source: offer.target, target: wanted.target })
       }
@@ -63,13 +63,13 @@ pub fn shortest(wanted: Direction, candidates: [Interpreter]) -> List<Seat>? {
   if wanted.source == wanted.target { return List<Seat>() }
   if fill(wanted, candidates, none) is some(seat) { return [seat] }
 
-  // With this set, a pair is only looked for by way of a language that somebody can finish from.
-  pivots = languages_into(wanted.target, candidates)
+  finishers = by_language_into(wanted.target, candidates)
   for first in candidates {
-    for offer in first.offers {
-      if offer.source != wanted.source or not pivots.has(offer.target) { continue }
+    for offer in first.offers.value {
+      if offer.source != wanted.source { continue }
+      seconds = finishers.get(offer.target) else continue
       onward = Direction { source: offer.target, target: wanted.target }
-      if fill(onward, candidates, first.name) is some(second) {
+      if fill(onward, seconds, first.name) is some(second) {
         return [Seat { direction: offer, interpreter: first }, second]
       }
     }
@@ -92,17 +92,18 @@ pub fn fill(direction: Direction, candidates: [Interpreter], partner: Name?) -> 
   Seat { direction, interpreter: chosen }
 }
 
-fn languages_into(target: Language, candidates: [Interpreter]) -> Set<Language> {
-  claim every candidate in candidates {
-    every offer in candidate.offers { offer.target != target or result.has(offer.source) }
-  }
-
-  var sources = Set<Language>()
+// For each language, the candidates who work from it into `target`. With this, finding a pair
+// doesn't take trying every pair.
+fn by_language_into(
+  target: Language,
+  candidates: [Interpreter],
+) -> Map<Language, List<Interpreter>> {
+  var groups = Map<Language, List<Interpreter>>()
   for candidate in candidates {
-    for offer in candidate.offers {
-      if offer.target == target { sources.add(offer.source) }
+    for offer in candidate.offers.value {
+      if offer.target == target { groups.get_or_insert(offer.source, []).push(candidate) }
     }
   }
 
-  sources
+  groups
 }

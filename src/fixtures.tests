@@ -11,5 +11,5 @@ pub fn direction(text: Str) -> Direction {
 // Reads a name and its offers, such as "ivo en>fr fr>en".
 pub fn interpreter(text: Str) -> Interpreter {
   words = text.words().list()
-  Interpreter { name: words[0], offers: words[1..].map(word => direction(word)) }
+  Interpreter { name: words[0], offers: Frozen.of(words[1..].map(word => direction(word))) }
 }

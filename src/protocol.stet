@@ -1,11 +1,11 @@
 // Parses the lines that clients send. README.md describes them.
 import ./refusal { Refusal }
-import ./words { Direction, Language, LineId, Name }
+import ./words { Direction, Language, LineId, Name, Offers }
 
-const max_offers = 32
+const max_offers = 20
 const max_text_size = 2_000
 
-pub type Role = caller(Language) | interpreter(List<Direction>)
+pub type Role = caller(Language) | interpreter(Offers)
 
 // The first line of a connection.
 pub data Greeting { name: Name, role: Role }
@@ -80,10 +80,10 @@ fn parse_language(word: Str) -> Language {
   Language.of(word.lower_ascii()) else fail Refusal.malformed
 }
 
-fn parse_offers(text: Str) -> List<Direction> {
+fn parse_offers(text: Str) -> Offers {
   offers = text.words().map(word => parse_direction(word))
   if offers.is_empty() or offers.size > max_offers { fail Refusal.malformed }
-  offers
+  Frozen.of(offers)
 }
 
 fn parse_direction(word: Str) -> Direction {

@@ -2,7 +2,8 @@ test "a greeting is read in any case, with any spacing" {
   expect parse_greeting("caller  Ann pt-BR ") == Greeting { name: "ann", role: :caller("pt-br") }
 
   offers = [Direction { source: "en", target: "fr" }, Direction { source: "fr", target: "es" }]
-  expect parse_greeting("INTERPRETER ivo EN>fr  fr>es").role == :interpreter(copy offers)
+  expect parse_greeting("INTERPRETER ivo EN>fr  fr>es").role
+    == :interpreter(Frozen.of(copy offers[..]))
 }
 
 test "a badly written greeting is refused" {
@@ -20,11 +21,11 @@ test "a badly written greeting is refused" {
   expect parse_greeting(line) fails :malformed
 }
 
-test "a name has up to 35 characters, and an interpreter up to 32 directions" {
+test "a name has up to 35 characters, and an interpreter up to 20 directions" {
   expect parse_greeting("CALLER {"a".repeat(35)} en").name.size == 35
   expect parse_greeting("CALLER {"a".repeat(36)} en") fails :malformed
-  expect parse_greeting("INTERPRETER ivo{" en>fr".repeat(32)}").name == "ivo"
-  expect parse_greeting("INTERPRETER ivo{" en>fr".repeat(33)}") fails :malformed
+  expect parse_greeting("INTERPRETER ivo{" en>fr".repeat(20)}").name == "ivo"
+  expect parse_greeting("INTERPRETER ivo{" en>fr".repeat(21)}") fails :malformed
 }
 
 test "a request with too few or too many arguments is refused" {

@@ -34,7 +34,7 @@ pub fn leave(edit state: State, name: Name, session: Str) {
 fn replace_interpreter(edit state: State, take call: Call, name: Name) {
   messages = call.vacate(name)
   state.save_call(call, messages)
-  staffing.staff_calls(edit state)
+  staffing.staff_call(edit state, call.number)
 }
 
 // Returns the reply.
@@ -75,7 +75,7 @@ fn answer(edit state: State, name: Name, dialer: Name) {
   var call = state.call_of(name) else fail Refusal.not_ringing
   messages = call.answer(name, dialer)
   state.save_call(call, messages)
-  staffing.staff_calls(edit state)
+  staffing.staff_call(edit state, call.number)
 
   answered = state.call_of(name) else panic("staffing ends no call")
   state.outboxes.post(answered.shortages())
@@ -108,7 +108,7 @@ fn render(edit state: State, name: Name, id: LineId, text: Str, now: Moment) {
   state.save_call(call, messages)
 
   // A broken chain may have been waiting for this interpreter to finish.
-  if call.needs_interpreters() { staffing.staff_calls(edit state) }
+  if call.needs_interpreters() { staffing.staff_call(edit state, call.number) }
 }
 
 fn ask(edit state: State, name: Name, id: LineId, note: Str, now: Moment) {

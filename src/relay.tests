@@ -83,7 +83,7 @@ fn Observer.toggle_interpreter(edit self, edit rng: random.Rng, name: Name) {
   pairs = languages.flat_map(source => languages.map(target => Direction { source, target }))
   offers = pairs.filter(pair => pair.source != pair.target and rng.below(3) == 0)
   @offers[name] = offers
-  dial_in(edit @state, Greeting { name, role: :interpreter(offers) }, name)
+  dial_in(edit @state, Greeting { name, role: :interpreter(Frozen.of(offers)) }, name)
 }
 
 // Returns the reply, or none if the command was refused.

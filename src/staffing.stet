@@ -3,19 +3,24 @@ import ./calls { Call }
 import ./chains { Interpreter }
 import ./state { State }
 
-// Call this whenever an interpreter may have become free, or a call may have come to need one.
+// Call this whenever an interpreter may have become free.
 pub fn staff_calls(edit state: State) {
-  while staff_next_call(edit state) {}
+  while staff_first_of(edit state, state.calls.all_by(it => it.place_in_line).keys()) {}
 }
 
-// Fills seats on the first call in line that can have any, and returns whether there was one.
-fn staff_next_call(edit state: State) -> Bool {
-  in_line = state.calls.all_by(it => it.place_in_line).keys()
-  if in_line.is_empty() { return false }
+// Call this when one call's needs have changed. It can't jump the line, since the calls ahead of it
+// have already taken whoever they could use. But it may release somebody.
+pub fn staff_call(edit state: State, number: Int) {
+  if staff_first_of(edit state, [number]) { staff_calls(edit state) }
+}
+
+// Fills seats on the first of these calls that can have any, and returns whether there was one.
+fn staff_first_of(edit state: State, numbers: [Int]) -> Bool {
+  if numbers.is_empty() { return false }
 
   free = free_interpreters(state)
-  for number in in_line {
-    var call = state.calls.get(number) else panic("the index has just listed this call")
+  for number in numbers {
+    var call = state.calls.get(number) else panic("only open calls are staffed")
     messages = call.staff(free)
     if messages.is_empty() { continue }
 

@@ -19,7 +19,7 @@ import ./words { Name }
 const max_line_size = 4_096
 
 pub const options: listener.Options = listener.Options {
-  max_connections: 2_000,
+  max_connections: 1_000,
   files_per_connection: 0,
   read_timeout: 60s,
   shutdown_timeout: 4s,

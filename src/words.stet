@@ -15,6 +15,9 @@ pub data Direction { source: Language, target: Language }
 
 pub fn Direction.text(self) -> Text { "{@source}>{@target}" }
 
+// An interpreter's directions. Each search for a chain copies them, so they're shared.
+pub type Offers = Frozen<List<Direction>>
+
 pub data Caller { name: Name, language: Language }
 
 // Names one spoken line at every stage. It's written `7/ann/3`, for Ann's third line on call 7. The

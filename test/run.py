@@ -1,17 +1,24 @@
 #!/usr/bin/env python3
 """Drives the built relay over real sockets. The test runner sets PROGRAM and PORT."""
+import contextlib
 import os
+import resource
 import socket
 import subprocess
+import time
 
 PORT = int(os.environ["PORT"])
 
 
-def start_server():
+@contextlib.contextmanager
+def running_server():
     command = [os.environ["PROGRAM"], "--listen", f"127.0.0.1:{PORT}"]
-    server = subprocess.Popen(command, stdout=subprocess.PIPE, text=True)
-    assert server.stdout.readline() == f"listening on 127.0.0.1:{PORT}\n"
-    return server
+    with subprocess.Popen(command, stdout=subprocess.PIPE, text=True) as server:
+        try:
+            assert server.stdout.readline() == f"listening on 127.0.0.1:{PORT}\n"
+            yield server
+        finally:
+            server.kill()
 
 
 class Client:
@@ -42,15 +49,154 @@ def dial_in(role, name, details):
     return client
 
 
+def connect(dialer_name, dialer_language, dialed_name, dialed_language):
+    """Returns both callers, the call's number and its record's key."""
+    dialer = dial_in("CALLER", dialer_name, dialer_language)
+    dialed = dial_in("CALLER", dialed_name, dialed_language)
+    dialer.send(f"CALL {dialed_name}")
+    number = dialer.read().removeprefix("OK ")
+    dialed.expect(f"RING {dialer_name} {dialer_language}")
+    dialed.send(f"ANSWER {dialer_name}")
+    dialed.expect("OK")
+    key = dialer.read().split()[-1]
+    dialed.expect(f"CONNECTED {number} {dialer_name} {dialer_language} {key}")
+    if dialer_language != dialed_language:
+        for caller in (dialer, dialer, dialed, dialed):
+            assert caller.read().startswith("CHAIN")
+    return dialer, dialed, number, key
+
+
+def longest_text(label):
+    return label.ljust(2000, "x")
+
+
+def replace_with_a_full_backlog(server):
+    """The largest resend, and a record of many pages that outlasts a kill."""
+    ivo = dial_in("INTERPRETER", "ivo", "en>fr fr>en")
+    ann, bo, call, key = connect("ann", "en", "bo", "fr")
+    entries = []
+    for round_number in range(10):
+        numbers = range(50 * round_number + 1, 50 * round_number + 51)
+        for n in numbers:
+            ann.send(f"SAY {longest_text(f'en{n}')}")
+            ann.expect(f"OK {call}/ann/{n}")
+            entries.append(f"{call}/ann/{n} said ann en {longest_text(f'en{n}')}")
+        ann.send("SAY one too many")
+        assert ann.read().startswith("ERR backlog")
+
+        ivo.close()
+        name = f"ivo-{round_number}"
+        ivo = dial_in("INTERPRETER", name, "en>fr fr>en")
+        ivo.expect(f"ASSIGNED {call} ann en>fr")
+        ivo.expect(*(f"TRANSLATE {call}/ann/{n} en>fr {longest_text(f'en{n}')}" for n in numbers))
+        ivo.expect(f"ASSIGNED {call} bo fr>en")
+        for caller in (ann, bo):
+            caller.expect("CHAIN ann en>fr:?", "CHAIN bo fr>en:?")
+            caller.expect(f"CHAIN ann en>fr:{name}", f"CHAIN bo fr>en:{name}")
+
+        for n in numbers:
+            ivo.send(f"RENDER {call}/ann/{n} {longest_text(f'fr{n}')}")
+            ivo.expect("OK")
+            bo.expect(f"LINE {call}/ann/{n} {longest_text(f'fr{n}')}")
+            ann.expect(f"DELIVERED {call}/ann/{n}")
+            entries.append(f"{call}/ann/{n} rendered {name} fr {longest_text(f'fr{n}')}")
+
+    server.kill()
+    server.wait()
+    with running_server():
+        reader = dial_in("CALLER", "cy", "de")
+        reader.send(f"RECORD {key}")
+        reader.expect(f"OK {call} ann en bo fr")
+        for entry in entries:
+            kind, line, _time, rest = reader.read().split(" ", 3)
+            assert (kind, f"{line} {rest}") == ("ENTRY", entry)
+        reader.expect("END")
+
+
+def talk_on_many_calls(_server):
+    """As many people as fit are on calls through two interpreters, all talking at once."""
+    calls = []
+    for i in range(250):
+        first = dial_in("INTERPRETER", f"first-{i}", "en>es es>en")
+        second = dial_in("INTERPRETER", f"second-{i}", "es>fr fr>es")
+        speaker, listener, number, _ = connect(f"en-{i}", "en", f"fr-{i}", "fr")
+        first.expect(f"ASSIGNED {number} en-{i} en>es", f"ASSIGNED {number} fr-{i} es>en")
+        second.expect(f"ASSIGNED {number} en-{i} es>fr", f"ASSIGNED {number} fr-{i} fr>es")
+        calls.append((speaker, first, second, listener, f"{number}/en-{i}"))
+    Client().expect("BYE full")
+
+    for n in range(1, 11):
+        for speaker, _, _, _, stream in calls:
+            speaker.send(f"SAY hello {stream}")
+        for speaker, first, _, _, stream in calls:
+            speaker.expect(f"OK {stream}/{n}")
+            first.expect(f"TRANSLATE {stream}/{n} en>es hello {stream}")
+            first.send(f"RENDER {stream}/{n} hola {stream}")
+        for _, first, second, _, stream in calls:
+            first.expect("OK")
+            second.expect(f"TRANSLATE {stream}/{n} es>fr hola {stream}")
+            second.send(f"RENDER {stream}/{n} salut {stream}")
+        for speaker, _, second, listener, stream in calls:
+            second.expect("OK")
+            listener.expect(f"LINE {stream}/{n} salut {stream}")
+            speaker.expect(f"DELIVERED {stream}/{n}")
+
+
+def search_among_many_useless_interpreters(_server):
+    """The slowest search: every call waits, and each pair of offers just fails to be a chain."""
+    crowd = [
+        dial_in("INTERPRETER", f"solo-{i}", " ".join(f"en>x{i}-{j} x{i}-{j}>fr" for j in range(10)))
+        for i in range(500)
+    ]
+    calls = [connect(f"en-{i}", "en", f"fr-{i}", "fr") for i in range(248)]
+    calls.append(connect("cy", "de", "di", "it"))
+
+    began = time.monotonic()
+    ivo = dial_in("INTERPRETER", "ivo", "de>it it>de")
+    ivo.expect(f"ASSIGNED {calls[-1][2]} cy de>it")
+    print(f"the slowest search: {time.monotonic() - began:.1f} s")
+    crowd[0].send("PING")
+    crowd[0].expect("OK")
+
+
+def drop_a_listener_who_stops_reading(_server):
+    ann, bo, call, _ = connect("ann", "en", "bo", "en")
+    spoken = 0
+    while spoken < 8000:  # This is more than the sockets' buffers and the outbox hold.
+        for _ in range(100):
+            ann.send(f"SAY {longest_text('')}")
+        for _ in range(100):
+            spoken += 1
+            ann.expect(f"OK {call}/ann/{spoken}", f"DELIVERED {call}/ann/{spoken}")
+
+    heard = 0
+    while (line := bo.read()) != "BYE too_slow":
+        heard += 1
+        assert line == f"LINE {call}/ann/{heard} {longest_text('')}"
+    ann.expect(f"ENDED {call} bo")
+
+
+def shut_down_cleanly(server):
+    ann = dial_in("CALLER", "ann", "en")
+    server.terminate()
+    ann.expect("BYE shutdown")
+    assert server.wait(10) == 0
+
+
 def main():
-    server = start_server()
-    try:
-        ann = dial_in("CALLER", "ann", "en")
-        server.terminate()
-        ann.expect("BYE shutdown")
-        assert server.wait(10) == 0
-    finally:
-        server.kill()
+    _, most_files = resource.getrlimit(resource.RLIMIT_NOFILE)
+    resource.setrlimit(resource.RLIMIT_NOFILE, (min(most_files, 8192), most_files))
+    for check in (
+        replace_with_a_full_backlog,
+        talk_on_many_calls,
+        search_among_many_useless_interpreters,
+        drop_a_listener_who_stops_reading,
+        shut_down_cleanly,
+    ):
+        began = time.monotonic()
+        with running_server() as server:
+            check(server)
+        print(f"{check.__name__}: {time.monotonic() - began:.1f} s", flush=True)
 
 
 main()
