@@ -98,6 +98,18 @@ fn by_language_into(
   target: Language,
   candidates: [Interpreter],
 ) -> Map<Language, List<Interpreter>> {
+  claim every _, group in result {
+    every member in group { candidates.has(member) }
+  }
+
+  claim every candidate in candidates {
+    every offer in candidate.offers.value {
+      if offer.target == target {
+        result.get(offer.source) is some(group) and group.has(candidate)
+      }
+    }
+  }
+
   var groups = Map<Language, List<Interpreter>>()
   for candidate in candidates {
     for offer in candidate.offers.value {

@@ -1,6 +1,6 @@
 // One direction of a call: a speaker, a listener, the seats between them, and the lines on their
 // way. The methods return the messages that have to be sent.
-part questions
+part channel_terms, questions
 
 import ./chains { Interpreter, Seat }
 import ./notices { Message, Notice }
@@ -25,19 +25,17 @@ pub type Channel {
   questions: List<Question> = [],
 }
   claim chains.leads(@seats, Direction { source: @speaker.language, target: @listener.language })
+  claim @seats.is_empty() == (@speaker.language == @listener.language)
 
   // **Offers.** Nobody sits in a direction that they didn't offer.
   claim every seat in @seats {
     if seat.interpreter is some(sitter) { sitter.offers.has(seat.direction) }
   }
 
+  claim @seats.size < 2 or @seats[0].is_empty() or @seats[0].holder() != @seats[1].holder()
   claim are_numbered_after(@delivered, @originals) and are_numbered_after(@delivered, @relayed)
   claim @relayed.size <= @originals.size <= max_undelivered
   claim (@seats.size > 0 or @originals.is_empty()) and (@seats.size > 1 or @relayed.is_empty())
-
-spec fn are_numbered_after(last: Int, lines: [Line]) -> Bool {
-  every i, line in lines { line.number == last + i + 1 }
-}
 
 pub fn Channel.new(call: Int, speaker: Caller, listener: Caller) -> Channel {
   direction = Direction { source: speaker.language, target: listener.language }
@@ -94,6 +92,26 @@ pub fn Channel.awaited(self) -> List<Name> {
 
 // The new line's number is what `spoken` then returns.
 pub fn Channel.say(edit self, text: Str) -> List<Message> {
+  claim succeeds == (old @spoken() - old @delivered < 50)
+  spec added = Line { number: old @spoken() + 1, text }
+
+  // The line gets the next number. It's delivered at once, or else it joins the first seat's work.
+  claim if succeeds {
+    if @seats.is_empty() {
+      heard(result) == [added] and @delivered == added.number
+    } else {
+      heard(result) == []
+        and @delivered == old @delivered
+        and @unfinished(0) == (old self).unfinished(0) + [added]
+        and @relayed == old @relayed
+        and if @seats[0].holder() is some(first) { given_to(first, result) == [added] }
+    }
+  }
+
+  claim if succeeds {
+    every message in result { @may_send(message) }
+  }
+
   if @originals.size >= max_undelivered { fail Refusal.backlog }
   line = Line { number: @spoken() + 1, text }
   if @seats.is_empty() {
@@ -108,6 +126,36 @@ pub fn Channel.say(edit self, text: Str) -> List<Message> {
 // Takes an interpreter's translation of their oldest unfinished line. The listener couldn't be
 // given a later one yet anyway.
 pub fn Channel.render(edit self, name: Name, line: Line) -> List<Message> {
+  claim succeeds == any at, seat in old @seats {
+    seat.holder() == name and (old self).unfinished(at).first()?.number == line.number
+  }
+
+  // The line leaves their work, and nothing else does.
+  claim if succeeds {
+    every at, seat in @seats {
+      if seat.holder() == name { @unfinished(at) == (old self).unfinished(at)[1..] }
+    }
+  }
+
+  // **Order.** It's the next that the listener is due, or else it joins the second seat's work.
+  claim if succeeds {
+    if @seats[@seats.size - 1].holder() == name {
+      heard(result) == [line]
+        and line.number == old @delivered + 1
+        and @delivered == line.number
+        and (@seats.size == 1 or @unfinished(0) == (old self).unfinished(0))
+    } else {
+      heard(result) == []
+        and @delivered == old @delivered
+        and @unfinished(1) == (old self).unfinished(1) + [line]
+        and if @seats[1].holder() is some(second) { given_to(second, result) == [line] }
+    }
+  }
+
+  claim if succeeds {
+    every message in result { @may_send(message) }
+  }
+
   at = @seat_of(name) else fail Refusal.not_yours
   if @unfinished(at).first()?.number != line.number { fail Refusal.not_next }
   if at == 0 and @seats.size == 2 {
@@ -152,6 +200,9 @@ fn Channel.to_callers(self, notice: Notice) -> List<Message> {
 
 // Empties the seat of an interpreter who has left. Their unfinished lines stay at it.
 pub fn Channel.vacate(edit self, name: Name) -> List<Message> {
+  claim every seat in @seats { seat.holder() != name }
+  claim identical(self, Channel { ..old self, seats: @seats }) and carry_no_lines(result)
+
   at = @seat_of(name) else return []
   @seats[at] = Seat { direction: @seats[at].direction }
   @announcement()
@@ -160,18 +211,66 @@ pub fn Channel.vacate(edit self, name: Name) -> List<Message> {
 // Completes the chain if it has an empty seat and the candidates allow, and sends each newcomer the
 // lines that are unfinished at their seat. A chain that works is never changed.
 pub fn Channel.staff(edit self, candidates: [Interpreter]) -> List<Message> {
+  // **Replacement.** A newcomer is sent exactly their seat's unfinished lines, and others none.
+  claim every at, seat in @seats {
+    if seat.holder() is some(name) {
+      given_to(name, result) == if (old @seats).has(seat) { [] } else { @unfinished(at) }
+    }
+  }
+
+  // Those are the lines that were there before, unless the chain now goes another way.
+  claim @originals == old @originals and @delivered == old @delivered and heard(result) == []
+  claim @relayed == if meet_in_same_language(@seats, old @seats) { old @relayed } else { [] }
+
+  claim every seat in @seats {
+    (old @seats).has(seat) or chains.is_filled_from(seat, candidates)
+  }
+
+  claim (old self).has_empty_seat() or @seats == old @seats
+
+  // Nobody is taken off a line that they're working on.
+  claim every at, seat in old @seats {
+    seat.is_empty()
+      or (old self).unfinished(at).is_empty()
+      or (@seats.size == (old @seats).size and @seats[at] == seat)
+  }
+
+  // **Shortest.** A broken chain that nobody is working on is mended if it can be, and has one
+  // interpreter if one will do.
+  claim if (old self).has_empty_seat() and (old self).is_idle() {
+    if chains.can_use_one(@direction(), candidates) {
+      @seats.size == 1 and not @has_empty_seat()
+    } else {
+      not (chains.can_use_two(@direction(), candidates) and @has_empty_seat())
+    }
+  }
+
+  claim every message in result { @may_send(message) }
+
   if not @has_empty_seat() { return [] }
   chain = @best_chain(candidates) else return []
   released = @seats.filter(seat => not chain.has(seat)).filter_map(seat => seat.holder())
   var messages = released.map(to => Message { to, notice: :released(@call, @speaker.name) })
 
-  if chain[0].direction != @seats[0].direction { @forget_middle_language() }
+  if not have_same_route(chain, @seats) { @forget_middle_language() }
   former = replace(edit @seats, chain)
   for at, seat in @seats {
+    invariant heard(messages) == [] and every message in messages { @may_send(message) }
+    invariant every i, each in @seats {
+      if each.holder() is some(name) {
+        given_to(name, messages)
+          == if i < at and not former.has(each) { @unfinished(i) } else { [] }
+      }
+    }
+
     if not former.has(seat) { messages.append(@briefing(at)) }
   }
 
   messages + @announcement()
+}
+
+fn have_same_route(these: [Seat], those: [Seat]) -> Bool {
+  these.size == those.size and every at, seat in these { seat.direction == those[at].direction }
 }
 
 // Half-translated lines are no use to a chain that goes another way, so it starts from their
@@ -208,6 +307,13 @@ fn refilled(seat: Seat, candidates: [Interpreter], partner: Name?) -> Seat? {
 
 // What an interpreter is sent as they take a seat.
 fn Channel.briefing(self, at: Size) -> List<Message> {
+  require at < @seats.size
+  claim every name: Name {
+    given_to(name, result) == if @seats[at].holder() == name { @unfinished(at) } else { [] }
+  }
+
+  claim heard(result) == [] and every message in result { @may_send(message) }
+
   seat = @seats[at]
   to = seat.holder() else panic("only a seat that has been filled is briefed")
   welcome = Message { to, notice: :assigned(@call, @speaker.name, seat.direction) }

@@ -10,6 +10,9 @@ const max_open_questions = 20  // at each step of the chain
 data Question { number: Int, language: Language, note: Text }
 
 pub fn Channel.ask(edit self, name: Name, number: Int, note: Str) -> List<Message> {
+  claim identical(self, Channel { ..old self, questions: @questions })
+  claim if succeeds { carry_no_lines(result) }
+
   language = @language_read(name)
   if not (1 <= number <= @last_line_in(language)) { fail Refusal.not_yours }
   if @find_question(number, language) is not none { fail Refusal.already_asked }
@@ -20,6 +23,9 @@ pub fn Channel.ask(edit self, name: Name, number: Int, note: Str) -> List<Messag
 }
 
 pub fn Channel.explain(edit self, name: Name, number: Int, text: Str) -> List<Message> {
+  claim identical(self, Channel { ..old self, questions: @questions })
+  claim if succeeds { carry_no_lines(result) }
+
   language = @language_written(name)
   at = @find_question(number, language) else fail Refusal.no_question
   _ = @questions.remove(at)
