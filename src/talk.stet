@@ -21,6 +21,7 @@ const max_line_size = 4_096
 pub const options: listener.Options = listener.Options {
   max_connections: 1_000,
   files_per_connection: 0,
+  memory_per_connection: 256 << 10,  // as measured for a client that stalls on a page of a record
   read_timeout: 60s,
   shutdown_timeout: 4s,
 }
