@@ -189,6 +189,8 @@ fn Channel.delivery(self, line: Line) -> List<Message> {
 
 // Tells both callers which lines will never arrive, as the call ends.
 pub fn Channel.losses(self) -> List<Message> {
+  claim carry_no_lines(result)
+
   @originals.flat_map(line => @to_callers(:undelivered(@line_id(line.number))))
 }
 
@@ -325,4 +327,8 @@ fn Channel.briefing(self, at: Size) -> List<Message> {
 }
 
 // Tells both callers who is in each seat.
-pub fn Channel.announcement(self) -> List<Message> { @to_callers(:chain(@speaker.name, @seats)) }
+pub fn Channel.announcement(self) -> List<Message> {
+  claim carry_no_lines(result)
+
+  @to_callers(:chain(@speaker.name, @seats))
+}
