@@ -4,13 +4,18 @@
 - **Who may dial in?** SPEC.md has no sign-in, so there is none. Anyone who can reach the port can
   take a free name, or offer to interpret and so read a call. Until the owner decides, run the relay
   on a private network or behind a tunnel.
+- **How long are records kept?** For ever, since SPEC.md doesn't say. With no sign-in there's no
+  quota either, so one client can fill the disk, and lines are then refused.
+- **What is resent if no like-for-like replacement is free?** Waiting for one could stall a call for
+  good, so another chain may take over. It can't use the old middle language, so it gets the
+  originals of the undelivered lines, even those that the first interpreter had finished.
 
 ## Rules that must always hold
 1. I'm only asked to interpret in a direction that I offered.
 2. I'm never asked to interpret on two calls at once.
 3. The other caller's lines reach me in the order spoken, each once, with none skipped.
 4. When I replace an interpreter, I get exactly the lines that they left unfinished, and then those
-   that came since.
+   that came since. The one exception is the last open question above.
 5. My words go through as few interpreters as can be had when the chain is chosen.
 6. The record has every line at every stage that anyone was sent, tied to its original, and it never
    changes.
@@ -21,8 +26,6 @@
 - An interpreter is never taken off a line that they're working on. While the remaining one of a
   pair has unfinished lines, only the empty seat can be filled. Once they have none, a single
   interpreter or a pair by way of another language may take over.
-- A chain that goes another way gets the unfinished lines as they were spoken, since it can't use
-  the old middle language.
 - The two interpreters of a chain are different people. One person may serve both directions of a
   call.
 - Interrupted calls get interpreters before calls that haven't begun, and older calls before newer.
@@ -33,3 +36,7 @@
 - An explanation that reaches an empty seat is only in the record, where the replacement can read it.
 - An interpreter who has a line to translate and sends nothing for five minutes counts as having
   left. That time doesn't run while they wait for an explanation in that direction.
+- A caller has one language. Language tags match only if they're the same, so `pt` isn't `pt-br`.
+- A caller who is being rung counts as busy, and the ringing lasts until one of the two hangs up.
+- An interpreter can `SHOW` any line of their present call, including those from before they joined.
+- A restart ends every call, and only the records remain.
