@@ -9,6 +9,8 @@
 - **What is resent if no like-for-like replacement is free?** Waiting for one could stall a call for
   good, so another chain may take over. It can't use the old middle language, so it gets the
   originals of the undelivered lines, even those that the first interpreter had finished.
+- **Does a replacement wait on their predecessor's question?** Not unless they ask it too. Otherwise
+  one who has lost their network would never be dropped, and the call would stall.
 
 ## Rules that must always hold
 1. I'm only asked to interpret in a direction that I offered.
@@ -31,11 +33,15 @@
 - Interrupted calls get interpreters before calls that haven't begun, and older calls before newer.
 - Among chains of the same length, the relay favors interpreters who are on the call already, then
   those who also offer the opposite direction, then those whose last call was longest ago.
-- A question stays open when an interpreter is replaced, and the replacement is sent it. It's dropped
-  only if it's about the middle language of a chain that now goes another way.
+- A question stays open when an interpreter is replaced, and the replacement is sent it, whether
+  their seat asked it or was asked it. It's dropped only if it's about the middle language of a chain
+  that now goes another way.
+- A replacement who asks about the same line as their predecessor takes that question over. It's
+  sent back again in their words, and one explanation closes it.
 - An explanation that reaches an empty seat is only in the record, where the replacement can read it.
 - An interpreter who has a line to translate and sends nothing for five minutes counts as having
-  left. That time doesn't run while they wait for an explanation in that direction.
+  left. That time doesn't run while they wait for an explanation that they asked for in that
+  direction.
 - A caller has one language. Language tags match only if they're the same, so `pt` isn't `pt-br`.
 - A caller who is being rung counts as busy, and the ringing lasts until one of the two hangs up.
 - An interpreter can `SHOW` any line of their present call, including those from before they joined.

@@ -87,6 +87,7 @@ replies. A refused request changes nothing, except that after `ERR unsure` it ma
 | `LINE id text` | the listener | A line, in their language |
 | `DELIVERED id` | the speaker | The relay has passed the line to the listener's connection |
 | `QUESTION id [note]`, `EXPLANATION id text` | one step back, or forward | A request for clarification, and its answer |
+| `ASKED id [note]` | an interpreter | Whoever had their seat before asked this, and its explanation will come to them. To wait for it, they `ASK` too |
 | `UNDELIVERED id` | both callers | The call is ending without that line |
 | `ENDED call name` | everyone on the call | That caller hung up or left |
 | `BYE reason` | anyone | The connection ends: `quit`, `shutdown`, `full`, `silent`, `too_long` or `too_slow` |

@@ -76,12 +76,13 @@ fn Channel.unfinished(self, at: Size) -> [Line] {
   if at == 0 { @originals[@relayed.size..] } else { @relayed }
 }
 
-// The interpreters who have a line to translate, and aren't waiting for an explanation.
+// The interpreters who have a line to translate, and aren't waiting for an explanation that they
+// asked for.
 pub fn Channel.awaited(self) -> List<Name> {
   var names = List<Name>()
   for at, seat in @seats {
     name = seat.holder() else continue
-    has_asked = not @questions_in(seat.direction.source).is_empty()
+    has_asked = @questions_in(seat.direction.source).any(question => question.asker == name)
     if not @unfinished(at).is_empty() and not has_asked { names.push(name) }
   }
 
@@ -323,7 +324,11 @@ fn Channel.briefing(self, at: Size) -> List<Message> {
     Message { to, notice: :question(@line_id(question.number), question.note) }
   })
 
-  [welcome] + @assignments(at, @unfinished(at)) + questions
+  inherited = @questions_in(seat.direction.source).map(question => {
+    Message { to, notice: :asked(@line_id(question.number), question.note) }
+  })
+
+  [welcome] + @assignments(at, @unfinished(at)) + questions + inherited
 }
 
 // Tells both callers who is in each seat.

@@ -161,8 +161,9 @@ test "an open question goes to the replacement, unless its language has left the
   _ = channel.ask("bo", 1, "un quoi ?")
   _ = channel.ask("mia", 1, "")
   for name in ["ivo", "mia"] { _ = channel.vacate(name) }
-  expect channel.hire(["abe en>es", "zoe es>fr"]).filter(line => line.contains("QUESTION"))
-    == ["abe: QUESTION 7/ann/1", "zoe: QUESTION 7/ann/1 un quoi ?"]
+  briefings = channel.hire(["abe en>es", "zoe es>fr"])
+  expect briefings.filter(line => line.contains("QUESTION") or line.contains("ASKED"))
+    == ["abe: QUESTION 7/ann/1", "zoe: QUESTION 7/ann/1 un quoi ?", "zoe: ASKED 7/ann/1"]
 
   for name in ["abe", "zoe"] { _ = channel.vacate(name) }
   expect channel.hire(["eve en>fr"]).last() == "eve: QUESTION 7/ann/1 un quoi ?"

@@ -473,6 +473,46 @@ test "a question travels back to the speaker, and the explanation comes forward"
   })
 }
 
+// Ivo asks about Ann's line and leaves, and then Zoe takes the seat. Returns what she's told.
+fn replace_asker() -> Text {
+  _ = call_through([("ivo", "en>fr"), ("zoe", "en>fr"), ("mia", "fr>en")])
+  _ = send("ann", "SAY one")
+  _ = send("ivo", "ASK 1/ann/1 One what?")
+  disconnect("ivo")
+  for name in ["ann", "bo"] { _ = receive(name) }
+  receive("zoe")
+}
+
+test "whoever replaces an asker is sent the open question, and then its explanation" {
+  with_server(() => {
+    expect replace_asker()
+      == "ASSIGNED 1 ann en>fr\nTRANSLATE 1/ann/1 en>fr one\nASKED 1/ann/1 One what?"
+    expect send("ann", "EXPLAIN 1/ann/1 One box.") == "OK"
+    expect receive("zoe") == "EXPLANATION 1/ann/1 One box."
+    expect receive("bo") == ""
+  })
+}
+
+test "an explanation that reaches an empty seat is only in the record" {
+  with_server(() => {
+    _ = replace_asker()
+    disconnect("zoe")
+    for name in ["ann", "bo"] { _ = receive(name) }
+    expect send("ann", "EXPLAIN 1/ann/1 One box.") == "OK"
+    for name in ["bo", "mia"] { expect receive(name) == "" }
+
+    expect send("abe", "INTERPRETER abe en>fr")
+      == "OK abe\nASSIGNED 1 ann en>fr\nTRANSLATE 1/ann/1 en>fr one"
+    expect listing("abe", "SHOW 1/ann/1") == """
+      OK
+      ENTRY 1/ann/1 said ann en one
+      ENTRY 1/ann/1 asked ivo en One what?
+      ENTRY 1/ann/1 explained ann en One box.
+      END
+      """
+  })
+}
+
 // ## Silence
 
 test "an interpreter who sits silently on a line for five minutes is replaced" {
@@ -505,5 +545,29 @@ test "an interpreter's five minutes don't run while they wait for an explanation
     expect receive("ivo") == "EXPLANATION 1/ann/1 the number"
     wait(2m)
     expect receive("ivo") == "BYE silent"
+  })
+}
+
+test "somebody else's question doesn't stop a replacement's five minutes" {
+  with_server(() => {
+    _ = replace_asker()
+    wait(4m)
+    expect receive("zoe") == ""
+    wait(2m)
+    expect receive("zoe") == "BYE silent"
+  })
+}
+
+test "a replacement who needs the explanation too can take the question over, and wait for it" {
+  with_server(() => {
+    _ = replace_asker()
+    expect send("zoe", "ASK 1/ann/1 One of what?") == "OK"
+    expect refusal("zoe", "ASK 1/ann/1") == "already_asked"
+    expect receive("ann") == "QUESTION 1/ann/1 One of what?"
+
+    wait(1h)
+    expect send("ann", "EXPLAIN 1/ann/1 One box.") == "OK"
+    expect receive("zoe") == "EXPLANATION 1/ann/1 One box."
+    expect refusal("ann", "EXPLAIN 1/ann/1 One box.") == "no_question"
   })
 }

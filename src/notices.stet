@@ -13,6 +13,7 @@ pub type Notice =
   | delivered(LineId)
   | undelivered(LineId)
   | question(id: LineId, note: Text)
+  | asked(id: LineId, note: Text)
   | explanation(id: LineId, text: Text)
   | ended(call: Int, by: Name)
   | too_slow
@@ -31,6 +32,7 @@ pub fn Notice.text(self) -> Text {
     :delivered(id) => "DELIVERED {id.text()}"
     :undelivered(id) => "UNDELIVERED {id.text()}"
     :question(id, note) => "QUESTION {id.text()} {note}".trim_end()
+    :asked(id, note) => "ASKED {id.text()} {note}".trim_end()
     :explanation(id, text) => "EXPLANATION {id.text()} {text}"
     :ended(call, by) => "ENDED {call} {by}"
     :too_slow => "BYE too_slow"

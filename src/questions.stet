@@ -6,19 +6,26 @@ part of channels
 const max_open_questions = 20  // at each step of the chain
 
 // A question about one line as it reads in `language`. It belongs to that step of the chain and not
-// to a person, so it stays open when an interpreter is replaced.
-data Question { number: Int, language: Language, note: Text }
+// to a person, so it stays open when an interpreter is replaced. But only its asker's time stops.
+data Question { number: Int, language: Language, asker: Name, note: Text }
 
+// A replacement may ask what their predecessor did, and their question then takes that one's place.
 pub fn Channel.ask(edit self, name: Name, number: Int, note: Str) -> List<Message> {
   claim identical(self, Channel { ..old self, questions: @questions })
   claim if succeeds { carry_no_lines(result) }
 
   language = @language_read(name)
   if not (1 <= number <= @last_line_in(language)) { fail Refusal.not_yours }
-  if @find_question(number, language) is not none { fail Refusal.already_asked }
-  if @questions_in(language).size >= max_open_questions { fail Refusal.many_questions }
 
-  @questions.push(Question { number, language, note })
+  question = Question { number, language, asker: name, note }
+  if @find_question(number, language) is some(at) {
+    if @questions[at].asker == name { fail Refusal.already_asked }
+    @questions[at] = question
+  } else {
+    if @questions_in(language).size >= max_open_questions { fail Refusal.many_questions }
+    @questions.push(question)
+  }
+
   tell(@writer_of(language), :question(@line_id(number), note))
 }
 

@@ -175,7 +175,8 @@ fn Observer.observe(edit self, name: Name, notice: Notice) {
       stream.heard += 1
     }
     :delivered(_) | :undelivered(_) => {}
-    :question(_, _) | :explanation(_, _) | :too_slow => panic("nothing here causes that")
+    :question(_, _) | :asked(_, _) | :explanation(_, _) | :too_slow =>
+      panic("nothing here causes that")
   }
 }
 
