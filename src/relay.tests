@@ -11,9 +11,13 @@ const interpreter_names: List<Name> = ["ivo", "mia", "zoe", "abe", "eve"]
 // An interpreter's job for one speaker, with the lines that they've been sent and haven't finished.
 data Desk { name: Name, direction: Direction, lines: List<(Int, Text)> = [] }
 
+// A question about a line as it reads in `language`, which nobody has explained yet.
+data Doubt { number: Int, language: Language, asker: Name, note: Text }
+
 // One speaker's half of an answered call.
 data Stream {
   call: Int,
+  speaker: Name,
   listener: Name,
   direction: Direction,
   has_begun: Bool = false,
@@ -24,6 +28,7 @@ data Stream {
   // The translations that have been made since the chain last went another way.
   finished: Set<(Int, Text)> = Set(),
   route: List<Direction> = [],
+  doubts: List<Doubt> = [],
 }
 
 data Observer {
@@ -32,7 +37,30 @@ data Observer {
   offers: Map<Name, List<Direction>> = Map(),
   rung_by: Map<Name, Name> = Map(),
   streams: Map<Name, Stream> = Map(),
-  accepted: List<(LineId, Name, Text)> = [],
+  accepted: List<Entry> = [],
+  // The notices that this step has to send, of the kinds that the observer predicts.
+  due: List<Message> = [],
+}
+
+// ## Who is where
+
+fn Stream.id(self, number: Int) -> LineId { LineId { call: @call, speaker: @speaker, number } }
+
+fn Stream.reader_of(self, language: Language) -> Name? {
+  if language == @direction.target { return @listener }
+  @desks.first_where(desk => desk.direction.source == language)?.name
+}
+
+fn Stream.writer_of(self, language: Language) -> Name? {
+  if language == @direction.source { return @speaker }
+  @desks.first_where(desk => desk.direction.target == language)?.name
+}
+
+fn Stream.has_reached(self, number: Int, language: Language) -> Bool {
+  if not (1 <= number <= @wordings.size) { return false }
+  number <= @heard
+    or language == @direction.source
+    or @finished.has((number, Direction { ..@direction, target: language }.text()))
 }
 
 // ## Acting
@@ -40,7 +68,7 @@ data Observer {
 fn Observer.step(edit self, edit rng: random.Rng, text: Str) {
   caller = caller_names[rng.below(caller_names.size)]
   interpreter = interpreter_names[rng.below(interpreter_names.size)]
-  match rng.below(40) {
+  match rng.below(52) {
     0..=2 => @toggle_interpreter(edit rng, interpreter)
     3 => if rng.below(3) == 0 or not @speaks.has(caller) { @toggle_caller(edit rng, caller) }
     4 => if rng.below(2) == 0 { _ = @attempt(caller, :hang_up) }
@@ -50,21 +78,29 @@ fn Observer.step(edit self, edit rng: random.Rng, text: Str) {
     20..=22 => {
       // Anybody tries anything on any line, and mostly should be refused.
       stream = @streams.get(caller) else return
-      id = LineId {
-        call: stream.call,
-        speaker: caller,
-        number: rng.below(stream.wordings.size + 2),
-      }
-
+      id = stream.id(rng.below(stream.wordings.size + 2))
       @translate(if rng.below(4) == 0 { stream.listener } else { interpreter }, id, text)
     }
+    23..=34 => @clarify(edit rng, caller, text)
     else => {
       stream = @streams.get(caller) else return
       desk = rng.choice(stream.desks) else return
       (number, _) = desk.lines.first() else return
-      @translate(desk.name, LineId { call: stream.call, speaker: caller, number }, text)
+      @translate(desk.name, stream.id(number), text)
     }
   }
+}
+
+// Mostly it's somebody on the chain who asks or explains, and often about a line that's in doubt.
+fn Observer.clarify(edit self, edit rng: random.Rng, speaker: Name, text: Str) {
+  stream = @streams.get(speaker) else return
+  on_chain = stream.desks.map(desk => desk.name) + [speaker, stream.listener]
+  names = if rng.below(5) == 0 { caller_names + interpreter_names } else { on_chain }
+  name = names[rng.below(names.size)]
+  numbers = [rng.below(stream.wordings.size + 2), stream.heard + 1]
+    + stream.doubts.map(doubt => doubt.number)
+  id = stream.id(numbers[rng.below(numbers.size)])
+  if rng.below(2) == 0 { @question(name, id, text) } else { @answer_question(name, id, text) }
 }
 
 fn Observer.toggle_caller(edit self, edit rng: random.Rng, name: Name) {
@@ -106,9 +142,7 @@ fn Observer.speak(edit self, name: Name, text: Str) {
   if reply is none { return }
   stream.wordings.push([(stream.direction.source, text)])
   expect reply == "OK {stream.call}/{name}/{stream.wordings.size}"
-  @accepted.push(
-    (LineId { call: stream.call, speaker: name, number: stream.wordings.size }, name, text)
-  )
+  @note(stream.id(stream.wordings.size), :said, name, stream.direction.source, text)
 }
 
 fn Observer.translate(edit self, name: Name, id: LineId, text: Str) {
@@ -121,7 +155,49 @@ fn Observer.translate(edit self, name: Name, id: LineId, text: Str) {
   _ = desk.lines.remove(0)
   stream.wordings[id.number - 1].push((desk.direction.target, text))
   stream.finished.add((id.number, desk.direction.text()))
-  @accepted.push((id, name, text))
+  @note(id, :rendered, name, desk.direction.target, text)
+}
+
+fn Observer.question(edit self, name: Name, id: LineId, note: Str) {
+  reply = @attempt(name, :ask(id, note))
+  edit stream = @streams[id.speaker]
+  language = languages.first_where(it => stream.reader_of(it) == name) else {
+    expect reply is none
+    return
+  }
+
+  others = stream.doubts.filter(doubt => (doubt.number, doubt.language) != (id.number, language))
+  is_allowed = stream.has_reached(id.number, language)
+    and not stream.doubts.any(doubt => doubt.asker == name and not others.has(doubt))
+    and others.count(doubt => doubt.language == language) < 20
+  expect (reply is not none) == is_allowed
+  if not is_allowed { return }
+
+  stream.doubts = others + [Doubt { number: id.number, language, asker: name, note }]
+  @owe(stream.writer_of(language), :question(id, note))
+  @note(id, :asked, name, language, note)
+}
+
+fn Observer.answer_question(edit self, name: Name, id: LineId, text: Str) {
+  reply = @attempt(name, :explain(id, text))
+  edit stream = @streams[id.speaker]
+  at = stream.doubts.find_where(doubt => {
+    doubt.number == id.number and stream.writer_of(doubt.language) == name
+  })
+
+  expect (reply is none) == (at is none)
+  language = stream.doubts.remove(at else return).language
+  @owe(stream.reader_of(language), :explanation(id, text))
+  @note(id, :explained, name, language, text)
+}
+
+// Nothing is owed to an empty seat.
+fn Observer.owe(edit self, name: Name?, take notice: Notice) {
+  if name is some(to) { @due.push(Message { to, notice }) }
+}
+
+fn Observer.note(edit self, line: LineId, stage: Stage, by: Name, language: Language, text: Str) {
+  @accepted.push(Entry { line, time: Moment.epoch(), stage, by, language, text })
 }
 
 // ## Watching
@@ -130,6 +206,8 @@ fn Observer.read_notices(edit self) {
   for name in caller_names + interpreter_names {
     for notice in @state.outboxes.drain(name) { @observe(name, notice) }
   }
+
+  expect @due == []
 }
 
 fn Observer.observe(edit self, name: Name, notice: Notice) {
@@ -137,7 +215,7 @@ fn Observer.observe(edit self, name: Name, notice: Notice) {
     :ring(dialer) => @rung_by[name] = dialer.name
     :connected(call, other, _) => {
       direction = Direction { source: @speaks[name], target: other.language }
-      @streams[name] = Stream { call, listener: other.name, direction }
+      @streams[name] = Stream { call, speaker: name, listener: other.name, direction }
     }
     :ended(call, _) => @streams.retain((_, stream) => stream.call != call)
     :chain(speaker, seats) => {
@@ -151,6 +229,11 @@ fn Observer.observe(edit self, name: Name, notice: Notice) {
       expect @streams[speaker].call == call
       @streams[speaker].desks.push(Desk { name, direction })
       @streams[speaker].has_begun = true
+      for doubt in copy @streams[speaker].doubts {
+        id = LineId { call, speaker, number: doubt.number }
+        if doubt.language == direction.target { @owe(name, :question(id, doubt.note)) }
+        if doubt.language == direction.source { @owe(name, :asked(id, doubt.note)) }
+      }
     }
     :released(_, speaker) => {
       edit desks = @streams[speaker].desks
@@ -175,8 +258,11 @@ fn Observer.observe(edit self, name: Name, notice: Notice) {
       stream.heard += 1
     }
     :delivered(_) | :undelivered(_) => {}
-    :question(_, _) | :asked(_, _) | :explanation(_, _) | :too_slow =>
-      panic("nothing here causes that")
+    :question(_, _) | :asked(_, _) | :explanation(_, _) => {
+      at = @due.find(Message { to: name, notice }) else panic("{name} got {notice.text()}")
+      _ = @due.remove(at)
+    }
+    :too_slow => panic("nothing here causes that")
   }
 }
 
@@ -185,7 +271,12 @@ fn Stream.latest(self, number: Int, wanted: Language) -> Text? {
 }
 
 fn Stream.take_route(edit self, take route: List<Direction>) {
-  if route != @route { @finished.clear() }
+  if route != @route {
+    @finished.clear()
+    ends = [@direction.source, @direction.target]
+    @doubts.retain(doubt => ends.has(doubt.language))
+  }
+
   @route = route
 }
 
@@ -217,8 +308,19 @@ fn Observer.fewest_needed(self, wanted: Direction, names: [Name]) -> Int? {
   none
 }
 
+// Whether their five minutes are running.
+fn Stream.is_waiting_for(self, name: Name) -> Bool {
+  @desks.any(desk => {
+    has_asked = @doubts.any(it => it.asker == name and it.language == desk.direction.source)
+    desk.name == name and not desk.lines.is_empty() and not has_asked
+  })
+}
+
 fn Observer.check_rules(self, before: Observer) {
   for name in @offers.keys() { expect @calls_of(name).size <= 1 }  // Rule 2
+  for name in caller_names + interpreter_names {
+    expect @state.is_awaited(name) == @streams.any((_, stream) => stream.is_waiting_for(name))
+  }
 
   for speaker, stream in @streams {
     available = @available_to(stream.call)
@@ -247,21 +349,21 @@ fn Observer.check_rules(self, before: Observer) {
 
 // Rule 6
 fn Observer.check_records(self) {
-  for call, expected in @accepted.group_by(((id, _, _)) => id.call) {
-    var found = List<(LineId, Name, Text)>(), last: (Int, Int)? = none
+  for call, expected in @accepted.group_by(entry => entry.line.call) {
+    var found = List<Entry>(), last: (Int, Int)? = none
     loop {
       page = @state.records.page(:call(call), last)
       last = (page.last() else break).0
-      found.extend(page.map(((_, entry)) => (entry.line, entry.by, entry.text)))
+      found.extend(page.map(((_, entry)) => entry))
     }
 
     expect found == expected
   }
 }
 
-test "the rules hold through random calls, lines and departures" {
+test "the rules hold through random calls, lines, questions and departures" {
   var rng = random.new(each(0..60)), observer = Observer {}
-  for step in 0..1_000 {
+  for step in 0..1_300 {
     before = copy observer
     observer.step(edit rng, "text {step}")
     observer.read_notices()
