@@ -31,11 +31,15 @@ data Stream {
   doubts: List<Doubt> = [],
 }
 
+// A call, from when it rings until it ends.
+data Pairing { call: Int, dialer: Name, dialed: Name }
+
 data Observer {
   state: State = State {},
   speaks: Map<Name, Language> = Map(),
   offers: Map<Name, List<Direction>> = Map(),
-  rung_by: Map<Name, Name> = Map(),
+  pairings: List<Pairing> = [],
+  calls_made: Int = 0,
   streams: Map<Name, Stream> = Map(),
   accepted: List<Entry> = [],
   // The notices that this step has to send, of the kinds that the observer predicts.
@@ -43,6 +47,15 @@ data Observer {
 }
 
 // ## Who is where
+
+fn Observer.pairing_of(self, caller: Name) -> Pairing? {
+  copy try @pairings.first_where(pairing => pairing.dialer == caller or pairing.dialed == caller)
+}
+
+fn Observer.calls_of(self, name: Name) -> Set<Int> {
+  served = @streams.values().filter(stream => stream.desks.any(desk => desk.name == name))
+  Set.of(served.map(stream => stream.call))
+}
 
 fn Stream.id(self, number: Int) -> LineId { LineId { call: @call, speaker: @speaker, number } }
 
@@ -71,9 +84,13 @@ fn Observer.step(edit self, edit rng: random.Rng, text: Str) {
   match rng.below(52) {
     0..=2 => @toggle_interpreter(edit rng, interpreter)
     3 => if rng.below(3) == 0 or not @speaks.has(caller) { @toggle_caller(edit rng, caller) }
-    4 => if rng.below(2) == 0 { _ = @attempt(caller, :hang_up) }
-    5..=8 => _ = @attempt(caller, :call(caller_names[rng.below(caller_names.size)]))
-    9..=12 => if @rung_by.get(caller) is some(dialer) { _ = @attempt(caller, :answer(dialer)) }
+    4 => if rng.below(2) == 0 { @put_down(caller) }
+    5..=8 => @ring(caller, caller_names[rng.below(caller_names.size)])
+    9..=12 => {
+      anyone = caller_names[rng.below(caller_names.size)]
+      dialer = @pairing_of(caller)?.dialer else anyone
+      @pick_up(caller, if rng.below(8) == 0 { anyone } else { dialer })
+    }
     13..=19 => @speak(caller, text)
     20..=22 => {
       // Anybody tries anything on any line, and mostly should be refused.
@@ -104,7 +121,12 @@ fn Observer.clarify(edit self, edit rng: random.Rng, speaker: Name, text: Str) {
 }
 
 fn Observer.toggle_caller(edit self, edit rng: random.Rng, name: Name) {
-  if @speaks.swap_remove(name) is not none { return leave(edit @state, name, name) }
+  if @speaks.swap_remove(name) is not none {
+    @end_call_of(name)
+    @due.retain(message => message.to != name)
+    return leave(edit @state, name, name)
+  }
+
   language = languages[rng.below(3)]
   @speaks[name] = language
   dial_in(edit @state, Greeting { name, role: :caller(language) }, name)
@@ -131,6 +153,49 @@ fn Observer.attempt(edit self, name: Name, command: Command) -> Text? {
   reply
 }
 
+fn Observer.ring(edit self, name: Name, other: Name) {
+  reply = @attempt(name, :call(other))
+  are_free = [name, other].all(each => @speaks.has(each) and @pairing_of(each) is none)
+  if name == other or not are_free {
+    expect reply is none
+    return
+  }
+
+  @calls_made += 1
+  expect reply == "OK {@calls_made}"
+  @pairings.push(Pairing { call: @calls_made, dialer: name, dialed: other })
+  @owe(other, :ring(Caller { name, language: @speaks[name] }))
+}
+
+fn Observer.pick_up(edit self, name: Name, dialer: Name) {
+  is_ringing =
+    @pairings.any(it => it.dialer == dialer and it.dialed == name) and not @streams.has(name)
+  expect (@attempt(name, :answer(dialer)) is not none) == is_ringing
+}
+
+fn Observer.put_down(edit self, name: Name) {
+  expect (@attempt(name, :hang_up) is not none) == (@pairing_of(name) is not none)
+  @end_call_of(name)
+}
+
+// Both callers are owed each speaker's lost lines, and then everyone on the call is owed its end.
+fn Observer.end_call_of(edit self, by: Name) {
+  Pairing { call, dialer, dialed } = @pairing_of(by) else return
+  for speaker in [dialer, dialed] {
+    stream = @streams.swap_remove(speaker) else continue
+    for number in stream.heard + 1..=stream.wordings.size {
+      for name in [dialer, dialed] { @owe(name, :undelivered(stream.id(number))) }
+    }
+
+    for desk in stream.desks {
+      @due.push_unique(Message { to: desk.name, notice: :ended(call, by) })
+    }
+  }
+
+  for name in [dialer, dialed] { @owe(name, :ended(call, by)) }
+  @pairings.retain(pairing => pairing.call != call)
+}
+
 fn Observer.speak(edit self, name: Name, text: Str) {
   reply = @attempt(name, :say(text))
   edit stream = @streams.get(name) else {
@@ -142,7 +207,10 @@ fn Observer.speak(edit self, name: Name, text: Str) {
   if reply is none { return }
   stream.wordings.push([(stream.direction.source, text)])
   expect reply == "OK {stream.call}/{name}/{stream.wordings.size}"
-  @note(stream.id(stream.wordings.size), :said, name, stream.direction.source, text)
+  id = stream.id(stream.wordings.size)
+  direction = copy stream.direction
+  if direction.source == direction.target { @owe(name, :delivered(id)) }
+  @note(id, :said, name, direction.source, text)
 }
 
 fn Observer.translate(edit self, name: Name, id: LineId, text: Str) {
@@ -155,7 +223,9 @@ fn Observer.translate(edit self, name: Name, id: LineId, text: Str) {
   _ = desk.lines.remove(0)
   stream.wordings[id.number - 1].push((desk.direction.target, text))
   stream.finished.add((id.number, desk.direction.text()))
-  @note(id, :rendered, name, desk.direction.target, text)
+  language = copy desk.direction.target
+  if language == stream.direction.target { @owe(id.speaker, :delivered(id)) }
+  @note(id, :rendered, name, language, text)
 }
 
 fn Observer.question(edit self, name: Name, id: LineId, note: Str) {
@@ -212,13 +282,14 @@ fn Observer.read_notices(edit self) {
 
 fn Observer.observe(edit self, name: Name, notice: Notice) {
   match notice {
-    :ring(dialer) => @rung_by[name] = dialer.name
     :connected(call, other, _) => {
+      expect @pairing_of(name)?.call == call and @pairing_of(other.name)?.call == call
       direction = Direction { source: @speaks[name], target: other.language }
       @streams[name] = Stream { call, speaker: name, listener: other.name, direction }
     }
-    :ended(call, _) => @streams.retain((_, stream) => stream.call != call)
     :chain(speaker, seats) => {
+      expect @speaks.has(name) and @pairing_of(name) == @pairing_of(speaker)
+
       // The listener's copy may be read before the speaker's CONNECTED.
       if name == speaker {
         @streams[speaker].take_route(seats.map(seat => seat.direction))
@@ -257,12 +328,17 @@ fn Observer.observe(edit self, name: Name, notice: Notice) {
       expect stream.latest(id.number, stream.direction.target) == text
       stream.heard += 1
     }
-    :delivered(_) | :undelivered(_) => {}
-    :question(_, _) | :asked(_, _) | :explanation(_, _) => {
+    :too_slow => panic("nothing here causes that")
+    else => {
       at = @due.find(Message { to: name, notice }) else panic("{name} got {notice.text()}")
+
+      // ENDED is the last that anyone hears of a call.
+      if notice is :undelivered(_) {
+        expect @due.any(it => it.to == name and it.notice is :ended(_, _))
+      }
+
       _ = @due.remove(at)
     }
-    :too_slow => panic("nothing here causes that")
   }
 }
 
@@ -285,11 +361,6 @@ fn Stream.is_staffed(self) -> Bool { @desks.size == @route.size }
 fn Stream.is_idle(self) -> Bool { @desks.all(desk => desk.lines.is_empty()) }
 
 // ## Checking
-
-fn Observer.calls_of(self, name: Name) -> Set<Int> {
-  served = @streams.values().filter(stream => stream.desks.any(desk => desk.name == name))
-  Set.of(served.map(stream => stream.call))
-}
 
 fn Observer.available_to(self, call: Int) -> List<Name> {
   @offers.keys().filter(name => @calls_of(name).keys().all(other => other == call))
