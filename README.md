@@ -71,7 +71,7 @@ replies. A refused request changes nothing, except that after `ERR unsure` it ma
 | `RENDER id text` | an interpreter | Translates their oldest unfinished line from that speaker |
 | `ASK id [note]` | whoever got the line | Asks the person one step back to clarify it, in the language that it came in. An interpreter who is asked can `ASK` further back |
 | `EXPLAIN id text` | whoever was asked | Answers the person one step forward, in the language that they read |
-| `SHOW id` | anyone on the call | Lists that line's entries, and then `END` |
+| `SHOW id` | anyone on the call | Lists that line's entries, and then `END`. If they're off the call before the list ends, `ERR` takes its place |
 | `RECORD key` | anyone with the key | Lists the call's entries in order of time, and then `END`, even after a restart |
 | `PING` | anyone | Shows that they're there. An interpreter who sits silently on a line for five minutes is dropped |
 | `QUIT` | anyone | Leaves, as closing the connection does |

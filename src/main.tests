@@ -394,6 +394,28 @@ test "those on a call can see a line's stages, and others need the key" {
   })
 }
 
+test "an interpreter who stalls a SHOW until they're released sees nothing that's said later" {
+  with_server(() => {
+    _ = call_through([("ivo", "en>es"), ("mia", "es>fr"), ("zoe", "fr>en")])
+    _ = send("ann", "SAY one")
+    _ = send("ivo", "RENDER 1/ann/1 uno")
+    _ = send("mia", "RENDER 1/ann/1 un")
+    for _ in 0..40 {  // This is more than a connection holds unread.
+      _ = send("bo", "ASK 1/ann/1 {"?".repeat(2_000)}")
+      _ = send("mia", "EXPLAIN 1/ann/1 {"!".repeat(2_000)}")
+    }
+
+    _ = write_bytes("mia", "SHOW 1/ann/1\n", 0s)
+    disconnect("ivo")
+    expect send("abe", "INTERPRETER abe en>fr") == "OK abe\nASSIGNED 1 ann en>fr"
+    expect send("bo", "ASK 1/ann/1 a secret").ends_with("OK")
+
+    lines = receive("mia").lines()
+    expect lines.count(line => line.contains("a secret")) == 0
+    expect lines.last_items(2) == ["ERR no_call you are not on a call", "RELEASED 1 ann"]
+  })
+}
+
 test "while the disk is full, no line is passed on, but interpreters are still replaced" {
   with_server(() => {
     _ = recorded_call()

@@ -2,8 +2,8 @@
 import codec
 import ./calls { Call }
 import ./notices { Message }
-import ./protocol { Command, Greeting, Query }
-import ./records { Entry, Heading, Selection, Stage }
+import ./protocol { Command, Greeting }
+import ./records { Entry, Heading, Stage }
 import ./refusal { Refusal }
 import ./staffing
 import ./state { Person, State }
@@ -133,19 +133,4 @@ fn entry(call: Call, line: LineId, stage: Stage, by: Name, text: Str, time: Mome
   }
 
   Entry { line, time, stage, by, language, text }
-}
-
-// Returns the reply's first line, and which entries follow it.
-pub fn look_up(state: State, name: Name, query: Query) -> (Text, Selection) {
-  match query {
-    :record(key) => {
-      (call, heading) = state.records.find(key) else fail Refusal.no_record
-      ("OK {call} {heading.callers_text()}", :call(call))
-    }
-    :show(id) => {
-      call = state.call_of(name) else fail Refusal.no_call
-      if id.call != call.number { fail Refusal.not_yours }
-      ("OK", :line(id))
-    }
-  }
 }

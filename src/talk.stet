@@ -9,6 +9,7 @@ import server/rules
 import server/store
 import ./notices { Notice }
 import ./protocol
+import ./reading
 import ./records
 import ./refusal { Refusal }
 import ./relay
@@ -103,15 +104,12 @@ fn respond(edit connection: listener.Connection, name: Name, line: [u8]) -> Bool
 
 // A record can be any length, so it's read a page at a time.
 fn send_entries(edit connection: listener.Connection, name: Name, query: protocol.Query) {
-  (reply, selection) =
-    store.read_state(database.state(), state => relay.look_up(state, name, query))
-  connection.send("{reply}\n")
-
   var last: records.EntryKey? = none
   loop {
-    page = store.read_state(database.state(), state => state.records.page(selection, last))
-    (key, _) = page.last() else return connection.send("END\n")
-    connection.send(page.map(((_, entry)) => "{entry.protocol_line()}\n").join(""))
+    page = store.read_state(database.state(), state => reading.look_up(state, name, query, last))
+    if last is none { connection.send("{page.reply}\n") }
+    (key, _) = page.entries.last() else return connection.send("END\n")
+    connection.send(page.entries.map(((_, entry)) => "{entry.protocol_line()}\n").join(""))
     last = key
   }
 }
