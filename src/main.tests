@@ -394,6 +394,51 @@ test "those on a call can see a line's stages, and others need the key" {
   })
 }
 
+// Each outsider tries every way to read or change the lines of call 1. Returns all that they get.
+fn pry(outsiders: [Str], guess: Str) -> List<Text> {
+  var requests: List<Text> = ["RECORD {guess}", "CALL bo", "ANSWER ann", "SHOW 2/ann/1"]
+  for id in ["1/ann/1", "1/ann/2", "1/bo/1"] {
+    requests.append(["SHOW {id}", "RENDER {id} x", "ASK {id}", "EXPLAIN {id} x"])
+  }
+
+  outsiders.flat_map(name => requests.map(request => send(name, request)))
+}
+
+test "outsiders get the same replies before and after a call has words, and change none of them" {
+  with_server(() => {
+    key = recorded_call()
+    for name in ["cy", "di", "eve"] {
+      caller(name, if name == "di" { "de" } else { "en" })
+    }
+
+    interpreter("mia", "en>de de>en en>fr")
+    interpreter("zoe", "en>fr")
+    connect("cy", "di")
+    _ = receive("mia")
+
+    // Cy and Mia are on another call, and Eve and Zoe on none.
+    outsiders = ["cy", "mia", "eve", "zoe"]
+    before = pry(outsiders, key.first_bytes(31))
+    for (name, request) in [
+      ("ann", "SAY one"),
+      ("ann", "SAY two"),
+      ("bo", "SAY oui"),
+      ("ivo", "RENDER 1/ann/1 un"),
+      ("bo", "ASK 1/ann/1 un quoi ?"),
+      ("ivo", "ASK 1/ann/1 one what?"),
+      ("ann", "EXPLAIN 1/ann/1 one box"),
+    ] {
+      expect not send(name, request).contains("ERR")
+    }
+
+    record = listing("ann", "RECORD {key}")
+    for name in ["bo", "ivo"] { _ = receive(name) }
+    expect pry(outsiders, key.first_bytes(31)) == before
+    for name in ["ann", "bo", "ivo"] { expect receive(name) == "" }
+    expect listing("ann", "RECORD {key}") == record
+  })
+}
+
 test "an interpreter who stalls a SHOW until they're released sees nothing that's said later" {
   with_server(() => {
     _ = call_through([("ivo", "en>es"), ("mia", "es>fr"), ("zoe", "fr>en")])

@@ -2,6 +2,7 @@
 // only what people sent and were sent, and uses none of the relay's own logic.
 import random
 import ./notices { Notice }
+import ./reading
 import ./words { Direction, Language }
 
 const languages: List<Language> = ["en", "fr", "es", "de"]
@@ -393,6 +394,10 @@ fn Observer.check_rules(self, before: Observer) {
     expect @state.is_awaited(name) == @streams.any((_, stream) => stream.is_waiting_for(name))
   }
 
+  for name in caller_names + interpreter_names {
+    for pairing in @pairings { @check_reading(name, pairing) }
+  }
+
   for speaker, stream in @streams {
     available = @available_to(stream.call)
     if stream.is_staffed() {
@@ -416,6 +421,20 @@ fn Observer.check_rules(self, before: Observer) {
       expect @fewest_needed(stream.direction, always_free) != 1
     }
   }
+}
+
+// Rule 7: SHOW works for just those who are on the call now, and lists just the line that they
+// name.
+fn Observer.check_reading(self, name: Name, pairing: Pairing) {
+  is_on_call = @pairing_of(name) == pairing or @calls_of(name).has(pairing.call)
+  id = LineId { call: pairing.call, speaker: pairing.dialer, number: 1 }
+  page = reading.look_up(@state, name, :show(id), none) catch _ {
+    expect not is_on_call
+    return
+  }
+
+  expect is_on_call
+  expect page.entries.map(((_, entry)) => entry) == @accepted.filter(entry => entry.line == id)
 }
 
 // Rule 6
