@@ -18,6 +18,8 @@ pub spec fn leads(seats: [Seat], wanted: Direction) -> Bool {
     2 => seats[0].direction.source == wanted.source
       and seats[0].direction.target == seats[1].direction.source
       and seats[1].direction.target == wanted.target
+      and seats[0].direction.target != wanted.source
+      and seats[0].direction.target != wanted.target
     else => false
   }
 }

@@ -31,17 +31,90 @@ spec fn meet_in_same_language(these: [Seat], those: [Seat]) -> Bool {
   these.size == 2 and those.size == 2 and these[0].direction.target == those[0].direction.target
 }
 
-// Whether a message that carries a line's text names this channel, and goes to its listener or to
-// one of its interpreters in a direction that they offered.
+// Who is at a place along the chain, counting from the speaker at 0 to the listener.
+spec fn Channel.person_at(self, place: Int) -> Name? {
+  if place <= 0 { return @speaker.name }
+  if place <= @seats.size { @seats[place - 1].holder() } else { @listener.name }
+}
+
+// The language that the person at a place writes, and that the next one reads.
+spec fn Channel.language_after(self, place: Int) -> Language {
+  if 1 <= place <= @seats.size { @seats[place - 1].direction.target } else { @speaker.language }
+}
+
+// How many lines the person at a place has passed on.
+spec fn Channel.passed_on(self, place: Int) -> Int {
+  if place >= @seats.size { return @delivered }
+  @delivered + if place == 0 { @originals.size } else { @relayed.size }
+}
+
+spec fn Channel.is_caller(self, name: Name) -> Bool {
+  name == @speaker.name or name == @listener.name
+}
+
+spec fn Channel.is_seated(self, name: Name) -> Bool {
+  any seat in @seats { seat.holder() == name }
+}
+
+spec fn Channel.works_in(self, name: Name, direction: Direction) -> Bool {
+  any seat in @seats {
+    seat.interpreter is some(sitter)
+      and sitter.name == name
+      and seat.direction == direction
+      and sitter.offers.has(direction)
+  }
+}
+
+spec fn Channel.owns(self, id: LineId) -> Bool { id.call == @call and id.speaker == @speaker.name }
+
+// Whether a message names this channel, and goes to somebody on it who should get that kind. Only
+// `released`, which has no words in it, may go to somebody who is no longer on it.
 spec fn Channel.may_send(self, message: Message) -> Bool {
+  to = message.to
   match message.notice {
-    :line(id, _) => id == @line_id(id.number) and message.to == @listener.name
-    :translate(id, direction, _) => id == @line_id(id.number) and any seat in @seats {
-      seat.interpreter is some(sitter)
-        and sitter.name == message.to
-        and sitter.offers.has(direction)
+    :line(id, _) => @owns(id) and to == @listener.name
+    :delivered(id) => @owns(id) and to == @speaker.name
+    :undelivered(id) => @owns(id) and @is_caller(to)
+    :translate(id, direction, _) => @owns(id) and @works_in(to, direction)
+    :question(id, _) => @owns(id) and (to == @speaker.name or @is_seated(to))
+    :asked(id, _) => @owns(id) and @is_seated(to)
+    :explanation(id, _) => @owns(id) and (to == @listener.name or @is_seated(to))
+    :assigned(call, speaker, direction) => {
+      call == @call and speaker == @speaker.name and @works_in(to, direction)
     }
-    else => true
+    :released(call, speaker) => call == @call and speaker == @speaker.name
+    :chain(speaker, _) => speaker == @speaker.name and @is_caller(to)
+    :ring(_) | :connected(_, _, _) | :ended(_, _) | :too_slow => false
+  }
+}
+
+// Whether this notice to this person is all that's sent. An empty seat is sent nothing.
+spec fn are_just(messages: [Message], name: Name?, notice: Notice) -> Bool {
+  if name is some(to) { messages == [Message { to, notice }] } else { messages == [] }
+}
+
+spec fn Channel.is_open(self, number: Int, language: Language) -> Bool {
+  any question in @questions { question.number == number and question.language == language }
+}
+
+// Whether these messages tell a seat's interpreter of each open question on either side of them.
+spec fn Channel.tells_open_questions(self, at: Int, messages: [Message]) -> Bool {
+  if not (0 <= at < @seats.size) { return false }
+  to = @seats[at].holder() else return false
+  every question in @questions {
+    id = @line_id(question.number)
+    (question.language != @language_after(at + 1)
+        or messages.has(Message { to, notice: :question(id, question.note) }))
+      and (question.language != @language_after(at)
+        or messages.has(Message { to, notice: :asked(id, question.note) }))
+  }
+}
+
+// Whether the call is waiting for a seat's interpreter: they have a line that they haven't passed
+// on, and no open question of their own.
+spec fn Channel.is_waiting_for(self, at: Int) -> Bool {
+  @passed_on(at + 1) < @passed_on(at) and not any question in @questions {
+    question.asker == @person_at(at + 1) and question.language == @language_after(at)
   }
 }
 

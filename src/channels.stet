@@ -32,12 +32,26 @@ pub type Channel {
     if seat.interpreter is some(sitter) { sitter.offers.has(seat.direction) }
   }
 
+  // Nobody has two places on the chain.
   claim @seats.size < 2 or @seats[0].is_empty() or @seats[0].holder() != @seats[1].holder()
+  claim @speaker.name != @listener.name and every seat in @seats {
+    seat.holder() != @speaker.name and seat.holder() != @listener.name
+  }
+
+  // A line has one open question at most in each language.
+  claim every i, this in @questions {
+    every j, that in @questions {
+      i == j or this.number != that.number or this.language != that.language
+    }
+  }
+
   claim are_numbered_after(@delivered, @originals) and are_numbered_after(@delivered, @relayed)
   claim @relayed.size <= @originals.size <= max_undelivered
   claim (@seats.size > 0 or @originals.is_empty()) and (@seats.size > 1 or @relayed.is_empty())
 
 pub fn Channel.new(call: Int, speaker: Caller, listener: Caller) -> Channel {
+  require speaker.name != listener.name
+
   direction = Direction { source: speaker.language, target: listener.language }
   seats: List<Seat> = if direction.source == direction.target { [] } else { [Seat { direction }] }
   Channel { call, speaker, listener, seats }
@@ -79,6 +93,11 @@ fn Channel.unfinished(self, at: Size) -> [Line] {
 // The interpreters who have a line to translate, and aren't waiting for an explanation that they
 // asked for.
 pub fn Channel.awaited(self) -> List<Name> {
+  claim every name in result { @is_seated(name) }
+  claim every at, seat in @seats {
+    if seat.holder() is some(name) { result.has(name) == @is_waiting_for(at) }
+  }
+
   var names = List<Name>()
   for at, seat in @seats {
     name = seat.holder() else continue
@@ -214,6 +233,8 @@ pub fn Channel.vacate(edit self, name: Name) -> List<Message> {
 // Completes the chain if it has an empty seat and the candidates allow, and sends each newcomer the
 // lines that are unfinished at their seat. A chain that works is never changed.
 pub fn Channel.staff(edit self, candidates: [Interpreter]) -> List<Message> {
+  require candidates.all(it => it.name != @speaker.name and it.name != @listener.name)
+
   // **Replacement.** A newcomer is sent exactly their seat's unfinished lines, and others none.
   claim every at, seat in @seats {
     if seat.holder() is some(name) {
@@ -224,6 +245,16 @@ pub fn Channel.staff(edit self, candidates: [Interpreter]) -> List<Message> {
   // Those are the lines that were there before, unless the chain now goes another way.
   claim @originals == old @originals and @delivered == old @delivered and heard(result) == []
   claim @relayed == if meet_in_same_language(@seats, old @seats) { old @relayed } else { [] }
+
+  // A newcomer is also sent the open questions on both sides of them. Only one about a middle
+  // language that has left the chain is dropped.
+  claim every at, seat in @seats { (old @seats).has(seat) or @tells_open_questions(at, result) }
+  claim every question in old @questions {
+    @questions.has(question)
+      == (question.language == @speaker.language
+        or question.language == @listener.language
+        or have_same_route(@seats, old @seats))
+  }
 
   claim every seat in @seats {
     (old @seats).has(seat) or chains.is_filled_from(seat, candidates)
@@ -265,6 +296,8 @@ pub fn Channel.staff(edit self, candidates: [Interpreter]) -> List<Message> {
           == if i < at and not former.has(each) { @unfinished(i) } else { [] }
       }
     }
+
+    invariant every i in 0..at { former.has(@seats[i]) or @tells_open_questions(i, messages) }
 
     if not former.has(seat) { messages.append(@briefing(at)) }
   }
@@ -316,19 +349,14 @@ fn Channel.briefing(self, at: Size) -> List<Message> {
   }
 
   claim heard(result) == [] and every message in result { @may_send(message) }
+  claim @tells_open_questions(at, result)
 
   seat = @seats[at]
   to = seat.holder() else panic("only a seat that has been filled is briefed")
   welcome = Message { to, notice: :assigned(@call, @speaker.name, seat.direction) }
-  questions = @questions_in(seat.direction.target).map(question => {
-    Message { to, notice: :question(@line_id(question.number), question.note) }
-  })
-
-  inherited = @questions_in(seat.direction.source).map(question => {
-    Message { to, notice: :asked(@line_id(question.number), question.note) }
-  })
-
-  [welcome] + @assignments(at, @unfinished(at)) + questions + inherited
+  questions = @open_questions(at, to)
+  prove every name: Name { given_to(name, questions) == [] }
+  [welcome] + @assignments(at, @unfinished(at)) + questions
 }
 
 // Tells both callers who is in each seat.

@@ -12,7 +12,36 @@ data Question { number: Int, language: Language, asker: Name, note: Text }
 // A replacement may ask what their predecessor did, and their question then takes that one's place.
 pub fn Channel.ask(edit self, name: Name, number: Int, note: Str) -> List<Message> {
   claim identical(self, Channel { ..old self, questions: @questions })
-  claim if succeeds { carry_no_lines(result) }
+  claim if succeeds {
+    carry_no_lines(result) and every message in result { @may_send(message) }
+  }
+
+  claim if succeeds { name == @listener.name or @is_seated(name) }
+
+  // Whoever got the line may ask, and only the person one step back is sent the question.
+  claim every place in 0..=@seats.size {
+    if @person_at(place + 1) == name {
+      language = @language_after(place)
+      is_allowed = 1 <= number <= @passed_on(place)
+        and if (old self).is_open(number, language) {
+          not any question in old @questions {
+            question.number == number and question.language == language and question.asker == name
+          }
+        } else {
+          (old @questions).count(question => question.language == language) < 20
+        }
+
+      succeeds == is_allowed
+        and if succeeds {
+          are_just(result, @person_at(place), :question(@line_id(number), note))
+            and @questions.has(Question { number, language, asker: name, note })
+            and every question in old @questions {
+              @questions.has(question)
+                or (question.number == number and question.language == language)
+            }
+        }
+    }
+  }
 
   language = @language_read(name)
   if not (1 <= number <= @last_line_in(language)) { fail Refusal.not_yours }
@@ -31,12 +60,51 @@ pub fn Channel.ask(edit self, name: Name, number: Int, note: Str) -> List<Messag
 
 pub fn Channel.explain(edit self, name: Name, number: Int, text: Str) -> List<Message> {
   claim identical(self, Channel { ..old self, questions: @questions })
-  claim if succeeds { carry_no_lines(result) }
+  claim if succeeds {
+    carry_no_lines(result) and every message in result { @may_send(message) }
+  }
+
+  claim if succeeds { name == @speaker.name or @is_seated(name) }
+
+  // Whoever was asked may explain. Only the person one step forward is sent that, and it closes
+  // just that question.
+  claim every place in 0..=@seats.size {
+    if @person_at(place) == name {
+      language = @language_after(place)
+      succeeds == (old self).is_open(number, language)
+        and if succeeds {
+          are_just(result, @person_at(place + 1), :explanation(@line_id(number), text))
+            and not @is_open(number, language)
+            and every question in old @questions {
+              @questions.has(question)
+                or (question.number == number and question.language == language)
+            }
+        }
+    }
+  }
 
   language = @language_written(name)
   at = @find_question(number, language) else fail Refusal.no_question
   _ = @questions.remove(at)
   tell(@reader_of(language), :explanation(@line_id(number), text))
+}
+
+// What an interpreter who takes a seat is told of the questions that it was asked, and has asked.
+fn Channel.open_questions(self, at: Size, to: Name) -> List<Message> {
+  require at < @seats.size, @seats[at].holder() == to
+  claim @tells_open_questions(at, result)
+  claim carry_no_lines(result) and every message in result { @may_send(message) }
+
+  direction = @seats[at].direction
+  received = @questions_in(direction.target).map(question => {
+    Message { to, notice: :question(@line_id(question.number), question.note) }
+  })
+
+  inherited = @questions_in(direction.source).map(question => {
+    Message { to, notice: :asked(@line_id(question.number), question.note) }
+  })
+
+  received + inherited
 }
 
 fn Channel.find_question(self, number: Int, language: Language) -> Size? {
