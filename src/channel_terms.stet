@@ -23,8 +23,15 @@ spec fn given_to(name: Name, messages: [Message]) -> [Line] {
   })
 }
 
+// The numbers of the lines that these messages report as delivered.
+spec fn confirmed(messages: [Message]) -> [Int] {
+  messages.filter_map(message => if message.notice is :delivered(id) { id.number } else { none })
+}
+
 spec fn carry_no_lines(messages: [Message]) -> Bool {
-  every message in messages { message.notice is not :line(_, _) | :translate(_, _, _) }
+  every message in messages {
+    message.notice is not :line(_, _) | :translate(_, _, _) | :delivered(_)
+  }
 }
 
 spec fn meet_in_same_language(these: [Seat], those: [Seat]) -> Bool {
@@ -118,8 +125,74 @@ spec fn Channel.is_waiting_for(self, at: Int) -> Bool {
   }
 }
 
+// Whether these messages tell both callers of each line that hasn't been delivered, and of no
+// other.
+pub spec fn Channel.reports_losses(self, messages: [Message]) -> Bool {
+  (every line in @originals {
+    lost = Notice.undelivered(@line_id(line.number))
+    messages.has(Message { to: @speaker.name, notice: lost })
+      and messages.has(Message { to: @listener.name, notice: lost })
+  })
+    and every message in messages {
+      if message.notice is :undelivered(id) and @owns(id) {
+        @delivered < id.number <= @passed_on(0)
+      }
+    }
+}
+
 // Whether nobody in a seat has a line that they haven't translated.
 spec fn Channel.is_idle(self) -> Bool {
   (@seats.size < 1 or @seats[0].is_empty() or @originals.size == @relayed.size)
     and (@seats.size < 2 or @seats[1].is_empty() or @relayed.size == 0)
+}
+
+// ## What every change to a channel has to do
+
+// Whether `was` may become this channel, with these as all the messages that are sent about it.
+pub spec fn Channel.follows(self, was: Channel, messages: [Message]) -> Bool {
+  opaque
+  (@call, @speaker, @listener) == (was.call, was.speaker, was.listener)
+    and (every message in messages { @may_send(message) })
+    and @delivers_in_order(was, messages)
+    and (every at in 0..@seats.size { @sends_exactly_unfinished(was, at, messages) })
+}
+
+// **Order.** The listener is sent the next lines, and the speaker a receipt for just those. No line
+// that has been spoken is forgotten.
+spec fn Channel.delivers_in_order(self, was: Channel, messages: [Message]) -> Bool {
+  lines = heard(messages)
+  are_numbered_after(was.delivered, lines)
+    and @delivered == was.delivered + lines.size
+    and confirmed(messages) == lines.map(line => line.number)
+    and @passed_on(0) >= was.passed_on(0)
+}
+
+// **Replacement.** Whoever is in a seat has been sent its unfinished lines, once each.
+spec fn Channel.sends_exactly_unfinished(self, was: Channel, at: Int, messages: [Message]) -> Bool {
+  if not (0 <= at < @seats.size) { return false }
+  work = @unfinished(at)
+  sent = if @seats[at].holder() is some(name) { given_to(name, messages) } else { [] }
+  if not have_same_route(@seats, was.seats) {
+    return sent == work and work == if at == 0 { was.originals } else { [] }
+  }
+
+  before = was.unfinished(at)
+  if @seats[at].is_empty() { return before.is_prefix_of(work) }
+  if @seats[at] != was.seats[at] { return sent == before and work == before }
+  work == before + sent or (sent == [] and before.size > 0 and work == before[1..])
+}
+
+pub proof fn follows_itself(channel: Channel) { claim channel.follows(channel, []) }
+
+proof fn restaffing_resends_exactly(channel: Channel, was: Channel, at: Int, messages: [Message]) {
+  require 0 <= at < channel.seats.size and not channel.seats[at].is_empty()
+  require channel.direction() == was.direction() and channel.originals == was.originals
+  require channel.relayed
+    == if meet_in_same_language(channel.seats, was.seats) { was.relayed } else { [] }
+  require if channel.seats[at].holder() is some(name) {
+    given_to(name, messages)
+      == if was.seats.has(channel.seats[at]) { [] } else { channel.unfinished(at) }
+  }
+
+  claim channel.sends_exactly_unfinished(was, at, messages)
 }

@@ -87,6 +87,11 @@ pub fn Channel.language_read(self, name: Name) -> Language {
 
 // The lines that have reached a seat and haven't been translated there, oldest first.
 fn Channel.unfinished(self, at: Size) -> [Line] {
+  claim if at < @seats.size {
+    are_numbered_after(@passed_on(at + 1), result)
+      and result.size == @passed_on(at) - @passed_on(at + 1)
+  }
+
   if at == 0 { @originals[@relayed.size..] } else { @relayed }
 }
 
@@ -128,9 +133,7 @@ pub fn Channel.say(edit self, text: Str) -> List<Message> {
     }
   }
 
-  claim if succeeds {
-    every message in result { @may_send(message) }
-  }
+  claim if succeeds { @follows(old self, result) and @seats == old @seats }
 
   if @originals.size >= max_undelivered { fail Refusal.backlog }
   line = Line { number: @spoken() + 1, text }
@@ -172,9 +175,7 @@ pub fn Channel.render(edit self, name: Name, line: Line) -> List<Message> {
     }
   }
 
-  claim if succeeds {
-    every message in result { @may_send(message) }
-  }
+  claim if succeeds { @follows(old self, result) and @seats == old @seats }
 
   at = @seat_of(name) else fail Refusal.not_yours
   if @unfinished(at).first()?.number != line.number { fail Refusal.not_next }
@@ -209,7 +210,8 @@ fn Channel.delivery(self, line: Line) -> List<Message> {
 
 // Tells both callers which lines will never arrive, as the call ends.
 pub fn Channel.losses(self) -> List<Message> {
-  claim carry_no_lines(result)
+  claim carry_no_lines(result) and every message in result { @may_send(message) }
+  claim @reports_losses(result)
 
   @originals.flat_map(line => @to_callers(:undelivered(@line_id(line.number))))
 }
@@ -224,6 +226,8 @@ fn Channel.to_callers(self, notice: Notice) -> List<Message> {
 pub fn Channel.vacate(edit self, name: Name) -> List<Message> {
   claim every seat in @seats { seat.holder() != name }
   claim identical(self, Channel { ..old self, seats: @seats }) and carry_no_lines(result)
+  claim @follows(old self, result)
+  claim every seat in @seats { seat.is_empty() or (old @seats).has(seat) }
 
   at = @seat_of(name) else return []
   @seats[at] = Seat { direction: @seats[at].direction }
@@ -279,7 +283,7 @@ pub fn Channel.staff(edit self, candidates: [Interpreter]) -> List<Message> {
     }
   }
 
-  claim every message in result { @may_send(message) }
+  claim @follows(old self, result)
 
   if not @has_empty_seat() { return [] }
   chain = @best_chain(candidates) else return []
@@ -289,7 +293,8 @@ pub fn Channel.staff(edit self, candidates: [Interpreter]) -> List<Message> {
   if not have_same_route(chain, @seats) { @forget_middle_language() }
   former = replace(edit @seats, chain)
   for at, seat in @seats {
-    invariant heard(messages) == [] and every message in messages { @may_send(message) }
+    invariant heard(messages) == [] and confirmed(messages) == []
+    invariant every message in messages { @may_send(message) }
     invariant every i, each in @seats {
       if each.holder() is some(name) {
         given_to(name, messages)
@@ -302,7 +307,13 @@ pub fn Channel.staff(edit self, candidates: [Interpreter]) -> List<Message> {
     if not former.has(seat) { messages.append(@briefing(at)) }
   }
 
-  messages + @announcement()
+  messages.append(@announcement())
+  prove @delivers_in_order(old self, messages)
+  prove every at in 0..@seats.size { @sends_exactly_unfinished(old self, at, messages) } by {
+    restaffing_resends_exactly(self, old self, at, messages)
+  }
+
+  messages
 }
 
 fn have_same_route(these: [Seat], those: [Seat]) -> Bool {
@@ -348,7 +359,8 @@ fn Channel.briefing(self, at: Size) -> List<Message> {
     given_to(name, result) == if @seats[at].holder() == name { @unfinished(at) } else { [] }
   }
 
-  claim heard(result) == [] and every message in result { @may_send(message) }
+  claim heard(result) == [] and confirmed(result) == []
+  claim every message in result { @may_send(message) }
   claim @tells_open_questions(at, result)
 
   seat = @seats[at]
@@ -361,7 +373,7 @@ fn Channel.briefing(self, at: Size) -> List<Message> {
 
 // Tells both callers who is in each seat.
 pub fn Channel.announcement(self) -> List<Message> {
-  claim carry_no_lines(result)
+  claim carry_no_lines(result) and every message in result { @may_send(message) }
 
   @to_callers(:chain(@speaker.name, @seats))
 }

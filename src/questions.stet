@@ -12,10 +12,7 @@ data Question { number: Int, language: Language, asker: Name, note: Text }
 // A replacement may ask what their predecessor did, and their question then takes that one's place.
 pub fn Channel.ask(edit self, name: Name, number: Int, note: Str) -> List<Message> {
   claim identical(self, Channel { ..old self, questions: @questions })
-  claim if succeeds {
-    carry_no_lines(result) and every message in result { @may_send(message) }
-  }
-
+  claim if succeeds { carry_no_lines(result) and @follows(old self, result) }
   claim if succeeds { name == @listener.name or @is_seated(name) }
 
   // Whoever got the line may ask, and only the person one step back is sent the question.
@@ -60,10 +57,7 @@ pub fn Channel.ask(edit self, name: Name, number: Int, note: Str) -> List<Messag
 
 pub fn Channel.explain(edit self, name: Name, number: Int, text: Str) -> List<Message> {
   claim identical(self, Channel { ..old self, questions: @questions })
-  claim if succeeds {
-    carry_no_lines(result) and every message in result { @may_send(message) }
-  }
-
+  claim if succeeds { carry_no_lines(result) and @follows(old self, result) }
   claim if succeeds { name == @speaker.name or @is_seated(name) }
 
   // Whoever was asked may explain. Only the person one step forward is sent that, and it closes
