@@ -1,7 +1,9 @@
 // One call between two callers. Its methods return the messages that have to be sent.
+part call_terms
+
 import ./chains { Interpreter }
 import ./channels { Channel, Line }
-import ./notices { Message }
+import ./notices { Message, about }
 import ./refusal { Refusal }
 import ./words { Caller, Direction, LineId, Name }
 
@@ -15,6 +17,9 @@ pub type Call {
   // The dialer speaks on the first.
   pub readonly channels: [Channel; 2],
 }
+  claim @channels[0].call == @number and @channels[1].call == @number
+  claim @channels[0].speaker == @channels[1].listener
+    and @channels[1].speaker == @channels[0].listener
 
 pub fn Call.new(number: Int, record_key: Str, dialer: Caller, dialed: Caller) -> Call {
   channels = [Channel(number, dialer, dialed), Channel(number, dialed, dialer)]
@@ -30,7 +35,11 @@ pub fn Call.interpreters(self) -> List<Name> {
   Set.of(@channels.flat_map(channel => channel.interpreters())).keys()
 }
 
-pub fn Call.members(self) -> List<Name> { @interpreters() + [@dialer().name, @dialed().name] }
+pub fn Call.members(self) -> List<Name> {
+  claim every name: Name { result.has(name) == @has_member(name) }
+
+  @interpreters() + [@dialer().name, @dialed().name]
+}
 
 pub fn Call.needs_interpreters(self) -> Bool {
   @phase is not :ringing and @channels.any(channel => channel.has_empty_seat())
@@ -38,6 +47,9 @@ pub fn Call.needs_interpreters(self) -> Bool {
 
 // The dialer is named, so that a late answer can't pick up a call from somebody else.
 pub fn Call.answer(edit self, name: Name, dialer: Name) -> List<Message> {
+  claim succeeds == (old @phase is :ringing and name == @dialed().name and dialer == @dialer().name)
+  claim if succeeds { @follows(old self, result) and @has_same_seats(old self) }
+
   if not (@phase is :ringing and name == @dialed().name and dialer == @dialer().name) {
     fail Refusal.not_ringing
   }
@@ -49,6 +61,8 @@ pub fn Call.answer(edit self, name: Name, dialer: Name) -> List<Message> {
 }
 
 pub fn Call.farewells(self, by: Name) -> List<Message> {
+  claim @ends_with(result, by)
+
   endings = @members().map(name => Message { to: name, notice: :ended(@number, by) })
   @channels.flat_map(channel => channel.losses()) + endings
 }
@@ -57,26 +71,48 @@ pub fn Call.farewells(self, by: Name) -> List<Message> {
 
 // Returns the new line's id, too.
 pub fn Call.say(edit self, name: Name, text: Str) -> (LineId, List<Message>) {
+  claim if succeeds { @follows(old self, result.1) and @has_same_seats(old self) }
+  claim if succeeds {
+    result.0.call == @number and result.0.speaker == name and @has_caller(name)
+  }
+
   if @phase is :ringing { fail Refusal.no_call }
   side = @side_of(name) else fail Refusal.callers_only
   edit channel = @channels[side]
   messages = channel.say(text)
-  (channel.line_id(channel.spoken()), messages)
+  id = channel.line_id(channel.spoken())
+  proof follows_on_one_side(self, old self, side, messages)
+  (id, messages)
 }
 
 pub fn Call.render(edit self, name: Name, id: LineId, text: Str) -> List<Message> {
+  claim if succeeds { @follows(old self, result) and @has_same_seats(old self) }
+  claim if succeeds { id.call == @number and @has_member(name) }
+
   side = @side_carrying(id)
-  @channels[side].render(name, Line { number: id.number, text })
+  messages = @channels[side].render(name, Line { number: id.number, text })
+  proof follows_on_one_side(self, old self, side, messages)
+  messages
 }
 
 pub fn Call.ask(edit self, name: Name, id: LineId, note: Str) -> List<Message> {
+  claim if succeeds { @follows(old self, result) and @has_same_seats(old self) }
+  claim if succeeds { id.call == @number and @has_member(name) }
+
   side = @side_carrying(id)
-  @channels[side].ask(name, id.number, note)
+  messages = @channels[side].ask(name, id.number, note)
+  proof follows_on_one_side(self, old self, side, messages)
+  messages
 }
 
 pub fn Call.explain(edit self, name: Name, id: LineId, text: Str) -> List<Message> {
+  claim if succeeds { @follows(old self, result) and @has_same_seats(old self) }
+  claim if succeeds { id.call == @number and @has_member(name) }
+
   side = @side_carrying(id)
-  @channels[side].explain(name, id.number, text)
+  messages = @channels[side].explain(name, id.number, text)
+  proof follows_on_one_side(self, old self, side, messages)
+  messages
 }
 
 pub fn Call.channel_carrying(self, id: LineId) -> read Channel { @channels[@side_carrying(id)] }
@@ -93,31 +129,70 @@ fn Call.side_carrying(self, id: LineId) -> Size {
 // ## Interpreters
 
 pub fn Call.vacate(edit self, name: Name) -> List<Message> {
-  @channels[0].vacate(name) + @channels[1].vacate(name)
+  claim @follows(old self, result)
+  claim every sitter: Interpreter {
+    if @has_sitter(sitter) { (old self).has_sitter(sitter) and sitter.name != name }
+  }
+
+  first = @channels[0].vacate(name)
+  second = @channels[1].vacate(name)
+  proof follows_by_channels(self, old self, first, second)
+  first + second
 }
 
 // Fills what seats it can, and returns no messages if there are none. A waiting call takes nobody
 // until it can have both chains, so that two new calls can't each hold what the other lacks.
 pub fn Call.staff(edit self, free: [Interpreter]) -> List<Message> {
-  var staffed = copy self, messages = List<Message>()
-  for side in 0..2 {
-    // Whoever the first side has just hired or released can take the second.
-    candidates = staffed.seated() + @seated() + ranked_for(@channels[side].direction(), free)
-    messages.append(staffed.channels[side].staff(candidates))
-    if @phase is :waiting and staffed.channels[side].has_empty_seat() { return [] }
+  require free.all(it => it.name != @dialer().name and it.name != @dialed().name)
+  claim @follows(old self, result)
+  claim every sitter: Interpreter {
+    if @has_sitter(sitter) { (old self).has_sitter(sitter) or free.has(sitter) }
   }
+
+  proof follows_with_notices(self, [])
+  var staffed = copy self
+  first = staffed.staff_side(0, @seated(), free)
+  if @phase is :waiting and staffed.channels[0].has_empty_seat() { return [] }
+  second = staffed.staff_side(1, @seated(), free)
+  if @phase is :waiting and staffed.channels[1].has_empty_seat() { return [] }
 
   @phase = :live
   @channels = staffed.channels
-  messages
+  proof follows_by_channels(self, old self, first, second)
+  first + second
+}
+
+// Whoever the other side has just hired or released can take this one.
+fn Call.staff_side(
+  edit self,
+  side: Size,
+  former: [Interpreter],
+  free: [Interpreter],
+) -> List<Message> {
+  require side < 2
+  proved require every it in former + free { not @has_caller(it.name) }
+  claim @channels[side].follows((old self).channels[side], result)
+  claim identical(@channels[1 - side], (old self).channels[1 - side])
+  claim every sitter: Interpreter {
+    if @has_sitter(sitter) {
+      (old self).has_sitter(sitter) or former.has(sitter) or free.has(sitter)
+    }
+  }
+
+  candidates = @seated() + former + ranked_for(@channels[side].direction(), free)
+  @channels[side].staff(candidates)
 }
 
 fn Call.seated(self) -> List<Interpreter> {
+  claim every sitter in result { @has_sitter(sitter) and not @has_caller(sitter.name) }
+
   @channels.flat_map(channel => channel.seats.filter_map(seat => seat.interpreter))
 }
 
 // To tie up few people, this puts first those who could also take the opposite direction.
 fn ranked_for(wanted: Direction, free: [Interpreter]) -> List<Interpreter> {
+  claim every interpreter: Interpreter { result.has(interpreter) == free.has(interpreter) }
+
   opposite = Direction { source: wanted.target, target: wanted.source }
   free.filter(interpreter => interpreter.offers.has(opposite))
     + free.filter(interpreter => not interpreter.offers.has(opposite))
@@ -125,5 +200,10 @@ fn ranked_for(wanted: Direction, free: [Interpreter]) -> List<Interpreter> {
 
 // Tells the callers about each chain that has an empty seat.
 pub fn Call.shortages(self) -> List<Message> {
-  @channels.filter(channel => channel.has_empty_seat()).flat_map(channel => channel.announcement())
+  claim @follows(self, result)
+
+  short = @channels.filter(channel => channel.has_empty_seat())
+  messages = short.flat_map(channel => channel.announcement())
+  proof follows_with_notices(self, messages)
+  messages
 }

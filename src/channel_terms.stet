@@ -28,7 +28,7 @@ spec fn confirmed(messages: [Message]) -> [Int] {
   messages.filter_map(message => if message.notice is :delivered(id) { id.number } else { none })
 }
 
-spec fn carry_no_lines(messages: [Message]) -> Bool {
+pub spec fn carry_no_lines(messages: [Message]) -> Bool {
   every message in messages {
     message.notice is not :line(_, _) | :translate(_, _, _) | :delivered(_)
   }
@@ -59,8 +59,12 @@ spec fn Channel.is_caller(self, name: Name) -> Bool {
   name == @speaker.name or name == @listener.name
 }
 
-spec fn Channel.is_seated(self, name: Name) -> Bool {
+pub spec fn Channel.is_seated(self, name: Name) -> Bool {
   any seat in @seats { seat.holder() == name }
+}
+
+pub spec fn Channel.has_sitter(self, sitter: Interpreter) -> Bool {
+  any seat in @seats { seat.interpreter == sitter }
 }
 
 spec fn Channel.works_in(self, name: Name, direction: Direction) -> Bool {
@@ -76,7 +80,7 @@ spec fn Channel.owns(self, id: LineId) -> Bool { id.call == @call and id.speaker
 
 // Whether a message names this channel, and goes to somebody on it who should get that kind. Only
 // `released`, which has no words in it, may go to somebody who is no longer on it.
-spec fn Channel.may_send(self, message: Message) -> Bool {
+pub spec fn Channel.may_send(self, message: Message) -> Bool {
   to = message.to
   match message.notice {
     :line(id, _) => @owns(id) and to == @listener.name
@@ -182,7 +186,11 @@ spec fn Channel.sends_exactly_unfinished(self, was: Channel, at: Int, messages: 
   work == before + sent or (sent == [] and before.size > 0 and work == before[1..])
 }
 
-pub proof fn follows_itself(channel: Channel) { claim channel.follows(channel, []) }
+// Notices that carry no lines can be sent without a change.
+pub proof fn follows_itself(channel: Channel, messages: [Message]) {
+  require carry_no_lines(messages), every message in messages { channel.may_send(message) }
+  claim channel.follows(channel, messages)
+}
 
 proof fn restaffing_resends_exactly(channel: Channel, was: Channel, at: Int, messages: [Message]) {
   require 0 <= at < channel.seats.size and not channel.seats[at].is_empty()

@@ -40,3 +40,27 @@ pub fn Notice.text(self) -> Text {
 }
 
 fn seat_text(seat: Seat) -> Text { "{seat.direction.text()}:{seat.holder() else "?"}" }
+
+// ## Terms for claims
+
+// The line that a notice is about.
+pub spec fn Notice.line_id(self) -> LineId? {
+  match self {
+    :translate(id, _, _) | :line(id, _) | :delivered(id) | :undelivered(id) => id
+    :question(id, _) | :asked(id, _) | :explanation(id, _) => id
+    :ring(_) | :connected(_, _, _) | :ended(_, _) | :too_slow => none
+    :chain(_, _) | :assigned(_, _, _) | :released(_, _) => none
+  }
+}
+
+// Whose direction of a call a notice is about.
+pub spec fn Notice.speaker(self) -> Name? {
+  match self {
+    :chain(speaker, _) | :assigned(_, speaker, _) | :released(_, speaker) => speaker
+    else => @line_id()?.speaker
+  }
+}
+
+pub spec fn about(speaker: Name, messages: [Message]) -> [Message] {
+  messages.filter(message => message.notice.speaker() == speaker)
+}
