@@ -14,19 +14,80 @@ pub fn Outboxes.new() -> Outboxes { Outboxes {} }
 
 // A full outbox ends with :too_slow, which closes the connection, so nobody reads on past a gap.
 pub fn Outboxes.post(edit self, messages: [Message]) {
-  for message in messages {
-    unsent = @notices.count_under(message.to)
-    if unsent > max_unsent { continue }
-    notice: Notice = if unsent == max_unsent { :too_slow } else { message.notice }
-    @notices.insert((message.to, unsent), notice)
+  claim @has_added(old self, messages)
+
+  for at, message in messages {
+    invariant @has_added(old self, messages[..at])
+
+    @add(message)
   }
+}
+
+fn Outboxes.add(edit self, message: Message) {
+  claim every name: Name {
+    before = (old self).waiting(name)
+    @waiting(name) == if name == message.to { extended(before, [message.notice]) } else { before }
+  }
+
+  unsent = @notices.count_under(message.to)
+  if unsent > max_unsent { return }
+  notice: Notice = if unsent == max_unsent { :too_slow } else { message.notice }
+  @notices.insert((message.to, unsent), notice)
 }
 
 pub fn Outboxes.has_notices(self, name: Name) -> Bool { @notices.has((name, 0)) }
 
 pub fn Outboxes.drain(edit self, name: Name) -> List<Notice> {
-  unsent = @notices.all().under(name).values()
-  for position in 0..unsent.size { @notices.remove((name, position)) }
+  claim result == (old self).waiting(name) and @waiting(name) == []
+  claim every other: Name {
+    other == name or @waiting(other) == (old self).waiting(other)
+  }
+
+  var unsent = List<Notice>()
+  for position in 0..@notices.count_under(name) {
+    invariant unsent == (old self).waiting(name)[..position]
+    invariant @notices.count_in(:under(name)) == (old self).waiting(name).size - position
+    invariant every key: (Name, Int) {
+      (key.0 == name and key.1 < position) or identical(@notices.row(key), (old @notices).row(key))
+    }
+
+    invariant every other: Name {
+      other == name or @notices.count_in(:under(other)) == (old @notices).count_in(:under(other))
+    }
+
+    unsent.push(@notices.get((name, position)) else panic("an outbox has no gaps"))
+    @notices.remove((name, position))
+  }
 
   unsent
+}
+
+// ## Terms for claims
+
+// Somebody's unsent notices, oldest first.
+pub spec fn Outboxes.waiting(self, name: Name) -> [Notice] {
+  range_list(0, @notices.count_in(:under(name))).map(position => @notice_at(name, position))
+}
+
+// `drain` panics at a gap, so it doesn't matter what one reads as.
+spec fn Outboxes.notice_at(self, name: Name, position: Int) -> Notice {
+  if 0 <= position <= Int.max_value() {
+    @notices.row((name, position)) else :too_slow
+  } else {
+    :too_slow
+  }
+}
+
+// Whether each person's outbox is what it was, followed by the messages to them, in order.
+pub spec fn Outboxes.has_added(self, was: Outboxes, messages: [Message]) -> Bool {
+  every name: Name {
+    theirs = messages.filter(message => message.to == name).map(message => message.notice)
+    @waiting(name) == extended(was.waiting(name), theirs)
+  }
+}
+
+spec fn extended(outbox: [Notice], notices: [Notice]) -> [Notice] {
+  if outbox.size > 1_000 { return outbox }
+  all = outbox + notices
+  if all.size <= 1_000 { all } else { all[..1_000] + [:too_slow] }
 }
