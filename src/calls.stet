@@ -22,6 +22,8 @@ pub type Call {
     and @channels[1].speaker == @channels[0].listener
 
 pub fn Call.new(number: Int, record_key: Str, dialer: Caller, dialed: Caller) -> Call {
+  proved require dialer.name != dialed.name
+
   channels = [Channel(number, dialer, dialed), Channel(number, dialed, dialer)]
   Call { number, record_key, channels }
 }
@@ -143,7 +145,7 @@ pub fn Call.vacate(edit self, name: Name) -> List<Message> {
 // Fills what seats it can, and returns no messages if there are none. A waiting call takes nobody
 // until it can have both chains, so that two new calls can't each hold what the other lacks.
 pub fn Call.staff(edit self, free: [Interpreter]) -> List<Message> {
-  require free.all(it => it.name != @dialer().name and it.name != @dialed().name)
+  proved require every it in free { not @has_caller(it.name) }
   claim @follows(old self, result)
   claim every sitter: Interpreter {
     if @has_sitter(sitter) { (old self).has_sitter(sitter) or free.has(sitter) }

@@ -50,7 +50,7 @@ pub type Channel {
   claim (@seats.size > 0 or @originals.is_empty()) and (@seats.size > 1 or @relayed.is_empty())
 
 pub fn Channel.new(call: Int, speaker: Caller, listener: Caller) -> Channel {
-  require speaker.name != listener.name
+  proved require speaker.name != listener.name
 
   direction = Direction { source: speaker.language, target: listener.language }
   seats: List<Seat> = if direction.source == direction.target { [] } else { [Seat { direction }] }
@@ -237,7 +237,7 @@ pub fn Channel.vacate(edit self, name: Name) -> List<Message> {
 // Completes the chain if it has an empty seat and the candidates allow, and sends each newcomer the
 // lines that are unfinished at their seat. A chain that works is never changed.
 pub fn Channel.staff(edit self, candidates: [Interpreter]) -> List<Message> {
-  require candidates.all(it => it.name != @speaker.name and it.name != @listener.name)
+  proved require every candidate in candidates { not @is_caller(candidate.name) }
 
   // **Replacement.** A newcomer is sent exactly their seat's unfinished lines, and others none.
   claim every at, seat in @seats {

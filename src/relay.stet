@@ -1,7 +1,6 @@
 // Carries out requests. Each function edits a draft of the State, which is discarded if it fails.
 import codec
 import ./calls { Call }
-import ./notices { Message }
 import ./protocol { Command, Greeting }
 import ./records { Entry, Heading, Stage }
 import ./refusal { Refusal }
@@ -28,10 +27,14 @@ pub fn leave(edit state: State, name: Name, session: Str) {
     }
   }
 
-  _ = state.outboxes.drain(name)
+  _ = state.take_notices(name)
 }
 
 fn replace_interpreter(edit state: State, take call: Call, name: Name) {
+  proved require if state.has_separate_calls() {
+    identical(state.calls.row(call.number), some(call))
+  }
+
   messages = call.vacate(name)
   state.save_call(call, messages)
   staffing.staff_call(edit state, call.number)
@@ -67,7 +70,7 @@ fn dial(edit state: State, name: Name, other: Name) -> Int {
 
   key = codec.hex(Random.bytes(16))
   number = state.records.open(Heading { key, dialer, dialed })
-  state.save_call(Call(number, key, dialer, dialed), [Message { to: other, notice: :ring(dialer) }])
+  state.start_call(number, key, dialer, dialed)
   number
 }
 
@@ -78,7 +81,7 @@ fn answer(edit state: State, name: Name, dialer: Name) {
   staffing.staff_call(edit state, call.number)
 
   answered = state.call_of(name) else panic("staffing ends no call")
-  state.outboxes.post(answered.shortages())
+  state.save_call(answered, answered.shortages())
 }
 
 fn hang_up(edit state: State, name: Name) {
@@ -88,8 +91,11 @@ fn hang_up(edit state: State, name: Name) {
 }
 
 fn end_call(edit state: State, call: Call, by: Name) {
-  state.outboxes.post(call.farewells(by))
-  state.calls.remove(call.number)
+  proved require if state.has_separate_calls() {
+    identical(state.calls.row(call.number), some(call))
+  }
+
+  state.remove_call(call, call.farewells(by), by)
   if not call.interpreters().is_empty() { staffing.staff_calls(edit state) }
 }
 

@@ -1,7 +1,7 @@
 // Plays long random sessions, and checks the rules in NOTES.md after each step. The observer knows
 // only what people sent and were sent, and uses none of the relay's own logic.
 import random
-import ./notices { Notice }
+import ./notices { Message, Notice }
 import ./reading
 import ./words { Direction, Language }
 
@@ -36,7 +36,7 @@ data Stream {
 data Pairing { call: Int, dialer: Name, dialed: Name }
 
 data Observer {
-  state: State = State {},
+  state: State = State(),
   speaks: Map<Name, Language> = Map(),
   offers: Map<Name, List<Direction>> = Map(),
   pairings: List<Pairing> = [],
@@ -275,7 +275,7 @@ fn Observer.note(edit self, line: LineId, stage: Stage, by: Name, language: Lang
 
 fn Observer.read_notices(edit self) {
   for name in caller_names + interpreter_names {
-    for notice in @state.outboxes.drain(name) { @observe(name, notice) }
+    for notice in @state.take_notices(name) { @observe(name, notice) }
   }
 
   expect @due == []

@@ -5,17 +5,23 @@ import ./state { State }
 
 // Call this whenever an interpreter may have become free.
 pub fn staff_calls(edit state: State) {
+  claim if (old state).has_separate_calls() { state.has_separate_calls() }
+
   while staff_first_of(edit state, state.calls.all_by(it => it.place_in_line).keys()) {}
 }
 
 // Call this when one call's needs have changed. It can't jump the line, since the calls ahead of it
 // have already taken whoever they could use. But it may release somebody.
 pub fn staff_call(edit state: State, number: Int) {
+  claim if (old state).has_separate_calls() { state.has_separate_calls() }
+
   if staff_first_of(edit state, [number]) { staff_calls(edit state) }
 }
 
 // Fills seats on the first of these calls that can have any, and returns whether there was one.
 fn staff_first_of(edit state: State, numbers: [Int]) -> Bool {
+  claim if (old state).has_separate_calls() { state.has_separate_calls() }
+
   if numbers.is_empty() { return false }
 
   free = free_interpreters(state)
@@ -34,6 +40,8 @@ fn staff_first_of(edit state: State, numbers: [Int]) -> Bool {
 
 // Those whose last call was longest ago come first, which shares out the work.
 fn free_interpreters(state: State) -> List<Interpreter> {
+  claim every interpreter in result { state.is_free(interpreter.name) }
+
   state.people.all_by(it => it.interpreter_turn).to_list().filter_map(((name, person)) => {
     :interpreter(offers) = person.role else panic("only interpreters have turns")
     if state.is_on_call(name) { none } else { Interpreter { name, offers } }

@@ -4,11 +4,11 @@
 import server/saved_state
 import server/store
 import ./calls { Call }
-import ./notices { Message }
+import ./notices { Message, Notice }
 import ./outboxes { Outboxes }
 import ./protocol { Role }
 import ./records { Records }
-import ./words { Name }
+import ./words { Caller, Name }
 
 pub data Person {
   // This tells the connection from any other that has had the name, or has asked for it.
@@ -33,8 +33,21 @@ pub data CallIndexes {
 
 pub CallIndexes is store.Indexes<Int, Call> {
   fn add_keys(edit self, _number: Int, call: Call) {
-    // Nobody is on two calls. The store refuses any change that would break this.
-    for name in call.members() { @member.add_unique(name) }
+    claim every name: Name {
+      @member.has(name) == ((old @member).has(name) or call.has_member(name))
+    }
+
+    // The store would refuse a change that put somebody on two calls, but `rules` proves there's
+    // none.
+    members = call.members()
+    for at, name in members {
+      invariant every each: Name {
+        @member.has(each) == ((old @member).has(each) or members[..at].has(each))
+      }
+
+      @member.add_unique(name)
+    }
+
     for name in call.channels.flat_map(channel => channel.awaited()) { @awaited.add(name) }
 
     // A conversation that's been interrupted comes before one that hasn't begun, and then the older
@@ -47,12 +60,14 @@ pub CallIndexes is store.Indexes<Int, Call> {
 
 pub type State {
   pub people: store.Table<Name, Person, store.Unsaved, PersonIndexes> = store.Table(),
-  pub calls: store.Table<Int, Call, store.Unsaved, CallIndexes> = store.Table(),
-  pub outboxes: Outboxes = Outboxes.new(),
+  pub readonly calls: store.Table<Int, Call, store.Unsaved, CallIndexes> = store.Table(),
+  pub readonly outboxes: Outboxes = Outboxes.new(),
   pub records: Records = Records.new(),
 }
 
 pub State is store.Tables
+
+pub fn State.new() -> State { State {} }
 
 pub const database = saved_state.Database<State>.new()
 
@@ -63,19 +78,92 @@ pub State is saved_state.Stored {
 
     are_tied = after.records.ties_new_entries_to_originals(before.records)
     tx.guard_rule("every entry is about a line whose original is in the record", are_tied)
+
+    if not tx.skips_proof {
+      proved require if before.has_separate_calls() { after.has_separate_calls() }
+    }
   }
 }
 
 pub fn State.call_of(self, name: Name) -> Call? {
+  claim if result is some(call) {
+    call.has_member(name)
+      and (not @has_separate_calls() or identical(@calls.row(call.number), some(call)))
+  } else {
+    @is_free(name)
+  }
+
   (_, call) = try @calls.find(it => it.member, name)
   call
 }
 
-pub fn State.is_on_call(self, name: Name) -> Bool { @calls.count_by(it => it.member, name) > 0 }
+pub fn State.is_on_call(self, name: Name) -> Bool {
+  claim result == not @is_free(name)
+
+  @calls.count_by(it => it.member, name) > 0
+}
 
 pub fn State.is_awaited(self, name: Name) -> Bool { @calls.count_by(it => it.awaited, name) > 0 }
 
+// ## Changing calls
+// Nothing else can edit a call or post a notice, so what these require holds for every request.
+
+pub fn State.start_call(edit self, number: Int, key: Str, dialer: Caller, dialed: Caller) {
+  proved require dialer.name != dialed.name and @is_free(dialer.name) and @is_free(dialed.name)
+  claim if (old self).has_separate_calls() { @has_separate_calls() }
+
+  @calls.insert(number, Call(number, key, dialer, dialed))
+  @outboxes.post([Message { to: dialed.name, notice: :ring(dialer) }])
+}
+
 pub fn State.save_call(edit self, take call: Call, messages: [Message]) {
+  proved require if @has_separate_calls() {
+    @calls.row(call.number) is some(was) and call.follows(was, messages) and every name: Name {
+      not call.has_member(name) or was.has_member(name) or @is_free(name)
+    }
+  }
+
+  claim if (old self).has_separate_calls() { @has_separate_calls() }
+  claim identical(@calls.row(call.number), some(call))
+    and @calls.differs_only_at(old @calls, call.number)
+  claim @outboxes.has_added(old @outboxes, messages)
+
   @calls.put(call.number, call)
   @outboxes.post(messages)
 }
+
+pub fn State.remove_call(edit self, call: Call, messages: [Message], by: Name) {
+  proved require if @has_separate_calls() { identical(@calls.row(call.number), some(call)) }
+  proved require call.ends_with(messages, by)
+  claim if (old self).has_separate_calls() { @has_separate_calls() }
+  claim @calls.row(call.number) is none and @calls.differs_only_at(old @calls, call.number)
+  claim @outboxes.has_added(old @outboxes, messages)
+
+  @outboxes.post(messages)
+  @calls.remove(call.number)
+}
+
+pub fn State.take_notices(edit self, name: Name) -> List<Notice> { @outboxes.drain(name) }
+
+// ## Terms for claims
+
+pub spec fn State.is_free(self, name: Name) -> Bool {
+  every number: Int {
+    if @calls.row(number) is some(call) { not call.has_member(name) }
+  }
+}
+
+// **One call at a time.** Each call is under its own number, and no two have a member in common.
+pub spec fn State.has_separate_calls(self) -> Bool {
+  every number: Int {
+    if @calls.row(number) is some(call) {
+      call.number == number and every other: Int {
+        if other != number and @calls.row(other) is some(another) {
+          every name: Name { not (call.has_member(name) and another.has_member(name)) }
+        }
+      }
+    }
+  }
+}
+
+pub proof fn new_state_is_valid() { claim State {}.has_separate_calls() }

@@ -119,7 +119,7 @@ fn take_notices(name: Name) -> List<Notice> {
 
   // If an attempt may have emptied the outbox, another would skip notices, so that isn't retried.
   backoff.retry(
-    () => database.change(rules.no_caller(), (state, _) => state.outboxes.drain(name)),
+    () => database.change(rules.no_caller(), (state, _) => state.take_notices(name)),
     should_retry: failure => failure.had_no_effect(),
   )
 }
