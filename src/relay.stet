@@ -5,10 +5,14 @@ import ./protocol { Command, Greeting }
 import ./records { Entry, Heading, Stage }
 import ./refusal { Refusal }
 import ./staffing
-import ./state { Person, State }
+import ./state { Person, State, only_those_present_are_on_calls }
 import ./words { Caller, LineId, Name }
 
 pub fn dial_in(edit state: State, greeting: Greeting, session: Str) {
+  claim succeeds == ((old state).role_of(greeting.name) is none)
+  claim if succeeds { state.role_of(greeting.name) == greeting.role }
+  claim if (old state).is_valid() { state.is_valid() }
+
   if state.people.has(greeting.name) { fail Refusal.name_taken }
   state.people.insert(greeting.name, Person { session, role: greeting.role })
   if greeting.role is :interpreter(_) { staffing.staff_calls(edit state) }
@@ -16,6 +20,13 @@ pub fn dial_in(edit state: State, greeting: Greeting, session: Str) {
 
 // This does nothing unless the session holds the name, so it's safe to repeat.
 pub fn leave(edit state: State, name: Name, session: Str) {
+  claim if (old state).is_valid() { state.is_valid() }
+
+  // The name's next holder isn't on their call, and gets none of their notices.
+  claim if (old state).is_valid() and (old state).people.row(name)?.session == session {
+    state.role_of(name) is none and state.is_free(name) and state.outboxes.waiting(name) == []
+  }
+
   person = state.people.get(name) else return
   if person.session != session { return }
 
@@ -28,12 +39,17 @@ pub fn leave(edit state: State, name: Name, session: Str) {
   }
 
   _ = state.take_notices(name)
+  proof only_those_present_are_on_calls(state, name)
 }
 
 fn replace_interpreter(edit state: State, take call: Call, name: Name) {
   proved require if state.has_separate_calls() {
     identical(state.calls.row(call.number), some(call))
   }
+
+  proved require call.has_member(name)
+  claim state.has_same_people(old state)
+  claim if (old state).is_valid_but_for(name) and not call.has_caller(name) { state.is_valid() }
 
   messages = call.vacate(name)
   state.save_call(call, messages)
@@ -42,6 +58,8 @@ fn replace_interpreter(edit state: State, take call: Call, name: Name) {
 
 // Returns the reply.
 pub fn run(edit state: State, name: Name, command: Command, now: Moment) -> Text {
+  claim if (old state).is_valid() { state.is_valid() }
+
   match command {
     :call(other) => return "OK {dial(edit state, name, other)}"
     :answer(dialer) => answer(edit state, name, dialer)
@@ -62,6 +80,8 @@ fn find_caller(state: State, name: Name) -> Caller? {
 
 // Returns the new call's number.
 fn dial(edit state: State, name: Name, other: Name) -> Int {
+  claim if (old state).is_valid() { state.is_valid() }
+
   dialer = find_caller(state, name) else fail Refusal.callers_only
   if state.is_on_call(name) { fail Refusal.on_call }
   dialed = find_caller(state, other) else fail Refusal.absent
@@ -75,6 +95,8 @@ fn dial(edit state: State, name: Name, other: Name) -> Int {
 }
 
 fn answer(edit state: State, name: Name, dialer: Name) {
+  claim if (old state).is_valid() { state.is_valid() }
+
   var call = state.call_of(name) else fail Refusal.not_ringing
   messages = call.answer(name, dialer)
   state.save_call(call, messages)
@@ -85,6 +107,8 @@ fn answer(edit state: State, name: Name, dialer: Name) {
 }
 
 fn hang_up(edit state: State, name: Name) {
+  claim if (old state).is_valid() { state.is_valid() }
+
   if find_caller(state, name) is none { fail Refusal.callers_only }
   call = state.call_of(name) else fail Refusal.no_call
   end_call(edit state, call, name)
@@ -95,11 +119,17 @@ fn end_call(edit state: State, call: Call, by: Name) {
     identical(state.calls.row(call.number), some(call))
   }
 
+  proved require call.has_member(by)
+  claim state.has_same_people(old state)
+  claim if (old state).is_valid_but_for(by) { state.is_valid() }
+
   state.remove_call(call, call.farewells(by), by)
   if not call.interpreters().is_empty() { staffing.staff_calls(edit state) }
 }
 
 fn say(edit state: State, name: Name, text: Str, now: Moment) -> LineId {
+  claim if (old state).is_valid() { state.is_valid() }
+
   var call = state.call_of(name) else fail Refusal.no_call
   (id, messages) = call.say(name, text)
   state.records.add(entry(call, id, :said, name, text, now))
@@ -108,6 +138,8 @@ fn say(edit state: State, name: Name, text: Str, now: Moment) -> LineId {
 }
 
 fn render(edit state: State, name: Name, id: LineId, text: Str, now: Moment) {
+  claim if (old state).is_valid() { state.is_valid() }
+
   var call = state.call_of(name) else fail Refusal.no_call
   messages = call.render(name, id, text)
   state.records.add(entry(call, id, :rendered, name, text, now))
@@ -118,6 +150,8 @@ fn render(edit state: State, name: Name, id: LineId, text: Str, now: Moment) {
 }
 
 fn ask(edit state: State, name: Name, id: LineId, note: Str, now: Moment) {
+  claim if (old state).is_valid() { state.is_valid() }
+
   var call = state.call_of(name) else fail Refusal.no_call
   messages = call.ask(name, id, note)
   state.records.add(entry(call, id, :asked, name, note, now))
@@ -125,6 +159,8 @@ fn ask(edit state: State, name: Name, id: LineId, note: Str, now: Moment) {
 }
 
 fn explain(edit state: State, name: Name, id: LineId, text: Str, now: Moment) {
+  claim if (old state).is_valid() { state.is_valid() }
+
   var call = state.call_of(name) else fail Refusal.no_call
   messages = call.explain(name, id, text)
   state.records.add(entry(call, id, :explained, name, text, now))

@@ -6,6 +6,8 @@ import ./state { State }
 // Call this whenever an interpreter may have become free.
 pub fn staff_calls(edit state: State) {
   claim if (old state).has_separate_calls() { state.has_separate_calls() }
+  claim if (old state).is_valid() { state.is_valid() }
+  claim state.has_same_people(old state)
 
   while staff_first_of(edit state, state.calls.all_by(it => it.place_in_line).keys()) {}
 }
@@ -14,6 +16,8 @@ pub fn staff_calls(edit state: State) {
 // have already taken whoever they could use. But it may release somebody.
 pub fn staff_call(edit state: State, number: Int) {
   claim if (old state).has_separate_calls() { state.has_separate_calls() }
+  claim if (old state).is_valid() { state.is_valid() }
+  claim state.has_same_people(old state)
 
   if staff_first_of(edit state, [number]) { staff_calls(edit state) }
 }
@@ -21,6 +25,8 @@ pub fn staff_call(edit state: State, number: Int) {
 // Fills seats on the first of these calls that can have any, and returns whether there was one.
 fn staff_first_of(edit state: State, numbers: [Int]) -> Bool {
   claim if (old state).has_separate_calls() { state.has_separate_calls() }
+  claim if (old state).is_valid() { state.is_valid() }
+  claim state.has_same_people(old state)
 
   if numbers.is_empty() { return false }
 
@@ -40,7 +46,9 @@ fn staff_first_of(edit state: State, numbers: [Int]) -> Bool {
 
 // Those whose last call was longest ago come first, which shares out the work.
 fn free_interpreters(state: State) -> List<Interpreter> {
-  claim every interpreter in result { state.is_free(interpreter.name) }
+  claim every interpreter in result {
+    state.is_free(interpreter.name) and state.knows_interpreter(interpreter)
+  }
 
   state.people.all_by(it => it.interpreter_turn).to_list().filter_map(((name, person)) => {
     :interpreter(offers) = person.role else panic("only interpreters have turns")
@@ -49,6 +57,8 @@ fn free_interpreters(state: State) -> List<Interpreter> {
 }
 
 fn note_turns(edit state: State, call: Call) {
+  claim state.has_same_people(old state)
+
   for name in call.interpreters() {
     was_found = state.people.update(name, person => { person.last_call = call.number })
     if not was_found { panic("somebody who has left is in a seat") }

@@ -1,9 +1,12 @@
 // The data that all connections share. Every request is one change to it, which happens whole or
 // not at all. What belongs to a live connection is `Unsaved`, since it means nothing after a
 // restart.
+part state_terms
+
 import server/saved_state
 import server/store
 import ./calls { Call }
+import ./chains { Interpreter }
 import ./notices { Message, Notice }
 import ./outboxes { Outboxes }
 import ./protocol { Role }
@@ -80,7 +83,7 @@ pub State is saved_state.Stored {
     tx.guard_rule("every entry is about a line whose original is in the record", are_tied)
 
     if not tx.skips_proof {
-      proved require if before.has_separate_calls() { after.has_separate_calls() }
+      proved require if before.is_valid() { after.is_valid() }
     }
   }
 }
@@ -110,7 +113,8 @@ pub fn State.is_awaited(self, name: Name) -> Bool { @calls.count_by(it => it.awa
 
 pub fn State.start_call(edit self, number: Int, key: Str, dialer: Caller, dialed: Caller) {
   proved require dialer.name != dialed.name and @is_free(dialer.name) and @is_free(dialed.name)
-  claim if (old self).has_separate_calls() { @has_separate_calls() }
+  proved require @knows_caller(dialer) and @knows_caller(dialed)
+  claim if (old self).is_valid() { @is_valid() }
 
   @calls.insert(number, Call(number, key, dialer, dialed))
   @outboxes.post([Message { to: dialed.name, notice: :ring(dialer) }])
@@ -118,12 +122,17 @@ pub fn State.start_call(edit self, number: Int, key: Str, dialer: Caller, dialed
 
 pub fn State.save_call(edit self, take call: Call, messages: [Message]) {
   proved require if @has_separate_calls() {
-    @calls.row(call.number) is some(was) and call.follows(was, messages) and every name: Name {
-      not call.has_member(name) or was.has_member(name) or @is_free(name)
-    }
+    @calls.row(call.number) is some(was)
+      and call.follows(was, messages)
+      and every sitter: Interpreter {
+        if call.has_sitter(sitter) and not was.has_sitter(sitter) {
+          @is_free(sitter.name) and @knows_interpreter(sitter)
+        }
+      }
   }
 
   claim if (old self).has_separate_calls() { @has_separate_calls() }
+  claim if (old self).is_valid() { @is_valid() }
   claim identical(@calls.row(call.number), some(call))
     and @calls.differs_only_at(old @calls, call.number)
   claim @outboxes.has_added(old @outboxes, messages)
@@ -143,27 +152,9 @@ pub fn State.remove_call(edit self, call: Call, messages: [Message], by: Name) {
   @calls.remove(call.number)
 }
 
-pub fn State.take_notices(edit self, name: Name) -> List<Notice> { @outboxes.drain(name) }
+pub fn State.take_notices(edit self, name: Name) -> List<Notice> {
+  claim result == (old @outboxes).waiting(name) and @outboxes.waiting(name) == []
+  claim identical(@calls, old @calls) and identical(@people, old @people)
 
-// ## Terms for claims
-
-pub spec fn State.is_free(self, name: Name) -> Bool {
-  every number: Int {
-    if @calls.row(number) is some(call) { not call.has_member(name) }
-  }
+  @outboxes.drain(name)
 }
-
-// **One call at a time.** Each call is under its own number, and no two have a member in common.
-pub spec fn State.has_separate_calls(self) -> Bool {
-  every number: Int {
-    if @calls.row(number) is some(call) {
-      call.number == number and every other: Int {
-        if other != number and @calls.row(other) is some(another) {
-          every name: Name { not (call.has_member(name) and another.has_member(name)) }
-        }
-      }
-    }
-  }
-}
-
-pub proof fn new_state_is_valid() { claim State {}.has_separate_calls() }
