@@ -89,7 +89,8 @@ pub fn Call.say(edit self, name: Name, text: Str) -> (LineId, List<Message>) {
 
 pub fn Call.render(edit self, name: Name, id: LineId, text: Str) -> List<Message> {
   claim if succeeds { @follows(old self, result) and @has_same_seats(old self) }
-  claim if succeeds { id.call == @number and @has_member(name) }
+  claim if succeeds { @has_member(name) }
+  claim if id.call != @number { fails Refusal.not_yours }
 
   side = @side_carrying(id)
   messages = @channels[side].render(name, Line { number: id.number, text })
@@ -99,7 +100,8 @@ pub fn Call.render(edit self, name: Name, id: LineId, text: Str) -> List<Message
 
 pub fn Call.ask(edit self, name: Name, id: LineId, note: Str) -> List<Message> {
   claim if succeeds { @follows(old self, result) and @has_same_seats(old self) }
-  claim if succeeds { id.call == @number and @has_member(name) }
+  claim if succeeds { @has_member(name) }
+  claim if id.call != @number { fails Refusal.not_yours }
 
   side = @side_carrying(id)
   messages = @channels[side].ask(name, id.number, note)
@@ -109,7 +111,8 @@ pub fn Call.ask(edit self, name: Name, id: LineId, note: Str) -> List<Message> {
 
 pub fn Call.explain(edit self, name: Name, id: LineId, text: Str) -> List<Message> {
   claim if succeeds { @follows(old self, result) and @has_same_seats(old self) }
-  claim if succeeds { id.call == @number and @has_member(name) }
+  claim if succeeds { @has_member(name) }
+  claim if id.call != @number { fails Refusal.not_yours }
 
   side = @side_carrying(id)
   messages = @channels[side].explain(name, id.number, text)

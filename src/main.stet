@@ -8,8 +8,14 @@ import tasks
 import server/listener
 import server/saved_state
 import server/saved_state_disk
+import ./reading
+import ./records { Records }
 import ./state { database }
 import ./talk
+
+// There's no other way to read a record, so `look_up`'s claims cover every request.
+claim never uses Records.page except [reading.look_up]
+claim never uses Records.find except [reading.look_up]
 
 data Options is cli.Cli {
   listen: net.Address,  // where callers and interpreters dial in

@@ -20,6 +20,14 @@ pub type Command =
   | ask(id: LineId, note: Text)
   | explain(id: LineId, text: Text)
 
+// The line that a command names.
+pub spec fn Command.line_id(self) -> LineId? {
+  match self {
+    :render(id, _) | :ask(id, _) | :explain(id, _) => id
+    :call(_) | :answer(_) | :hang_up | :say(_) => none
+  }
+}
+
 // The commands that read the record.
 pub type Query = record(key: Text) | show(LineId)
 

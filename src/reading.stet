@@ -1,6 +1,6 @@
 // Who may read the record.
 import ./protocol { Query }
-import ./records { Entry, EntryKey }
+import ./records { Entry, EntryKey, Records }
 import ./refusal { Refusal }
 import ./state { State }
 import ./words { Name }
@@ -11,6 +11,25 @@ pub data Page { reply: Text, entries: List<(EntryKey, Entry)> }
 // Returns the page that follows `last`. Each page is checked, since a reader can stall between two
 // until they've left the call.
 pub fn look_up(state: State, name: Name, query: Query, last: EntryKey?) -> Page {
+  // A line is read only for somebody who is on its call, and a whole record only by its key.
+  claim before Records.page(_, selection, _) {
+    match selection {
+      :line(id) => query == :show(id) and (state.is_on(id.call, name) or not state.is_valid())
+      :call(call) => query is :record(key) and last Records.find(_, key) returned some((call, _))
+    }
+  }
+
+  // Anyone else's refusal depends only on whether they're on some other call.
+  claim if state.is_valid() and query is :show(id) {
+    if state.is_on(id.call, name) {
+      succeeds
+    } else if state.is_free(name) {
+      fails Refusal.no_call
+    } else {
+      fails Refusal.not_yours
+    }
+  }
+
   match query {
     :record(key) => {
       (call, heading) = state.records.find(key) else fail Refusal.no_record

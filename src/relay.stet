@@ -60,6 +60,13 @@ fn replace_interpreter(edit state: State, take call: Call, name: Name) {
 pub fn run(edit state: State, name: Name, command: Command, now: Moment) -> Text {
   claim if (old state).is_valid() { state.is_valid() }
 
+  // Nobody can touch a line of a call that they aren't on, and the refusal says nothing about it.
+  claim if (old state).is_valid()
+      and command.line_id() is some(id)
+      and not (old state).is_on(id.call, name) {
+    if (old state).is_free(name) { fails Refusal.no_call } else { fails Refusal.not_yours }
+  }
+
   match command {
     :call(other) => return "OK {dial(edit state, name, other)}"
     :answer(dialer) => answer(edit state, name, dialer)

@@ -7,6 +7,10 @@ pub spec fn State.is_free(self, name: Name) -> Bool {
   }
 }
 
+pub spec fn State.is_on(self, number: Int, name: Name) -> Bool {
+  @calls.row(number) is some(call) and call.has_member(name)
+}
+
 // **One call at a time.** Each call is under its own number, and no two have a member in common.
 pub spec fn State.has_separate_calls(self) -> Bool {
   every number: Int {
