@@ -54,6 +54,8 @@ pub fn Records.open(edit self, take heading: Heading) -> Int {
 }
 
 pub fn Records.add(edit self, take entry: Entry) {
+  claim @has_added(old self, entry.line, entry.stage, entry.by, entry.text)
+
   call = entry.line.call
   @entries.insert((call, @entries.count_under(call)), entry)
 }
@@ -68,6 +70,36 @@ pub fn Records.page(self, selection: Selection, last: EntryKey?) -> List<(EntryK
       @entries.all_with_key(it => it.line, line_key(id)).after(last).limit(page_size).to_list()
     }
   }
+}
+
+// ## Terms for claims
+
+// Whether the only change is one more entry, at the end of its call's record, that has these words.
+pub spec fn Records.has_added(
+  self,
+  was: Records,
+  line: LineId,
+  stage: Stage,
+  by: Name,
+  text: Str,
+) -> Bool {
+  position = was.entries.count_in(:under(line.call))
+  position <= Int.max_value()
+    and was.entries.row((line.call, position)) is none
+    and @entries.differs_only_at(was.entries, (line.call, position))
+    and identical(@headings, was.headings)
+    and @entries.row((line.call, position)) is some(entry)
+    and (entry.line, entry.stage, entry.by) == (line, stage, by)
+    and entry.text == text
+}
+
+pub spec fn Records.has_all_of(self, was: Records) -> Bool {
+  (every call: Int {
+    was.headings.row(call) is none or @headings.row(call) == was.headings.row(call)
+  })
+    and every key: EntryKey {
+      was.entries.row(key) is none or @entries.row(key) == was.entries.row(key)
+    }
 }
 
 // ## Rules for every change

@@ -59,6 +59,7 @@ fn replace_interpreter(edit state: State, take call: Call, name: Name) {
 // Returns the reply.
 pub fn run(edit state: State, name: Name, command: Command, now: Moment) -> Text {
   claim if (old state).is_valid() { state.is_valid() }
+  claim if succeeds { state.records.has_all_of(old state.records) }
 
   // Nobody can touch a line of a call that they aren't on, and the refusal says nothing about it.
   claim if (old state).is_valid()
@@ -88,6 +89,7 @@ fn find_caller(state: State, name: Name) -> Caller? {
 // Returns the new call's number.
 fn dial(edit state: State, name: Name, other: Name) -> Int {
   claim if (old state).is_valid() { state.is_valid() }
+  claim if succeeds { state.records.has_all_of(old state.records) }
 
   dialer = find_caller(state, name) else fail Refusal.callers_only
   if state.is_on_call(name) { fail Refusal.on_call }
@@ -136,6 +138,9 @@ fn end_call(edit state: State, call: Call, by: Name) {
 
 fn say(edit state: State, name: Name, text: Str, now: Moment) -> LineId {
   claim if (old state).is_valid() { state.is_valid() }
+  claim if succeeds {
+    state.records.has_added(old state.records, result, :said, name, text)
+  }
 
   var call = state.call_of(name) else fail Refusal.no_call
   (id, messages) = call.say(name, text)
@@ -146,6 +151,9 @@ fn say(edit state: State, name: Name, text: Str, now: Moment) -> LineId {
 
 fn render(edit state: State, name: Name, id: LineId, text: Str, now: Moment) {
   claim if (old state).is_valid() { state.is_valid() }
+  claim if succeeds {
+    state.records.has_added(old state.records, id, :rendered, name, text)
+  }
 
   var call = state.call_of(name) else fail Refusal.no_call
   messages = call.render(name, id, text)
@@ -158,6 +166,9 @@ fn render(edit state: State, name: Name, id: LineId, text: Str, now: Moment) {
 
 fn ask(edit state: State, name: Name, id: LineId, note: Str, now: Moment) {
   claim if (old state).is_valid() { state.is_valid() }
+  claim if succeeds {
+    state.records.has_added(old state.records, id, :asked, name, note)
+  }
 
   var call = state.call_of(name) else fail Refusal.no_call
   messages = call.ask(name, id, note)
@@ -167,6 +178,9 @@ fn ask(edit state: State, name: Name, id: LineId, note: Str, now: Moment) {
 
 fn explain(edit state: State, name: Name, id: LineId, text: Str, now: Moment) {
   claim if (old state).is_valid() { state.is_valid() }
+  claim if succeeds {
+    state.records.has_added(old state.records, id, :explained, name, text)
+  }
 
   var call = state.call_of(name) else fail Refusal.no_call
   messages = call.explain(name, id, text)

@@ -77,7 +77,8 @@ pub const database = saved_state.Database<State>.new()
 pub State is saved_state.Stored {
   // This runs after every change, and nothing is saved or sent if a rule is broken.
   fn rules(before: State, after: State, edit tx: saved_state.Tx) {
-    tx.guard_rule("a record is only added to", after.records.keeps_all_of(before.records))
+    is_kept = tx.keeps_rule("a record is only added to", after.records.keeps_all_of(before.records))
+    proved require is_kept
 
     are_tied = after.records.ties_new_entries_to_originals(before.records)
     tx.guard_rule("every entry is about a line whose original is in the record", are_tied)
