@@ -17,6 +17,21 @@ pub spec fn Call.has_same_seats(self, was: Call) -> Bool {
   @channels[0].seats == was.channels[0].seats and @channels[1].seats == was.channels[1].seats
 }
 
+pub spec fn Call.may_answer(self, name: Name, dialer: Name) -> Bool {
+  @phase is :ringing and name == @channels[1].speaker.name and dialer == @channels[0].speaker.name
+}
+
+pub spec fn Call.may_say(self, name: Name) -> Bool {
+  @phase is not :ringing
+    and any channel in @channels { channel.speaker.name == name and channel.has_room() }
+}
+
+pub spec fn Call.may_render(self, name: Name, id: LineId) -> Bool {
+  id.call == @number and any channel in @channels {
+    channel.speaker.name == id.speaker and channel.is_next_for(name, id.number)
+  }
+}
+
 // **Privacy.** Whether a message is about this call, and goes to somebody who is on it. Only a
 // caller gets the record's key.
 pub spec fn Call.may_send(self, message: Message) -> Bool {

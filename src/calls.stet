@@ -49,7 +49,7 @@ pub fn Call.needs_interpreters(self) -> Bool {
 
 // The dialer is named, so that a late answer can't pick up a call from somebody else.
 pub fn Call.answer(edit self, name: Name, dialer: Name) -> List<Message> {
-  claim succeeds == (old @phase is :ringing and name == @dialed().name and dialer == @dialer().name)
+  claim succeeds == (old self).may_answer(name, dialer)
   claim if succeeds { @follows(old self, result) and @has_same_seats(old self) }
 
   if not (@phase is :ringing and name == @dialed().name and dialer == @dialer().name) {
@@ -73,6 +73,7 @@ pub fn Call.farewells(self, by: Name) -> List<Message> {
 
 // Returns the new line's id, too.
 pub fn Call.say(edit self, name: Name, text: Str) -> (LineId, List<Message>) {
+  claim succeeds == (old self).may_say(name)
   claim if succeeds { @follows(old self, result.1) and @has_same_seats(old self) }
   claim if succeeds {
     result.0.call == @number and result.0.speaker == name and @has_caller(name)
@@ -88,6 +89,7 @@ pub fn Call.say(edit self, name: Name, text: Str) -> (LineId, List<Message>) {
 }
 
 pub fn Call.render(edit self, name: Name, id: LineId, text: Str) -> List<Message> {
+  claim succeeds == (old self).may_render(name, id)
   claim if succeeds { @follows(old self, result) and @has_same_seats(old self) }
   claim if succeeds { @has_member(name) }
   claim if id.call != @number { fails Refusal.not_yours }

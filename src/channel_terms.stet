@@ -144,6 +144,15 @@ pub spec fn Channel.reports_losses(self, messages: [Message]) -> Bool {
     }
 }
 
+pub spec fn Channel.has_room(self) -> Bool { @passed_on(0) - @delivered < 50 }
+
+// Whether this is the oldest line that has reached an interpreter, and that they haven't passed on.
+pub spec fn Channel.is_next_for(self, name: Name, number: Int) -> Bool {
+  any at in 0..@seats.size {
+    @seats[at].holder() == name and number == @passed_on(at + 1) + 1 and number <= @passed_on(at)
+  }
+}
+
 // Whether nobody in a seat has a line that they haven't translated.
 spec fn Channel.is_idle(self) -> Bool {
   (@seats.size < 1 or @seats[0].is_empty() or @originals.size == @relayed.size)

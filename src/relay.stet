@@ -89,6 +89,11 @@ fn find_caller(state: State, name: Name) -> Caller? {
 // Returns the new call's number.
 fn dial(edit state: State, name: Name, other: Name) -> Int {
   claim if (old state).is_valid() { state.is_valid() }
+  claim if (old state).is_valid() {
+    succeeds
+      == (name != other and (old state).is_free_caller(name) and (old state).is_free_caller(other))
+  }
+
   claim if succeeds { state.records.has_all_of(old state.records) }
 
   dialer = find_caller(state, name) else fail Refusal.callers_only
@@ -105,6 +110,11 @@ fn dial(edit state: State, name: Name, other: Name) -> Int {
 
 fn answer(edit state: State, name: Name, dialer: Name) {
   claim if (old state).is_valid() { state.is_valid() }
+  claim if (old state).is_valid() {
+    succeeds == any number: Int {
+      (old state).calls.row(number) is some(call) and call.may_answer(name, dialer)
+    }
+  }
 
   var call = state.call_of(name) else fail Refusal.not_ringing
   messages = call.answer(name, dialer)
@@ -117,6 +127,11 @@ fn answer(edit state: State, name: Name, dialer: Name) {
 
 fn hang_up(edit state: State, name: Name) {
   claim if (old state).is_valid() { state.is_valid() }
+  claim if (old state).is_valid() {
+    succeeds == any number: Int {
+      (old state).calls.row(number) is some(call) and call.has_caller(name)
+    }
+  }
 
   if find_caller(state, name) is none { fail Refusal.callers_only }
   call = state.call_of(name) else fail Refusal.no_call
@@ -138,6 +153,12 @@ fn end_call(edit state: State, call: Call, by: Name) {
 
 fn say(edit state: State, name: Name, text: Str, now: Moment) -> LineId {
   claim if (old state).is_valid() { state.is_valid() }
+  claim if (old state).is_valid() {
+    succeeds == any number: Int {
+      (old state).calls.row(number) is some(call) and call.may_say(name)
+    }
+  }
+
   claim if succeeds {
     state.records.has_added(old state.records, result, :said, name, text)
   }
@@ -151,6 +172,12 @@ fn say(edit state: State, name: Name, text: Str, now: Moment) -> LineId {
 
 fn render(edit state: State, name: Name, id: LineId, text: Str, now: Moment) {
   claim if (old state).is_valid() { state.is_valid() }
+  claim if (old state).is_valid() {
+    succeeds == any number: Int {
+      (old state).calls.row(number) is some(call) and call.may_render(name, id)
+    }
+  }
+
   claim if succeeds {
     state.records.has_added(old state.records, id, :rendered, name, text)
   }

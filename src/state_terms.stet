@@ -26,6 +26,10 @@ pub spec fn State.has_separate_calls(self) -> Bool {
 
 pub spec fn State.role_of(self, name: Name) -> Role? { @people.row(name)?.role }
 
+pub spec fn State.is_free_caller(self, name: Name) -> Bool {
+  @role_of(name) is some(:caller(_)) and @is_free(name)
+}
+
 pub spec fn State.knows_caller(self, caller: Caller) -> Bool {
   @role_of(caller.name) is some(:caller(language)) and language == caller.language
 }
