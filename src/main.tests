@@ -580,6 +580,23 @@ test "an explanation that reaches an empty seat is only in the record" {
   })
 }
 
+test "if an asker leaves as they're answered, the replacement gets both notices or neither" {
+  with_server(() => {
+    _ = call_through([("ivo", "en>fr"), ("zoe", "en>fr"), ("mia", "fr>en")])
+    _ = send("ann", "SAY one")
+    _ = send("ivo", "ASK 1/ann/1")
+    _ = simulate(
+      only: [],
+      () => tasks.all(() => send("ann", "EXPLAIN 1/ann/1 One box."), () => send("ivo", "QUIT")),
+    )
+
+    briefing = "ASSIGNED 1 ann en>fr\nTRANSLATE 1/ann/1 en>fr one"
+    told = receive("zoe")
+    expect told == briefing or told == "{briefing}\nASKED 1/ann/1\nEXPLANATION 1/ann/1 One box."
+    expect listing("zoe", "SHOW 1/ann/1").ends_with("explained ann en One box.\nEND")
+  })
+}
+
 // ## Silence
 
 test "an interpreter who sits silently on a line for five minutes is replaced" {

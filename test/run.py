@@ -113,6 +113,47 @@ def replace_with_a_full_backlog(server):
         reader.expect("END")
 
 
+def leave_the_largest_call(_server):
+    """A departure is one change to the store, which mustn't refuse it however much the call holds."""
+    ivo = dial_in("INTERPRETER", "ivo", "en>es es>en")
+    mia = dial_in("INTERPRETER", "mia", "es>fr fr>es")
+    ann, bo, call, _ = connect("ann", "en", "bo", "fr")
+    text = longest_text("")
+
+    def request(client, verb, speaker, numbers):
+        for n in numbers:
+            client.send(f"SAY {text}" if verb == "SAY" else f"{verb} {call}/{speaker}/{n} {text}")
+            while not (reply := client.read()).startswith(("OK", "ERR")):
+                assert reply, "the connection closed"
+            assert reply.startswith("OK"), reply
+
+    # Each direction has 50 half-translated lines, and 20 open questions at each of its steps.
+    asked, waiting = range(1, 21), range(21, 71)
+    for name, speaker, first, second, listener in [("ann", ann, ivo, mia, bo), ("bo", bo, mia, ivo, ann)]:
+        for client, verb in [(speaker, "SAY"), (first, "RENDER"), (second, "RENDER")]:
+            request(client, verb, name, asked)
+        request(speaker, "SAY", name, waiting)
+        request(first, "RENDER", name, waiting)
+        for client in (first, second, listener):
+            request(client, "ASK", name, asked)
+
+    zoe = dial_in("INTERPRETER", "zoe", "es>fr fr>es")
+    mia.close()
+    for name, direction, lines in [("ann", "es>fr", waiting), ("bo", "fr>es", [])]:
+        zoe.expect(f"ASSIGNED {call} {name} {direction}")
+        zoe.expect(*(f"TRANSLATE {call}/{name}/{n} {direction} {text}" for n in lines))
+        for kind in ("QUESTION", "ASKED"):
+            zoe.expect(*(f"{kind} {call}/{name}/{n} {text}" for n in asked))
+
+    ann.close()
+    zoe.expect(f"ENDED {call} ann")
+    while not (line := bo.read()).startswith("UNDELIVERED"):
+        assert line, "the connection closed"
+    lost = [f"UNDELIVERED {call}/{name}/{n}" for name in ("ann", "bo") for n in waiting]
+    assert line == lost[0]
+    bo.expect(*lost[1:], f"ENDED {call} ann")
+
+
 def talk_on_many_calls(_server):
     """As many people as fit are on calls through two interpreters, all talking at once."""
     calls = []
@@ -188,6 +229,7 @@ def main():
     resource.setrlimit(resource.RLIMIT_NOFILE, (min(most_files, 8192), most_files))
     for check in (
         replace_with_a_full_backlog,
+        leave_the_largest_call,
         talk_on_many_calls,
         search_among_many_useless_interpreters,
         drop_a_listener_who_stops_reading,
