@@ -74,18 +74,6 @@ pub proof fn lines_stay_on_their_call(call: Call, message: Message) {
   }
 }
 
-pub proof fn members_are_callers_or_sitters(call: Call, name: Name) {
-  claim call.has_member(name)
-    == (call.has_caller(name)
-      or any sitter: Interpreter { call.has_sitter(sitter) and sitter.name == name })
-
-  seats = call.channels[0].seats + call.channels[1].seats
-  if seats.first_where(seat => seat.holder() == name) is some(seat)
-      and seat.interpreter is some(sitter) {
-    prove call.has_sitter(sitter) and sitter.name == name
-  }
-}
-
 // A call follows if each of its channels does, whichever one's messages come first.
 proof fn follows_by_channels(call: Call, was: Call, first: [Message], second: [Message]) {
   require call.number == was.number and call.record_key == was.record_key
@@ -108,7 +96,6 @@ proof fn follows_on_one_side(call: Call, was: Call, side: Int, messages: [Messag
   require identical(call.channels[1 - side], was.channels[1 - side])
   claim call.follows(was, messages)
 
-  channels.follows_itself(call.channels[1 - side], [])
   if side == 0 {
     follows_by_channels(call, was, messages, [])
   } else {

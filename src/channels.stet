@@ -330,6 +330,10 @@ fn Channel.forget_middle_language(edit self) {
 
 // Filling just the empty seats repeats the least work, so it wins a tie.
 fn Channel.best_chain(self, candidates: [Interpreter]) -> List<Seat>? {
+  claim if @is_idle() and not @seats.is_empty() and chains.can_use_one(@direction(), candidates) {
+    result?.size == 1
+  }
+
   refilled = @refilled_pair(candidates)
   if not @can_start_over() { return refilled }
   fresh = chains.shortest(@direction(), candidates)

@@ -68,7 +68,5 @@ pub proof fn only_those_present_are_on_calls(state: State, name: Name) {
     not call.has_member(name)
       or call.has_caller(name)
       or any sitter: Interpreter { call.has_sitter(sitter) and sitter.name == name }
-  } by {
-    calls.members_are_callers_or_sitters(call, name)
   }
 }
