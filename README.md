@@ -98,18 +98,52 @@ interpreter. A speaker can be 50 lines ahead of the listener, each step of a cha
 questions, and somebody who falls 1,000 notices behind is dropped.
 
 ## How sure it is
-**Proved,** for one direction of a call (src/chains.stet and src/channels.stet):
-- An interpreter is seated, and is sent lines, only in a direction that they offered.
-- Lines are delivered only to the listener, in the order spoken, each once and with none skipped.
+**Proved for every request,** including any that's added later (src/state.stet):
+- Nobody is on two calls. Everyone on a call is dialed in, and an interpreter is seated, and sent
+  lines, only in a direction that they offered then.
+- Lines are delivered only to the listener, in the order spoken, each once and with none skipped. The
+  speaker gets `DELIVERED` for just those.
 - A replacement is sent exactly the lines that are unfinished at their seat, and nobody else is sent
   any again. If the new chain goes by way of another language, or none, it starts from the originals
-  of the undelivered lines. Nobody is taken off a line that they're working on.
+  of the undelivered lines.
+- A notice about a line goes only to somebody who is on its call.
+- As a call ends, both callers are told of exactly the lines of both speakers that weren't delivered.
+- The record is only added to.
+
+"Sent" means put in that person's outbox. It's proved that an outbox gives its notices back once and
+in order, and that one that overflows ends with `BYE too_slow`.
+
+**Proved of today's requests** (src/relay.stet and src/reading.stet):
+- `CALL`, `ANSWER`, `HANGUP`, `SAY` and `RENDER` are accepted exactly when they're valid. Somebody who
+  leaves is taken off their call, and their outbox is emptied.
+- Each `SAY`, `RENDER`, `ASK` and `EXPLAIN` that's accepted adds one entry, with its line, stage,
+  author and text.
+- Somebody who isn't on a call can't `SHOW`, `RENDER`, `ASK` or `EXPLAIN` its lines, and their refusal
+  depends only on whether they're on another. A whole record is read only after a lookup of its key.
+
+**Proved for one direction of a call** (src/chains.stet, src/channels.stet and src/questions.stet):
 - Given the available interpreters, the search finds a shortest chain whenever there is one, and a
-  broken chain that nobody is working on is mended with as few as possible.
+  broken chain that nobody is working on is mended with as few as possible. Nobody is taken off a line
+  that they're working on.
+- Whoever got a line can ask about it, within the limits, and whoever was asked can explain. A
+  question goes only one step back, and an explanation only one step forward. An empty seat's goes to
+  nobody.
+- A replacement is sent the open questions on both sides of their seat. Only a question of their own
+  stops the call from counting as waiting for them.
 
-**Checked on every change,** which is refused if it would break one: nobody is on two calls, a record
-is only added to, and each entry's line has its original in the record.
+The proofs take the store's word for its tables and indexes. They're about requests that finish. A
+panic, a full disk or a limit of the store can still refuse one, which then changes nothing.
 
-**Only tested:** parsing, working out who is available and which call gets them, getting notices
-onto the sockets in order, the path of questions, who may read a record, the time limits, and that
-the record has everything that was passed on, even after a crash or a power failure.
+**Checked on every change,** which is refused if it would break it: each entry's line has its original
+in the record.
+
+**Only tested:**
+- Parsing, carrying out the command that was typed under its sender's name, and getting notices from
+  an outbox onto the socket.
+- That the words which are passed on are the ones that were recorded, each entry's language, and that
+  the record outlasts a crash or a power failure.
+- That the record's indexes find the right call for a key and the right entries for a line, and that
+  no other reply to an outsider depends on what was said.
+- That every free interpreter is considered, which call gets them, and that it happens at once.
+- That a valid `ASK` or `EXPLAIN` reaches its direction of the call, and the time limits.
+- That the store accepts a departure from a call that holds as much as one can.
