@@ -159,6 +159,23 @@ test "when two callers ring a third at once, one gets through" {
   })
 }
 
+test "a speaker gets no receipt for a line that a stalled listener will never be sent" {
+  with_server(() => {
+    for name in ["ann", "bo"] { caller(name, "en") }
+    connect("ann", "bo")
+
+    // The long lines fill Bo's connection, and the short ones his outbox.
+    _ = write_bytes("ann", "SAY {"x".repeat(2_000)}\n".repeat(40) + "SAY y\n".repeat(1_100), 0s)
+    wait(20s)
+    receipts = receive("ann").count("DELIVERED")
+
+    heard = receive("bo").lines()
+    expect heard.last() == "BYE too_slow"
+    expect receipts == heard.size - 1
+    expect receive("ann") == "ENDED 1 bo"
+  })
+}
+
 // ## Interpreting
 
 test "each direction gets its own shortest chain" {
