@@ -3,7 +3,7 @@ part call_terms
 
 import ./chains { Interpreter }
 import ./channels { Channel, Line }
-import ./notices { Message, about }
+import ./notices { Message, about, deliver_nothing }
 import ./refusal { Refusal }
 import ./words { Caller, Direction, LineId, Name }
 
@@ -51,6 +51,7 @@ pub fn Call.needs_interpreters(self) -> Bool {
 pub fn Call.answer(edit self, name: Name, dialer: Name) -> List<Message> {
   claim succeeds == (old self).may_answer(name, dialer)
   claim if succeeds { @follows(old self, result) and @has_same_seats(old self) }
+  claim if succeeds { deliver_nothing(result) }
 
   if not (@phase is :ringing and name == @dialed().name and dialer == @dialer().name) {
     fail Refusal.not_ringing
@@ -102,7 +103,7 @@ pub fn Call.render(edit self, name: Name, id: LineId, text: Str) -> List<Message
 
 pub fn Call.ask(edit self, name: Name, id: LineId, note: Str) -> List<Message> {
   claim if succeeds { @follows(old self, result) and @has_same_seats(old self) }
-  claim if succeeds { @has_member(name) }
+  claim if succeeds { @has_member(name) and deliver_nothing(result) }
   claim if id.call != @number { fails Refusal.not_yours }
 
   side = @side_carrying(id)
@@ -113,7 +114,7 @@ pub fn Call.ask(edit self, name: Name, id: LineId, note: Str) -> List<Message> {
 
 pub fn Call.explain(edit self, name: Name, id: LineId, text: Str) -> List<Message> {
   claim if succeeds { @follows(old self, result) and @has_same_seats(old self) }
-  claim if succeeds { @has_member(name) }
+  claim if succeeds { @has_member(name) and deliver_nothing(result) }
   claim if id.call != @number { fails Refusal.not_yours }
 
   side = @side_carrying(id)
@@ -136,7 +137,7 @@ fn Call.side_carrying(self, id: LineId) -> Size {
 // ## Interpreters
 
 pub fn Call.vacate(edit self, name: Name) -> List<Message> {
-  claim @follows(old self, result)
+  claim @follows(old self, result) and deliver_nothing(result)
   claim every sitter: Interpreter {
     if @has_sitter(sitter) { (old self).has_sitter(sitter) and sitter.name != name }
   }
@@ -151,7 +152,7 @@ pub fn Call.vacate(edit self, name: Name) -> List<Message> {
 // until it can have both chains, so that two new calls can't each hold what the other lacks.
 pub fn Call.staff(edit self, free: [Interpreter]) -> List<Message> {
   proved require every it in free { not @has_caller(it.name) }
-  claim @follows(old self, result)
+  claim @follows(old self, result) and deliver_nothing(result)
   claim every sitter: Interpreter {
     if @has_sitter(sitter) { (old self).has_sitter(sitter) or free.has(sitter) }
   }
@@ -178,7 +179,7 @@ fn Call.staff_side(
 ) -> List<Message> {
   require side < 2
   proved require every it in former + free { not @has_caller(it.name) }
-  claim @channels[side].follows((old self).channels[side], result)
+  claim @channels[side].follows((old self).channels[side], result) and deliver_nothing(result)
   claim identical(@channels[1 - side], (old self).channels[1 - side])
   claim every sitter: Interpreter {
     if @has_sitter(sitter) {
@@ -207,7 +208,7 @@ fn ranked_for(wanted: Direction, free: [Interpreter]) -> List<Interpreter> {
 
 // Tells the callers about each chain that has an empty seat.
 pub fn Call.shortages(self) -> List<Message> {
-  claim @follows(self, result)
+  claim @follows(self, result) and deliver_nothing(result)
 
   short = @channels.filter(channel => channel.has_empty_seat())
   messages = short.flat_map(channel => channel.announcement())

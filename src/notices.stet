@@ -64,3 +64,7 @@ pub spec fn Notice.speaker(self) -> Name? {
 pub spec fn about(speaker: Name, messages: [Message]) -> [Message] {
   messages.filter(message => message.notice.speaker() == speaker)
 }
+
+pub spec fn deliver_nothing(messages: [Message]) -> Bool {
+  every message in messages { message.notice is not :line(_, _) }
+}

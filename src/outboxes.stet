@@ -14,10 +14,15 @@ pub fn Outboxes.new() -> Outboxes { Outboxes {} }
 
 // A full outbox ends with :too_slow, which closes the connection, so nobody reads on past a gap.
 pub fn Outboxes.post(edit self, messages: [Message]) {
+  proved require @has_room_for_lines(messages)
   claim @has_added(old self, messages)
+
+  // Its speaker is told that a line was delivered, so it's never thrown away.
+  claim @holds_lines(messages)
 
   for at, message in messages {
     invariant @has_added(old self, messages[..at])
+    invariant @holds_lines(messages[..at])
 
     @add(message)
   }
@@ -83,6 +88,19 @@ pub spec fn Outboxes.has_added(self, was: Outboxes, messages: [Message]) -> Bool
   every name: Name {
     theirs = messages.filter(message => message.to == name).map(message => message.notice)
     @waiting(name) == extended(was.waiting(name), theirs)
+  }
+}
+
+// Whether each line for a listener would fit, even if all the messages before it went to them too.
+pub spec fn Outboxes.has_room_for_lines(self, messages: [Message]) -> Bool {
+  every at, message in messages {
+    if message.notice is :line(_, _) { @waiting(message.to).size + at < 1_000 }
+  }
+}
+
+pub spec fn Outboxes.holds_lines(self, messages: [Message]) -> Bool {
+  every message in messages {
+    if message.notice is :line(_, _) { @waiting(message.to).has(message.notice) }
   }
 }
 

@@ -132,11 +132,12 @@ pub fn State.save_call(edit self, take call: Call, messages: [Message]) {
       }
   }
 
+  proved require @outboxes.has_room_for_lines(messages)
   claim if (old self).has_separate_calls() { @has_separate_calls() }
   claim if (old self).is_valid() { @is_valid() }
   claim identical(@calls.row(call.number), some(call))
     and @calls.differs_only_at(old @calls, call.number)
-  claim @outboxes.has_added(old @outboxes, messages)
+  claim @outboxes.has_added(old @outboxes, messages) and @outboxes.holds_lines(messages)
 
   @calls.put(call.number, call)
   @outboxes.post(messages)
