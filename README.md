@@ -95,7 +95,8 @@ replies. A refused request changes nothing, except that after `ERR unsure` it ma
 A name or a language is 1 to 35 letters, digits and hyphens, in any case. A text has up to 2,000
 bytes and no control characters. The relay takes 1,000 people, with 20 directions for each
 interpreter. A speaker can be 50 lines ahead of the listener, each step of a chain can have 20 open
-questions, and somebody who falls 1,000 notices behind is dropped.
+questions, and somebody who falls 1,000 notices behind is dropped. Until their connection has ended,
+a `SAY` or `RENDER` that's meant for them gets `ERR unreachable`.
 
 ## How sure it is
 **Proved for every request,** including any that's added later (src/state.stet):
@@ -110,8 +111,9 @@ questions, and somebody who falls 1,000 notices behind is dropped.
 - As a call ends, both callers are told of exactly the lines of both speakers that weren't delivered.
 - The record is only added to.
 
-"Sent" means put in that person's outbox. It's proved that an outbox gives its notices back once and
-in order, and that one that overflows ends with `BYE too_slow`.
+"Sent" means posted to that person's outbox. It's proved that an outbox gives its notices back in
+order, and that one that fills ends with `BYE too_slow`. It then takes no more notices, and no line is
+delivered to it.
 
 **Proved of today's requests** (src/relay.stet and src/reading.stet):
 - `CALL`, `ANSWER`, `HANGUP`, `SAY` and `RENDER` are accepted exactly when they're valid. Somebody who

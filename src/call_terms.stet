@@ -43,6 +43,17 @@ pub spec fn Call.may_send(self, message: Message) -> Bool {
   }
 }
 
+// Whether any line that these messages deliver comes first, and goes to this speaker's listener.
+pub spec fn Call.delivers_first(self, messages: [Message], speaker: Name) -> Bool {
+  every at, message in messages {
+    if message.notice is :line(_, _) {
+      at == 0 and every channel in @channels {
+        channel.speaker.name != speaker or message.to == channel.listener.name
+      }
+    }
+  }
+}
+
 // Whether `was` may become this call, with these as all the messages that are sent.
 pub spec fn Call.follows(self, was: Call, messages: [Message]) -> Bool {
   @number == was.number

@@ -80,6 +80,8 @@ pub fn Call.say(edit self, name: Name, text: Str) -> (LineId, List<Message>) {
     result.0.call == @number and result.0.speaker == name and @has_caller(name)
   }
 
+  claim if succeeds { @delivers_first(result.1, name) }
+
   if @phase is :ringing { fail Refusal.no_call }
   side = @side_of(name) else fail Refusal.callers_only
   edit channel = @channels[side]
@@ -92,7 +94,7 @@ pub fn Call.say(edit self, name: Name, text: Str) -> (LineId, List<Message>) {
 pub fn Call.render(edit self, name: Name, id: LineId, text: Str) -> List<Message> {
   claim succeeds == (old self).may_render(name, id)
   claim if succeeds { @follows(old self, result) and @has_same_seats(old self) }
-  claim if succeeds { @has_member(name) }
+  claim if succeeds { @has_member(name) and @delivers_first(result, id.speaker) }
   claim if id.call != @number { fails Refusal.not_yours }
 
   side = @side_carrying(id)

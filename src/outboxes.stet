@@ -35,22 +35,42 @@ fn Outboxes.add(edit self, message: Message) {
   }
 
   unsent = @notices.count_under(message.to)
-  if unsent > max_unsent { return }
-  notice: Notice = if unsent == max_unsent { :too_slow } else { message.notice }
-  @notices.insert((message.to, unsent), notice)
+  if unsent >= max_unsent { return }
+  @notices.insert((message.to, unsent), message.notice)
+  if unsent + 1 == max_unsent { @notices.insert((message.to, max_unsent), :too_slow) }
+}
+
+pub fn Outboxes.is_full(self, name: Name) -> Bool {
+  claim result == (@waiting(name).size >= 1_000)
+
+  @notices.count_under(name) >= max_unsent
 }
 
 pub fn Outboxes.has_notices(self, name: Name) -> Bool { @notices.has((name, 0)) }
 
+// A full outbox stays full until its owner has left, since they won't be sent anything more.
 pub fn Outboxes.drain(edit self, name: Name) -> List<Notice> {
-  claim result == (old self).waiting(name) and @waiting(name) == []
+  claim result == (old self).waiting(name)
+  claim @waiting(name) == if result.size >= 1_000 { result } else { [] }
   claim every other: Name {
     other == name or @waiting(other) == (old self).waiting(other)
   }
 
-  var unsent = List<Notice>()
+  unsent = List.filled_by(@notices.count_under(name), position => {
+    @notices.get((name, position)) else panic("an outbox has no gaps")
+  })
+
+  if not @is_full(name) { @clear(name) }
+  unsent
+}
+
+pub fn Outboxes.clear(edit self, name: Name) {
+  claim @waiting(name) == []
+  claim every other: Name {
+    other == name or @waiting(other) == (old self).waiting(other)
+  }
+
   for position in 0..@notices.count_under(name) {
-    invariant unsent == (old self).waiting(name)[..position]
     invariant @notices.count_in(:under(name)) == (old self).waiting(name).size - position
     invariant every key: (Name, Int) {
       (key.0 == name and key.1 < position) or identical(@notices.row(key), (old @notices).row(key))
@@ -60,11 +80,9 @@ pub fn Outboxes.drain(edit self, name: Name) -> List<Notice> {
       other == name or @notices.count_in(:under(other)) == (old @notices).count_in(:under(other))
     }
 
-    unsent.push(@notices.get((name, position)) else panic("an outbox has no gaps"))
+    if not @notices.has((name, position)) { panic("an outbox has no gaps") }
     @notices.remove((name, position))
   }
-
-  unsent
 }
 
 // ## Terms for claims
@@ -74,7 +92,7 @@ pub spec fn Outboxes.waiting(self, name: Name) -> [Notice] {
   range_list(0, @notices.count_in(:under(name))).map(position => @notice_at(name, position))
 }
 
-// `drain` panics at a gap, so it doesn't matter what one reads as.
+// Reading panics at a gap, so it doesn't matter what one reads as.
 spec fn Outboxes.notice_at(self, name: Name, position: Int) -> Notice {
   if 0 <= position <= Int.max_value() {
     @notices.row((name, position)) else :too_slow
@@ -105,7 +123,7 @@ pub spec fn Outboxes.holds_lines(self, messages: [Message]) -> Bool {
 }
 
 spec fn extended(outbox: [Notice], notices: [Notice]) -> [Notice] {
-  if outbox.size > 1_000 { return outbox }
+  if outbox.size >= 1_000 { return outbox }
   all = outbox + notices
-  if all.size <= 1_000 { all } else { all[..1_000] + [:too_slow] }
+  if all.size < 1_000 { all } else { all[..1_000] + [:too_slow] }
 }

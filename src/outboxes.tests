@@ -15,3 +15,14 @@ test "an outbox that overflows ends with a goodbye, and has no gap" {
   outboxes.post(messages)
   expect outboxes.drain("ann") == messages[..1_000].map(message => message.notice) + [:too_slow]
 }
+
+test "an outbox is full from its thousandth notice until it's cleared" {
+  var outboxes = Outboxes()
+  outboxes.post(endings("ann", 999))
+  expect not outboxes.is_full("ann")
+  outboxes.post(endings("ann", 1))
+  expect outboxes.drain("ann").last() == :too_slow and outboxes.is_full("ann")
+
+  outboxes.clear("ann")
+  expect not outboxes.has_notices("ann") and not outboxes.is_full("ann")
+}

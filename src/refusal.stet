@@ -11,6 +11,7 @@ pub table Refusal | hint: Str {
   no_call         | "you are not on a call"
   not_ringing     | "that caller is not ringing you"
   backlog         | "too many of your lines are still on their way"
+  unreachable     | "the listener has fallen too far behind, and is being dropped"
   not_yours       | "you have no such part in that line"
   not_next        | "that is not your oldest unfinished line"
   already_asked   | "a question about that line is waiting for its answer"

@@ -38,7 +38,7 @@ pub fn leave(edit state: State, name: Name, session: Str) {
     }
   }
 
-  _ = state.take_notices(name)
+  state.discard_notices(name)
   proof only_those_present_are_on_calls(state, name)
 }
 
@@ -155,7 +155,9 @@ fn say(edit state: State, name: Name, text: Str, now: Moment) -> LineId {
   claim if (old state).is_valid() { state.is_valid() }
   claim if (old state).is_valid() {
     succeeds == any number: Int {
-      (old state).calls.row(number) is some(call) and call.may_say(name)
+      (old state).calls.row(number) is some(call)
+        and call.may_say(name)
+        and (old state).can_reach_listener(call, name)
     }
   }
 
@@ -165,6 +167,7 @@ fn say(edit state: State, name: Name, text: Str, now: Moment) -> LineId {
 
   var call = state.call_of(name) else fail Refusal.no_call
   (id, messages) = call.say(name, text)
+  check_listener(state, call, id)
   state.records.add(entry(call, id, :said, name, text, now))
   state.save_call(call, messages)
   id
@@ -174,7 +177,9 @@ fn render(edit state: State, name: Name, id: LineId, text: Str, now: Moment) {
   claim if (old state).is_valid() { state.is_valid() }
   claim if (old state).is_valid() {
     succeeds == any number: Int {
-      (old state).calls.row(number) is some(call) and call.may_render(name, id)
+      (old state).calls.row(number) is some(call)
+        and call.may_render(name, id)
+        and (old state).can_reach_listener(call, id.speaker)
     }
   }
 
@@ -184,11 +189,17 @@ fn render(edit state: State, name: Name, id: LineId, text: Str, now: Moment) {
 
   var call = state.call_of(name) else fail Refusal.no_call
   messages = call.render(name, id, text)
+  check_listener(state, call, id)
   state.records.add(entry(call, id, :rendered, name, text, now))
   state.save_call(call, messages)
 
   // A broken chain may have been waiting for this interpreter to finish.
   if call.needs_interpreters() { staffing.staff_call(edit state, call.number) }
+}
+
+// A listener whose outbox is full is about to be dropped, and would never get the line.
+fn check_listener(state: State, call: Call, line: LineId) {
+  if state.outboxes.is_full(call.channel_carrying(line).listener.name) { fail Refusal.unreachable }
 }
 
 fn ask(edit state: State, name: Name, id: LineId, note: Str, now: Moment) {

@@ -1,6 +1,7 @@
 // Plays long random sessions, and checks the rules in NOTES.md after each step. The observer knows
 // only what people sent and were sent, and uses none of the relay's own logic.
 import random
+import ./fixtures
 import ./notices { Message, Notice }
 import ./reading
 import ./words { Direction, Language }
@@ -461,4 +462,31 @@ test "the rules hold through random calls, lines, questions and departures" {
   }
 
   observer.check_records()
+}
+
+test "a translation for a listener who is being dropped is refused, and then reported as lost" {
+  var state = State()
+  offers = fixtures.interpreter("ivo en>fr fr>en").offers
+  dial_in(edit state, Greeting { name: "ivo", role: :interpreter(offers) }, "ivo")
+  dial_in(edit state, Greeting { name: "ann", role: :caller("en") }, "ann")
+  dial_in(edit state, Greeting { name: "bo", role: :caller("fr") }, "bo")
+  _ = dial(edit state, "ann", "bo")
+  answer(edit state, "bo", "ann")
+  for name in ["ann", "bo"] { _ = state.take_notices(name) }
+
+  now = Moment.epoch()
+  var id = say(edit state, "ann", "more", now)
+  for _ in 0..1_000 {
+    next = say(edit state, "ann", "more", now)
+    render(edit state, "ivo", id, "encore", now)
+    for name in ["ann", "ivo"] { _ = state.take_notices(name) }
+    id = next
+  }
+
+  // Bo's connection is still writing those out.
+  expect state.take_notices("bo").last() == :too_slow
+  expect render(edit state, "ivo", id, "encore", now) fails :unreachable
+  leave(edit state, "bo", "bo")
+  expect state.take_notices("ann") == [:undelivered(id), :ended(1, "bo")]
+  expect not state.outboxes.has_notices("bo")
 }

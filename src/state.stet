@@ -155,8 +155,17 @@ pub fn State.remove_call(edit self, call: Call, messages: [Message], by: Name) {
 }
 
 pub fn State.take_notices(edit self, name: Name) -> List<Notice> {
-  claim result == (old @outboxes).waiting(name) and @outboxes.waiting(name) == []
+  claim result == (old @outboxes).waiting(name)
+  claim @outboxes.waiting(name) == if result.size >= 1_000 { result } else { [] }
   claim identical(@calls, old @calls) and identical(@people, old @people)
 
   @outboxes.drain(name)
+}
+
+pub fn State.discard_notices(edit self, name: Name) {
+  proved require @role_of(name) is none
+  claim @outboxes.waiting(name) == []
+  claim identical(@calls, old @calls) and identical(@people, old @people)
+
+  @outboxes.clear(name)
 }

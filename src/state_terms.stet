@@ -38,6 +38,13 @@ pub spec fn State.knows_interpreter(self, sitter: Interpreter) -> Bool {
   @role_of(sitter.name) is some(:interpreter(offers)) and offers == sitter.offers
 }
 
+// Whether whoever listens to this speaker is fewer than 1,000 notices behind.
+pub spec fn State.can_reach_listener(self, call: Call, speaker: Name) -> Bool {
+  every channel in call.channels {
+    channel.speaker.name != speaker or @outboxes.waiting(channel.listener.name).size < 1_000
+  }
+}
+
 // Everyone on a call is still dialed in, with the language or the offers that the call has for
 // them. The exception is for somebody who is in the middle of leaving.
 pub spec fn State.is_valid_but_for(self, leaver: Name?) -> Bool {

@@ -203,17 +203,19 @@ def search_among_many_useless_interpreters(_server):
 def drop_a_listener_who_stops_reading(_server):
     ann, bo, call, _ = connect("ann", "en", "bo", "en")
     spoken = 0
-    while spoken < 8000:  # This is more than the sockets' buffers and the outbox hold.
+    for _ in range(80):  # This is more than the sockets' buffers and the outbox hold.
         for _ in range(100):
             ann.send(f"SAY {longest_text('')}")
         for _ in range(100):
+            if (reply := ann.read()).startswith("ERR unreachable"):
+                continue
             spoken += 1
-            ann.expect(f"OK {call}/ann/{spoken}", f"DELIVERED {call}/ann/{spoken}")
+            assert reply == f"OK {call}/ann/{spoken}", reply
+            ann.expect(f"DELIVERED {call}/ann/{spoken}")
 
-    heard = 0
-    while (line := bo.read()) != "BYE too_slow":
-        heard += 1
-        assert line == f"LINE {call}/ann/{heard} {longest_text('')}"
+    bo.expect(*(f"LINE {call}/ann/{n} {longest_text('')}" for n in range(1, spoken + 1)))
+    bo.expect("BYE too_slow")
+    assert spoken >= 1000
     ann.expect(f"ENDED {call} bo")
 
 
