@@ -300,6 +300,19 @@ test "an interrupted call is served before an older one that hasn't begun" {
   })
 }
 
+test "a like-for-like pair is found even if the first in line could take either seat" {
+  with_server(() => {
+    _ = call_through([("ivo", "en>es"), ("mia", "es>fr"), ("eve", "fr>en")])
+    _ = send("ann", "SAY one")
+    _ = send("ivo", "RENDER 1/ann/1 uno")
+    for name in ["ivo", "mia"] { disconnect(name) }
+
+    interpreter("abe", "en>de en>es es>fr")
+    expect send("zoe", "INTERPRETER zoe en>es de>fr") == "OK zoe\nASSIGNED 1 ann en>es"
+    expect receive("abe") == "ASSIGNED 1 ann es>fr\nTRANSLATE 1/ann/1 es>fr uno"
+  })
+}
+
 test "an interpreter who is released goes to a call that's waiting" {
   with_server(() => {
     _ = call_through([("ivo", "en>es"), ("mia", "es>fr fr>es"), ("zoe", "fr>en")])
