@@ -44,6 +44,23 @@ pub spec fn can_use_two(wanted: Direction, candidates: [Interpreter]) -> Bool {
   }
 }
 
+// Whether this is a pair of seats that two different people could hold, with nobody moving.
+pub spec fn can_refill(seats: [Seat], candidates: [Interpreter]) -> Bool {
+  seats.size == 2 and any first: Interpreter {
+    could_hold(first, seats[0], candidates) and any second: Interpreter {
+      could_hold(second, seats[1], candidates) and first.name != second.name
+    }
+  }
+}
+
+spec fn could_hold(sitter: Interpreter, seat: Seat, candidates: [Interpreter]) -> Bool {
+  if seat.is_empty() {
+    candidates.has(sitter) and sitter.offers.has(seat.direction)
+  } else {
+    seat.interpreter == sitter
+  }
+}
+
 // Among chains of the same length, this favors the candidates who come first.
 pub fn shortest(wanted: Direction, candidates: [Interpreter]) -> List<Seat>? {
   claim if result is some(seats) {

@@ -283,6 +283,12 @@ pub fn Channel.staff(edit self, candidates: [Interpreter]) -> List<Message> {
     }
   }
 
+  // **Like for like.** A pair whose empty seats can be filled is mended, even while somebody is
+  // working on it. Unless one interpreter takes over, it keeps its middle language.
+  claim if chains.can_refill(old @seats, candidates) {
+    not @has_empty_seat() and (@seats.size == 1 or meet_in_same_language(@seats, old @seats))
+  }
+
   claim @follows(old self, result)
 
   if not @has_empty_seat() { return [] }
@@ -347,6 +353,8 @@ fn Channel.can_start_over(self) -> Bool {
 
 // A chain of two as it is, but with somebody in each seat.
 fn Channel.refilled_pair(self, candidates: [Interpreter]) -> List<Seat>? {
+  claim (result is not none) == chains.can_refill(@seats, candidates)
+
   [first, second] = @seats else return none
   new_first = try refilled(first, candidates, second.holder())
   [new_first, try refilled(second, candidates, new_first.holder())]
