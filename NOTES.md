@@ -6,9 +6,10 @@
   on a private network or behind a tunnel.
 - **How long are records kept?** For ever, since SPEC.md doesn't say. With no sign-in there's no
   quota either, so one client can fill the disk, and lines are then refused.
-- **What is resent if no like-for-like replacement is free?** Waiting for one could stall a call for
-  good, so another chain may take over. It can't use the old middle language, so it gets the
-  originals of the undelivered lines, even those that the first interpreter had finished.
+- **What is resent if a chain goes another way?** It does if one interpreter can take over from a
+  pair, or if no like-for-like replacement is free, since waiting could stall a call for good. The new
+  chain can't use the old middle language, so it gets the originals of the undelivered lines, even
+  those that the first interpreter had finished.
 - **Does a replacement wait on their predecessor's question?** Not unless they ask it too. Otherwise
   one who has lost their network would never be dropped, and the call would stall.
 
@@ -17,7 +18,7 @@
 2. I'm never asked to interpret on two calls at once.
 3. The other caller's lines reach me in the order spoken, each once, with none skipped.
 4. When I replace an interpreter, I get exactly the lines that they left unfinished, and then those
-   that came since. The one exception is the last open question above.
+   that came since. The one exception is a chain that goes another way (see above).
 5. My words go through as few interpreters as can be had when the chain is chosen.
 6. The record has every line at every stage that anyone was sent, tied to its original, and it never
    changes.

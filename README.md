@@ -127,6 +127,8 @@ delivered to it.
 - Given the available interpreters, the search finds a shortest chain whenever there is one, and a
   broken chain that nobody is working on is mended with as few as possible. Nobody is taken off a line
   that they're working on.
+- A pair whose empty seats can be filled is mended, and keeps its middle language unless one
+  interpreter takes over.
 - Whoever got a line can ask about it, within the limits, and whoever was asked can explain. A
   question goes only one step back, and an explanation only one step forward. An empty seat's goes to
   nobody.

@@ -46,6 +46,7 @@ pub spec fn can_use_two(wanted: Direction, candidates: [Interpreter]) -> Bool {
 
 // Whether this is a pair of seats that two different people could hold, with nobody moving.
 pub spec fn can_refill(seats: [Seat], candidates: [Interpreter]) -> Bool {
+  opaque
   seats.size == 2 and any first: Interpreter {
     could_hold(first, seats[0], candidates) and any second: Interpreter {
       could_hold(second, seats[1], candidates) and first.name != second.name

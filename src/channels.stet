@@ -340,6 +340,24 @@ fn Channel.best_chain(self, candidates: [Interpreter]) -> List<Seat>? {
     result?.size == 1
   }
 
+  claim if @is_idle() and chains.can_use_two(@direction(), candidates) { result is not none }
+  claim if chains.can_refill(@seats, candidates) {
+    result is some(chain) and (chain.size == 1 or meet_in_same_language(chain, @seats))
+  }
+
+  claim if result is some(chain) {
+    chains.leads(chain, @direction())
+      and (chain.size < 2 or chain[0].holder() != chain[1].holder())
+      and (every seat in chain {
+        not seat.is_empty() and (@seats.has(seat) or chains.is_filled_from(seat, candidates))
+      })
+      and every at, seat in @seats {
+        seat.is_empty()
+          or @unfinished(at).is_empty()
+          or (chain.size == @seats.size and chain[at] == seat)
+      }
+  }
+
   refilled = @refilled_pair(candidates)
   if not @can_start_over() { return refilled }
   fresh = chains.shortest(@direction(), candidates)
@@ -354,10 +372,27 @@ fn Channel.can_start_over(self) -> Bool {
 // A chain of two as it is, but with somebody in each seat.
 fn Channel.refilled_pair(self, candidates: [Interpreter]) -> List<Seat>? {
   claim (result is not none) == chains.can_refill(@seats, candidates)
+  claim if result is some(chain) {
+    have_same_route(chain, @seats)
+      and chain[0].holder() != chain[1].holder()
+      and every at, seat in @seats {
+        if seat.is_empty() {
+          chains.is_filled_from(chain[at], candidates)
+        } else {
+          chain[at] == seat
+        }
+      }
+  }
 
   [first, second] = @seats else return none
   new_first = try refilled(first, candidates, second.holder())
-  [new_first, try refilled(second, candidates, new_first.holder())]
+  if refilled(second, candidates, new_first.holder()) is some(new_second) {
+    return [new_first, new_second]
+  }
+
+  // The first seat may have taken the only person who can fill the second.
+  only_second = try refilled(second, candidates, first.holder())
+  [try refilled(first, candidates, only_second.holder()), only_second]
 }
 
 fn refilled(seat: Seat, candidates: [Interpreter], partner: Name?) -> Seat? {
