@@ -685,3 +685,28 @@ test "a replacement who needs the explanation too can take the question over, an
     expect refusal("ann", "EXPLAIN 1/ann/1 One box.") == "no_question"
   })
 }
+
+// Ivo asks about Ann's line and leaves, and then somebody dials in under the same name.
+fn replace_asker_with_namesake() {
+  _ = call_through([("ivo", "en>fr"), ("mia", "fr>en")])
+  _ = send("ann", "SAY one")
+  _ = send("ivo", "ASK 1/ann/1 One what?")
+  disconnect("ivo")
+  expect send("namesake", "INTERPRETER ivo en>fr").ends_with("\nASKED 1/ann/1 One what?")
+}
+
+test "a replacement's five minutes run even if they have the asker's name" {
+  with_server(() => {
+    replace_asker_with_namesake()
+    wait(6m)
+    expect receive("namesake") == "BYE silent"
+  })
+}
+
+test "a replacement who has the asker's name can take the question over" {
+  with_server(() => {
+    replace_asker_with_namesake()
+    expect send("namesake", "ASK 1/ann/1 One of what?") == "OK"
+    expect receive("ann").ends_with("\nQUESTION 1/ann/1 One of what?")
+  })
+}
