@@ -260,6 +260,11 @@ pub fn Channel.staff(edit self, candidates: [Interpreter]) -> List<Message> {
         or have_same_route(@seats, old @seats))
   }
 
+  // Whoever a newcomer is, the call counts as waiting for them if they've been sent a line.
+  claim every at, seat in @seats {
+    (old @seats).has(seat) or @is_waiting_for(at) == (@passed_on(at + 1) < @passed_on(at))
+  }
+
   claim every seat in @seats {
     (old @seats).has(seat) or chains.is_filled_from(seat, candidates)
   }

@@ -13,8 +13,9 @@ const interpreter_names: List<Name> = ["ivo", "mia", "zoe", "abe", "eve"]
 // An interpreter's job for one speaker, with the lines that they've been sent and haven't finished.
 data Desk { name: Name, direction: Direction, lines: List<(Int, Text)> = [] }
 
-// A question about a line as it reads in `language`, which nobody has explained yet.
-data Doubt { number: Int, language: Language, asker: Name, note: Text }
+// A question about a line as it reads in `language`, which nobody has explained yet. It has no
+// asker once somebody has been assigned to the seat that it came from, whatever their name.
+data Doubt { number: Int, language: Language, asker: Name?, note: Text }
 
 // One speaker's half of an answered call.
 data Stream {
@@ -306,6 +307,10 @@ fn Observer.observe(edit self, name: Name, notice: Notice) {
         id = LineId { call, speaker, number: doubt.number }
         if doubt.language == direction.target { @owe(name, :question(id, doubt.note)) }
         if doubt.language == direction.source { @owe(name, :asked(id, doubt.note)) }
+      }
+
+      for edit doubt in @streams[speaker].doubts {
+        if doubt.language == direction.source { doubt.asker = none }
       }
     }
     :released(_, speaker) => {
