@@ -39,6 +39,8 @@
   that now goes another way.
 - A replacement who asks about the same line as their predecessor takes that question over. It's
   sent back again in their words, and one explanation closes it.
+- Whoever is sent `ASSIGNED` counts as a replacement, even if they have the same name as the one before,
+  or have only moved to another seat.
 - An explanation that reaches an empty seat is only in the record, where the replacement can read it.
 - An interpreter who has a line to translate and sends nothing for five minutes counts as having
   left. That time doesn't run while they wait for an explanation that they asked for in that

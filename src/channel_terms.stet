@@ -125,7 +125,7 @@ spec fn Channel.tells_open_questions(self, at: Int, messages: [Message]) -> Bool
 // on, and no open question of their own.
 spec fn Channel.is_waiting_for(self, at: Int) -> Bool {
   @passed_on(at + 1) < @passed_on(at) and not any question in @questions {
-    question.asker == @person_at(at + 1) and question.language == @language_after(at)
+    not question.is_inherited and question.language == @language_after(at)
   }
 }
 

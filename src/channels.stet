@@ -106,7 +106,7 @@ pub fn Channel.awaited(self) -> List<Name> {
   var names = List<Name>()
   for at, seat in @seats {
     name = seat.holder() else continue
-    has_asked = @questions_in(seat.direction.source).any(question => question.asker == name)
+    has_asked = @questions_in(seat.direction.source).any(question => not question.is_inherited)
     if not @unfinished(at).is_empty() and not has_asked { names.push(name) }
   }
 
@@ -254,10 +254,17 @@ pub fn Channel.staff(edit self, candidates: [Interpreter]) -> List<Message> {
   // language that has left the chain is dropped.
   claim every at, seat in @seats { (old @seats).has(seat) or @tells_open_questions(at, result) }
   claim every question in old @questions {
-    @questions.has(question)
-      == (question.language == @speaker.language
+    if question.language == @speaker.language
         or question.language == @listener.language
-        or have_same_route(@seats, old @seats))
+        or have_same_route(@seats, old @seats) {
+      has_new_reader = any seat in @seats {
+        not (old @seats).has(seat) and seat.direction.source == question.language
+      }
+
+      @questions.has(Question { ..question, is_inherited: question.is_inherited or has_new_reader })
+    } else {
+      not @is_open(question.number, question.language)
+    }
   }
 
   // Whoever a newcomer is, the call counts as waiting for them if they've been sent a line.
@@ -302,6 +309,7 @@ pub fn Channel.staff(edit self, candidates: [Interpreter]) -> List<Message> {
   var messages = released.map(to => Message { to, notice: :released(@call, @speaker.name) })
 
   if not have_same_route(chain, @seats) { @forget_middle_language() }
+  @hand_over_questions(chain.filter(seat => not @seats.has(seat)))
   former = replace(edit @seats, chain)
   for at, seat in @seats {
     invariant heard(messages) == [] and confirmed(messages) == []

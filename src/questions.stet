@@ -6,8 +6,9 @@ part of channels
 const max_open_questions = 20  // at each step of the chain
 
 // A question about one line as it reads in `language`. It belongs to that step of the chain and not
-// to a person, so it stays open when an interpreter is replaced. But only its asker's time stops.
-data Question { number: Int, language: Language, asker: Name, note: Text }
+// to a person, so it stays open when an interpreter is replaced. The replacement inherits it,
+// and their time doesn't stop for it.
+data Question { number: Int, language: Language, note: Text, is_inherited: Bool = false }
 
 // A replacement may ask what their predecessor did, and their question then takes that one's place.
 pub fn Channel.ask(edit self, name: Name, number: Int, note: Str) -> List<Message> {
@@ -22,7 +23,9 @@ pub fn Channel.ask(edit self, name: Name, number: Int, note: Str) -> List<Messag
       is_allowed = 1 <= number <= @passed_on(place)
         and if (old self).is_open(number, language) {
           not any question in old @questions {
-            question.number == number and question.language == language and question.asker == name
+            question.number == number
+              and question.language == language
+              and not question.is_inherited
           }
         } else {
           (old @questions).count(question => question.language == language) < 20
@@ -31,7 +34,7 @@ pub fn Channel.ask(edit self, name: Name, number: Int, note: Str) -> List<Messag
       succeeds == is_allowed
         and if succeeds {
           are_just(result, @person_at(place), :question(@line_id(number), note))
-            and @questions.has(Question { number, language, asker: name, note })
+            and @questions.has(Question { number, language, note, is_inherited: false })
             and every question in old @questions {
               @questions.has(question)
                 or (question.number == number and question.language == language)
@@ -43,9 +46,9 @@ pub fn Channel.ask(edit self, name: Name, number: Int, note: Str) -> List<Messag
   language = @language_read(name)
   if not (1 <= number <= @last_line_in(language)) { fail Refusal.not_yours }
 
-  question = Question { number, language, asker: name, note }
+  question = Question { number, language, note }
   if @find_question(number, language) is some(at) {
-    if @questions[at].asker == name { fail Refusal.already_asked }
+    if not @questions[at].is_inherited { fail Refusal.already_asked }
     @questions[at] = question
   } else {
     if @questions_in(language).size >= max_open_questions { fail Refusal.many_questions }
@@ -81,6 +84,14 @@ pub fn Channel.explain(edit self, name: Name, number: Int, text: Str) -> List<Me
   at = @find_question(number, language) else fail Refusal.no_question
   _ = @questions.remove(at)
   tell(@reader_of(language), :explanation(@line_id(number), text))
+}
+
+// The questions that these seats have asked pass to whoever is about to take them.
+fn Channel.hand_over_questions(edit self, seats: [Seat]) {
+  @questions = @questions.map(question => {
+    is_theirs = seats.any(seat => seat.direction.source == question.language)
+    Question { ..question, is_inherited: question.is_inherited or is_theirs }
+  })
 }
 
 // What an interpreter who takes a seat is told of the questions that it was asked, and has asked.
