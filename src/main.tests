@@ -209,6 +209,17 @@ test "one interpreter takes both directions if they can, and the next call goes 
   })
 }
 
+test "a pair takes both directions if they can, and leaves a third interpreter free" {
+  with_server(() => {
+    expect call_through([("ivo", "en>es es>en"), ("mia", "fr>ru es>fr fr>es"), ("zoe", "ru>en")])
+      == [
+        "ASSIGNED 1 ann en>es\nASSIGNED 1 bo es>en",
+        "ASSIGNED 1 ann es>fr\nASSIGNED 1 bo fr>es",
+        "",
+      ]
+  })
+}
+
 test "a new call holds nobody until it can have both chains" {
   with_server(() => {
     interpreter("ivo", "en>fr")
