@@ -32,8 +32,9 @@
 - The two interpreters of a chain are different people. One person may serve both directions of a
   call.
 - Interrupted calls get interpreters before calls that haven't begun, and older calls before newer.
-- Among chains of the same length, the relay favors interpreters who are on the call already, then
-  those who also offer the opposite direction, then those whose last call was longest ago.
+- Among chains of the same length, the relay favors filling just the empty seats, then interpreters who
+  are on the call already, then those who could take the call's other direction alone, then those whose
+  last call was dialed longest ago.
 - A question stays open when an interpreter is replaced, and the replacement is sent it, whether
   their seat asked it or was asked it. It's dropped only if it's about the middle language of a chain
   that now goes another way.

@@ -189,8 +189,9 @@ fn Call.staff_side(
     }
   }
 
-  candidates = @seated() + former + ranked_for(@channels[side].direction(), free)
-  @channels[side].staff(candidates)
+  on_call = @seated() + former
+  candidates = on_call + ranked_for(@channels[side].direction(), free)
+  @channels[side].staff(candidates, on_call.map(sitter => sitter.name))
 }
 
 fn Call.seated(self) -> List<Interpreter> {

@@ -62,8 +62,9 @@ spec fn could_hold(sitter: Interpreter, seat: Seat, candidates: [Interpreter]) -
   }
 }
 
-// Among chains of the same length, this favors the candidates who come first.
-pub fn shortest(wanted: Direction, candidates: [Interpreter]) -> List<Seat>? {
+// Among chains of the same length, this favors the candidates who come first. But before that, a
+// pair has as many as it can of those who are `on_call`.
+pub fn shortest(wanted: Direction, candidates: [Interpreter], on_call: [Name]) -> List<Seat>? {
   claim if result is some(seats) {
     leads(seats, wanted)
       and (every seat in seats { is_filled_from(seat, candidates) })
@@ -83,13 +84,24 @@ pub fn shortest(wanted: Direction, candidates: [Interpreter]) -> List<Seat>? {
   if wanted.source == wanted.target { return List<Seat>() }
   if fill(wanted, candidates, none) is some(seat) { return [seat] }
 
-  finishers = by_language_into(wanted.target, candidates)
-  for first in candidates {
+  any_pair = try pair(wanted, candidates, candidates)
+  regulars = candidates.filter(candidate => on_call.has(candidate.name))
+  if regulars.is_empty() { return any_pair }
+  pair(wanted, regulars, regulars)
+    else pair(wanted, regulars, candidates)
+    else pair(wanted, candidates, regulars)
+    else any_pair
+}
+
+// Seats one of `firsts`, and after them somebody else from `seconds`.
+fn pair(wanted: Direction, firsts: [Interpreter], seconds: [Interpreter]) -> List<Seat>? {
+  finishers = by_language_into(wanted.target, seconds)
+  for first in firsts {
     for offer in first.offers.value {
       if offer.source != wanted.source { continue }
-      seconds = finishers.get(offer.target) else continue
+      partners = finishers.get(offer.target) else continue
       onward = Direction { source: offer.target, target: wanted.target }
-      if fill(onward, seconds, first.name) is some(second) {
+      if fill(onward, partners, first.name) is some(second) {
         return [Seat { direction: offer, interpreter: first }, second]
       }
     }

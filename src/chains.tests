@@ -2,12 +2,12 @@ import ./fixtures { direction, interpreter }
 
 // Returns the chain from English to French, in the form "ivo en>es, mia es>fr".
 fn chain_among(candidates: [Str]) -> Text? {
-  seats = try shortest(direction("en>fr"), candidates.map(text => interpreter(text)))
+  seats = try shortest(direction("en>fr"), candidates.map(text => interpreter(text)), [])
   seats.map(seat => "{seat.holder() else "nobody"} {seat.direction.text()}").join(", ")
 }
 
 test "callers who share a language need nobody" {
-  expect shortest(direction("en>en"), [interpreter("ivo en>fr fr>en")])?.size == 0
+  expect shortest(direction("en>en"), [interpreter("ivo en>fr fr>en")], [])?.size == 0
 }
 
 test "one interpreter is better than two, wherever they are in line" {

@@ -236,7 +236,7 @@ pub fn Channel.vacate(edit self, name: Name) -> List<Message> {
 
 // Completes the chain if it has an empty seat and the candidates allow, and sends each newcomer the
 // lines that are unfinished at their seat. A chain that works is never changed.
-pub fn Channel.staff(edit self, candidates: [Interpreter]) -> List<Message> {
+pub fn Channel.staff(edit self, candidates: [Interpreter], on_call: [Name]) -> List<Message> {
   proved require every candidate in candidates { not @is_caller(candidate.name) }
 
   // **Replacement.** A newcomer is sent exactly their seat's unfinished lines, and others none.
@@ -304,7 +304,7 @@ pub fn Channel.staff(edit self, candidates: [Interpreter]) -> List<Message> {
   claim @follows(old self, result)
 
   if not @has_empty_seat() { return [] }
-  chain = @best_chain(candidates) else return []
+  chain = @best_chain(candidates, on_call) else return []
   released = @seats.filter(seat => not chain.has(seat)).filter_map(seat => seat.holder())
   var messages = released.map(to => Message { to, notice: :released(@call, @speaker.name) })
 
@@ -348,7 +348,7 @@ fn Channel.forget_middle_language(edit self) {
 }
 
 // Filling just the empty seats repeats the least work, so it wins a tie.
-fn Channel.best_chain(self, candidates: [Interpreter]) -> List<Seat>? {
+fn Channel.best_chain(self, candidates: [Interpreter], on_call: [Name]) -> List<Seat>? {
   claim if @is_idle() and not @seats.is_empty() and chains.can_use_one(@direction(), candidates) {
     result?.size == 1
   }
@@ -373,7 +373,7 @@ fn Channel.best_chain(self, candidates: [Interpreter]) -> List<Seat>? {
 
   refilled = @refilled_pair(candidates)
   if not @can_start_over() { return refilled }
-  fresh = chains.shortest(@direction(), candidates)
+  fresh = chains.shortest(@direction(), candidates, on_call)
   if fresh?.size == 1 { fresh } else { refilled else fresh }
 }
 

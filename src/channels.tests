@@ -13,7 +13,7 @@ fn shown(messages: [Message]) -> List<Text> {
 }
 
 fn Channel.offer(edit self, candidates: [Str]) -> List<Text> {
-  shown(@staff(candidates.map(text => interpreter(text))))
+  shown(@staff(candidates.map(text => interpreter(text)), []))
 }
 
 fn Channel.translate(edit self, name: Name, number: Int, text: Str) -> List<Text> {
