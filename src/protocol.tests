@@ -49,3 +49,36 @@ test "a text is one line of UTF-8, of up to 2000 bytes" {
   ) fails :malformed
   expect parse_request(concat(["SAY ", [0xff]])) fails :malformed
 }
+
+// `stet test --thorough` also damages these.
+test "a real line of every kind is read" {
+  expect parse_greeting("CALLER ann en").role == :caller("en")
+  expect parse_greeting("INTERPRETER ivo en>fr fr>en").name == "ivo"
+
+  id = LineId { call: 1, speaker: "ann", number: 12 }
+  expect parse_request("CALL bo") == :command(:call("bo"))
+  expect parse_request("ANSWER ann") == :command(:answer("ann"))
+  expect parse_request("HANGUP") == :command(:hang_up)
+  expect parse_request("SAY May I see them?") == :command(:say("May I see them?"))
+  expect parse_request("RENDER 1/ann/12 Scellée ?") == :command(:render(id, "Scellée ?"))
+  expect parse_request("ASK 1/ann/12") == :command(:ask(id, ""))
+  expect parse_request("ASK 1/ann/12 Which?") == :command(:ask(id, "Which?"))
+  expect parse_request("EXPLAIN 1/ann/12 The tally.") == :command(:explain(id, "The tally."))
+  expect parse_request("SHOW 1/ann/12") == :query(:show(id))
+  expect parse_request("RECORD 0f3a") == :query(:record("0f3a"))
+  expect parse_request("PING") == :ping and parse_request("QUIT") == :quit
+}
+
+test "no text that's accepted could pass for a notice of its own" (words: Text, tail: List<u8>) {
+  verb = each("SAY", "RENDER 1/ann/1", "ASK 1/ann/1", "EXPLAIN 1/ann/1")
+  request = parse_request(concat(["{verb} {words}", tail])) catch _ { return }
+  text = match request {
+    :command(:say(text) | :render(_, text) | :ask(_, text) | :explain(_, text)) => text
+    else => panic("the text changed the request")
+  }
+
+  expect text.size <= 2_000
+  for mark in ["\n", "\r", "\u{b}", "\u{c}", "\u{1b}", "\u{85}", "\u{2028}", "\u{2029}"] {
+    expect not text.contains(mark)
+  }
+}
