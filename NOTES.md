@@ -1,9 +1,22 @@
 # Notes
 
 ## Open questions
+- **Should an unanswered question stop an interpreter's five minutes for ever?** It does, even if
+  they've since translated that line. So if the speaker ignores one, or answers it with `SAY`, an
+  interpreter who later walks away is never replaced, until the speaker sends `EXPLAIN`. The
+  alternative is to stop the time only for a question about the line that's next, or only for a while.
+- **Should an interpreter be left waiting on an empty seat?** If the second of a pair asks about an
+  unfinished line and the first leaves, nobody can explain it, and the second isn't told. Until they
+  translate it anyway or that seat is filled, the call stalls, even if one interpreter who could do it
+  all is free. The alternative is to tell them, or to take them off the line.
+- **Should `DELIVERED` mean that the line arrived?** It only means that the line was queued for the
+  listener. If their connection is then lost, its speaker gets no `UNDELIVERED`, and the record doesn't
+  show the loss. The alternative is for listeners to confirm each line, which changes the protocol.
 - **Who may dial in?** SPEC.md has no sign-in, so there is none. Anyone who can reach the port can
   take a free name, or offer to interpret and so read a call. Until the owner decides, run the relay
-  on a private network or behind a tunnel.
+  on a private network or behind a tunnel. They can also hold up every call, since each interpreter
+  who dials in starts a search for each waiting call. With 200 calls waiting and 350 interpreters
+  free, 240 more at once took 3 s with ordinary offers, and 45 s with offers chosen to be slow.
 - **How long are records kept?** For ever, since SPEC.md doesn't say. With no sign-in there's no
   quota either, so one client can fill the disk, and lines are then refused.
 - **What is resent if a chain goes another way?** It does if one interpreter can take over from a
@@ -49,4 +62,6 @@
 - A caller has one language. Language tags match only if they're the same, so `pt` isn't `pt-br`.
 - A caller who is being rung counts as busy, and the ringing lasts until one of the two hangs up.
 - An interpreter can `SHOW` any line of their present call, including those from before they joined.
-- A restart ends every call, and only the records remain.
+- A restart ends every call, and only the records remain. Nobody is sent `UNDELIVERED` then.
+- Anyone is dropped who takes a minute to begin their first line, pauses that long in the middle of a
+  line, or reads nothing for that long once their connection is full.

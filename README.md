@@ -85,7 +85,7 @@ replies. A refused request changes nothing, except that after `ERR unsure` it ma
 | `RELEASED call speaker` | an interpreter | That seat is no longer needed |
 | `TRANSLATE id en>es text` | an interpreter | A line to translate |
 | `LINE id text` | the listener | A line, in their language |
-| `DELIVERED id` | the speaker | The relay has passed the line to the listener's connection |
+| `DELIVERED id` | the speaker | The relay has queued the line for the listener's connection, which may yet be lost |
 | `QUESTION id [note]`, `EXPLANATION id text` | one step back, or forward | A request for clarification, and its answer |
 | `ASKED id [note]` | an interpreter | Whoever had their seat before asked this, and its explanation will come to them. To wait for it, they `ASK` too |
 | `UNDELIVERED id` | both callers | The call is ending without that line |
@@ -108,12 +108,13 @@ a `SAY` or `RENDER` that's meant for them gets `ERR unreachable`.
   any again. If the new chain goes by way of another language, or none, it starts from the originals
   of the undelivered lines.
 - A notice about a line goes only to somebody who is on its call.
-- As a call ends, both callers are told of exactly the lines of both speakers that weren't delivered.
+- When a caller hangs up or leaves, the callers who are still dialed in are sent exactly the lines of
+  both speakers that weren't delivered, as `UNDELIVERED`.
 - The record is only added to.
 
-"Sent" means posted to that person's outbox. It's proved that an outbox gives its notices back in
-order, and that one that fills ends with `BYE too_slow`. It then takes no more notices, and no line is
-delivered to it.
+"Sent" and "delivered" mean posted to that person's outbox, and not that they've read it. It's proved
+that an outbox gives its notices back once and in order, until it fills. It then ends with
+`BYE too_slow`, and drops any later notice, but no line is counted as delivered to it.
 
 **Proved of today's requests** (src/relay.stet and src/reading.stet):
 - `CALL`, `ANSWER`, `HANGUP`, `SAY` and `RENDER` are accepted exactly when they're valid. Somebody who
@@ -148,6 +149,7 @@ in the record.
   the record outlasts a crash or a power failure.
 - That the record's indexes find the right call for a key and the right entries for a line, and that
   no other reply to an outsider depends on what was said.
-- That every free interpreter is considered, which call gets them, and that it happens at once.
+- That every free interpreter is considered, which call gets them, and that it happens at once. Which
+  of two equally short chains is chosen, and that `ASSIGNED`, `RELEASED` and `CHAIN` are sent.
 - That a valid `ASK` or `EXPLAIN` reaches its direction of the call, and the time limits.
 - That the store accepts a departure from a call that holds as much as one can.
