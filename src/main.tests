@@ -721,3 +721,71 @@ test "a replacement who has the asker's name can take the question over" {
     expect receive("ann").ends_with("\nQUESTION 1/ann/1 One of what?")
   })
 }
+
+// Ann says "one" to Bo through Ivo, and Kim is free to take his place.
+fn speak_with_a_standby() {
+  _ = call_through([("ivo", "en>fr fr>en")])
+  interpreter("kim", "en>fr fr>en")
+  _ = send("ann", "SAY one")
+}
+
+// Checks that they're sent nothing for just under five minutes, and are then dropped.
+fn expect_drop_in_five_minutes(name: Str) {
+  wait(4m + 50s)
+  expect receive(name) == ""
+  wait(10s)
+  expect receive(name) == "BYE silent"
+}
+
+test "a question about a finished line doesn't stop the five minutes, and stays open" {
+  with_server(() => {
+    speak_with_a_standby()
+    _ = send("ivo", "ASK 1/ann/1 which?")
+    _ = send("ivo", "RENDER 1/ann/1 un")
+    _ = send("ann", "SAY two")
+    expect receive("ivo") == "TRANSLATE 1/ann/2 en>fr two"
+
+    expect_drop_in_five_minutes("ivo")
+    expect receive("kim") == """
+      ASSIGNED 1 ann en>fr
+      TRANSLATE 1/ann/2 en>fr two
+      ASKED 1/ann/1 which?
+      ASSIGNED 1 bo fr>en
+      """
+  })
+}
+
+test "a question about a later line doesn't stop the five minutes" {
+  with_server(() => {
+    speak_with_a_standby()
+    _ = send("ann", "SAY two")
+    expect send("ivo", "ASK 1/ann/2").ends_with("OK")
+    expect_drop_in_five_minutes("ivo")
+  })
+}
+
+test "a question stops the five minutes once its line is next, until it's explained" {
+  with_server(() => {
+    speak_with_a_standby()
+    _ = send("ann", "SAY two")
+    _ = send("ivo", "ASK 1/ann/2")
+    expect send("ivo", "RENDER 1/ann/1 un") == "OK"
+    wait(1h)
+    for name in ["ivo", "kim"] { expect receive(name) == "" }
+
+    _ = send("ann", "EXPLAIN 1/ann/2 the number")
+    expect receive("ivo") == "EXPLANATION 1/ann/2 the number"
+    expect_drop_in_five_minutes("ivo")
+  })
+}
+
+test "being held up in one direction doesn't stop the five minutes in the other" {
+  with_server(() => {
+    speak_with_a_standby()
+    _ = send("ivo", "ASK 1/ann/1")
+    wait(1h)
+    _ = send("bo", "SAY oui")
+    expect receive("ivo") == "TRANSLATE 1/bo/1 fr>en oui"
+    expect_drop_in_five_minutes("ivo")
+  })
+}
