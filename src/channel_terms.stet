@@ -121,13 +121,21 @@ spec fn Channel.tells_open_questions(self, at: Int, messages: [Message]) -> Bool
   }
 }
 
-// Whether the call is waiting for a seat's interpreter: they have a line that they haven't passed
-// on, and no open question of their own.
-spec fn Channel.is_waiting_for(self, at: Int) -> Bool {
-  @passed_on(at + 1) < @passed_on(at) and not any question in @questions {
-    not question.is_inherited and question.language == @language_after(at)
+// Whether a line has reached a seat, and hasn't been passed on.
+spec fn Channel.has_work(self, at: Int) -> Bool { @passed_on(at + 1) < @passed_on(at) }
+
+// Whether a seat's interpreter has a question of their own open about the next line that they have
+// to pass on.
+spec fn Channel.is_held_up(self, at: Int) -> Bool {
+  @has_work(at) and any question in @questions {
+    not question.is_inherited
+      and question.language == @language_after(at)
+      and question.number == @passed_on(at + 1) + 1
   }
 }
+
+// Whether the call is waiting for a seat's interpreter, so that their five minutes run.
+spec fn Channel.is_waiting_for(self, at: Int) -> Bool { @has_work(at) and not @is_held_up(at) }
 
 // Whether these messages tell both callers of each line that hasn't been delivered, and of no
 // other.

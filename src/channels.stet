@@ -269,7 +269,7 @@ pub fn Channel.staff(edit self, candidates: [Interpreter], on_call: [Name]) -> L
 
   // Whoever a newcomer is, the call counts as waiting for them if they've been sent a line.
   claim every at, seat in @seats {
-    (old @seats).has(seat) or @is_waiting_for(at) == (@passed_on(at + 1) < @passed_on(at))
+    (old @seats).has(seat) or @is_waiting_for(at) == @has_work(at)
   }
 
   claim every seat in @seats {

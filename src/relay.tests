@@ -367,6 +367,14 @@ fn Stream.is_staffed(self) -> Bool { @desks.size == @route.size }
 
 fn Stream.is_idle(self) -> Bool { @desks.all(desk => desk.lines.is_empty()) }
 
+// Whether a question that they asked themselves is open about their next line.
+fn Stream.holds_up(self, desk: Desk) -> Bool {
+  (next, _) = desk.lines.first() else return false
+  @doubts.any(doubt => {
+    doubt.asker == desk.name and doubt.language == desk.direction.source and doubt.number == next
+  })
+}
+
 // ## Checking
 
 fn Observer.available_to(self, call: Int) -> List<Name> {
@@ -388,10 +396,7 @@ fn Observer.fewest_needed(self, wanted: Direction, names: [Name]) -> Int? {
 
 // Whether their five minutes are running.
 fn Stream.is_waiting_for(self, name: Name) -> Bool {
-  @desks.any(desk => {
-    has_asked = @doubts.any(it => it.asker == name and it.language == desk.direction.source)
-    desk.name == name and not desk.lines.is_empty() and not has_asked
-  })
+  @desks.any(desk => desk.name == name and not desk.lines.is_empty() and not @holds_up(desk))
 }
 
 fn Observer.check_rules(self, before: Observer) {
