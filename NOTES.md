@@ -1,10 +1,6 @@
 # Notes
 
 ## Open questions
-- **Should an unanswered question stop an interpreter's five minutes for ever?** It does, even if
-  they've since translated that line. So if the speaker ignores one, or answers it with `SAY`, an
-  interpreter who later walks away is never replaced, until the speaker sends `EXPLAIN`. The
-  alternative is to stop the time only for a question about the line that's next, or only for a while.
 - **Should an interpreter be left waiting on an empty seat?** If the second of a pair asks about an
   unfinished line and the first leaves, nobody can explain it, and the second isn't told. Until they
   translate it anyway or that seat is filled, the call stalls, even if one interpreter who could do it
@@ -27,6 +23,9 @@
   one who has lost their network would never be dropped, and the call would stall.
 
 ## Rules that must always hold
+An interpreter's *next line* in a direction is the oldest that they haven't translated there. They are
+*held up* there while a question of their own, not an inherited one, is open about that very line.
+
 1. I'm only asked to interpret in a direction that I offered.
 2. I'm never asked to interpret on two calls at once.
 3. The other caller's lines reach me in the order spoken, each once, with none skipped.
@@ -36,6 +35,8 @@
 6. The record has every line at every stage that anyone was sent, tied to its original, and it never
    changes.
 7. Nobody outside my call reads or changes what's said on it, unless they have its record key.
+8. If my interpreter has a line to translate, isn't held up, and goes silent for five minutes, they're
+   dropped, whatever else they've asked.
 
 ## Other rules
 - A chain that works is kept, even if a shorter one becomes free.
@@ -56,9 +57,9 @@
 - Whoever is sent `ASSIGNED` counts as a replacement, even if they have the same name as the one before,
   or have only moved to another seat.
 - An explanation that reaches an empty seat is only in the record, where the replacement can read it.
-- An interpreter who has a line to translate and sends nothing for five minutes counts as having
-  left. That time doesn't run while they wait for an explanation that they asked for in that
-  direction.
+- An interpreter who is dropped for silence counts as having left. Being held up stops their time for
+  that direction only, and they have a full five minutes after the explanation.
+- A question stays open after its line has been translated, and can still be explained or inherited.
 - A caller has one language. Language tags match only if they're the same, so `pt` isn't `pt-br`.
 - A caller who is being rung counts as busy, and the ringing lasts until one of the two hangs up.
 - An interpreter can `SHOW` any line of their present call, including those from before they joined.

@@ -73,7 +73,7 @@ replies. A refused request changes nothing, except that after `ERR unsure` it ma
 | `EXPLAIN id text` | whoever was asked | Answers the person one step forward, in the language that they read |
 | `SHOW id` | anyone on the call | Lists that line's entries, and then `END`. If they're off the call before the list ends, `ERR` takes its place |
 | `RECORD key` | anyone with the key | Lists the call's entries in order of time, and then `END`, even after a restart |
-| `PING` | anyone | Shows that they're there. An interpreter who sits silently on a line for five minutes is dropped |
+| `PING` | anyone | Shows that they're there. An interpreter who sits silently on a line for five minutes is dropped, unless they're *held up*: their own question about that very line is open |
 | `QUIT` | anyone | Leaves, as closing the connection does |
 
 | Notice | To | What it means |
@@ -133,8 +133,9 @@ that an outbox gives its notices back once and in order, until it fills. It then
 - Whoever got a line can ask about it, within the limits, and whoever was asked can explain. A
   question goes only one step back, and an explanation only one step forward. An empty seat's goes to
   nobody.
-- A replacement is sent the open questions on both sides of their seat. Only a question of their own
-  stops the call from counting as waiting for them.
+- A replacement is sent the open questions on both sides of their seat, and none of those holds them up.
+- The call counts as waiting for just those interpreters who have a line and aren't held up. Dropping
+  them after five minutes is only tested.
 
 The proofs take the store's word for its tables and indexes. They're about requests that finish. A
 panic, a full disk or a limit of the store can still refuse one, which then changes nothing.

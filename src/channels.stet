@@ -95,8 +95,7 @@ fn Channel.unfinished(self, at: Size) -> [Line] {
   if at == 0 { @originals[@relayed.size..] } else { @relayed }
 }
 
-// The interpreters who have a line to translate, and aren't waiting for an explanation that they
-// asked for.
+// The interpreters who have a line to translate, and aren't held up by a question about it.
 pub fn Channel.awaited(self) -> List<Name> {
   claim every name in result { @is_seated(name) }
   claim every at, seat in @seats {
@@ -106,8 +105,7 @@ pub fn Channel.awaited(self) -> List<Name> {
   var names = List<Name>()
   for at, seat in @seats {
     name = seat.holder() else continue
-    has_asked = @questions_in(seat.direction.source).any(question => not question.is_inherited)
-    if not @unfinished(at).is_empty() and not has_asked { names.push(name) }
+    if not @unfinished(at).is_empty() and not @has_asked_about_next(at) { names.push(name) }
   }
 
   names

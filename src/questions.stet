@@ -86,6 +86,17 @@ pub fn Channel.explain(edit self, name: Name, number: Int, text: Str) -> List<Me
   tell(@reader_of(language), :explanation(@line_id(number), text))
 }
 
+// Whether a seat's interpreter is held up. A question about any other line, or one that they've
+// inherited, leaves them free to go on.
+fn Channel.has_asked_about_next(self, at: Size) -> Bool {
+  require at < @seats.size
+  claim result == @is_held_up(at)
+
+  next = @unfinished(at).first() else return false
+  open = @find_question(next.number, @seats[at].direction.source) else return false
+  not @questions[open].is_inherited
+}
+
 // The questions that these seats have asked pass to whoever is about to take them.
 fn Channel.hand_over_questions(edit self, seats: [Seat]) {
   @questions = @questions.map(question => {
