@@ -789,3 +789,33 @@ test "being held up in one direction doesn't stop the five minutes in the other"
     expect_drop_in_five_minutes("ivo")
   })
 }
+
+// ## A pair with an empty seat
+
+// Ann calls Bo, who speaks Swahili, through Ivo and Jo. Two of her lines are with Jo, in French.
+fn speak_through_a_pair() {
+  interpreter("ivo", "en>fr fr>en")
+  interpreter("jo", "fr>sw sw>fr")
+  caller("ann", "en")
+  caller("bo", "sw")
+  connect("ann", "bo")
+  for text in ["one", "two"] { _ = send("ann", "SAY {text}") }
+  for line in ["1/ann/1 un", "1/ann/2 deux"] { _ = send("ivo", "RENDER {line}") }
+  expect receive("jo").ends_with("TRANSLATE 1/ann/2 fr>sw deux")
+}
+
+fn quit(name: Str) { expect send(name, "QUIT").ends_with("BYE quit") }
+
+test "the one of a pair who stays is told when the other seat is emptied, and when it's filled" {
+  with_server(() => {
+    speak_through_a_pair()
+    quit("ivo")
+    emptied = "CHAIN ann en>fr:? fr>sw:jo\nCHAIN bo sw>fr:jo fr>en:?"
+    for name in ["ann", "bo", "jo"] { expect receive(name) == emptied }
+
+    expect send("lea", "INTERPRETER lea en>fr fr>en")
+      == "OK lea\nASSIGNED 1 ann en>fr\nASSIGNED 1 bo fr>en"
+    filled = "CHAIN ann en>fr:lea fr>sw:jo\nCHAIN bo sw>fr:jo fr>en:lea"
+    for name in ["ann", "bo", "jo"] { expect receive(name) == filled }
+  })
+}
