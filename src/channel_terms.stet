@@ -94,7 +94,7 @@ pub spec fn Channel.may_send(self, message: Message) -> Bool {
       call == @call and speaker == @speaker.name and @works_in(to, direction)
     }
     :released(call, speaker) => call == @call and speaker == @speaker.name
-    :chain(speaker, _) => speaker == @speaker.name and @is_caller(to)
+    :chain(speaker, _) => speaker == @speaker.name and (@is_caller(to) or @is_seated(to))
     :ring(_) | :connected(_, _, _) | :ended(_, _) | :too_slow => false
   }
 }
@@ -106,6 +106,17 @@ spec fn are_just(messages: [Message], name: Name?, notice: Notice) -> Bool {
 
 spec fn Channel.is_open(self, number: Int, language: Language) -> Bool {
   any question in @questions { question.number == number and question.language == language }
+}
+
+// Whether these messages give the chain as it now is to both callers, and to whoever has kept their
+// seat since `former`.
+spec fn Channel.tells_chain(self, former: [Seat], messages: [Message]) -> Bool {
+  notice = Notice.chain(@speaker.name, @seats)
+  messages.has(Message { to: @speaker.name, notice })
+    and messages.has(Message { to: @listener.name, notice })
+    and every seat in @seats {
+      if former.has(seat) and seat.holder() is some(to) { messages.has(Message { to, notice }) }
+    }
 }
 
 // Whether these messages tell a seat's interpreter of each open question on either side of them.

@@ -226,6 +226,7 @@ pub fn Channel.vacate(edit self, name: Name) -> List<Message> {
   claim identical(self, Channel { ..old self, seats: @seats }) and carry_no_lines(result)
   claim @follows(old self, result)
   claim every seat in @seats { seat.is_empty() or (old @seats).has(seat) }
+  claim @seats == old @seats or @tells_chain(old @seats, result)
 
   at = @seat_of(name) else return []
   @seats[at] = Seat { direction: @seats[at].direction }
@@ -275,6 +276,7 @@ pub fn Channel.staff(edit self, candidates: [Interpreter], on_call: [Name]) -> L
   }
 
   claim (old self).has_empty_seat() or @seats == old @seats
+  claim @seats == old @seats or @tells_chain(old @seats, result)
 
   // Nobody is taken off a line that they're working on.
   claim every at, seat in old @seats {

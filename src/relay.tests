@@ -290,12 +290,18 @@ fn Observer.observe(edit self, name: Name, notice: Notice) {
       direction = Direction { source: @speaks[name], target: other.language }
       @streams[name] = Stream { call, speaker: name, listener: other.name, direction }
     }
-    :chain(speaker, seats) => {
-      expect @speaks.has(name) and @pairing_of(name) == @pairing_of(speaker)
+    :chain(speaker, seats) if @speaks.has(name) => {
+      expect @pairing_of(name) == @pairing_of(speaker)
 
       // The listener's copy may be read before the speaker's CONNECTED.
-      if name == speaker {
-        @streams[speaker].take_route(seats.map(seat => seat.direction))
+      if name != speaker { return }
+      @streams[speaker].take_route(seats.map(seat => seat.direction))
+
+      // The interpreters' notices are read last, so a newcomer has no desk yet.
+      for desk in copy @streams[speaker].desks {
+        if seats.any(seat => seat.holder() == desk.name and seat.direction == desk.direction) {
+          @owe(desk.name, notice)
+        }
       }
     }
     :assigned(call, speaker, direction) => {
