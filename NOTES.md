@@ -2,9 +2,9 @@
 
 ## Open questions
 - **Should an interpreter be left waiting on an empty seat?** If the second of a pair asks about an
-  unfinished line and the first leaves, nobody can explain it, and the second isn't told. Until they
+  unfinished line and the first leaves, nobody can explain it. Until they
   translate it anyway or that seat is filled, the call stalls, even if one interpreter who could do it
-  all is free. The alternative is to tell them, or to take them off the line.
+  all is free. The alternative is to take them off the line.
 - **Should `DELIVERED` mean that the line arrived?** It only means that the line was queued for the
   listener. If their connection is then lost, its speaker gets no `UNDELIVERED`, and the record doesn't
   show the loss. The alternative is for listeners to confirm each line, which changes the protocol.

@@ -80,7 +80,7 @@ replies. A refused request changes nothing, except that after `ERR unsure` it ma
 |-|-|-|
 | `RING name language` | a caller | Somebody is calling |
 | `CONNECTED call name language key` | both callers | The call was answered, and this key opens its record |
-| `CHAIN speaker en>es:ivo es>fr:?` | both callers | Who interprets that speaker. `?` is an empty seat. Callers with the same language need no chain |
+| `CHAIN speaker en>es:ivo es>fr:?` | both callers, and one of a pair who stays as the other seat is emptied or filled | Who interprets that speaker. `?` is an empty seat. Callers with the same language need no chain |
 | `ASSIGNED call speaker en>es` | an interpreter | They have a seat. Its unfinished lines and open questions follow |
 | `RELEASED call speaker` | an interpreter | That seat is no longer needed |
 | `TRANSLATE id en>es text` | an interpreter | A line to translate |
@@ -130,6 +130,7 @@ that an outbox gives its notices back once and in order, until it fills. It then
   that they're working on.
 - A pair whose empty seats can be filled is mended, and keeps its middle language unless one
   interpreter takes over.
+- Whenever its seats change, `CHAIN` goes to both callers and to an interpreter who has kept theirs.
 - Whoever got a line can ask about it, within the limits, and whoever was asked can explain. A
   question goes only one step back, and an explanation only one step forward. An empty seat's goes to
   nobody.
@@ -151,6 +152,7 @@ in the record.
 - That the record's indexes find the right call for a key and the right entries for a line, and that
   no other reply to an outsider depends on what was said.
 - That every free interpreter is considered, which call gets them, and that it happens at once. Which
-  of two equally short chains is chosen, and that `ASSIGNED`, `RELEASED` and `CHAIN` are sent.
+  of two equally short chains is chosen, that `ASSIGNED` and `RELEASED` are sent, and that `CHAIN`
+  gets from its direction of the call to the outboxes.
 - That a valid `ASK` or `EXPLAIN` reaches its direction of the call, and the time limits.
 - That the store accepts a departure from a call that holds as much as one can.

@@ -214,7 +214,7 @@ pub fn Call.shortages(self) -> List<Message> {
   claim @follows(self, result) and deliver_nothing(result)
 
   short = @channels.filter(channel => channel.has_empty_seat())
-  messages = short.flat_map(channel => channel.announcement())
+  messages = short.flat_map(channel => channel.announcement([]))
   proof follows_with_notices(self, messages)
   messages
 }

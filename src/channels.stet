@@ -230,7 +230,7 @@ pub fn Channel.vacate(edit self, name: Name) -> List<Message> {
 
   at = @seat_of(name) else return []
   @seats[at] = Seat { direction: @seats[at].direction }
-  @announcement()
+  @announcement(@seats)
 }
 
 // Completes the chain if it has an empty seat and the candidates allow, and sends each newcomer the
@@ -326,7 +326,7 @@ pub fn Channel.staff(edit self, candidates: [Interpreter], on_call: [Name]) -> L
     if not former.has(seat) { messages.append(@briefing(at)) }
   }
 
-  messages.append(@announcement())
+  messages.append(@announcement(former))
   prove @delivers_in_order(old self, messages)
   prove every at in 0..@seats.size { @sends_exactly_unfinished(old self, at, messages) } by {
     restaffing_resends_exactly(self, old self, at, messages)
@@ -431,9 +431,12 @@ fn Channel.briefing(self, at: Size) -> List<Message> {
   [welcome] + @assignments(at, @unfinished(at)) + questions
 }
 
-// Tells both callers who is in each seat.
-pub fn Channel.announcement(self) -> List<Message> {
+// Tells both callers who is in each seat, and so too an interpreter who was in theirs in `former`.
+pub fn Channel.announcement(self, former: [Seat]) -> List<Message> {
   claim carry_no_lines(result) and every message in result { @may_send(message) }
+  claim @tells_chain(former, result)
 
-  @to_callers(:chain(@speaker.name, @seats))
+  notice = Notice.chain(@speaker.name, @seats)
+  stayers = @seats.filter(seat => former.has(seat)).filter_map(seat => seat.holder())
+  @to_callers(notice) + stayers.map(to => Message { to, notice })
 }

@@ -85,7 +85,7 @@ fn Channel.hire(edit self, candidates: [Str]) -> List<Text> {
 test "the first of two is replaced, and only their unfinished lines are resent" {
   var channel = busy_pair()
   expect shown(channel.vacate("ivo"))
-    == ["ann: CHAIN ann en>es:? es>fr:mia", "bo: CHAIN ann en>es:? es>fr:mia"]
+    == ["ann", "bo", "mia"].map(name => "{name}: CHAIN ann en>es:? es>fr:mia")
   expect channel.hire(["abe en>es"]) == [
     "abe: ASSIGNED 7 ann en>es",
     "abe: TRANSLATE 7/ann/3 en>es three",

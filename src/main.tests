@@ -335,7 +335,7 @@ test "an interpreter who is released goes to a call that's waiting" {
     disconnect("ivo")
     interpreter("abe", "en>fr")
 
-    expect receive("mia") == "TRANSLATE 1/ann/1 es>fr uno"
+    expect receive("mia") == "TRANSLATE 1/ann/1 es>fr uno\nCHAIN ann en>es:? es>fr:mia"
     expect send("mia", "RENDER 1/ann/1 un")
       == "OK\nRELEASED 1 ann\nASSIGNED 2 cy es>fr\nASSIGNED 2 di fr>es"
     expect receive("abe") == "ASSIGNED 1 ann en>fr"
@@ -498,7 +498,8 @@ test "an interpreter who stalls a SHOW until they're released sees nothing that'
 
     lines = receive("mia").lines()
     expect lines.count(line => line.contains("a secret")) == 0
-    expect lines.last_items(2) == ["ERR no_call you are not on a call", "RELEASED 1 ann"]
+    expect lines.last_items(3)
+      == ["ERR no_call you are not on a call", "CHAIN ann en>es:? es>fr:mia", "RELEASED 1 ann"]
   })
 }
 
