@@ -820,3 +820,136 @@ test "the one of a pair who stays is told when the other seat is emptied, and wh
     for name in ["ann", "bo", "jo"] { expect receive(name) == filled }
   })
 }
+
+// What Kim is sent as she takes over both of Ann's lines.
+const kims_briefing =
+  "ASSIGNED 1 ann en>sw\nTRANSLATE 1/ann/1 en>sw one\nTRANSLATE 1/ann/2 en>sw two"
+
+test "a second interpreter who waits on an empty seat is released once another chain can be had" {
+  with_server(() => {
+    speak_through_a_pair()
+    _ = send("jo", "ASK 1/ann/1 lequel?")
+    quit("ivo")
+    wait(1h)
+    for name in ["ann", "bo", "jo"] {
+      expect receive(name) == "CHAIN ann en>fr:? fr>sw:jo\nCHAIN bo sw>fr:jo fr>en:?"
+    }
+
+    expect send("kim", "INTERPRETER kim en>sw") == "OK kim\n{kims_briefing}"
+    expect receive("jo") == "RELEASED 1 ann"
+    for name in ["ann", "bo"] { expect receive(name) == "CHAIN ann en>sw:kim" }
+    expect refusal("jo", "RENDER 1/ann/1 moja") == "not_yours"
+    expect listing("ann", "SHOW 1/ann/1") == """
+      OK
+      ENTRY 1/ann/1 said ann en one
+      ENTRY 1/ann/1 rendered ivo fr un
+      ENTRY 1/ann/1 asked jo fr lequel?
+      END
+      """
+  })
+}
+
+test "a question to a seat that's already empty lets another chain take over at once" {
+  with_server(() => {
+    speak_through_a_pair()
+    interpreter("kim", "en>sw")
+    quit("ivo")
+    expect not receive("jo").contains("RELEASED")
+    expect receive("kim") == ""
+
+    expect send("jo", "ASK 1/ann/1 lequel?") == "OK\nRELEASED 1 ann"
+    expect receive("kim") == kims_briefing
+  })
+}
+
+test "a second interpreter who has asked about a later line stays until that line is next" {
+  with_server(() => {
+    speak_through_a_pair()
+    interpreter("kim", "en>sw")
+    _ = send("jo", "ASK 1/ann/2")
+    quit("ivo")
+    for name in ["bo", "jo"] { expect receive(name).ends_with("CHAIN bo sw>fr:jo fr>en:?") }
+
+    expect send("jo", "RENDER 1/ann/1 moja") == "OK\nRELEASED 1 ann"
+    expect receive("bo") == "LINE 1/ann/1 moja\nCHAIN ann en>sw:kim"
+    expect receive("kim") == "ASSIGNED 1 ann en>sw\nTRANSLATE 1/ann/2 en>sw two"
+  })
+}
+
+test "the seat that a question waits on is filled, even if one interpreter could do it all" {
+  with_server(() => {
+    speak_through_a_pair()
+    interpreter("kim", "en>sw")
+    interpreter("lea", "en>fr")
+    _ = send("jo", "ASK 1/ann/1 lequel?")
+    quit("ivo")
+
+    expect receive("lea") == "ASSIGNED 1 ann en>fr\nQUESTION 1/ann/1 lequel?"
+    expect receive("jo") == """
+      CHAIN ann en>fr:? fr>sw:jo
+      CHAIN bo sw>fr:jo fr>en:?
+      CHAIN ann en>fr:lea fr>sw:jo
+      """
+    expect receive("kim") == ""
+  })
+}
+
+test "a pair that takes over by another language is sent no question about the old one" {
+  with_server(() => {
+    speak_through_a_pair()
+    interpreter("mia", "en>es")
+    interpreter("ned", "es>sw")
+    _ = send("jo", "ASK 1/ann/1 lequel?")
+    _ = send("ivo", "ASK 1/ann/1 which?")
+    quit("ivo")
+
+    expect receive("jo").ends_with("\nRELEASED 1 ann")
+    for name in ["ann", "bo"] {
+      expect receive(name).ends_with("\nCHAIN ann en>es:mia es>sw:ned")
+    }
+
+    expect receive("mia") == """
+      ASSIGNED 1 ann en>es
+      TRANSLATE 1/ann/1 en>es one
+      TRANSLATE 1/ann/2 en>es two
+      ASKED 1/ann/1 which?
+      """
+    expect receive("ned") == "ASSIGNED 1 ann es>sw"
+  })
+}
+
+test "until another chain can be had, whoever waits on an empty seat may still translate" {
+  with_server(() => {
+    speak_through_a_pair()
+    _ = send("jo", "ASK 1/ann/1 lequel?")
+    quit("ivo")
+    for name in ["bo", "jo"] { _ = receive(name) }
+    expect send("jo", "RENDER 1/ann/1 moja") == "OK"
+    expect receive("bo") == "LINE 1/ann/1 moja"
+
+    // She's working on the second line now.
+    interpreter("kim", "en>sw")
+    expect receive("jo") == ""
+  })
+}
+
+test "if a chain turns up as a held-up interpreter translates, each line still arrives once" {
+  with_server(() => {
+    speak_through_a_pair()
+    for id in ["1/ann/1", "1/ann/2"] { _ = send("jo", "ASK {id}") }
+    quit("ivo")
+    for name in ["bo", "jo"] { _ = receive(name) }
+    (reply, _) = simulate(
+      only: [],
+      () => tasks.all(
+        () => send("jo", "RENDER 1/ann/1 moja ya Jo"),
+        () => send("kim", "INTERPRETER kim en>sw"),
+      ),
+    )
+
+    for line in ["1/ann/1 moja ya Kim", "1/ann/2 mbili"] { _ = send("kim", "RENDER {line}") }
+    first = if reply.lines().has("OK") { "moja ya Jo" } else { "moja ya Kim" }
+    expect receive("bo").lines().filter(line => line.starts_with("LINE"))
+      == ["LINE 1/ann/1 {first}", "LINE 1/ann/2 mbili"]
+  })
+}
