@@ -148,6 +148,11 @@ spec fn Channel.is_held_up(self, at: Int) -> Bool {
 // Whether the call is waiting for a seat's interpreter, so that their five minutes run.
 spec fn Channel.is_waiting_for(self, at: Int) -> Bool { @has_work(at) and not @is_held_up(at) }
 
+// Whether the second of a pair is held up by a question that nobody is there to answer.
+spec fn Channel.is_stranded(self) -> Bool {
+  @seats.size == 2 and @seats[0].is_empty() and not @seats[1].is_empty() and @is_held_up(1)
+}
+
 // Whether these messages tell both callers of each line that hasn't been delivered, and of no
 // other.
 pub spec fn Channel.reports_losses(self, messages: [Message]) -> Bool {

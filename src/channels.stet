@@ -276,18 +276,26 @@ pub fn Channel.staff(edit self, candidates: [Interpreter], on_call: [Name]) -> L
   }
 
   claim (old self).has_empty_seat() or @seats == old @seats
+  claim if @has_empty_seat() { identical(self, old self) }
   claim @seats == old @seats or @tells_chain(old @seats, result)
 
-  // Nobody is taken off a line that they're working on.
-  claim every at, seat in old @seats {
+  // Nobody is taken off a line, unless it's held up by an empty seat that can't be filled.
+  spec is_stuck = (old self).is_stranded() and not chains.can_refill(old @seats, candidates)
+  claim is_stuck or every at, seat in old @seats {
     seat.is_empty()
       or (old self).unfinished(at).is_empty()
       or (@seats.size == (old @seats).size and @seats[at] == seat)
   }
 
+  // **No stall.** Lines never wait on a question to an empty seat while a chain can be had.
+  claim if @is_stranded() {
+    not (chains.can_use_one(@direction(), candidates)
+      or chains.can_use_two(@direction(), candidates))
+  }
+
   // **Shortest.** A broken chain that nobody is working on is mended if it can be, and has one
   // interpreter if one will do.
-  claim if (old self).has_empty_seat() and (old self).is_idle() {
+  claim if (old self).has_empty_seat() and ((old self).is_idle() or is_stuck) {
     if chains.can_use_one(@direction(), candidates) {
       @seats.size == 1 and not @has_empty_seat()
     } else {

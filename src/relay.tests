@@ -32,6 +32,8 @@ data Stream {
   finished: Set<(Int, Text)> = Set(),
   route: List<Direction> = [],
   doubts: List<Doubt> = [],
+  // Whether it was stranded after the latest request, before any seat was filled.
+  was_stranded: Bool = false,
 }
 
 // A call, from when it rings until it ends.
@@ -121,6 +123,22 @@ fn Observer.clarify(edit self, edit rng: random.Rng, speaker: Name, text: Str) {
     + stream.doubts.map(doubt => doubt.number)
   id = stream.id(numbers[rng.below(numbers.size)])
   if rng.below(2) == 0 { @question(name, id, text) } else { @answer_question(name, id, text) }
+}
+
+// Moves a pair toward a question that waits on an empty seat, which `step` alone seldom reaches.
+fn Observer.strain_a_pair(edit self, edit rng: random.Rng, text: Str) {
+  pairs = @streams.values().filter(stream => stream.route.size == 2)
+  stream = rng.choice(pairs)
+    else return @toggle_interpreter(edit rng, interpreter_names[rng.below(interpreter_names.size)])
+
+  desk = rng.choice(stream.desks) else return
+  is_first = desk.direction.source == stream.direction.source
+  match rng.choice(desk.lines.first_items(2)) {
+    some((number, _)) if is_first => @translate(desk.name, stream.id(number), text)
+    some((number, _)) => @question(desk.name, stream.id(number), text)
+    none if is_first and not stream.is_idle() => @toggle_interpreter(edit rng, desk.name)
+    none => @speak(stream.speaker, text)
+  }
 }
 
 fn Observer.toggle_caller(edit self, edit rng: random.Rng, name: Name) {
@@ -276,6 +294,7 @@ fn Observer.note(edit self, line: LineId, stage: Stage, by: Name, language: Lang
 // ## Watching
 
 fn Observer.read_notices(edit self) {
+  for _, edit stream in @streams { stream.was_stranded = stream.is_stranded() }
   for name in caller_names + interpreter_names {
     for notice in @state.take_notices(name) { @observe(name, notice) }
   }
@@ -320,9 +339,9 @@ fn Observer.observe(edit self, name: Name, notice: Notice) {
       }
     }
     :released(_, speaker) => {
-      edit desks = @streams[speaker].desks
-      at = desks.find_where(desk => desk.name == name) else panic("released from no seat")
-      expect desks.remove(at).lines.is_empty()
+      edit stream = @streams[speaker]
+      at = stream.desks.find_where(desk => desk.name == name) else panic("released from no seat")
+      expect stream.desks.remove(at).lines.is_empty() or stream.was_stranded
     }
     :translate(id, direction, text) => {
       edit stream = @streams[id.speaker]
@@ -381,6 +400,11 @@ fn Stream.holds_up(self, desk: Desk) -> Bool {
   })
 }
 
+// Whether somebody is held up by a question that nobody is there to answer.
+fn Stream.is_stranded(self) -> Bool {
+  @desks.any(desk => @holds_up(desk) and @writer_of(desk.direction.source) is none)
+}
+
 // ## Checking
 
 fn Observer.available_to(self, call: Int) -> List<Name> {
@@ -424,7 +448,9 @@ fn Observer.check_rules(self, before: Observer) {
         == List.filled_by(stream.wordings.size - stream.heard, i => stream.heard + i + 1)
     } else if stream.has_begun or @streams[stream.listener].has_begun {
       // Nobody waits while a chain is free.
-      expect not stream.is_idle() or @fewest_needed(stream.direction, available) is none
+      if stream.is_idle() or stream.is_stranded() {
+        expect @fewest_needed(stream.direction, available) is none
+      }
     } else {
       expect @fewest_needed(stream.direction, available) is none
         or @fewest_needed(@streams[stream.listener].direction, available) is none
@@ -473,6 +499,24 @@ test "the rules hold through random calls, lines, questions and departures" {
   for step in 0..1_300 {
     before = copy observer
     observer.step(edit rng, "text {step}")
+    observer.read_notices()
+    observer.check_rules(before)
+  }
+
+  observer.check_records()
+}
+
+test "the rules hold while pairs keep losing the interpreter who was asked a question" {
+  var rng = random.new(each(0..40)), observer = Observer {}
+  for step in 0..1_000 {
+    before = copy observer
+    text = "text {step}"
+    if step % 2 == 0 {
+      observer.step(edit rng, text)
+    } else {
+      observer.strain_a_pair(edit rng, text)
+    }
+
     observer.read_notices()
     observer.check_rules(before)
   }
