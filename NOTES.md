@@ -1,10 +1,6 @@
 # Notes
 
 ## Open questions
-- **Should an interpreter be left waiting on an empty seat?** If the second of a pair asks about an
-  unfinished line and the first leaves, nobody can explain it. Until they
-  translate it anyway or that seat is filled, the call stalls, even if one interpreter who could do it
-  all is free. The alternative is to take them off the line.
 - **Should `DELIVERED` mean that the line arrived?** It only means that the line was queued for the
   listener. If their connection is then lost, its speaker gets no `UNDELIVERED`, and the record doesn't
   show the loss. The alternative is for listeners to confirm each line, which changes the protocol.
@@ -28,7 +24,8 @@ An interpreter's *next line* in a direction is the oldest that they haven't tran
 
 1. I'm only asked to interpret in a direction that I offered.
 2. I'm never asked to interpret on two calls at once.
-3. The other caller's lines reach me in the order spoken, each once, with none skipped.
+3. Whoever takes over, the other caller's lines reach me in the order spoken, each once, with none
+   skipped.
 4. When I replace an interpreter, I get exactly the lines that they left unfinished, and then those
    that came since. The one exception is a chain that goes another way (see above).
 5. My words go through as few interpreters as can be had when the chain is chosen.
@@ -37,12 +34,20 @@ An interpreter's *next line* in a direction is the oldest that they haven't tran
 7. Nobody outside my call reads or changes what's said on it, unless they have its record key.
 8. If my interpreter has a line to translate, isn't held up, and goes silent for five minutes, they're
    dropped, whatever else they've asked.
+9. My lines never wait on a question to an empty seat while a chain that could carry them is free.
 
 ## Other rules
 - A chain that works is kept, even if a shorter one becomes free.
 - An interpreter is never taken off a line that they're working on. While the remaining one of a
   pair has unfinished lines, only the empty seat can be filled. Once they have none, a single
   interpreter or a pair by way of another language may take over.
+- The second of a pair who is held up while the first seat is empty isn't working on their lines,
+  whether they asked before or after it was emptied. That seat is filled if it can be, even if one
+  interpreter who could do it all is free. Otherwise another chain takes over as soon as one can be
+  had. Until then they keep their seat and their question, and may still translate.
+- The one who is released may have a seat in the new chain. If they only move to the first seat, and
+  somebody else takes the second, the chain hasn't gone another way. So by rule 4 the middle language
+  keeps its lines and questions.
 - The two interpreters of a chain are different people. One person may serve both directions of a
   call.
 - Interrupted calls get interpreters before calls that haven't begun, and older calls before newer.

@@ -82,7 +82,7 @@ replies. A refused request changes nothing, except that after `ERR unsure` it ma
 | `CONNECTED call name language key` | both callers | The call was answered, and this key opens its record |
 | `CHAIN speaker en>es:ivo es>fr:?` | both callers, and one of a pair who stays as the other seat is emptied or filled | Who interprets that speaker. `?` is an empty seat. Callers with the same language need no chain |
 | `ASSIGNED call speaker en>es` | an interpreter | They have a seat. Its unfinished lines and open questions follow |
-| `RELEASED call speaker` | an interpreter | That seat is no longer needed |
+| `RELEASED call speaker` | an interpreter | That seat is no longer needed, and any lines that they had there are no longer theirs |
 | `TRANSLATE id en>es text` | an interpreter | A line to translate |
 | `LINE id text` | the listener | A line, in their language |
 | `DELIVERED id` | the speaker | The relay has queued the line for the listener's connection, which may yet be lost |
@@ -126,10 +126,12 @@ that an outbox gives its notices back once and in order, until it fills. It then
 
 **Proved for one direction of a call** (src/chains.stet, src/channels.stet and src/questions.stet):
 - Given the available interpreters, the search finds a shortest chain whenever there is one, and a
-  broken chain that nobody is working on is mended with as few as possible. Nobody is taken off a line
-  that they're working on.
+  broken chain that nobody is working on is mended with as few as possible.
 - A pair whose empty seats can be filled is mended, and keeps its middle language unless one
   interpreter takes over.
+- Nobody is taken off a line, except the second of a pair who is held up by an empty seat that can't
+  be filled. They're only left waiting if the available interpreters can make no chain at all, and
+  they then keep their seat and their question.
 - Whenever its seats change, `CHAIN` goes to both callers and to an interpreter who has kept theirs.
 - Whoever got a line can ask about it, within the limits, and whoever was asked can explain. A
   question goes only one step back, and an explanation only one step forward. An empty seat's goes to

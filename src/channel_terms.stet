@@ -153,6 +153,11 @@ spec fn Channel.is_stranded(self) -> Bool {
   @seats.size == 2 and @seats[0].is_empty() and not @seats[1].is_empty() and @is_held_up(1)
 }
 
+// The same, when none of these candidates can fill the empty seat.
+spec fn Channel.is_stuck(self, candidates: [Interpreter]) -> Bool {
+  @is_stranded() and not chains.can_refill(@seats, candidates)
+}
+
 // Whether these messages tell both callers of each line that hasn't been delivered, and of no
 // other.
 pub spec fn Channel.reports_losses(self, messages: [Message]) -> Bool {

@@ -280,8 +280,7 @@ pub fn Channel.staff(edit self, candidates: [Interpreter], on_call: [Name]) -> L
   claim @seats == old @seats or @tells_chain(old @seats, result)
 
   // Nobody is taken off a line, unless it's held up by an empty seat that can't be filled.
-  spec is_stuck = (old self).is_stranded() and not chains.can_refill(old @seats, candidates)
-  claim is_stuck or every at, seat in old @seats {
+  claim (old self).is_stuck(candidates) or every at, seat in old @seats {
     seat.is_empty()
       or (old self).unfinished(at).is_empty()
       or (@seats.size == (old @seats).size and @seats[at] == seat)
@@ -295,7 +294,8 @@ pub fn Channel.staff(edit self, candidates: [Interpreter], on_call: [Name]) -> L
 
   // **Shortest.** A broken chain that nobody is working on is mended if it can be, and has one
   // interpreter if one will do.
-  claim if (old self).has_empty_seat() and ((old self).is_idle() or is_stuck) {
+  claim if (old self).has_empty_seat()
+      and ((old self).is_idle() or (old self).is_stuck(candidates)) {
     if chains.can_use_one(@direction(), candidates) {
       @seats.size == 1 and not @has_empty_seat()
     } else {
@@ -355,13 +355,17 @@ fn Channel.forget_middle_language(edit self) {
   @questions.retain(question => ends.has(question.language))
 }
 
-// Filling just the empty seats repeats the least work, so it wins a tie.
+// Filling just the empty seats repeats the least work, so it wins a tie. It wins outright if a
+// question is waiting on the empty seat.
 fn Channel.best_chain(self, candidates: [Interpreter], on_call: [Name]) -> List<Seat>? {
-  claim if @is_idle() and not @seats.is_empty() and chains.can_use_one(@direction(), candidates) {
+  spec may_go_any_way = @is_idle() or @is_stuck(candidates)
+  claim if may_go_any_way
+      and not @seats.is_empty()
+      and chains.can_use_one(@direction(), candidates) {
     result?.size == 1
   }
 
-  claim if @is_idle() and chains.can_use_two(@direction(), candidates) { result is not none }
+  claim if may_go_any_way and chains.can_use_two(@direction(), candidates) { result is not none }
   claim if chains.can_refill(@seats, candidates) {
     result is some(chain) and (chain.size == 1 or meet_in_same_language(chain, @seats))
   }
@@ -372,15 +376,19 @@ fn Channel.best_chain(self, candidates: [Interpreter], on_call: [Name]) -> List<
       and (every seat in chain {
         not seat.is_empty() and (@seats.has(seat) or chains.is_filled_from(seat, candidates))
       })
-      and every at, seat in @seats {
+      and (@is_stuck(candidates) or every at, seat in @seats {
         seat.is_empty()
           or @unfinished(at).is_empty()
           or (chain.size == @seats.size and chain[at] == seat)
-      }
+      })
   }
 
   refilled = @refilled_pair(candidates)
-  if not @can_start_over() { return refilled }
+  if not @can_start_over() {
+    if not @waits_on_empty_seat() { return refilled }
+    return refilled else chains.shortest(@direction(), candidates, on_call)
+  }
+
   fresh = chains.shortest(@direction(), candidates, on_call)
   if fresh?.size == 1 { fresh } else { refilled else fresh }
 }
@@ -388,6 +396,12 @@ fn Channel.best_chain(self, candidates: [Interpreter], on_call: [Name]) -> List<
 // Nobody is taken off a line that they're working on, so it's never sent to a second interpreter.
 fn Channel.can_start_over(self) -> Bool {
   every at, seat in @seats { seat.is_empty() or @unfinished(at).is_empty() }
+}
+
+// The second of a pair isn't working on their lines while they wait for an answer that can't come.
+pub fn Channel.waits_on_empty_seat(self) -> Bool {
+  [first, second] = @seats else return false
+  first.is_empty() and not second.is_empty() and @has_asked_about_next(1)
 }
 
 // A chain of two as it is, but with somebody in each seat.

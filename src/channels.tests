@@ -181,3 +181,39 @@ test "a listener's twenty questions don't stop the interpreter from passing one 
   expect channel.ask("bo", 21, "") fails :many_questions
   expect shown(channel.ask("zoe", 20, "")) == ["ann: QUESTION 7/ann/20"]
 }
+
+test "no other question lets a chain take over from somebody who has lines" {
+  var channel = busy_pair()
+  (asker, number, leaver) = each(("mia", 1, "ivo"), ("bo", 1, "ivo"), ("ivo", 3, "mia"))
+  _ = channel.ask(asker, number, "")
+  _ = channel.vacate(leaver)
+  expect channel.hire(["zoe en>fr"]).is_empty()
+}
+
+test "an inherited question to an empty seat lets nobody take over, until it's asked again" {
+  var channel = busy_pair()
+  _ = channel.ask("mia", 2, "")
+  _ = channel.vacate("mia")
+  _ = channel.hire(["abe es>fr"])
+  _ = channel.vacate("ivo")
+  expect channel.hire(["zoe en>fr"]).is_empty()
+
+  _ = channel.ask("abe", 2, "")
+  expect channel.hire(["zoe en>fr"]).first() == "abe: RELEASED 7 ann"
+}
+
+test "if the asker moves to the empty seat, the middle language keeps its lines and questions" {
+  var channel = staffed_by(["ivo en>es", "mia es>fr en>es"])
+  _ = channel.say("one")
+  _ = channel.translate("ivo", 1, "uno")
+  _ = channel.ask("mia", 1, "")
+  _ = channel.vacate("ivo")
+  expect channel.hire(["mia es>fr en>es", "zoe es>fr"]) == [
+    "mia: RELEASED 7 ann",
+    "mia: ASSIGNED 7 ann en>es",
+    "mia: QUESTION 7/ann/1",
+    "zoe: ASSIGNED 7 ann es>fr",
+    "zoe: TRANSLATE 7/ann/1 es>fr uno",
+    "zoe: ASKED 7/ann/1",
+  ]
+}

@@ -212,6 +212,11 @@ fn ask(edit state: State, name: Name, id: LineId, note: Str, now: Moment) {
   messages = call.ask(name, id, note)
   state.records.add(entry(call, id, :asked, name, note, now))
   state.save_call(call, messages)
+
+  // A question to an empty seat may let another chain take over.
+  if call.channel_carrying(id).waits_on_empty_seat() {
+    staffing.staff_call(edit state, call.number)
+  }
 }
 
 fn explain(edit state: State, name: Name, id: LineId, text: Str, now: Moment) {
