@@ -157,4 +157,5 @@ in the record.
   of two equally short chains is chosen, that `ASSIGNED` and `RELEASED` are sent, and that `CHAIN`
   gets from its direction of the call to the outboxes.
 - That a valid `ASK` or `EXPLAIN` reaches its direction of the call, and the time limits.
-- That the store accepts a departure from a call that holds as much as one can.
+- That the store accepts a departure from a call that holds as much as one can, and a takeover of a
+  direction that does.

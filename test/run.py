@@ -113,6 +113,16 @@ def replace_with_a_full_backlog(server):
         reader.expect("END")
 
 
+def request(client, verb, call, speaker, numbers):
+    """Sends the longest text for each of these lines, and skips any notices before the reply."""
+    text = longest_text("")
+    for n in numbers:
+        client.send(f"SAY {text}" if verb == "SAY" else f"{verb} {call}/{speaker}/{n} {text}")
+        while not (reply := client.read()).startswith(("OK", "ERR")):
+            assert reply, "the connection closed"
+        assert reply.startswith("OK"), reply
+
+
 def leave_the_largest_call(_server):
     """A departure is one change to the store, which mustn't refuse it however much the call holds."""
     ivo = dial_in("INTERPRETER", "ivo", "en>es es>en")
@@ -120,22 +130,15 @@ def leave_the_largest_call(_server):
     ann, bo, call, _ = connect("ann", "en", "bo", "fr")
     text = longest_text("")
 
-    def request(client, verb, speaker, numbers):
-        for n in numbers:
-            client.send(f"SAY {text}" if verb == "SAY" else f"{verb} {call}/{speaker}/{n} {text}")
-            while not (reply := client.read()).startswith(("OK", "ERR")):
-                assert reply, "the connection closed"
-            assert reply.startswith("OK"), reply
-
     # Each direction has 50 half-translated lines, and 20 open questions at each of its steps.
     asked, waiting = range(1, 21), range(21, 71)
     for name, speaker, first, second, listener in [("ann", ann, ivo, mia, bo), ("bo", bo, mia, ivo, ann)]:
         for client, verb in [(speaker, "SAY"), (first, "RENDER"), (second, "RENDER")]:
-            request(client, verb, name, asked)
-        request(speaker, "SAY", name, waiting)
-        request(first, "RENDER", name, waiting)
+            request(client, verb, call, name, asked)
+        request(speaker, "SAY", call, name, waiting)
+        request(first, "RENDER", call, name, waiting)
         for client in (first, second, listener):
-            request(client, "ASK", name, asked)
+            request(client, "ASK", call, name, asked)
 
     zoe = dial_in("INTERPRETER", "zoe", "es>fr fr>es")
     mia.close()
@@ -152,6 +155,41 @@ def leave_the_largest_call(_server):
     lost = [f"UNDELIVERED {call}/{name}/{n}" for name in ("ann", "bo") for n in waiting]
     assert line == lost[0]
     bo.expect(*lost[1:], f"ENDED {call} ann")
+
+
+def take_over_the_largest_backlog(_server):
+    """One ASK saves its entry, searches a full relay, and resends all that a direction can hold."""
+    ivo = dial_in("INTERPRETER", "ivo", "en>es es>en")
+    mia = dial_in("INTERPRETER", "mia", "es>fr fr>es")
+    ann, bo, call, _ = connect("ann", "en", "bo", "fr")
+    text = longest_text("")
+
+    asked, waiting = range(1, 21), range(21, 71)
+    for client, verb in [(ann, "SAY"), (ivo, "RENDER"), (mia, "RENDER"), (bo, "ASK"), (ivo, "ASK")]:
+        request(client, verb, call, "ann", asked)
+    for client, verb in [(ann, "SAY"), (ivo, "RENDER")]:
+        request(client, verb, call, "ann", waiting)
+
+    crowd = [
+        dial_in("INTERPRETER", f"solo-{i}", " ".join(f"en>x{i}-{j} x{i}-{j}>fr" for j in range(10)))
+        for i in range(995)
+    ]
+    zoe = dial_in("INTERPRETER", "zoe", "en>fr")
+    request(mia, "ASK", call, "ann", waiting[1:20])
+    ivo.close()
+    mia.expect("CHAIN ann en>es:? es>fr:mia", "CHAIN bo fr>es:mia es>en:?")
+
+    began = time.monotonic()
+    mia.send(f"ASK {call}/ann/{waiting[0]} {text}")
+    mia.expect("OK", f"RELEASED {call} ann")
+    zoe.expect(f"ASSIGNED {call} ann en>fr")
+    zoe.expect(*(f"TRANSLATE {call}/ann/{n} en>fr {text}" for n in waiting))
+    for kind in ("QUESTION", "ASKED"):
+        zoe.expect(*(f"{kind} {call}/ann/{n} {text}" for n in asked))
+    print(f"the largest takeover: {time.monotonic() - began:.2f} s")
+    for client in (zoe, crowd[0]):
+        client.send("PING")
+        client.expect("OK")
 
 
 def talk_on_many_calls(_server):
@@ -232,6 +270,7 @@ def main():
     for check in (
         replace_with_a_full_backlog,
         leave_the_largest_call,
+        take_over_the_largest_backlog,
         talk_on_many_calls,
         search_among_many_useless_interpreters,
         drop_a_listener_who_stops_reading,
