@@ -1,22 +1,7 @@
 # Notes
 
 ## Open questions
-- **Should `DELIVERED` mean that the line arrived?** It only means that the line was queued for the
-  listener. If their connection is then lost, its speaker gets no `UNDELIVERED`, and the record doesn't
-  show the loss. The alternative is for listeners to confirm each line, which changes the protocol.
-- **Who may dial in?** SPEC.md has no sign-in, so there is none. Anyone who can reach the port can
-  take a free name, or offer to interpret and so read a call. Until the owner decides, run the relay
-  on a private network or behind a tunnel. They can also hold up every call, since each interpreter
-  who dials in starts a search for each waiting call. With 200 calls waiting and 350 interpreters
-  free, 240 more at once took 3 s with ordinary offers, and 45 s with offers chosen to be slow.
-- **How long are records kept?** For ever, since SPEC.md doesn't say. With no sign-in there's no
-  quota either, so one client can fill the disk, and lines are then refused.
-- **What is resent if a chain goes another way?** It does if one interpreter can take over from a
-  pair, or if no like-for-like replacement is free, since waiting could stall a call for good. The new
-  chain can't use the old middle language, so it gets the originals of the undelivered lines, even
-  those that the first interpreter had finished.
-- **Does a replacement wait on their predecessor's question?** Not unless they ask it too. Otherwise
-  one who has lost their network would never be dropped, and the call would stall.
+None.
 
 ## Rules that must always hold
 An interpreter's *next line* in a direction is the oldest that they haven't translated there. They are
@@ -27,7 +12,7 @@ An interpreter's *next line* in a direction is the oldest that they haven't tran
 3. Whoever takes over, the other caller's lines reach me in the order spoken, each once, with none
    skipped.
 4. When I replace an interpreter, I get exactly the lines that they left unfinished, and then those
-   that came since. The one exception is a chain that goes another way (see above).
+   that came since. The one exception is a chain that goes another way (see below).
 5. My words go through as few interpreters as can be had when the chain is chosen.
 6. The record has every line at every stage that anyone was sent, tied to its original, and it never
    changes.
@@ -38,6 +23,9 @@ An interpreter's *next line* in a direction is the oldest that they haven't tran
 
 ## Other rules
 - A chain that works is kept, even if a shorter one becomes free.
+- A chain goes another way if one interpreter takes over from a pair, or if no like-for-like
+  replacement is free. It starts from the originals of the undelivered lines, even those that the first
+  interpreter had finished.
 - An interpreter is never taken off a line that they're working on. While the remaining one of a
   pair has unfinished lines, only the empty seat can be filled. Once they have none, a single
   interpreter or a pair by way of another language may take over.
@@ -57,8 +45,8 @@ An interpreter's *next line* in a direction is the oldest that they haven't tran
 - A question stays open when an interpreter is replaced, and the replacement is sent it, whether
   their seat asked it or was asked it. It's dropped only if it's about the middle language of a chain
   that now goes another way.
-- A replacement who asks about the same line as their predecessor takes that question over. It's
-  sent back again in their words, and one explanation closes it.
+- A replacement's five minutes run unless they ask the inherited question themselves. They then take
+  it over: it's sent back again in their words, and one explanation closes it.
 - Whoever is sent `ASSIGNED` counts as a replacement, even if they have the same name as the one before,
   or have only moved to another seat.
 - An explanation that reaches an empty seat is only in the record, where the replacement can read it.

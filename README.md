@@ -7,7 +7,7 @@ backward, replaces an interpreter who leaves, and keeps every stage of every lin
     stet build
     tmp/main --listen 127.0.0.1:7000 --data data
 
-There is no sign-in and no encryption, so keep it on a private network (see NOTES.md).
+There is no sign-in and no encryption, since the relay is for a private network (see Limits).
 
 ## A call
 Each person opens a connection, as with `nc 127.0.0.1 7000`. Here `>` is what they type, and `<` is
@@ -92,11 +92,25 @@ replies. A refused request changes nothing, except that after `ERR unsure` it ma
 | `ENDED call name` | everyone on the call | That caller hung up or left |
 | `BYE reason` | anyone | The connection ends: `quit`, `shutdown`, `full`, `silent`, `too_long` or `too_slow` |
 
+## Limits
 A name or a language is 1 to 35 letters, digits and hyphens, in any case. A text has up to 2,000
 bytes and no control characters. The relay takes 1,000 people, with 20 directions for each
 interpreter. A speaker can be 50 lines ahead of the listener, each step of a chain can have 20 open
 questions, and somebody who falls 1,000 notices behind is dropped. Until their connection has ended,
 a `SAY` or `RENDER` that's meant for them gets `ERR unreachable`.
+
+- `DELIVERED` means queued for the listener, who doesn't confirm lines. If their connection is then
+  lost, the speaker gets no `UNDELIVERED`, and the record doesn't show the loss.
+- Anyone who can reach the port can take a free name, or offer to interpret and so read a call.
+- Each interpreter who dials in starts a search for each waiting call, and all calls wait for it. With
+  200 calls waiting and 350 interpreters free, 240 more at once took 3 s with ordinary offers, and 45 s
+  with offers chosen to be slow.
+- Records are kept for ever, as they're evidence. There's no quota, so one client can fill the disk,
+  and lines are then refused.
+- Nobody has a time limit for explaining. Somebody who is asked a question, and has no line to
+  translate, isn't dropped for silence. The asker can still translate the line as best they can.
+- `RENDER` doesn't name a language. If an interpreter is moved to another seat of the same chain, one
+  that's already on its way counts for the new seat.
 
 ## How sure it is
 **Proved for every request,** including any that's added later (src/state.stet):
