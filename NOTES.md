@@ -10,7 +10,7 @@ An interpreter's *next line* in a direction is the oldest that they haven't tran
 1. I'm only asked to interpret in a direction that I offered.
 2. I'm never asked to interpret on two calls at once.
 3. Whoever takes over, the other caller's lines reach me in the order spoken, each once, with none
-   skipped.
+   skipped. That's so however often I drop, if I rejoin with the last line that I read.
 4. When I replace an interpreter, I get exactly the lines that they left unfinished, and then those
    that came since. The one exception is a chain that goes another way (see below).
 5. My words go through as few interpreters as can be had when the chain is chosen.
@@ -20,12 +20,13 @@ An interpreter's *next line* in a direction is the oldest that they haven't tran
 8. If my interpreter has a line to translate, isn't held up, and goes silent for five minutes, they're
    dropped, whatever else they've asked.
 9. My lines never wait on a question to an empty seat while a chain that could carry them is free.
+10. Nobody takes my place on a call without my pass, and only one connection speaks for me at a time.
 
 ## Other rules
 - A chain that works is kept, even if a shorter one becomes free.
 - A chain goes another way if one interpreter takes over from a pair, or if no like-for-like
-  replacement is free. It starts from the originals of the undelivered lines, even those that the first
-  interpreter had finished.
+  replacement is free. It starts from the originals of the lines that are neither delivered nor held,
+  even those that the first interpreter had finished.
 - An interpreter is never taken off a line that they're working on. While the remaining one of a
   pair has unfinished lines, only the empty seat can be filled. Once they have none, a single
   interpreter or a pair by way of another language may take over.
@@ -59,3 +60,22 @@ An interpreter's *next line* in a direction is the oldest that they haven't tran
 - A restart ends every call, and only the records remain. Nobody is sent `UNDELIVERED` then.
 - Anyone is dropped who takes a minute to begin their first line, pauses that long in the middle of a
   line, or reads nothing for that long once their connection is full.
+
+## Coming back
+- A caller with a pass is *away* once their connection ends in any way but `QUIT` or a shutdown. That
+  includes being dropped by the relay, as for `too_slow` or `too_long`.
+- They keep their name and count as busy, and the call goes on with its interpreters and its place in
+  line. After three minutes away they've left, and each drop starts a new three minutes.
+- A line that's ready for them is *held*. It isn't delivered, counts among the 50, and is never
+  translated again. If the call ends, it's `UNDELIVERED`.
+- However the call ends, both passes stop working, and an away caller's name is free.
+- `REJOIN` also works while the old connection is open. That one gets `BYE replaced`, nothing that it
+  sends afterward counts, and nobody gets `AWAY` or `BACK`.
+- The lines that are sent on a `REJOIN` don't count among the 1,000 notices that somebody can be behind.
+  They're all sent, even if the call ends meanwhile.
+- An explanation that was still waiting to be sent when a connection ended, or was replaced, counts as
+  having come while its caller was away.
+- An interpreter who joins gets `AWAY` after the notices of their seats, and once however many they take.
+- Any one word counts as a pass, so a misspelled one gets `no_pass`, as does one in upper case. An N
+  above 2^56 is `malformed`, as it is in a line's id.
+- The record has no entry for a pass, a drop or a return.
