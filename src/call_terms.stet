@@ -58,6 +58,9 @@ pub spec fn Call.delivers_first(self, messages: [Message], speaker: Name) -> Boo
 pub spec fn Call.follows(self, was: Call, messages: [Message]) -> Bool {
   @number == was.number
     and @record_key == was.record_key
+    and (every side in 0..2 {
+      was.passes[side] is none or @passes[side] == was.passes[side]
+    })
     and (every message in messages { @may_send(message) })
     and @channels[0].follows(was.channels[0], about(@channels[0].speaker.name, messages))
     and @channels[1].follows(was.channels[1], about(@channels[1].speaker.name, messages))
@@ -88,6 +91,7 @@ pub proof fn lines_stay_on_their_call(call: Call, message: Message) {
 // A call follows if each of its channels does, whichever one's messages come first.
 proof fn follows_by_channels(call: Call, was: Call, first: [Message], second: [Message]) {
   require call.number == was.number and call.record_key == was.record_key
+  require call.passes == was.passes
   require call.channels[0].follows(was.channels[0], first)
   require call.channels[1].follows(was.channels[1], second)
   claim call.follows(was, first + second)
@@ -103,6 +107,7 @@ proof fn follows_by_channels(call: Call, was: Call, first: [Message], second: [M
 // The same, for a change to one channel.
 proof fn follows_on_one_side(call: Call, was: Call, side: Int, messages: [Message]) {
   require call.number == was.number and call.record_key == was.record_key and 0 <= side < 2
+  require call.passes == was.passes
   require call.channels[side].follows(was.channels[side], messages)
   require identical(call.channels[1 - side], was.channels[1 - side])
   claim call.follows(was, messages)

@@ -16,6 +16,8 @@ pub type Call {
   pub readonly phase: Phase = :ringing,
   // The dialer speaks on the first.
   pub readonly channels: [Channel; 2],
+  // The pass of each channel's speaker, once they've asked for it.
+  passes: [Text?; 2] = [none, none],
 }
   claim @channels[0].call == @number and @channels[1].call == @number
   claim @channels[0].speaker == @channels[1].listener
@@ -134,6 +136,27 @@ fn Call.side_of(self, speaker: Name) -> Size? {
 fn Call.side_carrying(self, id: LineId) -> Size {
   if id.call != @number { fail Refusal.not_yours }
   @side_of(id.speaker) else fail Refusal.not_yours
+}
+
+// ## Coming back
+
+pub fn Call.pass_of(self, name: Name) -> Text? { @passes[try @side_of(name)] }
+
+// Returns the caller's pass, which is `fresh` only if they had none.
+pub fn Call.issue_pass(edit self, name: Name, fresh: Str) -> Text {
+  claim succeeds == (@phase is not :ringing and @has_caller(name))
+  claim identical(self, Call { ..old self, passes: @passes })
+  claim if succeeds { @follows(old self, []) and @pass_of(name) == result }
+  claim every other: Name {
+    other == name or @pass_of(other) == (old self).pass_of(other)
+  }
+
+  if @phase is :ringing { fail Refusal.no_call }
+  side = @side_of(name) else fail Refusal.callers_only
+  pass: Text = @passes[side] else fresh
+  @passes[side] = pass
+  proof follows_with_notices(self, [])
+  pass
 }
 
 // ## Interpreters

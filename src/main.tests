@@ -953,3 +953,40 @@ test "if a chain turns up as a held-up interpreter translates, each line still a
       == ["LINE 1/ann/1 {first}", "LINE 1/ann/2 mbili"]
   })
 }
+
+// ## The pass
+
+fn pass_for(name: Str) -> Text {
+  ["OK", pass] = send(name, "PASS").words().list() else panic("no pass")
+  pass
+}
+
+test "each caller's pass is their own, and the same until the call ends" {
+  with_server(() => {
+    key = recorded_call()
+    pass = pass_for("ann")
+    expect pass.size == 32 and pass.bytes.all(byte => byte is '0'..='9' | 'a'..='f')
+    expect Set.of([key, pass, pass_for("bo")]).size == 3
+    expect pass_for("ann") == pass
+    expect listing("bo", "RECORD {key}") == "OK 1 ann en bo fr\nEND"
+
+    _ = send("ann", "HANGUP")
+    _ = receive("bo")
+    connect("ann", "bo")
+    expect pass_for("ann") != pass
+  })
+}
+
+test "only a caller on an answered call can have a pass" {
+  with_server(() => {
+    _ = recorded_call()
+    interpreter("zoe", "en>de")
+    for name in ["ivo", "zoe"] { expect refusal(name, "PASS") == "callers_only" }
+
+    for name in ["cy", "di"] { caller(name, "en") }
+    expect refusal("cy", "PASS") == "no_call"
+    expect send("cy", "CALL di") == "OK 2"
+    _ = receive("di")
+    for name in ["cy", "di"] { expect refusal(name, "PASS") == "no_call" }
+  })
+}

@@ -19,12 +19,13 @@ pub type Command =
   | render(id: LineId, text: Text)
   | ask(id: LineId, note: Text)
   | explain(id: LineId, text: Text)
+  | pass
 
 // The line that a command names.
 pub spec fn Command.line_id(self) -> LineId? {
   match self {
     :render(id, _) | :ask(id, _) | :explain(id, _) => id
-    :call(_) | :answer(_) | :hang_up | :say(_) => none
+    :call(_) | :answer(_) | :hang_up | :say(_) | :pass => none
   }
 }
 
@@ -58,6 +59,7 @@ pub fn parse_request(line: [u8]) -> Request {
     "ASK" =>
       :command(:ask(parse_line_id(word), if text.is_empty() { "" } else { parse_text(text) }))
     "EXPLAIN" => :command(:explain(parse_line_id(word), parse_text(text)))
+    "PASS" => without_arguments(rest, :command(:pass))
     "RECORD" => :query(:record(parse_text(rest)))
     "SHOW" => :query(:show(parse_line_id(rest)))
     "PING" => without_arguments(rest, :ping)

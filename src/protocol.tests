@@ -29,7 +29,9 @@ test "a name has up to 35 characters, and an interpreter up to 20 directions" {
 }
 
 test "a request with too few or too many arguments is refused" {
-  expect parse_request(each("CALL", "CALL ann bo", "ANSWER", "HANGUP now")) fails :malformed
+  expect parse_request(
+    each("CALL", "CALL ann bo", "ANSWER", "HANGUP now", "PASS ann")
+  ) fails :malformed
 }
 
 test "a translation names its line" {
@@ -64,6 +66,7 @@ test "a real line of every kind is read" {
   expect parse_request("ASK 1/ann/12") == :command(:ask(id, ""))
   expect parse_request("ASK 1/ann/12 Which?") == :command(:ask(id, "Which?"))
   expect parse_request("EXPLAIN 1/ann/12 The tally.") == :command(:explain(id, "The tally."))
+  expect parse_request("PASS") == :command(:pass)
   expect parse_request("SHOW 1/ann/12") == :query(:show(id))
   expect parse_request("RECORD 0f3a") == :query(:record("0f3a"))
   expect parse_request("PING") == :ping and parse_request("QUIT") == :quit

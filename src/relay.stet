@@ -76,6 +76,7 @@ pub fn run(edit state: State, name: Name, command: Command, now: Moment) -> Text
     :render(id, text) => render(edit state, name, id, text, now)
     :ask(id, note) => ask(edit state, name, id, note, now)
     :explain(id, text) => explain(edit state, name, id, text, now)
+    :pass => return "OK {issue_pass(edit state, name)}"
   }
 
   "OK"
@@ -149,6 +150,23 @@ fn end_call(edit state: State, call: Call, by: Name) {
 
   state.remove_call(call, call.farewells(by), by)
   if not call.interpreters().is_empty() { staffing.staff_calls(edit state) }
+}
+
+fn issue_pass(edit state: State, name: Name) -> Text {
+  claim if (old state).is_valid() { state.is_valid() }
+  claim if (old state).is_valid() {
+    succeeds == any number: Int {
+      (old state).calls.row(number) is some(call)
+        and call.has_caller(name)
+        and call.phase is not :ringing
+    }
+  }
+
+  if find_caller(state, name) is none { fail Refusal.callers_only }
+  var call = state.call_of(name) else fail Refusal.no_call
+  pass = call.issue_pass(name, codec.hex(Random.bytes(16)))
+  state.save_call(call, [])
+  pass
 }
 
 fn say(edit state: State, name: Name, text: Str, now: Moment) -> LineId {
