@@ -3,7 +3,7 @@ part call_terms
 
 import ./chains { Interpreter }
 import ./channels { Channel, Line }
-import ./notices { Message, about, deliver_nothing }
+import ./notices { Message, Notice, about, deliver_nothing }
 import ./refusal { Refusal }
 import ./words { Caller, Direction, LineId, Name }
 
@@ -159,6 +159,34 @@ pub fn Call.issue_pass(edit self, name: Name, fresh: Str) -> Text {
   pass
 }
 
+pub fn Call.is_away(self, name: Name) -> Bool {
+  @channels.any(channel => channel.listener.name == name and channel.is_listener_away)
+}
+
+// The dialer comes first.
+pub fn Call.away_callers(self) -> List<Name> {
+  claim every name: Name { result.has(name) == @is_away(name) }
+
+  [@dialer().name, @dialed().name].filter(name => @is_away(name))
+}
+
+// Leaves out what an away caller has no use for, so that their outbox never fills.
+pub fn Call.worth_posting(self, messages: [Message]) -> List<Message> {
+  messages.filter(message => not @is_away(message.to) or message.notice.is_kept_while_away())
+}
+
+pub fn Call.go_away(edit self, name: Name) -> List<Message> {
+  proved require @has_caller(name)
+
+  side = @side_of(name) else panic("only a caller can be away")
+  @channels[1 - side].hold_lines()
+  @to_others(name, :away(@number, name))
+}
+
+fn Call.to_others(self, name: Name, notice: Notice) -> List<Message> {
+  @members().filter(member => member != name).map(to => Message { to, notice })
+}
+
 // ## Interpreters
 
 pub fn Call.vacate(edit self, name: Name) -> List<Message> {
@@ -189,10 +217,17 @@ pub fn Call.staff(edit self, free: [Interpreter]) -> List<Message> {
   second = staffed.staff_side(1, @seated(), free)
   if @phase is :waiting and staffed.channels[1].has_empty_seat() { return [] }
 
+  former = @interpreters()
   @phase = :live
   @channels = staffed.channels
   proof follows_by_channels(self, old self, first, second)
-  first + second
+  first + second + @absences(@interpreters().filter(name => not former.has(name)))
+}
+
+// Tells those who have just joined the call which of its callers are away.
+fn Call.absences(self, newcomers: [Name]) -> List<Message> {
+  @away_callers()
+    .flat_map(name => newcomers.map(to => Message { to, notice: :away(@number, name) }))
 }
 
 // Whoever the other side has just hired or released can take this one.

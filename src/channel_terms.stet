@@ -51,8 +51,8 @@ spec fn Channel.language_after(self, place: Int) -> Language {
 
 // How many lines the person at a place has passed on.
 spec fn Channel.passed_on(self, place: Int) -> Int {
-  if place >= @seats.size { return @delivered }
-  @delivered + if place == 0 { @originals.size } else { @relayed.size }
+  if place >= @seats.size { return @finished }
+  @finished + if place == 0 { @originals.size } else { @relayed.size }
 }
 
 spec fn Channel.is_caller(self, name: Name) -> Bool {
@@ -83,7 +83,7 @@ spec fn Channel.owns(self, id: LineId) -> Bool { id.call == @call and id.speaker
 pub spec fn Channel.may_send(self, message: Message) -> Bool {
   to = message.to
   match message.notice {
-    :line(id, _) => @owns(id) and to == @listener.name
+    :line(id, _) => @owns(id) and to == @listener.name and not @is_listener_away
     :delivered(id) => @owns(id) and to == @speaker.name
     :undelivered(id) => @owns(id) and @is_caller(to)
     :translate(id, direction, _) => @owns(id) and @works_in(to, direction)
@@ -96,6 +96,7 @@ pub spec fn Channel.may_send(self, message: Message) -> Bool {
     :released(call, speaker) => call == @call and speaker == @speaker.name
     :chain(speaker, _) => speaker == @speaker.name and (@is_caller(to) or @is_seated(to))
     :ring(_) | :connected(_, _, _) | :ended(_, _) | :too_slow => false
+    :away(_, _) => false
   }
 }
 
@@ -161,25 +162,38 @@ spec fn Channel.is_stuck(self, candidates: [Interpreter]) -> Bool {
 // Whether these messages tell both callers of each line that hasn't been delivered, and of no
 // other.
 pub spec fn Channel.reports_losses(self, messages: [Message]) -> Bool {
-  (every line in @originals {
-    lost = Notice.undelivered(@line_id(line.number))
-    messages.has(Message { to: @speaker.name, notice: lost })
-      and messages.has(Message { to: @listener.name, notice: lost })
+  (every number: Int {
+    lost = Notice.undelivered(@line_id(number))
+    if @delivered() < number <= @passed_on(0) {
+      messages.has(Message { to: @speaker.name, notice: lost })
+        and messages.has(Message { to: @listener.name, notice: lost })
+    }
   })
     and every message in messages {
       if message.notice is :undelivered(id) and @owns(id) {
-        @delivered < id.number <= @passed_on(0)
+        @delivered() < id.number <= @passed_on(0)
       }
     }
 }
 
-pub spec fn Channel.has_room(self) -> Bool { @passed_on(0) - @delivered < 50 }
+pub spec fn Channel.has_room(self) -> Bool { @passed_on(0) - @delivered() < 50 }
 
 // Whether this is the oldest line that has reached an interpreter, and that they haven't passed on.
 pub spec fn Channel.is_next_for(self, name: Name, number: Int) -> Bool {
   any at in 0..@seats.size {
     @seats[at].holder() == name and number == @passed_on(at + 1) + 1 and number <= @passed_on(at)
   }
+}
+
+// Whether this line is the next to be finished, and is delivered unless its listener is away.
+spec fn Channel.delivers_or_holds(self, was: Channel, line: Line, messages: [Message]) -> Bool {
+  line.number == was.finished + 1
+    and @finished == line.number
+    and if @is_listener_away {
+      messages == [] and @delivered() == was.delivered()
+    } else {
+      heard(messages) == [line] and @delivered() == line.number
+    }
 }
 
 // Whether nobody in a seat has a line that they haven't translated.
@@ -194,17 +208,19 @@ spec fn Channel.is_idle(self) -> Bool {
 pub spec fn Channel.follows(self, was: Channel, messages: [Message]) -> Bool {
   opaque
   (@call, @speaker, @listener) == (was.call, was.speaker, was.listener)
+    and @is_listener_away == was.is_listener_away
     and (every message in messages { @may_send(message) })
     and @delivers_in_order(was, messages)
     and (every at in 0..@seats.size { @sends_exactly_unfinished(was, at, messages) })
 }
 
 // **Order.** The listener is sent the next lines, and the speaker a receipt for just those. No line
-// that has been spoken is forgotten.
+// that has been spoken is forgotten, and none that's held goes back to the interpreters.
 spec fn Channel.delivers_in_order(self, was: Channel, messages: [Message]) -> Bool {
   lines = heard(messages)
-  are_numbered_after(was.delivered, lines)
-    and @delivered == was.delivered + lines.size
+  are_numbered_after(was.delivered(), lines)
+    and @delivered() == was.delivered() + lines.size
+    and @finished >= was.finished
     and confirmed(messages) == lines.map(line => line.number)
     and @passed_on(0) >= was.passed_on(0)
 }

@@ -16,9 +16,13 @@ pub type Channel {
   pub readonly speaker: Caller,
   pub readonly listener: Caller,
   pub readonly seats: List<Seat>,
-  // How many lines have been passed to the listener.
-  pub readonly delivered: Size = 0,
-  // The lines that haven't, as they were spoken.
+  pub readonly is_listener_away: Bool = false,
+  // How many lines have come all the way along the chain.
+  finished: Size = 0,
+  // How many of the latest of those are waiting for the listener to come back. Their words are in
+  // the record.
+  held: Size = 0,
+  // The lines that aren't finished, as they were spoken.
   originals: List<Line> = [],
   // The oldest of those, as the first of two interpreters has put them.
   relayed: List<Line> = [],
@@ -45,8 +49,9 @@ pub type Channel {
     }
   }
 
-  claim are_numbered_after(@delivered, @originals) and are_numbered_after(@delivered, @relayed)
-  claim @relayed.size <= @originals.size <= max_undelivered
+  claim are_numbered_after(@finished, @originals) and are_numbered_after(@finished, @relayed)
+  claim @relayed.size <= @originals.size and @held + @originals.size <= max_undelivered
+  claim @held <= @finished and (@held == 0 or @is_listener_away)
   claim (@seats.size > 0 or @originals.is_empty()) and (@seats.size > 1 or @relayed.is_empty())
 
 pub fn Channel.new(call: Int, speaker: Caller, listener: Caller) -> Channel {
@@ -61,7 +66,10 @@ pub fn Channel.direction(self) -> Direction {
   Direction { source: @speaker.language, target: @listener.language }
 }
 
-pub fn Channel.spoken(self) -> Int { @delivered + @originals.size }
+pub fn Channel.spoken(self) -> Int { @finished + @originals.size }
+
+// How many lines have been passed to the listener.
+pub fn Channel.delivered(self) -> Int { @finished - @held }
 
 pub fn Channel.line_id(self, number: Int) -> LineId {
   LineId { call: @call, speaker: @speaker.name, number }
@@ -115,16 +123,16 @@ pub fn Channel.awaited(self) -> List<Name> {
 
 // The new line's number is what `spoken` then returns.
 pub fn Channel.say(edit self, text: Str) -> List<Message> {
-  claim succeeds == (old @spoken() - old @delivered < 50)
+  claim succeeds == (old @spoken() - old @delivered() < 50)
   spec added = Line { number: old @spoken() + 1, text }
 
-  // The line gets the next number. It's delivered at once, or else it joins the first seat's work.
+  // The line gets the next number. It's finished at once, or else it joins the first seat's work.
   claim if succeeds {
     if @seats.is_empty() {
-      heard(result) == [added] and @delivered == added.number
+      @delivers_or_holds(old self, added, result)
     } else {
       heard(result) == []
-        and @delivered == old @delivered
+        and @finished == old @finished
         and @unfinished(0) == (old self).unfinished(0) + [added]
         and @relayed == old @relayed
         and if @seats[0].holder() is some(first) { given_to(first, result) == [added] }
@@ -133,11 +141,11 @@ pub fn Channel.say(edit self, text: Str) -> List<Message> {
 
   claim if succeeds { @follows(old self, result) and @seats == old @seats }
 
-  if @originals.size >= max_undelivered { fail Refusal.backlog }
+  if @held + @originals.size >= max_undelivered { fail Refusal.backlog }
   line = Line { number: @spoken() + 1, text }
   if @seats.is_empty() {
-    @delivered += 1
-    return @delivery(line)
+    @finished += 1
+    return @deliver(line)
   }
 
   @originals.push(line)
@@ -161,13 +169,11 @@ pub fn Channel.render(edit self, name: Name, line: Line) -> List<Message> {
   // **Order.** It's the next that the listener is due, or else it joins the second seat's work.
   claim if succeeds {
     if @seats[@seats.size - 1].holder() == name {
-      heard(result) == [line]
-        and line.number == old @delivered + 1
-        and @delivered == line.number
+      @delivers_or_holds(old self, line, result)
         and (@seats.size == 1 or @unfinished(0) == (old self).unfinished(0))
     } else {
       heard(result) == []
-        and @delivered == old @delivered
+        and @finished == old @finished
         and @unfinished(1) == (old self).unfinished(1) + [line]
         and if @seats[1].holder() is some(second) { given_to(second, result) == [line] }
     }
@@ -184,8 +190,8 @@ pub fn Channel.render(edit self, name: Name, line: Line) -> List<Message> {
 
   _ = @originals.remove(0)
   if at == 1 { _ = @relayed.remove(0) }
-  @delivered += 1
-  @delivery(line)
+  @finished += 1
+  @deliver(line)
 }
 
 // Asks whoever is in a seat to translate these lines. At an empty seat, they wait.
@@ -198,7 +204,15 @@ fn Channel.assignments(self, at: Size, lines: [Line]) -> List<Message> {
   })
 }
 
-fn Channel.delivery(self, line: Line) -> List<Message> {
+// Passes on the line that has just been finished.
+fn Channel.deliver(edit self, line: Line) -> List<Message> {
+  proved require @held < @finished and @held + @originals.size < max_undelivered
+
+  if @is_listener_away {
+    @held += 1
+    return []
+  }
+
   id = @line_id(line.number)
   [
     Message { to: @listener.name, notice: :line(id, line.text) },
@@ -211,12 +225,21 @@ pub fn Channel.losses(self) -> List<Message> {
   claim carry_no_lines(result) and every message in result { @may_send(message) }
   claim @reports_losses(result)
 
-  @originals.flat_map(line => @to_callers(:undelivered(@line_id(line.number))))
+  lost = @line_ids(@delivered(), @spoken())
+  lost.flat_map(id => @to_callers(:undelivered(id)))
+}
+
+fn Channel.line_ids(self, after: Int, through: Int) -> List<LineId> {
+  List.filled_by(through - after, i => @line_id(after + i + 1))
 }
 
 fn Channel.to_callers(self, notice: Notice) -> List<Message> {
   [Message { to: @speaker.name, notice }, Message { to: @listener.name, notice }]
 }
+
+// ## A listener who is away
+
+pub fn Channel.hold_lines(edit self) { @is_listener_away = true }
 
 // ## Filling seats
 
@@ -246,7 +269,8 @@ pub fn Channel.staff(edit self, candidates: [Interpreter], on_call: [Name]) -> L
   }
 
   // Those are the lines that were there before, unless the chain now goes another way.
-  claim @originals == old @originals and @delivered == old @delivered and heard(result) == []
+  claim @originals == old @originals and heard(result) == []
+  claim @finished == old @finished and @held == old @held
   claim @relayed == if meet_in_same_language(@seats, old @seats) { old @relayed } else { [] }
 
   // A newcomer is also sent the open questions on both sides of them. Only one about a middle

@@ -990,3 +990,118 @@ test "only a caller on an answered call can have a pass" {
     for name in ["cy", "di"] { expect refusal(name, "PASS") == "no_call" }
   })
 }
+
+// ## Away
+
+// Ann has called Bo through Ivo. Returns the record's key and her pass.
+fn call_with_pass() -> (Text, Text) {
+  key = recorded_call()
+  (key, pass_for("ann"))
+}
+
+fn drop_ann() {
+  disconnect("ann")
+  for name in ["bo", "ivo"] { expect receive(name).ends_with("AWAY 1 ann") }
+}
+
+test "an away caller keeps their name and their interpreter, until the other caller leaves" {
+  with_server(() => {
+    _ = call_with_pass()
+    drop_ann()
+    expect refusal("other", "CALLER ann en") == "name_taken"
+    caller("cy", "en")
+    caller("di", "fr")
+    expect refusal("cy", "CALL ann") == "busy"
+    connect("cy", "di")
+    expect receive("ivo") == ""
+
+    disconnect("bo")
+    expect receive("ivo") == "ENDED 1 bo\nASSIGNED 2 cy en>fr\nASSIGNED 2 di fr>en"
+    caller("ann", "en")
+  })
+}
+
+test "a line for an away caller is held, and is lost if the call ends" {
+  with_server(() => {
+    (key, _) = call_with_pass()
+    drop_ann()
+    for text in ["un", "deux"] { _ = send("bo", "SAY {text}") }
+    expect send("ivo", "RENDER 1/bo/1 one").ends_with("OK")
+    expect send("bo", "HANGUP") == "OK\nUNDELIVERED 1/bo/1\nUNDELIVERED 1/bo/2\nENDED 1 bo"
+
+    caller("ann", "en")
+    expect listing("ann", "RECORD {key}") == """
+      OK 1 ann en bo fr
+      ENTRY 1/bo/1 said bo fr un
+      ENTRY 1/bo/2 said bo fr deux
+      ENTRY 1/bo/1 rendered ivo en one
+      END
+      """
+  })
+}
+
+test "held lines count among the fifty" {
+  with_server(() => {
+    _ = call_with_pass()
+    drop_ann()
+    for number in 1..=50 { expect send("bo", "SAY encore") == "OK 1/bo/{number}" }
+    for number in 1..=20 {
+      expect send("ivo", "RENDER 1/bo/{number} again").ends_with("OK")
+    }
+
+    expect refusal("bo", "SAY trop") == "backlog"
+  })
+}
+
+test "a caller with a pass who quits has left, even if they don't wait for the goodbye" {
+  with_server(() => {
+    _ = call_with_pass()
+    if each(true, false) { quit("ann") } else { _ = write_bytes("ann", "QUIT\n", 0s) }
+    disconnect("ann")
+    for name in ["bo", "ivo"] { expect receive(name) == "ENDED 1 ann" }
+  })
+}
+
+test "a caller with a pass is away if the relay drops them" {
+  with_server(() => {
+    _ = call_with_pass()
+    (text, goodbye) = each(("x".repeat(5_000), "BYE too_long"), ("SAY half a", "BYE silent"))
+    _ = write_bytes("ann", text, 0s)
+    wait(61s)
+    expect receive("ann") == goodbye
+    expect receive("bo") == "AWAY 1 ann"
+  })
+}
+
+test "nobody is away at a shutdown" {
+  with_server(() => {
+    _ = call_with_pass()
+    _ = pass_for("bo")
+    send_sigterm()
+    for name in ["ann", "bo", "ivo"] { expect receive(name) == "BYE shutdown" }
+  })
+}
+
+test "a pass from an earlier call keeps nobody's place" {
+  with_server(() => {
+    _ = call_with_pass()
+    _ = send("ann", "HANGUP")
+    _ = receive("bo")
+    connect("ann", "bo")
+    disconnect("ann")
+    expect receive("bo") == "ENDED 2 ann"
+  })
+}
+
+test "an interpreter who joins is told once of each caller who is away" {
+  with_server(() => {
+    _ = call_with_pass()
+    _ = pass_for("bo")
+    for name in ["bo", "ann", "ivo"] { disconnect(name) }
+    expect send("mia", "INTERPRETER mia en>fr fr>es")
+      == "OK mia\nASSIGNED 1 ann en>fr\nAWAY 1 ann\nAWAY 1 bo"
+    expect send("ned", "INTERPRETER ned es>en")
+      == "OK ned\nASSIGNED 1 bo es>en\nAWAY 1 ann\nAWAY 1 bo"
+    expect receive("mia") == "ASSIGNED 1 bo fr>es"
+  })
+}

@@ -15,6 +15,7 @@ pub type Notice =
   | question(id: LineId, note: Text)
   | asked(id: LineId, note: Text)
   | explanation(id: LineId, text: Text)
+  | away(call: Int, name: Name)
   | ended(call: Int, by: Name)
   | too_slow
 
@@ -34,10 +35,15 @@ pub fn Notice.text(self) -> Text {
     :question(id, note) => "QUESTION {id.text()} {note}".trim_end()
     :asked(id, note) => "ASKED {id.text()} {note}".trim_end()
     :explanation(id, text) => "EXPLANATION {id.text()} {text}"
+    :away(call, name) => "AWAY {call} {name}"
     :ended(call, by) => "ENDED {call} {by}"
     :too_slow => "BYE too_slow"
   }
 }
+
+// Whether it's kept for a caller who has lost their connection. Whatever else they've missed can be
+// worked out from the call.
+pub fn Notice.is_kept_while_away(self) -> Bool { self is :explanation(_, _) }
 
 fn seat_text(seat: Seat) -> Text { "{seat.direction.text()}:{seat.holder() else "?"}" }
 
@@ -49,7 +55,7 @@ pub spec fn Notice.line_id(self) -> LineId? {
     :translate(id, _, _) | :line(id, _) | :delivered(id) | :undelivered(id) => id
     :question(id, _) | :asked(id, _) | :explanation(id, _) => id
     :ring(_) | :connected(_, _, _) | :ended(_, _) | :too_slow => none
-    :chain(_, _) | :assigned(_, _, _) | :released(_, _) => none
+    :chain(_, _) | :assigned(_, _, _) | :released(_, _) | :away(_, _) => none
   }
 }
 

@@ -56,12 +56,24 @@ pub fn Outboxes.drain(edit self, name: Name) -> List<Notice> {
     other == name or @waiting(other) == (old self).waiting(other)
   }
 
-  unsent = List.filled_by(@notices.count_under(name), position => {
-    @notices.get((name, position)) else panic("an outbox has no gaps")
-  })
-
+  unsent = @unsent(name)
   if not @is_full(name) { @clear(name) }
   unsent
+}
+
+fn Outboxes.unsent(self, name: Name) -> List<Notice> {
+  claim result == @waiting(name)
+
+  List.filled_by(@notices.count_under(name), position => {
+    @notices.get((name, position)) else panic("an outbox has no gaps")
+  })
+}
+
+// For a caller who has lost their connection, and may come back on another.
+pub fn Outboxes.prune(edit self, name: Name) {
+  kept = @unsent(name).filter(notice => notice.is_kept_while_away())
+  @clear(name)
+  @post(kept.map(notice => Message { to: name, notice }))
 }
 
 pub fn Outboxes.clear(edit self, name: Name) {

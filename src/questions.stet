@@ -133,8 +133,8 @@ fn Channel.questions_in(self, language: Language) -> List<Question> {
 
 // The number of the latest line that has reached whoever reads this language.
 fn Channel.last_line_in(self, language: Language) -> Int {
-  if language == @listener.language { return @delivered }
-  if language == @speaker.language { @spoken() } else { @delivered + @relayed.size }
+  if language == @listener.language { return @finished }
+  if language == @speaker.language { @spoken() } else { @finished + @relayed.size }
 }
 
 // These two return none for an empty seat.

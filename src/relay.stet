@@ -5,7 +5,7 @@ import ./protocol { Command, Greeting }
 import ./records { Entry, Heading, Stage }
 import ./refusal { Refusal }
 import ./staffing
-import ./state { Person, State, only_those_present_are_on_calls }
+import ./state { Link, Person, State, only_those_present_are_on_calls }
 import ./words { Caller, LineId, Name }
 
 pub fn dial_in(edit state: State, greeting: Greeting, session: Str) {
@@ -14,21 +14,33 @@ pub fn dial_in(edit state: State, greeting: Greeting, session: Str) {
   claim if (old state).is_valid() { state.is_valid() }
 
   if state.people.has(greeting.name) { fail Refusal.name_taken }
-  state.people.insert(greeting.name, Person { session, role: greeting.role })
+  state.people.insert(greeting.name, Person { link: :connected(session), role: greeting.role })
   if greeting.role is :interpreter(_) { staffing.staff_calls(edit state) }
 }
 
-// This does nothing unless the session holds the name, so it's safe to repeat.
-pub fn leave(edit state: State, name: Name, session: Str) {
+// A connection has ended, though its person didn't quit. It's safe to repeat.
+pub fn drop(edit state: State, name: Name, session: Str) {
+  claim if (old state).is_valid() { state.is_valid() }
+
+  if state.link_of(name) != :connected(session) { return }
+  if state.call_of(name) is some(call) and call.pass_of(name) is not none {
+    state.send_away(call, name)
+  } else {
+    leave(edit state, name, :connected(session))
+  }
+}
+
+// This does nothing unless the link holds the name, so it's safe to repeat.
+pub fn leave(edit state: State, name: Name, link: Link) {
   claim if (old state).is_valid() { state.is_valid() }
 
   // The name's next holder isn't on their call, and gets none of their notices.
-  claim if (old state).is_valid() and (old state).people.row(name)?.session == session {
+  claim if (old state).is_valid() and (old state).link_of(name) == link {
     state.role_of(name) is none and state.is_free(name) and state.outboxes.waiting(name) == []
   }
 
   person = state.people.get(name) else return
-  if person.session != session { return }
+  if person.link != link { return }
 
   state.people.remove(name)
   if state.call_of(name) is some(call) {
@@ -145,10 +157,18 @@ fn end_call(edit state: State, call: Call, by: Name) {
   }
 
   proved require call.has_member(by)
-  claim state.has_same_people(old state)
+  claim every name: Name {
+    state.role_of(name) == if call.is_away(name) { none } else { (old state).role_of(name) }
+  }
+
   claim if (old state).is_valid_but_for(by) { state.is_valid() }
 
   state.remove_call(call, call.farewells(by), by)
+  for name in call.away_callers() {
+    state.people.remove(name)
+    state.discard_notices(name)
+  }
+
   if not call.interpreters().is_empty() { staffing.staff_calls(edit state) }
 }
 

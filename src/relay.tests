@@ -145,7 +145,7 @@ fn Observer.toggle_caller(edit self, edit rng: random.Rng, name: Name) {
   if @speaks.swap_remove(name) is not none {
     @end_call_of(name)
     @due.retain(message => message.to != name)
-    return leave(edit @state, name, name)
+    return leave(edit @state, name, :connected(name))
   }
 
   language = languages[rng.below(3)]
@@ -156,7 +156,7 @@ fn Observer.toggle_caller(edit self, edit rng: random.Rng, name: Name) {
 fn Observer.toggle_interpreter(edit self, edit rng: random.Rng, name: Name) {
   if @offers.swap_remove(name) is not none {
     for _, edit stream in @streams { stream.desks.retain(desk => desk.name != name) }
-    return leave(edit @state, name, name)
+    return leave(edit @state, name, :connected(name))
   }
 
   pairs = languages.flat_map(source => languages.map(target => Direction { source, target }))
@@ -546,7 +546,7 @@ test "a translation for a listener who is being dropped is refused, and then rep
   // Bo's connection is still writing those out.
   expect state.take_notices("bo").last() == :too_slow
   expect render(edit state, "ivo", id, "encore", now) fails :unreachable
-  leave(edit state, "bo", "bo")
+  leave(edit state, "bo", :connected("bo"))
   expect state.take_notices("ann") == [:undelivered(id), :ended(1, "bo")]
   expect not state.outboxes.has_notices("bo")
 }

@@ -13,9 +13,12 @@ import ./protocol { Role }
 import ./records { Records }
 import ./words { Caller, Name }
 
+// What holds a name. A session tells its connection from any other that has had the name, or has
+// asked for it.
+pub type Link = connected(session: Text) | away
+
 pub data Person {
-  // This tells the connection from any other that has had the name, or has asked for it.
-  session: Text,
+  link: Link,
   role: Role,
   last_call: Int = 0,  // the latest call that they interpreted
 }
@@ -101,6 +104,8 @@ pub fn State.call_of(self, name: Name) -> Call? {
   call
 }
 
+pub fn State.link_of(self, name: Name) -> Link? { @people.get(name)?.link }
+
 pub fn State.is_on_call(self, name: Name) -> Bool {
   claim result == not @is_free(name)
 
@@ -137,10 +142,25 @@ pub fn State.save_call(edit self, take call: Call, messages: [Message]) {
   claim if (old self).is_valid() { @is_valid() }
   claim identical(@calls.row(call.number), some(call))
     and @calls.differs_only_at(old @calls, call.number)
-  claim @outboxes.has_added(old @outboxes, messages) and @outboxes.holds_lines(messages)
+  claim @outboxes.has_added(old @outboxes, call.worth_posting(messages))
+  claim @outboxes.holds_lines(messages)
 
   @calls.put(call.number, call)
-  @outboxes.post(messages)
+  @outboxes.post(call.worth_posting(messages))
+}
+
+// Keeps the name and the place of a caller whose connection has ended.
+pub fn State.send_away(edit self, take call: Call, name: Name) {
+  messages = call.go_away(name)
+  @relink(name, :away)
+  @calls.put(call.number, call)
+  @outboxes.post(call.worth_posting(messages))
+}
+
+fn State.relink(edit self, name: Name, take link: Link) {
+  was_found = @people.update(name, person => { person.link = link })
+  if not was_found { panic("somebody who has left is on a call") }
+  @outboxes.prune(name)
 }
 
 pub fn State.remove_call(edit self, call: Call, messages: [Message], by: Name) {

@@ -14,7 +14,7 @@ import ./records
 import ./refusal { Refusal }
 import ./relay
 import ./silence { SilenceTimer }
-import ./state { database }
+import ./state { Link, State, database }
 import ./words { Name }
 
 const max_line_size = 4_096
@@ -27,8 +27,8 @@ pub const options: listener.Options = listener.Options {
   shutdown_timeout: 4s,
 }
 
-// However the connection ends, even in a panic, this is dropped and its person leaves.
-unique type Session { name: Name, id: Text } cleanup leave(name, id)
+// However the connection ends, even in a panic, this is dropped, and its person leaves or is away.
+unique type Session { name: Name, id: Text } cleanup end_session(name, id)
 
 pub fn handle_connection(edit connection: listener.Connection) {
   connection.mark_idle()
@@ -50,10 +50,11 @@ pub fn handle_connection(edit connection: listener.Connection) {
   }
 
   connection.send("OK {session.name}\n")
-  serve(edit connection, session.name)
+  serve(edit connection, session)
 }
 
-fn serve(edit connection: listener.Connection, name: Name) {
+fn serve(edit connection: listener.Connection, session: Session) {
+  name = session.name
   var timer = SilenceTimer(Clock.monotonic())
   loop {
     notices = take_notices(name) catch e { fail aborted_by(e) }
@@ -67,7 +68,7 @@ fn serve(edit connection: listener.Connection, name: Name) {
     connection.mark_idle()
     line = connection.read_line_or(max_line_size, news.key, () => news.is_due()) else continue
     timer = SilenceTimer(Clock.monotonic())
-    should_go_on = respond(edit connection, name, line) catch e {
+    should_go_on = respond(edit connection, session, line) catch e {
       match e {
         Refusal(reason) => connection.send(refusal_line(reason))
         error.Error(failure) => connection.send(store_failure_line(failure))
@@ -82,7 +83,8 @@ fn serve(edit connection: listener.Connection, name: Name) {
 }
 
 // Returns false if the client has quit. A command's reply waits until its entry is on disk.
-fn respond(edit connection: listener.Connection, name: Name, line: [u8]) -> Bool {
+fn respond(edit connection: listener.Connection, session: Session, line: [u8]) -> Bool {
+  name = session.name
   match protocol.parse_request(line) {
     :command(command) => {
       reply = database.change(rules.no_caller(), (state, tx) => {
@@ -94,6 +96,7 @@ fn respond(edit connection: listener.Connection, name: Name, line: [u8]) -> Bool
     :query(query) => send_entries(edit connection, name, query)
     :ping => connection.send("OK\n")
     :quit => {
+      leave(name, :connected(session.id))  // This comes first, since the goodbye may fail.
       connection.send("BYE quit\n")
       return false
     }
@@ -124,12 +127,19 @@ fn take_notices(name: Name) -> List<Notice> {
   )
 }
 
+fn end_session(name: Name, session: Str) {
+  if listener.is_stopping() { return leave(name, :connected(session)) }
+  sign_out(name, state => relay.drop(edit state, name, session))
+}
+
+fn leave(name: Name, link: Link) { sign_out(name, state => relay.leave(edit state, name, link)) }
+
 // Nobody else would free the name, so this keeps trying until the server stops.
-fn leave(name: Name, session: Str) {
+fn sign_out(name: Name, change: pure fn(edit State)) {
   backoff.retry_any_failure(
     () => database.change(rules.no_caller(), (state, tx) => {
       tx.allow_when_full()
-      relay.leave(edit state, name, session)
+      change(edit state)
     }),
     max_attempts: system.no_limit,
     max_delay: 2s,
