@@ -30,6 +30,7 @@ fn run_listener(address: net.Address) {
     port => Console.line("listening on {address.line_with_port(port)}"),
     connection => talk.handle_connection(edit connection),
     talk.send_goodbye,
+    background: talk.expire_absences,
   )
   if not has_listened { tasks.quit(1) }
 }

@@ -1105,3 +1105,49 @@ test "an interpreter who joins is told once of each caller who is away" {
     expect receive("mia") == "ASSIGNED 1 bo fr>es"
   })
 }
+
+test "after three minutes away, and no sooner, a caller has left" {
+  with_server(() => {
+    _ = call_with_pass()
+    wait(each(0s, 100s, 179s))  // It makes no difference how long the relay has been idle.
+    drop_ann()
+    _ = send("bo", "SAY un")
+    _ = send("ivo", "RENDER 1/bo/1 one")
+    wait(2m + 57s)
+    expect receive("bo") == ""
+    wait(2s)
+    expect receive("bo") == "UNDELIVERED 1/bo/1\nENDED 1 ann"
+    expect receive("ivo") == "ENDED 1 ann"
+    caller("ann", "en")
+  })
+}
+
+test "if both callers are away, the call ends when the first has left, and frees both names" {
+  with_server(() => {
+    _ = call_with_pass()
+    _ = pass_for("bo")
+    disconnect("bo")
+    wait(1m)
+    disconnect("ann")
+    wait(2m)
+    expect receive("ivo") == "AWAY 1 bo\nAWAY 1 ann\nENDED 1 bo"
+
+    // The time of the second doesn't run out on the name's next holder.
+    for name in ["ann", "bo"] { caller(name, "en") }
+    connect("ann", "bo")
+    wait(5m)
+    expect send("ann", "SAY still here") == "OK 2/ann/1\nDELIVERED 2/ann/1"
+  })
+}
+
+test "an interpreter's five minutes run while a caller is away" {
+  with_server(() => {
+    _ = call_with_pass()
+    _ = send("bo", "SAY un")
+    wait(4m)
+    drop_ann()
+    wait(1m)
+    expect receive("ivo") == "BYE silent"
+    expect receive("bo") == "CHAIN ann en>fr:?\nCHAIN bo fr>en:?"
+  })
+}

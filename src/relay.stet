@@ -8,6 +8,8 @@ import ./staffing
 import ./state { Link, Person, State, only_those_present_are_on_calls }
 import ./words { Caller, LineId, Name }
 
+pub const max_absence = 3m
+
 pub fn dial_in(edit state: State, greeting: Greeting, session: Str) {
   claim succeeds == ((old state).role_of(greeting.name) is none)
   claim if succeeds { state.role_of(greeting.name) == greeting.role }
@@ -19,12 +21,12 @@ pub fn dial_in(edit state: State, greeting: Greeting, session: Str) {
 }
 
 // A connection has ended, though its person didn't quit. It's safe to repeat.
-pub fn drop(edit state: State, name: Name, session: Str) {
+pub fn drop(edit state: State, name: Name, session: Str, now: MonotonicTime) {
   claim if (old state).is_valid() { state.is_valid() }
 
   if state.link_of(name) != :connected(session) { return }
   if state.call_of(name) is some(call) and call.pass_of(name) is not none {
-    state.send_away(call, name)
+    state.send_away(call, name, now + max_absence)
   } else {
     leave(edit state, name, :connected(session))
   }

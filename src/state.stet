@@ -15,7 +15,7 @@ import ./words { Caller, Name }
 
 // What holds a name. A session tells its connection from any other that has had the name, or has
 // asked for it.
-pub type Link = connected(session: Text) | away
+pub type Link = connected(session: Text) | away(until: MonotonicTime)
 
 pub data Person {
   link: Link,
@@ -23,11 +23,14 @@ pub data Person {
   last_call: Int = 0,  // the latest call that they interpreted
 }
 
-pub data PersonIndexes { interpreter_turn: store.Index<Int> }
+pub data PersonIndexes { interpreter_turn: store.Index<Int>, away_until: store.Index<Int> }
 
 pub PersonIndexes is store.Indexes<Name, Person> {
   fn add_keys(edit self, _name: Name, person: Person) {
     if person.role is :interpreter(_) { @interpreter_turn.add(person.last_call) }
+    if person.link is :away(until) {
+      @away_until.add((until - MonotonicTime.distant_past()).micros())
+    }
   }
 }
 
@@ -106,6 +109,13 @@ pub fn State.call_of(self, name: Name) -> Call? {
 
 pub fn State.link_of(self, name: Name) -> Link? { @people.get(name)?.link }
 
+// The away caller whose time runs out first, and when it does.
+pub fn State.first_absence(self) -> (Name, MonotonicTime)? {
+  [(name, person)] = @people.all_by(it => it.away_until).limit(1).to_list() else return none
+  :away(until) = person.link else panic("only away callers have a time")
+  (name, until)
+}
+
 pub fn State.is_on_call(self, name: Name) -> Bool {
   claim result == not @is_free(name)
 
@@ -150,9 +160,9 @@ pub fn State.save_call(edit self, take call: Call, messages: [Message]) {
 }
 
 // Keeps the name and the place of a caller whose connection has ended.
-pub fn State.send_away(edit self, take call: Call, name: Name) {
+pub fn State.send_away(edit self, take call: Call, name: Name, until: MonotonicTime) {
   messages = call.go_away(name)
-  @relink(name, :away)
+  @relink(name, :away(until))
   @calls.put(call.number, call)
   @outboxes.post(call.worth_posting(messages))
 }
