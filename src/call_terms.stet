@@ -38,7 +38,7 @@ pub spec fn Call.may_send(self, message: Message) -> Bool {
   match message.notice {
     :ring(_) => message.to == @channels[1].speaker.name
     :connected(call, _, key) => call == @number and key == @record_key and @has_caller(message.to)
-    :away(call, _) | :ended(call, _) => call == @number and @has_member(message.to)
+    :away(call, _) | :back(call, _) | :ended(call, _) => call == @number and @has_member(message.to)
     else => @channels[0].may_send(message) or @channels[1].may_send(message)
   }
 }

@@ -2,7 +2,7 @@
 part call_terms
 
 import ./chains { Interpreter }
-import ./channels { Channel, Line }
+import ./channels { Channel, Line, Missed }
 import ./notices { Message, Notice, about, deliver_nothing }
 import ./refusal { Refusal }
 import ./words { Caller, Direction, LineId, Name }
@@ -140,6 +140,15 @@ fn Call.side_carrying(self, id: LineId) -> Size {
 
 // ## Coming back
 
+// What a caller who comes back is sent, in this order, before anything in their outbox.
+pub data CatchUp { call: Int, said: Int, delivered: Int, opening: List<Notice>, missed: Missed }
+
+pub fn Call.passes_issued(self) -> List<Text> { @passes.filter_map(pass => pass) }
+
+pub fn Call.holder_of(self, pass: Str) -> Name? {
+  @channels[try @passes.find_where(issued => issued == pass)].speaker.name
+}
+
 pub fn Call.pass_of(self, name: Name) -> Text? { @passes[try @side_of(name)] }
 
 // Returns the caller's pass, which is `fresh` only if they had none.
@@ -181,6 +190,40 @@ pub fn Call.go_away(edit self, name: Name) -> List<Message> {
   side = @side_of(name) else panic("only a caller can be away")
   @channels[1 - side].hold_lines()
   @to_others(name, :away(@number, name))
+}
+
+pub fn Call.come_back(
+  edit self,
+  name: Name,
+  pass: Str,
+  last_read: Size,
+) -> (CatchUp, List<Message>) {
+  side = @side_of(name) else fail Refusal.no_pass
+  if @passes[side] != pass { fail Refusal.no_pass }
+  if not @is_away(name) { fail Refusal.name_taken }
+  (missed, receipts) = @channels[1 - side].resume(last_read)
+
+  own = @channels[side]
+  catch_up = CatchUp {
+    call: @number,
+    said: own.spoken(),
+    delivered: own.delivered(),
+    opening: @opening(own.listener),
+    missed,
+  }
+
+  (catch_up, @to_others(name, :back(@number, name)) + receipts)
+}
+
+// How the call stands, for the caller who is speaking with `other`.
+fn Call.opening(self, other: Caller) -> List<Notice> {
+  var notices: List<Notice> = [:connected(@number, other, @record_key)]
+  for channel in @channels {
+    if not channel.seats.is_empty() { notices.push(:chain(channel.speaker.name, channel.seats)) }
+  }
+
+  if @is_away(other.name) { notices.push(:away(@number, other.name)) }
+  notices
 }
 
 fn Call.to_others(self, name: Name, notice: Notice) -> List<Message> {

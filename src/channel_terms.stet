@@ -96,7 +96,7 @@ pub spec fn Channel.may_send(self, message: Message) -> Bool {
     :released(call, speaker) => call == @call and speaker == @speaker.name
     :chain(speaker, _) => speaker == @speaker.name and (@is_caller(to) or @is_seated(to))
     :ring(_) | :connected(_, _, _) | :ended(_, _) | :too_slow => false
-    :away(_, _) => false
+    :away(_, _) | :back(_, _) => false
   }
 }
 

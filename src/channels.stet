@@ -239,7 +239,37 @@ fn Channel.to_callers(self, notice: Notice) -> List<Message> {
 
 // ## A listener who is away
 
+// The lines that a listener is owed as they come back. There may be any number, so their words are
+// read from the record as they're sent. Only this module can make one, so it's the right to do
+// that.
+pub type Missed {
+  pub readonly call: Int,
+  pub readonly speaker: Name,
+  pub readonly language: Language,
+  pub readonly after: Size,
+  pub readonly through: Size,
+}
+
 pub fn Channel.hold_lines(edit self) { @is_listener_away = true }
+
+// Delivers the held lines, and returns the speaker's receipts too.
+pub fn Channel.resume(edit self, last_read: Size) -> (Missed, List<Message>) {
+  if last_read > @delivered() { fail Refusal.ahead }
+  receipts = @line_ids(@delivered(), @finished)
+    .map(id => Message { to: @speaker.name, notice: :delivered(id) })
+  @held = 0
+  @is_listener_away = false
+
+  missed = Missed {
+    call: @call,
+    speaker: @speaker.name,
+    language: @listener.language,
+    after: last_read,
+    through: @finished,
+  }
+
+  (missed, receipts)
+}
 
 // ## Filling seats
 

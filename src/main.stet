@@ -13,9 +13,10 @@ import ./records { Records }
 import ./state { database }
 import ./talk
 
-// There's no other way to read a record, so `look_up`'s claims cover every request.
+// There's no other way to read a record, so the claims in reading.stet cover every request.
 claim never uses Records.page except [reading.look_up]
 claim never uses Records.find except [reading.look_up]
+claim never uses Records.wording except [reading.missed_lines]
 
 data Options is cli.Cli {
   listen: net.Address,  // where callers and interpreters dial in

@@ -1151,3 +1151,176 @@ test "an interpreter's five minutes run while a caller is away" {
     expect receive("bo") == "CHAIN ann en>fr:?\nCHAIN bo fr>en:?"
   })
 }
+
+// ## Coming back
+
+// What Ann is told of her call through Ivo as she comes back.
+fn opening(key: Str) -> Text {
+  "CONNECTED 1 bo fr {key}\nCHAIN ann en>fr:ivo\nCHAIN bo fr>en:ivo"
+}
+
+// Sends a first line on a connection of its own. Returns why it was refused, which closes that.
+fn first_line_refusal(line: Str) -> Text {
+  reply = write_bytes("stranger", "{line}\n", 1s)
+  expect reply.is_closed()
+  close("stranger")
+  ["ERR", reason, ..] = reply.bytes().utf8_lossy().words().list() else panic("it wasn't refused")
+  reason
+}
+
+test "a caller who drops carries on where they left off, with the same interpreter" {
+  with_server(() => {
+    (key, pass) = call_with_pass()
+    caller("cy", "en")
+    caller("di", "fr")
+    connect("cy", "di")
+    for text in ["un", "deux", "trois"] { _ = send("bo", "SAY {text}") }
+    _ = send("ivo", "RENDER 1/bo/1 one")
+    _ = send("ann", "SAY hello")
+    drop_ann()
+
+    for line in ["1/bo/2 two", "1/ann/1 bonjour"] { expect send("ivo", "RENDER {line}") == "OK" }
+    expect receive("bo") == "LINE 1/ann/1 bonjour"
+    expect send("ann", "REJOIN {pass} 1") == "OK 1 ann 1 1\n{opening(key)}\nLINE 1/bo/2 two"
+    expect receive("bo") == "BACK 1 ann\nDELIVERED 1/bo/2"
+    expect receive("ivo") == "BACK 1 ann"
+
+    _ = send("ivo", "RENDER 1/bo/3 three")
+    expect receive("ann") == "LINE 1/bo/3 three"
+    expect pass_for("ann") == pass
+    for name in ["cy", "di"] { expect receive(name) == "" }
+  })
+}
+
+test "a line that a dying connection swallowed is sent again as it was, with no second receipt" {
+  with_server(() => {
+    key = recorded_call()
+    _ = send("bo", "SAY un")
+    _ = send("ivo", "ASK 1/bo/1 un quoi ?")
+    _ = send("bo", "EXPLAIN 1/bo/1 le chiffre")
+    _ = send("ivo", "RENDER 1/bo/1 one")
+    _ = send("ann", "ASK 1/bo/1 one what?")
+    _ = receive("bo")
+    pass = pass_for("ann")
+    drop_ann()
+
+    expect send("ann", "REJOIN {pass} 0") == "OK 1 ann 0 0\n{opening(key)}\nLINE 1/bo/1 one"
+    expect receive("bo") == "BACK 1 ann"
+  })
+}
+
+test "a refused REJOIN closes its connection, and changes nothing" {
+  with_server(() => {
+    (key, pass) = call_with_pass()
+    drop_ann()
+    expect first_line_refusal("REJOIN {key} 0") == "no_pass"
+    expect first_line_refusal("REJOIN {pass.first_bytes(31)} 0") == "no_pass"
+    expect first_line_refusal("REJOIN {pass} 1") == "ahead"
+    expect first_line_refusal("REJOIN {pass}") == "malformed"
+    expect receive("bo") == ""
+
+    // Nobody can have read a line that's only held.
+    _ = send("bo", "SAY un")
+    _ = send("ivo", "RENDER 1/bo/1 one")
+    expect first_line_refusal("REJOIN {pass} 1") == "ahead"
+
+    expect send("ann", "REJOIN {pass} 0") == "OK 1 ann 0 0\n{opening(key)}\nLINE 1/bo/1 one"
+    disconnect("bo")
+    expect receive("ann") == "ENDED 1 bo"
+  })
+}
+
+test "a pass stops working however the call ends" {
+  with_server(() => {
+    (_, pass) = call_with_pass()
+    other = pass_for("bo")
+    drop_ann()
+    match each("hang up", "quit", "wait", "restart") {
+      "hang up" => _ = send("bo", "HANGUP")
+      "quit" => quit("bo")
+      "wait" => wait(3m)
+      else => {
+        send_sigterm()
+        start([])
+      }
+    }
+
+    for each_pass in [pass, other] {
+      expect first_line_refusal("REJOIN {each_pass} 0") == "no_pass"
+    }
+
+    caller("ann", "en")
+    expect first_line_refusal("REJOIN {pass} 0") == "no_pass"
+  })
+}
+
+test "each drop starts a new three minutes, and a refused REJOIN doesn't" {
+  with_server(() => {
+    (_, pass) = call_with_pass()
+    disconnect("ann")
+    wait(2m)
+    expect send("ann", "REJOIN {pass} 0").starts_with("OK 1 ann 0 0")
+    disconnect("ann")
+    wait(2m + 58s)
+    expect first_line_refusal("REJOIN {pass} 1") == "ahead"
+    expect receive("bo") == "AWAY 1 ann\nBACK 1 ann\nAWAY 1 ann"
+    wait(2s)
+    expect receive("bo") == "ENDED 1 ann"
+  })
+}
+
+test "a held line isn't translated again by a chain that goes another way" {
+  with_server(() => {
+    (key, pass) = call_with_pass()
+    drop_ann()
+    for text in ["un", "deux"] { _ = send("bo", "SAY {text}") }
+    _ = send("ivo", "RENDER 1/bo/1 one")
+    quit("ivo")
+    interpreter("mia", "fr>es")
+    expect send("ned", "INTERPRETER ned es>en") == "OK ned\nASSIGNED 1 bo es>en\nAWAY 1 ann"
+    expect receive("mia") == "ASSIGNED 1 bo fr>es\nTRANSLATE 1/bo/2 fr>es deux\nAWAY 1 ann"
+
+    expect send("ann", "REJOIN {pass} 0") == """
+      OK 1 ann 0 0
+      CONNECTED 1 bo fr {key}
+      CHAIN ann en>fr:?
+      CHAIN bo fr>es:mia es>en:ned
+      LINE 1/bo/1 one
+      """
+  })
+}
+
+// The lines that Ann is sent for these of the speaker's, if each is just its number.
+fn numbered_lines(speaker: Str, first: Int, last: Int) -> Text {
+  List.filled_by(last - first + 1, i => "LINE 1/{speaker}/{first + i} {first + i}").join("\n")
+}
+
+test "both callers can be away at once, and each is told how many of their lines got through" {
+  with_server(() => {
+    for name in ["ann", "eve"] { caller(name, "en") }
+    key = connect_for_key("ann", "eve")
+    (anns, eves) = (pass_for("ann"), pass_for("eve"))
+    disconnect("ann")
+    expect receive("eve") == "AWAY 1 ann"
+    for number in 1..=50 { expect send("eve", "SAY {number}") == "OK 1/eve/{number}" }
+    expect refusal("eve", "SAY 51") == "backlog"
+    disconnect("eve")
+
+    expect send("ann", "REJOIN {anns} 0")
+      == "OK 1 ann 0 0\nCONNECTED 1 eve en {key}\nAWAY 1 eve\n{numbered_lines("eve", 1, 50)}"
+    expect send("eve", "REJOIN {eves} 0") == "OK 1 eve 50 50\nCONNECTED 1 ann en {key}"
+    expect receive("ann") == "BACK 1 eve"
+  })
+}
+
+test "a caller can drop and come back while the disk is full" {
+  with_server(() => {
+    (key, pass) = call_with_pass()
+    _ = send("bo", "SAY un")
+    _ = send("ivo", "RENDER 1/bo/1 one")
+    set_disk_fault(:full)
+    expect send("bo", "SAY deux").contains("ERR try_later")
+    drop_ann()
+    expect send("ann", "REJOIN {pass} 0") == "OK 1 ann 0 0\n{opening(key)}\nLINE 1/bo/1 one"
+  })
+}

@@ -16,6 +16,7 @@ pub type Notice =
   | asked(id: LineId, note: Text)
   | explanation(id: LineId, text: Text)
   | away(call: Int, name: Name)
+  | back(call: Int, name: Name)
   | ended(call: Int, by: Name)
   | too_slow
 
@@ -36,6 +37,7 @@ pub fn Notice.text(self) -> Text {
     :asked(id, note) => "ASKED {id.text()} {note}".trim_end()
     :explanation(id, text) => "EXPLANATION {id.text()} {text}"
     :away(call, name) => "AWAY {call} {name}"
+    :back(call, name) => "BACK {call} {name}"
     :ended(call, by) => "ENDED {call} {by}"
     :too_slow => "BYE too_slow"
   }
@@ -55,7 +57,7 @@ pub spec fn Notice.line_id(self) -> LineId? {
     :translate(id, _, _) | :line(id, _) | :delivered(id) | :undelivered(id) => id
     :question(id, _) | :asked(id, _) | :explanation(id, _) => id
     :ring(_) | :connected(_, _, _) | :ended(_, _) | :too_slow => none
-    :chain(_, _) | :assigned(_, _, _) | :released(_, _) | :away(_, _) => none
+    :chain(_, _) | :assigned(_, _, _) | :released(_, _) | :away(_, _) | :back(_, _) => none
   }
 }
 

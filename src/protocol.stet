@@ -7,8 +7,9 @@ const max_text_size = 2_000
 
 pub type Role = caller(Language) | interpreter(Offers)
 
-// The first line of a connection.
 pub data Greeting { name: Name, role: Role }
+
+pub type FirstLine = greeting(Greeting) | rejoin(pass: Text, last_read: Size)
 
 // The commands that change something.
 pub type Command =
@@ -32,10 +33,17 @@ pub spec fn Command.line_id(self) -> LineId? {
 // The commands that read the record.
 pub type Query = record(key: Text) | show(LineId)
 
-// Every line after the greeting.
+// Every line after the first.
 pub type Request = command(Command) | query(Query) | ping | quit
 
-pub fn parse_greeting(line: [u8]) -> Greeting {
+pub fn parse_first_line(line: [u8]) -> FirstLine {
+  (verb, rest) = split_verb(line)
+  if verb != "REJOIN" { return :greeting(parse_greeting(line)) }
+  (pass, number) = split_word(rest)
+  :rejoin(parse_text(pass), parse_number(number))
+}
+
+fn parse_greeting(line: [u8]) -> Greeting {
   (verb, rest) = split_verb(line)
   (name, details) = split_word(rest)
   role: Role = match verb {
@@ -108,7 +116,7 @@ fn parse_line_id(word: Str) -> LineId {
   LineId { call: parse_number(call), speaker: parse_name(speaker), number: parse_number(number) }
 }
 
-fn parse_number(word: Str) -> Int {
+fn parse_number(word: Str) -> Size {
   number = word.parse_digits(10) else fail Refusal.malformed
   Size.of(number) else fail Refusal.malformed
 }

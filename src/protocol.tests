@@ -28,6 +28,15 @@ test "a name has up to 35 characters, and an interpreter up to 20 directions" {
   expect parse_greeting("INTERPRETER ivo{" en>fr".repeat(21)}") fails :malformed
 }
 
+test "a REJOIN has a pass and a number, and can only come first" {
+  expect parse_first_line("rejoin  0f3a  12 ") == :rejoin("0f3a", 12)
+  expect parse_first_line("CALLER ann en") is :greeting(_)
+
+  bad = each("", "0f3a", "0f3a -1", "0f3a +1", "0f3a one", "0f3a 1 2", "0f3a 99999999999999999999")
+  expect parse_first_line("REJOIN {bad}") fails :malformed
+  expect parse_request("REJOIN 0f3a 12") fails :unknown
+}
+
 test "a request with too few or too many arguments is refused" {
   expect parse_request(
     each("CALL", "CALL ann bo", "ANSWER", "HANGUP now", "PASS ann")

@@ -1,9 +1,11 @@
 // Who may read the record.
+import ./channels { Missed }
+import ./notices { Notice }
 import ./protocol { Query }
 import ./records { Entry, EntryKey, Records }
 import ./refusal { Refusal }
 import ./state { State }
-import ./words { Name }
+import ./words { LineId, Name }
 
 // `reply` is the line that goes before the first page. After the last, `entries` is empty.
 pub data Page { reply: Text, entries: List<(EntryKey, Entry)> }
@@ -42,4 +44,15 @@ pub fn look_up(state: State, name: Name, query: Query, last: EntryKey?) -> Page 
       Page { reply: "OK", entries: state.records.page(:line(id), last) }
     }
   }
+}
+
+// Returns the page that follows the first `sent` of these lines. After the last, it's empty.
+// They've been delivered, so they're owed even if the call has ended since.
+pub fn missed_lines(state: State, missed: Missed, sent: Size) -> List<Notice> {
+  last = missed.after + sent
+  List.filled_by(min(missed.through - last, records.page_size), i => {
+    id = LineId { call: missed.call, speaker: missed.speaker, number: last + i + 1 }
+    text = state.records.wording(id, missed.language) else panic("a finished line is in the record")
+    Notice.line(id, text)
+  })
 }

@@ -2,7 +2,7 @@
 import server/store
 import ./words { Caller, Language, LineId, Name }
 
-const page_size = 100
+pub const page_size = 100
 
 // Whoever has the `key` may read the call's record.
 pub data Heading { key: Text, dialer: Caller, dialed: Caller }
@@ -70,6 +70,16 @@ pub fn Records.page(self, selection: Selection, last: EntryKey?) -> List<(EntryK
       @entries.all_with_key(it => it.line, line_key(id)).after(last).limit(page_size).to_list()
     }
   }
+}
+
+// A line as it was first put in this language, by its speaker or an interpreter.
+pub fn Records.wording(self, id: LineId, language: Language) -> Text? {
+  for row in @entries.all_with_key(it => it.line, line_key(id)) {
+    entry = row.value()
+    if entry.stage is :said | :rendered and entry.language == language { return entry.text }
+  }
+
+  none
 }
 
 // ## Terms for claims

@@ -18,4 +18,6 @@ pub table Refusal | hint: Str {
   many_questions  | "too many of your questions are waiting for answers"
   no_question     | "nobody is waiting for you to explain that line"
   no_record       | "no record has that key"
+  no_pass         | "no call has that pass"
+  ahead           | "that many lines have not been delivered to you"
 }

@@ -5,12 +5,13 @@ part state_terms
 
 import server/saved_state
 import server/store
-import ./calls { Call }
+import ./calls { Call, CatchUp }
 import ./chains { Interpreter }
 import ./notices { Message, Notice }
 import ./outboxes { Outboxes }
 import ./protocol { Role }
 import ./records { Records }
+import ./refusal { Refusal }
 import ./words { Caller, Name }
 
 // What holds a name. A session tells its connection from any other that has had the name, or has
@@ -38,6 +39,7 @@ pub data CallIndexes {
   member: store.Index<Name>,
   place_in_line: store.Index<Int>,
   awaited: store.Index<Name>,
+  pass: store.Index<Text>,
 }
 
 pub CallIndexes is store.Indexes<Int, Call> {
@@ -58,6 +60,7 @@ pub CallIndexes is store.Indexes<Int, Call> {
     }
 
     for name in call.channels.flat_map(channel => channel.awaited()) { @awaited.add(name) }
+    for pass in call.passes_issued() { @pass.add_unique(pass) }
 
     // A conversation that's been interrupted comes before one that hasn't begun, and then the older
     // call comes first.
@@ -108,6 +111,11 @@ pub fn State.call_of(self, name: Name) -> Call? {
 }
 
 pub fn State.link_of(self, name: Name) -> Link? { @people.get(name)?.link }
+
+pub fn State.holder_of(self, pass: Str) -> Name? {
+  (_, call) = try @calls.find(it => it.pass, pass)
+  call.holder_of(pass)
+}
 
 // The away caller whose time runs out first, and when it does.
 pub fn State.first_absence(self) -> (Name, MonotonicTime)? {
@@ -165,6 +173,22 @@ pub fn State.send_away(edit self, take call: Call, name: Name, until: MonotonicT
   @relink(name, :away(until))
   @calls.put(call.number, call)
   @outboxes.post(call.worth_posting(messages))
+}
+
+// Gives a caller's place to the session that has shown their pass.
+pub fn State.bring_back(
+  edit self,
+  name: Name,
+  pass: Str,
+  last_read: Size,
+  session: Str,
+) -> CatchUp {
+  var call = @call_of(name) else fail Refusal.no_pass
+  (catch_up, messages) = call.come_back(name, pass, last_read)
+  @relink(name, :connected(session))
+  @calls.put(call.number, call)
+  @outboxes.post(call.worth_posting(messages))
+  catch_up
 }
 
 fn State.relink(edit self, name: Name, take link: Link) {

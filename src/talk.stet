@@ -8,6 +8,7 @@ import tasks
 import server/listener
 import server/rules
 import server/store
+import ./channels { Missed }
 import ./notices { Notice }
 import ./protocol
 import ./reading
@@ -35,24 +36,69 @@ pub fn handle_connection(edit connection: listener.Connection) {
   connection.mark_idle()
 
   // A bad first line closes the connection, since the client may be speaking another protocol.
-  greeting = protocol.parse_greeting(connection.read_line(max_line_size)) catch Refusal(reason) {
+  first = protocol.parse_first_line(connection.read_line(max_line_size)) catch Refusal(reason) {
     return connection.send(refusal_line(reason))
   }
 
+  name = match first {
+    :greeting(greeting) => greeting.name
+    :rejoin(pass, _) => {
+      database.state().holder_of(pass) else return connection.send(refusal_line(:no_pass))
+    }
+  }
+
   // The Session comes first, in case this task is stopped while it waits for the change.
-  session = Session { name: greeting.name, id: codec.hex(Random.bytes(16)) }
-  database.change(rules.no_caller(), (state, _) => {
-    relay.dial_in(edit state, greeting, session.id)
-  }) catch e {
+  session = Session { name, id: codec.hex(Random.bytes(16)) }
+  admit(edit connection, session, first) catch e {
     return connection.send(match e {
       Refusal(reason) => refusal_line(reason)
       error.Error(failure) => store_failure_line(failure)
+      listener.EndReason(reason) => fail reason
     })
   }
 
-  connection.send("OK {session.name}\n")
   serve(edit connection, session)
 }
+
+fn admit(edit connection: listener.Connection, session: Session, first: protocol.FirstLine) {
+  match first {
+    :greeting(greeting) => {
+      database.change(rules.no_caller(), (state, _) => {
+        relay.dial_in(edit state, greeting, session.id)
+      })
+
+      connection.send("OK {session.name}\n")
+    }
+    :rejoin(pass, last_read) => {
+      catch_up = database.change(rules.no_caller(), (state, _) => {
+        state.bring_back(session.name, pass, last_read, session.id)
+      })
+
+      connection.send("OK {catch_up.call} {session.name} {catch_up.said} {catch_up.delivered}\n")
+      connection.send(lines_of(catch_up.opening))
+      send_missed(edit connection, catch_up.missed)
+    }
+  }
+}
+
+// These don't go through the outbox, which couldn't hold them all.
+fn send_missed(edit connection: listener.Connection, missed: Missed) {
+  var sent = 0
+  loop {
+    page = store.read_state(
+      database.state(),
+      state => reading.missed_lines(state, missed, sent),
+    ) catch e {
+      fail aborted_by(e)
+    }
+
+    if page.is_empty() { return }
+    connection.send(lines_of(page))
+    sent += page.size
+  }
+}
+
+fn lines_of(notices: [Notice]) -> Text { notices.map(notice => "{notice.text()}\n").join("") }
 
 fn serve(edit connection: listener.Connection, session: Session) {
   name = session.name
