@@ -212,7 +212,7 @@ pub fn Call.come_back(
     missed,
   }
 
-  (catch_up, @to_others(name, :back(@number, name)) + receipts)
+  (catch_up, @to_others(name, :back(@number, name)) + receipts + own.reminders())
 }
 
 // How the call stands, for the caller who is speaking with `other`.

@@ -1324,3 +1324,33 @@ test "a caller can drop and come back while the disk is full" {
     expect send("ann", "REJOIN {pass} 0") == "OK 1 ann 0 0\n{opening(key)}\nLINE 1/bo/1 one"
   })
 }
+
+test "a caller who comes back gets the explanations that came, and then the open questions" {
+  with_server(() => {
+    (key, pass) = call_with_pass()
+    _ = send("ann", "SAY hello")
+    _ = send("bo", "SAY un")
+    _ = send("ivo", "RENDER 1/bo/1 one")
+    _ = send("ann", "ASK 1/bo/1 one what?")
+    drop_ann()
+    for line in ["EXPLAIN 1/bo/1 one box", "ASK 1/ann/1 to whom?"] {
+      expect send("ivo", line) == "OK"
+    }
+
+    expect send("ann", "REJOIN {pass} 1")
+      == "OK 1 ann 1 0\n{opening(key)}\nEXPLANATION 1/bo/1 one box\nQUESTION 1/ann/1 to whom?"
+
+    // The question is sent for as long as it's open, and the explanation only once.
+    drop_ann()
+    expect send("ann", "REJOIN {pass} 0")
+      == "OK 1 ann 1 0\n{opening(key)}\nLINE 1/bo/1 one\nQUESTION 1/ann/1 to whom?"
+    expect send("ann", "EXPLAIN 1/ann/1 to Bo") == "OK"
+    expect receive("ivo") == "BACK 1 ann\nEXPLANATION 1/ann/1 to Bo"
+
+    // This one is Ivo's to explain.
+    _ = send("ivo", "RENDER 1/ann/1 bonjour")
+    expect send("bo", "ASK 1/ann/1 à qui ?").ends_with("OK")
+    drop_ann()
+    expect send("ann", "REJOIN {pass} 1") == "OK 1 ann 1 1\n{opening(key)}"
+  })
+}

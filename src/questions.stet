@@ -123,6 +123,13 @@ fn Channel.open_questions(self, at: Size, to: Name) -> List<Message> {
   received + inherited
 }
 
+// Sends the speaker each question that's theirs to explain again.
+pub fn Channel.reminders(self) -> List<Message> {
+  @questions_in(@speaker.language).map(question => {
+    Message { to: @speaker.name, notice: :question(@line_id(question.number), question.note) }
+  })
+}
+
 fn Channel.find_question(self, number: Int, language: Language) -> Size? {
   @questions.find_where(question => question.number == number and question.language == language)
 }

@@ -550,3 +550,35 @@ test "a translation for a listener who is being dropped is refused, and then rep
   expect state.take_notices("ann") == [:undelivered(id), :ended(1, "bo")]
   expect not state.outboxes.has_notices("bo")
 }
+
+test "however much happens while a caller is away, their explanation and their lines are kept" {
+  var state = State()
+  ivo = Greeting { name: "ivo", role: :interpreter(fixtures.interpreter("ivo en>fr fr>en").offers) }
+  dial_in(edit state, ivo, "ivo")
+  dial_in(edit state, Greeting { name: "ann", role: :caller("en") }, "ann")
+  dial_in(edit state, Greeting { name: "bo", role: :caller("fr") }, "bo")
+  _ = dial(edit state, "ann", "bo")
+  answer(edit state, "bo", "ann")
+
+  now = Moment.epoch()
+  first = say(edit state, "bo", "un", now)
+  render(edit state, "ivo", first, "one", now)
+  ask(edit state, "ann", first, "", now)
+  pass = issue_pass(edit state, "ann")
+  drop(edit state, "ann", "ann", Clock.monotonic())
+
+  // The notices of these would fill an outbox.
+  for _ in 0..300 {
+    leave(edit state, "ivo", :connected("ivo"))
+    dial_in(edit state, ivo, "ivo")
+    _ = state.take_notices("bo")
+  }
+
+  explain(edit state, "ivo", first, "one box", now)
+  second = say(edit state, "bo", "deux", now)
+  render(edit state, "ivo", second, "two", now)
+
+  catch_up = state.bring_back("ann", pass, 1, "ann again")
+  expect reading.missed_lines(state, catch_up.missed, 0) == [:line(second, "two")]
+  expect state.take_notices("ann") == [:explanation(first, "one box")]
+}
