@@ -200,7 +200,7 @@ pub fn Call.come_back(
 ) -> (CatchUp, List<Message>) {
   side = @side_of(name) else fail Refusal.no_pass
   if @passes[side] != pass { fail Refusal.no_pass }
-  if not @is_away(name) { fail Refusal.name_taken }
+  news = if @is_away(name) { @to_others(name, :back(@number, name)) } else { List<Message>() }
   (missed, receipts) = @channels[1 - side].resume(last_read)
 
   own = @channels[side]
@@ -212,7 +212,7 @@ pub fn Call.come_back(
     missed,
   }
 
-  (catch_up, @to_others(name, :back(@number, name)) + receipts + own.reminders())
+  (catch_up, news + receipts + own.reminders())
 }
 
 // How the call stands, for the caller who is speaking with `other`.

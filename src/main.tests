@@ -1354,3 +1354,169 @@ test "a caller who comes back gets the explanations that came, and then the open
     expect send("ann", "REJOIN {pass} 1") == "OK 1 ann 1 1\n{opening(key)}"
   })
 }
+
+// ## Replacing a connection
+
+test "a REJOIN replaces a connection that's still open, and nobody else is told" {
+  with_server(() => {
+    (key, pass) = call_with_pass()
+    for text in ["un", "deux"] { _ = send("bo", "SAY {text}") }
+    for line in ["1/bo/1 one", "1/bo/2 two"] { _ = send("ivo", "RENDER {line}") }
+    for name in ["ann", "bo"] { _ = receive(name) }
+    expect first_line_refusal("REJOIN {pass} 3") == "ahead"
+    expect send("ann", "PING") == "OK"
+
+    expect send("new", "REJOIN {pass} 1") == "OK 1 ann 0 0\n{opening(key)}\nLINE 1/bo/2 two"
+    goodbye = write_bytes("ann", "", 1s)
+    expect goodbye.bytes() == "BYE replaced\n" and goodbye.is_closed()
+
+    wait(10m)
+    for name in ["bo", "ivo"] { expect receive(name) == "" }
+    expect send("new", "SAY hello") == "OK 1/ann/1"
+  })
+}
+
+// Reads for as long as lines keep coming.
+fn receive_all(person: Str) -> Text {
+  var lines = List<Text>()
+  loop {
+    more = write_bytes(person, "", 1s).bytes().utf8_lossy()
+    if more.is_empty() { return lines.join("").trim_end() }
+    lines.push(more)
+  }
+}
+
+test "a caller who comes back gets more lines than an outbox holds" {
+  set_time_limit(120s)
+  with_server(() => {
+    (key, pass) = call_with_pass()
+    for first in 1..=1_500 by 50 {
+      numbers = List.filled_by(50, i => first + i)
+      _ = exchange("bo", numbers.map(number => "SAY {number}\n").join(""))
+      _ = exchange("ivo", numbers.map(number => "RENDER 1/bo/{number} {number}\n").join(""))
+      expect receive("ann") == numbered_lines("bo", first, first + 49)
+    }
+
+    expect send("new", "REJOIN {pass} 0\nPING")
+      == "OK 1 ann 0 0\n{opening(key)}\n{numbered_lines("bo", 1, 1_500)}\nOK"
+  })
+}
+
+// Ann has a pass, and has stopped reading Bo's lines, which fill her connection. Returns the pass.
+fn stall_ann(lines: Size) -> Text {
+  for name in ["ann", "bo"] { caller(name, "en") }
+  connect("ann", "bo")
+  pass = pass_for("ann")
+  _ = write_bytes("bo", "SAY {"x".repeat(2_000)}\n".repeat(lines), 0s)
+  wait(10s)
+  _ = receive_all("bo")
+  pass
+}
+
+fn numbers_of_lines(text: Str) -> List<Int> {
+  text.lines().filter_map(line => (try line.strip_prefix("LINE 1/bo/")).cut(' ').0.to_int())
+}
+
+fn one_to(last: Size) -> List<Int> { List.filled_by(last, i => i + 1) }
+
+test "nothing that a replaced connection sends counts, and it takes none of the new one's notices" {
+  with_server(() => {
+    // The old connection is in the middle of a write, so it can't be closed yet.
+    pass = stall_ann(40)
+    expect send("new", "REJOIN {pass} 40").starts_with("OK 1 ann 0 0\n")
+    expect send("bo", "SAY more") == "OK 1/bo/41\nDELIVERED 1/bo/41"
+
+    told = send("ann", each("SAY late", "HANGUP", "PASS", "SHOW 1/bo/1", "PING", "QUIT"))
+    expect told.lines().filter(line => not line.ends_with("xxx")) == ["BYE replaced"]
+    expect receive("new") == "LINE 1/bo/41 more"
+    expect receive("bo") == ""
+  })
+}
+
+test "a caller who has fallen too far behind can come back, before or after they're dropped" {
+  with_server(() => {
+    pass = stall_ann(40)
+    _ = write_bytes("bo", "SAY y\n".repeat(1_100), 0s)
+    wait(20s)
+    receipts = 40 + receive_all("bo").count("DELIVERED")
+    expect refusal("bo", "SAY more") == "unreachable"
+    if each(true, false) {
+      expect receive_all("ann").ends_with("BYE too_slow")
+      expect receive("bo") == "AWAY 1 ann"
+    }
+
+    _ = write_bytes("new", "REJOIN {pass} 0\n", 0s)
+    expect numbers_of_lines(receive_all("new")) == one_to(receipts)
+    expect send("bo", "SAY more").ends_with("DELIVERED 1/bo/{receipts + 1}")
+    expect receive("new") == "LINE 1/bo/{receipts + 1} more"
+  })
+}
+
+test "the lines of a REJOIN come before any later one, and all come even if the call ends" {
+  with_server(() => {
+    pass = stall_ann(250)
+    _ = write_bytes("new", "REJOIN {pass} 0\n", 0s)
+    wait(1s)
+    _ = send("bo", "SAY last\nHANGUP")
+
+    heard = receive_all("new")
+    expect numbers_of_lines(heard) == one_to(251) and heard.ends_with("last\nENDED 1 bo")
+  })
+}
+
+test "an explanation outlasts a connection that ends partway through the lines of a REJOIN" {
+  with_server(() => {
+    pass = stall_ann(250)
+    _ = receive_all("ann")
+    expect send("ann", "ASK 1/bo/1") == "OK"
+    disconnect("ann")
+    _ = send("bo", "EXPLAIN 1/bo/1 a test")
+
+    _ = write_bytes("second", "REJOIN {pass} 0\n", 0s)
+    wait(1s)
+    is_still_open = each(true, false)
+    if not is_still_open { disconnect("second") }
+    expect send("third", "REJOIN {pass} 250").lines()[2..] == ["EXPLANATION 1/bo/1 a test"]
+    if is_still_open {
+      expect receive_all("second").ends_with("LINE 1/bo/100 {"x".repeat(2_000)}\nBYE replaced")
+    }
+  })
+}
+
+test "when several connections use a pass at once, one is left, and its count of lines is right" {
+  with_server(() => {
+    (_, pass) = call_with_pass()
+    names = ["ann", "second", "third"]
+    replies = simulate(only: [], () => tasks.map(names, name => {
+      send(name, if name == "ann" { "SAY {name}" } else { "REJOIN {pass} 0\nSAY {name}" })
+    }))
+
+    told = List.filled_by(3, i => replies[i] + receive(names[i]))
+    [left] =
+      told.filter(text => not text.ends_with("BYE replaced")) else panic("one should be left")
+    spoken = receive("ivo").lines().size
+    expect told.sum(text => text.count("OK 1/ann/")) == spoken
+    expect left.starts_with("OK 1 ann {spoken - 1} 0\n") and left.ends_with("OK 1/ann/{spoken}")
+    expect receive("bo") == ""
+  })
+}
+
+test "a line that's translated as its listener drops and comes back arrives once" {
+  with_server(() => {
+    (key, pass) = call_with_pass()
+    _ = send("bo", "SAY un")
+    (heard, _, _) = simulate(
+      only: [],
+      () => tasks.all(
+        () => send("new", "REJOIN {pass} 0"),
+        () => send("ivo", "RENDER 1/bo/1 one"),
+        () => disconnect("ann"),
+      ),
+    )
+
+    expect "{heard}\n{receive("new")}".trim_end() == "OK 1 ann 0 0\n{opening(key)}\nLINE 1/bo/1 one"
+    wait(4m)
+    expect receive("bo").count("DELIVERED 1/bo/1") == 1
+    expect send("new", "PASS") == "OK {pass}"
+  })
+}

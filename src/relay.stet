@@ -1,11 +1,12 @@
 // Carries out requests. Each function edits a draft of the State, which is discarded if it fails.
 import codec
 import ./calls { Call }
+import ./notices { Notice }
 import ./protocol { Command, Greeting }
 import ./records { Entry, Heading, Stage }
 import ./refusal { Refusal }
 import ./staffing
-import ./state { Link, Person, State, only_those_present_are_on_calls }
+import ./state { Link, Person, Replaced, State, only_those_present_are_on_calls }
 import ./words { Caller, LineId, Name }
 
 pub const max_absence = 3m
@@ -24,7 +25,7 @@ pub fn dial_in(edit state: State, greeting: Greeting, session: Str) {
 pub fn drop(edit state: State, name: Name, session: Str, now: MonotonicTime) {
   claim if (old state).is_valid() { state.is_valid() }
 
-  if state.link_of(name) != :connected(session) { return }
+  if not state.is_held_by(name, session) { return }
   if state.call_of(name) is some(call) and call.pass_of(name) is not none {
     state.send_away(call, name, now + max_absence)
   } else {
@@ -71,17 +72,22 @@ fn replace_interpreter(edit state: State, take call: Call, name: Name) {
 }
 
 // Returns the reply.
-pub fn run(edit state: State, name: Name, command: Command, now: Moment) -> Text {
+pub fn run(edit state: State, name: Name, session: Str, command: Command, now: Moment) -> Text {
   claim if (old state).is_valid() { state.is_valid() }
   claim if succeeds { state.records.has_all_of(old state.records) }
 
+  // Only the connection that holds a name can act under it.
+  claim if not (old state).is_held_by(name, session) { fails Replaced }
+
   // Nobody can touch a line of a call that they aren't on, and the refusal says nothing about it.
   claim if (old state).is_valid()
+      and (old state).is_held_by(name, session)
       and command.line_id() is some(id)
       and not (old state).is_on(id.call, name) {
     if (old state).is_free(name) { fails Refusal.no_call } else { fails Refusal.not_yours }
   }
 
+  state.check_session(name, session)
   match command {
     :call(other) => return "OK {dial(edit state, name, other)}"
     :answer(dialer) => answer(edit state, name, dialer)
@@ -94,6 +100,14 @@ pub fn run(edit state: State, name: Name, command: Command, now: Moment) -> Text
   }
 
   "OK"
+}
+
+// Returns none to a session that has been replaced, since the notices are its successor's.
+pub fn take_notices(edit state: State, name: Name, session: Str) -> List<Notice>? {
+  claim (result is not none) == (old state).is_held_by(name, session)
+  claim if result is none { identical(state, old state) }
+
+  if state.is_held_by(name, session) { state.take_notices(name) } else { none }
 }
 
 fn find_caller(state: State, name: Name) -> Caller? {

@@ -2,7 +2,7 @@
 // only what people sent and were sent, and uses none of the relay's own logic.
 import random
 import ./fixtures
-import ./notices { Message, Notice }
+import ./notices { Message }
 import ./reading
 import ./words { Direction, Language }
 
@@ -169,7 +169,7 @@ fn Observer.toggle_interpreter(edit self, edit rng: random.Rng, name: Name) {
 fn Observer.attempt(edit self, name: Name, command: Command) -> Text? {
   if not (@speaks.has(name) or @offers.has(name)) { return none }
   var draft = copy @state
-  reply = run(edit draft, name, command, Moment.epoch()) catch _ { return none }
+  reply = run(edit draft, name, name, command, Moment.epoch()) catch _ { return none }
   @state = draft
   reply
 }

@@ -18,6 +18,9 @@ import ./words { Caller, Name }
 // asked for it.
 pub type Link = connected(session: Text) | away(until: MonotonicTime)
 
+// What a session fails with once another has taken its place.
+pub data Replaced {}
+
 pub data Person {
   link: Link,
   role: Role,
@@ -112,6 +115,14 @@ pub fn State.call_of(self, name: Name) -> Call? {
 
 pub fn State.link_of(self, name: Name) -> Link? { @people.get(name)?.link }
 
+pub fn State.is_held_by(self, name: Name, session: Str) -> Bool {
+  @link_of(name) == :connected(session)
+}
+
+pub fn State.check_session(self, name: Name, session: Str) {
+  if not @is_held_by(name, session) { fail Replaced {} }
+}
+
 pub fn State.holder_of(self, pass: Str) -> Name? {
   (_, call) = try @calls.find(it => it.pass, pass)
   call.holder_of(pass)
@@ -175,7 +186,7 @@ pub fn State.send_away(edit self, take call: Call, name: Name, until: MonotonicT
   @outboxes.post(call.worth_posting(messages))
 }
 
-// Gives a caller's place to the session that has shown their pass.
+// Gives a caller's place to the session that has shown their pass, even from one that's still open.
 pub fn State.bring_back(
   edit self,
   name: Name,

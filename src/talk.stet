@@ -16,10 +16,11 @@ import ./records
 import ./refusal { Refusal }
 import ./relay
 import ./silence { SilenceTimer }
-import ./state { Link, State, database }
+import ./state { Link, Replaced, State, database }
 import ./words { Name }
 
 const max_line_size = 4_096
+const replaced_line = "BYE replaced\n"
 
 pub const options: listener.Options = listener.Options {
   max_connections: 1_000,
@@ -53,11 +54,12 @@ pub fn handle_connection(edit connection: listener.Connection) {
     return connection.send(match e {
       Refusal(reason) => refusal_line(reason)
       error.Error(failure) => store_failure_line(failure)
+      Replaced(_) => replaced_line
       listener.EndReason(reason) => fail reason
     })
   }
 
-  serve(edit connection, session)
+  serve(edit connection, session) catch Replaced(_) { connection.send(replaced_line) }
 }
 
 fn admit(edit connection: listener.Connection, session: Session, first: protocol.FirstLine) {
@@ -76,19 +78,16 @@ fn admit(edit connection: listener.Connection, session: Session, first: protocol
 
       connection.send("OK {catch_up.call} {session.name} {catch_up.said} {catch_up.delivered}\n")
       connection.send(lines_of(catch_up.opening))
-      send_missed(edit connection, catch_up.missed)
+      send_missed(edit connection, session, catch_up.missed)
     }
   }
 }
 
 // These don't go through the outbox, which couldn't hold them all.
-fn send_missed(edit connection: listener.Connection, missed: Missed) {
+fn send_missed(edit connection: listener.Connection, session: Session, missed: Missed) {
   var sent = 0
   loop {
-    page = store.read_state(
-      database.state(),
-      state => reading.missed_lines(state, missed, sent),
-    ) catch e {
+    page = session.read(state => reading.missed_lines(state, missed, sent)) catch error.Error(e) {
       fail aborted_by(e)
     }
 
@@ -98,19 +97,27 @@ fn send_missed(edit connection: listener.Connection, missed: Missed) {
   }
 }
 
+// A long reply can outlast its session, and the name may then be somebody else's.
+fn Session.read<T: Copy + Owned, E: Copy>(self, look: fn(State) -> T fails E) -> T {
+  store.read_state(database.state(), state => {
+    state.check_session(@name, @id)
+    look(state)
+  })
+}
+
 fn lines_of(notices: [Notice]) -> Text { notices.map(notice => "{notice.text()}\n").join("") }
 
 fn serve(edit connection: listener.Connection, session: Session) {
   name = session.name
   var timer = SilenceTimer(Clock.monotonic())
   loop {
-    notices = take_notices(name) catch e { fail aborted_by(e) }
+    notices = take_notices(session) catch error.Error(e) { fail aborted_by(e) }
     for notice in notices {
       connection.send("{notice.text()}\n")
       if notice is :too_slow { return }
     }
 
-    news = database.watch(state => state.outboxes.has_notices(name)) catch e { fail aborted_by(e) }
+    news = database.watch(state => session.has_news(state)) catch e { fail aborted_by(e) }
     connection.idle_timeout = timer.allowance(database.state().is_awaited(name), Clock.monotonic())
     connection.mark_idle()
     line = connection.read_line_or(max_line_size, news.key, () => news.is_due()) else continue
@@ -119,6 +126,7 @@ fn serve(edit connection: listener.Connection, session: Session) {
       match e {
         Refusal(reason) => connection.send(refusal_line(reason))
         error.Error(failure) => connection.send(store_failure_line(failure))
+        Replaced(replaced) => fail replaced
         listener.EndReason(reason) => fail reason
       }
 
@@ -132,15 +140,16 @@ fn serve(edit connection: listener.Connection, session: Session) {
 // Returns false if the client has quit. A command's reply waits until its entry is on disk.
 fn respond(edit connection: listener.Connection, session: Session, line: [u8]) -> Bool {
   name = session.name
+  database.state().check_session(name, session.id)
   match protocol.parse_request(line) {
     :command(command) => {
       reply = database.change(rules.no_caller(), (state, tx) => {
-        relay.run(edit state, name, command, tx.now)
+        relay.run(edit state, name, session.id, command, tx.now)
       })
 
       connection.send("{reply}\n")
     }
-    :query(query) => send_entries(edit connection, name, query)
+    :query(query) => send_entries(edit connection, session, query)
     :ping => connection.send("OK\n")
     :quit => {
       leave(name, :connected(session.id))  // This comes first, since the goodbye may fail.
@@ -153,10 +162,10 @@ fn respond(edit connection: listener.Connection, session: Session, line: [u8]) -
 }
 
 // A record can be any length, so it's read a page at a time.
-fn send_entries(edit connection: listener.Connection, name: Name, query: protocol.Query) {
+fn send_entries(edit connection: listener.Connection, session: Session, query: protocol.Query) {
   var last: records.EntryKey? = none
   loop {
-    page = store.read_state(database.state(), state => reading.look_up(state, name, query, last))
+    page = session.read(state => reading.look_up(state, session.name, query, last))
     if last is none { connection.send("{page.reply}\n") }
     (key, _) = page.entries.last() else return connection.send("END\n")
     connection.send(page.entries.map(((_, entry)) => "{entry.protocol_line()}\n").join(""))
@@ -164,14 +173,20 @@ fn send_entries(edit connection: listener.Connection, name: Name, query: protoco
   }
 }
 
-fn take_notices(name: Name) -> List<Notice> {
-  if not database.state().outboxes.has_notices(name) { return [] }
+fn Session.has_news(self, state: State) -> Bool {
+  state.outboxes.has_notices(@name) or not state.is_held_by(@name, @id)
+}
+
+fn take_notices(session: Session) -> List<Notice> {
+  if not session.has_news(database.state()) { return [] }
 
   // If an attempt may have emptied the outbox, another would skip notices, so that isn't retried.
   backoff.retry(
-    () => database.change(rules.no_caller(), (state, _) => state.take_notices(name)),
+    () => database.change(rules.no_caller(), (state, _) => {
+      relay.take_notices(edit state, session.name, session.id)
+    }),
     should_retry: failure => failure.had_no_effect(),
-  )
+  ) else fail Replaced {}
 }
 
 fn end_session(name: Name, session: Str) {
