@@ -28,6 +28,8 @@ data Stream {
   // For each line, what was said and then each translation of it.
   wordings: List<List<(Language, Text)>> = [],
   heard: Int = 0,
+  // How many more are ready for a listener who is away.
+  held: Int = 0,
   // The translations that have been made since the chain last went another way.
   finished: Set<(Int, Text)> = Set(),
   route: List<Direction> = [],
@@ -47,6 +49,14 @@ data Observer {
   calls_made: Int = 0,
   streams: Map<Name, Stream> = Map(),
   accepted: List<Entry> = [],
+  // The latest pass of each caller who has had one, with the call that it's for.
+  passes: Map<Name, (Int, Text)> = Map(),
+  // When each away caller's time runs out, and the explanations that have come for them.
+  away: Map<Name, (MonotonicTime, List<Notice>)> = Map(),
+  // The session of each caller who has come back. Anyone else's is their name.
+  sessions: Map<Name, Text> = Map(),
+  // Each interpreter's call, as far as this step's notices have been read.
+  joined: Set<(Name, Int)> = Set(),
   // The notices that this step has to send, of the kinds that the observer predicts.
   due: List<Message> = [],
 }
@@ -60,6 +70,19 @@ fn Observer.pairing_of(self, caller: Name) -> Pairing? {
 fn Observer.calls_of(self, name: Name) -> Set<Int> {
   served = @streams.values().filter(stream => stream.desks.any(desk => desk.name == name))
   Set.of(served.map(stream => stream.call))
+}
+
+fn Observer.session_of(self, name: Name) -> Text { @sessions.get(name) else name }
+
+fn Observer.pass_of(self, name: Name) -> Text? {
+  (call, pass) = try @passes.get(name)
+  if @pairing_of(name)?.call == call { pass } else { none }
+}
+
+// Everyone else on this caller's call.
+fn Observer.others(self, caller: Name) -> List<Name> {
+  stream = @streams[caller]
+  @offers.keys().filter(name => @calls_of(name).has(stream.call)) + [stream.listener]
 }
 
 fn Stream.id(self, number: Int) -> LineId { LineId { call: @call, speaker: @speaker, number } }
@@ -76,7 +99,7 @@ fn Stream.writer_of(self, language: Language) -> Name? {
 
 fn Stream.has_reached(self, number: Int, language: Language) -> Bool {
   if not (1 <= number <= @wordings.size) { return false }
-  number <= @heard
+  number <= @heard + @held
     or language == @direction.source
     or @finished.has((number, Direction { ..@direction, target: language }.text()))
 }
@@ -143,14 +166,100 @@ fn Observer.strain_a_pair(edit self, edit rng: random.Rng, text: Str) {
 
 fn Observer.toggle_caller(edit self, edit rng: random.Rng, name: Name) {
   if @speaks.swap_remove(name) is not none {
+    // For a caller who is away, this is their time running out.
+    link: Link = if @away.get(name) is some((until, _)) {
+      :away(until)
+    } else {
+      :connected(@session_of(name))
+    }
+
     @end_call_of(name)
     @due.retain(message => message.to != name)
-    return leave(edit @state, name, :connected(name))
+    return leave(edit @state, name, link)
   }
 
   language = languages[rng.below(3)]
   @speaks[name] = language
+  _ = @sessions.swap_remove(name)
   dial_in(edit @state, Greeting { name, role: :caller(language) }, name)
+}
+
+// Has a caller on a call get a pass, drop or come back. CHAIN is only watched through a caller who
+// is there, so two who are away don't both stay so.
+fn Observer.strain_a_connection(edit self, edit rng: random.Rng, session: Str) {
+  name = copy (rng.choice(@streams.keys()) else return)
+  other = copy @streams[name].listener
+  if @pass_of(name) is none { return @get_pass(name) }
+  if @away.has(name) or rng.below(4) == 0 { return @rejoin(edit rng, name, session) }
+
+  now = Clock.monotonic()
+  drop(edit @state, name, @session_of(name), now)
+  for member in @others(name) { @owe(member, :away(@streams[name].call, name)) }
+  @away[name] = (now + 3m, [])
+  if @away.has(other) {
+    @read_notices()
+    @rejoin(edit rng, if rng.below(2) == 0 { name } else { other }, session)
+  }
+}
+
+fn Observer.get_pass(edit self, name: Name) {
+  reply = @attempt(name, :pass) else panic("{name} is on an answered call")
+  @passes[name] = (@streams[name].call, reply.trim_prefix("OK "))
+}
+
+// Their last connection may have swallowed any number of lines.
+fn Observer.rejoin(edit self, edit rng: random.Rng, name: Name, session: Str) {
+  pass = @pass_of(name) else panic("{name} has no pass")
+  own = copy @streams[name]
+  incoming = copy @streams[own.listener]
+  expect @state.holder_of(pass) == name
+  expect @state.bring_back(own.listener, pass, 0, session) fails :no_pass
+  expect @state.bring_back(name, pass, incoming.heard + 1, session) fails :ahead
+
+  last_read = rng.below(incoming.heard + 1)
+  catch_up = @state.bring_back(name, pass, last_read, session)
+  expect (catch_up.call, catch_up.said, catch_up.delivered)
+    == (own.call, own.wordings.size, own.heard)
+  expect catch_up.opening.has(:away(own.call, own.listener)) == @away.has(own.listener)
+
+  // Rule 3
+  missed = List.filled_by(incoming.heard + incoming.held - last_read, i => {
+    number = last_read + i + 1
+    text = incoming.latest(number, incoming.direction.target) else panic("it isn't finished")
+    Notice.line(incoming.id(number), text)
+  })
+
+  var sent = List<Notice>()
+  while sent.size < missed.size {
+    sent.append(reading.missed_lines(@state, catch_up.missed, sent.size))
+  }
+
+  expect sent == missed and reading.missed_lines(@state, catch_up.missed, sent.size) == []
+
+  // Rule 10. The old connection ends without a trace.
+  former = @session_of(name)
+  @sessions[name] = session
+  expect run(edit @state, name, former, :hang_up, Moment.epoch()) fails Replaced {}
+  expect take_notices(edit @state, name, former) is none
+  drop(edit @state, name, former, Clock.monotonic())
+  leave(edit @state, name, :connected(former))
+
+  if @away.swap_remove(name) is some((until, explanations)) {
+    leave(edit @state, name, :away(until))
+    for member in @others(name) { @owe(member, :back(own.call, name)) }
+    for explanation in explanations { @owe(name, explanation) }
+  }
+
+  for i in 0..incoming.held {
+    @owe(own.listener, :delivered(incoming.id(incoming.heard + i + 1)))
+  }
+
+  @streams[own.listener] = Stream { ..incoming, heard: incoming.heard + incoming.held, held: 0 }
+  for doubt in own.doubts {
+    if doubt.language == own.direction.source {
+      @owe(name, :question(own.id(doubt.number), doubt.note))
+    }
+  }
 }
 
 fn Observer.toggle_interpreter(edit self, edit rng: random.Rng, name: Name) {
@@ -169,9 +278,14 @@ fn Observer.toggle_interpreter(edit self, edit rng: random.Rng, name: Name) {
 fn Observer.attempt(edit self, name: Name, command: Command) -> Text? {
   if not (@speaks.has(name) or @offers.has(name)) { return none }
   var draft = copy @state
-  reply = run(edit draft, name, name, command, Moment.epoch()) catch _ { return none }
+  reply = run(edit draft, name, @session_of(name), command, Moment.epoch()) catch _ { return none }
   @state = draft
   reply
+}
+
+// The connection that an away caller had can do nothing more.
+fn Observer.expect_no_voice(edit self, name: Name, command: Command) {
+  expect @attempt(name, command) is none
 }
 
 fn Observer.ring(edit self, name: Name, other: Name) {
@@ -195,6 +309,7 @@ fn Observer.pick_up(edit self, name: Name, dialer: Name) {
 }
 
 fn Observer.put_down(edit self, name: Name) {
+  if @away.has(name) { return @expect_no_voice(name, :hang_up) }
   expect (@attempt(name, :hang_up) is not none) == (@pairing_of(name) is not none)
   @end_call_of(name)
 }
@@ -214,10 +329,15 @@ fn Observer.end_call_of(edit self, by: Name) {
   }
 
   for name in [dialer, dialed] { @owe(name, :ended(call, by)) }
+  for name in [dialer, dialed] {
+    if @away.swap_remove(name) is not none { _ = @speaks.swap_remove(name) }
+  }
+
   @pairings.retain(pairing => pairing.call != call)
 }
 
 fn Observer.speak(edit self, name: Name, text: Str) {
+  if @away.has(name) { return @expect_no_voice(name, :say(text)) }
   reply = @attempt(name, :say(text))
   edit stream = @streams.get(name) else {
     expect reply is none
@@ -230,7 +350,7 @@ fn Observer.speak(edit self, name: Name, text: Str) {
   expect reply == "OK {stream.call}/{name}/{stream.wordings.size}"
   id = stream.id(stream.wordings.size)
   direction = copy stream.direction
-  if direction.source == direction.target { @owe(name, :delivered(id)) }
+  if direction.source == direction.target { @finish(id) }
   @note(id, :said, name, direction.source, text)
 }
 
@@ -245,11 +365,20 @@ fn Observer.translate(edit self, name: Name, id: LineId, text: Str) {
   stream.wordings[id.number - 1].push((desk.direction.target, text))
   stream.finished.add((id.number, desk.direction.text()))
   language = copy desk.direction.target
-  if language == stream.direction.target { @owe(id.speaker, :delivered(id)) }
+  if language == stream.direction.target { @finish(id) }
   @note(id, :rendered, name, language, text)
 }
 
+fn Observer.finish(edit self, id: LineId) {
+  if @away.has(@streams[id.speaker].listener) {
+    @streams[id.speaker].held += 1
+  } else {
+    @owe(id.speaker, :delivered(id))
+  }
+}
+
 fn Observer.question(edit self, name: Name, id: LineId, note: Str) {
+  if @away.has(name) { return @expect_no_voice(name, :ask(id, note)) }
   reply = @attempt(name, :ask(id, note))
   edit stream = @streams[id.speaker]
   language = languages.first_where(it => stream.reader_of(it) == name) else {
@@ -270,6 +399,7 @@ fn Observer.question(edit self, name: Name, id: LineId, note: Str) {
 }
 
 fn Observer.answer_question(edit self, name: Name, id: LineId, text: Str) {
+  if @away.has(name) { return @expect_no_voice(name, :explain(id, text)) }
   reply = @attempt(name, :explain(id, text))
   edit stream = @streams[id.speaker]
   at = stream.doubts.find_where(doubt => {
@@ -282,9 +412,11 @@ fn Observer.answer_question(edit self, name: Name, id: LineId, text: Str) {
   @note(id, :explained, name, language, text)
 }
 
-// Nothing is owed to an empty seat.
+// Nothing is owed to an empty seat, and only explanations are kept for a caller who is away.
 fn Observer.owe(edit self, name: Name?, take notice: Notice) {
-  if name is some(to) { @due.push(Message { to, notice }) }
+  to = name else return
+  edit absence = @away.get(to) else return @due.push(Message { to, notice })
+  if notice is :explanation(_, _) { absence.1.push(notice) }
 }
 
 fn Observer.note(edit self, line: LineId, stage: Stage, by: Name, language: Language, text: Str) {
@@ -295,7 +427,9 @@ fn Observer.note(edit self, line: LineId, stage: Stage, by: Name, language: Lang
 
 fn Observer.read_notices(edit self) {
   for _, edit stream in @streams { stream.was_stranded = stream.is_stranded() }
+  @joined = Set.of(@streams.values().flat_map(it => it.desks.map(desk => (desk.name, it.call))))
   for name in caller_names + interpreter_names {
+    if @away.has(name) { continue }
     for notice in @state.take_notices(name) { @observe(name, notice) }
   }
 
@@ -313,7 +447,7 @@ fn Observer.observe(edit self, name: Name, notice: Notice) {
       expect @pairing_of(name) == @pairing_of(speaker)
 
       // The listener's copy may be read before the speaker's CONNECTED.
-      if name != speaker { return }
+      if name != speaker and not @away.has(speaker) { return }
       @streams[speaker].take_route(seats.map(seat => seat.direction))
 
       // The interpreters' notices are read last, so a newcomer has no desk yet.
@@ -328,6 +462,12 @@ fn Observer.observe(edit self, name: Name, notice: Notice) {
       expect @streams[speaker].call == call
       @streams[speaker].desks.push(Desk { name, direction })
       @streams[speaker].has_begun = true
+      if @joined.add((name, call)) {
+        for caller in [speaker, copy @streams[speaker].listener] {
+          if @away.has(caller) { @owe(name, :away(call, caller)) }
+        }
+      }
+
       for doubt in copy @streams[speaker].doubts {
         id = LineId { call, speaker, number: doubt.number }
         if doubt.language == direction.target { @owe(name, :question(id, doubt.note)) }
@@ -347,6 +487,7 @@ fn Observer.observe(edit self, name: Name, notice: Notice) {
       edit stream = @streams[id.speaker]
       expect stream.call == id.call and stream.latest(id.number, direction.source) == text
       expect not stream.finished.has((id.number, direction.text()))  // Rule 4: not too much
+      expect id.number > stream.heard + stream.held
 
       edit desk = stream.desks.first_where(desk => desk.name == name) else panic("no such seat")
       expect desk.direction == direction
@@ -435,6 +576,11 @@ fn Observer.check_rules(self, before: Observer) {
     expect @state.is_awaited(name) == @streams.any((_, stream) => stream.is_waiting_for(name))
   }
 
+  for name in caller_names { expect @state.people.has(name) == @speaks.has(name) }
+  for name, (_, pass) in @passes {
+    expect (@state.holder_of(pass) is none) == (@pass_of(name) is none)
+  }
+
   for name in caller_names + interpreter_names {
     for pairing in @pairings { @check_reading(name, pairing) }
   }
@@ -442,10 +588,10 @@ fn Observer.check_rules(self, before: Observer) {
   for speaker, stream in @streams {
     available = @available_to(stream.call)
     if stream.is_staffed() {
-      // Rule 4, not too little: each line that hasn't arrived is with exactly one interpreter.
-      held = stream.desks.flat_map(desk => desk.lines.map(((number, _)) => number))
-      expect held.sorted()
-        == List.filled_by(stream.wordings.size - stream.heard, i => stream.heard + i + 1)
+      // Rule 4, not too little: each line that isn't finished is with exactly one interpreter.
+      at_desks = stream.desks.flat_map(desk => desk.lines.map(((number, _)) => number))
+      ready = stream.heard + stream.held
+      expect at_desks.sorted() == List.filled_by(stream.wordings.size - ready, i => ready + i + 1)
     } else if stream.has_begun or @streams[stream.listener].has_begun {
       // Nobody waits while a chain is free.
       if stream.is_idle() or stream.is_stranded() {
@@ -515,6 +661,24 @@ test "the rules hold while pairs keep losing the interpreter who was asked a que
       observer.step(edit rng, text)
     } else {
       observer.strain_a_pair(edit rng, text)
+    }
+
+    observer.read_notices()
+    observer.check_rules(before)
+  }
+
+  observer.check_records()
+}
+
+test "the rules hold while callers keep dropping and coming back" {
+  var rng = random.new(each(0..40)), observer = Observer {}
+  for step in 0..1_300 {
+    before = copy observer
+    text = "text {step}"
+    match rng.below(12) {
+      0 => observer.strain_a_connection(edit rng, "session {step}")
+      1 => observer.strain_a_pair(edit rng, text)
+      else => observer.step(edit rng, text)
     }
 
     observer.read_notices()
