@@ -257,6 +257,85 @@ def drop_a_listener_who_stops_reading(_server):
     ann.expect(f"ENDED {call} bo")
 
 
+def get_pass(caller):
+    caller.send("PASS")
+    return caller.read().removeprefix("OK ")
+
+
+def rejoin(caller_pass, last_read):
+    client = Client()
+    client.send(f"REJOIN {caller_pass} {last_read}")
+    return client
+
+
+def come_back_to_a_long_call(_server):
+    """Far more lines than an outbox or the sockets hold, with all that can wait for an away caller."""
+    ann, bo, call, key = connect("ann", "en", "bo", "en")
+    ann_pass = get_pass(ann)
+    text = longest_text("")
+    delivered = 20_000
+
+    def lines(numbers):
+        return (f"LINE {call}/bo/{n} {longest_text(str(n))}" for n in numbers)
+
+    for first in range(1, delivered, 100):
+        numbers = range(first, first + 100)
+        bo.send("\n".join(f"SAY {longest_text(str(n))}" for n in numbers))
+        ann.expect(*lines(numbers))
+        assert sum(bo.read().startswith("OK") for _ in range(200)) == 100
+
+    asked, held = range(1, 21), range(delivered + 1, delivered + 51)
+    request(ann, "SAY", call, "ann", asked)
+    request(ann, "ASK", call, "bo", asked)
+    ann.close()
+    while (line := bo.read()) != f"AWAY {call} ann":
+        assert line, "the connection closed"
+    request(bo, "ASK", call, "ann", asked)
+    request(bo, "EXPLAIN", call, "bo", asked)
+    for n in held:
+        bo.send(f"SAY {longest_text(str(n))}")
+        bo.expect(f"OK {call}/bo/{n}")
+
+    # The first new connection stalls, and is replaced partway through.
+    opening = (f"OK {call} ann 20 20", f"CONNECTED {call} bo en {key}")
+    stalled = rejoin(ann_pass, 0)
+    stalled.expect(*opening, *lines(range(1, 8)))
+    bo.expect(f"BACK {call} ann", *(f"DELIVERED {call}/bo/{n}" for n in held))
+
+    began = time.monotonic()
+    ann = rejoin(ann_pass, 7)
+    ann.expect(*opening, *lines(range(8, held.stop)))
+    ann.expect(*(f"EXPLANATION {call}/bo/{n} {text}" for n in asked))
+    ann.expect(*(f"QUESTION {call}/ann/{n} {text}" for n in asked))
+    print(f"the longest catching up: {time.monotonic() - began:.1f} s")
+
+    while (line := stalled.read()).startswith("LINE"):
+        pass
+    assert (line, stalled.read()) == ("BYE replaced", "")
+    for client in (ann, bo):
+        client.send("PING")
+        client.expect("OK")
+
+
+def come_back_all_at_once(_server):
+    """One caller on each call of a full relay drops, and is spoken to while they're away."""
+    calls = [connect(f"a-{i}", "en", f"b-{i}", "en") for i in range(500)]
+    passes = [get_pass(dialer) for dialer, _, _, _ in calls]
+    for dialer, _, _, _ in calls:
+        dialer.close()
+    for i, (_, dialed, call, _) in enumerate(calls):
+        dialed.expect(f"AWAY {call} a-{i}")
+        dialed.send("SAY hello")
+    for i, (_, dialed, call, _) in enumerate(calls):
+        dialed.expect(f"OK {call}/b-{i}/1")
+
+    returned = [rejoin(caller_pass, 0) for caller_pass in passes]
+    for i, (dialer, (_, dialed, call, key)) in enumerate(zip(returned, calls)):
+        dialer.expect(f"OK {call} a-{i} 0 0", f"CONNECTED {call} b-{i} en {key}")
+        dialer.expect(f"LINE {call}/b-{i}/1 hello")
+        dialed.expect(f"BACK {call} a-{i}", f"DELIVERED {call}/b-{i}/1")
+
+
 def shut_down_cleanly(server):
     ann = dial_in("CALLER", "ann", "en")
     server.terminate()
@@ -274,6 +353,8 @@ def main():
         talk_on_many_calls,
         search_among_many_useless_interpreters,
         drop_a_listener_who_stops_reading,
+        come_back_to_a_long_call,
+        come_back_all_at_once,
         shut_down_cleanly,
     ):
         began = time.monotonic()
