@@ -202,6 +202,17 @@ fn Observer.strain_a_connection(edit self, edit rng: random.Rng, session: Str) {
   }
 }
 
+// Moves toward an explanation for a caller who is away, which `step` alone seldom reaches.
+fn Observer.strain_a_listener(edit self, edit rng: random.Rng, text: Str) {
+  stream = copy (rng.choice(@streams.values()) else return)
+  if not @away.has(stream.listener) {
+    return @question(stream.listener, stream.id(stream.heard), text)
+  }
+
+  doubt = stream.doubts.first_where(doubt => doubt.language == stream.direction.target) else return
+  @answer_question(stream.writer_of(doubt.language) else return, stream.id(doubt.number), text)
+}
+
 fn Observer.get_pass(edit self, name: Name) {
   reply = @attempt(name, :pass) else panic("{name} is on an answered call")
   @passes[name] = (@streams[name].call, reply.trim_prefix("OK "))
@@ -677,7 +688,8 @@ test "the rules hold while callers keep dropping and coming back" {
     text = "text {step}"
     match rng.below(12) {
       0 => observer.strain_a_connection(edit rng, "session {step}")
-      1 => observer.strain_a_pair(edit rng, text)
+      1 => observer.strain_a_listener(edit rng, text)
+      2 => observer.strain_a_pair(edit rng, text)
       else => observer.step(edit rng, text)
     }
 
