@@ -32,6 +32,66 @@ pub spec fn Call.may_render(self, name: Name, id: LineId) -> Bool {
   }
 }
 
+// **The pass.** It has to be this caller's own, and they can't have read what wasn't delivered.
+pub spec fn Call.may_come_back(self, name: Name, pass: Str, last_read: Int) -> Bool {
+  any side in 0..2 {
+    @channels[side].speaker.name == name
+      and @passes[side] == pass
+      and last_read <= @channels[1 - side].delivered()
+  }
+}
+
+// Whether nothing has changed but this caller's being away, and what's held for them.
+pub spec fn Call.keeps_places(self, was: Call, name: Name) -> Bool {
+  (@number, @record_key, @phase, @passes) == (was.number, was.record_key, was.phase, was.passes)
+    and every side in 0..2 {
+      @channels[side].is_otherwise(was.channels[side])
+        and (@channels[side].listener.name == name
+          or identical(@channels[side], was.channels[side]))
+    }
+}
+
+// Whether a caller is told how many of their lines have got through, and is owed all that they
+// haven't read.
+pub spec fn Call.catches_up(self, name: Name, last_read: Int, catch_up: CatchUp) -> Bool {
+  catch_up.call == @number and every channel in @channels {
+    if channel.speaker.name == name {
+      catch_up.said == channel.spoken() and catch_up.delivered == channel.delivered()
+    } else {
+      channel.owes(catch_up.missed, last_read)
+    }
+  }
+}
+
+// Whether these are BACK if the caller was away, the receipts for what was held, and their
+// questions.
+pub spec fn Call.announces_return(self, was: Call, name: Name, messages: [Message]) -> Bool {
+  news = messages.filter(message => message.notice.speaker() is none)
+  (if was.is_away(name) { @tells_others(name, :back(@number, name), news) } else { news == [] })
+    and every side, channel in @channels {
+      theirs = about(channel.speaker.name, messages)
+      if channel.speaker.name == name {
+        channel.reminds_speaker(theirs)
+      } else {
+        channel.confirms_held(was.channels[side], theirs)
+      }
+    }
+}
+
+// Whether these are just this notice, to everyone else on the call.
+pub spec fn Call.tells_others(self, name: Name, notice: Notice, messages: [Message]) -> Bool {
+  (every message in messages {
+    message.notice == notice and message.to != name and @has_member(message.to)
+  })
+    and every to: Name {
+      to == name or not @has_member(to) or messages.has(Message { to, notice })
+    }
+}
+
+pub spec fn Call.should_post(self, message: Message) -> Bool {
+  message.notice is :explanation(_, _) or not @is_away(message.to)
+}
+
 // **Privacy.** Whether a message is about this call, and goes to somebody who is on it. Only a
 // caller gets the record's key.
 pub spec fn Call.may_send(self, message: Message) -> Bool {
@@ -126,4 +186,52 @@ proof fn follows_with_notices(call: Call, messages: [Message]) {
 
   channels.follows_itself(call.channels[0], about(call.channels[0].speaker.name, messages))
   channels.follows_itself(call.channels[1], about(call.channels[1].speaker.name, messages))
+}
+
+// Telling people who is away concerns neither channel.
+proof fn follows_with_absences(call: Call, was: Call, messages: [Message], absences: [Message]) {
+  require call.follows(was, messages)
+  require every message in absences { message.notice is :away(_, _) and call.may_send(message) }
+  claim call.follows(was, messages + absences)
+
+  prove about(call.channels[0].speaker.name, absences) == []
+  prove about(call.channels[1].speaker.name, absences) == []
+  prove about(call.channels[0].speaker.name, messages + absences)
+    == about(call.channels[0].speaker.name, messages)
+  prove about(call.channels[1].speaker.name, messages + absences)
+    == about(call.channels[1].speaker.name, messages)
+}
+
+// Leaving messages out puts none further back, so a line that had room in an outbox still has.
+proof fn posting_delays_nothing(call: Call, messages: [Message]) {
+  spec kept = messages.filter(message => call.should_post(message))
+  claim every at, message in kept { messages[at..].has(message) }
+
+  if messages.size > 0 { posting_delays_nothing(call, messages[..messages.size - 1]) }
+}
+
+// The messages of a return, taken apart again.
+proof fn sorts_by_speaker(
+  name: Name,
+  other: Name,
+  news: [Message],
+  receipts: [Message],
+  reminders: [Message],
+) {
+  require name != other
+  require every message in news { message.notice.speaker() is none }
+  require every message in receipts { message.notice.speaker() == other }
+  require every message in reminders { message.notice.speaker() == name }
+
+  spec all = news + receipts + reminders
+  claim all.filter(message => message.notice.speaker() is none) == news
+  claim about(other, all) == receipts
+  claim about(name, all) == reminders
+
+  prove about(other, news) == []
+    and about(other, receipts) == receipts
+    and about(other, reminders) == []
+  prove about(name, news) == []
+    and about(name, receipts) == []
+    and about(name, reminders) == reminders
 }

@@ -36,6 +36,10 @@ pub fn Call.dialed(self) -> Caller { @channels[1].speaker }
 
 // One interpreter may work in both directions, and is then listed once.
 pub fn Call.interpreters(self) -> List<Name> {
+  claim every name: Name {
+    result.has(name) == (@channels[0].is_seated(name) or @channels[1].is_seated(name))
+  }
+
   Set.of(@channels.flat_map(channel => channel.interpreters())).keys()
 }
 
@@ -181,11 +185,23 @@ pub fn Call.away_callers(self) -> List<Name> {
 
 // Leaves out what an away caller has no use for, so that their outbox never fills.
 pub fn Call.worth_posting(self, messages: [Message]) -> List<Message> {
+  claim result == messages.filter(message => @should_post(message))
+  claim every at, message in result { messages[at..].has(message) } by {
+    posting_delays_nothing(self, messages)
+  }
+
   messages.filter(message => not @is_away(message.to) or message.notice.is_kept_while_away())
 }
 
 pub fn Call.go_away(edit self, name: Name) -> List<Message> {
   proved require @has_caller(name)
+  claim @keeps_places(old self, name) and @is_away(name)
+  claim every side in 0..2 {
+    @channels[side].delivered() == (old @channels)[side].delivered()
+  }
+
+  claim @tells_others(name, :away(@number, name), result)
+  claim deliver_nothing(result) and every message in result { @may_send(message) }
 
   side = @side_of(name) else panic("only a caller can be away")
   @channels[1 - side].hold_lines()
@@ -198,6 +214,14 @@ pub fn Call.come_back(
   pass: Str,
   last_read: Size,
 ) -> (CatchUp, List<Message>) {
+  claim succeeds == (old self).may_come_back(name, pass, last_read)
+  claim if succeeds { @keeps_places(old self, name) and not @is_away(name) }
+  claim if succeeds { @catches_up(name, last_read, result.0) }
+  claim if succeeds { @announces_return(old self, name, result.1) }
+  claim if succeeds {
+    deliver_nothing(result.1) and every message in result.1 { @may_send(message) }
+  }
+
   side = @side_of(name) else fail Refusal.no_pass
   if @passes[side] != pass { fail Refusal.no_pass }
   news = if @is_away(name) { @to_others(name, :back(@number, name)) } else { List<Message>() }
@@ -212,7 +236,9 @@ pub fn Call.come_back(
     missed,
   }
 
-  (catch_up, news + receipts + own.reminders())
+  reminders = own.reminders()
+  proof sorts_by_speaker(name, own.listener.name, news, receipts, reminders)
+  (catch_up, news + receipts + reminders)
 }
 
 // How the call stands, for the caller who is speaking with `other`.
@@ -227,6 +253,8 @@ fn Call.opening(self, other: Caller) -> List<Notice> {
 }
 
 fn Call.to_others(self, name: Name, notice: Notice) -> List<Message> {
+  claim @tells_others(name, notice, result)
+
   @members().filter(member => member != name).map(to => Message { to, notice })
 }
 
@@ -264,11 +292,17 @@ pub fn Call.staff(edit self, free: [Interpreter]) -> List<Message> {
   @phase = :live
   @channels = staffed.channels
   proof follows_by_channels(self, old self, first, second)
-  first + second + @absences(@interpreters().filter(name => not former.has(name)))
+  absences = @absences(@interpreters().filter(name => not former.has(name)))
+  proof follows_with_absences(self, old self, first + second, absences)
+  first + second + absences
 }
 
 // Tells those who have just joined the call which of its callers are away.
 fn Call.absences(self, newcomers: [Name]) -> List<Message> {
+  claim every message in result {
+    newcomers.has(message.to) and message.notice is :away(call, _) and call == @number
+  }
+
   @away_callers()
     .flat_map(name => newcomers.map(to => Message { to, notice: :away(@number, name) }))
 }

@@ -196,6 +196,42 @@ spec fn Channel.delivers_or_holds(self, was: Channel, line: Line, messages: [Mes
     }
 }
 
+// Whether these are all the lines after `last_read`, up to the one before the next that the
+// listener will be posted.
+pub spec fn Channel.owes(self, missed: Missed, last_read: Int) -> Bool {
+  (missed.call, missed.speaker, missed.language) == (@call, @speaker.name, @listener.language)
+    and missed.after == last_read
+    and missed.through == @delivered()
+    and missed.through == @finished
+}
+
+// Whether these are a receipt for each line that was held, in order, and nothing else.
+pub spec fn Channel.confirms_held(self, was: Channel, messages: [Message]) -> Bool {
+  messages.size == was.held and every i, message in messages {
+    message.to == @speaker.name
+      and message.notice is :delivered(id)
+      and @owns(id)
+      and id.number == was.delivered() + i + 1
+  }
+}
+
+// Whether these messages send the speaker each open question that's theirs to explain, and no
+// other.
+pub spec fn Channel.reminds_speaker(self, messages: [Message]) -> Bool {
+  theirs = @questions.filter(question => question.language == @speaker.language)
+  messages.size == theirs.size and every i, message in messages {
+    message.to == @speaker.name
+      and message.notice == :question(@line_id(theirs[i].number), theirs[i].note)
+  }
+}
+
+// Whether nothing has changed but the listener's being away, and what's held for them.
+pub spec fn Channel.is_otherwise(self, was: Channel) -> Bool {
+  (@call, @speaker, @listener, @finished) == (was.call, was.speaker, was.listener, was.finished)
+    and identical(@seats, was.seats)
+    and (@originals, @relayed, @questions) == (was.originals, was.relayed, was.questions)
+}
+
 // Whether nobody in a seat has a line that they haven't translated.
 spec fn Channel.is_idle(self) -> Bool {
   (@seats.size < 1 or @seats[0].is_empty() or @originals.size == @relayed.size)

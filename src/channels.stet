@@ -230,6 +230,15 @@ pub fn Channel.losses(self) -> List<Message> {
 }
 
 fn Channel.line_ids(self, after: Int, through: Int) -> List<LineId> {
+  require 0 <= after <= through
+  claim result.size == through - after
+  claim every i, id in result { @owns(id) and id.number == after + i + 1 }
+  claim every number: Int {
+    if after < number <= through { result.has(@line_id(number)) }
+  } by {
+    prove result[number - after - 1] == @line_id(number)
+  }
+
   List.filled_by(through - after, i => @line_id(after + i + 1))
 }
 
@@ -254,6 +263,14 @@ pub fn Channel.hold_lines(edit self) { @is_listener_away = true }
 
 // Delivers the held lines, and returns the speaker's receipts too.
 pub fn Channel.resume(edit self, last_read: Size) -> (Missed, List<Message>) {
+  claim succeeds == (last_read <= old @delivered())
+  claim if fails { identical(self, old self) }
+  claim if succeeds {
+    identical(self, Channel { ..old self, held: 0, is_listener_away: false })
+      and @owes(result.0, last_read)
+      and @confirms_held(old self, result.1)
+  }
+
   if last_read > @delivered() { fail Refusal.ahead }
   receipts = @line_ids(@delivered(), @finished)
     .map(id => Message { to: @speaker.name, notice: :delivered(id) })

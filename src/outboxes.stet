@@ -1,7 +1,7 @@
 // The notices that each person has yet to be sent. Only a person's own task writes to their socket,
 // so their notices stay in order, and a slow reader delays nobody else.
 import server/store
-import ./notices { Message, Notice }
+import ./notices { Message, Notice, deliver_nothing }
 import ./words { Name }
 
 const max_unsent = 1_000
@@ -19,6 +19,9 @@ pub fn Outboxes.post(edit self, messages: [Message]) {
 
   // Its speaker is told that a line was delivered, so it's never thrown away.
   claim @holds_lines(messages)
+  claim every name: Name {
+    if (old self).has_no_lines(name) and deliver_nothing(messages) { @has_no_lines(name) }
+  }
 
   for at, message in messages {
     invariant @has_added(old self, messages[..at])
@@ -71,6 +74,13 @@ fn Outboxes.unsent(self, name: Name) -> List<Notice> {
 
 // For a caller who has lost their connection, and may come back on another.
 pub fn Outboxes.prune(edit self, name: Name) {
+  claim @waiting(name)
+    == extended([], (old self).waiting(name).filter(notice => notice is :explanation(_, _)))
+  claim @has_no_lines(name)
+  claim every other: Name {
+    other == name or @waiting(other) == (old self).waiting(other)
+  }
+
   kept = @unsent(name).filter(notice => notice.is_kept_while_away())
   @clear(name)
   @post(kept.map(notice => Message { to: name, notice }))
@@ -132,6 +142,10 @@ pub spec fn Outboxes.holds_lines(self, messages: [Message]) -> Bool {
   every message in messages {
     if message.notice is :line(_, _) { @waiting(message.to).has(message.notice) }
   }
+}
+
+pub spec fn Outboxes.has_no_lines(self, name: Name) -> Bool {
+  every notice in @waiting(name) { notice is not :line(_, _) }
 }
 
 spec fn extended(outbox: [Notice], notices: [Notice]) -> [Notice] {

@@ -125,6 +125,9 @@ fn Channel.open_questions(self, at: Size, to: Name) -> List<Message> {
 
 // Sends the speaker each question that's theirs to explain again.
 pub fn Channel.reminders(self) -> List<Message> {
+  claim @reminds_speaker(result)
+  claim carry_no_lines(result) and every message in result { @may_send(message) }
+
   @questions_in(@speaker.language).map(question => {
     Message { to: @speaker.name, notice: :question(@line_id(question.number), question.note) }
   })

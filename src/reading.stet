@@ -49,6 +49,15 @@ pub fn look_up(state: State, name: Name, query: Query, last: EntryKey?) -> Page 
 // Returns the page that follows the first `sent` of these lines. After the last, it's empty.
 // They've been delivered, so they're owed even if the call has ended since.
 pub fn missed_lines(state: State, missed: Missed, sent: Size) -> List<Notice> {
+  require missed.after + sent <= missed.through
+  claim result.is_empty() == (missed.after + sent == missed.through)
+  claim missed.after + sent + result.size <= missed.through
+  claim every i, notice in result {
+    notice is :line(id, _)
+      and (id.call, id.speaker) == (missed.call, missed.speaker)
+      and id.number == missed.after + sent + i + 1
+  }
+
   last = missed.after + sent
   List.filled_by(min(missed.through - last, records.page_size), i => {
     id = LineId { call: missed.call, speaker: missed.speaker, number: last + i + 1 }

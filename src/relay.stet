@@ -6,7 +6,10 @@ import ./protocol { Command, Greeting }
 import ./records { Entry, Heading, Stage }
 import ./refusal { Refusal }
 import ./staffing
-import ./state { Link, Person, Replaced, State, only_those_present_are_on_calls }
+import ./state {
+  Link, Person, Replaced, State, ending_keeps_valid, leaving_keeps_the_rest_valid,
+  only_those_present_are_on_calls,
+}
 import ./words { Caller, LineId, Name }
 
 pub const max_absence = 3m
@@ -14,6 +17,7 @@ pub const max_absence = 3m
 pub fn dial_in(edit state: State, greeting: Greeting, session: Str) {
   claim succeeds == ((old state).role_of(greeting.name) is none)
   claim if succeeds { state.role_of(greeting.name) == greeting.role }
+  claim state.has_same_links_but_for(old state, greeting.name)
   claim if (old state).is_valid() { state.is_valid() }
 
   if state.people.has(greeting.name) { fail Refusal.name_taken }
@@ -23,7 +27,20 @@ pub fn dial_in(edit state: State, greeting: Greeting, session: Str) {
 
 // A connection has ended, though its person didn't quit. It's safe to repeat.
 pub fn drop(edit state: State, name: Name, session: Str, now: MonotonicTime) {
-  claim if (old state).is_valid() { state.is_valid() }
+  claim if (old state).is_valid() {
+    state.is_valid() and state.keeps_links_but_for(old state, name)
+  }
+
+  claim (old state).is_held_by(name, session) or identical(state, old state)
+
+  // Somebody with a pass is away for three minutes from now, and anyone else has left.
+  claim if (old state).is_valid() and (old state).is_held_by(name, session) {
+    has_pass = any number: Int {
+      (old state).calls.row(number) is some(call) and call.pass_of(name) is not none
+    }
+
+    if has_pass { state.link_of(name) == :away(now + 3m) } else { state.link_of(name) is none }
+  }
 
   if not state.is_held_by(name, session) { return }
   if state.call_of(name) is some(call) and call.pass_of(name) is not none {
@@ -35,7 +52,11 @@ pub fn drop(edit state: State, name: Name, session: Str, now: MonotonicTime) {
 
 // This does nothing unless the link holds the name, so it's safe to repeat.
 pub fn leave(edit state: State, name: Name, link: Link) {
-  claim if (old state).is_valid() { state.is_valid() }
+  claim if (old state).is_valid() {
+    state.is_valid() and state.keeps_links_but_for(old state, name)
+  }
+
+  claim (old state).link_of(name) == link or identical(state, old state)
 
   // The name's next holder isn't on their call, and gets none of their notices.
   claim if (old state).is_valid() and (old state).link_of(name) == link {
@@ -46,6 +67,7 @@ pub fn leave(edit state: State, name: Name, link: Link) {
   if person.link != link { return }
 
   state.people.remove(name)
+  proof leaving_keeps_the_rest_valid(state, old state, name)
   if state.call_of(name) is some(call) {
     match person.role {
       :caller(_) => end_call(edit state, call, name)
@@ -76,8 +98,9 @@ pub fn run(edit state: State, name: Name, session: Str, command: Command, now: M
   claim if (old state).is_valid() { state.is_valid() }
   claim if succeeds { state.records.has_all_of(old state.records) }
 
-  // Only the connection that holds a name can act under it.
+  // Only the connection that holds a name can act under it, and no command gives it to another.
   claim if not (old state).is_held_by(name, session) { fails Replaced }
+  claim if (old state).is_valid() { state.keeps_links_but_for(old state, none) }
 
   // Nobody can touch a line of a call that they aren't on, and the refusal says nothing about it.
   claim if (old state).is_valid()
@@ -173,19 +196,27 @@ fn end_call(edit state: State, call: Call, by: Name) {
   }
 
   proved require call.has_member(by)
-  claim every name: Name {
-    state.role_of(name) == if call.is_away(name) { none } else { (old state).role_of(name) }
-  }
-
-  claim if (old state).is_valid_but_for(by) { state.is_valid() }
+  claim state.has_lost_just(old state, call.away_callers())
+  claim if (old state).is_ready_to_end(call, by) { state.is_valid() }
 
   state.remove_call(call, call.farewells(by), by)
-  for name in call.away_callers() {
+  free_names(edit state, call.away_callers())
+  proof ending_keeps_valid(state, old state, call, by)
+  if not call.interpreters().is_empty() { staffing.staff_calls(edit state) }
+}
+
+fn free_names(edit state: State, names: [Name]) {
+  claim state.has_lost_just(old state, names) and identical(state.calls, old state.calls)
+  claim every name in names { state.outboxes.waiting(name) == [] }
+
+  for at, name in names {
+    invariant state.has_lost_just(old state, names[..at])
+      and identical(state.calls, old state.calls)
+    invariant every done in names[..at] { state.outboxes.waiting(done) == [] }
+
     state.people.remove(name)
     state.discard_notices(name)
   }
-
-  if not call.interpreters().is_empty() { staffing.staff_calls(edit state) }
 }
 
 fn issue_pass(edit state: State, name: Name) -> Text {

@@ -7,7 +7,7 @@ import server/saved_state
 import server/store
 import ./calls { Call, CatchUp }
 import ./chains { Interpreter }
-import ./notices { Message, Notice }
+import ./notices { Message, Notice, deliver_nothing }
 import ./outboxes { Outboxes }
 import ./protocol { Role }
 import ./records { Records }
@@ -166,9 +166,18 @@ pub fn State.save_call(edit self, take call: Call, messages: [Message]) {
       }
   }
 
+  proved require every message in messages { call.may_send(message) }
   proved require @outboxes.has_room_for_lines(messages)
   claim if (old self).has_separate_calls() { @has_separate_calls() }
   claim if (old self).is_valid() { @is_valid() }
+  claim every leaver: Name {
+    if (old self).is_valid_but_for(leaver)
+        and (old self).is_on(call.number, leaver)
+        and not call.has_member(leaver) {
+      @is_valid()
+    }
+  }
+
   claim identical(@calls.row(call.number), some(call))
     and @calls.differs_only_at(old @calls, call.number)
   claim @outboxes.has_added(old @outboxes, call.worth_posting(messages))
@@ -176,14 +185,22 @@ pub fn State.save_call(edit self, take call: Call, messages: [Message]) {
 
   @calls.put(call.number, call)
   @outboxes.post(call.worth_posting(messages))
+  proof saving_keeps_valid(self, old self, call)
+  prove every message in messages {
+    if message.notice is :line(_, _) { call.worth_posting(messages).has(message) }
+  }
 }
 
 // Keeps the name and the place of a caller whose connection has ended.
 pub fn State.send_away(edit self, take call: Call, name: Name, until: MonotonicTime) {
+  proved require if @has_separate_calls() { identical(@calls.row(call.number), some(call)) }
+  proved require call.has_caller(name)
+  claim if (old self).is_valid() { @is_valid() }
+  claim @link_of(name) == :away(until) and @has_same_links_but_for(old self, name)
+  claim @calls.row(old call.number) is some(kept) and kept.keeps_places(old call, name)
+
   messages = call.go_away(name)
-  @relink(name, :away(until))
-  @calls.put(call.number, call)
-  @outboxes.post(call.worth_posting(messages))
+  @relink(call, messages, name, :away(until))
 }
 
 // Gives a caller's place to the session that has shown their pass, even from one that's still open.
@@ -194,18 +211,54 @@ pub fn State.bring_back(
   last_read: Size,
   session: Str,
 ) -> CatchUp {
+  claim if (old self).is_valid() { @is_valid() }
+  claim if (old self).is_valid() {
+    succeeds == any number: Int {
+      (old @calls).row(number) is some(call) and call.may_come_back(name, pass, last_read)
+    }
+  }
+
+  claim if succeeds {
+    @is_held_by(name, session) and @has_same_links_but_for(old self, name)
+  }
+
+  // **Order.** They're owed every line that they haven't read, and their outbox repeats none.
+  claim if succeeds {
+    @calls.row(result.call) is some(call)
+      and call.catches_up(name, last_read, result)
+      and @outboxes.has_no_lines(name)
+  }
+
   var call = @call_of(name) else fail Refusal.no_pass
   (catch_up, messages) = call.come_back(name, pass, last_read)
-  @relink(name, :connected(session))
-  @calls.put(call.number, call)
-  @outboxes.post(call.worth_posting(messages))
+  @relink(call, messages, name, :connected(session))
   catch_up
 }
 
-fn State.relink(edit self, name: Name, take link: Link) {
+// Saves a call whose caller has gone away or come back.
+fn State.relink(edit self, take call: Call, messages: [Message], name: Name, take link: Link) {
+  proved require if @has_separate_calls() {
+    @calls.row(call.number) is some(was) and call.keeps_places(was, name)
+  }
+
+  proved require call.has_caller(name) and call.is_away(name) == (link is :away(_))
+  proved require deliver_nothing(messages) and every message in messages { call.may_send(message) }
+  claim if (old self).is_valid() { @is_valid() }
+  claim @link_of(name) == link and @has_same_links_but_for(old self, name)
+  claim identical(@calls.row(call.number), some(call)) and @outboxes.has_no_lines(name)
+
   was_found = @people.update(name, person => { person.link = link })
   if not was_found { panic("somebody who has left is on a call") }
+  @calls.put(call.number, call)
   @outboxes.prune(name)
+  @outboxes.post(call.worth_posting(messages))
+  prove if (old self).is_valid() { @is_valid() } by {
+    prove (old @calls).row(call.number) is some(was)
+      and every each: Name { call.has_member(each) == was.has_member(each) }
+    prove @has_separate_calls()
+    prove @agrees_with(call, none)
+    one_call_keeps_valid(self, old self, call, none)
+  }
 }
 
 pub fn State.remove_call(edit self, call: Call, messages: [Message], by: Name) {
@@ -230,6 +283,10 @@ pub fn State.take_notices(edit self, name: Name) -> List<Notice> {
 pub fn State.discard_notices(edit self, name: Name) {
   proved require @role_of(name) is none
   claim @outboxes.waiting(name) == []
+  claim every other: Name {
+    other == name or @outboxes.waiting(other) == (old @outboxes).waiting(other)
+  }
+
   claim identical(@calls, old @calls) and identical(@people, old @people)
 
   @outboxes.clear(name)
