@@ -196,10 +196,6 @@ proof fn follows_with_absences(call: Call, was: Call, messages: [Message], absen
 
   prove about(call.channels[0].speaker.name, absences) == []
   prove about(call.channels[1].speaker.name, absences) == []
-  prove about(call.channels[0].speaker.name, messages + absences)
-    == about(call.channels[0].speaker.name, messages)
-  prove about(call.channels[1].speaker.name, messages + absences)
-    == about(call.channels[1].speaker.name, messages)
 }
 
 // Leaving messages out puts none further back, so a line that had room in an outbox still has.

@@ -168,7 +168,6 @@ pub fn Call.issue_pass(edit self, name: Name, fresh: Str) -> Text {
   side = @side_of(name) else fail Refusal.callers_only
   pass: Text = @passes[side] else fresh
   @passes[side] = pass
-  proof follows_with_notices(self, [])
   pass
 }
 
@@ -281,7 +280,6 @@ pub fn Call.staff(edit self, free: [Interpreter]) -> List<Message> {
     if @has_sitter(sitter) { (old self).has_sitter(sitter) or free.has(sitter) }
   }
 
-  proof follows_with_notices(self, [])
   var staffed = copy self
   first = staffed.staff_side(0, @seated(), free)
   if @phase is :waiting and staffed.channels[0].has_empty_seat() { return [] }

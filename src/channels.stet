@@ -235,8 +235,6 @@ fn Channel.line_ids(self, after: Int, through: Int) -> List<LineId> {
   claim every i, id in result { @owns(id) and id.number == after + i + 1 }
   claim every number: Int {
     if after < number <= through { result.has(@line_id(number)) }
-  } by {
-    prove result[number - after - 1] == @line_id(number)
   }
 
   List.filled_by(through - after, i => @line_id(after + i + 1))

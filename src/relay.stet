@@ -209,11 +209,7 @@ fn free_names(edit state: State, names: [Name]) {
   claim state.has_lost_just(old state, names) and identical(state.calls, old state.calls)
   claim every name in names { state.outboxes.waiting(name) == [] }
 
-  for at, name in names {
-    invariant state.has_lost_just(old state, names[..at])
-      and identical(state.calls, old state.calls)
-    invariant every done in names[..at] { state.outboxes.waiting(done) == [] }
-
+  for name in names {
     state.people.remove(name)
     state.discard_notices(name)
   }

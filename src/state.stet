@@ -186,9 +186,6 @@ pub fn State.save_call(edit self, take call: Call, messages: [Message]) {
   @calls.put(call.number, call)
   @outboxes.post(call.worth_posting(messages))
   proof saving_keeps_valid(self, old self, call)
-  prove every message in messages {
-    if message.notice is :line(_, _) { call.worth_posting(messages).has(message) }
-  }
 }
 
 // Keeps the name and the place of a caller whose connection has ended.

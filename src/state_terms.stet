@@ -180,10 +180,6 @@ proof fn untouched_call_agrees(state: State, was: State, call: Call, leaver: Nam
   }
 
   claim state.agrees_with(call, none)
-
-  prove every sitter: Interpreter {
-    if call.has_sitter(sitter) { call.has_member(sitter.name) }
-  }
 }
 
 // For a change to one call, which keeps its callers, and to nobody who isn't on it.
@@ -210,10 +206,6 @@ proof fn one_call_keeps_valid(state: State, was: State, call: Call, leaver: Name
     if state.calls.row(number) is some(other) { state.agrees_with(other, none) }
   } by {
     if number != call.number and state.calls.row(number) is some(other) {
-      prove every name: Name {
-        not (other.has_member(name) and (call.has_caller(name) or name == leaver))
-      }
-
       untouched_call_agrees(state, was, other, leaver)
     }
   }
