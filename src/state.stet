@@ -113,10 +113,11 @@ pub fn State.call_of(self, name: Name) -> Call? {
   call
 }
 
-pub fn State.link_of(self, name: Name) -> Link? { @people.get(name)?.link }
-
+// This runs several times for each request, so it copies nothing.
 pub fn State.is_held_by(self, name: Name, session: Str) -> Bool {
-  @link_of(name) == :connected(session)
+  claim result == (@link_of(name) is some(:connected(holder)) and holder == session)
+
+  @people.read(name, person => person.link is :connected(id) and id == session) else false
 }
 
 pub fn State.check_session(self, name: Name, session: Str) {

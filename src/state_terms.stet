@@ -26,6 +26,8 @@ pub spec fn State.has_separate_calls(self) -> Bool {
 
 pub spec fn State.role_of(self, name: Name) -> Role? { @people.row(name)?.role }
 
+pub spec fn State.link_of(self, name: Name) -> Link? { @people.row(name)?.link }
+
 pub spec fn State.is_free_caller(self, name: Name) -> Bool {
   @role_of(name) is some(:caller(_)) and @is_free(name)
 }
