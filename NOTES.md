@@ -70,7 +70,7 @@ An interpreter's *next line* in a direction is the oldest that they haven't tran
   translated again. If the call ends, it's `UNDELIVERED`.
 - However the call ends, both passes stop working, and an away caller's name is free.
 - `REJOIN` also works while the old connection is open. That one gets `BYE replaced`, nothing that it
-  sends afterward counts, and nobody gets `AWAY` or `BACK`.
+  sends afterward counts, and nobody gets `AWAY` or `BACK`. A list that it's being sent stops early.
 - The lines that are sent on a `REJOIN` don't count among the 1,000 notices that somebody can be behind.
   They're all sent, even if the call ends meanwhile.
 - An explanation that was still waiting to be sent when a connection ended, or was replaced, counts as

@@ -2,7 +2,8 @@
 
 A TCP line relay that connects two callers through one or two live interpreters. It finds the
 shortest free chain for each direction of a call, passes numbered lines along it, sends questions
-backward, replaces an interpreter who leaves, and keeps every stage of every line on disk.
+backward, replaces an interpreter who leaves, lets a caller whose connection drops come back, and
+keeps every stage of every line on disk.
 
     stet build
     tmp/main --listen 127.0.0.1:7000 --data data
@@ -62,8 +63,9 @@ replies. A refused request changes nothing, except that after `ERR unsure` it ma
 
 | Request | From | What it does |
 |-|-|-|
-| `CALLER name language` | anyone | Dials in as a caller. This or the next has to be the first line |
+| `CALLER name language` | anyone | Dials in as a caller. The first line has to be this or one of the next two |
 | `INTERPRETER name en>fr …` | anyone | Dials in and offers those directions |
+| `REJOIN pass N` | anyone with the pass | Takes that caller's place again (see Coming back) |
 | `CALL name` | a caller | Rings another caller |
 | `ANSWER name` | a caller | Answers. The call holds no interpreter until both directions can have a chain |
 | `HANGUP` | a caller | Ends, cancels or declines the call at once |
@@ -71,10 +73,11 @@ replies. A refused request changes nothing, except that after `ERR unsure` it ma
 | `RENDER id text` | an interpreter | Translates their oldest unfinished line from that speaker |
 | `ASK id [note]` | whoever got the line | Asks the person one step back to clarify it, in the language that it came in. An interpreter who is asked can `ASK` further back |
 | `EXPLAIN id text` | whoever was asked | Answers the person one step forward, in the language that they read |
+| `PASS` | a caller on an answered call | Gets their pass, which is 32 random hex digits and the same until the call ends |
 | `SHOW id` | anyone on the call | Lists that line's entries, and then `END`. If they're off the call before the list ends, `ERR` takes its place |
 | `RECORD key` | anyone with the key | Lists the call's entries in order of time, and then `END`, even after a restart |
 | `PING` | anyone | Shows that they're there. An interpreter who sits silently on a line for five minutes is dropped, unless they're *held up*: their own question about that very line is open |
-| `QUIT` | anyone | Leaves, as closing the connection does |
+| `QUIT` | anyone | Leaves. So does closing the connection, except for a caller with a pass |
 
 | Notice | To | What it means |
 |-|-|-|
@@ -88,19 +91,52 @@ replies. A refused request changes nothing, except that after `ERR unsure` it ma
 | `DELIVERED id` | the speaker | The relay has queued the line for the listener's connection, which may yet be lost |
 | `QUESTION id [note]`, `EXPLANATION id text` | one step back, or forward | A request for clarification, and its answer |
 | `ASKED id [note]` | an interpreter | Whoever had their seat before asked this, and its explanation will come to them. To wait for it, they `ASK` too |
+| `AWAY call name`, `BACK call name` | everyone else on the call | That caller's connection has ended, or they've come back. An interpreter who joins meanwhile gets `AWAY` too |
 | `UNDELIVERED id` | both callers | The call is ending without that line |
-| `ENDED call name` | everyone on the call | That caller hung up or left |
-| `BYE reason` | anyone | The connection ends: `quit`, `shutdown`, `full`, `silent`, `too_long` or `too_slow` |
+| `ENDED call name` | everyone on the call | That caller hung up, left, or was away for three minutes |
+| `BYE reason` | anyone | The connection ends: `quit`, `replaced`, `shutdown`, `full`, `silent`, `too_long` or `too_slow` |
+
+## Coming back
+A caller with a pass is *away* once their connection ends in any way but `QUIT` or a shutdown. The
+call goes on for three minutes, and the lines that are ready for them are *held*.
+
+    ann > PASS
+    ann < OK P
+          (Ann's connection drops. She has read one of Bo's lines, and Ivo translates another.)
+    bo  < AWAY 1 ann
+    ann > REJOIN P 1
+    ann < OK 1 ann 1 1
+    ann < CONNECTED 1 bo fr KEY
+    ann < CHAIN ann en>fr:ivo
+    ann < CHAIN bo fr>en:ivo
+    ann < LINE 1/bo/2 Here they are.
+    bo  < BACK 1 ann
+    bo  < DELIVERED 1/bo/2
+
+`P` stands for the pass. After it comes N, the number of the last of the other caller's lines that
+they read, or 0. The reply is `OK call name said delivered`: how many of their own lines the relay has
+accepted, and how many of those it has delivered. Then come `CONNECTED`, the chains, `AWAY` if the
+other caller is, every line after N, the explanations that came while they were away, and the open
+questions that are theirs to explain.
+
+If their old connection is still open, it gets `BYE replaced`. A pass that doesn't work gets
+`ERR no_pass`, and an N above the number of lines delivered gets `ERR ahead`. Both close the new
+connection.
 
 ## Limits
 A name or a language is 1 to 35 letters, digits and hyphens, in any case. A text has up to 2,000
-bytes and no control characters. The relay takes 1,000 people, with 20 directions for each
+bytes and no control characters. The relay takes 1,000 connections, with 20 directions for each
 interpreter. A speaker can be 50 lines ahead of the listener, each step of a chain can have 20 open
 questions, and somebody who falls 1,000 notices behind is dropped. Until their connection has ended,
 a `SAY` or `RENDER` that's meant for them gets `ERR unreachable`.
 
 - `DELIVERED` means queued for the listener, who doesn't confirm lines. If their connection is then
-  lost, the speaker gets no `UNDELIVERED`, and the record doesn't show the loss.
+  lost and they don't come back, the speaker gets no `UNDELIVERED`, and the record doesn't show the
+  loss.
+- An explanation that a dying connection swallows isn't sent again. `SHOW` has it.
+- A `REJOIN` needs a free connection, and none is kept for an away caller, so a full relay gives it
+  `BYE full`. A replaced connection that has stopped reading keeps its own for up to a minute.
+- A pass is sent in the clear, so anyone who can read the network can take that caller's place.
 - Anyone who can reach the port can take a free name, or offer to interpret and so read a call.
 - Each interpreter who dials in starts a search for each waiting call, and all calls wait for it. With
   200 calls waiting and 350 interpreters free, 240 more at once took 3 s with ordinary offers, and 45 s
@@ -117,26 +153,42 @@ a `SAY` or `RENDER` that's meant for them gets `ERR unreachable`.
 - Nobody is on two calls. Everyone on a call is dialed in, and an interpreter is seated, and sent
   lines, only in a direction that they offered then.
 - Lines are delivered only to the listener, in the order spoken, each once and with none skipped. The
-  speaker gets `DELIVERED` for just those.
+  speaker gets `DELIVERED` for just those. A `REJOIN` has its own claims, which are below.
+- Lines are held for just those callers who are away, and none is delivered to them. A held
+  line is never sent to an interpreter again. A name is only kept for an away caller while their call
+  lasts.
 - A replacement is sent exactly the lines that are unfinished at their seat, and nobody else is sent
   any again. If the new chain goes by way of another language, or none, it starts from the originals
-  of the undelivered lines.
+  of the lines that are neither delivered nor held.
 - A notice about a line goes only to somebody who is on its call.
 - When a caller hangs up or leaves, the callers who are still dialed in are sent exactly the lines of
-  both speakers that weren't delivered, as `UNDELIVERED`.
+  both speakers that weren't delivered, held ones included, as `UNDELIVERED`.
 - The record is only added to.
 
 "Sent" and "delivered" mean posted to that person's outbox, and not that they've read it. It's proved
 that an outbox gives its notices back once and in order, until it fills. It then ends with
-`BYE too_slow`, and drops any later notice, but no line is counted as delivered to it.
+`BYE too_slow`, and drops any later notice, but no line is counted as delivered to it. An away caller
+is posted only explanations until the call ends, and a drop or a `REJOIN` leaves only those in their
+outbox.
 
-**Proved of today's requests** (src/relay.stet and src/reading.stet):
-- `CALL`, `ANSWER`, `HANGUP`, `SAY` and `RENDER` are accepted exactly when they're valid. Somebody who
-  leaves is taken off their call, and their outbox is emptied.
+**Proved of today's requests** (src/relay.stet, src/reading.stet and `State.bring_back`):
+- `CALL`, `ANSWER`, `HANGUP`, `SAY`, `RENDER` and `PASS` are accepted exactly when they're valid.
+  Somebody who leaves is taken off their call, and their outbox is emptied.
+- A caller with a pass who drops is away until three minutes from then, and anyone else has left.
+  Ending the call at that time is only tested.
+- A `REJOIN` takes a caller's place exactly when it has their pass, on a call that's still going, and N
+  isn't ahead. No other request gives a name that's held to another connection. Finding the caller from
+  the pass is only tested.
+- A connection that doesn't hold a name has no command carried out under it and takes none of its
+  notices, and its ending changes nothing.
+- A caller who comes back is told the right counts, and is owed just the lines after N that were
+  delivered or held. Their outbox repeats none, and each page of them has the next numbers. The words,
+  which come from the record, and sending every page before anything later are only tested.
 - Each `SAY`, `RENDER`, `ASK` and `EXPLAIN` that's accepted adds one entry, with its line, stage,
   author and text.
 - Somebody who isn't on a call can't `SHOW`, `RENDER`, `ASK` or `EXPLAIN` its lines, and their refusal
   depends only on whether they're on another. A whole record is read only after a lookup of its key.
+  The only other function that reads it makes those pages for a `REJOIN`.
 
 **Proved for one direction of a call** (src/chains.stet, src/channels.stet and src/questions.stet):
 - Given the available interpreters, the search finds a shortest chain whenever there is one, and a
@@ -170,6 +222,9 @@ in the record.
 - That every free interpreter is considered, which call gets them, and that it happens at once. Which
   of two equally short chains is chosen, that `ASSIGNED` and `RELEASED` are sent, and that `CHAIN`
   gets from its direction of the call to the outboxes.
+- That `AWAY`, `BACK`, a held line's `DELIVERED` and the rest of what follows a `REJOIN` get to the
+  right connections, in order, and that a pass is random.
+- That a replaced connection gets `BYE replaced` and can read no more, and which endings count as a drop.
 - That a valid `ASK` or `EXPLAIN` reaches its direction of the call, and the time limits.
 - That the store accepts a departure from a call that holds as much as one can, and a takeover of a
   direction that does.
