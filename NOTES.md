@@ -74,7 +74,8 @@ An interpreter's *next line* in a direction is the oldest that they haven't tran
 - The lines that are sent on a `REJOIN` don't count among the 1,000 notices that somebody can be behind.
   They're all sent, even if the call ends meanwhile.
 - An explanation that was still waiting to be sent when a connection ended, or was replaced, counts as
-  having come while its caller was away.
+  having come while its caller was away. So does one among the 1,000 notices of somebody who fell that
+  far behind, who may then get it twice.
 - An interpreter who joins gets `AWAY` after the notices of their seats, and once however many they take.
 - Any one word counts as a pass, so a misspelled one gets `no_pass`, as does one in upper case. An N
   above 2^56 is `malformed`, as it is in a line's id.
