@@ -1520,3 +1520,23 @@ test "a line that's translated as its listener drops and comes back arrives once
     expect send("new", "PASS") == "OK {pass}"
   })
 }
+
+// The same race with less to set up, so that more of its orders are tried.
+test "a line that's spoken as its listener drops and comes back arrives once" {
+  with_server(() => {
+    for name in ["ann", "bo"] { caller(name, "en") }
+    connect("ann", "bo")
+    pass = pass_for("ann")
+    (heard, told, _) = simulate(
+      only: [],
+      () => tasks.all(
+        () => send("new", "REJOIN {pass} 0"),
+        () => send("bo", "SAY one"),
+        () => close("ann"),
+      ),
+    )
+
+    expect "{heard}\n{receive("new")}".trim_end().lines()[2..] == ["LINE 1/bo/1 one"]
+    expect "{told}\n{receive("bo")}".count("DELIVERED 1/bo/1") == 1
+  })
+}
