@@ -1,7 +1,11 @@
 # Notes
 
 ## Open questions
-None.
+- **Should a verbatim line overtake its speaker's earlier lines?** Its ticket says that the listener
+  gets it "at once", but SPEC.md and rule 3 say that lines arrive in the order spoken. They clash while
+  an earlier line is still to be translated, and there the order is kept: `315` waits for "Ballots
+  spoiled:", and follows it at once. Overtaking would also break `REJOIN`, whose N stands for every line
+  up to it.
 
 ## Rules that must always hold
 An interpreter's *next line* in a direction is the oldest that they haven't translated there. They are
@@ -21,6 +25,8 @@ An interpreter's *next line* in a direction is the oldest that they haven't tran
    dropped, whatever else they've asked.
 9. My lines never wait on a question to an empty seat while a chain that could carry them is free.
 10. Nobody takes my place on a call without my pass, and only one connection speaks for me at a time.
+11. What I send verbatim reaches the other caller in exactly the words that the relay accepted.
+12. I'm never asked to translate a line that was sent verbatim.
 
 ## Other rules
 - A chain that works is kept, even if a shorter one becomes free.
@@ -60,6 +66,16 @@ An interpreter's *next line* in a direction is the oldest that they haven't tran
 - A restart ends every call, and only the records remain. Nobody is sent `UNDELIVERED` then.
 - Anyone is dropped who takes a minute to begin their first line, pauses that long in the middle of a
   line, or reads nothing for that long once their connection is full.
+
+## Verbatim lines
+- A verbatim line waits only for its own speaker's earlier lines, and never for an interpreter or a seat.
+  While it waits it counts among the 50, and if the call ends it's `UNDELIVERED`.
+- It's never one of an interpreter's lines, so a replacement isn't sent it, and nobody's five minutes
+  run for it.
+- Nobody can `ASK` about it while it waits, since nobody has got it. `SHOW` has it from the start.
+- Spaces before and after its text are dropped, as for `SAY`.
+- A translation and the verbatim lines that waited for it are delivered together. If that puts the
+  listener 1,000 notices behind, they're still sent all of those before `BYE too_slow`.
 
 ## Coming back
 - A caller with a pass is *away* once their connection ends in any way but `QUIT` or a shutdown. That
