@@ -76,3 +76,11 @@ pub spec fn about(speaker: Name, messages: [Message]) -> [Message] {
 pub spec fn deliver_nothing(messages: [Message]) -> Bool {
   every message in messages { message.notice is not :line(_, _) }
 }
+
+pub spec fn have_lines_first(messages: [Message]) -> Bool {
+  every at, message in messages {
+    if message.notice is :line(_, _) {
+      every earlier in 0..at { messages[earlier].notice is :line(_, _) }
+    }
+  }
+}

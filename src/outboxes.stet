@@ -1,7 +1,7 @@
 // The notices that each person has yet to be sent. Only a person's own task writes to their socket,
 // so their notices stay in order, and a slow reader delays nobody else.
 import server/store
-import ./notices { Message, Notice, deliver_nothing }
+import ./notices { Message, Notice, deliver_nothing, have_lines_first }
 import ./words { Name }
 
 const max_unsent = 1_000
@@ -12,7 +12,7 @@ pub Outboxes is store.Tables
 
 pub fn Outboxes.new() -> Outboxes { Outboxes {} }
 
-// A full outbox ends with :too_slow, which closes the connection, so nobody reads on past a gap.
+// A full outbox takes nothing more, except the rest of the lines that filled it.
 pub fn Outboxes.post(edit self, messages: [Message]) {
   proved require @has_room_for_lines(messages)
   claim @has_added(old self, messages)
@@ -38,9 +38,8 @@ fn Outboxes.add(edit self, message: Message) {
   }
 
   unsent = @notices.count_under(message.to)
-  if unsent >= max_unsent { return }
+  if unsent >= max_unsent and message.notice is not :line(_, _) { return }
   @notices.insert((message.to, unsent), message.notice)
-  if unsent + 1 == max_unsent { @notices.insert((message.to, max_unsent), :too_slow) }
 }
 
 pub fn Outboxes.is_full(self, name: Name) -> Bool {
@@ -51,16 +50,16 @@ pub fn Outboxes.is_full(self, name: Name) -> Bool {
 
 pub fn Outboxes.has_notices(self, name: Name) -> Bool { @notices.has((name, 0)) }
 
-// A full outbox stays full until its owner has left, since they won't be sent anything more.
+// A full outbox ends with :too_slow, which closes the connection, so nobody reads on past a gap. It
+// stays full until its owner has left, since they won't be sent anything more.
 pub fn Outboxes.drain(edit self, name: Name) -> List<Notice> {
-  claim result == (old self).waiting(name)
-  claim @waiting(name) == if result.size >= 1_000 { result } else { [] }
+  claim @has_given(old self, name, result)
   claim every other: Name {
     other == name or @waiting(other) == (old self).waiting(other)
   }
 
-  unsent = @unsent(name)
-  if not @is_full(name) { @clear(name) }
+  var unsent = @unsent(name)
+  if @is_full(name) { unsent.push(:too_slow) } else { @clear(name) }
   unsent
 }
 
@@ -131,10 +130,20 @@ pub spec fn Outboxes.has_added(self, was: Outboxes, messages: [Message]) -> Bool
   }
 }
 
-// Whether each line for a listener would fit, even if all the messages before it went to them too.
+// Whether these are all of somebody's notices, and then a goodbye if their outbox is full.
+pub spec fn Outboxes.has_given(self, was: Outboxes, name: Name, notices: [Notice]) -> Bool {
+  before = was.waiting(name)
+  if before.size >= 1_000 {
+    notices == before + [:too_slow] and @waiting(name) == before
+  } else {
+    notices == before and @waiting(name) == []
+  }
+}
+
+// Whether each line is for an outbox that isn't full, and follows nothing that could be left out.
 pub spec fn Outboxes.has_room_for_lines(self, messages: [Message]) -> Bool {
-  every at, message in messages {
-    if message.notice is :line(_, _) { @waiting(message.to).size + at < 1_000 }
+  have_lines_first(messages) and every message in messages {
+    if message.notice is :line(_, _) { @waiting(message.to).size < 1_000 }
   }
 }
 
@@ -149,7 +158,7 @@ pub spec fn Outboxes.has_no_lines(self, name: Name) -> Bool {
 }
 
 spec fn extended(outbox: [Notice], notices: [Notice]) -> [Notice] {
-  if outbox.size >= 1_000 { return outbox }
-  all = outbox + notices
-  if all.size < 1_000 { all } else { all[..1_000] + [:too_slow] }
+  room = max(1_000 - outbox.size, 0)
+  if notices.size <= room { return outbox + notices }
+  outbox + notices[..room] + notices[room..].filter(notice => notice is :line(_, _))
 }

@@ -1,3 +1,5 @@
+import ./words { LineId }
+
 fn endings(to: Name, count: Size) -> List<Message> {
   List.filled_by(count, call => Message { to, notice: :ended(call, "eve") })
 }
@@ -25,4 +27,16 @@ test "an outbox is full from its thousandth notice until it's cleared" {
 
   outboxes.clear("ann")
   expect not outboxes.has_notices("ann") and not outboxes.is_full("ann")
+}
+
+test "lines that are posted together all come before the goodbye, even if the first fills the outbox" {
+  var outboxes = Outboxes()
+  earlier = endings("ann", each(950, 951, 999))
+  lines = List.filled_by(50, i => {
+    Message { to: "ann", notice: :line(LineId { call: 1, speaker: "bo", number: i + 1 }, "315") }
+  })
+
+  outboxes.post(earlier)
+  outboxes.post(lines + endings("ann", 1))
+  expect outboxes.drain("ann") == (earlier + lines).map(message => message.notice) + [:too_slow]
 }

@@ -271,8 +271,7 @@ pub fn State.remove_call(edit self, call: Call, messages: [Message], by: Name) {
 }
 
 pub fn State.take_notices(edit self, name: Name) -> List<Notice> {
-  claim result == (old @outboxes).waiting(name)
-  claim @outboxes.waiting(name) == if result.size >= 1_000 { result } else { [] }
+  claim @outboxes.has_given(old @outboxes, name, result)
   claim identical(@calls, old @calls) and identical(@people, old @people)
 
   @outboxes.drain(name)
