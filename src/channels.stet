@@ -9,7 +9,8 @@ import ./words { Caller, Direction, Language, LineId, Name }
 
 const max_undelivered = 50
 
-pub data Line { number: Int, text: Text }
+// A verbatim line is sent to no interpreter. It passes each seat as soon as the line before it has.
+pub data Line { number: Int, text: Text, is_verbatim: Bool = false }
 
 pub type Channel {
   pub readonly call: Int,
@@ -24,7 +25,7 @@ pub type Channel {
   held: Size = 0,
   // The lines that aren't finished, as they were spoken.
   originals: List<Line> = [],
-  // The oldest of those, as the first of two interpreters has put them.
+  // The oldest of those, which have passed the first of two seats, as they read there.
   relayed: List<Line> = [],
   questions: List<Question> = [],
 }
@@ -93,7 +94,7 @@ pub fn Channel.language_read(self, name: Name) -> Language {
   @seats[at].direction.source
 }
 
-// The lines that have reached a seat and haven't been translated there, oldest first.
+// The lines that have reached a seat and haven't passed it, oldest first. The first isn't verbatim.
 fn Channel.unfinished(self, at: Size) -> [Line] {
   claim if at < @seats.size {
     are_numbered_after(@passed_on(at + 1), result)
@@ -122,7 +123,7 @@ pub fn Channel.awaited(self) -> List<Name> {
 // ## Passing lines along
 
 // The new line's number is what `spoken` then returns.
-pub fn Channel.say(edit self, text: Str) -> List<Message> {
+pub fn Channel.say(edit self, text: Str, is_verbatim: Bool = false) -> List<Message> {
   claim succeeds == (old @spoken() - old @delivered() < 50)
   spec added = Line { number: old @spoken() + 1, text }
 
@@ -142,18 +143,19 @@ pub fn Channel.say(edit self, text: Str) -> List<Message> {
   claim if succeeds { @follows(old self, result) and @seats == old @seats }
 
   if @held + @originals.size >= max_undelivered { fail Refusal.backlog }
-  line = Line { number: @spoken() + 1, text }
-  if @seats.is_empty() {
+  line = Line { number: @spoken() + 1, text, is_verbatim }
+  if @seats.is_empty() or (is_verbatim and @originals.is_empty()) {
     @finished += 1
-    return @deliver(line)
+    return @deliver([line])
   }
 
+  if is_verbatim and @unfinished(0).is_empty() { @relayed.push(line) }
   @originals.push(line)
   @assignments(0, [line])
 }
 
 // Takes an interpreter's translation of their oldest unfinished line. The listener couldn't be
-// given a later one yet anyway.
+// given a later one yet anyway. The verbatim lines that are right behind it go on with it.
 pub fn Channel.render(edit self, name: Name, line: Line) -> List<Message> {
   claim succeeds == any at, seat in old @seats {
     seat.holder() == name and (old self).unfinished(at).first()?.number == line.number
@@ -183,41 +185,52 @@ pub fn Channel.render(edit self, name: Name, line: Line) -> List<Message> {
 
   at = @seat_of(name) else fail Refusal.not_yours
   if @unfinished(at).first()?.number != line.number { fail Refusal.not_next }
+  passing = [line] + leading_verbatim(@unfinished(at)[1..])
   if at == 0 and @seats.size == 2 {
-    @relayed.push(line)
+    @relayed.append(passing)
     return @assignments(1, [line])
   }
 
-  _ = @originals.remove(0)
-  if at == 1 { _ = @relayed.remove(0) }
-  @finished += 1
-  @deliver(line)
+  @originals.remove_range(0, passing.size)
+  if at == 1 { @relayed.remove_range(0, passing.size) }
+  @finished += passing.size
+  @deliver(passing)
 }
 
-// Asks whoever is in a seat to translate these lines. At an empty seat, they wait.
+fn leading_verbatim(lines: [Line]) -> [Line] {
+  lines[..lines.find_where(line => not line.is_verbatim) else lines.size]
+}
+
+// Asks whoever is in a seat to translate those of these lines that need it. At an empty seat, they
+// wait.
 fn Channel.assignments(self, at: Size, lines: [Line]) -> List<Message> {
   seat = @seats[at]
   to = seat.holder() else return []
-  lines.map(line => Message {
+  lines.filter(line => not line.is_verbatim).map(line => Message {
     to,
     notice: :translate(@line_id(line.number), seat.direction, line.text),
   })
 }
 
-// Passes on the line that has just been finished.
-fn Channel.deliver(edit self, line: Line) -> List<Message> {
-  proved require @held < @finished and @held + @originals.size < max_undelivered
+// Passes on the lines that have just been finished.
+fn Channel.deliver(edit self, lines: [Line]) -> List<Message> {
+  proved require @held + lines.size <= @finished
+  proved require @held + lines.size + @originals.size <= max_undelivered
 
   if @is_listener_away {
-    @held += 1
+    @held += lines.size
     return []
   }
 
-  id = @line_id(line.number)
-  [
-    Message { to: @listener.name, notice: :line(id, line.text) },
-    Message { to: @speaker.name, notice: :delivered(id) },
-  ]
+  deliveries = lines.map(line => {
+    Message { to: @listener.name, notice: :line(@line_id(line.number), line.text) }
+  })
+
+  receipts = lines.map(line => {
+    Message { to: @speaker.name, notice: :delivered(@line_id(line.number)) }
+  })
+
+  deliveries + receipts
 }
 
 // Tells both callers which lines will never arrive, as the call ends.

@@ -217,3 +217,94 @@ test "if the asker moves to the empty seat, the middle language keeps its lines 
     "zoe: ASKED 7/ann/1",
   ]
 }
+
+// ## Verbatim lines
+
+fn Channel.spell(edit self, text: Str) -> List<Text> { shown(@say(text, is_verbatim: true)) }
+
+test "a verbatim line goes straight to the listener, whoever is in the seats" {
+  var channel = staffed_by(each<List<Str>>([], ["zoe en>fr"], ["ivo en>es", "mia es>fr"]))
+  expect channel.spell("315") == ["bo: LINE 7/ann/1 315", "ann: DELIVERED 7/ann/1"]
+  expect channel.awaited().is_empty()
+}
+
+test "a verbatim line waits for the lines before it, and for no others" {
+  var channel = staffed_by(["zoe en>fr"])
+  _ = channel.say("Spoiled:")
+  for text in ["315", "316"] { expect channel.spell(text).is_empty() }
+  _ = channel.say("Blank:")
+  expect channel.spell("12").is_empty()
+  expect channel.translate("zoe", 2, "350") fails :not_next
+
+  expect channel.translate("zoe", 1, "Nuls :") == [
+    "bo: LINE 7/ann/1 Nuls :",
+    "bo: LINE 7/ann/2 315",
+    "bo: LINE 7/ann/3 316",
+    "ann: DELIVERED 7/ann/1",
+    "ann: DELIVERED 7/ann/2",
+    "ann: DELIVERED 7/ann/3",
+  ]
+  expect channel.translate("zoe", 2, "350") fails :not_next
+  expect channel.translate("zoe", 4, "Blancs :")[..2]
+    == ["bo: LINE 7/ann/4 Blancs :", "bo: LINE 7/ann/5 12"]
+}
+
+// Mia is working on Ann's first line, and Ivo on her third. The second and fourth are verbatim.
+fn pair_with_figures() -> Channel {
+  var channel = staffed_by(["ivo en>es", "mia es>fr"])
+  _ = channel.say("one")
+  _ = channel.translate("ivo", 1, "uno")
+  expect channel.spell("2").is_empty() and channel.awaited() == ["mia"]
+  _ = channel.say("three")
+  expect channel.spell("4").is_empty()
+  channel
+}
+
+test "a verbatim line passes both of a pair unseen" {
+  var channel = pair_with_figures()
+  expect channel.translate(each("ivo", "mia"), each(2, 4), "350") fails :not_next
+  expect channel.translate("ivo", 3, "tres") == ["mia: TRANSLATE 7/ann/3 es>fr tres"]
+  expect channel.awaited() == ["mia"]
+  expect channel.translate("mia", 1, "un")[..2] == ["bo: LINE 7/ann/1 un", "bo: LINE 7/ann/2 2"]
+  expect channel.translate("mia", 3, "trois")[..2]
+    == ["bo: LINE 7/ann/3 trois", "bo: LINE 7/ann/4 4"]
+  expect channel.awaited().is_empty()
+}
+
+test "a verbatim line doesn't wait for an empty seat that the lines before it have passed" {
+  var channel = staffed_by(["ivo en>es", "mia es>fr"])
+  _ = channel.say("one")
+  _ = channel.translate("ivo", 1, "uno")
+  _ = channel.vacate("ivo")
+  _ = channel.spell("2")
+  expect channel.translate("mia", 1, "un")[..2] == ["bo: LINE 7/ann/1 un", "bo: LINE 7/ann/2 2"]
+}
+
+test "no replacement is sent a verbatim line, whichever way the chain goes" {
+  var channel = pair_with_figures()
+  for name in ["ivo", "mia"] { _ = channel.vacate(name) }
+  var alike = copy channel
+  expect alike.hire(["abe en>es", "zoe es>fr"]).filter(line => line.contains("TRANSLATE"))
+    == ["abe: TRANSLATE 7/ann/3 en>es three", "zoe: TRANSLATE 7/ann/1 es>fr uno"]
+
+  expect channel.hire(["zoe en>fr"])[1..]
+    == ["zoe: TRANSLATE 7/ann/1 en>fr one", "zoe: TRANSLATE 7/ann/3 en>fr three"]
+  expect channel.translate("zoe", 1, "un")[..2] == ["bo: LINE 7/ann/1 un", "bo: LINE 7/ann/2 2"]
+}
+
+test "verbatim lines that are waiting count among the fifty" {
+  var channel = staffed_by(["zoe en>fr"])
+  _ = channel.say("one")
+  for _ in 0..49 { _ = channel.spell("315") }
+  expect channel.say("too much", each(true, false)) fails :backlog
+  expect channel.translate("zoe", 1, "un").size == 100
+}
+
+test "a verbatim line can be asked about once it's delivered, and no sooner" {
+  var channel = pair_with_figures()
+  (asker, asked) = each(("bo", "mia"), ("mia", "ivo"), ("ivo", "ann"))
+  expect channel.ask(asker, 2, "") fails :not_yours
+  _ = channel.translate("mia", 1, "un")
+  expect shown(channel.ask(asker, 2, "")) == ["{asked}: QUESTION 7/ann/2"]
+  expect channel.ask(asker, 4, "") fails :not_yours
+}

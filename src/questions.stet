@@ -46,6 +46,11 @@ pub fn Channel.ask(edit self, name: Name, number: Int, note: Str) -> List<Messag
   language = @language_read(name)
   if not (1 <= number <= @last_line_in(language)) { fail Refusal.not_yours }
 
+  // Nobody has got a verbatim line that's still waiting for its turn.
+  if number > @finished and @originals[number - @finished - 1].is_verbatim {
+    fail Refusal.not_yours
+  }
+
   question = Question { number, language, note }
   if @find_question(number, language) is some(at) {
     if not @questions[at].is_inherited { fail Refusal.already_asked }
