@@ -70,6 +70,7 @@ replies. A refused request changes nothing, except that after `ERR unsure` it ma
 | `ANSWER name` | a caller | Answers. The call holds no interpreter until both directions can have a chain |
 | `HANGUP` | a caller | Ends, cancels or declines the call at once |
 | `SAY text` | a caller | Speaks a line, which waits if the chain has an empty seat |
+| `VERBATIM text` | a caller | Speaks a line that no interpreter is sent (see Figures and names) |
 | `RENDER id text` | an interpreter | Translates their oldest unfinished line from that speaker |
 | `ASK id [note]` | whoever got the line | Asks the person one step back to clarify it, in the language that it came in. An interpreter who is asked can `ASK` further back |
 | `EXPLAIN id text` | whoever was asked | Answers the person one step forward, in the language that they read |
@@ -87,7 +88,7 @@ replies. A refused request changes nothing, except that after `ERR unsure` it ma
 | `ASSIGNED call speaker en>es` | an interpreter | They have a seat. Its unfinished lines and open questions follow |
 | `RELEASED call speaker` | an interpreter | That seat is no longer needed, and any lines that they had there are no longer theirs |
 | `TRANSLATE id en>es text` | an interpreter | A line to translate |
-| `LINE id text` | the listener | A line, in their language |
+| `LINE id text` | the listener | A line, in their language unless it was sent verbatim |
 | `DELIVERED id` | the speaker | The relay has queued the line for the listener's connection, which may yet be lost |
 | `QUESTION id [note]`, `EXPLANATION id text` | one step back, or forward | A request for clarification, and its answer |
 | `ASKED id [note]` | an interpreter | Whoever had their seat before asked this, and its explanation will come to them. To wait for it, they `ASK` too |
@@ -95,6 +96,19 @@ replies. A refused request changes nothing, except that after `ERR unsure` it ma
 | `UNDELIVERED id` | both callers | The call is ending without that line |
 | `ENDED call name` | everyone on the call | That caller hung up, left, or was away for three minutes |
 | `BYE reason` | anyone | The connection ends: `quit`, `replaced`, `shutdown`, `full`, `silent`, `too_long` or `too_slow` |
+
+## Figures and names
+A count, a station's code or a name needs no translating, so `VERBATIM` sends it just as it was typed.
+
+    ann > VERBATIM PS-0417/B
+    ann < OK 1/ann/2
+    bo  < LINE 1/ann/2 PS-0417/B
+    ann < DELIVERED 1/ann/2
+
+It's accepted or refused as `SAY` is, and needs no interpreter in any seat. But it never overtakes:
+if an earlier line of that speaker is still to be translated, it waits, and follows that one at once.
+Its entry in the record has the stage `verbatim` in place of `said`. Otherwise it's a line like any
+other, which is held for an away caller, and can be asked about along the chain once it's delivered.
 
 ## Coming back
 A caller with a pass is *away* once their connection ends in any way but `QUIT` or a shutdown. The
@@ -128,7 +142,7 @@ A name or a language is 1 to 35 letters, digits and hyphens, in any case. A text
 bytes and no control characters. The relay takes 1,000 connections, with 20 directions for each
 interpreter. A speaker can be 50 lines ahead of the listener, each step of a chain can have 20 open
 questions, and somebody who falls 1,000 notices behind is dropped. Until their connection has ended,
-a `SAY` or `RENDER` that's meant for them gets `ERR unreachable`.
+a `SAY`, `VERBATIM` or `RENDER` that's meant for them gets `ERR unreachable`.
 
 - `DELIVERED` means queued for the listener, who doesn't confirm lines. If their connection is then
   lost and they don't come back, the speaker gets no `UNDELIVERED`, and the record doesn't show the

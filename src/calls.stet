@@ -79,7 +79,7 @@ pub fn Call.farewells(self, by: Name) -> List<Message> {
 // ## Lines
 
 // Returns the new line's id, too.
-pub fn Call.say(edit self, name: Name, text: Str) -> (LineId, List<Message>) {
+pub fn Call.say(edit self, name: Name, text: Str, is_verbatim: Bool) -> (LineId, List<Message>) {
   claim succeeds == (old self).may_say(name)
   claim if succeeds { @follows(old self, result.1) and @has_same_seats(old self) }
   claim if succeeds {
@@ -91,7 +91,7 @@ pub fn Call.say(edit self, name: Name, text: Str) -> (LineId, List<Message>) {
   if @phase is :ringing { fail Refusal.no_call }
   side = @side_of(name) else fail Refusal.callers_only
   edit channel = @channels[side]
-  messages = channel.say(text)
+  messages = channel.say(text, is_verbatim)
   id = channel.line_id(channel.spoken())
   proof follows_on_one_side(self, old self, side, messages)
   (id, messages)

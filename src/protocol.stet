@@ -17,6 +17,7 @@ pub type Command =
   | answer(Name)
   | hang_up
   | say(Text)
+  | verbatim(Text)
   | render(id: LineId, text: Text)
   | ask(id: LineId, note: Text)
   | explain(id: LineId, text: Text)
@@ -26,7 +27,7 @@ pub type Command =
 pub spec fn Command.line_id(self) -> LineId? {
   match self {
     :render(id, _) | :ask(id, _) | :explain(id, _) => id
-    :call(_) | :answer(_) | :hang_up | :say(_) | :pass => none
+    :call(_) | :answer(_) | :hang_up | :say(_) | :verbatim(_) | :pass => none
   }
 }
 
@@ -63,6 +64,7 @@ pub fn parse_request(line: [u8]) -> Request {
     "ANSWER" => :command(:answer(parse_name(rest)))
     "HANGUP" => without_arguments(rest, :command(:hang_up))
     "SAY" => :command(:say(parse_text(rest)))
+    "VERBATIM" => :command(:verbatim(parse_text(rest)))
     "RENDER" => :command(:render(parse_line_id(word), parse_text(text)))
     "ASK" =>
       :command(:ask(parse_line_id(word), if text.is_empty() { "" } else { parse_text(text) }))

@@ -71,6 +71,7 @@ test "a real line of every kind is read" {
   expect parse_request("ANSWER ann") == :command(:answer("ann"))
   expect parse_request("HANGUP") == :command(:hang_up)
   expect parse_request("SAY May I see them?") == :command(:say("May I see them?"))
+  expect parse_request("VERBATIM PS-0417/B") == :command(:verbatim("PS-0417/B"))
   expect parse_request("RENDER 1/ann/12 Scellée ?") == :command(:render(id, "Scellée ?"))
   expect parse_request("ASK 1/ann/12") == :command(:ask(id, ""))
   expect parse_request("ASK 1/ann/12 Which?") == :command(:ask(id, "Which?"))
@@ -82,10 +83,11 @@ test "a real line of every kind is read" {
 }
 
 test "no text that's accepted could pass for a notice of its own" (words: Text, tail: List<u8>) {
-  verb = each("SAY", "RENDER 1/ann/1", "ASK 1/ann/1", "EXPLAIN 1/ann/1")
+  verb = each("SAY", "VERBATIM", "RENDER 1/ann/1", "ASK 1/ann/1", "EXPLAIN 1/ann/1")
   request = parse_request(concat(["{verb} {words}", tail])) catch _ { return }
   text = match request {
-    :command(:say(text) | :render(_, text) | :ask(_, text) | :explain(_, text)) => text
+    :command(:say(text) | :verbatim(text) | :render(_, text) | :ask(_, text) | :explain(_, text)) =>
+      text
     else => panic("the text changed the request")
   }
 

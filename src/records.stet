@@ -7,7 +7,7 @@ pub const page_size = 100
 // Whoever has the `key` may read the call's record.
 pub data Heading { key: Text, dialer: Caller, dialed: Caller }
 
-pub type Stage = said | rendered | asked | explained
+pub type Stage = said | rendered | asked | explained | verbatim
 
 pub data Entry {
   line: LineId,
@@ -72,10 +72,12 @@ pub fn Records.page(self, selection: Selection, last: EntryKey?) -> List<(EntryK
   }
 }
 
-// A line as it was first put in this language, by its speaker or an interpreter.
+// A line as it was first put in this language, by its speaker or an interpreter. A verbatim line
+// reads the same in every language.
 pub fn Records.wording(self, id: LineId, language: Language) -> Text? {
   for row in @entries.all_with_key(it => it.line, line_key(id)) {
     entry = row.value()
+    if entry.stage is :verbatim { return entry.text }
     if entry.stage is :said | :rendered and entry.language == language { return entry.text }
   }
 
@@ -125,7 +127,7 @@ pub fn Records.ties_new_entries_to_originals(self, before: Records) -> Bool {
     entry => entry.line,
     id => {
       earliest = @entries.all_with_key(it => it.line, line_key(id)).limit(1).values()
-      earliest is [original] and original.stage is :said and original.by == id.speaker
+      earliest is [original] and original.stage is :said | :verbatim and original.by == id.speaker
     },
   )
 }

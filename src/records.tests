@@ -26,3 +26,8 @@ test "a translation needs an original by its speaker" {
   expect not is_allowed(records => records.add(entry(2, :rendered, "ivo")))
   expect not is_allowed(records => records.add(entry(2, :said, "ivo")))
 }
+
+test "a verbatim entry is an original, if it's by its speaker" {
+  expect is_allowed(records => records.add(entry(2, :verbatim, "ann")))
+  expect not is_allowed(records => records.add(entry(2, :verbatim, "ivo")))
+}

@@ -116,6 +116,7 @@ pub fn run(edit state: State, name: Name, session: Str, command: Command, now: M
     :answer(dialer) => answer(edit state, name, dialer)
     :hang_up => hang_up(edit state, name)
     :say(text) => return "OK {say(edit state, name, text, now).text()}"
+    :verbatim(text) => return "OK {say(edit state, name, text, now, is_verbatim: true).text()}"
     :render(id, text) => render(edit state, name, id, text, now)
     :ask(id, note) => ask(edit state, name, id, note, now)
     :explain(id, text) => explain(edit state, name, id, text, now)
@@ -232,7 +233,7 @@ fn issue_pass(edit state: State, name: Name) -> Text {
   pass
 }
 
-fn say(edit state: State, name: Name, text: Str, now: Moment) -> LineId {
+fn say(edit state: State, name: Name, text: Str, now: Moment, is_verbatim: Bool = false) -> LineId {
   claim if (old state).is_valid() { state.is_valid() }
   claim if (old state).is_valid() {
     succeeds == any number: Int {
@@ -243,13 +244,19 @@ fn say(edit state: State, name: Name, text: Str, now: Moment) -> LineId {
   }
 
   claim if succeeds {
-    state.records.has_added(old state.records, result, :said, name, text)
+    state.records.has_added(
+      old state.records,
+      result,
+      if is_verbatim { :verbatim } else { :said },
+      name,
+      text,
+    )
   }
 
   var call = state.call_of(name) else fail Refusal.no_call
-  (id, messages) = call.say(name, text)
+  (id, messages) = call.say(name, text, is_verbatim)
   check_listener(state, call, id)
-  state.records.add(entry(call, id, :said, name, text, now))
+  state.records.add(entry(call, id, if is_verbatim { :verbatim } else { :said }, name, text, now))
   state.save_call(call, messages)
   id
 }
@@ -315,7 +322,7 @@ fn explain(edit state: State, name: Name, id: LineId, text: Str, now: Moment) {
 fn entry(call: Call, line: LineId, stage: Stage, by: Name, text: Str, time: Moment) -> Entry {
   channel = call.channel_carrying(line)
   language = match stage {
-    :said | :rendered | :explained => channel.language_written(by)
+    :said | :verbatim | :rendered | :explained => channel.language_written(by)
     :asked => channel.language_read(by)
   }
 

@@ -758,3 +758,28 @@ test "however much happens while a caller is away, their explanation and their l
   expect reading.missed_lines(state, catch_up.missed, 0) == [:line(second, "two")]
   expect state.take_notices("ann") == [:explanation(first, "one box")]
 }
+
+test "a translation that fills its listener's outbox still brings the verbatim lines behind it" {
+  var state = State()
+  offers = fixtures.interpreter("ivo en>fr fr>en").offers
+  dial_in(edit state, Greeting { name: "ivo", role: :interpreter(offers) }, "ivo")
+  dial_in(edit state, Greeting { name: "ann", role: :caller("en") }, "ann")
+  dial_in(edit state, Greeting { name: "bo", role: :caller("fr") }, "bo")
+  _ = dial(edit state, "ann", "bo")
+  answer(edit state, "bo", "ann")
+  _ = state.take_notices("bo")
+
+  now = Moment.epoch()
+  for _ in 0..999 {
+    _ = say(edit state, "ann", "315", now, is_verbatim: true)
+    _ = state.take_notices("ann")
+  }
+
+  id = say(edit state, "ann", "more", now)
+  behind = List.filled_by(49, _ => say(edit state, "ann", "316", now, is_verbatim: true))
+  render(edit state, "ivo", id, "encore", now)
+  expect state.take_notices("ann") == ([id] + behind).map(each => Notice.delivered(each))
+  expect state.take_notices("bo")[999..]
+    == [Notice.line(id, "encore")] + behind.map(each => Notice.line(each, "316")) + [:too_slow]
+  expect say(edit state, "ann", "317", now, is_verbatim: true) fails :unreachable
+}
