@@ -27,6 +27,8 @@ data Stream {
   desks: List<Desk> = [],
   // For each line, what was said and then each translation of it.
   wordings: List<List<(Language, Text)>> = [],
+  // The numbers of the lines that were sent verbatim.
+  verbatim: Set<Int> = Set(),
   heard: Int = 0,
   // How many more are ready for a listener who is away.
   held: Int = 0,
@@ -99,6 +101,7 @@ fn Stream.writer_of(self, language: Language) -> Name? {
 
 fn Stream.has_reached(self, number: Int, language: Language) -> Bool {
   if not (1 <= number <= @wordings.size) { return false }
+  if @verbatim.has(number) { return number <= @heard + @held }
   number <= @heard + @held
     or language == @direction.source
     or @finished.has((number, Direction { ..@direction, target: language }.text()))
@@ -347,9 +350,10 @@ fn Observer.end_call_of(edit self, by: Name) {
   @pairings.retain(pairing => pairing.call != call)
 }
 
-fn Observer.speak(edit self, name: Name, text: Str) {
-  if @away.has(name) { return @expect_no_voice(name, :say(text)) }
-  reply = @attempt(name, :say(text))
+fn Observer.speak(edit self, name: Name, text: Str, is_verbatim: Bool = false) {
+  command: Command = if is_verbatim { :verbatim(text) } else { :say(text) }
+  if @away.has(name) { return @expect_no_voice(name, command) }
+  reply = @attempt(name, command)
   edit stream = @streams.get(name) else {
     expect reply is none
     return
@@ -361,8 +365,10 @@ fn Observer.speak(edit self, name: Name, text: Str) {
   expect reply == "OK {stream.call}/{name}/{stream.wordings.size}"
   id = stream.id(stream.wordings.size)
   direction = copy stream.direction
-  if direction.source == direction.target { @finish(id) }
-  @note(id, :said, name, direction.source, text)
+  if is_verbatim { stream.verbatim.add(id.number) }
+  is_next = id.number == stream.heard + stream.held + 1
+  if direction.source == direction.target or (is_verbatim and is_next) { @finish(id) }
+  @note(id, if is_verbatim { :verbatim } else { :said }, name, direction.source, text)
 }
 
 fn Observer.translate(edit self, name: Name, id: LineId, text: Str) {
@@ -386,6 +392,9 @@ fn Observer.finish(edit self, id: LineId) {
   } else {
     @owe(id.speaker, :delivered(id))
   }
+
+  next = LineId { ..id, number: id.number + 1 }
+  if @streams[id.speaker].verbatim.has(next.number) { @finish(next) }
 }
 
 fn Observer.question(edit self, name: Name, id: LineId, note: Str) {
@@ -499,6 +508,7 @@ fn Observer.observe(edit self, name: Name, notice: Notice) {
       expect stream.call == id.call and stream.latest(id.number, direction.source) == text
       expect not stream.finished.has((id.number, direction.text()))  // Rule 4: not too much
       expect id.number > stream.heard + stream.held
+      expect not stream.verbatim.has(id.number)  // Rule 12
 
       edit desk = stream.desks.first_where(desk => desk.name == name) else panic("no such seat")
       expect desk.direction == direction
@@ -527,6 +537,7 @@ fn Observer.observe(edit self, name: Name, notice: Notice) {
 }
 
 fn Stream.latest(self, number: Int, wanted: Language) -> Text? {
+  if @verbatim.has(number) { return @wordings[number - 1][0].1 }  // Rule 11
   (try @wordings[number - 1].last_where(((language, _)) => language == wanted)).1
 }
 
@@ -597,12 +608,17 @@ fn Observer.check_rules(self, before: Observer) {
   }
 
   for speaker, stream in @streams {
+    // A verbatim line waits for nothing but the lines before it.
+    ready = stream.heard + stream.held
+    expect not stream.verbatim.has(ready + 1)
+
     available = @available_to(stream.call)
     if stream.is_staffed() {
-      // Rule 4, not too little: each line that isn't finished is with exactly one interpreter.
+      // Rule 4, not too little: each line that's still to be translated is with exactly one
+      // interpreter.
       at_desks = stream.desks.flat_map(desk => desk.lines.map(((number, _)) => number))
-      ready = stream.heard + stream.held
-      expect at_desks.sorted() == List.filled_by(stream.wordings.size - ready, i => ready + i + 1)
+      unfinished = List.filled_by(stream.wordings.size - ready, i => ready + i + 1)
+      expect at_desks.sorted() == unfinished.filter(number => not stream.verbatim.has(number))
     } else if stream.has_begun or @streams[stream.listener].has_begun {
       // Nobody waits while a chain is free.
       if stream.is_idle() or stream.is_stranded() {
@@ -690,6 +706,25 @@ test "the rules hold while callers keep dropping and coming back" {
       0 => observer.strain_a_connection(edit rng, "session {step}")
       1 => observer.strain_a_listener(edit rng, text)
       2 => observer.strain_a_pair(edit rng, text)
+      else => observer.step(edit rng, text)
+    }
+
+    observer.read_notices()
+    observer.check_rules(before)
+  }
+
+  observer.check_records()
+}
+
+test "the rules hold while callers send some of their lines verbatim" {
+  var rng = random.new(each(0..40)), observer = Observer {}
+  for step in 0..1_300 {
+    before = copy observer
+    text = "text {step}"
+    match rng.below(16) {
+      0 => observer.strain_a_connection(edit rng, "session {step}")
+      1..=3 => observer.strain_a_pair(edit rng, text)
+      4 | 5 => observer.speak(caller_names[rng.below(caller_names.size)], text, is_verbatim: true)
       else => observer.step(edit rng, text)
     }
 
