@@ -117,7 +117,8 @@ def request(client, verb, call, speaker, numbers):
     """Sends the longest text for each of these lines, and skips any notices before the reply."""
     text = longest_text("")
     for n in numbers:
-        client.send(f"SAY {text}" if verb == "SAY" else f"{verb} {call}/{speaker}/{n} {text}")
+        is_new_line = verb in ("SAY", "VERBATIM")
+        client.send(f"{verb} {text}" if is_new_line else f"{verb} {call}/{speaker}/{n} {text}")
         while not (reply := client.read()).startswith(("OK", "ERR")):
             assert reply, "the connection closed"
         assert reply.startswith("OK"), reply
@@ -336,6 +337,40 @@ def come_back_all_at_once(_server):
         dialed.expect(f"BACK {call} a-{i}", f"DELIVERED {call}/b-{i}/1")
 
 
+def release_the_most_verbatim_lines(_server):
+    """One RENDER delivers all that can wait behind it, and lets another chain take over."""
+    ivo = dial_in("INTERPRETER", "ivo", "en>es es>en")
+    mia = dial_in("INTERPRETER", "mia", "es>fr fr>es")
+    ann, bo, call, _ = connect("ann", "en", "bo", "fr")
+    bo_pass = get_pass(bo)
+    text = longest_text("")
+
+    asked, first, behind = range(1, 21), 21, range(22, 71)
+    for client, verb in [(ann, "VERBATIM"), (bo, "ASK"), (mia, "ASK"), (ivo, "ASK")]:
+        request(client, verb, call, "ann", asked)
+    request(ann, "SAY", call, "ann", [first])
+    request(ann, "VERBATIM", call, "ann", behind)
+    request(ivo, "RENDER", call, "ann", [first])
+    zoe = dial_in("INTERPRETER", "zoe", "en>fr")
+    ivo.close()
+    for caller in (ann, bo):
+        caller.expect("CHAIN ann en>es:? es>fr:mia", "CHAIN bo fr>es:mia es>en:?")
+
+    began = time.monotonic()
+    request(mia, "RENDER", call, "ann", [first])
+    bo.expect(*(f"LINE {call}/ann/{n} {text}" for n in (first, *behind)))
+    ann.expect(*(f"DELIVERED {call}/ann/{n}" for n in (first, *behind)))
+    zoe.expect(f"ASSIGNED {call} ann en>fr")
+    for kind in ("QUESTION", "ASKED"):
+        zoe.expect(*(f"{kind} {call}/ann/{n} {text}" for n in asked))
+    print(f"the largest release: {time.monotonic() - began:.2f} s")
+
+    bo = rejoin(bo_pass, 0)
+    bo.expect(f"OK {call} bo 0 0")
+    assert [bo.read().split()[0] for _ in range(3)] == ["CONNECTED", "CHAIN", "CHAIN"]
+    bo.expect(*(f"LINE {call}/ann/{n} {text}" for n in range(1, behind.stop)))
+
+
 def shut_down_cleanly(server):
     ann = dial_in("CALLER", "ann", "en")
     server.terminate()
@@ -355,6 +390,7 @@ def main():
         drop_a_listener_who_stops_reading,
         come_back_to_a_long_call,
         come_back_all_at_once,
+        release_the_most_verbatim_lines,
         shut_down_cleanly,
     ):
         began = time.monotonic()
