@@ -103,11 +103,11 @@ pub spec fn Call.may_send(self, message: Message) -> Bool {
   }
 }
 
-// Whether any line that these messages deliver comes first, and goes to this speaker's listener.
+// Whether the lines that these messages deliver come first, and go to this speaker's listener.
 pub spec fn Call.delivers_first(self, messages: [Message], speaker: Name) -> Bool {
-  every at, message in messages {
+  have_lines_first(messages) and every message in messages {
     if message.notice is :line(_, _) {
-      at == 0 and every channel in @channels {
+      every channel in @channels {
         channel.speaker.name != speaker or message.to == channel.listener.name
       }
     }
@@ -198,10 +198,10 @@ proof fn follows_with_absences(call: Call, was: Call, messages: [Message], absen
   prove about(call.channels[1].speaker.name, absences) == []
 }
 
-// Leaving messages out puts none further back, so a line that had room in an outbox still has.
+// Leaving messages out puts nothing before a line, so one that had room in an outbox still has.
 proof fn posting_delays_nothing(call: Call, messages: [Message]) {
   spec kept = messages.filter(message => call.should_post(message))
-  claim every at, message in kept { messages[at..].has(message) }
+  claim if have_lines_first(messages) { have_lines_first(kept) }
 
   if messages.size > 0 { posting_delays_nothing(call, messages[..messages.size - 1]) }
 }

@@ -3,7 +3,7 @@ part call_terms
 
 import ./chains { Interpreter }
 import ./channels { Channel, Line, Missed }
-import ./notices { Message, Notice, about, deliver_nothing }
+import ./notices { Message, Notice, about, deliver_nothing, have_lines_first }
 import ./refusal { Refusal }
 import ./words { Caller, Direction, LineId, Name }
 
@@ -87,6 +87,11 @@ pub fn Call.say(edit self, name: Name, text: Str, is_verbatim: Bool) -> (LineId,
   }
 
   claim if succeeds { @delivers_first(result.1, name) }
+  claim if succeeds and is_verbatim {
+    every channel in @channels {
+      channel.speaker.name != name or channel.carries_verbatim(result.0.number, text, result.1)
+    }
+  }
 
   if @phase is :ringing { fail Refusal.no_call }
   side = @side_of(name) else fail Refusal.callers_only
@@ -185,7 +190,7 @@ pub fn Call.away_callers(self) -> List<Name> {
 // Leaves out what an away caller has no use for, so that their outbox never fills.
 pub fn Call.worth_posting(self, messages: [Message]) -> List<Message> {
   claim result == messages.filter(message => @should_post(message))
-  claim every at, message in result { messages[at..].has(message) } by {
+  claim if have_lines_first(messages) { have_lines_first(result) } by {
     posting_delays_nothing(self, messages)
   }
 

@@ -5,6 +5,10 @@ spec fn are_numbered_after(last: Int, lines: [Line]) -> Bool {
   every i, line in lines { line.number == last + i + 1 }
 }
 
+spec fn begins_with_work(lines: [Line]) -> Bool { lines.size == 0 or not lines[0].is_verbatim }
+
+spec fn to_translate(lines: [Line]) -> [Line] { lines.filter(line => not line.is_verbatim) }
+
 // The lines that these messages deliver to anyone.
 spec fn heard(messages: [Message]) -> [Line] {
   messages.filter_map(message => {
@@ -55,6 +59,35 @@ spec fn Channel.passed_on(self, place: Int) -> Int {
   @finished + if place == 0 { @originals.size } else { @relayed.size }
 }
 
+// The lines that a seat's interpreter has yet to translate.
+spec fn Channel.work_at(self, at: Size) -> [Line] { to_translate(@unfinished(at)) }
+
+// The lines that have passed a seat since `was`, after the first.
+spec fn Channel.followers(self, was: Channel, at: Size) -> [Line] {
+  was.unfinished(at)[1..@passed_on(at + 1) - was.passed_on(at + 1)]
+}
+
+// Whether this is a line that isn't finished, and wasn't sent verbatim.
+spec fn Channel.needs_translating(self, number: Int) -> Bool {
+  @finished < number <= @finished + @originals.size
+    and not @originals[number - @finished - 1].is_verbatim
+}
+
+// Whether this line is finished, or is waiting its turn as a verbatim one with just these words.
+pub spec fn Channel.keeps_verbatim(self, number: Int, text: Str) -> Bool {
+  number <= @finished
+    or (number <= @finished + @originals.size
+      and @originals[number - @finished - 1].is_verbatim
+      and @originals[number - @finished - 1].text == text)
+}
+
+// The same, and if it has been delivered, these messages give the listener just those words.
+pub spec fn Channel.carries_verbatim(self, number: Int, text: Str, messages: [Message]) -> Bool {
+  @keeps_verbatim(number, text)
+    and (@delivered() < number
+      or messages.has(Message { to: @listener.name, notice: :line(@line_id(number), text) }))
+}
+
 spec fn Channel.is_caller(self, name: Name) -> Bool {
   name == @speaker.name or name == @listener.name
 }
@@ -86,7 +119,9 @@ pub spec fn Channel.may_send(self, message: Message) -> Bool {
     :line(id, _) => @owns(id) and to == @listener.name and not @is_listener_away
     :delivered(id) => @owns(id) and to == @speaker.name
     :undelivered(id) => @owns(id) and @is_caller(to)
-    :translate(id, direction, _) => @owns(id) and @works_in(to, direction)
+    :translate(id, direction, _) => {
+      @owns(id) and @works_in(to, direction) and @needs_translating(id.number)
+    }
     :question(id, _) => @owns(id) and (to == @speaker.name or @is_seated(to))
     :asked(id, _) => @owns(id) and @is_seated(to)
     :explanation(id, _) => @owns(id) and (to == @listener.name or @is_seated(to))
@@ -185,14 +220,15 @@ pub spec fn Channel.is_next_for(self, name: Name, number: Int) -> Bool {
   }
 }
 
-// Whether this line is the next to be finished, and is delivered unless its listener is away.
-spec fn Channel.delivers_or_holds(self, was: Channel, line: Line, messages: [Message]) -> Bool {
-  line.number == was.finished + 1
-    and @finished == line.number
+// Whether these lines are the next to be finished, and are delivered unless their listener is away.
+spec fn Channel.delivers_or_holds(self, was: Channel, lines: [Line], messages: [Message]) -> Bool {
+  are_numbered_after(was.finished, lines)
+    and @finished == was.finished + lines.size
     and if @is_listener_away {
       messages == [] and @delivered() == was.delivered()
     } else {
-      heard(messages) == [line] and @delivered() == line.number
+      heard(messages) == lines.map(line => Line { number: line.number, text: line.text })
+        and @delivered() == @finished
     }
 }
 
@@ -247,6 +283,7 @@ pub spec fn Channel.follows(self, was: Channel, messages: [Message]) -> Bool {
     and @is_listener_away == was.is_listener_away
     and (every message in messages { @may_send(message) })
     and @delivers_in_order(was, messages)
+    and @keeps_words(was, messages)
     and (every at in 0..@seats.size { @sends_exactly_unfinished(was, at, messages) })
 }
 
@@ -261,16 +298,23 @@ spec fn Channel.delivers_in_order(self, was: Channel, messages: [Message]) -> Bo
     and @passed_on(0) >= was.passed_on(0)
 }
 
+// **Verbatim.** Such a line stays one, in the same words, until it's delivered in them or held.
+spec fn Channel.keeps_words(self, was: Channel, messages: [Message]) -> Bool {
+  every line in was.originals {
+    if line.is_verbatim { @carries_verbatim(line.number, line.text, messages) }
+  }
+}
+
 // **Replacement.** Whoever is in a seat has been sent its unfinished lines, once each.
 spec fn Channel.sends_exactly_unfinished(self, was: Channel, at: Int, messages: [Message]) -> Bool {
   if not (0 <= at < @seats.size) { return false }
-  work = @unfinished(at)
+  work = @work_at(at)
   sent = if @seats[at].holder() is some(name) { given_to(name, messages) } else { [] }
   if not have_same_route(@seats, was.seats) {
-    return sent == work and work == if at == 0 { was.originals } else { [] }
+    return sent == work and work == if at == 0 { to_translate(was.originals) } else { [] }
   }
 
-  before = was.unfinished(at)
+  before = was.work_at(at)
   if @seats[at].is_empty() { return before.is_prefix_of(work) }
   if @seats[at] != was.seats[at] { return sent == before and work == before }
   work == before + sent or (sent == [] and before.size > 0 and work == before[1..])
@@ -289,8 +333,18 @@ proof fn restaffing_resends_exactly(channel: Channel, was: Channel, at: Int, mes
     == if meet_in_same_language(channel.seats, was.seats) { was.relayed } else { [] }
   require if channel.seats[at].holder() is some(name) {
     given_to(name, messages)
-      == if was.seats.has(channel.seats[at]) { [] } else { channel.unfinished(at) }
+      == if was.seats.has(channel.seats[at]) { [] } else { channel.work_at(at) }
   }
 
   claim channel.sends_exactly_unfinished(was, at, messages)
+}
+
+// Of a line and the verbatim ones that pass a seat with it.
+proof fn only_the_first_is_work(lines: [Line], count: Int) {
+  require 1 <= count <= lines.size and not lines[0].is_verbatim
+  require every i in 1..count { lines[i].is_verbatim }
+  claim to_translate(lines) == [lines[0]] + to_translate(lines[count..])
+
+  prove lines == [lines[0]] + lines[1..count] + lines[count..]
+  prove to_translate(lines[1..count]) == []
 }

@@ -3,7 +3,7 @@
 part channel_terms, questions
 
 import ./chains { Interpreter, Seat }
-import ./notices { Message, Notice }
+import ./notices { Message, Notice, have_lines_first }
 import ./refusal { Refusal }
 import ./words { Caller, Direction, Language, LineId, Name }
 
@@ -54,6 +54,13 @@ pub type Channel {
   claim @relayed.size <= @originals.size and @held + @originals.size <= max_undelivered
   claim @held <= @finished and (@held == 0 or @is_listener_away)
   claim (@seats.size > 0 or @originals.is_empty()) and (@seats.size > 1 or @relayed.is_empty())
+
+  // **Verbatim.** Such a line is never next at a seat, so it only waits for an earlier one. The
+  // first of a pair doesn't change it.
+  claim begins_with_work(@originals) and begins_with_work(@originals[@relayed.size..])
+  claim every i, line in @relayed {
+    line == @originals[i] or not (line.is_verbatim or @originals[i].is_verbatim)
+  }
 
 pub fn Channel.new(call: Int, speaker: Caller, listener: Caller) -> Channel {
   proved require speaker.name != listener.name
@@ -125,12 +132,15 @@ pub fn Channel.awaited(self) -> List<Name> {
 // The new line's number is what `spoken` then returns.
 pub fn Channel.say(edit self, text: Str, is_verbatim: Bool = false) -> List<Message> {
   claim succeeds == (old @spoken() - old @delivered() < 50)
-  spec added = Line { number: old @spoken() + 1, text }
+  spec added = Line { number: old @spoken() + 1, text, is_verbatim }
 
-  // The line gets the next number. It's finished at once, or else it joins the first seat's work.
+  // The line gets the next number. It's finished at once, or else it joins the first seat's work. A
+  // verbatim one is nobody's work, and is finished at once if all the earlier ones are.
   claim if succeeds {
-    if @seats.is_empty() {
-      @delivers_or_holds(old self, added, result)
+    if @seats.is_empty() or (is_verbatim and old @finished == old @spoken()) {
+      @delivers_or_holds(old self, [added], result)
+    } else if is_verbatim {
+      result == [] and @finished == old @finished and @originals == old @originals + [added]
     } else {
       heard(result) == []
         and @finished == old @finished
@@ -140,7 +150,9 @@ pub fn Channel.say(edit self, text: Str, is_verbatim: Bool = false) -> List<Mess
     }
   }
 
+  claim if succeeds and is_verbatim { @carries_verbatim(added.number, text, result) }
   claim if succeeds { @follows(old self, result) and @seats == old @seats }
+  claim if succeeds { have_lines_first(result) }
 
   if @held + @originals.size >= max_undelivered { fail Refusal.backlog }
   line = Line { number: @spoken() + 1, text, is_verbatim }
@@ -157,6 +169,7 @@ pub fn Channel.say(edit self, text: Str, is_verbatim: Bool = false) -> List<Mess
 // Takes an interpreter's translation of their oldest unfinished line. The listener couldn't be
 // given a later one yet anyway. The verbatim lines that are right behind it go on with it.
 pub fn Channel.render(edit self, name: Name, line: Line) -> List<Message> {
+  proved require not line.is_verbatim
   claim succeeds == any at, seat in old @seats {
     seat.holder() == name and (old self).unfinished(at).first()?.number == line.number
   }
@@ -164,28 +177,32 @@ pub fn Channel.render(edit self, name: Name, line: Line) -> List<Message> {
   // The line leaves their work, and nothing else does.
   claim if succeeds {
     every at, seat in @seats {
-      if seat.holder() == name { @unfinished(at) == (old self).unfinished(at)[1..] }
+      if seat.holder() == name { @work_at(at) == (old self).work_at(at)[1..] }
     }
   }
 
   // **Order.** It's the next that the listener is due, or else it joins the second seat's work.
   claim if succeeds {
     if @seats[@seats.size - 1].holder() == name {
-      @delivers_or_holds(old self, line, result)
+      @delivers_or_holds(old self, [line] + @followers(old self, @seats.size - 1), result)
         and (@seats.size == 1 or @unfinished(0) == (old self).unfinished(0))
     } else {
       heard(result) == []
         and @finished == old @finished
-        and @unfinished(1) == (old self).unfinished(1) + [line]
+        and @unfinished(1) == (old self).unfinished(1) + [line] + @followers(old self, 0)
         and if @seats[1].holder() is some(second) { given_to(second, result) == [line] }
     }
   }
 
   claim if succeeds { @follows(old self, result) and @seats == old @seats }
+  claim if succeeds { have_lines_first(result) }
 
   at = @seat_of(name) else fail Refusal.not_yours
   if @unfinished(at).first()?.number != line.number { fail Refusal.not_next }
   passing = [line] + leading_verbatim(@unfinished(at)[1..])
+  proof only_the_first_is_work(@unfinished(at), passing.size)
+  proof only_the_first_is_work(passing, passing.size)
+  prove are_numbered_after(@passed_on(at + 1), passing)
   if at == 0 and @seats.size == 2 {
     @relayed.append(passing)
     return @assignments(1, [line])
@@ -198,6 +215,9 @@ pub fn Channel.render(edit self, name: Name, line: Line) -> List<Message> {
 }
 
 fn leading_verbatim(lines: [Line]) -> [Line] {
+  claim result.is_prefix_of(lines) and begins_with_work(lines[result.size..])
+  claim every line in result { line.is_verbatim }
+
   lines[..lines.find_where(line => not line.is_verbatim) else lines.size]
 }
 
@@ -216,6 +236,19 @@ fn Channel.assignments(self, at: Size, lines: [Line]) -> List<Message> {
 fn Channel.deliver(edit self, lines: [Line]) -> List<Message> {
   proved require @held + lines.size <= @finished
   proved require @held + lines.size + @originals.size <= max_undelivered
+  claim identical(self, Channel { ..old self, held: @held })
+  claim if @is_listener_away {
+    result == [] and @held == old @held + lines.size
+  } else {
+    heard(result) == lines.map(line => Line { number: line.number, text: line.text })
+      and confirmed(result) == lines.map(line => line.number)
+      and every line in lines {
+        result.has(Message { to: @listener.name, notice: :line(@line_id(line.number), line.text) })
+      }
+  }
+
+  claim every name: Name { given_to(name, result) == [] }
+  claim have_lines_first(result) and every message in result { @may_send(message) }
 
   if @is_listener_away {
     @held += lines.size
@@ -230,6 +263,9 @@ fn Channel.deliver(edit self, lines: [Line]) -> List<Message> {
     Message { to: @speaker.name, notice: :delivered(@line_id(line.number)) }
   })
 
+  prove heard(receipts) == [] and confirmed(deliveries) == []
+  prove heard(deliveries) == lines.map(line => Line { number: line.number, text: line.text })
+  prove confirmed(receipts) == lines.map(line => line.number)
   deliveries + receipts
 }
 
@@ -322,7 +358,7 @@ pub fn Channel.staff(edit self, candidates: [Interpreter], on_call: [Name]) -> L
   // **Replacement.** A newcomer is sent exactly their seat's unfinished lines, and others none.
   claim every at, seat in @seats {
     if seat.holder() is some(name) {
-      given_to(name, result) == if (old @seats).has(seat) { [] } else { @unfinished(at) }
+      given_to(name, result) == if (old @seats).has(seat) { [] } else { @work_at(at) }
     }
   }
 
@@ -406,8 +442,7 @@ pub fn Channel.staff(edit self, candidates: [Interpreter], on_call: [Name]) -> L
     invariant every message in messages { @may_send(message) }
     invariant every i, each in @seats {
       if each.holder() is some(name) {
-        given_to(name, messages)
-          == if i < at and not former.has(each) { @unfinished(i) } else { [] }
+        given_to(name, messages) == if i < at and not former.has(each) { @work_at(i) } else { [] }
       }
     }
 
@@ -520,7 +555,7 @@ fn refilled(seat: Seat, candidates: [Interpreter], partner: Name?) -> Seat? {
 fn Channel.briefing(self, at: Size) -> List<Message> {
   require at < @seats.size
   claim every name: Name {
-    given_to(name, result) == if @seats[at].holder() == name { @unfinished(at) } else { [] }
+    given_to(name, result) == if @seats[at].holder() == name { @work_at(at) } else { [] }
   }
 
   claim heard(result) == [] and confirmed(result) == []

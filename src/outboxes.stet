@@ -27,7 +27,10 @@ pub fn Outboxes.post(edit self, messages: [Message]) {
     invariant @has_added(old self, messages[..at])
     invariant @holds_lines(messages[..at])
 
+    spec before = self
     @add(message)
+    proof adds_one_more(self, before, old self, messages[..at], message)
+    prove messages[..at + 1] == messages[..at] + [message]
   }
 }
 
@@ -161,4 +164,37 @@ spec fn extended(outbox: [Notice], notices: [Notice]) -> [Notice] {
   room = max(1_000 - outbox.size, 0)
   if notices.size <= room { return outbox + notices }
   outbox + notices[..room] + notices[room..].filter(notice => notice is :line(_, _))
+}
+
+proof fn extends_one_at_a_time(outbox: [Notice], notices: [Notice], next: Notice) {
+  claim extended(outbox, notices + [next]) == extended(extended(outbox, notices), [next])
+
+  spec room = max(1_000 - outbox.size, 0)
+  if notices.size >= room {
+    prove (notices + [next])[..room] == notices[..room]
+    prove (notices + [next])[room..] == notices[room..] + [next]
+  }
+}
+
+proof fn adds_one_more(
+  outboxes: Outboxes,
+  before: Outboxes,
+  was: Outboxes,
+  messages: [Message],
+  next: Message,
+) {
+  require before.has_added(was, messages)
+  require every name: Name {
+    outboxes.waiting(name)
+      == if name == next.to {
+        extended(before.waiting(name), [next.notice])
+      } else {
+        before.waiting(name)
+      }
+  }
+
+  claim outboxes.has_added(was, messages + [next])
+
+  spec theirs = messages.filter(message => message.to == next.to).map(message => message.notice)
+  extends_one_at_a_time(was.waiting(next.to), theirs, next.notice)
 }

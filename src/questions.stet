@@ -21,6 +21,7 @@ pub fn Channel.ask(edit self, name: Name, number: Int, note: Str) -> List<Messag
     if @person_at(place + 1) == name {
       language = @language_after(place)
       is_allowed = 1 <= number <= @passed_on(place)
+        and (number <= @finished or @needs_translating(number))
         and if (old self).is_open(number, language) {
           not any question in old @questions {
             question.number == number

@@ -253,6 +253,8 @@ fn say(edit state: State, name: Name, text: Str, now: Moment, is_verbatim: Bool 
     )
   }
 
+  claim if succeeds and is_verbatim { state.carries_verbatim(result, text) }
+
   var call = state.call_of(name) else fail Refusal.no_call
   (id, messages) = call.say(name, text, is_verbatim)
   check_listener(state, call, id)

@@ -12,7 +12,7 @@ import ./outboxes { Outboxes }
 import ./protocol { Role }
 import ./records { Records }
 import ./refusal { Refusal }
-import ./words { Caller, Name }
+import ./words { Caller, LineId, Name }
 
 // What holds a name. A session tells its connection from any other that has had the name, or has
 // asked for it.

@@ -62,6 +62,17 @@ pub spec fn State.can_reach_listener(self, call: Call, speaker: Name) -> Bool {
   }
 }
 
+// Whether this verbatim line is waiting its turn or is in its listener's outbox, in just these
+// words, unless it's held.
+pub spec fn State.carries_verbatim(self, id: LineId, text: Str) -> Bool {
+  @calls.row(id.call) is some(call) and any channel in call.channels {
+    channel.speaker.name == id.speaker
+      and channel.keeps_verbatim(id.number, text)
+      and (channel.delivered() < id.number
+        or @outboxes.waiting(channel.listener.name).has(:line(id, text)))
+  }
+}
+
 // Everyone on the call is still dialed in, with the language or the offers that it has for them,
 // and it holds lines for just those callers who have no connection.
 spec fn State.agrees_with(self, call: Call, leaver: Name?) -> Bool {
