@@ -436,6 +436,18 @@ pub fn Channel.staff(edit self, candidates: [Interpreter], on_call: [Name]) -> L
 
   if not have_same_route(chain, @seats) { @forget_middle_language() }
   @hand_over_questions(chain.filter(seat => not @seats.has(seat)))
+  prove every question in old @questions {
+    if question.language == @speaker.language
+        or question.language == @listener.language
+        or have_same_route(chain, @seats) {
+      has_new_reader = any seat in chain {
+        not @seats.has(seat) and seat.direction.source == question.language
+      }
+
+      @questions.has(Question { ..question, is_inherited: question.is_inherited or has_new_reader })
+    }
+  }
+
   former = replace(edit @seats, chain)
   for at, seat in @seats {
     invariant heard(messages) == [] and confirmed(messages) == []

@@ -105,6 +105,12 @@ fn Channel.has_asked_about_next(self, at: Size) -> Bool {
 
 // The questions that these seats have asked pass to whoever is about to take them.
 fn Channel.hand_over_questions(edit self, seats: [Seat]) {
+  claim identical(self, Channel { ..old self, questions: @questions })
+  claim every question in old @questions {
+    is_theirs = any seat in seats { seat.direction.source == question.language }
+    @questions.has(Question { ..question, is_inherited: question.is_inherited or is_theirs })
+  }
+
   @questions = @questions.map(question => {
     is_theirs = seats.any(seat => seat.direction.source == question.language)
     Question { ..question, is_inherited: question.is_inherited or is_theirs }
