@@ -198,14 +198,6 @@ proof fn follows_with_absences(call: Call, was: Call, messages: [Message], absen
   prove about(call.channels[1].speaker.name, absences) == []
 }
 
-// Leaving messages out puts nothing before a line, so one that had room in an outbox still has.
-proof fn posting_delays_nothing(call: Call, messages: [Message]) {
-  spec kept = messages.filter(message => call.should_post(message))
-  claim if have_lines_first(messages) { have_lines_first(kept) }
-
-  if messages.size > 0 { posting_delays_nothing(call, messages[..messages.size - 1]) }
-}
-
 // The messages of a return, taken apart again.
 proof fn sorts_by_speaker(
   name: Name,

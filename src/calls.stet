@@ -190,9 +190,7 @@ pub fn Call.away_callers(self) -> List<Name> {
 // Leaves out what an away caller has no use for, so that their outbox never fills.
 pub fn Call.worth_posting(self, messages: [Message]) -> List<Message> {
   claim result == messages.filter(message => @should_post(message))
-  claim if have_lines_first(messages) { have_lines_first(result) } by {
-    posting_delays_nothing(self, messages)
-  }
+  claim if have_lines_first(messages) { have_lines_first(result) }
 
   messages.filter(message => not @is_away(message.to) or message.notice.is_kept_while_away())
 }

@@ -345,6 +345,5 @@ proof fn only_the_first_is_work(lines: [Line], count: Int) {
   require every i in 1..count { lines[i].is_verbatim }
   claim to_translate(lines) == [lines[0]] + to_translate(lines[count..])
 
-  prove lines == [lines[0]] + lines[1..count] + lines[count..]
   prove to_translate(lines[1..count]) == []
 }

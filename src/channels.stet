@@ -263,9 +263,6 @@ fn Channel.deliver(edit self, lines: [Line]) -> List<Message> {
     Message { to: @speaker.name, notice: :delivered(@line_id(line.number)) }
   })
 
-  prove heard(receipts) == [] and confirmed(deliveries) == []
-  prove heard(deliveries) == lines.map(line => Line { number: line.number, text: line.text })
-  prove confirmed(receipts) == lines.map(line => line.number)
   deliveries + receipts
 }
 

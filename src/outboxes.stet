@@ -24,13 +24,13 @@ pub fn Outboxes.post(edit self, messages: [Message]) {
   }
 
   for at, message in messages {
+    // The claims hold for the messages that have been posted so far.
     invariant @has_added(old self, messages[..at])
     invariant @holds_lines(messages[..at])
 
     spec before = self
     @add(message)
     proof adds_one_more(self, before, old self, messages[..at], message)
-    prove messages[..at + 1] == messages[..at] + [message]
   }
 }
 
@@ -170,10 +170,7 @@ proof fn extends_one_at_a_time(outbox: [Notice], notices: [Notice], next: Notice
   claim extended(outbox, notices + [next]) == extended(extended(outbox, notices), [next])
 
   spec room = max(1_000 - outbox.size, 0)
-  if notices.size >= room {
-    prove (notices + [next])[..room] == notices[..room]
-    prove (notices + [next])[room..] == notices[room..] + [next]
-  }
+  if notices.size >= room { prove (notices + [next])[..room] == notices[..room] }
 }
 
 proof fn adds_one_more(

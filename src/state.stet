@@ -253,7 +253,6 @@ fn State.relink(edit self, take call: Call, messages: [Message], name: Name, tak
   prove if (old self).is_valid() { @is_valid() } by {
     prove (old @calls).row(call.number) is some(was)
       and every each: Name { call.has_member(each) == was.has_member(each) }
-    prove @has_separate_calls()
     prove @agrees_with(call, none)
     one_call_keeps_valid(self, old self, call, none)
   }

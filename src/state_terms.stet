@@ -146,10 +146,6 @@ pub proof fn leaving_keeps_the_rest_valid(state: State, was: State, name: Name) 
   require state.people.row(name) is none
   claim if was.is_valid() { state.is_valid_but_for(name) }
   claim if was.is_valid() and was.is_free(name) { state.is_valid() }
-
-  prove every other: Name {
-    if state.is_away(other) { was.is_away(other) }
-  }
 }
 
 pub proof fn ending_keeps_valid(state: State, was: State, call: Call, by: Name) {
@@ -160,7 +156,6 @@ pub proof fn ending_keeps_valid(state: State, was: State, call: Call, by: Name) 
   claim if was.is_ready_to_end(call, by) { state.is_valid() }
 
   if was.is_ready_to_end(call, by) {
-    prove state.has_separate_calls()
     prove every name: Name {
       if call.is_away(name) { call.has_member(name) }
     }
