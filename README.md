@@ -171,23 +171,28 @@ a `SAY`, `VERBATIM` or `RENDER` that's meant for them gets `ERR unreachable`.
 - Lines are held for just those callers who are away, and none is delivered to them. A held
   line is never sent to an interpreter again. A name is only kept for an away caller while their call
   lasts.
-- A replacement is sent exactly the lines that are unfinished at their seat, and nobody else is sent
-  any again. If the new chain goes by way of another language, or none, it starts from the originals
-  of the lines that are neither delivered nor held.
+- A replacement is sent exactly the lines that are still to be translated at their seat, and nobody
+  else is sent any again. If the new chain goes by way of another language, or none, it starts from the
+  originals of the lines that are neither delivered nor held.
+- Nobody is asked to translate a verbatim line. One waits only while an earlier line of its speaker is
+  still to be translated, and is then delivered in the same words, or held. The words that a `REJOIN`
+  sends are only tested.
 - A notice about a line goes only to somebody who is on its call.
 - When a caller hangs up or leaves, the callers who are still dialed in are sent exactly the lines of
   both speakers that weren't delivered, held ones included, as `UNDELIVERED`.
 - The record is only added to.
 
 "Sent" and "delivered" mean posted to that person's outbox, and not that they've read it. It's proved
-that an outbox gives its notices back once and in order, until it fills. It then ends with
-`BYE too_slow`, and drops any later notice, but no line is counted as delivered to it. An away caller
-is posted only explanations until the call ends, and a drop or a `REJOIN` leaves only those in their
-outbox.
+that an outbox gives its notices back once and in order, until it fills. It still takes the rest of
+the lines of the request that filled it. It then ends with `BYE too_slow`, and drops any later notice,
+but no more lines are counted as delivered to it. An away caller is posted only explanations until the
+call ends, and a drop or a `REJOIN` leaves only those in their outbox.
 
 **Proved of today's requests** (src/relay.stet, src/reading.stet and `State.bring_back`):
-- `CALL`, `ANSWER`, `HANGUP`, `SAY`, `RENDER` and `PASS` are accepted exactly when they're valid.
-  Somebody who leaves is taken off their call, and their outbox is emptied.
+- `CALL`, `ANSWER`, `HANGUP`, `SAY`, `VERBATIM`, `RENDER` and `PASS` are accepted exactly when they're
+  valid. Somebody who leaves is taken off their call, and their outbox is emptied.
+- A `VERBATIM` puts just the words that were accepted in the listener's outbox, or keeps them until
+  their turn, unless the line is held.
 - A caller with a pass who drops is away until three minutes from then, and anyone else has left.
   Ending the call at that time is only tested.
 - A `REJOIN` takes a caller's place exactly when it has their pass, on a call that's still going, and N
@@ -198,8 +203,8 @@ outbox.
 - A caller who comes back is told the right counts, and is owed just the lines after N that were
   delivered or held. Their outbox repeats none, and each page of them has the next numbers. The words,
   which come from the record, and sending every page before anything later are only tested.
-- Each `SAY`, `RENDER`, `ASK` and `EXPLAIN` that's accepted adds one entry, with its line, stage,
-  author and text.
+- Each `SAY`, `VERBATIM`, `RENDER`, `ASK` and `EXPLAIN` that's accepted adds one entry, with its line,
+  stage, author and text.
 - Somebody who isn't on a call can't `SHOW`, `RENDER`, `ASK` or `EXPLAIN` its lines, and their refusal
   depends only on whether they're on another. A whole record is read only after a lookup of its key.
   The only other function that reads it makes those pages for a `REJOIN`.
@@ -213,9 +218,9 @@ outbox.
   be filled. They're only left waiting if the available interpreters can make no chain at all, and
   they then keep their seat and their question.
 - Whenever its seats change, `CHAIN` goes to both callers and to an interpreter who has kept theirs.
-- Whoever got a line can ask about it, within the limits, and whoever was asked can explain. A
-  question goes only one step back, and an explanation only one step forward. An empty seat's goes to
-  nobody.
+- Whoever got a line can ask about it, within the limits, and whoever was asked can explain. An
+  interpreter can ask about a verbatim line once it's delivered or held. A question goes only one step
+  back, and an explanation only one step forward. An empty seat's goes to nobody.
 - A replacement is sent the open questions on both sides of their seat, and none of those holds them up.
 - The call counts as waiting for just those interpreters who have a line and aren't held up. Dropping
   them after five minutes is only tested.
@@ -229,8 +234,8 @@ in the record.
 **Only tested:**
 - Parsing, carrying out the command that was typed under its sender's name, and getting notices from
   an outbox onto the socket.
-- That the words which are passed on are the ones that were recorded, each entry's language, and that
-  the record outlasts a crash or a power failure.
+- That the words which are passed on, other than a verbatim line's, are the ones that were recorded,
+  each entry's language, and that the record outlasts a crash or a power failure.
 - That the record's indexes find the right call for a key and the right entries for a line, and that
   no other reply to an outsider depends on what was said.
 - That every free interpreter is considered, which call gets them, and that it happens at once. Which
@@ -240,5 +245,5 @@ in the record.
   right connections, in order, and that a pass is random.
 - That a replaced connection gets `BYE replaced` and can read no more, and which endings count as a drop.
 - That a valid `ASK` or `EXPLAIN` reaches its direction of the call, and the time limits.
-- That the store accepts a departure from a call that holds as much as one can, and a takeover of a
-  direction that does.
+- That the store accepts a departure from a call that holds as much as one can, a takeover of a
+  direction that does, and a translation with 49 verbatim lines behind it.
