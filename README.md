@@ -163,11 +163,14 @@ a `SAY`, `VERBATIM` or `RENDER` that's meant for them gets `ERR unreachable`.
   that's already on its way counts for the new seat.
 
 ## How sure it is
+Each person has an *outbox*, where their notices wait for their connection. Here "sent" and "delivered"
+mean put in that outbox, and not that they've been read.
+
 **Proved for every request,** including any that's added later (src/state.stet):
-- Nobody is on two calls. Everyone on a call is dialed in, and an interpreter is seated, and sent
-  lines, only in a direction that they offered then.
+- Nobody is on two calls, and everyone on a call is dialed in or away. An interpreter is seated, and
+  sent lines, only in a direction that they offered when they dialed in.
 - Lines are delivered only to the listener, in the order spoken, each once and with none skipped. The
-  speaker gets `DELIVERED` for just those. A `REJOIN` has its own claims, which are below.
+  speaker gets `DELIVERED` for just those. For a `REJOIN`, see below.
 - Lines are held for just those callers who are away, and none is delivered to them. A held
   line is never sent to an interpreter again. A name is only kept for an away caller while their call
   lasts.
@@ -178,19 +181,20 @@ a `SAY`, `VERBATIM` or `RENDER` that's meant for them gets `ERR unreachable`.
   still to be translated, and is then delivered in the same words, or held. The words that a `REJOIN`
   sends are only tested.
 - A notice about a line goes only to somebody who is on its call.
-- When a caller hangs up or leaves, the callers who are still dialed in are sent exactly the lines of
-  both speakers that weren't delivered, held ones included, as `UNDELIVERED`.
+- When a call ends, other than by a shutdown or a crash, each caller who is still connected is sent
+  `UNDELIVERED` for just the lines of either speaker that weren't delivered, held ones included.
 - The record is only added to.
+- An outbox gives out its notices once each, and in order.
 
-"Sent" and "delivered" mean posted to that person's outbox, and not that they've read it. It's proved
-that an outbox gives its notices back once and in order, until it fills. It still takes the rest of
-the lines of the request that filled it. It then ends with `BYE too_slow`, and drops any later notice,
-but no more lines are counted as delivered to it. An away caller is posted only explanations until the
-call ends, and a drop or a `REJOIN` leaves only those in their outbox.
+There are two exceptions. Somebody who is 1,000 notices behind misses any later ones, and gets
+`BYE too_slow`, though it's proved that no delivered line is left out of their outbox. An away caller
+misses every notice but explanations, and a drop or a `REJOIN` throws away the others that were waiting.
 
 **Proved of today's requests** (src/relay.stet, src/reading.stet and `State.bring_back`):
 - `CALL`, `ANSWER`, `HANGUP`, `SAY`, `VERBATIM`, `RENDER` and `PASS` are accepted exactly when they're
-  valid. Somebody who leaves is taken off their call, and their outbox is emptied.
+  valid. That they then take effect is only tested, except as this list says. That includes passing on
+  a `SAY` or a `RENDER`, and ending the call on a `HANGUP`.
+- Somebody who leaves is taken off their call, and their outbox is emptied.
 - A `VERBATIM` puts just the words that were accepted in the listener's outbox, or keeps them until
   their turn, unless the line is held.
 - A caller with a pass who drops is away until three minutes from then, and anyone else has left.
@@ -201,13 +205,13 @@ call ends, and a drop or a `REJOIN` leaves only those in their outbox.
 - A connection that doesn't hold a name has no command carried out under it and takes none of its
   notices, and its ending changes nothing.
 - A caller who comes back is told the right counts, and is owed just the lines after N that were
-  delivered or held. Their outbox repeats none, and each page of them has the next numbers. The words,
-  which come from the record, and sending every page before anything later are only tested.
+  delivered or held, in order and once each. That they're all sent, in the right words and before
+  anything later, is only tested.
 - Each `SAY`, `VERBATIM`, `RENDER`, `ASK` and `EXPLAIN` that's accepted adds one entry, with its line,
   stage, author and text.
 - Somebody who isn't on a call can't `SHOW`, `RENDER`, `ASK` or `EXPLAIN` its lines, and their refusal
-  depends only on whether they're on another. A whole record is read only after a lookup of its key.
-  The only other function that reads it makes those pages for a `REJOIN`.
+  depends only on whether they're on another. Apart from `SHOW` and the lines of a `REJOIN`, a record
+  is read only by its key.
 
 **Proved for one direction of a call** (src/chains.stet, src/channels.stet and src/questions.stet):
 - Given the available interpreters, the search finds a shortest chain whenever there is one, and a
@@ -222,8 +226,8 @@ call ends, and a drop or a `REJOIN` leaves only those in their outbox.
   interpreter can ask about a verbatim line once it's delivered or held. A question goes only one step
   back, and an explanation only one step forward. An empty seat's goes to nobody.
 - A replacement is sent the open questions on both sides of their seat, and none of those holds them up.
-- The call counts as waiting for just those interpreters who have a line and aren't held up. Dropping
-  them after five minutes is only tested.
+- The call is waiting for just those interpreters who have a line and aren't held up. Timing their
+  five minutes, and dropping them, is only tested.
 
 The proofs take the store's word for its tables and indexes. They're about requests that finish. A
 panic, a full disk or a limit of the store can still refuse one, which then changes nothing.
@@ -241,8 +245,9 @@ in the record.
 - That every free interpreter is considered, which call gets them, and that it happens at once. Which
   of two equally short chains is chosen, that `ASSIGNED` and `RELEASED` are sent, and that `CHAIN`
   gets from its direction of the call to the outboxes.
-- That `AWAY`, `BACK`, a held line's `DELIVERED` and the rest of what follows a `REJOIN` get to the
-  right connections, in order, and that a pass is random.
+- That an away caller's explanations are kept for them, and that those, `AWAY`, `BACK`, a held line's
+  `DELIVERED` and the rest of what follows a `REJOIN` get to the right connections, in order.
+- That a pass is random, and that `PASS` replies with the caller's own.
 - That a replaced connection gets `BYE replaced` and can read no more, and which endings count as a drop.
 - That a valid `ASK` or `EXPLAIN` reaches its direction of the call, and the time limits.
 - That the store accepts a departure from a call that holds as much as one can, a takeover of a
