@@ -1697,3 +1697,53 @@ test "a verbatim line that's sent as the one before it is translated arrives onc
     expect receive("ivo") == ""
   })
 }
+
+// ## Long requests
+
+// Ann has called Bo, who speaks Amharic, through Ivo, and has said two lines. Returns the record's
+// key.
+fn speak_to_an_amharic_listener() -> Text {
+  interpreter("ivo", "en>am am>en")
+  caller("ann", "en")
+  caller("bo", "am")
+  key = connect_for_key("ann", "bo")
+  _ = send("ann", "SAY one\nSAY two")
+  _ = receive("ivo")
+  key
+}
+
+test "a translation of up to 8000 bytes is passed on, sent again and recorded whole" {
+  with_server(() => {
+    key = speak_to_an_amharic_listener()
+    (first, second) = ("ሀ".repeat(1_400), "ሀ".repeat(2_666) + "!!")
+    expect send("ivo", "RENDER 1/ann/1 {first}") == "OK"
+    expect refusal("ivo", "RENDER 1/ann/2 {second}!") == "too_long"
+    expect send("ivo", "RENDER 1/ann/2 {second}") == "OK"
+    expect receive("bo") == "LINE 1/ann/1 {first}\nLINE 1/ann/2 {second}"
+    expect send("new", "REJOIN {pass_for("bo")} 1").lines()[4..] == ["LINE 1/ann/2 {second}"]
+
+    send_sigterm()
+    start([])
+    caller("cy", "de")
+    expect listing("cy", "RECORD {key}").ends_with("1/ann/2 rendered ivo am {second}\nEND")
+  })
+}
+
+test "a SAY that's too long is refused, and the call goes on" {
+  with_server(() => {
+    _ = speak_to_an_amharic_listener()
+    for text in ["ሀ".repeat(667), "ሀ".repeat(1_400), "x".repeat(1_000_000) + " QUIT"] {
+      expect send("bo", "SAY {text}").lines() is [reply] and reply.starts_with("ERR too_long ")
+    }
+
+    for name in ["ann", "ivo"] { expect receive(name) == "" }
+    expect send("bo", "SAY ሀ") == "OK 1/bo/1"
+  })
+}
+
+test "a first line that's too long ends its connection" {
+  with_server(() => {
+    reply = write_bytes("ann", "CALLER ann en{" ".repeat(each(5_000, 1_000_000))}\n", 1s)
+    expect reply.bytes() == "BYE too_long\n" and reply.is_closed()
+  })
+}
