@@ -1,4 +1,5 @@
 // These tests run the real main on a simulated network, disk and clock.
+import random
 import tasks
 import server/scenarios {
   close, power_loss, send_sigterm, set_disk_fault, start, wait, write_bytes,
@@ -1745,5 +1746,45 @@ test "a first line that's too long ends its connection" {
   with_server(() => {
     reply = write_bytes("ann", "CALLER ann en{" ".repeat(each(5_000, 1_000_000))}\n", 1s)
     expect reply.bytes() == "BYE too_long\n" and reply.is_closed()
+  })
+}
+
+test "any request that's too long gets one refusal and changes nothing, however it arrives" {
+  var rng = random.new(each(0..10))
+  with_server(() => {
+    key = speak_to_an_amharic_listener()
+    _ = send("ivo", "ASK 1/ann/1")
+    record = listing("ann", "RECORD {key}")
+
+    for (name, verb, limit) in [
+      ("bo", "SAY", 2_000),
+      ("ann", "VERBATIM", 2_000),
+      ("ivo", "RENDER 1/ann/1", 8_000),
+      ("ivo", "ASK 1/ann/2", 2_000),
+      ("ann", "EXPLAIN 1/ann/1", 2_000),
+      ("bo", "RECORD", 2_000),
+      ("bo", "HANGUP", 4_096),
+      ("ivo", "DANCE", 4_096),
+    ] {
+      // Wherever this were cut, the rest would be a request.
+      text = "x".pad_end(limit - 3 + rng.below(1 << rng.below(18))) + "QUIT"
+      requests = "PING\n{verb} {text}{["\n", "\r\n"][rng.below(2)]}PING\n"
+      cut = if rng.below(2) == 0 { rng.below(requests.size) } else { requests.size - rng.below(12) }
+      replies = exchange(name, requests[..cut]).lines() + exchange(name, requests[cut..]).lines()
+      expect replies is ["OK", reply, "OK"] and reply.starts_with("ERR too_long ")
+    }
+
+    for name in ["ann", "bo", "ivo"] { expect receive(name) == "" }
+    expect listing("ann", "RECORD {key}") == record
+  })
+}
+
+test "somebody is sent their notices while a request of any length is still arriving" {
+  with_server(() => {
+    _ = speak_to_an_amharic_listener()
+    expect exchange("bo", "SAY {"x".repeat(each(3_000, 9_000, 100_000))}") == ""
+    _ = send("ivo", "RENDER 1/ann/1 ሀ")
+    expect receive("bo") == "LINE 1/ann/1 ሀ"
+    expect refusal("bo", "") == "too_long"
   })
 }
