@@ -79,7 +79,7 @@ An interpreter's *next line* in a direction is the oldest that they haven't tran
 
 ## Coming back
 - A caller with a pass is *away* once their connection ends in any way but `QUIT` or a shutdown. That
-  includes being dropped by the relay, as for `too_slow` or `too_long`.
+  includes being dropped by the relay, as for `too_slow`.
 - They keep their name and count as busy, and the call goes on with its interpreters and its place in
   line. After three minutes away they've left, and each drop starts a new three minutes.
 - A line that's ready for them is *held*. It isn't delivered, counts among the 50, and is never

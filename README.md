@@ -138,8 +138,12 @@ If their old connection is still open, it gets `BYE replaced`. A pass that doesn
 connection.
 
 ## Limits
-A name or a language is 1 to 35 letters, digits and hyphens, in any case. A text has up to 2,000
-bytes and no control characters. The relay takes 1,000 connections, with 20 directions for each
+A name or a language is 1 to 35 letters, digits and hyphens, in any case. A text has no control
+characters, and up to 2,000 bytes, or 8,000 in a `RENDER`. The whole line may have 4,096 bytes, or
+10,096 for a `RENDER`. A longer request gets one `ERR too_long` once it has ended, and only a first line
+that's too long ends its connection.
+
+The relay takes 1,000 connections, with 20 directions for each
 interpreter. A speaker can be 50 lines ahead of the listener, each step of a chain can have 20 open
 questions, and somebody who falls 1,000 notices behind is dropped. Until their connection has ended,
 a `SAY`, `VERBATIM` or `RENDER` that's meant for them gets `ERR unreachable`.

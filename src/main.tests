@@ -87,10 +87,11 @@ test "a bad first line closes the connection, and the lines after it aren't run"
   })
 }
 
-test "a line that's too long ends the connection" {
+test "a line that's too long leaves the connection open" {
   with_server(() => {
     caller("ann", "en")
-    expect send("ann", "x".repeat(5_000)) == "BYE too_long"
+    expect refusal("ann", "x".repeat(each(5_000, 10_096, 10_097, 20_192, 20_193))) == "too_long"
+    expect send("ann", "PING") == "OK"
   })
 }
 
@@ -1066,10 +1067,9 @@ test "a caller with a pass who quits has left, even if they don't wait for the g
 test "a caller with a pass is away if the relay drops them" {
   with_server(() => {
     _ = call_with_pass()
-    (text, goodbye) = each(("x".repeat(5_000), "BYE too_long"), ("SAY half a", "BYE silent"))
-    _ = write_bytes("ann", text, 0s)
+    _ = write_bytes("ann", each("x".repeat(5_000), "x".repeat(10_097), "SAY half a"), 0s)
     wait(61s)
-    expect receive("ann") == goodbye
+    expect receive("ann") == "BYE silent"
     expect receive("bo") == "AWAY 1 ann"
   })
 }

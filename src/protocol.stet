@@ -4,6 +4,11 @@ import ./words { Direction, Language, LineId, Name, Offers }
 
 const max_offers = 20
 const max_text_size = 2_000
+const max_translation_size = 8_000  // Another script can take four times the bytes.
+
+// A line has room for its text, and for the words and spaces around that.
+pub const max_line_size = 4_096
+pub const max_render_size = max_line_size - max_text_size + max_translation_size
 
 pub type Role = caller(Language) | interpreter(Offers)
 
@@ -58,6 +63,7 @@ fn parse_greeting(line: [u8]) -> Greeting {
 
 pub fn parse_request(line: [u8]) -> Request {
   (verb, rest) = split_verb(line)
+  if verb != "RENDER" and line.size > max_line_size { fail Refusal.too_long }
   (word, text) = split_word(rest)
   match verb {
     "CALL" => :command(:call(parse_name(rest)))
@@ -65,7 +71,7 @@ pub fn parse_request(line: [u8]) -> Request {
     "HANGUP" => without_arguments(rest, :command(:hang_up))
     "SAY" => :command(:say(parse_text(rest)))
     "VERBATIM" => :command(:verbatim(parse_text(rest)))
-    "RENDER" => :command(:render(parse_line_id(word), parse_text(text)))
+    "RENDER" => :command(:render(parse_line_id(word), parse_text(text, max_translation_size)))
     "ASK" =>
       :command(:ask(parse_line_id(word), if text.is_empty() { "" } else { parse_text(text) }))
     "EXPLAIN" => :command(:explain(parse_line_id(word), parse_text(text)))
@@ -123,9 +129,9 @@ fn parse_number(word: Str) -> Size {
   Size.of(number) else fail Refusal.malformed
 }
 
-fn parse_text(text: Str) -> Text {
+fn parse_text(text: Str, max_size: Size = max_text_size) -> Text {
   if text.is_empty() { fail Refusal.malformed }
-  if text.size > max_text_size { fail Refusal.too_long }
+  if text.size > max_size { fail Refusal.too_long }
   for char in text.chars {
     if breaks_line(char) { fail Refusal.malformed }
   }

@@ -61,6 +61,12 @@ test "a text is one line of UTF-8, of up to 2000 bytes" {
   expect parse_request(concat(["SAY ", [0xff]])) fails :malformed
 }
 
+test "a translation may have 8000 bytes, even after the longest id" {
+  id = "{1 << 56}/{"a".repeat(35)}/{1 << 56}"
+  expect parse_request("render {id} {"é".repeat(4_000)}") is :command(_)
+  expect parse_request("render {id} {"é".repeat(4_000)}!") fails :too_long
+}
+
 // `stet test --thorough` also damages these.
 test "a real line of every kind is read" {
   expect parse_greeting("CALLER ann en").role == :caller("en")
@@ -91,7 +97,7 @@ test "no text that's accepted could pass for a notice of its own" (words: Text, 
     else => panic("the text changed the request")
   }
 
-  expect text.size <= 2_000
+  expect text.size <= if verb.starts_with("RENDER") { 8_000 } else { 2_000 }
   for mark in ["\n", "\r", "\u{b}", "\u{c}", "\u{1b}", "\u{85}", "\u{2028}", "\u{2029}"] {
     expect not text.contains(mark)
   }

@@ -7,8 +7,28 @@ import ./refusal { Refusal }
 import ./state { State }
 import ./words { LineId, Name }
 
+const max_page_bytes = 200_000
+
 // `reply` is the line that goes before the first page. After the last, `entries` is empty.
 pub data Page { reply: Text, entries: List<(EntryKey, Entry)> }
+
+fn Page.new(reply: Str, take entries: List<(EntryKey, Entry)>) -> Page {
+  entries.truncate(how_many_fit(entries.map(((_, entry)) => entry.text.size)))
+  Page { reply, entries }
+}
+
+// A reader who stalls keeps their page in memory, so one with long texts ends early.
+fn how_many_fit(sizes: [Size]) -> Size {
+  claim min(1, sizes.size) <= result <= sizes.size
+
+  var total = 0
+  for at, size in sizes {
+    total += size
+    if total >= max_page_bytes { return at + 1 }
+  }
+
+  sizes.size
+}
 
 // Returns the page that follows `last`. Each page is checked, since a reader can stall between two
 // until they've left the call.
@@ -36,12 +56,12 @@ pub fn look_up(state: State, name: Name, query: Query, last: EntryKey?) -> Page 
     :record(key) => {
       (call, heading) = state.records.find(key) else fail Refusal.no_record
       reply = "OK {call} {heading.callers_text()}"
-      Page { reply, entries: state.records.page(:call(call), last) }
+      Page(reply, state.records.page(:call(call), last))
     }
     :show(id) => {
       call = state.call_of(name) else fail Refusal.no_call
       if id.call != call.number { fail Refusal.not_yours }
-      Page { reply: "OK", entries: state.records.page(:line(id), last) }
+      Page("OK", state.records.page(:line(id), last))
     }
   }
 }
@@ -59,9 +79,13 @@ pub fn missed_lines(state: State, missed: Missed, sent: Size) -> List<Notice> {
   }
 
   last = missed.after + sent
-  List.filled_by(min(missed.through - last, records.page_size), i => {
-    id = LineId { call: missed.call, speaker: missed.speaker, number: last + i + 1 }
-    text = state.records.wording(id, missed.language) else panic("a finished line is in the record")
-    Notice.line(id, text)
+  ids = List.filled_by(min(missed.through - last, records.page_size), i => {
+    LineId { call: missed.call, speaker: missed.speaker, number: last + i + 1 }
   })
+
+  texts = ids.map(id => {
+    state.records.wording(id, missed.language) else panic("a finished line is in the record")
+  })
+
+  List.filled_by(how_many_fit(texts.map(text => text.size)), i => Notice.line(ids[i], texts[i]))
 }

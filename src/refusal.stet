@@ -2,7 +2,7 @@
 pub table Refusal | hint: Str {
   unknown         | "there is no such command"
   malformed       | "an argument is missing or badly written"
-  too_long        | "a text may have up to 2000 bytes"
+  too_long        | "a text may have up to 2000 bytes, or 8000 in a RENDER"
   name_taken      | "somebody has already dialed in under that name"
   callers_only    | "only a caller can do that"
   absent          | "no other caller has that name"

@@ -10,7 +10,7 @@ import server/rules
 import server/store
 import ./channels { Missed }
 import ./notices { Notice }
-import ./protocol
+import ./protocol { max_line_size, max_render_size }
 import ./reading
 import ./records
 import ./refusal { Refusal }
@@ -19,7 +19,6 @@ import ./silence { SilenceTimer }
 import ./state { Link, Replaced, State, database }
 import ./words { Name }
 
-const max_line_size = 4_096
 const replaced_line = "BYE replaced\n"
 
 pub const options: listener.Options = listener.Options {
@@ -110,6 +109,7 @@ fn lines_of(notices: [Notice]) -> Text { notices.map(notice => "{notice.text()}\
 fn serve(edit connection: listener.Connection, session: Session) {
   name = session.name
   var timer = SilenceTimer(Clock.monotonic())
+  var is_too_long = false  // whether the start of the line that's arriving has been thrown away
   loop {
     notices = take_notices(session) catch error.Error(e) { fail aborted_by(e) }
     for notice in notices {
@@ -120,8 +120,24 @@ fn serve(edit connection: listener.Connection, session: Session) {
     news = database.watch(state => session.has_news(state)) catch e { fail aborted_by(e) }
     connection.idle_timeout = timer.allowance(database.state().is_awaited(name), Clock.monotonic())
     connection.mark_idle()
-    line = connection.read_line_or(max_line_size, news.key, () => news.is_due()) else continue
+    arrival = connection.read_line_or(
+      max_render_size,
+      news.key,
+      () => news.is_due(),
+    ) catch :too_long {
+      // `skip_line` would hold up their notices until the line ended.
+      connection.skip(max_render_size)
+      is_too_long = true
+      continue
+    }
+
+    line = arrival else continue
     timer = SilenceTimer(Clock.monotonic())
+    if replace(edit is_too_long, false) {
+      connection.send(refusal_line(:too_long))
+      continue
+    }
+
     should_go_on = respond(edit connection, session, line) catch e {
       match e {
         Refusal(reason) => connection.send(refusal_line(reason))

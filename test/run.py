@@ -70,6 +70,10 @@ def longest_text(label):
     return label.ljust(2000, "x")
 
 
+def longest_translation(label):
+    return label.ljust(8000, "x")
+
+
 def replace_with_a_full_backlog(server):
     """The largest resend, and a record of many pages that outlasts a kill."""
     ivo = dial_in("INTERPRETER", "ivo", "en>fr fr>en")
@@ -95,11 +99,11 @@ def replace_with_a_full_backlog(server):
             caller.expect(f"CHAIN ann en>fr:{name}", f"CHAIN bo fr>en:{name}")
 
         for n in numbers:
-            ivo.send(f"RENDER {call}/ann/{n} {longest_text(f'fr{n}')}")
+            ivo.send(f"RENDER {call}/ann/{n} {longest_translation(f'fr{n}')}")
             ivo.expect("OK")
-            bo.expect(f"LINE {call}/ann/{n} {longest_text(f'fr{n}')}")
+            bo.expect(f"LINE {call}/ann/{n} {longest_translation(f'fr{n}')}")
             ann.expect(f"DELIVERED {call}/ann/{n}")
-            entries.append(f"{call}/ann/{n} rendered {name} fr {longest_text(f'fr{n}')}")
+            entries.append(f"{call}/ann/{n} rendered {name} fr {longest_translation(f'fr{n}')}")
 
     server.kill()
     server.wait()
@@ -115,7 +119,7 @@ def replace_with_a_full_backlog(server):
 
 def request(client, verb, call, speaker, numbers):
     """Sends the longest text for each of these lines, and skips any notices before the reply."""
-    text = longest_text("")
+    text = longest_translation("") if verb == "RENDER" else longest_text("")
     for n in numbers:
         is_new_line = verb in ("SAY", "VERBATIM")
         client.send(f"{verb} {text}" if is_new_line else f"{verb} {call}/{speaker}/{n} {text}")
@@ -145,7 +149,7 @@ def leave_the_largest_call(_server):
     mia.close()
     for name, direction, lines in [("ann", "es>fr", waiting), ("bo", "fr>es", [])]:
         zoe.expect(f"ASSIGNED {call} {name} {direction}")
-        zoe.expect(*(f"TRANSLATE {call}/{name}/{n} {direction} {text}" for n in lines))
+        zoe.expect(*(f"TRANSLATE {call}/{name}/{n} {direction} {longest_translation('')}" for n in lines))
         for kind in ("QUESTION", "ASKED"):
             zoe.expect(*(f"{kind} {call}/{name}/{n} {text}" for n in asked))
 
@@ -346,6 +350,8 @@ def release_the_most_verbatim_lines(_server):
     text = longest_text("")
 
     asked, first, behind = range(1, 21), 21, range(22, 71)
+    lines = [f"LINE {call}/ann/{n} {text}" for n in range(1, behind.stop)]
+    lines[first - 1] = f"LINE {call}/ann/{first} {longest_translation('')}"
     for client, verb in [(ann, "VERBATIM"), (bo, "ASK"), (mia, "ASK"), (ivo, "ASK")]:
         request(client, verb, call, "ann", asked)
     request(ann, "SAY", call, "ann", [first])
@@ -358,7 +364,7 @@ def release_the_most_verbatim_lines(_server):
 
     began = time.monotonic()
     request(mia, "RENDER", call, "ann", [first])
-    bo.expect(*(f"LINE {call}/ann/{n} {text}" for n in (first, *behind)))
+    bo.expect(*lines[first - 1 :])
     ann.expect(*(f"DELIVERED {call}/ann/{n}" for n in (first, *behind)))
     zoe.expect(f"ASSIGNED {call} ann en>fr")
     for kind in ("QUESTION", "ASKED"):
@@ -368,7 +374,23 @@ def release_the_most_verbatim_lines(_server):
     bo = rejoin(bo_pass, 0)
     bo.expect(f"OK {call} bo 0 0")
     assert [bo.read().split()[0] for _ in range(3)] == ["CONNECTED", "CHAIN", "CHAIN"]
-    bo.expect(*(f"LINE {call}/ann/{n} {text}" for n in range(1, behind.stop)))
+    bo.expect(*lines)
+
+
+def send_the_longest_lines(_server):
+    """More of the longest translations than fit on a page, and a request of 200 MB."""
+    ivo = dial_in("INTERPRETER", "ivo", "en>fr fr>en")
+    ann, bo, call, _ = connect("ann", "en", "bo", "fr")
+    bo.send(f"SAY {'x' * 200_000_000} QUIT")
+    assert bo.read().startswith("ERR too_long ")
+    bo_pass = get_pass(bo)
+
+    for numbers in (range(1, 51), range(51, 101), range(101, 111)):
+        request(ann, "SAY", call, "ann", numbers)
+        request(ivo, "RENDER", call, "ann", numbers)
+    back = rejoin(bo_pass, 0)
+    assert [back.read().split()[0] for _ in range(4)] == ["OK", "CONNECTED", "CHAIN", "CHAIN"]
+    back.expect(*(f"LINE {call}/ann/{n} {longest_translation('')}" for n in range(1, 111)))
 
 
 def shut_down_cleanly(server):
@@ -391,6 +413,7 @@ def main():
         come_back_to_a_long_call,
         come_back_all_at_once,
         release_the_most_verbatim_lines,
+        send_the_longest_lines,
         shut_down_cleanly,
     ):
         began = time.monotonic()
