@@ -1788,3 +1788,69 @@ test "somebody is sent their notices while a request of any length is still arri
     expect refusal("bo", "") == "too_long"
   })
 }
+
+// ## Naming the language
+
+// Mia has two of Ann's lines to put into French when she's moved to a seat that writes German.
+fn move_mia() {
+  _ = call_through([("ivo", "en>es"), ("mia", "es>fr en>de"), ("oz", "fr>en")])
+  _ = send("ann", "SAY hello\nSAY thanks")
+  _ = send("ivo", "RENDER 1/ann/1 hola\nRENDER 1/ann/2 gracias")
+  _ = send("mia", "ASK 1/ann/1 formal?")
+  quit("ivo")
+  expect send("zoe", "INTERPRETER zoe de>fr") == "OK zoe\nASSIGNED 1 ann de>fr"
+  expect receive("mia").contains("\nRELEASED 1 ann\nASSIGNED 1 ann en>de\n")
+}
+
+test "an interpreter who is moved in the middle of a line has to name the new language once" {
+  with_server(() => {
+    move_mia()
+    for id in ["1/ann/1", "1/ann/1:fr"] {
+      expect refusal("mia", "RENDER {id} salut") == "wrong_language"
+    }
+
+    expect refusal("mia", "RENDER 1/ann/2 merci") == "not_next"
+    expect send("mia", "RENDER 1/ann/1:de hallo") == "OK"
+    expect receive("zoe") == "TRANSLATE 1/ann/1 de>fr hallo"
+    expect send("mia", "RENDER 1/ann/2 danke") == "OK"
+    expect send("zoe", "RENDER 1/ann/1 bonjour") == "TRANSLATE 1/ann/2 de>fr danke\nOK"
+    expect listing("ann", "SHOW 1/ann/1") == """
+      OK
+      ENTRY 1/ann/1 said ann en hello
+      ENTRY 1/ann/1 rendered ivo es hola
+      ENTRY 1/ann/1 asked mia es formal?
+      ENTRY 1/ann/1 rendered mia de hallo
+      ENTRY 1/ann/1 rendered zoe fr bonjour
+      END
+      """
+    expect not listing("ann", "SHOW 1/ann/2").contains("merci")
+  })
+}
+
+test "any translation may name its language, which has to be its seat's" {
+  with_server(() => {
+    _ = recorded_call()
+    _ = send("ann", "SAY one\nSAY two")
+    _ = receive("ivo")
+    expect refusal("ivo", "RENDER 1/ann/1:en one") == "wrong_language"
+    expect refusal("ivo", "RENDER 1/ann/1: un") == "malformed"
+    expect refusal("ivo", "RENDER 1/ann/2:en two") == "not_next"
+    expect send("ivo", "RENDER 1/ann/1:FR un") == "OK"
+    expect receive("bo") == "LINE 1/ann/1 un"
+    expect refusal("ivo", "SHOW 1/ann/1:fr") == "malformed"
+  })
+}
+
+test "having to name the language outlasts a change of partner, and passes to no replacement" {
+  with_server(() => {
+    move_mia()
+    quit("zoe")
+    _ = send("ned", "INTERPRETER ned de>fr")
+    _ = receive("mia")
+    expect refusal("mia", "RENDER 1/ann/1 salut") == "wrong_language"
+
+    quit("mia")
+    _ = send("namesake", "INTERPRETER mia es>fr en>de")
+    expect send("namesake", "RENDER 1/ann/1 hallo") == "OK"
+  })
+}
