@@ -11,7 +11,12 @@ const caller_names: List<Name> = ["ann", "bo", "cy", "di"]
 const interpreter_names: List<Name> = ["ivo", "mia", "zoe", "abe", "eve"]
 
 // An interpreter's job for one speaker, with the lines that they've been sent and haven't finished.
-data Desk { name: Name, direction: Direction, lines: List<(Int, Text)> = [] }
+data Desk {
+  name: Name,
+  direction: Direction,
+  lines: List<(Int, Text)> = [],
+  must_name_language: Bool = false,
+}
 
 // A question about a line as it reads in `language`, which nobody has explained yet. It has no
 // asker once somebody has been assigned to the seat that it came from, whatever their name.
@@ -38,6 +43,8 @@ data Stream {
   doubts: List<Doubt> = [],
   // Whether it was stranded after the latest request, before any seat was filled.
   was_stranded: Bool = false,
+  // Whoever that request took off their lines, with the language that they were writing.
+  interrupted: (Name, Language)? = none,
 }
 
 // A call, from when it rings until it ends.
@@ -127,14 +134,14 @@ fn Observer.step(edit self, edit rng: random.Rng, text: Str) {
       // Anybody tries anything on any line, and mostly should be refused.
       stream = @streams.get(caller) else return
       id = stream.id(rng.below(stream.wordings.size + 2))
-      @translate(if rng.below(4) == 0 { stream.listener } else { interpreter }, id, text)
+      @translate(edit rng, if rng.below(4) == 0 { stream.listener } else { interpreter }, id, text)
     }
     23..=34 => @clarify(edit rng, caller, text)
     else => {
       stream = @streams.get(caller) else return
       desk = rng.choice(stream.desks) else return
       (number, _) = desk.lines.first() else return
-      @translate(desk.name, stream.id(number), text)
+      @translate(edit rng, desk.name, stream.id(number), text)
     }
   }
 }
@@ -160,11 +167,20 @@ fn Observer.strain_a_pair(edit self, edit rng: random.Rng, text: Str) {
   desk = rng.choice(stream.desks) else return
   is_first = desk.direction.source == stream.direction.source
   match rng.choice(desk.lines.first_items(2)) {
-    some((number, _)) if is_first => @translate(desk.name, stream.id(number), text)
+    some((number, _)) if is_first => @translate(edit rng, desk.name, stream.id(number), text)
     some((number, _)) => @question(desk.name, stream.id(number), text)
     none if is_first and not stream.is_idle() => @toggle_interpreter(edit rng, desk.name)
     none => @speak(stream.speaker, text)
   }
+}
+
+// Has somebody dial in who can make a chain with a stranded interpreter, if that one changes seats.
+fn Observer.strain_a_seat(edit self, edit rng: random.Rng) {
+  stream = copy (@streams.values().first_where(stream => stream.is_stranded()) else return)
+  name = interpreter_names.first_where(name => not @offers.has(name)) else return
+  firsts = @offers[stream.desks[0].name].filter(offer => offer.source == stream.direction.source)
+  first = rng.choice(firsts) else return
+  @add_interpreter(name, [Direction { ..stream.direction, source: first.target }])
 }
 
 fn Observer.toggle_caller(edit self, edit rng: random.Rng, name: Name) {
@@ -284,6 +300,10 @@ fn Observer.toggle_interpreter(edit self, edit rng: random.Rng, name: Name) {
 
   pairs = languages.flat_map(source => languages.map(target => Direction { source, target }))
   offers = pairs.filter(pair => pair.source != pair.target and rng.below(3) == 0)
+  @add_interpreter(name, offers)
+}
+
+fn Observer.add_interpreter(edit self, name: Name, take offers: List<Direction>) {
   @offers[name] = offers
   dial_in(edit @state, Greeting { name, role: :interpreter(Frozen.of(offers)) }, name)
 }
@@ -371,13 +391,28 @@ fn Observer.speak(edit self, name: Name, text: Str, is_verbatim: Bool = false) {
   @note(id, if is_verbatim { :verbatim } else { :said }, name, direction.source, text)
 }
 
-fn Observer.translate(edit self, name: Name, id: LineId, text: Str) {
-  reply = @attempt(name, :render(id, text))
+// They may name no language, their seat's, or any at all.
+fn Observer.translate(edit self, edit rng: random.Rng, name: Name, id: LineId, text: Str) {
+  named: Language? = match rng.below(8) {
+    0 => languages[rng.below(languages.size)]
+    1 | 2 => @streams[id.speaker].desks.first_where(desk => desk.name == name)?.direction.target
+    else => none
+  }
+
+  label = if named is some(language) { "{id.text()}:{language}" } else { id.text() }
+  :command(command) = protocol.parse_request("RENDER {label} {text}") else panic("not a command")
+  reply = @attempt(name, command)
   edit stream = @streams[id.speaker]
-  at = stream.desks.find_where(desk => desk.name == name and desk.lines.first()?.0 == id.number)
+  at = stream.desks.find_where(desk => {
+    desk.name == name
+      and desk.lines.first()?.0 == id.number
+      and (named == desk.direction.target or (named is none and not desk.must_name_language))
+  })
+
   expect (reply is none) == (at is none)
 
   edit desk = stream.desks[at else return]
+  desk.must_name_language = false
   _ = desk.lines.remove(0)
   stream.wordings[id.number - 1].push((desk.direction.target, text))
   stream.finished.add((id.number, desk.direction.text()))
@@ -446,7 +481,11 @@ fn Observer.note(edit self, line: LineId, stage: Stage, by: Name, language: Lang
 // ## Watching
 
 fn Observer.read_notices(edit self) {
-  for _, edit stream in @streams { stream.was_stranded = stream.is_stranded() }
+  for _, edit stream in @streams {
+    stream.was_stranded = stream.is_stranded()
+    stream.interrupted = none
+  }
+
   @joined = Set.of(@streams.values().flat_map(it => it.desks.map(desk => (desk.name, it.call))))
   for name in caller_names + interpreter_names {
     if @away.has(name) { continue }
@@ -480,7 +519,10 @@ fn Observer.observe(edit self, name: Name, notice: Notice) {
     :assigned(call, speaker, direction) => {
       expect @offers[name].has(direction)  // Rule 1
       expect @streams[speaker].call == call
-      @streams[speaker].desks.push(Desk { name, direction })
+      must_name_language = @streams[speaker].interrupted is some((mover, language))
+        and mover == name
+        and language != direction.target
+      @streams[speaker].desks.push(Desk { name, direction, must_name_language })
       @streams[speaker].has_begun = true
       if @joined.add((name, call)) {
         for caller in [speaker, copy @streams[speaker].listener] {
@@ -501,7 +543,10 @@ fn Observer.observe(edit self, name: Name, notice: Notice) {
     :released(_, speaker) => {
       edit stream = @streams[speaker]
       at = stream.desks.find_where(desk => desk.name == name) else panic("released from no seat")
-      expect stream.desks.remove(at).lines.is_empty() or stream.was_stranded
+      desk = stream.desks.remove(at)
+      if desk.lines.is_empty() { return }
+      expect stream.was_stranded
+      stream.interrupted = (name, desk.direction.target)
     }
     :translate(id, direction, text) => {
       edit stream = @streams[id.speaker]
@@ -688,6 +733,24 @@ test "the rules hold while pairs keep losing the interpreter who was asked a que
       observer.step(edit rng, text)
     } else {
       observer.strain_a_pair(edit rng, text)
+    }
+
+    observer.read_notices()
+    observer.check_rules(before)
+  }
+
+  observer.check_records()
+}
+
+test "the rules hold while interpreters are moved in the middle of a line" {
+  var rng = random.new(each(0..40)), observer = Observer {}
+  for step in 0..1_300 {
+    before = copy observer
+    text = "text {step}"
+    match step % 3 {
+      0 => observer.step(edit rng, text)
+      1 => observer.strain_a_pair(edit rng, text)
+      else => observer.strain_a_seat(edit rng)
     }
 
     observer.read_notices()
