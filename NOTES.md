@@ -27,6 +27,7 @@ An interpreter's *next line* in a direction is the oldest that they haven't tran
 10. Nobody takes my place on a call without my pass, and only one connection speaks for me at a time.
 11. What I send verbatim reaches the other caller in exactly the words that the relay accepted.
 12. I'm never asked to translate a line that was sent verbatim.
+13. A translation that names its language is never recorded or passed on under another.
 
 ## Other rules
 - A chain that works is kept, even if a shorter one becomes free.
@@ -43,6 +44,8 @@ An interpreter's *next line* in a direction is the oldest that they haven't tran
 - The one who is released may have a seat in the new chain. If they only move to the first seat, and
   somebody else takes the second, the chain hasn't gone another way. So by rule 4 the middle language
   keeps its lines and questions.
+- Having to name the language goes with the move that caused it. It lasts through a change of partner,
+  and ends if they lose that seat. A second move is judged by the lines that they have then.
 - The two interpreters of a chain are different people. One person may serve both directions of a
   call.
 - Interrupted calls get interpreters before calls that haven't begun, and older calls before newer.

@@ -71,7 +71,7 @@ replies. A refused request changes nothing, except that after `ERR unsure` it ma
 | `HANGUP` | a caller | Ends, cancels or declines the call at once |
 | `SAY text` | a caller | Speaks a line, which waits if the chain has an empty seat |
 | `VERBATIM text` | a caller | Speaks a line that no interpreter is sent (see Figures and names) |
-| `RENDER id text` | an interpreter | Translates their oldest unfinished line from that speaker |
+| `RENDER id[:language] text` | an interpreter | Translates their oldest unfinished line from that speaker (see Naming the language) |
 | `ASK id [note]` | whoever got the line | Asks the person one step back to clarify it, in the language that it came in. An interpreter who is asked can `ASK` further back |
 | `EXPLAIN id text` | whoever was asked | Answers the person one step forward, in the language that they read |
 | `PASS` | a caller on an answered call | Gets their pass, which is 32 random hex digits and the same until the call ends |
@@ -109,6 +109,22 @@ It's accepted or refused as `SAY` is, and needs no interpreter in any seat. But 
 if an earlier line of that speaker is still to be translated, it waits, and follows that one at once.
 Its entry in the record has the stage `verbatim` in place of `said`. Otherwise it's a line like any
 other, which is held for an away caller, and can be asked about along the chain once it's delivered.
+
+## Naming the language
+Any `RENDER` may name the language that it's written in. Somebody who has unfinished lines, and is moved
+to a seat of that chain that writes another language, must name it until one of their `RENDER`s has been
+accepted there.
+
+    mia < RELEASED 1 ann
+    mia < ASSIGNED 1 ann en>de
+    mia < TRANSLATE 1/ann/1 en>de hello
+    mia > RENDER 1/ann/1 salut
+    mia < ERR wrong_language …
+    mia > RENDER 1/ann/1:de hallo
+    mia < OK
+
+Naming a language that the seat doesn't write also gets `ERR wrong_language`. Any other reason to refuse
+the `RENDER` comes first.
 
 ## Coming back
 A caller with a pass is *away* once their connection ends in any way but `QUIT` or a shutdown. The
@@ -163,8 +179,10 @@ a `SAY`, `VERBATIM` or `RENDER` that's meant for them gets `ERR unreachable`.
   and lines are then refused.
 - Nobody has a time limit for explaining. Somebody who is asked a question, and has no line to
   translate, isn't dropped for silence. The asker can still translate the line as best they can.
-- `RENDER` doesn't name a language. If an interpreter is moved to another seat of the same chain, one
-  that's already on its way counts for the new seat.
+- The relay can't tell what language a text is in, so a `RENDER` that names none, and needn't, counts for
+  the seat that its sender has when it arrives. One that was written for an earlier seat can still get
+  through if they were released and only later seated again, were moved again while they had no lines,
+  or have since had a `RENDER` accepted. A client that always names the language is safe from that.
 
 ## How sure it is
 Each person has an *outbox*, where their notices wait for their connection. Here "sent" and "delivered"

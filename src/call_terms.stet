@@ -32,6 +32,12 @@ pub spec fn Call.may_render(self, name: Name, id: LineId) -> Bool {
   }
 }
 
+pub spec fn Call.allows_language(self, name: Name, speaker: Name, language: Language?) -> Bool {
+  any channel in @channels {
+    channel.speaker.name == speaker and channel.allows_language(name, language)
+  }
+}
+
 // **The pass.** It has to be this caller's own, and they can't have read what wasn't delivered.
 pub spec fn Call.may_come_back(self, name: Name, pass: Str, last_read: Int) -> Bool {
   any side in 0..2 {

@@ -5,7 +5,7 @@ import ./chains { Interpreter }
 import ./channels { Channel, Line, Missed }
 import ./notices { Message, Notice, about, deliver_nothing, have_lines_first }
 import ./refusal { Refusal }
-import ./words { Caller, Direction, LineId, Name }
+import ./words { Caller, Direction, Language, LineId, Name }
 
 // An answered call is waiting until it has first had a chain in both directions.
 pub type Phase = ringing | waiting | live

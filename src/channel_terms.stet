@@ -220,6 +220,37 @@ pub spec fn Channel.is_next_for(self, name: Name, number: Int) -> Bool {
   }
 }
 
+spec fn Channel.writes(self, name: Name, language: Language) -> Bool {
+  any seat in @seats { seat.holder() == name and seat.direction.target == language }
+}
+
+// Whether an interpreter's translation may name this language, or none.
+pub spec fn Channel.allows_language(self, name: Name, language: Language?) -> Bool {
+  if language is some(named) { @writes(name, named) } else { @moved != name }
+}
+
+// Whether somebody who had lines to translate in `was` now has a seat that writes another language.
+spec fn Channel.has_moved_mid_line(self, was: Channel, name: Name) -> Bool {
+  @is_seated(name) and any at, seat in was.seats {
+    seat.holder() == name and was.has_work(at) and not @writes(name, seat.direction.target)
+  }
+}
+
+spec fn Channel.has_kept_seat(self, was: Channel, name: Name) -> Bool {
+  any seat in was.seats { seat.holder() == name and @seats.has(seat) }
+}
+
+// Whether everyone whom these messages give a line reads this language.
+spec fn Channel.passes_on_as(self, language: Language, messages: [Message]) -> Bool {
+  every message in messages {
+    match message.notice {
+      :translate(_, direction, _) => direction.source == language
+      :line(_, _) => @listener.language == language
+      else => true
+    }
+  }
+}
+
 // Whether these lines are the next to be finished, and are delivered unless their listener is away.
 spec fn Channel.delivers_or_holds(self, was: Channel, lines: [Line], messages: [Message]) -> Bool {
   are_numbered_after(was.finished, lines)
@@ -265,6 +296,7 @@ pub spec fn Channel.reminds_speaker(self, messages: [Message]) -> Bool {
 pub spec fn Channel.is_otherwise(self, was: Channel) -> Bool {
   (@call, @speaker, @listener, @finished) == (was.call, was.speaker, was.listener, was.finished)
     and identical(@seats, was.seats)
+    and @moved == was.moved
     and (@originals, @relayed, @questions) == (was.originals, was.relayed, was.questions)
 }
 

@@ -28,6 +28,9 @@ pub type Channel {
   // The oldest of those, which have passed the first of two seats, as they read there.
   relayed: List<Line> = [],
   questions: List<Question> = [],
+  // Whoever was moved in the middle of a line to a seat that writes another language, and has yet
+  // to translate there. What they send may have been written for the old seat.
+  moved: Name? = none,
 }
   claim chains.leads(@seats, Direction { source: @speaker.language, target: @listener.language })
   claim @seats.is_empty() == (@speaker.language == @listener.language)
@@ -101,6 +104,13 @@ pub fn Channel.language_read(self, name: Name) -> Language {
   @seats[at].direction.source
 }
 
+pub fn Channel.accepts_language(self, name: Name, language: Language?) -> Bool {
+  claim result == @allows_language(name, language)
+
+  named = language else return @moved != name
+  @seat_of(name) is some(at) and @seats[at].direction.target == named
+}
+
 // The lines that have reached a seat and haven't passed it, oldest first. The first isn't verbatim.
 fn Channel.unfinished(self, at: Size) -> [Line] {
   claim if at < @seats.size {
@@ -152,7 +162,7 @@ pub fn Channel.say(edit self, text: Str, is_verbatim: Bool = false) -> List<Mess
 
   claim if succeeds and is_verbatim { @carries_verbatim(added.number, text, result) }
   claim if succeeds { @follows(old self, result) and @seats == old @seats }
-  claim if succeeds { have_lines_first(result) }
+  claim if succeeds { have_lines_first(result) and @moved == old @moved }
 
   if @held + @originals.size >= max_undelivered { fail Refusal.backlog }
   line = Line { number: @spoken() + 1, text, is_verbatim }
@@ -194,11 +204,24 @@ pub fn Channel.render(edit self, name: Name, line: Line) -> List<Message> {
     }
   }
 
+  // **Language.** It goes on as the one that their seat writes, which they needn't name from now
+  // on.
+  claim if succeeds {
+    every seat in @seats {
+      if seat.holder() == name { @passes_on_as(seat.direction.target, result) }
+    }
+  }
+
+  claim if succeeds {
+    @moved == if old @moved == name { none } else { old @moved }
+  }
+
   claim if succeeds { @follows(old self, result) and @seats == old @seats }
   claim if succeeds { have_lines_first(result) }
 
   at = @seat_of(name) else fail Refusal.not_yours
   if @unfinished(at).first()?.number != line.number { fail Refusal.not_next }
+  if @moved == name { @moved = none }
   passing = [line] + leading_verbatim(@unfinished(at)[1..])
   proof only_the_first_is_work(@unfinished(at), passing.size)
   proof only_the_first_is_work(passing, passing.size)
@@ -337,11 +360,14 @@ pub fn Channel.resume(edit self, last_read: Size) -> (Missed, List<Message>) {
 // Empties the seat of an interpreter who has left. Their unfinished lines stay at it.
 pub fn Channel.vacate(edit self, name: Name) -> List<Message> {
   claim every seat in @seats { seat.holder() != name }
-  claim identical(self, Channel { ..old self, seats: @seats }) and carry_no_lines(result)
+  claim identical(self, Channel { ..old self, seats: @seats, moved: @moved })
+    and carry_no_lines(result)
   claim @follows(old self, result)
   claim every seat in @seats { seat.is_empty() or (old @seats).has(seat) }
   claim @seats == old @seats or @tells_chain(old @seats, result)
+  claim @moved == if old @moved == name { none } else { old @moved }
 
+  if @moved == name { @moved = none }
   at = @seat_of(name) else return []
   @seats[at] = Seat { direction: @seats[at].direction }
   @announcement(@seats)
@@ -424,6 +450,16 @@ pub fn Channel.staff(edit self, candidates: [Interpreter], on_call: [Name]) -> L
     not @has_empty_seat() and (@seats.size == 1 or meet_in_same_language(@seats, old @seats))
   }
 
+  // **Language.** Somebody has to name it from when they're moved in the middle of a line, for as
+  // long as they keep that seat, and nobody else does.
+  claim every name: Name {
+    if @has_kept_seat(old self, name) {
+      (@moved == name) == (old @moved == name)
+    } else if @is_seated(name) {
+      (@moved == name) == @has_moved_mid_line(old self, name)
+    }
+  }
+
   claim @follows(old self, result)
 
   if not @has_empty_seat() { return [] }
@@ -431,6 +467,7 @@ pub fn Channel.staff(edit self, candidates: [Interpreter], on_call: [Name]) -> L
   released = @seats.filter(seat => not chain.has(seat)).filter_map(seat => seat.holder())
   var messages = released.map(to => Message { to, notice: :released(@call, @speaker.name) })
 
+  @moved = @moved_in(chain)
   if not have_same_route(chain, @seats) { @forget_middle_language() }
   @hand_over_questions(chain.filter(seat => not @seats.has(seat)))
   prove every question in old @questions {
@@ -467,6 +504,20 @@ pub fn Channel.staff(edit self, candidates: [Interpreter], on_call: [Name]) -> L
   }
 
   messages
+}
+
+// Who will have to name their language once this chain takes over from the broken one.
+fn Channel.moved_in(self, chain: [Seat]) -> Name? {
+  at = try @seats.find_where(seat => not seat.is_empty())
+  name = @seats[at].holder()
+  next = try chain.first_where(seat => seat.holder() == name)
+  must_name = if next == @seats[at] {
+    @moved == name
+  } else {
+    next.direction.target != @seats[at].direction.target and not @unfinished(at).is_empty()
+  }
+
+  if must_name { name } else { none }
 }
 
 fn have_same_route(these: [Seat], those: [Seat]) -> Bool {

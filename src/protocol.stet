@@ -23,7 +23,7 @@ pub type Command =
   | hang_up
   | say(Text)
   | verbatim(Text)
-  | render(id: LineId, text: Text)
+  | render(id: LineId, language: Language?, text: Text)
   | ask(id: LineId, note: Text)
   | explain(id: LineId, text: Text)
   | pass
@@ -31,7 +31,7 @@ pub type Command =
 // The line that a command names.
 pub spec fn Command.line_id(self) -> LineId? {
   match self {
-    :render(id, _) | :ask(id, _) | :explain(id, _) => id
+    :render(id, _, _) | :ask(id, _) | :explain(id, _) => id
     :call(_) | :answer(_) | :hang_up | :say(_) | :verbatim(_) | :pass => none
   }
 }
@@ -71,7 +71,7 @@ pub fn parse_request(line: [u8]) -> Request {
     "HANGUP" => without_arguments(rest, :command(:hang_up))
     "SAY" => :command(:say(parse_text(rest)))
     "VERBATIM" => :command(:verbatim(parse_text(rest)))
-    "RENDER" => :command(:render(parse_line_id(word), parse_text(text, max_translation_size)))
+    "RENDER" => :command(parse_render(word, text))
     "ASK" =>
       :command(:ask(parse_line_id(word), if text.is_empty() { "" } else { parse_text(text) }))
     "EXPLAIN" => :command(:explain(parse_line_id(word), parse_text(text)))
@@ -82,6 +82,12 @@ pub fn parse_request(line: [u8]) -> Request {
     "QUIT" => without_arguments(rest, :quit)
     else => fail Refusal.unknown
   }
+}
+
+fn parse_render(word: Str, text: Str) -> Command {
+  (id, tag) = word.cut(':')
+  language = tag.map(it => parse_language(it))
+  :render(parse_line_id(id), language, parse_text(text, max_translation_size))
 }
 
 fn without_arguments(rest: Str, take request: Request) -> Request {

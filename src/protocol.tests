@@ -45,10 +45,17 @@ test "a request with too few or too many arguments is refused" {
 
 test "a translation names its line" {
   id = LineId { call: 7, speaker: "ann", number: 3 }
-  expect parse_request("render 7/Ann/3  Ça va  bien") == :command(:render(id, "Ça va  bien"))
+  expect parse_request("render 7/Ann/3  Ça va  bien") == :command(:render(id, none, "Ça va  bien"))
 
   bad = each("7/ann", "7/ann/3/1", "7/ann/-3", "x/ann/3", "7/ann/99999999999999999999")
   expect parse_request("RENDER {bad} oui") fails :malformed
+}
+
+test "only a translation may name a language" {
+  id = LineId { call: 7, speaker: "ann", number: 3 }
+  expect parse_request("RENDER 7/ann/3:pt-BR :sim") == :command(:render(id, "pt-br", ":sim"))
+  expect parse_request("RENDER 7/ann/3:{each("", "fr:fr", "en>fr")} oui") fails :malformed
+  expect parse_request("{each("ASK", "EXPLAIN")} 7/ann/3:fr oui") fails :malformed
 }
 
 test "a text is one line of UTF-8, of up to 2000 bytes" {
@@ -62,7 +69,7 @@ test "a text is one line of UTF-8, of up to 2000 bytes" {
 }
 
 test "a translation may have 8000 bytes, even after the longest id" {
-  id = "{1 << 56}/{"a".repeat(35)}/{1 << 56}"
+  id = "{1 << 56}/{"a".repeat(35)}/{1 << 56}:{"a".repeat(35)}"
   expect parse_request("render {id} {"é".repeat(4_000)}") is :command(_)
   expect parse_request("render {id} {"é".repeat(4_000)}!") fails :too_long
 }
@@ -78,7 +85,7 @@ test "a real line of every kind is read" {
   expect parse_request("HANGUP") == :command(:hang_up)
   expect parse_request("SAY May I see them?") == :command(:say("May I see them?"))
   expect parse_request("VERBATIM PS-0417/B") == :command(:verbatim("PS-0417/B"))
-  expect parse_request("RENDER 1/ann/12 Scellée ?") == :command(:render(id, "Scellée ?"))
+  expect parse_request("RENDER 1/ann/12 Scellée ?") == :command(:render(id, none, "Scellée ?"))
   expect parse_request("ASK 1/ann/12") == :command(:ask(id, ""))
   expect parse_request("ASK 1/ann/12 Which?") == :command(:ask(id, "Which?"))
   expect parse_request("EXPLAIN 1/ann/12 The tally.") == :command(:explain(id, "The tally."))
@@ -92,8 +99,9 @@ test "no text that's accepted could pass for a notice of its own" (words: Text, 
   verb = each("SAY", "VERBATIM", "RENDER 1/ann/1", "ASK 1/ann/1", "EXPLAIN 1/ann/1")
   request = parse_request(concat(["{verb} {words}", tail])) catch _ { return }
   text = match request {
-    :command(:say(text) | :verbatim(text) | :render(_, text) | :ask(_, text) | :explain(_, text)) =>
-      text
+    :command(
+      :say(text) | :verbatim(text) | :render(_, _, text) | :ask(_, text) | :explain(_, text)
+    ) => text
     else => panic("the text changed the request")
   }
 

@@ -55,6 +55,7 @@ pub fn Records.open(edit self, take heading: Heading) -> Int {
 
 pub fn Records.add(edit self, take entry: Entry) {
   claim @has_added(old self, entry.line, entry.stage, entry.by, entry.text)
+  claim @language_added(old self, entry.line) == entry.language
 
   call = entry.line.call
   @entries.insert((call, @entries.count_under(call)), entry)
@@ -103,6 +104,12 @@ pub spec fn Records.has_added(
     and @entries.row((line.call, position)) is some(entry)
     and (entry.line, entry.stage, entry.by) == (line, stage, by)
     and entry.text == text
+}
+
+// The language of the first entry that the record of this line's call has gained since `was`.
+pub spec fn Records.language_added(self, was: Records, line: LineId) -> Language? {
+  position = was.entries.count_in(:under(line.call))
+  if position <= Int.max_value() { @entries.row((line.call, position))?.language } else { none }
 }
 
 pub spec fn Records.has_all_of(self, was: Records) -> Bool {

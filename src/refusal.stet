@@ -14,6 +14,7 @@ pub table Refusal | hint: Str {
   unreachable     | "the listener has fallen too far behind, and is being dropped"
   not_yours       | "you have no such part in that line"
   not_next        | "that is not your oldest unfinished line"
+  wrong_language  | "name the language that your seat writes, as in RENDER id:language"
   already_asked   | "a question about that line is waiting for its answer"
   many_questions  | "too many of your questions are waiting for answers"
   no_question     | "nobody is waiting for you to explain that line"

@@ -10,7 +10,7 @@ import ./state {
   Link, Person, Replaced, State, ending_keeps_valid, leaving_keeps_the_rest_valid,
   only_those_present_are_on_calls,
 }
-import ./words { Caller, LineId, Name }
+import ./words { Caller, Language, LineId, Name }
 
 pub const max_absence = 3m
 
@@ -117,7 +117,7 @@ pub fn run(edit state: State, name: Name, session: Str, command: Command, now: M
     :hang_up => hang_up(edit state, name)
     :say(text) => return "OK {say(edit state, name, text, now).text()}"
     :verbatim(text) => return "OK {say(edit state, name, text, now, is_verbatim: true).text()}"
-    :render(id, text) => render(edit state, name, id, text, now)
+    :render(id, language, text) => render(edit state, name, id, text, now, language)
     :ask(id, note) => ask(edit state, name, id, note, now)
     :explain(id, text) => explain(edit state, name, id, text, now)
     :pass => return "OK {issue_pass(edit state, name)}"
@@ -263,12 +263,20 @@ fn say(edit state: State, name: Name, text: Str, now: Moment, is_verbatim: Bool 
   id
 }
 
-fn render(edit state: State, name: Name, id: LineId, text: Str, now: Moment) {
+fn render(
+  edit state: State,
+  name: Name,
+  id: LineId,
+  text: Str,
+  now: Moment,
+  language: Language? = none,
+) {
   claim if (old state).is_valid() { state.is_valid() }
   claim if (old state).is_valid() {
     succeeds == any number: Int {
       (old state).calls.row(number) is some(call)
         and call.may_render(name, id)
+        and call.allows_language(name, id.speaker, language)
         and (old state).can_reach_listener(call, id.speaker)
     }
   }
@@ -277,9 +285,16 @@ fn render(edit state: State, name: Name, id: LineId, text: Str, now: Moment) {
     state.records.has_added(old state.records, id, :rendered, name, text)
   }
 
+  // A translation that names its language is never recorded under another.
+  claim if succeeds and language is not none {
+    state.records.language_added(old state.records, id) == language
+  }
+
   var call = state.call_of(name) else fail Refusal.no_call
+  is_right_language = call.channel_carrying(id).accepts_language(name, language)
   messages = call.render(name, id, text)
   check_listener(state, call, id)
+  if not is_right_language { fail Refusal.wrong_language }  // Every other refusal comes first.
   state.records.add(entry(call, id, :rendered, name, text, now))
   state.save_call(call, messages)
 

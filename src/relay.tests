@@ -820,6 +820,7 @@ test "a translation for a listener who is being dropped is refused, and then rep
   // Bo's connection is still writing those out.
   expect state.take_notices("bo").last() == :too_slow
   expect render(edit state, "ivo", id, "encore", now) fails :unreachable
+  expect render(edit state, "ivo", id, "mehr", now, "de") fails :unreachable
   leave(edit state, "bo", :connected("bo"))
   expect state.take_notices("ann") == [:undelivered(id), :ended(1, "bo")]
   expect not state.outboxes.has_notices("bo")
