@@ -37,6 +37,14 @@ class Client:
             got = self.read()
             assert got == line, f"expected {line[:200]!r}, got {got[:200]!r}"
 
+    def read_until(self, last):
+        """Returns the lines that come before that one."""
+        lines = []
+        while (line := self.read()) != last:
+            assert line, f"expected {last!r}, but the connection closed after {lines[-1:]}"
+            lines.append(line)
+        return lines
+
     def close(self):
         self.lines.close()
         self.socket.close()
@@ -393,11 +401,58 @@ def send_the_longest_lines(_server):
     back.expect(*(f"LINE {call}/ann/{n} {longest_translation('')}" for n in range(1, 111)))
 
 
+def end_calls_together(_server, count, lines, hang_up=False):
+    """The only interpreter is given each call just before it ends."""
+    ivo = dial_in("INTERPRETER", "ivo", "en>fr fr>en")
+    calls = [connect(f"en-{i}", "en", f"fr-{i}", "fr") for i in range(count)]
+    callers = [caller for call in calls for caller in call[:2]]
+    for caller in callers:
+        caller.send("SAY more\n" * lines + "PING")
+    for caller in callers:
+        assert len(caller.read_until("OK")) == lines
+    cy, _di, call, _ = connect("cy", "en", "di", "fr")
+    cy.send("SAY hello")
+    cy.expect(f"OK {call}/cy/1")
+
+    for dialer, _, _, _ in calls:
+        if hang_up:
+            dialer.send("HANGUP")
+        else:
+            dialer.close()
+    ivo.read_until(f"ASSIGNED {call} cy en>fr")
+    ivo.send("PING")
+    ivo.expect(f"TRANSLATE {call}/cy/1 en>fr hello", f"ASSIGNED {call} di fr>en", "OK")
+
+
+def lose_interpreters_together(_server, count):
+    """Each is seated just before they leave."""
+    ann, bo, call, _ = connect("ann", "en", "bo", "fr")
+    ann.send("SAY hello")
+    ann.expect(f"OK {call}/ann/1")
+    crowd = [dial_in("INTERPRETER", f"i{i:03}", "en>fr fr>en") for i in range(count)]
+    zoe = dial_in("INTERPRETER", "zoe", "en>fr fr>en")
+
+    for interpreter in crowd:
+        interpreter.close()
+    for caller in (ann, bo):
+        assert all(line.startswith("CHAIN") for line in caller.read_until("CHAIN ann en>fr:zoe"))
+    zoe.send(f"RENDER {call}/ann/1 bonjour")
+    bo.expect("CHAIN bo fr>en:zoe", f"LINE {call}/ann/1 bonjour")
+    ann.expect("CHAIN bo fr>en:zoe", f"DELIVERED {call}/ann/1")
+
+
 def shut_down_cleanly(server):
     ann = dial_in("CALLER", "ann", "en")
     server.terminate()
     ann.expect("BYE shutdown")
     assert server.wait(10) == 0
+
+
+def run(check, **settings):
+    began = time.monotonic()
+    with running_server() as server:
+        check(server, **settings)
+    print(f"{check.__name__}: {time.monotonic() - began:.1f} s", flush=True)
 
 
 def main():
@@ -416,10 +471,12 @@ def main():
         send_the_longest_lines,
         shut_down_cleanly,
     ):
-        began = time.monotonic()
-        with running_server() as server:
-            check(server)
-        print(f"{check.__name__}: {time.monotonic() - began:.1f} s", flush=True)
+        run(check)
+    run(end_calls_together, count=20, lines=50)
+    run(end_calls_together, count=20, lines=50, hang_up=True)
+    run(end_calls_together, count=100, lines=10)
+    run(lose_interpreters_together, count=320)
+    run(lose_interpreters_together, count=900)
 
 
 main()
