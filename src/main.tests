@@ -1854,3 +1854,43 @@ test "having to name the language outlasts a change of partner, and passes to no
     expect send("namesake", "RENDER 1/ann/1 hallo") == "OK"
   })
 }
+
+// ## Many departures
+
+// Ivo is given fifteen calls in turn, each with all the lines that it can hold, and each ends
+// before he has read them. That leaves him with Cy's.
+fn swamp_ivo() {
+  interpreter("ivo", "en>fr fr>en")
+  for i in 1..=15 {
+    for language in ["en", "fr"] { caller("{language}-{i}", language) }
+    connect("en-{i}", "fr-{i}")
+    for name in ["en-{i}", "fr-{i}"] { _ = exchange(name, "SAY {"x".repeat(500)}\n".repeat(50)) }
+  }
+
+  caller("cy", "en")
+  caller("di", "fr")
+  connect("cy", "di")
+  for i in 1..=15 {
+    if i % 3 == 0 { disconnect("en-{i}") } else { _ = send("en-{i}", ["HANGUP", "QUIT"][i % 2]) }
+  }
+
+  expect receive("cy") == "CHAIN cy en>fr:ivo\nCHAIN di fr>en:ivo"
+}
+
+test "a reader gets all that others' departures send them, however far behind it puts them" {
+  with_server(() => {
+    swamp_ivo()
+    told = receive_all("ivo")
+    expect told.count("TRANSLATE") == 1_500 and told.count("ENDED") == 15
+    expect told.lines().last() == "ASSIGNED 16 di fr>en"
+  })
+}
+
+test "somebody who reads none of that is dropped within a minute, and replaced" {
+  with_server(() => {
+    swamp_ivo()
+    interpreter("zoe", "en>fr fr>en")
+    wait(1m)
+    expect receive("zoe") == "ASSIGNED 16 cy en>fr\nASSIGNED 16 di fr>en"
+  })
+}

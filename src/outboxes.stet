@@ -143,6 +143,11 @@ pub spec fn Outboxes.has_given(self, was: Outboxes, name: Name, notices: [Notice
   }
 }
 
+// Whether nobody is to be dropped as too slow who wasn't already.
+pub spec fn Outboxes.has_filled_none(self, was: Outboxes) -> Bool {
+  every name: Name { was.is_full(name) or not @is_full(name) }
+}
+
 // Whether each line is for an outbox that isn't full, and follows nothing that could be left out.
 pub spec fn Outboxes.has_room_for_lines(self, messages: [Message]) -> Bool {
   have_lines_first(messages) and every message in messages {

@@ -32,6 +32,7 @@ pub fn drop(edit state: State, name: Name, session: Str, now: MonotonicTime) {
   }
 
   claim (old state).is_held_by(name, session) or identical(state, old state)
+  claim state.outboxes.has_filled_none(old state.outboxes)
 
   // Somebody with a pass is away for three minutes from now, and anyone else has left.
   claim if (old state).is_valid() and (old state).is_held_by(name, session) {
@@ -57,6 +58,7 @@ pub fn leave(edit state: State, name: Name, link: Link) {
   }
 
   claim (old state).link_of(name) == link or identical(state, old state)
+  claim state.outboxes.has_filled_none(old state.outboxes)
 
   // The name's next holder isn't on their call, and gets none of their notices.
   claim if (old state).is_valid() and (old state).link_of(name) == link {
@@ -179,6 +181,7 @@ fn answer(edit state: State, name: Name, dialer: Name) {
 }
 
 fn hang_up(edit state: State, name: Name) {
+  claim state.outboxes.has_filled_none(old state.outboxes)
   claim if (old state).is_valid() { state.is_valid() }
   claim if (old state).is_valid() {
     succeeds == any number: Int {
