@@ -28,6 +28,7 @@ An interpreter's *next line* in a direction is the oldest that they haven't tran
 11. What I send verbatim reaches the other caller in exactly the words that the relay accepted.
 12. I'm never asked to translate a line that was sent verbatim.
 13. A translation that names its language is never recorded or passed on under another.
+14. Once dialed in, if I keep reading, I'm never dropped for a long request or because others left.
 
 ## Other rules
 - A chain that works is kept, even if a shorter one becomes free.

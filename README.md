@@ -164,6 +164,10 @@ interpreter. A speaker can be 50 lines ahead of the listener, each step of a cha
 questions, and somebody who falls 1,000 notices behind is dropped. Until their connection has ended,
 a `SAY`, `VERBATIM` or `RENDER` that's meant for them gets `ERR unreachable`.
 
+Only `LINE`, `DELIVERED`, `EXPLANATION`, `RING`, `CONNECTED` and `BACK` count among those 1,000, since
+other people's leaving can send any number of the other kinds at once. Somebody who reads nothing for a
+minute once their connection is full is dropped, whatever is waiting for them.
+
 - `DELIVERED` means queued for the listener, who doesn't confirm lines. If their connection is then
   lost and they don't come back, the speaker gets no `UNDELIVERED`, and the record doesn't show the
   loss.
@@ -175,6 +179,9 @@ a `SAY`, `VERBATIM` or `RENDER` that's meant for them gets `ERR unreachable`.
 - Each interpreter who dials in starts a search for each waiting call, and all calls wait for it. With
   200 calls waiting and 350 interpreters free, 240 more at once took 3 s with ordinary offers, and 45 s
   with offers chosen to be slow.
+- The notices that don't count are kept in memory until they're read. When 498 full calls ended together,
+  their interpreter's took about 80 MB. A client that dialed in and quit without a pause, for the minute
+  that a stalled caller had, made 1.3 million, which took 850 MB and held up all calls for 2 s.
 - Records are kept for ever, as they're evidence. There's no quota, so one client can fill the disk,
   and lines are then refused.
 - Nobody has a time limit for explaining. Somebody who is asked a question, and has no line to

@@ -3,7 +3,7 @@ part call_terms
 
 import ./chains { Interpreter }
 import ./channels { Channel, Line, Missed }
-import ./notices { Message, Notice, about, deliver_nothing, have_lines_first }
+import ./notices { Message, Notice, about, add_no_lag, deliver_nothing, have_lines_first }
 import ./refusal { Refusal }
 import ./words { Caller, Direction, Language, LineId, Name }
 
@@ -197,6 +197,7 @@ pub fn Call.worth_posting(self, messages: [Message]) -> List<Message> {
 
 pub fn Call.go_away(edit self, name: Name) -> List<Message> {
   proved require @has_caller(name)
+  claim add_no_lag(result)
   claim @keeps_places(old self, name) and @is_away(name)
   claim every side in 0..2 {
     @channels[side].delivered() == (old @channels)[side].delivered()
@@ -263,6 +264,7 @@ fn Call.to_others(self, name: Name, notice: Notice) -> List<Message> {
 // ## Interpreters
 
 pub fn Call.vacate(edit self, name: Name) -> List<Message> {
+  claim add_no_lag(result)
   claim @follows(old self, result) and deliver_nothing(result)
   claim every sitter: Interpreter {
     if @has_sitter(sitter) { (old self).has_sitter(sitter) and sitter.name != name }
@@ -278,6 +280,7 @@ pub fn Call.vacate(edit self, name: Name) -> List<Message> {
 // until it can have both chains, so that two new calls can't each hold what the other lacks.
 pub fn Call.staff(edit self, free: [Interpreter]) -> List<Message> {
   proved require every it in free { not @has_caller(it.name) }
+  claim add_no_lag(result)
   claim @follows(old self, result) and deliver_nothing(result)
   claim every sitter: Interpreter {
     if @has_sitter(sitter) { (old self).has_sitter(sitter) or free.has(sitter) }
@@ -317,6 +320,7 @@ fn Call.staff_side(
 ) -> List<Message> {
   require side < 2
   proved require every it in former + free { not @has_caller(it.name) }
+  claim add_no_lag(result)
   claim @channels[side].follows((old self).channels[side], result) and deliver_nothing(result)
   claim identical(@channels[1 - side], (old self).channels[1 - side])
   claim every sitter: Interpreter {

@@ -3,7 +3,7 @@
 part channel_terms, questions
 
 import ./chains { Interpreter, Seat }
-import ./notices { Message, Notice, have_lines_first }
+import ./notices { Message, Notice, add_no_lag, have_lines_first }
 import ./refusal { Refusal }
 import ./words { Caller, Direction, Language, LineId, Name }
 
@@ -359,6 +359,7 @@ pub fn Channel.resume(edit self, last_read: Size) -> (Missed, List<Message>) {
 
 // Empties the seat of an interpreter who has left. Their unfinished lines stay at it.
 pub fn Channel.vacate(edit self, name: Name) -> List<Message> {
+  claim add_no_lag(result)
   claim every seat in @seats { seat.holder() != name }
   claim identical(self, Channel { ..old self, seats: @seats, moved: @moved })
     and carry_no_lines(result)
@@ -460,7 +461,7 @@ pub fn Channel.staff(edit self, candidates: [Interpreter], on_call: [Name]) -> L
     }
   }
 
-  claim @follows(old self, result)
+  claim @follows(old self, result) and add_no_lag(result)
 
   if not @has_empty_seat() { return [] }
   chain = @best_chain(candidates, on_call) else return []
@@ -484,7 +485,7 @@ pub fn Channel.staff(edit self, candidates: [Interpreter], on_call: [Name]) -> L
 
   former = replace(edit @seats, chain)
   for at, seat in @seats {
-    invariant heard(messages) == [] and confirmed(messages) == []
+    invariant heard(messages) == [] and confirmed(messages) == [] and add_no_lag(messages)
     invariant every message in messages { @may_send(message) }
     invariant every i, each in @seats {
       if each.holder() is some(name) {
@@ -614,6 +615,7 @@ fn refilled(seat: Seat, candidates: [Interpreter], partner: Name?) -> Seat? {
 // What an interpreter is sent as they take a seat.
 fn Channel.briefing(self, at: Size) -> List<Message> {
   require at < @seats.size
+  claim add_no_lag(result)
   claim every name: Name {
     given_to(name, result) == if @seats[at].holder() == name { @work_at(at) } else { [] }
   }
@@ -632,6 +634,7 @@ fn Channel.briefing(self, at: Size) -> List<Message> {
 
 // Tells both callers who is in each seat, and so too an interpreter who was in theirs in `former`.
 pub fn Channel.announcement(self, former: [Seat]) -> List<Message> {
+  claim add_no_lag(result)
   claim carry_no_lines(result) and every message in result { @may_send(message) }
   claim @tells_chain(former, result)
 

@@ -47,6 +47,18 @@ pub fn Notice.text(self) -> Text {
 // worked out from the call.
 pub fn Notice.is_kept_while_away(self) -> Bool { self is :explanation(_, _) }
 
+// Whether it counts toward dropping a slow reader. No kind that a departure can send does, since
+// any number of those can come before even a prompt reader's task has its turn.
+pub fn Notice.adds_lag(self) -> Bool {
+  match self {
+    :ring(_) | :connected(_, _, _) | :back(_, _) => true
+    :line(_, _) | :delivered(_) | :explanation(_, _) => true
+    :chain(_, _) | :assigned(_, _, _) | :released(_, _) => false
+    :translate(_, _, _) | :question(_, _) | :asked(_, _) => false
+    :away(_, _) | :undelivered(_) | :ended(_, _) | :too_slow => false
+  }
+}
+
 fn seat_text(seat: Seat) -> Text { "{seat.direction.text()}:{seat.holder() else "?"}" }
 
 // ## Terms for claims
@@ -75,6 +87,10 @@ pub spec fn about(speaker: Name, messages: [Message]) -> [Message] {
 
 pub spec fn deliver_nothing(messages: [Message]) -> Bool {
   every message in messages { message.notice is not :line(_, _) }
+}
+
+pub spec fn add_no_lag(messages: [Message]) -> Bool {
+  every message in messages { not message.notice.adds_lag() }
 }
 
 pub spec fn have_lines_first(messages: [Message]) -> Bool {

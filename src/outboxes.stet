@@ -1,12 +1,16 @@
 // The notices that each person has yet to be sent. Only a person's own task writes to their socket,
 // so their notices stay in order, and a slow reader delays nobody else.
 import server/store
-import ./notices { Message, Notice, deliver_nothing, have_lines_first }
+import ./notices { Message, Notice, add_no_lag, deliver_nothing, have_lines_first }
 import ./words { Name }
 
-const max_unsent = 1_000
+const max_lag = 1_000
 
-pub type Outboxes { notices: store.Table<(Name, Int), Notice, store.Unsaved> = store.Table() }
+pub type Outboxes {
+  notices: store.Table<(Name, Int), Notice, store.Unsaved> = store.Table(),
+  // How many of each person's notices are of the kinds that add lag.
+  lags: store.Table<Name, Size, store.Unsaved> = store.Table(),
+}
 
 pub Outboxes is store.Tables
 
@@ -16,6 +20,7 @@ pub fn Outboxes.new() -> Outboxes { Outboxes {} }
 pub fn Outboxes.post(edit self, messages: [Message]) {
   proved require @has_room_for_lines(messages)
   claim @has_added(old self, messages)
+  claim if add_no_lag(messages) { @has_filled_none(old self) }
 
   // Its speaker is told that a line was delivered, so it's never thrown away.
   claim @holds_lines(messages)
@@ -35,20 +40,19 @@ pub fn Outboxes.post(edit self, messages: [Message]) {
 }
 
 fn Outboxes.add(edit self, message: Message) {
-  claim every name: Name {
-    before = (old self).waiting(name)
-    @waiting(name) == if name == message.to { extended(before, [message.notice]) } else { before }
-  }
+  claim @has_added_one(old self, message)
 
-  unsent = @notices.count_under(message.to)
-  if unsent >= max_unsent and message.notice is not :line(_, _) { return }
-  @notices.insert((message.to, unsent), message.notice)
+  if @is_full(message.to) and message.notice is not :line(_, _) { return }
+  @notices.insert((message.to, @notices.count_under(message.to)), message.notice)
+  if message.notice.adds_lag() { @lags.put(message.to, @lag(message.to) + 1) }
 }
 
-pub fn Outboxes.is_full(self, name: Name) -> Bool {
-  claim result == (@waiting(name).size >= 1_000)
+pub fn Outboxes.lag(self, name: Name) -> Size { @lags.get(name) else 0 }
 
-  @notices.count_under(name) >= max_unsent
+pub fn Outboxes.is_full(self, name: Name) -> Bool {
+  claim result == (@lag(name) >= 1_000)
+
+  @lag(name) >= max_lag
 }
 
 pub fn Outboxes.has_notices(self, name: Name) -> Bool { @notices.has((name, 0)) }
@@ -57,9 +61,7 @@ pub fn Outboxes.has_notices(self, name: Name) -> Bool { @notices.has((name, 0)) 
 // stays full until its owner has left, since they won't be sent anything more.
 pub fn Outboxes.drain(edit self, name: Name) -> List<Notice> {
   claim @has_given(old self, name, result)
-  claim every other: Name {
-    other == name or @waiting(other) == (old self).waiting(other)
-  }
+  claim every other: Name { other == name or @has_gained(old self, other, []) }
 
   var unsent = @unsent(name)
   if @is_full(name) { unsent.push(:too_slow) } else { @clear(name) }
@@ -77,22 +79,22 @@ fn Outboxes.unsent(self, name: Name) -> List<Notice> {
 // For a caller who has lost their connection, and may come back on another.
 pub fn Outboxes.prune(edit self, name: Name) {
   claim @waiting(name)
-    == extended([], (old self).waiting(name).filter(notice => notice is :explanation(_, _)))
+    == admitted(0, (old self).waiting(name).filter(notice => notice is :explanation(_, _)))
   claim @has_no_lines(name)
-  claim every other: Name {
-    other == name or @waiting(other) == (old self).waiting(other)
-  }
+  claim every other: Name { other == name or @has_gained(old self, other, []) }
 
   kept = @unsent(name).filter(notice => notice.is_kept_while_away())
   @clear(name)
-  @post(kept.map(notice => Message { to: name, notice }))
+  messages = kept.map(notice => Message { to: name, notice })
+  @post(messages)
+  prove every each: Name {
+    sent_to(each, messages) == if each == name { kept } else { [] }
+  }
 }
 
 pub fn Outboxes.clear(edit self, name: Name) {
-  claim @waiting(name) == []
-  claim every other: Name {
-    other == name or @waiting(other) == (old self).waiting(other)
-  }
+  claim @waiting(name) == [] and @lag(name) == 0
+  claim every other: Name { other == name or @has_gained(old self, other, []) }
 
   for position in 0..@notices.count_under(name) {
     invariant @notices.count_in(:under(name)) == (old self).waiting(name).size - position
@@ -107,6 +109,8 @@ pub fn Outboxes.clear(edit self, name: Name) {
     if not @notices.has((name, position)) { panic("an outbox has no gaps") }
     @notices.remove((name, position))
   }
+
+  @lags.remove(name)
 }
 
 // ## Terms for claims
@@ -128,15 +132,25 @@ spec fn Outboxes.notice_at(self, name: Name, position: Int) -> Notice {
 // Whether each person's outbox is what it was, followed by the messages to them, in order.
 pub spec fn Outboxes.has_added(self, was: Outboxes, messages: [Message]) -> Bool {
   every name: Name {
-    theirs = messages.filter(message => message.to == name).map(message => message.notice)
-    @waiting(name) == extended(was.waiting(name), theirs)
+    @has_gained(was, name, admitted(was.lag(name), sent_to(name, messages)))
   }
+}
+
+spec fn Outboxes.has_added_one(self, was: Outboxes, message: Message) -> Bool {
+  every name: Name {
+    is_added = name == message.to and is_admitted(was.lag(name), message.notice)
+    @has_gained(was, name, if is_added { [message.notice] } else { [] })
+  }
+}
+
+spec fn Outboxes.has_gained(self, was: Outboxes, name: Name, notices: [Notice]) -> Bool {
+  @waiting(name) == was.waiting(name) + notices and @lag(name) == was.lag(name) + lag_of(notices)
 }
 
 // Whether these are all of somebody's notices, and then a goodbye if their outbox is full.
 pub spec fn Outboxes.has_given(self, was: Outboxes, name: Name, notices: [Notice]) -> Bool {
   before = was.waiting(name)
-  if before.size >= 1_000 {
+  if was.lag(name) >= 1_000 {
     notices == before + [:too_slow] and @waiting(name) == before
   } else {
     notices == before and @waiting(name) == []
@@ -145,13 +159,19 @@ pub spec fn Outboxes.has_given(self, was: Outboxes, name: Name, notices: [Notice
 
 // Whether nobody is to be dropped as too slow who wasn't already.
 pub spec fn Outboxes.has_filled_none(self, was: Outboxes) -> Bool {
-  every name: Name { was.is_full(name) or not @is_full(name) }
+  @has_filled_none_but_for(was, none)
+}
+
+pub spec fn Outboxes.has_filled_none_but_for(self, was: Outboxes, leaver: Name?) -> Bool {
+  every name: Name {
+    name == leaver or was.lag(name) >= 1_000 or @lag(name) < 1_000
+  }
 }
 
 // Whether each line is for an outbox that isn't full, and follows nothing that could be left out.
 pub spec fn Outboxes.has_room_for_lines(self, messages: [Message]) -> Bool {
   have_lines_first(messages) and every message in messages {
-    if message.notice is :line(_, _) { @waiting(message.to).size < 1_000 }
+    if message.notice is :line(_, _) { @lag(message.to) < 1_000 }
   }
 }
 
@@ -165,17 +185,21 @@ pub spec fn Outboxes.has_no_lines(self, name: Name) -> Bool {
   every notice in @waiting(name) { notice is not :line(_, _) }
 }
 
-spec fn extended(outbox: [Notice], notices: [Notice]) -> [Notice] {
-  room = max(1_000 - outbox.size, 0)
-  if notices.size <= room { return outbox + notices }
-  outbox + notices[..room] + notices[room..].filter(notice => notice is :line(_, _))
+spec fn sent_to(name: Name, messages: [Message]) -> [Notice] {
+  messages.filter(message => message.to == name).map(message => message.notice)
 }
 
-proof fn extends_one_at_a_time(outbox: [Notice], notices: [Notice], next: Notice) {
-  claim extended(outbox, notices + [next]) == extended(extended(outbox, notices), [next])
+spec fn lag_of(notices: [Notice]) -> Int { notices.count(notice => notice.adds_lag()) }
 
-  spec room = max(1_000 - outbox.size, 0)
-  if notices.size >= room { prove (notices + [next])[..room] == notices[..room] }
+spec fn is_admitted(lag: Int, notice: Notice) -> Bool { lag < 1_000 or notice is :line(_, _) }
+
+// Which of these an outbox takes, if it has this lag to begin with.
+spec fn admitted(lag: Int, notices: [Notice]) -> [Notice] {
+  claim lag_of(result) <= lag_of(notices)
+
+  last = notices.last() else return []
+  earlier = admitted(lag, notices[..notices.size - 1])
+  if is_admitted(lag + lag_of(earlier), last) { earlier + [last] } else { earlier }
 }
 
 proof fn adds_one_more(
@@ -185,18 +209,10 @@ proof fn adds_one_more(
   messages: [Message],
   next: Message,
 ) {
-  require before.has_added(was, messages)
-  require every name: Name {
-    outboxes.waiting(name)
-      == if name == next.to {
-        extended(before.waiting(name), [next.notice])
-      } else {
-        before.waiting(name)
-      }
-  }
-
+  require before.has_added(was, messages) and outboxes.has_added_one(before, next)
   claim outboxes.has_added(was, messages + [next])
 
-  spec theirs = messages.filter(message => message.to == next.to).map(message => message.notice)
-  extends_one_at_a_time(was.waiting(next.to), theirs, next.notice)
+  spec theirs = sent_to(next.to, messages)
+  prove (theirs + [next.notice])[..theirs.size] == theirs
+  prove outboxes.has_gained(was, next.to, admitted(was.lag(next.to), theirs + [next.notice]))
 }

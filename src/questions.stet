@@ -120,6 +120,7 @@ fn Channel.hand_over_questions(edit self, seats: [Seat]) {
 // What an interpreter who takes a seat is told of the questions that it was asked, and has asked.
 fn Channel.open_questions(self, at: Size, to: Name) -> List<Message> {
   require at < @seats.size, @seats[at].holder() == to
+  claim add_no_lag(result)
   claim @tells_open_questions(at, result)
   claim carry_no_lines(result) and every message in result { @may_send(message) }
 

@@ -32,7 +32,7 @@ pub fn drop(edit state: State, name: Name, session: Str, now: MonotonicTime) {
   }
 
   claim (old state).is_held_by(name, session) or identical(state, old state)
-  claim state.outboxes.has_filled_none(old state.outboxes)
+  claim state.outboxes.has_filled_none_but_for(old state.outboxes, name)
 
   // Somebody with a pass is away for three minutes from now, and anyone else has left.
   claim if (old state).is_valid() and (old state).is_held_by(name, session) {
@@ -87,6 +87,7 @@ fn replace_interpreter(edit state: State, take call: Call, name: Name) {
   }
 
   proved require call.has_member(name)
+  claim state.outboxes.has_filled_none(old state.outboxes)
   claim state.has_same_people(old state)
   claim if (old state).is_valid_but_for(name) and not call.has_caller(name) { state.is_valid() }
 
@@ -200,6 +201,7 @@ fn end_call(edit state: State, call: Call, by: Name) {
   }
 
   proved require call.has_member(by)
+  claim state.outboxes.has_filled_none(old state.outboxes)
   claim state.has_lost_just(old state, call.away_callers())
   claim if (old state).is_ready_to_end(call, by) { state.is_valid() }
 
@@ -210,6 +212,7 @@ fn end_call(edit state: State, call: Call, by: Name) {
 }
 
 fn free_names(edit state: State, names: [Name]) {
+  claim state.outboxes.has_filled_none(old state.outboxes)
   claim state.has_lost_just(old state, names) and identical(state.calls, old state.calls)
   claim every name in names { state.outboxes.waiting(name) == [] }
 

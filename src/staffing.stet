@@ -5,6 +5,7 @@ import ./state { State }
 
 // Call this whenever an interpreter may have become free.
 pub fn staff_calls(edit state: State) {
+  claim state.outboxes.has_filled_none(old state.outboxes)
   claim if (old state).has_separate_calls() { state.has_separate_calls() }
   claim if (old state).is_valid() { state.is_valid() }
   claim state.has_same_people(old state)
@@ -15,6 +16,7 @@ pub fn staff_calls(edit state: State) {
 // Call this when one call's needs have changed. It can't jump the line, since the calls ahead of it
 // have already taken whoever they could use. But it may release somebody.
 pub fn staff_call(edit state: State, number: Int) {
+  claim state.outboxes.has_filled_none(old state.outboxes)
   claim if (old state).has_separate_calls() { state.has_separate_calls() }
   claim if (old state).is_valid() { state.is_valid() }
   claim state.has_same_people(old state)
@@ -24,6 +26,7 @@ pub fn staff_call(edit state: State, number: Int) {
 
 // Fills seats on the first of these calls that can have any, and returns whether there was one.
 fn staff_first_of(edit state: State, numbers: [Int]) -> Bool {
+  claim state.outboxes.has_filled_none(old state.outboxes)
   claim if (old state).has_separate_calls() { state.has_separate_calls() }
   claim if (old state).is_valid() { state.is_valid() }
   claim state.has_same_people(old state)

@@ -7,7 +7,7 @@ import server/saved_state
 import server/store
 import ./calls { Call, CatchUp }
 import ./chains { Interpreter }
-import ./notices { Message, Notice, deliver_nothing }
+import ./notices { Message, Notice, add_no_lag, deliver_nothing }
 import ./outboxes { Outboxes }
 import ./protocol { Role }
 import ./records { Records }
@@ -169,6 +169,7 @@ pub fn State.save_call(edit self, take call: Call, messages: [Message]) {
 
   proved require every message in messages { call.may_send(message) }
   proved require @outboxes.has_room_for_lines(messages)
+  claim if add_no_lag(messages) { @outboxes.has_filled_none(old @outboxes) }
   claim if (old self).has_separate_calls() { @has_separate_calls() }
   claim if (old self).is_valid() { @is_valid() }
   claim every leaver: Name {
@@ -193,6 +194,7 @@ pub fn State.save_call(edit self, take call: Call, messages: [Message]) {
 pub fn State.send_away(edit self, take call: Call, name: Name, until: MonotonicTime) {
   proved require if @has_separate_calls() { identical(@calls.row(call.number), some(call)) }
   proved require call.has_caller(name)
+  claim @outboxes.has_filled_none_but_for(old @outboxes, name)
   claim if (old self).is_valid() { @is_valid() }
   claim @link_of(name) == :away(until) and @has_same_links_but_for(old self, name)
   claim @calls.row(old call.number) is some(kept) and kept.keeps_places(old call, name)
@@ -241,6 +243,7 @@ fn State.relink(edit self, take call: Call, messages: [Message], name: Name, tak
 
   proved require call.has_caller(name) and call.is_away(name) == (link is :away(_))
   proved require deliver_nothing(messages) and every message in messages { call.may_send(message) }
+  claim if add_no_lag(messages) { @outboxes.has_filled_none_but_for(old @outboxes, name) }
   claim if (old self).is_valid() { @is_valid() }
   claim @link_of(name) == link and @has_same_links_but_for(old self, name)
   claim identical(@calls.row(call.number), some(call)) and @outboxes.has_no_lines(name)
@@ -261,6 +264,7 @@ fn State.relink(edit self, take call: Call, messages: [Message], name: Name, tak
 pub fn State.remove_call(edit self, call: Call, messages: [Message], by: Name) {
   proved require if @has_separate_calls() { identical(@calls.row(call.number), some(call)) }
   proved require call.ends_with(messages, by)
+  claim @outboxes.has_filled_none(old @outboxes)
   claim if (old self).has_separate_calls() { @has_separate_calls() }
   claim @calls.row(call.number) is none and @calls.differs_only_at(old @calls, call.number)
   claim @outboxes.has_added(old @outboxes, messages)
@@ -278,6 +282,7 @@ pub fn State.take_notices(edit self, name: Name) -> List<Notice> {
 
 pub fn State.discard_notices(edit self, name: Name) {
   proved require @role_of(name) is none
+  claim @outboxes.has_filled_none(old @outboxes)
   claim @outboxes.waiting(name) == []
   claim every other: Name {
     other == name or @outboxes.waiting(other) == (old @outboxes).waiting(other)

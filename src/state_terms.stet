@@ -58,7 +58,7 @@ pub spec fn State.knows_interpreter(self, sitter: Interpreter) -> Bool {
 // Whether whoever listens to this speaker is fewer than 1,000 notices behind.
 pub spec fn State.can_reach_listener(self, call: Call, speaker: Name) -> Bool {
   every channel in call.channels {
-    channel.speaker.name != speaker or @outboxes.waiting(channel.listener.name).size < 1_000
+    channel.speaker.name != speaker or @outboxes.lag(channel.listener.name) < 1_000
   }
 }
 
