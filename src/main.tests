@@ -793,6 +793,62 @@ test "being held up in one direction doesn't stop the five minutes in the other"
   })
 }
 
+// Ivo has translated Ann's line for Mia, who asks about it a minute later. Kim is free.
+fn question_the_first_of_a_pair() {
+  _ = call_through([("ivo", "en>es es>en"), ("mia", "es>fr fr>es")])
+  interpreter("kim", "en>fr fr>en")
+  _ = send("ann", "SAY one")
+  _ = send("ivo", "RENDER 1/ann/1 uno")
+  wait(1m)
+  _ = send("mia", "ASK 1/ann/1 cuál?")
+  expect receive("ivo") == "QUESTION 1/ann/1 cuál?"
+}
+
+test "the first of a pair who is silent for five minutes while the second is held up is replaced" {
+  with_server(() => {
+    question_the_first_of_a_pair()
+    if each(false, true) {
+      wait(4m)
+      expect send("ivo", "PING") == "OK"
+    }
+
+    expect_drop_in_five_minutes("ivo")
+    expect receive("kim").contains("TRANSLATE 1/ann/1 en>fr one")
+  })
+}
+
+test "the first of a pair who passes the question back has five minutes from the explanation" {
+  with_server(() => {
+    question_the_first_of_a_pair()
+    expect send("ivo", "ASK 1/ann/1 which?") == "OK"
+    wait(1h)
+    expect send("ann", "EXPLAIN 1/ann/1 the number") == "QUESTION 1/ann/1 which?\nOK"
+    expect receive("ivo") == "EXPLANATION 1/ann/1 the number"
+    expect_drop_in_five_minutes("ivo")
+  })
+}
+
+test "the first of a pair's time stops once the second translates the line anyway" {
+  with_server(() => {
+    question_the_first_of_a_pair()
+    wait(1m)
+    expect send("mia", "RENDER 1/ann/1 un") == "OK"
+    wait(1h)
+    for name in ["ivo", "kim"] { expect receive(name) == "" }
+  })
+}
+
+test "the first of a pair's time starts when the line in question is next, though they aren't told" {
+  with_server(() => {
+    speak_through_a_pair()
+    _ = send("jo", "ASK 1/ann/2")
+    wait(1h)
+    expect receive("ivo") == "QUESTION 1/ann/2"
+    expect send("jo", "RENDER 1/ann/1 moja") == "OK"
+    expect_drop_in_five_minutes("ivo")
+  })
+}
+
 // ## A pair with an empty seat
 
 // Ann calls Bo, who speaks Swahili, through Ivo and Jo. Two of her lines are with Jo, in French.
