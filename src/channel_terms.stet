@@ -182,7 +182,23 @@ spec fn Channel.is_held_up(self, at: Int) -> Bool {
 }
 
 // Whether the call is waiting for a seat's interpreter, so that their five minutes run.
-spec fn Channel.is_waiting_for(self, at: Int) -> Bool { @has_work(at) and not @is_held_up(at) }
+spec fn Channel.is_waiting_for(self, at: Int) -> Bool {
+  (@has_work(at) and not @is_held_up(at)) or (at == 0 and @first_owes_explanation())
+}
+
+// Whether the second of a pair is held up, and the first hasn't asked the speaker about that line.
+spec fn Channel.first_owes_explanation(self) -> Bool {
+  @seats.size == 2 and not @seats[1].is_empty() and @is_held_up(1) and not @waits_for_speaker()
+}
+
+// Whether the first seat's own question is open about the next line that the listener is due.
+spec fn Channel.waits_for_speaker(self) -> Bool {
+  any question in @questions {
+    not question.is_inherited
+      and question.language == @speaker.language
+      and question.number == @finished + 1
+  }
+}
 
 // Whether the second of a pair is held up by a question that nobody is there to answer.
 spec fn Channel.is_stranded(self) -> Bool {

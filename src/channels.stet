@@ -128,6 +128,11 @@ pub fn Channel.awaited(self) -> List<Name> {
     if seat.holder() is some(name) { result.has(name) == @is_waiting_for(at) }
   }
 
+  // **No stall.** A line on a whole chain has somebody's time running, or waits for its speaker.
+  claim if @finished < @spoken() and not @has_empty_seat() {
+    not result.is_empty() or @waits_for_speaker()
+  }
+
   var names = List<Name>()
   for at, seat in @seats {
     name = seat.holder() else continue
@@ -408,9 +413,11 @@ pub fn Channel.staff(edit self, candidates: [Interpreter], on_call: [Name]) -> L
     }
   }
 
-  // Whoever a newcomer is, the call counts as waiting for them if they've been sent a line.
+  // Whoever a newcomer is, the call counts as waiting for them if they've been sent a line, or owe
+  // an explanation.
   claim every at, seat in @seats {
-    (old @seats).has(seat) or @is_waiting_for(at) == @has_work(at)
+    (old @seats).has(seat)
+      or @is_waiting_for(at) == (@has_work(at) or (at == 0 and @first_owes_explanation()))
   }
 
   claim every seat in @seats {

@@ -634,7 +634,13 @@ fn Observer.fewest_needed(self, wanted: Direction, names: [Name]) -> Int? {
 
 // Whether their five minutes are running.
 fn Stream.is_waiting_for(self, name: Name) -> Bool {
-  @desks.any(desk => desk.name == name and not desk.lines.is_empty() and not @holds_up(desk))
+  own = @desks.first_where(desk => desk.name == name) else return false
+  if not own.lines.is_empty() and not @holds_up(own) { return true }
+  @desks.any(next => {
+    next.direction.source == own.direction.target
+      and @holds_up(next)
+      and not @doubts.any(doubt => doubt.asker == name and doubt.number == next.lines[0].0)
+  })
 }
 
 fn Observer.check_rules(self, before: Observer) {
