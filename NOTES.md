@@ -62,7 +62,9 @@ An interpreter's *next line* in a direction is the oldest that they haven't tran
   or have only moved to another seat.
 - An explanation that reaches an empty seat is only in the record, where the replacement can read it.
 - An interpreter who is dropped for silence counts as having left. Being held up stops their time for
-  that direction only, and they have a full five minutes after the explanation.
+  translating in that direction only, and they have a full five minutes after the explanation.
+- The first of a pair's time runs for the second's question even while they're held up on a later line,
+  and doesn't while the second seat is empty. Each person has one five minutes for all that they owe.
 - A question stays open after its line has been translated, and can still be explained or inherited.
 - A caller has one language. Language tags match only if they're the same, so `pt` isn't `pt-br`.
 - A caller who is being rung counts as busy, and the ringing lasts until one of the two hangs up.

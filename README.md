@@ -77,7 +77,7 @@ replies. A refused request changes nothing, except that after `ERR unsure` it ma
 | `PASS` | a caller on an answered call | Gets their pass, which is 32 random hex digits and the same until the call ends |
 | `SHOW id` | anyone on the call | Lists that line's entries, and then `END`. If they're off the call before the list ends, `ERR` takes its place |
 | `RECORD key` | anyone with the key | Lists the call's entries in order of time, and then `END`, even after a restart |
-| `PING` | anyone | Shows that they're there. An interpreter who sits silently on a line for five minutes is dropped, unless they're *held up*: their own question about that very line is open |
+| `PING` | anyone | Shows that they're there. An interpreter who sits silently on a line for five minutes is dropped, unless they're *held up*: their own question about that very line is open. The first of a pair's five minutes also run while the second is held up, unless their own question about that same line is open |
 | `QUIT` | anyone | Leaves. So does closing the connection, except for a caller with a pass |
 
 | Notice | To | What it means |
@@ -184,8 +184,9 @@ minute once their connection is full is dropped, whatever is waiting for them.
   that a stalled caller had, made 1.3 million, which took 850 MB and held up all calls for 2 s.
 - Records are kept for ever, as they're evidence. There's no quota, so one client can fill the disk,
   and lines are then refused.
-- Nobody has a time limit for explaining. Somebody who is asked a question, and has no line to
-  translate, isn't dropped for silence. The asker can still translate the line as best they can.
+- Only the first of a pair has a time limit for explaining, and only while the second is held up. No
+  other question starts anybody's time, and callers are never timed. The asker can still translate the
+  line as best they can.
 - The relay can't tell what language a text is in, so a `RENDER` that names none, and needn't, counts for
   the seat that its sender has when it arrives. One that was written for an earlier seat can still get
   through if they were released and only later seated again, were moved again while they had no lines,

@@ -121,7 +121,7 @@ fn Channel.unfinished(self, at: Size) -> [Line] {
   if at == 0 { @originals[@relayed.size..] } else { @relayed }
 }
 
-// The interpreters who have a line to translate, and aren't held up by a question about it.
+// The interpreters who have a line to translate and aren't held up, or who owe an explanation.
 pub fn Channel.awaited(self) -> List<Name> {
   claim every name in result { @is_seated(name) }
   claim every at, seat in @seats {
@@ -136,7 +136,8 @@ pub fn Channel.awaited(self) -> List<Name> {
   var names = List<Name>()
   for at, seat in @seats {
     name = seat.holder() else continue
-    if not @unfinished(at).is_empty() and not @has_asked_about_next(at) { names.push(name) }
+    can_translate = not @unfinished(at).is_empty() and not @has_asked_about_next(at)
+    if can_translate or (at == 0 and @is_second_waiting_for_first()) { names.push(name) }
   }
 
   names
@@ -490,7 +491,14 @@ pub fn Channel.staff(edit self, candidates: [Interpreter], on_call: [Name]) -> L
     }
   }
 
+  prove every seat in chain {
+    @seats.has(seat) or every question in @questions {
+      question.is_inherited or question.language != seat.direction.source
+    }
+  }
+
   former = replace(edit @seats, chain)
+  prove @relayed == if meet_in_same_language(@seats, former) { old @relayed } else { [] }
   for at, seat in @seats {
     invariant heard(messages) == [] and confirmed(messages) == [] and add_no_lag(messages)
     invariant every message in messages { @may_send(message) }
@@ -505,7 +513,12 @@ pub fn Channel.staff(edit self, candidates: [Interpreter], on_call: [Name]) -> L
     if not former.has(seat) { messages.append(@briefing(at)) }
   }
 
-  messages.append(@announcement(former))
+  announcement = @announcement(former)
+  prove every name: Name {
+    given_to(name, messages + announcement) == given_to(name, messages)
+  }
+
+  messages.append(announcement)
   prove @delivers_in_order(old self, messages)
   prove every at in 0..@seats.size { @sends_exactly_unfinished(old self, at, messages) } by {
     restaffing_resends_exactly(self, old self, at, messages)

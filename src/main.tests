@@ -842,7 +842,7 @@ test "the first of a pair's time starts when the line in question is next, thoug
   with_server(() => {
     speak_through_a_pair()
     _ = send("jo", "ASK 1/ann/2")
-    wait(1h)
+    wait(4m)
     expect receive("ivo") == "QUESTION 1/ann/2"
     expect send("jo", "RENDER 1/ann/1 moja") == "OK"
     expect_drop_in_five_minutes("ivo")

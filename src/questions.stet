@@ -99,8 +99,18 @@ fn Channel.has_asked_about_next(self, at: Size) -> Bool {
   claim result == @is_held_up(at)
 
   next = @unfinished(at).first() else return false
-  open = @find_question(next.number, @seats[at].direction.source) else return false
+  @has_asked(at, next.number)
+}
+
+fn Channel.has_asked(self, at: Size, number: Int) -> Bool {
+  open = @find_question(number, @seats[at].direction.source) else return false
   not @questions[open].is_inherited
+}
+
+// The first of a pair can't be expected to explain a line while they're asking about it themselves.
+fn Channel.is_second_waiting_for_first(self) -> Bool {
+  [_, second] = @seats else return false
+  not second.is_empty() and @has_asked_about_next(1) and not @has_asked(0, @finished + 1)
 }
 
 // The questions that these seats have asked pass to whoever is about to take them.

@@ -117,8 +117,15 @@ fn serve(edit connection: listener.Connection, session: Session) {
       if notice is :too_slow { return }
     }
 
-    news = database.watch(state => session.has_news(state)) catch e { fail aborted_by(e) }
-    connection.idle_timeout = timer.allowance(database.state().is_awaited(name), Clock.monotonic())
+    // Their partner's translation can start or stop their time, and sends them no notice.
+    is_awaited = database.state().is_awaited(name)
+    news = database.watch(state => {
+      session.has_news(state) or state.is_awaited(name) != is_awaited
+    }) catch e {
+      fail aborted_by(e)
+    }
+
+    connection.idle_timeout = timer.allowance(is_awaited, Clock.monotonic())
     connection.mark_idle()
     arrival = connection.read_line_or(
       max_render_size,
