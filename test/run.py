@@ -5,6 +5,7 @@ import os
 import resource
 import socket
 import subprocess
+import threading
 import time
 
 PORT = int(os.environ["PORT"])
@@ -448,6 +449,32 @@ def shut_down_cleanly(server):
     assert server.wait(10) == 0
 
 
+def shut_down_as_a_caller_sends(server):
+    ann, bo, call, key = connect("ann", "en", "bo", "fr")
+    ann.send("SAY hello")
+    ann.expect(f"OK {call}/ann/1")
+    heard = []
+    listening = threading.Thread(target=lambda: heard.extend(ann.read_until("")))
+    listening.start()
+
+    threading.Timer(0.1, server.terminate).start()
+    lines = []
+    bo.send("VERBATIM 1")
+    while (reply := bo.read()) != "BYE shutdown":
+        lines.append(f"{call}/bo/{len(lines) + 1}")
+        assert reply == f"OK {lines[-1]}", reply
+        bo.expect(f"DELIVERED {lines[-1]}")
+        bo.send("VERBATIM 1")
+    listening.join()
+    assert heard == [f"LINE {line} 1" for line in lines] + ["BYE shutdown"]
+    assert server.wait(10) == 0
+
+    with running_server():
+        reader = dial_in("CALLER", "cy", "de")
+        reader.send(f"RECORD {key}")
+        assert [entry.split()[1] for entry in reader.read_until("END")[2:]] == lines
+
+
 def run(check, **settings):
     began = time.monotonic()
     with running_server() as server:
@@ -470,6 +497,7 @@ def main():
         release_the_most_verbatim_lines,
         send_the_longest_lines,
         shut_down_cleanly,
+        shut_down_as_a_caller_sends,
     ):
         run(check)
     run(end_calls_together, count=20, lines=50)
