@@ -2,7 +2,7 @@
 import random
 import tasks
 import server/scenarios {
-  close, power_loss, send_sigterm, set_disk_fault, start, wait, write_bytes,
+  close, power_loss, send_sigterm, set_disk_fault, start, wait, write_bytes, write_bytes_until,
 }
 
 with scenarios
@@ -1948,5 +1948,51 @@ test "somebody who reads none of that is dropped within a minute, and replaced" 
     interpreter("zoe", "en>fr fr>en")
     wait(1m)
     expect receive("zoe") == "ASSIGNED 16 cy en>fr\nASSIGNED 16 di fr>en"
+  })
+}
+
+// ## Shutting down
+
+// Sends this, and reads until the connection closes.
+fn last_words(person: Str, text: Str) -> Text {
+  write_bytes_until(person, text, 10s, _ => false).bytes().utf8_lossy()
+}
+
+test "whatever is under way at a shutdown, nobody is misled and each delivered line arrives" {
+  with_server(() => {
+    (_, pass) = call_with_pass()
+    _ = send("bo", "SAY un\nVERBATIM 2")
+    is_away = each(false, true)
+    if is_away { drop_ann() }
+
+    requests: List<(Text, Text)> = [
+      ("ann", if is_away { "REJOIN {pass} 0\n" } else { "SAY one\n" }),
+      ("bo", "VERBATIM 3\nVERBATIM 4\n"),
+      ("ivo", "RENDER 1/bo/1 one\n"),
+    ]
+    (told, _) = simulate(
+      only: [],
+      () => tasks.all(
+        () => tasks.map(requests, ((name, text)) => last_words(name, text)),
+        () => send_sigterm(),
+      ),
+    )
+
+    expect numbers_of_lines(told[0]) == one_to(told[1].count("DELIVERED 1/bo/"))
+    for text in told {
+      expect text.ends_with("BYE shutdown\n") and text.count("BYE") == 1
+      for word in ["UNDELIVERED", "ENDED", "AWAY", ":?", "ERR"] { expect not text.contains(word) }
+    }
+  })
+}
+
+test "nobody who has stopped reading, or stopped halfway through a line, holds up a shutdown" {
+  with_server(() => {
+    _ = stall_ann(400)
+    expect exchange("bo", "SAY {"x".repeat(each(1, 100_000))}") == ""
+    began = Clock.monotonic()
+    send_sigterm()
+    expect Clock.monotonic() - began <= 4s
+    expect receive("bo") == "BYE shutdown"
   })
 }

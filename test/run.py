@@ -475,6 +475,46 @@ def shut_down_as_a_caller_sends(server):
         assert [entry.split()[1] for entry in reader.read_until("END")[2:]] == lines
 
 
+def fall_far_behind():
+    """Bo has 900 of the longest lines to read, which is more than his connection holds."""
+    ivo = dial_in("INTERPRETER", "ivo", "en>fr fr>en")
+    ann, bo, call, _ = connect("ann", "en", "bo", "fr")
+    bo_pass = get_pass(bo)
+    for n in range(1, 901):
+        request(ann, "SAY", call, "ann", [n])
+        request(ivo, "RENDER", call, "ann", [n])
+        ann.expect(f"DELIVERED {call}/ann/{n}")
+    return (ann, ivo), bo, bo_pass, call
+
+
+def shut_down_on_a_slow_reader(server, rejoins=False):
+    """He takes far longer than a client who doesn't read is given, and is still sending."""
+    others, bo, bo_pass, call = fall_far_behind()
+    reader = rejoin(bo_pass, 0) if rejoins else bo
+    if rejoins:
+        reader.read_until("CHAIN bo fr>en:ivo")
+
+    server.terminate()
+    for client in others:
+        assert client.read_until("") == ["BYE shutdown"]
+    for n in range(1, 901):
+        reader.expect(f"LINE {call}/ann/{n} {longest_translation('')}")
+        time.sleep(0.01)
+        if n % 100 == 0:
+            with contextlib.suppress(ConnectionError):  # His own system may have all the rest by now.
+                reader.send("SAY too late")
+    reader.expect("BYE shutdown")
+    assert server.wait(10) == 0
+
+
+def shut_down_on_a_stalled_reader(server):
+    others, _bo, _, _ = fall_far_behind()
+    server.terminate()
+    assert server.wait(10) == 0
+    for client in others:
+        assert client.read_until("") == ["BYE shutdown"]
+
+
 def run(check, **settings):
     began = time.monotonic()
     with running_server() as server:
@@ -497,9 +537,12 @@ def main():
         release_the_most_verbatim_lines,
         send_the_longest_lines,
         shut_down_cleanly,
+        shut_down_on_a_slow_reader,
+        shut_down_on_a_stalled_reader,
         shut_down_as_a_caller_sends,
     ):
         run(check)
+    run(shut_down_on_a_slow_reader, rejoins=True)
     run(end_calls_together, count=20, lines=50)
     run(end_calls_together, count=20, lines=50, hang_up=True)
     run(end_calls_together, count=100, lines=10)
