@@ -29,6 +29,8 @@ An interpreter's *next line* in a direction is the oldest that they haven't tran
 12. I'm never asked to translate a line that was sent verbatim.
 13. A translation that names its language is never recorded or passed on under another.
 14. Once dialed in, if I keep reading, I'm never dropped for a long request or because others left.
+15. If I'm told `DELIVERED`, a listener who stays connected and keeps reading gets that line, even at a
+    shutdown.
 
 ## Other rules
 - A chain that works is kept, even if a shorter one becomes free.
@@ -69,7 +71,8 @@ An interpreter's *next line* in a direction is the oldest that they haven't tran
 - A caller has one language. Language tags match only if they're the same, so `pt` isn't `pt-br`.
 - A caller who is being rung counts as busy, and the ringing lasts until one of the two hangs up.
 - An interpreter can `SHOW` any line of their present call, including those from before they joined.
-- A restart ends every call, and only the records remain. Nobody is sent `UNDELIVERED` then.
+- A restart ends every call, and only the records remain. Once a shutdown has begun, nobody's leaving
+  causes a notice, not even `UNDELIVERED`, and a list that's being sent may stop without its `END`.
 - Anyone is dropped who takes a minute to begin their first line, pauses that long in the middle of a
   line, or reads nothing for that long once their connection is full.
 

@@ -153,6 +153,12 @@ If their old connection is still open, it gets `BYE replaced`. A pass that doesn
 `ERR no_pass`, and an N above the number of lines delivered gets `ERR ahead`. Both close the new
 connection.
 
+## Shutting down
+At SIGTERM the relay stops carrying out requests. Everyone is sent the notices that were waiting for them
+and then `BYE shutdown`, which may be all that a late request gets. Nobody is told that anyone has left.
+The relay waits for as long as a client keeps reading, and gives up on one that has taken nothing for
+three seconds.
+
 ## Limits
 A name or a language is 1 to 35 letters, digits and hyphens, in any case. A text has no control
 characters, and up to 2,000 bytes, or 8,000 in a `RENDER`. The whole line may have 4,096 bytes, or
@@ -171,6 +177,8 @@ minute once their connection is full is dropped, whatever is waiting for them.
 - `DELIVERED` means queued for the listener, who doesn't confirm lines. If their connection is then
   lost and they don't come back, the speaker gets no `UNDELIVERED`, and the record doesn't show the
   loss.
+- The relay only sees reading as the client's system reports it, in steps that can be over 100 KB. So at
+  a shutdown a very slow reader can look stopped, and then gets only what their connection holds.
 - An explanation that a dying connection swallows isn't sent again. `SHOW` has it.
 - A `REJOIN` needs a free connection, and none is kept for an away caller, so a full relay gives it
   `BYE full`. A replaced connection that has stopped reading keeps its own for up to a minute.

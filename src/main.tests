@@ -1964,6 +1964,7 @@ test "whatever is under way at a shutdown, nobody is misled and each delivered l
     _ = send("bo", "SAY un\nVERBATIM 2")
     is_away = each(false, true)
     if is_away { drop_ann() }
+    expect receive("ann") == ""  // This connects, while the port is still open.
 
     requests: List<(Text, Text)> = [
       ("ann", if is_away { "REJOIN {pass} 0\n" } else { "SAY one\n" }),

@@ -133,6 +133,7 @@ pub fn run(edit state: State, name: Name, session: Str, command: Command, now: M
 pub fn take_notices(edit state: State, name: Name, session: Str) -> List<Notice>? {
   claim (result is not none) == (old state).is_held_by(name, session)
   claim if result is none { identical(state, old state) }
+  claim if (old state).is_closed() { state.stays_closed(old state) }
 
   if state.is_held_by(name, session) { state.take_notices(name) } else { none }
 }

@@ -21,6 +21,9 @@ pub type Link = connected(session: Text) | away(until: MonotonicTime)
 // What a session fails with once another has taken its place.
 pub data Replaced {}
 
+// What a request fails with once the relay has closed for a shutdown.
+pub data Closed {}
+
 pub data Person {
   link: Link,
   role: Role,
@@ -78,6 +81,8 @@ pub type State {
   pub readonly calls: store.Table<Int, Call, store.Unsaved, CallIndexes> = store.Table(),
   pub readonly outboxes: Outboxes = Outboxes.new(),
   pub records: Records = Records.new(),
+  // This has a row once the relay has closed. A plain field would be saved.
+  closure: store.Table<Int, Bool, store.Unsaved> = store.Table(),
 }
 
 pub State is store.Tables
@@ -97,6 +102,7 @@ pub State is saved_state.Stored {
 
     if not tx.skips_proof {
       proved require if before.is_valid() { after.is_valid() }
+      proved require if before.is_closed() { after.stays_closed(before) }
     }
   }
 }
@@ -143,6 +149,21 @@ pub fn State.is_on_call(self, name: Name) -> Bool {
 }
 
 pub fn State.is_awaited(self, name: Name) -> Bool { @calls.count_by(it => it.awaited, name) > 0 }
+
+// ## Shutting down
+
+pub fn State.close(edit self) {
+  claim @stays_closed(old self) and identical(@records, old @records)
+  claim if (old self).is_valid() { @is_valid() }
+
+  @closure.put(0, true)
+}
+
+pub fn State.is_closed(self) -> Bool { @closure.has(0) }
+
+pub fn State.check_open(self) {
+  if @is_closed() { fail Closed {} }
+}
 
 // ## Changing calls
 // Nothing else can edit a call or post a notice, so what these require holds for every request.

@@ -128,6 +128,13 @@ pub spec fn State.keeps_links_but_for(self, was: State, leaver: Name?) -> Bool {
   }
 }
 
+// **Shutdown.** No call has changed, and nobody has been sent anything more.
+pub spec fn State.stays_closed(self, was: State) -> Bool {
+  @is_closed() and identical(@calls, was.calls) and every name: Name {
+    @outboxes.waiting(name) == was.outboxes.waiting(name) or @outboxes.waiting(name) == []
+  }
+}
+
 // Calls and people aren't saved, so every start is from here.
 pub proof fn new_state_is_valid() { claim State {}.is_valid() }
 

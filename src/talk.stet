@@ -15,8 +15,9 @@ import ./reading
 import ./records
 import ./refusal { Refusal }
 import ./relay
+import ./shutdown
 import ./silence { SilenceTimer }
-import ./state { Link, Replaced, State, database }
+import ./state { Closed, Link, Replaced, State, database }
 import ./words { Name }
 
 const replaced_line = "BYE replaced\n"
@@ -49,11 +50,19 @@ pub fn handle_connection(edit connection: listener.Connection) {
 
   // The Session comes first, in case this task is stopped while it waits for the change.
   session = Session { name, id: codec.hex(Random.bytes(16)) }
+  shutdown.protect(connection.socket, () => {
+    converse(edit connection, session, first) catch Closed(_) { wind_up(edit connection, session) }
+    if listener.is_stopping() { shutdown.wait_until_received(edit connection) }
+  })
+}
+
+fn converse(edit connection: listener.Connection, session: Session, first: protocol.FirstLine) {
   admit(edit connection, session, first) catch e {
     return connection.send(match e {
       Refusal(reason) => refusal_line(reason)
       error.Error(failure) => store_failure_line(failure)
       Replaced(_) => replaced_line
+      Closed(closed) => fail closed
       listener.EndReason(reason) => fail reason
     })
   }
@@ -65,6 +74,7 @@ fn admit(edit connection: listener.Connection, session: Session, first: protocol
   match first {
     :greeting(greeting) => {
       database.change(rules.no_caller(), (state, _) => {
+        state.check_open()
         relay.dial_in(edit state, greeting, session.id)
       })
 
@@ -72,6 +82,7 @@ fn admit(edit connection: listener.Connection, session: Session, first: protocol
     }
     :rejoin(pass, last_read) => {
       catch_up = database.change(rules.no_caller(), (state, _) => {
+        state.check_open()
         state.bring_back(session.name, pass, last_read, session.id)
       })
 
@@ -111,27 +122,23 @@ fn serve(edit connection: listener.Connection, session: Session) {
   var timer = SilenceTimer(Clock.monotonic())
   var is_too_long = false  // whether the start of the line that's arriving has been thrown away
   loop {
-    notices = take_notices(session) catch error.Error(e) { fail aborted_by(e) }
-    for notice in notices {
-      connection.send("{notice.text()}\n")
-      if notice is :too_slow { return }
-    }
+    database.state().check_open()
+    if not send_notices(edit connection, session) { return }
 
     // Their partner's translation can start or stop their time, and sends them no notice.
     is_awaited = database.state().is_awaited(name)
     news = database.watch(state => {
-      session.has_news(state) or state.is_awaited(name) != is_awaited
+      session.has_news(state) or state.is_awaited(name) != is_awaited or state.is_closed()
     }) catch e {
       fail aborted_by(e)
     }
 
     connection.idle_timeout = timer.allowance(is_awaited, Clock.monotonic())
     connection.mark_idle()
-    arrival = connection.read_line_or(
-      max_render_size,
-      news.key,
-      () => news.is_due(),
-    ) catch :too_long {
+    arrival = connection.read_line_or(max_render_size, news.key, () => news.is_due()) catch reason {
+      if reason is :draining { fail Closed {} }
+      if reason is not :too_long { fail reason }
+
       // `skip_line` would hold up their notices until the line ended.
       connection.skip(max_render_size)
       is_too_long = true
@@ -150,6 +157,7 @@ fn serve(edit connection: listener.Connection, session: Session) {
         Refusal(reason) => connection.send(refusal_line(reason))
         error.Error(failure) => connection.send(store_failure_line(failure))
         Replaced(replaced) => fail replaced
+        Closed(closed) => fail closed
         listener.EndReason(reason) => fail reason
       }
 
@@ -160,6 +168,24 @@ fn serve(edit connection: listener.Connection, session: Session) {
   }
 }
 
+// Returns false if the client has been dropped.
+fn send_notices(edit connection: listener.Connection, session: Session) -> Bool {
+  notices = take_notices(session) catch error.Error(e) { fail aborted_by(e) }
+  for notice in notices {
+    connection.send("{notice.text()}\n")
+    if notice is :too_slow { return false }
+  }
+
+  true
+}
+
+// The relay closes first, so these notices are the last that there can be.
+fn wind_up(edit connection: listener.Connection, session: Session) {
+  shutdown.close_relay()
+  needs_goodbye = send_notices(edit connection, session) catch Replaced(_) { true }
+  if needs_goodbye { connection.send("BYE shutdown\n") }
+}
+
 // Returns false if the client has quit. A command's reply waits until its entry is on disk.
 fn respond(edit connection: listener.Connection, session: Session, line: [u8]) -> Bool {
   name = session.name
@@ -167,6 +193,7 @@ fn respond(edit connection: listener.Connection, session: Session, line: [u8]) -
   match protocol.parse_request(line) {
     :command(command) => {
       reply = database.change(rules.no_caller(), (state, tx) => {
+        state.check_open()
         relay.run(edit state, name, session.id, command, tx.now)
       })
 
@@ -193,6 +220,7 @@ fn send_entries(edit connection: listener.Connection, session: Session, query: p
     (key, _) = page.entries.last() else return connection.send("END\n")
     connection.send(page.entries.map(((_, entry)) => "{entry.protocol_line()}\n").join(""))
     last = key
+    database.state().check_open()
   }
 }
 
@@ -213,7 +241,7 @@ fn take_notices(session: Session) -> List<Notice> {
 }
 
 fn end_session(name: Name, session: Str) {
-  if listener.is_stopping() { return leave(name, :connected(session)) }
+  if listener.is_stopping() { return }
   sign_out(name, state => relay.drop(edit state, name, session, Clock.monotonic()))
 }
 
@@ -243,7 +271,7 @@ fn sign_out(name: Name, change: fn(edit State)) {
   backoff.retry_any_failure(
     () => database.change(rules.no_caller(), (state, tx) => {
       tx.allow_when_full()
-      change(edit state)
+      if not state.is_closed() { change(edit state) }
     }),
     max_attempts: system.no_limit,
     max_delay: 2s,

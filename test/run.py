@@ -488,7 +488,7 @@ def fall_far_behind():
 
 
 def shut_down_on_a_slow_reader(server, rejoins=False):
-    """He takes far longer than a client who doesn't read is given, and is still sending."""
+    """He takes twice as long as a client who doesn't read is given, and is still sending."""
     others, bo, bo_pass, call = fall_far_behind()
     reader = rejoin(bo_pass, 0) if rejoins else bo
     if rejoins:
@@ -499,7 +499,7 @@ def shut_down_on_a_slow_reader(server, rejoins=False):
         assert client.read_until("") == ["BYE shutdown"]
     for n in range(1, 901):
         reader.expect(f"LINE {call}/ann/{n} {longest_translation('')}")
-        time.sleep(0.01)
+        time.sleep(0.007)
         if n % 100 == 0:
             with contextlib.suppress(ConnectionError):  # His own system may have all the rest by now.
                 reader.send("SAY too late")
@@ -508,10 +508,14 @@ def shut_down_on_a_slow_reader(server, rejoins=False):
 
 
 def shut_down_on_a_stalled_reader(server):
+    """Bo never reads. Di's lines fit in her connection, and she reads them afterward."""
     others, _bo, _, _ = fall_far_behind()
+    cy, di, call, _ = connect("cy", "en", "di", "en")
+    request(cy, "SAY", call, "cy", range(1, 151))
     server.terminate()
     assert server.wait(10) == 0
-    for client in others:
+    di.expect(*(f"LINE {call}/cy/{n} {longest_text('')}" for n in range(1, 151)))
+    for client in (*others, di):
         assert client.read_until("") == ["BYE shutdown"]
 
 
