@@ -1,11 +1,10 @@
 # Notes
 
 ## Open questions
-- **Should a verbatim line overtake its speaker's earlier lines?** Its ticket says that the listener
-  gets it "at once", but SPEC.md and rule 3 say that lines arrive in the order spoken. They clash while
-  an earlier line is still to be translated, and there the order is kept: `315` waits for "Ballots
-  spoiled:", and follows it at once. Overtaking would also break `REJOIN`, whose N stands for every line
-  up to it.
+- **Should having to name the language outlast a second move?** Somebody can be moved in the middle of a
+  line to a seat that has none, and then be moved again before they've translated anything. They had no
+  unfinished lines at the second move, and the ticket says that "nobody else has to name one", so they
+  needn't. A `RENDER` that was written for their first seat would then be accepted.
 
 ## Rules that must always hold
 An interpreter's *next line* in a direction is the oldest that they haven't translated there. They are
@@ -31,6 +30,7 @@ An interpreter's *next line* in a direction is the oldest that they haven't tran
 14. Once dialed in, if I keep reading, I'm never dropped for a long request or because others left.
 15. If I'm told `DELIVERED`, a listener who stays connected and keeps reading gets that line, even at a
     shutdown.
+16. A verbatim line never overtakes its speaker's earlier lines, and follows them at once.
 
 ## Other rules
 - A chain that works is kept, even if a shorter one becomes free.
@@ -47,8 +47,7 @@ An interpreter's *next line* in a direction is the oldest that they haven't tran
 - The one who is released may have a seat in the new chain. If they only move to the first seat, and
   somebody else takes the second, the chain hasn't gone another way. So by rule 4 the middle language
   keeps its lines and questions.
-- Having to name the language goes with the move that caused it. It lasts through a change of partner,
-  and ends if they lose that seat. A second move is judged by the lines that they have then.
+- Having to name the language lasts through a change of partner, and ends with the seat.
 - The two interpreters of a chain are different people. One person may serve both directions of a
   call.
 - Interrupted calls get interpreters before calls that haven't begun, and older calls before newer.
