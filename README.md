@@ -223,16 +223,21 @@ mean put in that outbox, and not that they've been read.
   `UNDELIVERED` for just the lines of either speaker that weren't delivered, held ones included.
 - The record is only added to.
 - An outbox gives out its notices once each, and in order.
+- Once the relay has closed for a shutdown, no call changes and nothing is added to any outbox.
 
 There are two exceptions. Somebody who is 1,000 notices behind misses any later ones, and gets
 `BYE too_slow`, though it's proved that no delivered line is left out of their outbox. An away caller
 misses every notice but explanations, and a drop or a `REJOIN` throws away the others that were waiting.
 
-**Proved of today's requests** (src/relay.stet, src/reading.stet and `State.bring_back`):
+**Proved of today's requests** (src/relay.stet, src/reading.stet and `State.bring_back`), until a
+shutdown:
 - `CALL`, `ANSWER`, `HANGUP`, `SAY`, `VERBATIM`, `RENDER` and `PASS` are accepted exactly when they're
   valid. That they then take effect is only tested, except as this list says. That includes passing on
   a `SAY` or a `RENDER`, and ending the call on a `HANGUP`.
 - Somebody who leaves is taken off their call, and their outbox is emptied.
+- Nobody's leaving, dropping or hanging up puts anyone else 1,000 notices behind.
+- A translation that names its language is accepted only from a seat that writes it, and is recorded
+  under it.
 - A `VERBATIM` puts just the words that were accepted in the listener's outbox, or keeps them until
   their turn, unless the line is held.
 - A caller with a pass who drops is away until three minutes from then, and anyone else has left.
@@ -264,8 +269,12 @@ misses every notice but explanations, and a drop or a `REJOIN` throws away the o
   interpreter can ask about a verbatim line once it's delivered or held. A question goes only one step
   back, and an explanation only one step forward. An empty seat's goes to nobody.
 - A replacement is sent the open questions on both sides of their seat, and none of those holds them up.
-- The call is waiting for just those interpreters who have a line and aren't held up. Timing their
-  five minutes, and dropping them, is only tested.
+- A translation is passed on as the language that its seat writes. Just those who are moved in the middle
+  of a line to a seat that writes another have to name it, until they translate there or lose the seat.
+- The call is waiting for just those interpreters who have a line and aren't held up, and for the first
+  of a pair who owes the second an explanation. So if no seat is empty and a line is unfinished, it's
+  waiting for an interpreter, or for the speaker to explain the oldest. Timing their five minutes, and
+  dropping them, is only tested.
 
 The proofs take the store's word for its tables and indexes. They're about requests that finish. A
 panic, a full disk or a limit of the store can still refuse one, which then changes nothing.
@@ -275,9 +284,13 @@ in the record.
 
 **Only tested:**
 - Parsing, carrying out the command that was typed under its sender's name, and getting notices from
-  an outbox onto the socket.
+  an outbox onto the socket. That includes refusing a long request, and dropping a client that has
+  stopped reading.
+- That SIGTERM closes the relay, that each reader then gets the rest of their outbox and `BYE shutdown`,
+  and that the relay stops.
 - That the words which are passed on, other than a verbatim line's, are the ones that were recorded,
-  each entry's language, and that the record outlasts a crash or a power failure.
+  the language of each entry that didn't name one, and that the record outlasts a crash or a power
+  failure.
 - That the record's indexes find the right call for a key and the right entries for a line, and that
   no other reply to an outsider depends on what was said.
 - That every free interpreter is considered, which call gets them, and that it happens at once. Which
