@@ -392,6 +392,4 @@ proof fn only_the_first_is_work(lines: [Line], count: Int) {
   require 1 <= count <= lines.size and not lines[0].is_verbatim
   require every i in 1..count { lines[i].is_verbatim }
   claim to_translate(lines) == [lines[0]] + to_translate(lines[count..])
-
-  prove to_translate(lines[1..count]) == []
 }

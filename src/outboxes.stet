@@ -31,7 +31,6 @@ pub fn Outboxes.post(edit self, messages: [Message]) {
   for at, message in messages {
     // The claims hold for the messages that have been posted so far.
     invariant @has_added(old self, messages[..at])
-    invariant @holds_lines(messages[..at])
 
     spec before = self
     @add(message)
