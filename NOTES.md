@@ -1,11 +1,5 @@
 # Notes
 
-## Open questions
-- **Should having to name the language outlast a second move?** Somebody can be moved in the middle of a
-  line to a seat that has none, and then be moved again before they've translated anything. They had no
-  unfinished lines at the second move, and the ticket says that "nobody else has to name one", so they
-  needn't. A `RENDER` that was written for their first seat would then be accepted.
-
 ## Rules that must always hold
 An interpreter's *next line* in a direction is the oldest that they haven't translated there. They are
 *held up* there while a question of their own, not an inherited one, is open about that very line.
@@ -47,7 +41,8 @@ An interpreter's *next line* in a direction is the oldest that they haven't tran
 - The one who is released may have a seat in the new chain. If they only move to the first seat, and
   somebody else takes the second, the chain hasn't gone another way. So by rule 4 the middle language
   keeps its lines and questions.
-- Having to name the language lasts through a change of partner, and ends with the seat.
+- Having to name the language lasts through a change of partner, and ends with the seat. So it doesn't
+  outlast a second move that's made while the interpreter has no lines.
 - The two interpreters of a chain are different people. One person may serve both directions of a
   call.
 - Interrupted calls get interpreters before calls that haven't begun, and older calls before newer.
