@@ -123,6 +123,29 @@ test "a call rings, is answered, and ends for both when one hangs up" {
   })
 }
 
+test "a call that's declined ends for both callers, and no interpreter hears of it" {
+  with_server(() => {
+    interpreter("ivo", "en>fr fr>en")
+    caller("ann", "en")
+    caller("bo", "fr")
+    expect send("ann", "CALL bo") == "OK 1"
+    expect send("bo", "HANGUP") == "RING ann en\nOK\nENDED 1 bo"
+    expect receive("ann") == "ENDED 1 bo"
+    expect receive("ivo") == ""
+
+    expect refusal("bo", "ANSWER ann") == "not_ringing"
+    expect send("ann", "CALL bo") == "OK 2"
+  })
+}
+
+test "an empty line is refused, and leaves the connection open" {
+  with_server(() => {
+    _ = call_through([])
+    expect refusal("bo", "") == "unknown"
+    expect send("bo", "PING") == "OK"
+  })
+}
+
 test "a caller who leaves ends the call, and leaves nothing for the name's next holder" {
   with_server(() => {
     caller("ann", "en")
@@ -240,6 +263,21 @@ test "a new call holds nobody until it can have both chains" {
   })
 }
 
+test "a language with a region is another language, which can take a second interpreter" {
+  with_server(() => {
+    interpreter("ivo", "en>pt pt>en")
+    caller("ann", "en")
+    caller("bo", "pt-BR")
+    _ = send("ann", "CALL bo")
+    _ = send("bo", "ANSWER ann")
+    expect receive("ann").lines()[1..] == ["CHAIN ann en>pt-br:?", "CHAIN bo pt-br>en:?"]
+    expect receive("ivo") == ""
+
+    _ = send("mia", "INTERPRETER mia pt>PT-BR pt-br>pt")
+    expect receive("ann") == "CHAIN ann en>pt:ivo pt>pt-br:mia\nCHAIN bo pt-br>pt:mia pt>en:ivo"
+  })
+}
+
 test "a hang-up names the lines that were lost, and a late translation can't join the next call" {
   with_server(() => {
     _ = call_through([("ivo", "en>fr fr>en")])
@@ -310,6 +348,26 @@ test "an interrupted call is served before an older one that hasn't begun" {
     _ = call_through([("zoe", "en>fr fr>en")])
     expect send("zoe", "QUIT") == "BYE quit"
     expect send("ivo", "INTERPRETER ivo de>it it>de en>fr") == "OK ivo\nASSIGNED 2 ann en>fr"
+  })
+}
+
+test "two interrupted calls can each hold the interpreter that the other lacks" {
+  with_server(() => {
+    _ = call_through([("ivo", "en>fr"), ("jo", "fr>en")])
+    interpreter("kim", "en>fr")
+    interpreter("lea", "fr>en")
+    caller("cy", "en")
+    caller("di", "fr")
+    connect("cy", "di")
+    _ = receive("lea")
+
+    for name in ["jo", "kim"] { quit(name) }
+    expect receive("ann") == "CHAIN bo fr>en:?"
+    expect receive("cy") == "CHAIN cy en>fr:?"
+    for name in ["ivo", "lea"] { expect receive(name) == "" }
+
+    _ = send("cy", "HANGUP")
+    expect receive("lea") == "ENDED 2 cy\nASSIGNED 1 bo fr>en"
   })
 }
 
@@ -434,6 +492,14 @@ test "those on a call can see a line's stages, and others need the key" {
     for guess in ["1", key.first_bytes(31)] {
       expect refusal("cy", "RECORD {guess}") == "no_record"
     }
+  })
+}
+
+test "a line that hasn't been spoken has no entries" {
+  with_server(() => {
+    _ = call_through([])
+    _ = send("ann", "VERBATIM 315")
+    expect listing("bo", "SHOW 1/ann/2") == "OK\nEND"
   })
 }
 
@@ -604,6 +670,25 @@ test "whoever replaces an asker is sent the open question, and then its explanat
   })
 }
 
+test "twenty unanswered questions block a replacement's too, until one is explained" {
+  with_server(() => {
+    _ = call_through([("ivo", "en>fr fr>en")])
+    for number in 1..=20 {
+      _ = send("ann", "SAY more")
+      _ = send("ivo", "ASK 1/ann/{number}\nRENDER 1/ann/{number} encore")
+    }
+
+    _ = send("ann", "SAY more")
+    quit("ivo")
+    expect send("kim", "INTERPRETER kim en>fr fr>en").count("ASKED") == 20
+    expect refusal("kim", "ASK 1/ann/21") == "many_questions"
+    expect send("kim", "ASK 1/ann/20") == "OK"
+
+    _ = send("ann", "EXPLAIN 1/ann/1 ballots")
+    expect send("kim", "ASK 1/ann/21") == "EXPLANATION 1/ann/1 ballots\nOK"
+  })
+}
+
 test "an explanation that reaches an empty seat is only in the record" {
   with_server(() => {
     _ = replace_asker()
@@ -659,6 +744,24 @@ test "an interpreter who sits silently on a line for five minutes is replaced" {
     expect receive("ivo") == "TRANSLATE 1/ann/2 en>fr two\nBYE silent"
     expect receive("zoe")
       == "ASSIGNED 1 ann en>fr\nTRANSLATE 1/ann/1 en>fr one\nTRANSLATE 1/ann/2 en>fr two"
+  })
+}
+
+test "an interpreter's five minutes carry over to their next call" {
+  with_server(() => {
+    _ = call_through([("ivo", "en>fr fr>en")])
+    caller("cy", "en")
+    caller("di", "fr")
+    connect("cy", "di")
+    _ = send("cy", "SAY two")
+    _ = send("ann", "SAY one")
+    wait(4m)
+    _ = send("ann", "HANGUP")
+
+    wait(55s)
+    expect receive("ivo").ends_with("\nTRANSLATE 2/cy/1 en>fr two\nASSIGNED 2 di fr>en")
+    wait(5s)
+    expect receive("ivo") == "BYE silent"
   })
 }
 
@@ -1696,6 +1799,15 @@ test "verbatim lines are held for an away caller, count among the fifty, and com
   })
 }
 
+test "a direction override reaches the listener and the record" {
+  with_server(() => {
+    _ = call_through([])
+    _ = send("ann", "VERBATIM \u{202e}315")
+    expect receive("bo") == "LINE 1/ann/1 \u{202e}315"
+    expect listing("bo", "SHOW 1/ann/1") == "OK\nENTRY 1/ann/1 verbatim ann en \u{202e}315\nEND"
+  })
+}
+
 test "VERBATIM is refused just as SAY is" {
   with_server(() => {
     _ = recorded_call()
@@ -1908,6 +2020,41 @@ test "having to name the language outlasts a change of partner, and passes to no
     quit("mia")
     _ = send("namesake", "INTERPRETER mia es>fr en>de")
     expect send("namesake", "RENDER 1/ann/1 hallo") == "OK"
+  })
+}
+
+// Mia has Ann's line to put into French when she's moved to a seat that writes Spanish, and has no
+// lines. Zoe takes her old one.
+fn move_mia_to_an_idle_seat() {
+  _ = call_through([("ivo", "en>es"), ("mia", "es>fr en>es en>de"), ("oz", "fr>en")])
+  _ = send("ann", "SAY one")
+  _ = send("ivo", "RENDER 1/ann/1 uno")
+  _ = send("mia", "ASK 1/ann/1")
+  quit("ivo")
+  _ = send("zoe", "INTERPRETER zoe es>fr")
+  expect receive("mia").ends_with("\nRELEASED 1 ann\nASSIGNED 1 ann en>es\nQUESTION 1/ann/1")
+}
+
+test "somebody who is moved off a line has to name the language even if their new seat had none" {
+  with_server(() => {
+    move_mia_to_an_idle_seat()
+    _ = send("ann", "SAY two")
+    expect receive("mia") == "TRANSLATE 1/ann/2 en>es two"
+    expect refusal("mia", "RENDER 1/ann/2 dos") == "wrong_language"
+    expect send("mia", "RENDER 1/ann/2:es dos") == "OK"
+  })
+}
+
+test "having to name the language doesn't outlast a second move that's made with no lines" {
+  with_server(() => {
+    move_mia_to_an_idle_seat()
+    _ = send("zoe", "RENDER 1/ann/1 un")
+    quit("zoe")
+    _ = send("ned", "INTERPRETER ned de>fr")
+    _ = send("ann", "SAY two")
+    expect receive("mia").ends_with("\nASSIGNED 1 ann en>de\nTRANSLATE 1/ann/2 en>de two")
+    expect send("mia", "RENDER 1/ann/2 zwei") == "OK"
+    expect receive("ned") == "TRANSLATE 1/ann/2 de>fr zwei"
   })
 }
 
