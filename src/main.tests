@@ -952,6 +952,33 @@ test "the first of a pair's time starts when the line in question is next, thoug
   })
 }
 
+// Only the change in being awaited wakes Ivo's connection in the next two tests. Keep their first
+// waits short, since after a minute it wakes anyway, and they'd pass without that.
+test "the first of a pair who has only been reading is timed from the second's translation" {
+  with_server(() => {
+    _ = call_through([("ivo", "en>es es>en"), ("mia", "es>fr fr>es")])
+    _ = send("ann", "SAY one\nSAY two")
+    _ = send("ivo", "RENDER 1/ann/1 uno\nRENDER 1/ann/2 dos")
+    _ = send("mia", "ASK 1/ann/2")
+    expect receive("ivo") == "QUESTION 1/ann/2"
+    wait(10s)
+    expect send("mia", "RENDER 1/ann/1 un") == "OK"
+    expect_drop_in_five_minutes("ivo")
+  })
+}
+
+test "the first of a pair who has only been reading is let off by the second's translation" {
+  with_server(() => {
+    speak_through_a_pair()
+    _ = send("jo", "ASK 1/ann/1")
+    expect receive("ivo") == "QUESTION 1/ann/1"
+    wait(10s)
+    expect send("jo", "RENDER 1/ann/1 moja\nRENDER 1/ann/2 mbili") == "OK\nOK"
+    wait(6m)
+    expect send("ivo", "PING") == "OK"
+  })
+}
+
 // ## A pair with an empty seat
 
 // Ann calls Bo, who speaks Swahili, through Ivo and Jo. Two of her lines are with Jo, in French.
