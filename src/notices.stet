@@ -1,5 +1,6 @@
 // What the relay tells people without being asked. README.md describes each notice.
 import ./chains { Seat }
+import ./goodbye { Goodbye }
 import ./words { Caller, Direction, LineId, Name }
 
 pub type Notice =
@@ -39,7 +40,7 @@ pub fn Notice.text(self) -> Text {
     :away(call, name) => "AWAY {call} {name}"
     :back(call, name) => "BACK {call} {name}"
     :ended(call, by) => "ENDED {call} {by}"
-    :too_slow => "BYE too_slow"
+    :too_slow => Goodbye.too_slow.protocol_line()
   }
 }
 

@@ -1,4 +1,4 @@
-// Why a request was refused. The client gets `ERR`, the case's name and the hint.
+// Why a request was refused.
 pub table Refusal | hint: Str {
   unknown         | "there is no such command"
   malformed       | "an argument is missing or badly written"
@@ -21,4 +21,8 @@ pub table Refusal | hint: Str {
   no_record       | "no record has that key"
   no_pass         | "no call has that pass"
   ahead           | "that many lines have not been delivered to you"
+  try_later       | "the relay couldn't do that, and nothing has changed"
+  unsure          | "the relay can't tell whether that was saved"
 }
+
+pub fn Refusal.protocol_line(self) -> Text { "ERR {@name} {@hint}" }

@@ -1,13 +1,14 @@
 // Carries out requests. Each function edits a draft of the State, which is discarded if it fails.
 import codec
 import ./calls { Call }
+import ./goodbye { Goodbye }
 import ./notices { Notice }
 import ./protocol { Command, Greeting }
 import ./records { Entry, Heading, Stage }
 import ./refusal { Refusal }
 import ./staffing
 import ./state {
-  Link, Person, Replaced, State, ending_keeps_valid, leaving_keeps_the_rest_valid,
+  Link, Person, State, ending_keeps_valid, leaving_keeps_the_rest_valid,
   only_those_present_are_on_calls,
 }
 import ./words { Caller, Language, LineId, Name }
@@ -102,7 +103,7 @@ pub fn run(edit state: State, name: Name, session: Str, command: Command, now: M
   claim if succeeds { state.records.has_all_of(old state.records) }
 
   // Only the connection that holds a name can act under it, and no command gives it to another.
-  claim if not (old state).is_held_by(name, session) { fails Replaced }
+  claim if not (old state).is_held_by(name, session) { fails Goodbye.replaced }
   claim if (old state).is_valid() { state.keeps_links_but_for(old state, none) }
 
   // Nobody can touch a line of a call that they aren't on, and the refusal says nothing about it.

@@ -269,7 +269,7 @@ fn Observer.rejoin(edit self, edit rng: random.Rng, name: Name, session: Str) {
   // Rule 10. The old connection ends without a trace.
   former = @session_of(name)
   @sessions[name] = session
-  expect run(edit @state, name, former, :hang_up, Moment.epoch()) fails Replaced {}
+  expect run(edit @state, name, former, :hang_up, Moment.epoch()) fails Goodbye.replaced
   expect take_notices(edit @state, name, former) is none
   drop(edit @state, name, former, Clock.monotonic())
   leave(edit @state, name, :connected(former))

@@ -7,6 +7,7 @@ import server/saved_state
 import server/store
 import ./calls { Call, CatchUp }
 import ./chains { Interpreter }
+import ./goodbye { Goodbye }
 import ./notices { Message, Notice, add_no_lag, deliver_nothing }
 import ./outboxes { Outboxes }
 import ./protocol { Role }
@@ -17,12 +18,6 @@ import ./words { Caller, LineId, Name }
 // What holds a name. A session tells its connection from any other that has had the name, or has
 // asked for it.
 pub type Link = connected(session: Text) | away(until: MonotonicTime)
-
-// What a session fails with once another has taken its place.
-pub data Replaced {}
-
-// What a request fails with once the relay has closed for a shutdown.
-pub data Closed {}
 
 pub data Person {
   link: Link,
@@ -127,7 +122,7 @@ pub fn State.is_held_by(self, name: Name, session: Str) -> Bool {
 }
 
 pub fn State.check_session(self, name: Name, session: Str) {
-  if not @is_held_by(name, session) { fail Replaced {} }
+  if not @is_held_by(name, session) { fail Goodbye.replaced }
 }
 
 pub fn State.holder_of(self, pass: Str) -> Name? {
@@ -162,7 +157,7 @@ pub fn State.close(edit self) {
 pub fn State.is_closed(self) -> Bool { @closure.has(0) }
 
 pub fn State.check_open(self) {
-  if @is_closed() { fail Closed {} }
+  if @is_closed() { fail Goodbye.shutdown }
 }
 
 // ## Changing calls

@@ -9,6 +9,7 @@ import server/listener
 import server/rules
 import server/store
 import ./channels { Missed }
+import ./goodbye { Goodbye }
 import ./notices { Notice }
 import ./protocol { max_line_size, max_render_size }
 import ./reading
@@ -17,10 +18,8 @@ import ./refusal { Refusal }
 import ./relay
 import ./shutdown
 import ./silence { SilenceTimer }
-import ./state { Closed, Link, Replaced, State, database }
+import ./state { Link, State, database }
 import ./words { Name }
-
-const replaced_line = "BYE replaced\n"
 
 pub const options: listener.Options = listener.Options {
   max_connections: 1_000,
@@ -38,54 +37,45 @@ pub fn handle_connection(edit connection: listener.Connection) {
 
   // A bad first line closes the connection, since the client may be speaking another protocol.
   first = protocol.parse_first_line(connection.read_line(max_line_size)) catch Refusal(reason) {
-    return connection.send(refusal_line(reason))
+    return refuse(edit connection, reason)
   }
 
   name = match first {
     :greeting(greeting) => greeting.name
     :rejoin(pass, _) => {
-      database.state().holder_of(pass) else return connection.send(refusal_line(:no_pass))
+      database.state().holder_of(pass) else return refuse(edit connection, :no_pass)
     }
   }
 
   // The Session comes first, in case this task is stopped while it waits for the change.
   session = Session { name, id: codec.hex(Random.bytes(16)) }
   shutdown.protect(connection.socket, () => {
-    converse(edit connection, session, first) catch Closed(_) { wind_up(edit connection, session) }
+    converse(edit connection, session, first) catch Goodbye(goodbye) {
+      last = if goodbye is :shutdown { wind_up(edit connection, session) } else { goodbye }
+      connection.send("{last.protocol_line()}\n")
+    }
+
     if listener.is_stopping() { shutdown.wait_until_received(edit connection) }
   })
 }
 
 fn converse(edit connection: listener.Connection, session: Session, first: protocol.FirstLine) {
-  admit(edit connection, session, first) catch e {
-    return connection.send(match e {
-      Refusal(reason) => refusal_line(reason)
-      error.Error(failure) => store_failure_line(failure)
-      Replaced(_) => replaced_line
-      Closed(closed) => fail closed
-      listener.EndReason(reason) => fail reason
-    })
+  admit(edit connection, session, first) catch Refusal(reason) {
+    return refuse(edit connection, reason)
   }
 
-  serve(edit connection, session) catch Replaced(_) { connection.send(replaced_line) }
+  serve(edit connection, session)
 }
 
 fn admit(edit connection: listener.Connection, session: Session, first: protocol.FirstLine) {
   match first {
     :greeting(greeting) => {
-      database.change(rules.no_caller(), (state, _) => {
-        state.check_open()
-        relay.dial_in(edit state, greeting, session.id)
-      })
-
+      carry_out((state, _) => relay.dial_in(edit state, greeting, session.id))
       connection.send("OK {session.name}\n")
     }
     :rejoin(pass, last_read) => {
-      catch_up = database.change(rules.no_caller(), (state, _) => {
-        state.check_open()
-        state.bring_back(session.name, pass, last_read, session.id)
-      })
-
+      catch_up =
+        carry_out((state, _) => state.bring_back(session.name, pass, last_read, session.id))
       connection.send("OK {catch_up.call} {session.name} {catch_up.said} {catch_up.delivered}\n")
       connection.send(lines_of(catch_up.opening))
       send_missed(edit connection, session, catch_up.missed)
@@ -123,7 +113,7 @@ fn serve(edit connection: listener.Connection, session: Session) {
   var is_too_long = false  // whether the start of the line that's arriving has been thrown away
   loop {
     database.state().check_open()
-    if not send_notices(edit connection, session) { return }
+    send_notices(edit connection, session)
 
     // Their partner's translation can start or stop their time, and sends them no notice.
     is_awaited = database.state().is_awaited(name)
@@ -136,7 +126,7 @@ fn serve(edit connection: listener.Connection, session: Session) {
     connection.idle_timeout = timer.allowance(is_awaited, Clock.monotonic())
     connection.mark_idle()
     arrival = connection.read_line_or(max_render_size, news.key, () => news.is_due()) catch reason {
-      if reason is :draining { fail Closed {} }
+      if reason is :draining { fail Goodbye.shutdown }
       if reason is not :too_long { fail reason }
 
       // `skip_line` would hold up their notices until the line ended.
@@ -148,74 +138,73 @@ fn serve(edit connection: listener.Connection, session: Session) {
     line = arrival else continue
     timer = SilenceTimer(Clock.monotonic())
     if replace(edit is_too_long, false) {
-      connection.send(refusal_line(:too_long))
+      refuse(edit connection, :too_long)
       continue
     }
 
-    should_go_on = respond(edit connection, session, line) catch e {
-      match e {
-        Refusal(reason) => connection.send(refusal_line(reason))
-        error.Error(failure) => connection.send(store_failure_line(failure))
-        Replaced(replaced) => fail replaced
-        Closed(closed) => fail closed
-        listener.EndReason(reason) => fail reason
-      }
-
-      true
+    respond(edit connection, session, line) catch Refusal(reason) {
+      refuse(edit connection, reason)
     }
-
-    if not should_go_on { return }
   }
 }
 
-// Returns false if the client has been dropped.
-fn send_notices(edit connection: listener.Connection, session: Session) -> Bool {
+fn send_notices(edit connection: listener.Connection, session: Session) {
   notices = take_notices(session) catch error.Error(e) { fail aborted_by(e) }
   for notice in notices {
+    if notice is :too_slow { fail Goodbye.too_slow }
     connection.send("{notice.text()}\n")
-    if notice is :too_slow { return false }
   }
-
-  true
 }
 
 // The relay closes first, so these notices are the last that there can be.
-fn wind_up(edit connection: listener.Connection, session: Session) {
+fn wind_up(edit connection: listener.Connection, session: Session) -> Goodbye {
   shutdown.close_relay()
-  needs_goodbye = send_notices(edit connection, session) catch Replaced(_) { true }
-  if needs_goodbye { connection.send("BYE shutdown\n") }
+  send_notices(edit connection, session) catch Goodbye(goodbye) {
+    // Somebody who has missed notices has to know that. Being replaced no longer matters.
+    if goodbye is :too_slow { return goodbye }
+  }
+
+  :shutdown
 }
 
-// Returns false if the client has quit. A command's reply waits until its entry is on disk.
-fn respond(edit connection: listener.Connection, session: Session, line: [u8]) -> Bool {
+fn respond(edit connection: listener.Connection, session: Session, line: [u8]) {
   name = session.name
   database.state().check_session(name, session.id)
   match protocol.parse_request(line) {
     :command(command) => {
-      reply = database.change(rules.no_caller(), (state, tx) => {
-        state.check_open()
-        relay.run(edit state, name, session.id, command, tx.now)
-      })
-
+      reply = carry_out((state, now) => relay.run(edit state, name, session.id, command, now))
       connection.send("{reply}\n")
     }
     :query(query) => send_entries(edit connection, session, query)
     :ping => connection.send("OK\n")
     :quit => {
       leave(name, :connected(session.id))  // This comes first, since the goodbye may fail.
-      connection.send("BYE quit\n")
-      return false
+      fail Goodbye.quit
     }
   }
+}
 
-  true
+// Every change that a client asks for is made here, so none is made once the relay has closed. This
+// returns when the change is on disk.
+fn carry_out<T: Copy + Owned, E: Copy + Owned>(change: fn(edit State, Moment) -> T fails E) -> T {
+  database.change(rules.no_caller(), (state, tx) => {
+    state.check_open()
+    change(edit state, tx.now)
+  }) catch error.Error(e) {
+    fail refusal_for(e)
+  }
 }
 
 // A record can be any length, so it's read a page at a time.
 fn send_entries(edit connection: listener.Connection, session: Session, query: protocol.Query) {
   var last: records.EntryKey? = none
   loop {
-    page = session.read(state => reading.look_up(state, session.name, query, last))
+    page = session.read(
+      state => reading.look_up(state, session.name, query, last)
+    ) catch error.Error(e) {
+      fail refusal_for(e)
+    }
+
     if last is none { connection.send("{page.reply}\n") }
     (key, _) = page.entries.last() else return connection.send("END\n")
     connection.send(page.entries.map(((_, entry)) => "{entry.protocol_line()}\n").join(""))
@@ -237,7 +226,7 @@ fn take_notices(session: Session) -> List<Notice> {
       relay.take_notices(edit state, session.name, session.id)
     }),
     should_retry: failure => failure.had_no_effect(),
-  ) else fail Replaced {}
+  ) else fail Goodbye.replaced
 }
 
 fn end_session(name: Name, session: Str) {
@@ -285,25 +274,24 @@ fn aborted_by(failure: error.Error) -> listener.EndReason {
   :aborted
 }
 
-fn refusal_line(reason: Refusal) -> Text { "ERR {reason.name} {reason.hint}\n" }
-
-fn store_failure_line(failure: error.Error) -> Text {
+fn refusal_for(failure: error.Error) -> Refusal {
   Log.line("can't use the store: {failure}")
-  if failure.had_no_effect() {
-    "ERR try_later the relay couldn't do that, and nothing has changed\n"
-  } else {
-    "ERR unsure the relay can't tell whether that was saved\n"
-  }
+  if failure.had_no_effect() { :try_later } else { :unsure }
 }
 
+fn refuse(edit connection: listener.Connection, reason: Refusal) {
+  connection.send("{reason.protocol_line()}\n")
+}
+
+// For a connection that the listener has ended.
 pub fn send_goodbye(socket: net.Conn, reason: listener.EndReason) {
-  word = match reason {
-    :full => "full"
-    :draining => "shutdown"
-    :idle => "silent"
-    :too_long => "too_long"
+  goodbye: Goodbye = match reason {
+    :full => :full
+    :draining => :shutdown
+    :idle => :silent
+    :too_long => :too_long
     :stopped(_) | :closed | :aborted => return
   }
 
-  _ = Net.write(socket, "BYE {word}\n")
+  _ = Net.write(socket, "{goodbye.protocol_line()}\n")
 }
