@@ -8,6 +8,7 @@ import tasks
 import server/listener
 import server/saved_state
 import server/saved_state_disk
+import ./departures
 import ./reading
 import ./records { Records }
 import ./state { database }
@@ -31,7 +32,7 @@ fn run_listener(address: net.Address) {
     port => Console.line("listening on {address.line_with_port(port)}"),
     connection => talk.handle_connection(edit connection),
     talk.send_goodbye,
-    background: talk.expire_absences,
+    background: departures.expire_absences,
   )
   if not has_listened { tasks.quit(1) }
 }

@@ -5,13 +5,15 @@ import net
 import tasks
 import server/listener
 import server/rules
+import ./goodbye { Goodbye }
+import ./sessions { Session }
 import ./state { database }
 
 const max_stall = 3s
 const check_interval = 50ms
 
 // Once this returns, no request that was under way can still take effect. It's safe to repeat.
-pub fn close_relay() {
+fn close_relay() {
   if database.state().is_closed() { return }
   database.change(rules.no_caller(), (state, tx) => {
     tx.allow_when_full()
@@ -42,6 +44,17 @@ fn wait_for_stall(socket: net.ConnId) {
 
 fn progress(socket: net.ConnId) -> (Int, Int) {
   (Net.bytes_written(socket), Net.unacked_bytes(socket))
+}
+
+// Sends the last notices that there can be, and returns the goodbye that follows them.
+pub fn wind_up(edit connection: listener.Connection, session: Session) -> Goodbye {
+  close_relay()
+  session.send_notices(edit connection) catch Goodbye(goodbye) {
+    // Somebody who has missed notices has to know that. Being replaced no longer matters.
+    if goodbye is :too_slow { return goodbye }
+  }
+
+  :shutdown
 }
 
 // A request that reached a closed socket would reset it, and lose whatever hadn't arrived.

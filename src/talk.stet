@@ -1,25 +1,16 @@
 // Handles one connection: it reads each line, has the relay carry it out, and sends the reply.
-import backoff
-import codec
-import error
 import net
-import system
-import tasks
 import server/listener
-import server/rules
-import server/store
 import ./channels { Missed }
 import ./goodbye { Goodbye }
 import ./notices { Notice }
 import ./protocol { max_line_size, max_render_size }
-import ./reading
 import ./records
 import ./refusal { Refusal }
-import ./relay
+import ./sessions { Session }
 import ./shutdown
 import ./silence { SilenceTimer }
-import ./state { Link, State, database }
-import ./words { Name }
+import ./state { database }
 
 pub const options: listener.Options = listener.Options {
   max_connections: 1_000,
@@ -28,9 +19,6 @@ pub const options: listener.Options = listener.Options {
   read_timeout: 60s,
   shutdown_timeout: 4s,
 }
-
-// However the connection ends, even in a panic, this is dropped, and its person leaves or is away.
-unique type Session { name: Name, id: Text } cleanup end_session(name, id)
 
 pub fn handle_connection(edit connection: listener.Connection) {
   connection.mark_idle()
@@ -48,10 +36,10 @@ pub fn handle_connection(edit connection: listener.Connection) {
   }
 
   // The Session comes first, in case this task is stopped while it waits for the change.
-  session = Session { name, id: codec.hex(Random.bytes(16)) }
+  session = Session(name)
   shutdown.protect(connection.socket, () => {
     converse(edit connection, session, first) catch Goodbye(goodbye) {
-      last = if goodbye is :shutdown { wind_up(edit connection, session) } else { goodbye }
+      last = if goodbye is :shutdown { shutdown.wind_up(edit connection, session) } else { goodbye }
       connection.send("{last.protocol_line()}\n")
     }
 
@@ -70,12 +58,11 @@ fn converse(edit connection: listener.Connection, session: Session, first: proto
 fn admit(edit connection: listener.Connection, session: Session, first: protocol.FirstLine) {
   match first {
     :greeting(greeting) => {
-      carry_out((state, _) => relay.dial_in(edit state, greeting, session.id))
+      session.dial_in(greeting)
       connection.send("OK {session.name}\n")
     }
     :rejoin(pass, last_read) => {
-      catch_up =
-        carry_out((state, _) => state.bring_back(session.name, pass, last_read, session.id))
+      catch_up = session.rejoin(pass, last_read)
       connection.send("OK {catch_up.call} {session.name} {catch_up.said} {catch_up.delivered}\n")
       connection.send(lines_of(catch_up.opening))
       send_missed(edit connection, session, catch_up.missed)
@@ -87,42 +74,24 @@ fn admit(edit connection: listener.Connection, session: Session, first: protocol
 fn send_missed(edit connection: listener.Connection, session: Session, missed: Missed) {
   var sent = 0
   loop {
-    page = session.read(state => reading.missed_lines(state, missed, sent)) catch error.Error(e) {
-      fail aborted_by(e)
-    }
-
+    page = session.missed_lines(missed, sent)
     if page.is_empty() { return }
     connection.send(lines_of(page))
     sent += page.size
   }
 }
 
-// A long reply can outlast its session, and the name may then be somebody else's.
-fn Session.read<T: Copy + Owned, E: Copy>(self, look: fn(State) -> T fails E) -> T {
-  store.read_state(database.state(), state => {
-    state.check_session(@name, @id)
-    look(state)
-  })
-}
-
 fn lines_of(notices: [Notice]) -> Text { notices.map(notice => "{notice.text()}\n").join("") }
 
 fn serve(edit connection: listener.Connection, session: Session) {
-  name = session.name
   var timer = SilenceTimer(Clock.monotonic())
   var is_too_long = false  // whether the start of the line that's arriving has been thrown away
   loop {
     database.state().check_open()
-    send_notices(edit connection, session)
+    session.send_notices(edit connection)
 
-    // Their partner's translation can start or stop their time, and sends them no notice.
-    is_awaited = database.state().is_awaited(name)
-    news = database.watch(state => {
-      session.has_news(state) or state.is_awaited(name) != is_awaited or state.is_closed()
-    }) catch e {
-      fail aborted_by(e)
-    }
-
+    is_awaited = session.is_awaited()
+    news = session.watch(is_awaited)
     connection.idle_timeout = timer.allowance(is_awaited, Clock.monotonic())
     connection.mark_idle()
     arrival = connection.read_line_or(max_render_size, news.key, () => news.is_due()) catch reason {
@@ -148,50 +117,16 @@ fn serve(edit connection: listener.Connection, session: Session) {
   }
 }
 
-fn send_notices(edit connection: listener.Connection, session: Session) {
-  notices = take_notices(session) catch error.Error(e) { fail aborted_by(e) }
-  for notice in notices {
-    if notice is :too_slow { fail Goodbye.too_slow }
-    connection.send("{notice.text()}\n")
-  }
-}
-
-// The relay closes first, so these notices are the last that there can be.
-fn wind_up(edit connection: listener.Connection, session: Session) -> Goodbye {
-  shutdown.close_relay()
-  send_notices(edit connection, session) catch Goodbye(goodbye) {
-    // Somebody who has missed notices has to know that. Being replaced no longer matters.
-    if goodbye is :too_slow { return goodbye }
-  }
-
-  :shutdown
-}
-
 fn respond(edit connection: listener.Connection, session: Session, line: [u8]) {
-  name = session.name
-  database.state().check_session(name, session.id)
+  session.check_not_replaced()
   match protocol.parse_request(line) {
-    :command(command) => {
-      reply = carry_out((state, now) => relay.run(edit state, name, session.id, command, now))
-      connection.send("{reply}\n")
-    }
+    :command(command) => connection.send("{session.run(command)}\n")
     :query(query) => send_entries(edit connection, session, query)
     :ping => connection.send("OK\n")
     :quit => {
-      leave(name, :connected(session.id))  // This comes first, since the goodbye may fail.
+      session.quit()  // This comes first, since the goodbye may fail.
       fail Goodbye.quit
     }
-  }
-}
-
-// Every change that a client asks for is made here, so none is made once the relay has closed. This
-// returns when the change is on disk.
-fn carry_out<T: Copy + Owned, E: Copy + Owned>(change: fn(edit State, Moment) -> T fails E) -> T {
-  database.change(rules.no_caller(), (state, tx) => {
-    state.check_open()
-    change(edit state, tx.now)
-  }) catch error.Error(e) {
-    fail refusal_for(e)
   }
 }
 
@@ -199,84 +134,13 @@ fn carry_out<T: Copy + Owned, E: Copy + Owned>(change: fn(edit State, Moment) ->
 fn send_entries(edit connection: listener.Connection, session: Session, query: protocol.Query) {
   var last: records.EntryKey? = none
   loop {
-    page = session.read(
-      state => reading.look_up(state, session.name, query, last)
-    ) catch error.Error(e) {
-      fail refusal_for(e)
-    }
-
+    page = session.look_up(query, last)
     if last is none { connection.send("{page.reply}\n") }
     (key, _) = page.entries.last() else return connection.send("END\n")
     connection.send(page.entries.map(((_, entry)) => "{entry.protocol_line()}\n").join(""))
     last = key
     database.state().check_open()
   }
-}
-
-fn Session.has_news(self, state: State) -> Bool {
-  state.outboxes.has_notices(@name) or not state.is_held_by(@name, @id)
-}
-
-fn take_notices(session: Session) -> List<Notice> {
-  if not session.has_news(database.state()) { return [] }
-
-  // If an attempt may have emptied the outbox, another would skip notices, so that isn't retried.
-  backoff.retry(
-    () => database.change(rules.no_caller(), (state, _) => {
-      relay.take_notices(edit state, session.name, session.id)
-    }),
-    should_retry: failure => failure.had_no_effect(),
-  ) else fail Goodbye.replaced
-}
-
-fn end_session(name: Name, session: Str) {
-  if listener.is_stopping() { return }
-  sign_out(name, state => relay.drop(edit state, name, session, Clock.monotonic()))
-}
-
-// Has each away caller leave as their time runs out. Somebody who drops during a sleep isn't due
-// before it ends, and somebody who comes back has another link by then, even if they drop again.
-pub fn expire_absences() {
-  while not tasks.is_canceled() {
-    (name, until) = database.state().first_absence() else {
-      _ = tasks.sleep(relay.max_absence)
-      continue
-    }
-
-    if tasks.sleep(until - Clock.monotonic()) is not :woke { return }
-
-    // Otherwise a panic here would stop the whole relay.
-    tasks.isolated(() => leave(name, :away(until))) catch e {
-      Log.line("couldn't sign {name} out: {e}")
-      _ = tasks.sleep(2s)
-    }
-  }
-}
-
-fn leave(name: Name, link: Link) { sign_out(name, state => relay.leave(edit state, name, link)) }
-
-// Nobody else would free the name, so this keeps trying until the server stops.
-fn sign_out(name: Name, change: fn(edit State)) {
-  backoff.retry_any_failure(
-    () => database.change(rules.no_caller(), (state, tx) => {
-      tx.allow_when_full()
-      if not state.is_closed() { change(edit state) }
-    }),
-    max_attempts: system.no_limit,
-    max_delay: 2s,
-  ) catch e {
-    Log.line("couldn't sign {name} out: {e}")
-  }
-}
-
-fn aborted_by(failure: error.Error) -> listener.EndReason {
-  Log.line("can't use the store: {failure}")
-  :aborted
-}
-
-fn refusal_for(failure: error.Error) -> Refusal {
-  Log.line("can't use the store: {failure}")
-  if failure.had_no_effect() { :try_later } else { :unsure }
 }
 
 fn refuse(edit connection: listener.Connection, reason: Refusal) {
