@@ -3,13 +3,13 @@ import net
 import server/listener
 import ./channels { Missed }
 import ./goodbye { Goodbye }
+import ./line_reader { LineReader }
 import ./notices { Notice }
-import ./protocol { max_line_size, max_render_size }
+import ./protocol { max_line_size }
 import ./records
 import ./refusal { Refusal }
 import ./sessions { Session }
 import ./shutdown
-import ./silence { SilenceTimer }
 import ./state { database }
 
 pub const options: listener.Options = listener.Options {
@@ -83,35 +83,16 @@ fn send_missed(edit connection: listener.Connection, session: Session, missed: M
 
 fn lines_of(notices: [Notice]) -> Text { notices.map(notice => "{notice.text()}\n").join("") }
 
+// This only ends by failing, with a Goodbye or the listener's reason.
 fn serve(edit connection: listener.Connection, session: Session) {
-  var timer = SilenceTimer(Clock.monotonic())
-  var is_too_long = false  // whether the start of the line that's arriving has been thrown away
+  var reader = LineReader()
   loop {
     database.state().check_open()
     session.send_notices(edit connection)
-
-    is_awaited = session.is_awaited()
-    news = session.watch(is_awaited)
-    connection.idle_timeout = timer.allowance(is_awaited, Clock.monotonic())
-    connection.mark_idle()
-    arrival = connection.read_line_or(max_render_size, news.key, () => news.is_due()) catch reason {
-      if reason is :draining { fail Goodbye.shutdown }
-      if reason is not :too_long { fail reason }
-
-      // `skip_line` would hold up their notices until the line ended.
-      connection.skip(max_render_size)
-      is_too_long = true
-      continue
-    }
-
-    line = arrival else continue
-    timer = SilenceTimer(Clock.monotonic())
-    if replace(edit is_too_long, false) {
-      refuse(edit connection, :too_long)
-      continue
-    }
-
-    respond(edit connection, session, line) catch Refusal(reason) {
+    {
+      line = reader.next(edit connection, session) else continue
+      respond(edit connection, session, line)
+    } catch Refusal(reason) {
       refuse(edit connection, reason)
     }
   }
