@@ -4,59 +4,14 @@ import tasks
 import server/scenarios {
   close, power_loss, send_sigterm, set_disk_fault, start, wait, write_bytes, write_bytes_until,
 }
+import ./scenes/helpers {
+  call_through, call_with_pass, caller, connect, connect_for_key, disconnect, drop_ann, exchange,
+  expect_drop_in_five_minutes, interpreter, listing, numbered_lines, numbers_of_lines, one_to,
+  pass_for, quit, receive, receive_all, recorded_call, refusal, replace_asker, send,
+  speak_through_a_pair, stall_ann, with_server,
+}
 
 with scenarios
-
-fn with_server(scenario: fn()) {
-  scenarios.run(main, settings: ["--listen", "127.0.0.1:8090"], scenario)
-}
-
-// Writes to the named connection, which stays open, and returns the lines that arrive.
-fn exchange(person: Str, text: Str) -> Text {
-  write_bytes(person, text, 1s).bytes().utf8_lossy().trim_end()
-}
-
-fn send(person: Str, line: Str) -> Text { exchange(person, "{line}\n") }
-
-fn receive(person: Str) -> Text { exchange(person, "") }
-
-// Returns why a line was refused, or the whole reply if it wasn't.
-fn refusal(person: Str, line: Str) -> Text {
-  reply = send(person, line)
-  if reply.words().list() is ["ERR", reason, ..] { reason } else { reply }
-}
-
-fn caller(name: Str, language: Str) { expect send(name, "CALLER {name} {language}") == "OK {name}" }
-
-fn interpreter(name: Str, offers: Str) {
-  expect send(name, "INTERPRETER {name} {offers}") == "OK {name}"
-}
-
-// Puts a call through, and reads what the callers are told about it.
-fn connect(dialer: Str, dialed: Str) { _ = connect_for_key(dialer, dialed) }
-
-// Also returns the key to the call's record.
-fn connect_for_key(dialer: Str, dialed: Str) -> Text {
-  expect send(dialer, "CALL {dialed}").starts_with("OK")
-  expect receive(dialed).starts_with("RING {dialer}")
-  expect send(dialed, "ANSWER {dialer}").starts_with("OK\nCONNECTED")
-  ["CONNECTED", _, _, _, key, ..] = receive(dialer).words().list() else panic("no connection")
-  key
-}
-
-// Ann, who speaks English, calls Bo, who speaks French. Returns what each interpreter is told.
-fn call_through(interpreters: [(Str, Str)]) -> List<Text> {
-  for (name, offers) in interpreters { interpreter(name, offers) }
-  caller("ann", "en")
-  caller("bo", "fr")
-  connect("ann", "bo")
-  interpreters.map(((name, _)) => receive(name))
-}
-
-fn disconnect(person: Str) {
-  close(person)
-  wait(100ms)
-}
 
 // ## Dialing in
 
@@ -421,28 +376,6 @@ test "lines that are spoken as an interpreter leaves reach the replacement once,
 
 // ## The record
 
-// Ann calls Bo through Ivo, and this returns the record's key.
-fn recorded_call() -> Text {
-  interpreter("ivo", "en>fr fr>en")
-  caller("ann", "en")
-  caller("bo", "fr")
-  key = connect_for_key("ann", "bo")
-  _ = receive("ivo")
-  key
-}
-
-// Sends a query, and returns its reply without the entries' times.
-fn listing(person: Str, query: Str) -> Text {
-  _ = receive(person)
-  lines = send(person, query).lines().map(line => {
-    var words = line.words().list()
-    if words is ["ENTRY", ..] { _ = words.remove(2) }
-    words.join(" ")
-  })
-
-  lines.join("\n")
-}
-
 test "the record has each line at every stage, and outlasts a power failure" {
   with_server(() => {
     key = recorded_call()
@@ -650,16 +583,6 @@ test "a question travels back to the speaker, and the explanation comes forward"
   })
 }
 
-// Ivo asks about Ann's line and leaves, and then Zoe takes the seat. Returns what she's told.
-fn replace_asker() -> Text {
-  _ = call_through([("ivo", "en>fr"), ("zoe", "en>fr"), ("mia", "fr>en")])
-  _ = send("ann", "SAY one")
-  _ = send("ivo", "ASK 1/ann/1 One what?")
-  disconnect("ivo")
-  for name in ["ann", "bo"] { _ = receive(name) }
-  receive("zoe")
-}
-
 test "whoever replaces an asker is sent the open question, and then its explanation" {
   with_server(() => {
     expect replace_asker()
@@ -835,14 +758,6 @@ fn speak_with_a_standby() {
   _ = send("ann", "SAY one")
 }
 
-// Checks that they're sent nothing for just under five minutes, and are then dropped.
-fn expect_drop_in_five_minutes(name: Str) {
-  wait(4m + 50s)
-  expect receive(name) == ""
-  wait(10s)
-  expect receive(name) == "BYE silent"
-}
-
 test "a question about a finished line doesn't stop the five minutes, and stays open" {
   with_server(() => {
     speak_with_a_standby()
@@ -980,20 +895,6 @@ test "the first of a pair who has only been reading is let off by the second's t
 }
 
 // ## A pair with an empty seat
-
-// Ann calls Bo, who speaks Swahili, through Ivo and Jo. Two of her lines are with Jo, in French.
-fn speak_through_a_pair() {
-  interpreter("ivo", "en>fr fr>en")
-  interpreter("jo", "fr>sw sw>fr")
-  caller("ann", "en")
-  caller("bo", "sw")
-  connect("ann", "bo")
-  for text in ["one", "two"] { _ = send("ann", "SAY {text}") }
-  for line in ["1/ann/1 un", "1/ann/2 deux"] { _ = send("ivo", "RENDER {line}") }
-  expect receive("jo").ends_with("TRANSLATE 1/ann/2 fr>sw deux")
-}
-
-fn quit(name: Str) { expect send(name, "QUIT").ends_with("BYE quit") }
 
 test "the one of a pair who stays is told when the other seat is emptied, and when it's filled" {
   with_server(() => {
@@ -1144,11 +1045,6 @@ test "if a chain turns up as a held-up interpreter translates, each line still a
 
 // ## The pass
 
-fn pass_for(name: Str) -> Text {
-  ["OK", pass] = send(name, "PASS").words().list() else panic("no pass")
-  pass
-}
-
 test "each caller's pass is their own, and the same until the call ends" {
   with_server(() => {
     key = recorded_call()
@@ -1180,17 +1076,6 @@ test "only a caller on an answered call can have a pass" {
 }
 
 // ## Away
-
-// Ann has called Bo through Ivo. Returns the record's key and her pass.
-fn call_with_pass() -> (Text, Text) {
-  key = recorded_call()
-  (key, pass_for("ann"))
-}
-
-fn drop_ann() {
-  disconnect("ann")
-  for name in ["bo", "ivo"] { expect receive(name).ends_with("AWAY 1 ann") }
-}
 
 test "an away caller keeps their name and their interpreter, until the other caller leaves" {
   with_server(() => {
@@ -1477,11 +1362,6 @@ test "a held line isn't translated again by a chain that goes another way" {
   })
 }
 
-// The lines that Ann is sent for these of the speaker's, if each is just its number.
-fn numbered_lines(speaker: Str, first: Int, last: Int) -> Text {
-  List.filled_by(last - first + 1, i => "LINE 1/{speaker}/{first + i} {first + i}").join("\n")
-}
-
 test "both callers can be away at once, and each is told how many of their lines got through" {
   with_server(() => {
     for name in ["ann", "eve"] { caller(name, "en") }
@@ -1563,16 +1443,6 @@ test "a REJOIN replaces a connection that's still open, and nobody else is told"
   })
 }
 
-// Reads for as long as lines keep coming.
-fn receive_all(person: Str) -> Text {
-  var lines = List<Text>()
-  loop {
-    more = write_bytes(person, "", 1s).bytes().utf8_lossy()
-    if more.is_empty() { return lines.join("").trim_end() }
-    lines.push(more)
-  }
-}
-
 test "a caller who comes back gets more lines than an outbox holds" {
   set_time_limit(120s)
   with_server(() => {
@@ -1588,23 +1458,6 @@ test "a caller who comes back gets more lines than an outbox holds" {
       == "OK 1 ann 0 0\n{opening(key)}\n{numbered_lines("bo", 1, 1_500)}\nOK"
   })
 }
-
-// Ann has a pass, and has stopped reading Bo's lines, which fill her connection. Returns the pass.
-fn stall_ann(lines: Size) -> Text {
-  for name in ["ann", "bo"] { caller(name, "en") }
-  connect("ann", "bo")
-  pass = pass_for("ann")
-  _ = write_bytes("bo", "SAY {"x".repeat(2_000)}\n".repeat(lines), 0s)
-  wait(10s)
-  _ = receive_all("bo")
-  pass
-}
-
-fn numbers_of_lines(text: Str) -> List<Int> {
-  text.lines().filter_map(line => (try line.strip_prefix("LINE 1/bo/")).cut(' ').0.to_int())
-}
-
-fn one_to(last: Size) -> List<Int> { List.filled_by(last, i => i + 1) }
 
 test "nothing that a replaced connection sends counts, and it takes none of the new one's notices" {
   with_server(() => {
