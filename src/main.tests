@@ -5,10 +5,10 @@ import server/scenarios {
   close, power_loss, send_sigterm, set_disk_fault, start, wait, write_bytes, write_bytes_until,
 }
 import ./scenes/helpers {
-  call_through, call_with_pass, caller, connect, connect_for_key, disconnect, drop_ann, exchange,
-  expect_drop_in_five_minutes, interpreter, listing, numbered_lines, numbers_of_lines, one_to,
-  pass_for, quit, receive, receive_all, recorded_call, refusal, replace_asker, send,
-  speak_through_a_pair, stall_ann, with_server,
+  call_through, call_with_pass, caller, connect, disconnect, drop_ann, exchange,
+  expect_drop_in_five_minutes, interpreter, just_ivo, listing, numbered_lines, numbers_of_lines,
+  one_to, pass_for, quit, receive, receive_all, refusal, replace_asker, send, speak_through_a_pair,
+  stall_ann, start_call, with_server,
 }
 
 with scenarios
@@ -141,8 +141,7 @@ test "when two callers ring a third at once, one gets through" {
 
 test "a speaker gets no receipt for a line that a stalled listener will never be sent" {
   with_server(() => {
-    for name in ["ann", "bo"] { caller(name, "en") }
-    connect("ann", "bo")
+    _ = call_through([], bo_speaks: "en")
 
     // The long lines fill Bo's connection, and the short ones his outbox.
     _ = write_bytes("ann", "SAY {"x".repeat(2_000)}\n".repeat(40) + "SAY y\n".repeat(1_100), 0s)
@@ -160,8 +159,8 @@ test "a speaker gets no receipt for a line that a stalled listener will never be
 
 test "each direction gets its own shortest chain" {
   with_server(() => {
-    expect call_through([("ivo", "en>es"), ("mia", "es>fr fr>es"), ("zoe", "fr>en")])
-      == ["ASSIGNED 1 ann en>es", "ASSIGNED 1 ann es>fr", "ASSIGNED 1 bo fr>en"]
+    call = call_through([("ivo", "en>es"), ("mia", "es>fr fr>es"), ("zoe", "fr>en")])
+    expect call.briefings == ["ASSIGNED 1 ann en>es", "ASSIGNED 1 ann es>fr", "ASSIGNED 1 bo fr>en"]
 
     expect send("ann", "SAY Is the box sealed?") == "OK 1/ann/1"
     expect receive("ivo") == "TRANSLATE 1/ann/1 en>es Is the box sealed?"
@@ -179,24 +178,24 @@ test "each direction gets its own shortest chain" {
 
 test "one interpreter takes both directions if they can, and the next call goes to another" {
   with_server(() => {
-    expect call_through([("abe", "en>fr"), ("ivo", "en>fr fr>en"), ("zoe", "en>fr fr>en")])
-      == ["", "ASSIGNED 1 ann en>fr\nASSIGNED 1 bo fr>en", ""]
+    call = call_through([("abe", "en>fr"), ("ivo", "en>fr fr>en"), ("zoe", "en>fr fr>en")])
+    expect call.briefings == ["", "ASSIGNED 1 ann en>fr\nASSIGNED 1 bo fr>en", ""]
 
     _ = send("ann", "HANGUP")
     expect receive("bo") == "ENDED 1 ann"
-    connect("ann", "bo")
+    _ = connect("ann", "bo")
     expect receive("zoe") == "ASSIGNED 2 ann en>fr\nASSIGNED 2 bo fr>en"
   })
 }
 
 test "a pair takes both directions if they can, and leaves a third interpreter free" {
   with_server(() => {
-    expect call_through([("ivo", "en>es es>en"), ("mia", "fr>ru es>fr fr>es"), ("zoe", "ru>en")])
-      == [
-        "ASSIGNED 1 ann en>es\nASSIGNED 1 bo es>en",
-        "ASSIGNED 1 ann es>fr\nASSIGNED 1 bo fr>es",
-        "",
-      ]
+    call = call_through([("ivo", "en>es es>en"), ("mia", "fr>ru es>fr fr>es"), ("zoe", "ru>en")])
+    expect call.briefings == [
+      "ASSIGNED 1 ann en>es\nASSIGNED 1 bo es>en",
+      "ASSIGNED 1 ann es>fr\nASSIGNED 1 bo fr>es",
+      "",
+    ]
   })
 }
 
@@ -241,7 +240,7 @@ test "a hang-up names the lines that were lost, and a late translation can't joi
     expect receive("bo") == "UNDELIVERED 1/ann/1\nENDED 1 ann"
 
     caller("cy", "fr")
-    connect("ann", "cy")
+    _ = connect("ann", "cy")
     expect send("ann", "SAY Hello.") == "OK 2/ann/1"
     _ = receive("ivo")
     expect refusal("ivo", "RENDER 1/ann/1 Un secret.") == "not_yours"
@@ -297,9 +296,7 @@ test "two interpreters replace one whose connection drops" {
 
 test "an interrupted call is served before an older one that hasn't begun" {
   with_server(() => {
-    caller("cy", "de")
-    caller("di", "it")
-    connect("cy", "di")
+    _ = start_call(("cy", "de"), ("di", "it"))
     _ = call_through([("zoe", "en>fr fr>en")])
     expect send("zoe", "QUIT") == "BYE quit"
     expect send("ivo", "INTERPRETER ivo de>it it>de en>fr") == "OK ivo\nASSIGNED 2 ann en>fr"
@@ -311,9 +308,7 @@ test "two interrupted calls can each hold the interpreter that the other lacks" 
     _ = call_through([("ivo", "en>fr"), ("jo", "fr>en")])
     interpreter("kim", "en>fr")
     interpreter("lea", "fr>en")
-    caller("cy", "en")
-    caller("di", "fr")
-    connect("cy", "di")
+    _ = start_call(("cy", "en"), ("di", "fr"))
     _ = receive("lea")
 
     for name in ["jo", "kim"] { quit(name) }
@@ -342,9 +337,7 @@ test "a like-for-like pair is found even if the first in line could take either 
 test "an interpreter who is released goes to a call that's waiting" {
   with_server(() => {
     _ = call_through([("ivo", "en>es"), ("mia", "es>fr fr>es"), ("zoe", "fr>en")])
-    caller("cy", "es")
-    caller("di", "fr")
-    connect("cy", "di")
+    _ = start_call(("cy", "es"), ("di", "fr"))
     _ = send("ann", "SAY one")
     _ = send("ivo", "RENDER 1/ann/1 uno")
     disconnect("ivo")
@@ -378,7 +371,7 @@ test "lines that are spoken as an interpreter leaves reach the replacement once,
 
 test "the record has each line at every stage, and outlasts a power failure" {
   with_server(() => {
-    key = recorded_call()
+    key = call_through(just_ivo).key
     for text in ["one", "two", "three"] { _ = send("ann", "SAY {text}") }
     _ = send("ivo", "RENDER 1/ann/1 un")
     disconnect("ivo")
@@ -410,7 +403,7 @@ test "the record has each line at every stage, and outlasts a power failure" {
 
 test "those on a call can see a line's stages, and others need the key" {
   with_server(() => {
-    key = recorded_call()
+    key = call_through(just_ivo).key
     for text in ["one", "two"] { _ = send("ann", "SAY {text}") }
     _ = send("ivo", "RENDER 1/ann/1 un")
     for name in ["ann", "bo", "ivo"] {
@@ -420,7 +413,7 @@ test "those on a call can see a line's stages, and others need the key" {
 
     for name in ["cy", "di"] { caller(name, "en") }
     expect refusal("cy", "SHOW 1/ann/1") == "no_call"
-    expect connect_for_key("cy", "di") != key
+    expect connect("cy", "di") != key
     expect refusal("cy", "SHOW 1/ann/1") == "not_yours"
     for guess in ["1", key.first_bytes(31)] {
       expect refusal("cy", "RECORD {guess}") == "no_record"
@@ -448,14 +441,14 @@ fn pry(outsiders: [Str], guess: Str) -> List<Text> {
 
 test "outsiders get the same replies before and after a call has words, and change none of them" {
   with_server(() => {
-    key = recorded_call()
+    key = call_through(just_ivo).key
     for name in ["cy", "di", "eve"] {
       caller(name, if name == "di" { "de" } else { "en" })
     }
 
     interpreter("mia", "en>de de>en en>fr")
     interpreter("zoe", "en>fr")
-    connect("cy", "di")
+    _ = connect("cy", "di")
     _ = receive("mia")
 
     // Cy and Mia are on another call, and Eve and Zoe on none.
@@ -506,7 +499,7 @@ test "an interpreter who stalls a SHOW until they're released sees nothing that'
 
 test "while the disk is full, no line is passed on, but interpreters are still replaced" {
   with_server(() => {
-    _ = recorded_call()
+    _ = call_through(just_ivo)
     interpreter("zoe", "en>fr")
     _ = send("ann", "SAY one")
     _ = receive("ivo")
@@ -528,7 +521,7 @@ test "while the disk is full, no line is passed on, but interpreters are still r
 // This runs many times, with a crash, a power loss or a bad disk at each write and sync in turn.
 test "whatever fails, a translation that was confirmed or delivered is in the record" {
   with_server(() => {
-    key = recorded_call()
+    key = call_through(just_ivo).key
     expect send("ann", "SAY one") == "OK 1/ann/1"
     _ = receive("ivo")
     (reply, heard) = simulate(() => (send("ivo", "RENDER 1/ann/1 un"), receive("bo")))
@@ -673,9 +666,7 @@ test "an interpreter who sits silently on a line for five minutes is replaced" {
 test "an interpreter's five minutes carry over to their next call" {
   with_server(() => {
     _ = call_through([("ivo", "en>fr fr>en")])
-    caller("cy", "en")
-    caller("di", "fr")
-    connect("cy", "di")
+    _ = start_call(("cy", "en"), ("di", "fr"))
     _ = send("cy", "SAY two")
     _ = send("ann", "SAY one")
     wait(4m)
@@ -1047,7 +1038,7 @@ test "if a chain turns up as a held-up interpreter translates, each line still a
 
 test "each caller's pass is their own, and the same until the call ends" {
   with_server(() => {
-    key = recorded_call()
+    key = call_through(just_ivo).key
     pass = pass_for("ann")
     expect pass.size == 32 and pass.bytes.all(byte => byte is '0'..='9' | 'a'..='f')
     expect Set.of([key, pass, pass_for("bo")]).size == 3
@@ -1056,14 +1047,14 @@ test "each caller's pass is their own, and the same until the call ends" {
 
     _ = send("ann", "HANGUP")
     _ = receive("bo")
-    connect("ann", "bo")
+    _ = connect("ann", "bo")
     expect pass_for("ann") != pass
   })
 }
 
 test "only a caller on an answered call can have a pass" {
   with_server(() => {
-    _ = recorded_call()
+    _ = call_through(just_ivo)
     interpreter("zoe", "en>de")
     for name in ["ivo", "zoe"] { expect refusal(name, "PASS") == "callers_only" }
 
@@ -1085,7 +1076,7 @@ test "an away caller keeps their name and their interpreter, until the other cal
     caller("cy", "en")
     caller("di", "fr")
     expect refusal("cy", "CALL ann") == "busy"
-    connect("cy", "di")
+    _ = connect("cy", "di")
     expect receive("ivo") == ""
 
     disconnect("bo")
@@ -1159,7 +1150,7 @@ test "a pass from an earlier call keeps nobody's place" {
     _ = call_with_pass()
     _ = send("ann", "HANGUP")
     _ = receive("bo")
-    connect("ann", "bo")
+    _ = connect("ann", "bo")
     disconnect("ann")
     expect receive("bo") == "ENDED 2 ann"
   })
@@ -1205,8 +1196,7 @@ test "if both callers are away, the call ends when the first has left, and frees
     expect receive("ivo") == "AWAY 1 bo\nAWAY 1 ann\nENDED 1 bo"
 
     // The time of the second doesn't run out on the name's next holder.
-    for name in ["ann", "bo"] { caller(name, "en") }
-    connect("ann", "bo")
+    _ = call_through([], bo_speaks: "en")
     wait(5m)
     expect send("ann", "SAY still here") == "OK 2/ann/1\nDELIVERED 2/ann/1"
   })
@@ -1243,9 +1233,7 @@ fn first_line_refusal(line: Str) -> Text {
 test "a caller who drops carries on where they left off, with the same interpreter" {
   with_server(() => {
     (key, pass) = call_with_pass()
-    caller("cy", "en")
-    caller("di", "fr")
-    connect("cy", "di")
+    _ = start_call(("cy", "en"), ("di", "fr"))
     for text in ["un", "deux", "trois"] { _ = send("bo", "SAY {text}") }
     _ = send("ivo", "RENDER 1/bo/1 one")
     _ = send("ann", "SAY hello")
@@ -1266,7 +1254,7 @@ test "a caller who drops carries on where they left off, with the same interpret
 
 test "a line that a dying connection swallowed is sent again as it was, with no second receipt" {
   with_server(() => {
-    key = recorded_call()
+    key = call_through(just_ivo).key
     _ = send("bo", "SAY un")
     _ = send("ivo", "ASK 1/bo/1 un quoi ?")
     _ = send("bo", "EXPLAIN 1/bo/1 le chiffre")
@@ -1364,19 +1352,18 @@ test "a held line isn't translated again by a chain that goes another way" {
 
 test "both callers can be away at once, and each is told how many of their lines got through" {
   with_server(() => {
-    for name in ["ann", "eve"] { caller(name, "en") }
-    key = connect_for_key("ann", "eve")
-    (anns, eves) = (pass_for("ann"), pass_for("eve"))
+    key = call_through([], bo_speaks: "en").key
+    (anns, bos) = (pass_for("ann"), pass_for("bo"))
     disconnect("ann")
-    expect receive("eve") == "AWAY 1 ann"
-    for number in 1..=50 { expect send("eve", "SAY {number}") == "OK 1/eve/{number}" }
-    expect refusal("eve", "SAY 51") == "backlog"
-    disconnect("eve")
+    expect receive("bo") == "AWAY 1 ann"
+    for number in 1..=50 { expect send("bo", "SAY {number}") == "OK 1/bo/{number}" }
+    expect refusal("bo", "SAY 51") == "backlog"
+    disconnect("bo")
 
     expect send("ann", "REJOIN {anns} 0")
-      == "OK 1 ann 0 0\nCONNECTED 1 eve en {key}\nAWAY 1 eve\n{numbered_lines("eve", 1, 50)}"
-    expect send("eve", "REJOIN {eves} 0") == "OK 1 eve 50 50\nCONNECTED 1 ann en {key}"
-    expect receive("ann") == "BACK 1 eve"
+      == "OK 1 ann 0 0\nCONNECTED 1 bo en {key}\nAWAY 1 bo\n{numbered_lines("bo", 1, 50)}"
+    expect send("bo", "REJOIN {bos} 0") == "OK 1 bo 50 50\nCONNECTED 1 ann en {key}"
+    expect receive("ann") == "BACK 1 bo"
   })
 }
 
@@ -1564,8 +1551,7 @@ test "a line that's translated as its listener drops and comes back arrives once
 // The same race with less to set up, so that more of its orders are tried.
 test "a line that's spoken as its listener drops and comes back arrives once" {
   with_server(() => {
-    for name in ["ann", "bo"] { caller(name, "en") }
-    connect("ann", "bo")
+    _ = call_through([], bo_speaks: "en")
     pass = pass_for("ann")
     (heard, told, _) = simulate(
       only: [],
@@ -1585,7 +1571,7 @@ test "a line that's spoken as its listener drops and comes back arrives once" {
 
 test "a verbatim line goes past the interpreter, and takes the next number" {
   with_server(() => {
-    _ = recorded_call()
+    _ = call_through(just_ivo)
     expect send("ann", "VERBATIM 315") == "OK 1/ann/1\nDELIVERED 1/ann/1"
     expect receive("bo") == "LINE 1/ann/1 315"
     expect receive("ivo") == ""
@@ -1608,13 +1594,7 @@ test "a verbatim line is delivered while the call is waiting for its interpreter
 
 test "a verbatim line goes past a pair, and has one entry, which outlasts a restart" {
   with_server(() => {
-    for (name, offers) in [("mia", "en>es"), ("ned", "es>fr"), ("oz", "fr>en")] {
-      interpreter(name, offers)
-    }
-
-    caller("ann", "en")
-    caller("bo", "fr")
-    key = connect_for_key("ann", "bo")
+    key = call_through([("mia", "en>es"), ("ned", "es>fr"), ("oz", "fr>en")]).key
     _ = send("ann", "SAY Station")
     _ = send("mia", "RENDER 1/ann/1 Mesa")
     _ = send("ned", "RENDER 1/ann/1 Bureau")
@@ -1643,7 +1623,7 @@ test "a verbatim line goes past a pair, and has one entry, which outlasts a rest
 
 test "a question about a verbatim line travels along the chain" {
   with_server(() => {
-    _ = recorded_call()
+    _ = call_through(just_ivo)
     _ = send("ann", "VERBATIM 315")
     expect send("bo", "ASK 1/ann/1 de quoi ?") == "LINE 1/ann/1 315\nOK"
     expect receive("ivo") == "QUESTION 1/ann/1 de quoi ?"
@@ -1661,7 +1641,7 @@ test "a question about a verbatim line travels along the chain" {
 
 test "verbatim lines are held for an away caller, count among the fifty, and come on a REJOIN" {
   with_server(() => {
-    key = recorded_call()
+    key = call_through(just_ivo).key
     pass = pass_for("bo")
     disconnect("bo")
     expect receive("ann") == "AWAY 1 bo"
@@ -1690,7 +1670,7 @@ test "a direction override reaches the listener and the record" {
 
 test "VERBATIM is refused just as SAY is" {
   with_server(() => {
-    _ = recorded_call()
+    _ = call_through(just_ivo)
     verb = each("SAY", "VERBATIM")
     for name in ["cy", "di"] { caller(name, "en") }
     expect refusal("ivo", "{verb} 315") == "callers_only"
@@ -1705,18 +1685,17 @@ test "VERBATIM is refused just as SAY is" {
 
 test "the record tells a verbatim line from a said one, even if the callers share a language" {
   with_server(() => {
-    for name in ["ann", "eve"] { caller(name, "en") }
-    key = connect_for_key("ann", "eve")
+    key = call_through([], bo_speaks: "en").key
     _ = send("ann", "SAY 315\nVERBATIM 315")
-    expect receive("eve") == "LINE 1/ann/1 315\nLINE 1/ann/2 315"
-    expect listing("eve", "RECORD {key}")
-      == "OK 1 ann en eve en\nENTRY 1/ann/1 said ann en 315\nENTRY 1/ann/2 verbatim ann en 315\nEND"
+    expect receive("bo") == "LINE 1/ann/1 315\nLINE 1/ann/2 315"
+    expect listing("bo", "RECORD {key}")
+      == "OK 1 ann en bo en\nENTRY 1/ann/1 said ann en 315\nENTRY 1/ann/2 verbatim ann en 315\nEND"
   })
 }
 
 test "a verbatim line doesn't overtake one that's being translated, and is lost with it" {
   with_server(() => {
-    _ = recorded_call()
+    _ = call_through(just_ivo)
     expect send("ann", "SAY Spoiled:\nVERBATIM 315\nSAY Blank:\nVERBATIM 12")
       == "OK 1/ann/1\nOK 1/ann/2\nOK 1/ann/3\nOK 1/ann/4"
     expect receive("ivo") == "TRANSLATE 1/ann/1 en>fr Spoiled:\nTRANSLATE 1/ann/3 en>fr Blank:"
@@ -1732,7 +1711,7 @@ test "a verbatim line doesn't overtake one that's being translated, and is lost 
 
 test "a verbatim line that's sent as the one before it is translated arrives once, after it" {
   with_server(() => {
-    _ = recorded_call()
+    _ = call_through(just_ivo)
     _ = send("ann", "SAY Spoiled:")
     _ = simulate(
       only: [],
@@ -1752,10 +1731,7 @@ test "a verbatim line that's sent as the one before it is translated arrives onc
 // Ann has called Bo, who speaks Amharic, through Ivo, and has said two lines. Returns the record's
 // key.
 fn speak_to_an_amharic_listener() -> Text {
-  interpreter("ivo", "en>am am>en")
-  caller("ann", "en")
-  caller("bo", "am")
-  key = connect_for_key("ann", "bo")
+  key = call_through([("ivo", "en>am am>en")], bo_speaks: "am").key
   _ = send("ann", "SAY one\nSAY two")
   _ = receive("ivo")
   key
@@ -1877,7 +1853,7 @@ test "an interpreter who is moved in the middle of a line has to name the new la
 
 test "any translation may name its language, which has to be its seat's" {
   with_server(() => {
-    _ = recorded_call()
+    _ = call_through(just_ivo)
     _ = send("ann", "SAY one\nSAY two")
     _ = receive("ivo")
     expect refusal("ivo", "RENDER 1/ann/1:en one") == "wrong_language"
@@ -1945,14 +1921,11 @@ test "having to name the language doesn't outlast a second move that's made with
 fn swamp_ivo() {
   interpreter("ivo", "en>fr fr>en")
   for i in 1..=15 {
-    for language in ["en", "fr"] { caller("{language}-{i}", language) }
-    connect("en-{i}", "fr-{i}")
+    _ = start_call(("en-{i}", "en"), ("fr-{i}", "fr"))
     for name in ["en-{i}", "fr-{i}"] { _ = exchange(name, "SAY {"x".repeat(500)}\n".repeat(50)) }
   }
 
-  caller("cy", "en")
-  caller("di", "fr")
-  connect("cy", "di")
+  _ = start_call(("cy", "en"), ("di", "fr"))
   for i in 1..=15 {
     if i % 3 == 0 { disconnect("en-{i}") } else { _ = send("en-{i}", ["HANGUP", "QUIT"][i % 2]) }
   }

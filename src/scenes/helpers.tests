@@ -65,11 +65,8 @@ pub fn disconnect(person: Str) {
 
 // ## Setting up a call
 
-// Puts a call through, and reads what the callers are told about it.
-pub fn connect(dialer: Str, dialed: Str) { _ = connect_for_key(dialer, dialed) }
-
-// Also returns the key to the call's record.
-pub fn connect_for_key(dialer: Str, dialed: Str) -> Text {
+// Puts a call through, and reads what the callers are told about it. Returns its record's key.
+pub fn connect(dialer: Str, dialed: Str) -> Text {
   expect send(dialer, "CALL {dialed}").starts_with("OK")
   expect receive(dialed).starts_with("RING {dialer}")
   expect send(dialed, "ANSWER {dialer}").starts_with("OK\nCONNECTED")
@@ -77,23 +74,22 @@ pub fn connect_for_key(dialer: Str, dialed: Str) -> Text {
   key
 }
 
-// Ann, who speaks English, calls Bo, who speaks French. Returns what each interpreter is told.
-pub fn call_through(interpreters: [(Str, Str)]) -> List<Text> {
-  for (name, offers) in interpreters { interpreter(name, offers) }
-  caller("ann", "en")
-  caller("bo", "fr")
-  connect("ann", "bo")
-  interpreters.map(((name, _)) => receive(name))
+// The same, for two who have yet to dial in. Each is a name and a language.
+pub fn start_call(dialer: (Str, Str), dialed: (Str, Str)) -> Text {
+  for (name, language) in [dialer, dialed] { caller(name, language) }
+  connect(dialer.0, dialed.0)
 }
 
-// Ann calls Bo through Ivo, and this returns the record's key.
-pub fn recorded_call() -> Text {
-  interpreter("ivo", "en>fr fr>en")
-  caller("ann", "en")
-  caller("bo", "fr")
-  key = connect_for_key("ann", "bo")
-  _ = receive("ivo")
-  key
+// The record's key, and what each interpreter was told.
+pub data AnsweredCall { key: Text, briefings: List<Text> }
+
+pub const just_ivo = [("ivo", "en>fr fr>en")]
+
+// These interpreters dial in with their offers, and then Ann, who speaks English, calls Bo.
+pub fn call_through(interpreters: [(Str, Str)], bo_speaks: Str = "fr") -> AnsweredCall {
+  for (name, offers) in interpreters { interpreter(name, offers) }
+  key = start_call(("ann", "en"), ("bo", bo_speaks))
+  AnsweredCall { key, briefings: interpreters.map(((name, _)) => receive(name)) }
 }
 
 pub fn pass_for(name: Str) -> Text {
@@ -103,7 +99,7 @@ pub fn pass_for(name: Str) -> Text {
 
 // Ann has called Bo through Ivo. Returns the record's key and her pass.
 pub fn call_with_pass() -> (Text, Text) {
-  key = recorded_call()
+  key = call_through(just_ivo).key
   (key, pass_for("ann"))
 }
 
@@ -114,11 +110,7 @@ pub fn drop_ann() {
 
 // Ann calls Bo, who speaks Swahili, through Ivo and Jo. Two of her lines are with Jo, in French.
 pub fn speak_through_a_pair() {
-  interpreter("ivo", "en>fr fr>en")
-  interpreter("jo", "fr>sw sw>fr")
-  caller("ann", "en")
-  caller("bo", "sw")
-  connect("ann", "bo")
+  _ = call_through([("ivo", "en>fr fr>en"), ("jo", "fr>sw sw>fr")], bo_speaks: "sw")
   for text in ["one", "two"] { _ = send("ann", "SAY {text}") }
   for line in ["1/ann/1 un", "1/ann/2 deux"] { _ = send("ivo", "RENDER {line}") }
   expect receive("jo").ends_with("TRANSLATE 1/ann/2 fr>sw deux")
@@ -136,8 +128,7 @@ pub fn replace_asker() -> Text {
 
 // Ann has a pass, and has stopped reading Bo's lines, which fill her connection. Returns the pass.
 pub fn stall_ann(lines: Size) -> Text {
-  for name in ["ann", "bo"] { caller(name, "en") }
-  connect("ann", "bo")
+  _ = call_through([], bo_speaks: "en")
   pass = pass_for("ann")
   _ = write_bytes("bo", "SAY {"x".repeat(2_000)}\n".repeat(lines), 0s)
   wait(10s)
