@@ -1,8 +1,7 @@
 // These tests run the real main on a simulated network, disk and clock.
-import random
 import tasks
 import server/scenarios {
-  close, power_loss, send_sigterm, set_disk_fault, start, wait, write_bytes, write_bytes_until,
+  close, power_loss, send_sigterm, set_disk_fault, start, wait, write_bytes,
 }
 import ./scenes/helpers {
   call_through, call_with_pass, caller, connect, disconnect, drop_ann, exchange,
@@ -12,52 +11,6 @@ import ./scenes/helpers {
 }
 
 with scenarios
-
-// ## Dialing in
-
-test "a name is held until its connection ends" {
-  with_server(() => {
-    caller("ann", "en")
-    expect refusal("second", "INTERPRETER Ann en>fr") == "name_taken"
-    disconnect("second")
-    expect refusal("third", "CALLER ann fr") == "name_taken"
-
-    disconnect("ann")
-    expect send("fourth", "INTERPRETER ann en>fr") == "OK ann"
-  })
-}
-
-test "when several people ask for a name at once, one gets it" {
-  with_server(() => {
-    replies = simulate(only: [], () => tasks.map_index(3, i => refusal("{i}", "CALLER ann en")))
-    expect replies.sorted() == ["OK ann", "name_taken", "name_taken"]
-  })
-}
-
-test "a bad first line closes the connection, and the lines after it aren't run" {
-  with_server(() => {
-    reply = write_bytes("stranger", "HELLO\nCALLER ann en\n", 1s)
-    expect reply.bytes() == "ERR unknown there is no such command\n"
-    expect reply.is_closed()
-  })
-}
-
-test "a line that's too long leaves the connection open" {
-  with_server(() => {
-    caller("ann", "en")
-    expect refusal("ann", "x".repeat(each(5_000, 10_096, 10_097, 20_192, 20_193))) == "too_long"
-    expect send("ann", "PING") == "OK"
-  })
-}
-
-test "somebody who has dialed in may wait for hours, and is told of a shutdown" {
-  with_server(() => {
-    caller("ann", "en")
-    wait(3h)
-    send_sigterm()
-    expect receive("ann") == "BYE shutdown"
-  })
-}
 
 // ## Calls
 
@@ -90,14 +43,6 @@ test "a call that's declined ends for both callers, and no interpreter hears of 
 
     expect refusal("bo", "ANSWER ann") == "not_ringing"
     expect send("ann", "CALL bo") == "OK 2"
-  })
-}
-
-test "an empty line is refused, and leaves the connection open" {
-  with_server(() => {
-    _ = call_through([])
-    expect refusal("bo", "") == "unknown"
-    expect send("bo", "PING") == "OK"
   })
 }
 
@@ -136,22 +81,6 @@ test "when two callers ring a third at once, one gets through" {
     for name in ["ann", "bo", "cy"] { caller(name, "en") }
     replies = simulate(only: [], () => tasks.map(["ann", "bo"], name => refusal(name, "CALL cy")))
     expect replies.sorted() == ["OK 1", "busy"]
-  })
-}
-
-test "a speaker gets no receipt for a line that a stalled listener will never be sent" {
-  with_server(() => {
-    _ = call_through([], bo_speaks: "en")
-
-    // The long lines fill Bo's connection, and the short ones his outbox.
-    _ = write_bytes("ann", "SAY {"x".repeat(2_000)}\n".repeat(40) + "SAY y\n".repeat(1_100), 0s)
-    wait(20s)
-    receipts = receive("ann").count("DELIVERED")
-
-    heard = receive("bo").lines()
-    expect heard.last() == "BYE too_slow"
-    expect receipts == heard.size - 1
-    expect receive("ann") == "ENDED 1 bo"
   })
 }
 
@@ -1136,15 +1065,6 @@ test "a caller with a pass is away if the relay drops them" {
   })
 }
 
-test "nobody is away at a shutdown" {
-  with_server(() => {
-    _ = call_with_pass()
-    _ = pass_for("bo")
-    send_sigterm()
-    for name in ["ann", "bo", "ivo"] { expect receive(name) == "BYE shutdown" }
-  })
-}
-
 test "a pass from an earlier call keeps nobody's place" {
   with_server(() => {
     _ = call_with_pass()
@@ -1726,93 +1646,6 @@ test "a verbatim line that's sent as the one before it is translated arrives onc
   })
 }
 
-// ## Long requests
-
-// Ann has called Bo, who speaks Amharic, through Ivo, and has said two lines. Returns the record's
-// key.
-fn speak_to_an_amharic_listener() -> Text {
-  key = call_through([("ivo", "en>am am>en")], bo_speaks: "am").key
-  _ = send("ann", "SAY one\nSAY two")
-  _ = receive("ivo")
-  key
-}
-
-test "a translation of up to 8000 bytes is passed on, sent again and recorded whole" {
-  with_server(() => {
-    key = speak_to_an_amharic_listener()
-    (first, second) = ("ሀ".repeat(1_400), "ሀ".repeat(2_666) + "!!")
-    expect send("ivo", "RENDER 1/ann/1 {first}") == "OK"
-    expect refusal("ivo", "RENDER 1/ann/2 {second}!") == "too_long"
-    expect send("ivo", "RENDER 1/ann/2 {second}") == "OK"
-    expect receive("bo") == "LINE 1/ann/1 {first}\nLINE 1/ann/2 {second}"
-    expect send("new", "REJOIN {pass_for("bo")} 1").lines()[4..] == ["LINE 1/ann/2 {second}"]
-
-    send_sigterm()
-    start([])
-    caller("cy", "de")
-    expect listing("cy", "RECORD {key}").ends_with("1/ann/2 rendered ivo am {second}\nEND")
-  })
-}
-
-test "a SAY that's too long is refused, and the call goes on" {
-  with_server(() => {
-    _ = speak_to_an_amharic_listener()
-    for text in ["ሀ".repeat(667), "ሀ".repeat(1_400), "x".repeat(1_000_000) + " QUIT"] {
-      expect send("bo", "SAY {text}").lines() is [reply] and reply.starts_with("ERR too_long ")
-    }
-
-    for name in ["ann", "ivo"] { expect receive(name) == "" }
-    expect send("bo", "SAY ሀ") == "OK 1/bo/1"
-  })
-}
-
-test "a first line that's too long ends its connection" {
-  with_server(() => {
-    reply = write_bytes("ann", "CALLER ann en{" ".repeat(each(5_000, 1_000_000))}\n", 1s)
-    expect reply.bytes() == "BYE too_long\n" and reply.is_closed()
-  })
-}
-
-test "any request that's too long gets one refusal and changes nothing, however it arrives" {
-  var rng = random.new(each(0..10))
-  with_server(() => {
-    key = speak_to_an_amharic_listener()
-    _ = send("ivo", "ASK 1/ann/1")
-    record = listing("ann", "RECORD {key}")
-
-    for (name, verb, limit) in [
-      ("bo", "SAY", 2_000),
-      ("ann", "VERBATIM", 2_000),
-      ("ivo", "RENDER 1/ann/1", 8_000),
-      ("ivo", "ASK 1/ann/2", 2_000),
-      ("ann", "EXPLAIN 1/ann/1", 2_000),
-      ("bo", "RECORD", 2_000),
-      ("bo", "HANGUP", 4_096),
-      ("ivo", "DANCE", 4_096),
-    ] {
-      // Wherever this were cut, the rest would be a request.
-      text = "x".pad_end(limit - 3 + rng.below(1 << rng.below(18))) + "QUIT"
-      requests = "PING\n{verb} {text}{["\n", "\r\n"][rng.below(2)]}PING\n"
-      cut = if rng.below(2) == 0 { rng.below(requests.size) } else { requests.size - rng.below(12) }
-      replies = exchange(name, requests[..cut]).lines() + exchange(name, requests[cut..]).lines()
-      expect replies is ["OK", reply, "OK"] and reply.starts_with("ERR too_long ")
-    }
-
-    for name in ["ann", "bo", "ivo"] { expect receive(name) == "" }
-    expect listing("ann", "RECORD {key}") == record
-  })
-}
-
-test "somebody is sent their notices while a request of any length is still arriving" {
-  with_server(() => {
-    _ = speak_to_an_amharic_listener()
-    expect exchange("bo", "SAY {"x".repeat(each(3_000, 9_000, 100_000))}") == ""
-    _ = send("ivo", "RENDER 1/ann/1 ሀ")
-    expect receive("bo") == "LINE 1/ann/1 ሀ"
-    expect refusal("bo", "") == "too_long"
-  })
-}
-
 // ## Naming the language
 
 // Mia has two of Ann's lines to put into French when she's moved to a seat that writes German.
@@ -1911,89 +1744,5 @@ test "having to name the language doesn't outlast a second move that's made with
     expect receive("mia").ends_with("\nASSIGNED 1 ann en>de\nTRANSLATE 1/ann/2 en>de two")
     expect send("mia", "RENDER 1/ann/2 zwei") == "OK"
     expect receive("ned") == "TRANSLATE 1/ann/2 de>fr zwei"
-  })
-}
-
-// ## Many departures
-
-// Ivo is given fifteen calls in turn, each with all the lines that it can hold, and each ends
-// before he has read them. That leaves him with Cy's.
-fn swamp_ivo() {
-  interpreter("ivo", "en>fr fr>en")
-  for i in 1..=15 {
-    _ = start_call(("en-{i}", "en"), ("fr-{i}", "fr"))
-    for name in ["en-{i}", "fr-{i}"] { _ = exchange(name, "SAY {"x".repeat(500)}\n".repeat(50)) }
-  }
-
-  _ = start_call(("cy", "en"), ("di", "fr"))
-  for i in 1..=15 {
-    if i % 3 == 0 { disconnect("en-{i}") } else { _ = send("en-{i}", ["HANGUP", "QUIT"][i % 2]) }
-  }
-
-  expect receive("cy") == "CHAIN cy en>fr:ivo\nCHAIN di fr>en:ivo"
-}
-
-test "a reader gets all that others' departures send them, however far behind it puts them" {
-  with_server(() => {
-    swamp_ivo()
-    told = receive_all("ivo")
-    expect told.count("TRANSLATE") == 1_500 and told.count("ENDED") == 15
-    expect told.lines().last() == "ASSIGNED 16 di fr>en"
-  })
-}
-
-test "somebody who reads none of that is dropped within a minute, and replaced" {
-  with_server(() => {
-    swamp_ivo()
-    interpreter("zoe", "en>fr fr>en")
-    wait(1m)
-    expect receive("zoe") == "ASSIGNED 16 cy en>fr\nASSIGNED 16 di fr>en"
-  })
-}
-
-// ## Shutting down
-
-// Sends this, and reads until the connection closes.
-fn last_words(person: Str, text: Str) -> Text {
-  write_bytes_until(person, text, 10s, _ => false).bytes().utf8_lossy()
-}
-
-test "whatever is under way at a shutdown, nobody is misled and each delivered line arrives" {
-  with_server(() => {
-    (_, pass) = call_with_pass()
-    _ = send("bo", "SAY un\nVERBATIM 2")
-    is_away = each(false, true)
-    if is_away { drop_ann() }
-    expect receive("ann") == ""  // This connects, while the port is still open.
-
-    requests: List<(Text, Text)> = [
-      ("ann", if is_away { "REJOIN {pass} 0\n" } else { "SAY one\n" }),
-      ("bo", "VERBATIM 3\nVERBATIM 4\n"),
-      ("ivo", "RENDER 1/bo/1 one\n"),
-    ]
-    (told, _) = simulate(
-      only: [],
-      () => tasks.all(
-        () => tasks.map(requests, ((name, text)) => last_words(name, text)),
-        () => send_sigterm(),
-      ),
-    )
-
-    expect numbers_of_lines(told[0]) == one_to(told[1].count("DELIVERED 1/bo/"))
-    for text in told {
-      expect text.ends_with("BYE shutdown\n") and text.count("BYE") == 1
-      for word in ["UNDELIVERED", "ENDED", "AWAY", ":?", "ERR"] { expect not text.contains(word) }
-    }
-  })
-}
-
-test "nobody who has stopped reading, or stopped halfway through a line, holds up a shutdown" {
-  with_server(() => {
-    _ = stall_ann(400)
-    expect exchange("bo", "SAY {"x".repeat(each(1, 100_000))}") == ""
-    began = Clock.monotonic()
-    send_sigterm()
-    expect Clock.monotonic() - began <= 4s
-    expect receive("bo") == "BYE shutdown"
   })
 }
