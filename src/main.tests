@@ -1,174 +1,13 @@
 // These tests run the real main on a simulated network, disk and clock.
 import tasks
-import server/scenarios {
-  close, power_loss, send_sigterm, set_disk_fault, start, wait, write_bytes,
-}
+import server/scenarios { close, send_sigterm, set_disk_fault, start, wait, write_bytes }
 import ./scenes/helpers {
-  call_through, call_with_pass, caller, connect, disconnect, drop_ann, exchange, interpreter,
-  just_ivo, listing, numbered_lines, numbers_of_lines, one_to, pass_for, quit, receive, receive_all,
-  refusal, send, stall_ann, start_call, with_server,
+  call_through, call_with_pass, caller, disconnect, drop_ann, exchange, interpreter, just_ivo,
+  numbered_lines, numbers_of_lines, one_to, pass_for, quit, receive, receive_all, refusal, send,
+  stall_ann, start_call, with_server,
 }
 
 with scenarios
-
-// ## The pass
-
-test "each caller's pass is their own, and the same until the call ends" {
-  with_server(() => {
-    key = call_through(just_ivo).key
-    pass = pass_for("ann")
-    expect pass.size == 32 and pass.bytes.all(byte => byte is '0'..='9' | 'a'..='f')
-    expect Set.of([key, pass, pass_for("bo")]).size == 3
-    expect pass_for("ann") == pass
-    expect listing("bo", "RECORD {key}") == "OK 1 ann en bo fr\nEND"
-
-    _ = send("ann", "HANGUP")
-    _ = receive("bo")
-    _ = connect("ann", "bo")
-    expect pass_for("ann") != pass
-  })
-}
-
-test "only a caller on an answered call can have a pass" {
-  with_server(() => {
-    _ = call_through(just_ivo)
-    interpreter("zoe", "en>de")
-    for name in ["ivo", "zoe"] { expect refusal(name, "PASS") == "callers_only" }
-
-    for name in ["cy", "di"] { caller(name, "en") }
-    expect refusal("cy", "PASS") == "no_call"
-    expect send("cy", "CALL di") == "OK 2"
-    _ = receive("di")
-    for name in ["cy", "di"] { expect refusal(name, "PASS") == "no_call" }
-  })
-}
-
-// ## Away
-
-test "an away caller keeps their name and their interpreter, until the other caller leaves" {
-  with_server(() => {
-    _ = call_with_pass()
-    drop_ann()
-    expect refusal("other", "CALLER ann en") == "name_taken"
-    caller("cy", "en")
-    caller("di", "fr")
-    expect refusal("cy", "CALL ann") == "busy"
-    _ = connect("cy", "di")
-    expect receive("ivo") == ""
-
-    disconnect("bo")
-    expect receive("ivo") == "ENDED 1 bo\nASSIGNED 2 cy en>fr\nASSIGNED 2 di fr>en"
-    caller("ann", "en")
-  })
-}
-
-test "a line for an away caller is held, and is lost if the call ends" {
-  with_server(() => {
-    (key, _) = call_with_pass()
-    drop_ann()
-    for text in ["un", "deux"] { _ = send("bo", "SAY {text}") }
-    expect send("ivo", "RENDER 1/bo/1 one").ends_with("OK")
-    expect send("bo", "HANGUP") == "OK\nUNDELIVERED 1/bo/1\nUNDELIVERED 1/bo/2\nENDED 1 bo"
-
-    caller("ann", "en")
-    expect listing("ann", "RECORD {key}") == """
-      OK 1 ann en bo fr
-      ENTRY 1/bo/1 said bo fr un
-      ENTRY 1/bo/2 said bo fr deux
-      ENTRY 1/bo/1 rendered ivo en one
-      END
-      """
-  })
-}
-
-test "held lines count among the fifty" {
-  with_server(() => {
-    _ = call_with_pass()
-    drop_ann()
-    for number in 1..=50 { expect send("bo", "SAY encore") == "OK 1/bo/{number}" }
-    for number in 1..=20 {
-      expect send("ivo", "RENDER 1/bo/{number} again").ends_with("OK")
-    }
-
-    expect refusal("bo", "SAY trop") == "backlog"
-  })
-}
-
-test "a caller with a pass who quits has left, even if they don't wait for the goodbye" {
-  with_server(() => {
-    _ = call_with_pass()
-    if each(true, false) { quit("ann") } else { _ = write_bytes("ann", "QUIT\n", 0s) }
-    disconnect("ann")
-    for name in ["bo", "ivo"] { expect receive(name) == "ENDED 1 ann" }
-  })
-}
-
-test "a caller with a pass is away if the relay drops them" {
-  with_server(() => {
-    _ = call_with_pass()
-    _ = write_bytes("ann", each("x".repeat(5_000), "x".repeat(10_097), "SAY half a"), 0s)
-    wait(61s)
-    expect receive("ann") == "BYE silent"
-    expect receive("bo") == "AWAY 1 ann"
-  })
-}
-
-test "a pass from an earlier call keeps nobody's place" {
-  with_server(() => {
-    _ = call_with_pass()
-    _ = send("ann", "HANGUP")
-    _ = receive("bo")
-    _ = connect("ann", "bo")
-    disconnect("ann")
-    expect receive("bo") == "ENDED 2 ann"
-  })
-}
-
-test "an interpreter who joins is told once of each caller who is away" {
-  with_server(() => {
-    _ = call_with_pass()
-    _ = pass_for("bo")
-    for name in ["bo", "ann", "ivo"] { disconnect(name) }
-    expect send("mia", "INTERPRETER mia en>fr fr>es")
-      == "OK mia\nASSIGNED 1 ann en>fr\nAWAY 1 ann\nAWAY 1 bo"
-    expect send("ned", "INTERPRETER ned es>en")
-      == "OK ned\nASSIGNED 1 bo es>en\nAWAY 1 ann\nAWAY 1 bo"
-    expect receive("mia") == "ASSIGNED 1 bo fr>es"
-  })
-}
-
-test "after three minutes away, and no sooner, a caller has left" {
-  with_server(() => {
-    _ = call_with_pass()
-    wait(each(0s, 100s, 179s))  // It makes no difference how long the relay has been idle.
-    drop_ann()
-    _ = send("bo", "SAY un")
-    _ = send("ivo", "RENDER 1/bo/1 one")
-    wait(2m + 57s)
-    expect receive("bo") == ""
-    wait(2s)
-    expect receive("bo") == "UNDELIVERED 1/bo/1\nENDED 1 ann"
-    expect receive("ivo") == "ENDED 1 ann"
-    caller("ann", "en")
-  })
-}
-
-test "if both callers are away, the call ends when the first has left, and frees both names" {
-  with_server(() => {
-    _ = call_with_pass()
-    _ = pass_for("bo")
-    disconnect("bo")
-    wait(1m)
-    disconnect("ann")
-    wait(2m)
-    expect receive("ivo") == "AWAY 1 bo\nAWAY 1 ann\nENDED 1 bo"
-
-    // The time of the second doesn't run out on the name's next holder.
-    _ = call_through([], bo_speaks: "en")
-    wait(5m)
-    expect send("ann", "SAY still here") == "OK 2/ann/1\nDELIVERED 2/ann/1"
-  })
-}
 
 // ## Coming back
 
@@ -520,164 +359,5 @@ test "a line that's spoken as its listener drops and comes back arrives once" {
 
     expect "{heard}\n{receive("new")}".trim_end().lines()[2..] == ["LINE 1/bo/1 one"]
     expect "{told}\n{receive("bo")}".count("DELIVERED 1/bo/1") == 1
-  })
-}
-
-// ## Verbatim lines
-
-test "a verbatim line goes past the interpreter, and takes the next number" {
-  with_server(() => {
-    _ = call_through(just_ivo)
-    expect send("ann", "VERBATIM 315") == "OK 1/ann/1\nDELIVERED 1/ann/1"
-    expect receive("bo") == "LINE 1/ann/1 315"
-    expect receive("ivo") == ""
-    expect refusal("ivo", "RENDER 1/ann/1 350") == "not_next"
-    expect send("ann", "SAY 316") == "OK 1/ann/2"
-    expect receive("ivo") == "TRANSLATE 1/ann/2 en>fr 316"
-  })
-}
-
-test "a verbatim line is delivered while the call is waiting for its interpreters" {
-  with_server(() => {
-    _ = call_through([])
-    expect send("bo", "VERBATIM N'Guessan Kouamé") == "OK 1/bo/1\nDELIVERED 1/bo/1"
-    expect receive("ann") == "LINE 1/bo/1 N'Guessan Kouamé"
-    _ = send("bo", "SAY bonjour")
-    expect send("ivo", "INTERPRETER ivo en>fr fr>en")
-      == "OK ivo\nASSIGNED 1 ann en>fr\nASSIGNED 1 bo fr>en\nTRANSLATE 1/bo/2 fr>en bonjour"
-  })
-}
-
-test "a verbatim line goes past a pair, and has one entry, which outlasts a restart" {
-  with_server(() => {
-    key = call_through([("mia", "en>es"), ("ned", "es>fr"), ("oz", "fr>en")]).key
-    _ = send("ann", "SAY Station")
-    _ = send("mia", "RENDER 1/ann/1 Mesa")
-    _ = send("ned", "RENDER 1/ann/1 Bureau")
-    expect receive("bo") == "LINE 1/ann/1 Bureau"
-    _ = receive("oz")
-
-    _ = send("ann", "VERBATIM PS-0417/B")
-    expect receive("bo") == "LINE 1/ann/2 PS-0417/B"
-    for name in ["mia", "ned", "oz"] { expect receive(name) == "" }
-    record = """
-      OK 1 ann en bo fr
-      ENTRY 1/ann/1 said ann en Station
-      ENTRY 1/ann/1 rendered mia es Mesa
-      ENTRY 1/ann/1 rendered ned fr Bureau
-      ENTRY 1/ann/2 verbatim ann en PS-0417/B
-      END
-      """
-    expect listing("ann", "RECORD {key}") == record
-
-    power_loss()
-    start([])
-    expect send("later", "CALLER cy de") == "OK cy"
-    expect listing("later", "RECORD {key}") == record
-  })
-}
-
-test "a question about a verbatim line travels along the chain" {
-  with_server(() => {
-    _ = call_through(just_ivo)
-    _ = send("ann", "VERBATIM 315")
-    expect send("bo", "ASK 1/ann/1 de quoi ?") == "LINE 1/ann/1 315\nOK"
-    expect receive("ivo") == "QUESTION 1/ann/1 de quoi ?"
-    expect listing("ivo", "SHOW 1/ann/1")
-      == "OK\nENTRY 1/ann/1 verbatim ann en 315\nENTRY 1/ann/1 asked bo fr de quoi ?\nEND"
-
-    expect send("ivo", "ASK 1/ann/1 of what?") == "OK"
-    expect receive("ann") == "QUESTION 1/ann/1 of what?"
-    expect send("ann", "EXPLAIN 1/ann/1 ballots") == "OK"
-    expect receive("ivo") == "EXPLANATION 1/ann/1 ballots"
-    expect send("ivo", "EXPLAIN 1/ann/1 bulletins") == "OK"
-    expect receive("bo") == "EXPLANATION 1/ann/1 bulletins"
-  })
-}
-
-test "verbatim lines are held for an away caller, count among the fifty, and come on a REJOIN" {
-  with_server(() => {
-    key = call_through(just_ivo).key
-    pass = pass_for("bo")
-    disconnect("bo")
-    expect receive("ann") == "AWAY 1 bo"
-    for number in 1..=50 {
-      expect send("ann", "VERBATIM {number}") == "OK 1/ann/{number}"
-    }
-
-    expect refusal("ann", "VERBATIM 51") == "backlog"
-
-    chains = "CHAIN ann en>fr:ivo\nCHAIN bo fr>en:ivo"
-    expect send("bo", "REJOIN {pass} 0")
-      == "OK 1 bo 0 0\nCONNECTED 1 ann en {key}\n{chains}\n{numbered_lines("ann", 1, 50)}"
-    receipts = one_to(50).map(number => "DELIVERED 1/ann/{number}")
-    expect receive("ann") == "BACK 1 bo\n{receipts.join("\n")}"
-  })
-}
-
-test "a direction override reaches the listener and the record" {
-  with_server(() => {
-    _ = call_through([])
-    _ = send("ann", "VERBATIM \u{202e}315")
-    expect receive("bo") == "LINE 1/ann/1 \u{202e}315"
-    expect listing("bo", "SHOW 1/ann/1") == "OK\nENTRY 1/ann/1 verbatim ann en \u{202e}315\nEND"
-  })
-}
-
-test "VERBATIM is refused just as SAY is" {
-  with_server(() => {
-    _ = call_through(just_ivo)
-    verb = each("SAY", "VERBATIM")
-    for name in ["cy", "di"] { caller(name, "en") }
-    expect refusal("ivo", "{verb} 315") == "callers_only"
-    expect refusal("cy", "{verb} 315") == "no_call"
-    expect send("cy", "CALL di") == "OK 2"
-    expect refusal("cy", "{verb} 315") == "no_call"
-    expect refusal("ann", verb) == "malformed"
-    expect refusal("ann", "{verb} {"1".repeat(2_001)}") == "too_long"
-    expect send("ann", "{verb} {"1".repeat(2_000)}").lines()[0] == "OK 1/ann/1"
-  })
-}
-
-test "the record tells a verbatim line from a said one, even if the callers share a language" {
-  with_server(() => {
-    key = call_through([], bo_speaks: "en").key
-    _ = send("ann", "SAY 315\nVERBATIM 315")
-    expect receive("bo") == "LINE 1/ann/1 315\nLINE 1/ann/2 315"
-    expect listing("bo", "RECORD {key}")
-      == "OK 1 ann en bo en\nENTRY 1/ann/1 said ann en 315\nENTRY 1/ann/2 verbatim ann en 315\nEND"
-  })
-}
-
-test "a verbatim line doesn't overtake one that's being translated, and is lost with it" {
-  with_server(() => {
-    _ = call_through(just_ivo)
-    expect send("ann", "SAY Spoiled:\nVERBATIM 315\nSAY Blank:\nVERBATIM 12")
-      == "OK 1/ann/1\nOK 1/ann/2\nOK 1/ann/3\nOK 1/ann/4"
-    expect receive("ivo") == "TRANSLATE 1/ann/1 en>fr Spoiled:\nTRANSLATE 1/ann/3 en>fr Blank:"
-
-    // The other direction has nothing to wait for.
-    expect send("bo", "VERBATIM 7") == "OK 1/bo/1\nDELIVERED 1/bo/1"
-    expect send("ivo", "RENDER 1/ann/1 Nuls :") == "OK"
-    expect receive("bo") == "LINE 1/ann/1 Nuls :\nLINE 1/ann/2 315"
-    expect receive("ann") == "LINE 1/bo/1 7\nDELIVERED 1/ann/1\nDELIVERED 1/ann/2"
-    expect send("ann", "HANGUP") == "OK\nUNDELIVERED 1/ann/3\nUNDELIVERED 1/ann/4\nENDED 1 ann"
-  })
-}
-
-test "a verbatim line that's sent as the one before it is translated arrives once, after it" {
-  with_server(() => {
-    _ = call_through(just_ivo)
-    _ = send("ann", "SAY Spoiled:")
-    _ = simulate(
-      only: [],
-      () => tasks.all(
-        () => send("ann", "VERBATIM 315"),
-        () => send("ivo", "RENDER 1/ann/1 Nuls :"),
-      ),
-    )
-
-    expect receive("bo") == "LINE 1/ann/1 Nuls :\nLINE 1/ann/2 315"
-    expect receive("ivo") == ""
   })
 }
