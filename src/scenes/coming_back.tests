@@ -1,7 +1,7 @@
-// These tests run the real main on a simulated network, disk and clock.
+// A caller who takes their place again with a REJOIN.
 import tasks
 import server/scenarios { close, send_sigterm, set_disk_fault, start, wait, write_bytes }
-import ./scenes/helpers {
+import ./helpers {
   call_through, call_with_pass, caller, disconnect, drop_ann, exchange, interpreter, just_ivo,
   numbered_lines, numbers_of_lines, one_to, pass_for, quit, receive, receive_all, refusal, send,
   stall_ann, start_call, with_server,
