@@ -1,7 +1,9 @@
 // Making a call, and finding its chains.
 import tasks
 import server/scenarios
-import ./helpers { call_through, caller, connect, interpreter, receive, refusal, send, with_server }
+import ./helpers {
+  call_through, caller, connect, interpreter, just_ivo, receive, refusal, send, with_server,
+}
 
 with scenarios
 
@@ -156,7 +158,7 @@ test "a language with a region is another language, which can take a second inte
 
 test "a hang-up names the lines that were lost, and a late translation can't join the next call" {
   with_server(() => {
-    _ = call_through([("ivo", "en>fr fr>en")])
+    _ = call_through(just_ivo)
     expect send("ann", "SAY A secret.") == "OK 1/ann/1"
     expect send("ann", "HANGUP") == "OK\nUNDELIVERED 1/ann/1\nENDED 1 ann"
     expect receive("bo") == "UNDELIVERED 1/ann/1\nENDED 1 ann"

@@ -146,7 +146,7 @@ pub fn expect_drop_in_five_minutes(name: Str) {
   expect receive(name) == "BYE silent"
 }
 
-// The lines that Ann is sent for these of the speaker's, if each is just its number.
+// What the listener is sent for these lines of the speaker's, if each says just its number.
 pub fn numbered_lines(speaker: Str, first: Int, last: Int) -> Text {
   List.filled_by(last - first + 1, i => "LINE 1/{speaker}/{first + i} {first + i}").join("\n")
 }

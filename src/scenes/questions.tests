@@ -2,7 +2,8 @@
 import tasks
 import server/scenarios
 import ./helpers {
-  call_through, disconnect, listing, quit, receive, refusal, replace_asker, send, with_server,
+  call_through, disconnect, just_ivo, listing, quit, receive, refusal, replace_asker, send,
+  with_server,
 }
 
 with scenarios
@@ -58,7 +59,7 @@ test "whoever replaces an asker is sent the open question, and then its explanat
 
 test "twenty unanswered questions block a replacement's too, until one is explained" {
   with_server(() => {
-    _ = call_through([("ivo", "en>fr fr>en")])
+    _ = call_through(just_ivo)
     for number in 1..=20 {
       _ = send("ann", "SAY more")
       _ = send("ivo", "ASK 1/ann/{number}\nRENDER 1/ann/{number} encore")

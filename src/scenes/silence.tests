@@ -2,7 +2,7 @@
 import server/scenarios { wait }
 import ./helpers {
   call_through, call_with_pass, disconnect, drop_ann, expect_drop_in_five_minutes, interpreter,
-  receive, refusal, replace_asker, send, speak_through_a_pair, start_call, with_server,
+  just_ivo, receive, refusal, replace_asker, send, speak_through_a_pair, start_call, with_server,
 }
 
 with scenarios
@@ -30,7 +30,7 @@ test "an interpreter who sits silently on a line for five minutes is replaced" {
 
 test "an interpreter's five minutes carry over to their next call" {
   with_server(() => {
-    _ = call_through([("ivo", "en>fr fr>en")])
+    _ = call_through(just_ivo)
     _ = start_call(("cy", "en"), ("di", "fr"))
     _ = send("cy", "SAY two")
     _ = send("ann", "SAY one")
@@ -46,7 +46,7 @@ test "an interpreter's five minutes carry over to their next call" {
 
 test "an interpreter's five minutes don't run while they wait for an explanation" {
   with_server(() => {
-    _ = call_through([("ivo", "en>fr fr>en")])
+    _ = call_through(just_ivo)
     _ = send("ann", "SAY one")
     _ = send("ivo", "ASK 1/ann/1")
     wait(1h)
@@ -109,7 +109,7 @@ test "a replacement who has the asker's name can take the question over" {
 
 // Ann says "one" to Bo through Ivo, and Kim is free to take his place.
 fn speak_with_a_standby() {
-  _ = call_through([("ivo", "en>fr fr>en")])
+  _ = call_through(just_ivo)
   interpreter("kim", "en>fr fr>en")
   _ = send("ann", "SAY one")
 }
