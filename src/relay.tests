@@ -718,58 +718,48 @@ fn Observer.check_records(self) {
   }
 }
 
-test "the rules hold through random calls, lines, questions and departures" {
-  var rng = random.new(each(0..60)), observer = Observer {}
-  for step in 0..1_300 {
+// ## Random sessions
+
+// `act` takes one step, and is given its number.
+fn play_session(seed: Int, steps: Size, act: fn(edit Observer, edit random.Rng, Int)) {
+  var rng = random.new(seed), observer = Observer {}
+  for step in 0..steps {
     before = copy observer
-    observer.step(edit rng, "text {step}")
+    act(edit observer, edit rng, step)
     observer.read_notices()
     observer.check_rules(before)
   }
 
   observer.check_records()
+}
+
+test "the rules hold through random calls, lines, questions and departures" {
+  play_session(each(0..60), 1_300, (observer, rng, step) => observer.step(edit rng, "text {step}"))
 }
 
 test "the rules hold while pairs keep losing the interpreter who was asked a question" {
-  var rng = random.new(each(0..40)), observer = Observer {}
-  for step in 0..1_000 {
-    before = copy observer
+  play_session(each(0..40), 1_000, (observer, rng, step) => {
     text = "text {step}"
-    if step % 2 == 0 {
-      observer.step(edit rng, text)
-    } else {
-      observer.strain_a_pair(edit rng, text)
+    match step % 2 {
+      0 => observer.step(edit rng, text)
+      else => observer.strain_a_pair(edit rng, text)
     }
-
-    observer.read_notices()
-    observer.check_rules(before)
-  }
-
-  observer.check_records()
+  })
 }
 
 test "the rules hold while interpreters are moved in the middle of a line" {
-  var rng = random.new(each(0..40)), observer = Observer {}
-  for step in 0..1_300 {
-    before = copy observer
+  play_session(each(0..40), 1_300, (observer, rng, step) => {
     text = "text {step}"
     match step % 3 {
       0 => observer.step(edit rng, text)
       1 => observer.strain_a_pair(edit rng, text)
       else => observer.strain_a_seat(edit rng)
     }
-
-    observer.read_notices()
-    observer.check_rules(before)
-  }
-
-  observer.check_records()
+  })
 }
 
 test "the rules hold while callers keep dropping and coming back" {
-  var rng = random.new(each(0..40)), observer = Observer {}
-  for step in 0..1_300 {
-    before = copy observer
+  play_session(each(0..40), 1_300, (observer, rng, step) => {
     text = "text {step}"
     match rng.below(12) {
       0 => observer.strain_a_connection(edit rng, "session {step}")
@@ -777,18 +767,11 @@ test "the rules hold while callers keep dropping and coming back" {
       2 => observer.strain_a_pair(edit rng, text)
       else => observer.step(edit rng, text)
     }
-
-    observer.read_notices()
-    observer.check_rules(before)
-  }
-
-  observer.check_records()
+  })
 }
 
 test "the rules hold while callers send some of their lines verbatim" {
-  var rng = random.new(each(0..40)), observer = Observer {}
-  for step in 0..1_300 {
-    before = copy observer
+  play_session(each(0..40), 1_300, (observer, rng, step) => {
     text = "text {step}"
     match rng.below(16) {
       0 => observer.strain_a_connection(edit rng, "session {step}")
@@ -796,22 +779,31 @@ test "the rules hold while callers send some of their lines verbatim" {
       4 | 5 => observer.speak(caller_names[rng.below(caller_names.size)], text, is_verbatim: true)
       else => observer.step(edit rng, text)
     }
+  })
+}
 
-    observer.read_notices()
-    observer.check_rules(before)
-  }
+// ## Full outboxes, which no random session reaches
 
-  observer.check_records()
+// Their session is their name.
+fn arrive(edit state: State, name: Name, role: protocol.Role) {
+  dial_in(edit state, Greeting { name, role }, name)
+}
+
+fn ivos_role() -> protocol.Role { :interpreter(fixtures.interpreter("ivo en>fr fr>en").offers) }
+
+// Ann, who speaks English, has called Bo, who speaks French.
+fn call_through_ivo() -> State {
+  var state = State()
+  arrive(edit state, "ivo", ivos_role())
+  arrive(edit state, "ann", :caller("en"))
+  arrive(edit state, "bo", :caller("fr"))
+  _ = dial(edit state, "ann", "bo")
+  answer(edit state, "bo", "ann")
+  state
 }
 
 test "a translation for a listener who is being dropped is refused, and then reported as lost" {
-  var state = State()
-  offers = fixtures.interpreter("ivo en>fr fr>en").offers
-  dial_in(edit state, Greeting { name: "ivo", role: :interpreter(offers) }, "ivo")
-  dial_in(edit state, Greeting { name: "ann", role: :caller("en") }, "ann")
-  dial_in(edit state, Greeting { name: "bo", role: :caller("fr") }, "bo")
-  _ = dial(edit state, "ann", "bo")
-  answer(edit state, "bo", "ann")
+  var state = call_through_ivo()
   for name in ["ann", "bo"] { _ = state.take_notices(name) }
 
   now = Moment.epoch()
@@ -833,14 +825,7 @@ test "a translation for a listener who is being dropped is refused, and then rep
 }
 
 test "however much happens while a caller is away, their explanation and their lines are kept" {
-  var state = State()
-  ivo = Greeting { name: "ivo", role: :interpreter(fixtures.interpreter("ivo en>fr fr>en").offers) }
-  dial_in(edit state, ivo, "ivo")
-  dial_in(edit state, Greeting { name: "ann", role: :caller("en") }, "ann")
-  dial_in(edit state, Greeting { name: "bo", role: :caller("fr") }, "bo")
-  _ = dial(edit state, "ann", "bo")
-  answer(edit state, "bo", "ann")
-
+  var state = call_through_ivo()
   now = Moment.epoch()
   first = say(edit state, "bo", "un", now)
   render(edit state, "ivo", first, "one", now)
@@ -851,7 +836,7 @@ test "however much happens while a caller is away, their explanation and their l
   // The notices of these would fill an outbox.
   for _ in 0..300 {
     leave(edit state, "ivo", :connected("ivo"))
-    dial_in(edit state, ivo, "ivo")
+    arrive(edit state, "ivo", ivos_role())
     _ = state.take_notices("bo")
   }
 
@@ -865,13 +850,7 @@ test "however much happens while a caller is away, their explanation and their l
 }
 
 test "a translation that fills its listener's outbox still brings the verbatim lines behind it" {
-  var state = State()
-  offers = fixtures.interpreter("ivo en>fr fr>en").offers
-  dial_in(edit state, Greeting { name: "ivo", role: :interpreter(offers) }, "ivo")
-  dial_in(edit state, Greeting { name: "ann", role: :caller("en") }, "ann")
-  dial_in(edit state, Greeting { name: "bo", role: :caller("fr") }, "bo")
-  _ = dial(edit state, "ann", "bo")
-  answer(edit state, "bo", "ann")
+  var state = call_through_ivo()
   _ = state.take_notices("bo")
 
   now = Moment.epoch()
