@@ -38,13 +38,17 @@ class Client:
             got = self.read()
             assert got == line, f"expected {line[:200]!r}, got {got[:200]!r}"
 
-    def read_until(self, last):
-        """Returns the lines that come before that one."""
+    def read_through(self, is_last):
+        """Returns the lines up to and including the first that passes the test."""
         lines = []
-        while (line := self.read()) != last:
-            assert line, f"expected {last!r}, but the connection closed after {lines[-1:]}"
+        while not is_last(line := self.read()):
+            assert line, f"the connection closed after {lines[-1:]}"
             lines.append(line)
-        return lines
+        return lines + [line]
+
+    def read_until(self, last):
+        """Returns the lines that come before that one. The end of the connection reads as ""."""
+        return self.read_through(lambda line: line == last)[:-1]
 
     def close(self):
         self.lines.close()
@@ -56,6 +60,19 @@ def dial_in(role, name, details):
     client.send(f"{role} {name} {details}")
     client.expect(f"OK {name}")
     return client
+
+
+def dial_in_pair():
+    """Ivo and Mia, who join English and French by way of Spanish."""
+    return dial_in("INTERPRETER", "ivo", "en>es es>en"), dial_in("INTERPRETER", "mia", "es>fr fr>es")
+
+
+def dial_in_useless_crowd(count):
+    """Each offers both halves of ten chains from English to French, which nobody else shares."""
+    return [
+        dial_in("INTERPRETER", f"solo-{i}", " ".join(f"en>x{i}-{j} x{i}-{j}>fr" for j in range(10)))
+        for i in range(count)
+    ]
 
 
 def connect(dialer_name, dialer_language, dialed_name, dialed_language):
@@ -81,6 +98,27 @@ def longest_text(label):
 
 def longest_translation(label):
     return label.ljust(8000, "x")
+
+
+def request(client, verb, call, speaker, numbers):
+    """Sends the longest text for each of these lines, and skips any notices before the reply."""
+    text = longest_translation("") if verb == "RENDER" else longest_text("")
+    for n in numbers:
+        is_new_line = verb in ("SAY", "VERBATIM")
+        client.send(f"{verb} {text}" if is_new_line else f"{verb} {call}/{speaker}/{n} {text}")
+        reply = client.read_through(lambda line: line.startswith(("OK", "ERR")))[-1]
+        assert reply.startswith("OK"), reply
+
+
+def get_pass(caller):
+    caller.send("PASS")
+    return caller.read().removeprefix("OK ")
+
+
+def rejoin(caller_pass, last_read):
+    client = Client()
+    client.send(f"REJOIN {caller_pass} {last_read}")
+    return client
 
 
 def replace_with_a_full_backlog(server):
@@ -126,21 +164,9 @@ def replace_with_a_full_backlog(server):
         reader.expect("END")
 
 
-def request(client, verb, call, speaker, numbers):
-    """Sends the longest text for each of these lines, and skips any notices before the reply."""
-    text = longest_translation("") if verb == "RENDER" else longest_text("")
-    for n in numbers:
-        is_new_line = verb in ("SAY", "VERBATIM")
-        client.send(f"{verb} {text}" if is_new_line else f"{verb} {call}/{speaker}/{n} {text}")
-        while not (reply := client.read()).startswith(("OK", "ERR")):
-            assert reply, "the connection closed"
-        assert reply.startswith("OK"), reply
-
-
 def leave_the_largest_call(_server):
     """A departure is one change to the store, which mustn't refuse it however much the call holds."""
-    ivo = dial_in("INTERPRETER", "ivo", "en>es es>en")
-    mia = dial_in("INTERPRETER", "mia", "es>fr fr>es")
+    ivo, mia = dial_in_pair()
     ann, bo, call, _ = connect("ann", "en", "bo", "fr")
     text = longest_text("")
 
@@ -164,17 +190,14 @@ def leave_the_largest_call(_server):
 
     ann.close()
     zoe.expect(f"ENDED {call} ann")
-    while not (line := bo.read()).startswith("UNDELIVERED"):
-        assert line, "the connection closed"
     lost = [f"UNDELIVERED {call}/{name}/{n}" for name in ("ann", "bo") for n in waiting]
-    assert line == lost[0]
+    assert bo.read_through(lambda line: line.startswith("UNDELIVERED"))[-1] == lost[0]
     bo.expect(*lost[1:], f"ENDED {call} ann")
 
 
 def take_over_the_largest_backlog(_server):
     """One ASK saves its entry, searches a full relay, and resends all that a direction can hold."""
-    ivo = dial_in("INTERPRETER", "ivo", "en>es es>en")
-    mia = dial_in("INTERPRETER", "mia", "es>fr fr>es")
+    ivo, mia = dial_in_pair()
     ann, bo, call, _ = connect("ann", "en", "bo", "fr")
     text = longest_text("")
 
@@ -184,10 +207,7 @@ def take_over_the_largest_backlog(_server):
     for client, verb in [(ann, "SAY"), (ivo, "RENDER")]:
         request(client, verb, call, "ann", waiting)
 
-    crowd = [
-        dial_in("INTERPRETER", f"solo-{i}", " ".join(f"en>x{i}-{j} x{i}-{j}>fr" for j in range(10)))
-        for i in range(995)
-    ]
+    crowd = dial_in_useless_crowd(995)
     zoe = dial_in("INTERPRETER", "zoe", "en>fr")
     request(mia, "ASK", call, "ann", waiting[1:20])
     ivo.close()
@@ -237,10 +257,7 @@ def talk_on_many_calls(_server):
 
 def search_among_many_useless_interpreters(_server):
     """The slowest search: every call waits, and each pair of offers just fails to be a chain."""
-    crowd = [
-        dial_in("INTERPRETER", f"solo-{i}", " ".join(f"en>x{i}-{j} x{i}-{j}>fr" for j in range(10)))
-        for i in range(500)
-    ]
+    crowd = dial_in_useless_crowd(500)
     calls = [connect(f"en-{i}", "en", f"fr-{i}", "fr") for i in range(248)]
     calls.append(connect("cy", "de", "di", "it"))
 
@@ -271,17 +288,6 @@ def drop_a_listener_who_stops_reading(_server):
     ann.expect(f"ENDED {call} bo")
 
 
-def get_pass(caller):
-    caller.send("PASS")
-    return caller.read().removeprefix("OK ")
-
-
-def rejoin(caller_pass, last_read):
-    client = Client()
-    client.send(f"REJOIN {caller_pass} {last_read}")
-    return client
-
-
 def come_back_to_a_long_call(_server):
     """Far more lines than an outbox or the sockets hold, with all that can wait for an away caller."""
     ann, bo, call, key = connect("ann", "en", "bo", "en")
@@ -302,8 +308,7 @@ def come_back_to_a_long_call(_server):
     request(ann, "SAY", call, "ann", asked)
     request(ann, "ASK", call, "bo", asked)
     ann.close()
-    while (line := bo.read()) != f"AWAY {call} ann":
-        assert line, "the connection closed"
+    bo.read_until(f"AWAY {call} ann")
     request(bo, "ASK", call, "ann", asked)
     request(bo, "EXPLAIN", call, "bo", asked)
     for n in held:
@@ -323,9 +328,8 @@ def come_back_to_a_long_call(_server):
     ann.expect(*(f"QUESTION {call}/ann/{n} {text}" for n in asked))
     print(f"the longest catching up: {time.monotonic() - began:.1f} s")
 
-    while (line := stalled.read()).startswith("LINE"):
-        pass
-    assert (line, stalled.read()) == ("BYE replaced", "")
+    goodbye = stalled.read_through(lambda line: not line.startswith("LINE"))[-1]
+    assert (goodbye, stalled.read()) == ("BYE replaced", "")
     for client in (ann, bo):
         client.send("PING")
         client.expect("OK")
@@ -352,8 +356,7 @@ def come_back_all_at_once(_server):
 
 def release_the_most_verbatim_lines(_server):
     """One RENDER delivers all that can wait behind it, and lets another chain take over."""
-    ivo = dial_in("INTERPRETER", "ivo", "en>es es>en")
-    mia = dial_in("INTERPRETER", "mia", "es>fr fr>es")
+    ivo, mia = dial_in_pair()
     ann, bo, call, _ = connect("ann", "en", "bo", "fr")
     bo_pass = get_pass(bo)
     text = longest_text("")
