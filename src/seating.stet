@@ -1,0 +1,302 @@
+// Empties and fills a channel's seats.
+part of channels
+
+// Empties the seat of an interpreter who has left. Their unfinished lines stay at it.
+pub fn Channel.vacate(edit self, name: Name) -> List<Message> {
+  claim add_no_lag(result)
+  claim every seat in @seats { seat.holder() != name }
+  claim identical(self, Channel { ..old self, seats: @seats, moved: @moved })
+    and carry_no_lines(result)
+  claim @follows(old self, result)
+  claim every seat in @seats { seat.is_empty() or (old @seats).has(seat) }
+  claim @seats == old @seats or @tells_chain(old @seats, result)
+  claim @moved == if old @moved == name { none } else { old @moved }
+
+  if @moved == name { @moved = none }
+  at = @seat_of(name) else return []
+  @seats[at] = Seat { direction: @seats[at].direction }
+  @announcement(@seats)
+}
+
+// Completes the chain if it has an empty seat and the candidates allow, and sends each newcomer the
+// lines that are unfinished at their seat. A chain that works is never changed.
+pub fn Channel.staff(edit self, candidates: [Interpreter], on_call: [Name]) -> List<Message> {
+  proved require every candidate in candidates { not @is_caller(candidate.name) }
+
+  // **Replacement.** A newcomer is sent exactly their seat's unfinished lines, and others none.
+  claim every at, seat in @seats {
+    if seat.holder() is some(name) {
+      given_to(name, result) == if (old @seats).has(seat) { [] } else { @work_at(at) }
+    }
+  }
+
+  // Those are the lines that were there before, unless the chain now goes another way.
+  claim @originals == old @originals and heard(result) == []
+  claim @finished == old @finished and @held == old @held
+  claim @relayed == if meet_in_same_language(@seats, old @seats) { old @relayed } else { [] }
+
+  // A newcomer is also sent the open questions on both sides of them. Only one about a middle
+  // language that has left the chain is dropped.
+  claim every at, seat in @seats { (old @seats).has(seat) or @tells_open_questions(at, result) }
+  claim every question in old @questions {
+    if question.language == @speaker.language
+        or question.language == @listener.language
+        or have_same_route(@seats, old @seats) {
+      has_new_reader = any seat in @seats {
+        not (old @seats).has(seat) and seat.direction.source == question.language
+      }
+
+      @questions.has(Question { ..question, is_inherited: question.is_inherited or has_new_reader })
+    } else {
+      not @is_open(question.number, question.language)
+    }
+  }
+
+  // Whoever a newcomer is, the call counts as waiting for them if they've been sent a line, or owe
+  // an explanation.
+  claim every at, seat in @seats {
+    (old @seats).has(seat)
+      or @is_waiting_for(at) == (@has_work(at) or (at == 0 and @first_owes_explanation()))
+  }
+
+  claim every seat in @seats {
+    (old @seats).has(seat) or chains.is_filled_from(seat, candidates)
+  }
+
+  claim (old self).has_empty_seat() or @seats == old @seats
+  claim if @has_empty_seat() { identical(self, old self) }
+  claim @seats == old @seats or @tells_chain(old @seats, result)
+
+  // Nobody is taken off a line, unless it's held up by an empty seat that can't be filled.
+  claim (old self).is_stuck(candidates) or every at, seat in old @seats {
+    seat.is_empty()
+      or (old self).unfinished(at).is_empty()
+      or (@seats.size == (old @seats).size and @seats[at] == seat)
+  }
+
+  // **No stall.** Lines never wait on a question to an empty seat while a chain can be had.
+  claim if @is_stranded() {
+    not (chains.can_use_one(@direction(), candidates)
+      or chains.can_use_two(@direction(), candidates))
+  }
+
+  // **Shortest.** A broken chain that nobody is working on is mended if it can be, and has one
+  // interpreter if one will do.
+  claim if (old self).has_empty_seat()
+      and ((old self).is_idle() or (old self).is_stuck(candidates)) {
+    if chains.can_use_one(@direction(), candidates) {
+      @seats.size == 1 and not @has_empty_seat()
+    } else {
+      not (chains.can_use_two(@direction(), candidates) and @has_empty_seat())
+    }
+  }
+
+  // **Like for like.** A pair whose empty seats can be filled is mended, even while somebody is
+  // working on it. Unless one interpreter takes over, it keeps its middle language.
+  claim if chains.can_refill(old @seats, candidates) {
+    not @has_empty_seat() and (@seats.size == 1 or meet_in_same_language(@seats, old @seats))
+  }
+
+  // **Language.** Somebody has to name it from when they're moved in the middle of a line, for as
+  // long as they keep that seat, and nobody else does.
+  claim every name: Name {
+    if @has_kept_seat(old self, name) {
+      (@moved == name) == (old @moved == name)
+    } else if @is_seated(name) {
+      (@moved == name) == @has_moved_mid_line(old self, name)
+    }
+  }
+
+  claim @follows(old self, result) and add_no_lag(result)
+
+  if not @has_empty_seat() { return [] }
+  chain = @best_chain(candidates, on_call) else return []
+  released = @seats.filter(seat => not chain.has(seat)).filter_map(seat => seat.holder())
+  var messages = released.map(to => Message { to, notice: :released(@call, @speaker.name) })
+
+  @moved = @moved_in(chain)
+  if not have_same_route(chain, @seats) { @forget_middle_language() }
+  @hand_over_questions(chain.filter(seat => not @seats.has(seat)))
+  prove every question in old @questions {
+    if question.language == @speaker.language
+        or question.language == @listener.language
+        or have_same_route(chain, @seats) {
+      has_new_reader = any seat in chain {
+        not @seats.has(seat) and seat.direction.source == question.language
+      }
+
+      @questions.has(Question { ..question, is_inherited: question.is_inherited or has_new_reader })
+    }
+  }
+
+  prove every seat in chain {
+    @seats.has(seat) or every question in @questions {
+      question.is_inherited or question.language != seat.direction.source
+    }
+  }
+
+  former = replace(edit @seats, chain)
+  prove @relayed == if meet_in_same_language(@seats, former) { old @relayed } else { [] }
+  for at, seat in @seats {
+    invariant heard(messages) == [] and confirmed(messages) == [] and add_no_lag(messages)
+    invariant every message in messages { @may_send(message) }
+    invariant every i, each in @seats {
+      if each.holder() is some(name) {
+        given_to(name, messages) == if i < at and not former.has(each) { @work_at(i) } else { [] }
+      }
+    }
+
+    invariant every i in 0..at { former.has(@seats[i]) or @tells_open_questions(i, messages) }
+
+    if not former.has(seat) { messages.append(@briefing(at)) }
+  }
+
+  announcement = @announcement(former)
+  prove every name: Name {
+    given_to(name, messages + announcement) == given_to(name, messages)
+  }
+
+  messages.append(announcement)
+  prove @delivers_in_order(old self, messages)
+  prove every at in 0..@seats.size { @sends_exactly_unfinished(old self, at, messages) } by {
+    restaffing_resends_exactly(self, old self, at, messages)
+  }
+
+  messages
+}
+
+// Who will have to name their language once this chain takes over from the broken one.
+fn Channel.moved_in(self, chain: [Seat]) -> Name? {
+  at = try @seats.find_where(seat => not seat.is_empty())
+  name = @seats[at].holder()
+  next = try chain.first_where(seat => seat.holder() == name)
+  must_name = if next == @seats[at] {
+    @moved == name
+  } else {
+    next.direction.target != @seats[at].direction.target and not @unfinished(at).is_empty()
+  }
+
+  if must_name { name } else { none }
+}
+
+fn have_same_route(these: [Seat], those: [Seat]) -> Bool {
+  these.size == those.size and every at, seat in these { seat.direction == those[at].direction }
+}
+
+// Half-translated lines are no use to a chain that goes another way, so it starts from their
+// originals. Nobody on it could answer a question about them, either.
+fn Channel.forget_middle_language(edit self) {
+  @relayed.clear()
+  ends = [@speaker.language, @listener.language]
+  @questions.retain(question => ends.has(question.language))
+}
+
+// Filling just the empty seats repeats the least work, so it wins a tie. It wins outright if a
+// question is waiting on the empty seat.
+fn Channel.best_chain(self, candidates: [Interpreter], on_call: [Name]) -> List<Seat>? {
+  spec may_go_any_way = @is_idle() or @is_stuck(candidates)
+  claim if may_go_any_way
+      and not @seats.is_empty()
+      and chains.can_use_one(@direction(), candidates) {
+    result?.size == 1
+  }
+
+  claim if may_go_any_way and chains.can_use_two(@direction(), candidates) { result is not none }
+  claim if chains.can_refill(@seats, candidates) {
+    result is some(chain) and (chain.size == 1 or meet_in_same_language(chain, @seats))
+  }
+
+  claim if result is some(chain) {
+    chains.leads(chain, @direction())
+      and (chain.size < 2 or chain[0].holder() != chain[1].holder())
+      and (every seat in chain {
+        not seat.is_empty() and (@seats.has(seat) or chains.is_filled_from(seat, candidates))
+      })
+      and (@is_stuck(candidates) or every at, seat in @seats {
+        seat.is_empty()
+          or @unfinished(at).is_empty()
+          or (chain.size == @seats.size and chain[at] == seat)
+      })
+  }
+
+  refilled = @refilled_pair(candidates)
+  if not @can_start_over() {
+    if not @waits_on_empty_seat() { return refilled }
+    return refilled else chains.shortest(@direction(), candidates, on_call)
+  }
+
+  fresh = chains.shortest(@direction(), candidates, on_call)
+  if fresh?.size == 1 { fresh } else { refilled else fresh }
+}
+
+// Nobody is taken off a line that they're working on, so it's never sent to a second interpreter.
+fn Channel.can_start_over(self) -> Bool {
+  every at, seat in @seats { seat.is_empty() or @unfinished(at).is_empty() }
+}
+
+// The second of a pair isn't working on their lines while they wait for an answer that can't come.
+pub fn Channel.waits_on_empty_seat(self) -> Bool {
+  [first, second] = @seats else return false
+  first.is_empty() and not second.is_empty() and @has_asked_about_next(1)
+}
+
+// A chain of two as it is, but with somebody in each seat.
+fn Channel.refilled_pair(self, candidates: [Interpreter]) -> List<Seat>? {
+  claim (result is not none) == chains.can_refill(@seats, candidates)
+  claim if result is some(chain) {
+    have_same_route(chain, @seats)
+      and chain[0].holder() != chain[1].holder()
+      and every at, seat in @seats {
+        if seat.is_empty() {
+          chains.is_filled_from(chain[at], candidates)
+        } else {
+          chain[at] == seat
+        }
+      }
+  }
+
+  [first, second] = @seats else return none
+  new_first = try refilled(first, candidates, second.holder())
+  if refilled(second, candidates, new_first.holder()) is some(new_second) {
+    return [new_first, new_second]
+  }
+
+  // The first seat may have taken the only person who can fill the second.
+  only_second = try refilled(second, candidates, first.holder())
+  [try refilled(first, candidates, only_second.holder()), only_second]
+}
+
+fn refilled(seat: Seat, candidates: [Interpreter], partner: Name?) -> Seat? {
+  if seat.is_empty() { chains.fill(seat.direction, candidates, partner) } else { seat }
+}
+
+// What an interpreter is sent as they take a seat.
+fn Channel.briefing(self, at: Size) -> List<Message> {
+  require at < @seats.size
+  claim add_no_lag(result)
+  claim every name: Name {
+    given_to(name, result) == if @seats[at].holder() == name { @work_at(at) } else { [] }
+  }
+
+  claim heard(result) == [] and confirmed(result) == []
+  claim every message in result { @may_send(message) }
+  claim @tells_open_questions(at, result)
+
+  seat = @seats[at]
+  to = seat.holder() else panic("only a seat that has been filled is briefed")
+  welcome = Message { to, notice: :assigned(@call, @speaker.name, seat.direction) }
+  questions = @open_questions(at, to)
+  prove every name: Name { given_to(name, questions) == [] }
+  [welcome] + @assignments(at, @unfinished(at)) + questions
+}
+
+// Tells both callers who is in each seat, and so too an interpreter who was in theirs in `former`.
+pub fn Channel.announcement(self, former: [Seat]) -> List<Message> {
+  claim add_no_lag(result)
+  claim carry_no_lines(result) and every message in result { @may_send(message) }
+  claim @tells_chain(former, result)
+
+  notice = Notice.chain(@speaker.name, @seats)
+  stayers = @seats.filter(seat => former.has(seat)).filter_map(seat => seat.holder())
+  @to_callers(notice) + stayers.map(to => Message { to, notice })
+}
