@@ -1,6 +1,6 @@
 // One direction of a call: a speaker, a listener, the seats between them, and the lines on their
 // way. The methods return the messages that have to be sent.
-part channel_terms, questions, seating
+part channel_terms, questions, seating, waiting
 
 import ./chains { Interpreter, Seat }
 import ./notices { Message, Notice, add_no_lag, have_lines_first }
@@ -119,28 +119,6 @@ fn Channel.unfinished(self, at: Size) -> [Line] {
   }
 
   if at == 0 { @originals[@relayed.size..] } else { @relayed }
-}
-
-// The interpreters who have a line to translate and aren't held up, or who owe an explanation.
-pub fn Channel.awaited(self) -> List<Name> {
-  claim every name in result { @is_seated(name) }
-  claim every at, seat in @seats {
-    if seat.holder() is some(name) { result.has(name) == @is_waiting_for(at) }
-  }
-
-  // **No stall.** A line on a whole chain has somebody's time running, or waits for its speaker.
-  claim if @finished < @spoken() and not @has_empty_seat() {
-    not result.is_empty() or @waits_for_speaker()
-  }
-
-  var names = List<Name>()
-  for at, seat in @seats {
-    name = seat.holder() else continue
-    can_translate = not @unfinished(at).is_empty() and not @has_asked_about_next(at)
-    if can_translate or (at == 0 and @is_second_waiting_for_first()) { names.push(name) }
-  }
-
-  names
 }
 
 // ## Passing lines along

@@ -92,27 +92,6 @@ pub fn Channel.explain(edit self, name: Name, number: Int, text: Str) -> List<Me
   tell(@reader_of(language), :explanation(@line_id(number), text))
 }
 
-// Whether a seat's interpreter is held up. A question about any other line, or one that they've
-// inherited, leaves them free to go on.
-fn Channel.has_asked_about_next(self, at: Size) -> Bool {
-  require at < @seats.size
-  claim result == @is_held_up(at)
-
-  next = @unfinished(at).first() else return false
-  @has_asked(at, next.number)
-}
-
-fn Channel.has_asked(self, at: Size, number: Int) -> Bool {
-  open = @find_question(number, @seats[at].direction.source) else return false
-  not @questions[open].is_inherited
-}
-
-// The first of a pair can't be expected to explain a line while they're asking about it themselves.
-fn Channel.is_second_waiting_for_first(self) -> Bool {
-  [_, second] = @seats else return false
-  not second.is_empty() and @has_asked_about_next(1) and not @has_asked(0, @finished + 1)
-}
-
 // The questions that these seats have asked pass to whoever is about to take them.
 fn Channel.hand_over_questions(edit self, seats: [Seat]) {
   claim identical(self, Channel { ..old self, questions: @questions })

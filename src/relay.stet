@@ -327,9 +327,7 @@ fn ask(edit state: State, name: Name, id: LineId, note: Str, now: Moment) {
   state.save_call(call, messages)
 
   // A question to an empty seat may let another chain take over.
-  if call.channel_carrying(id).waits_on_empty_seat() {
-    staffing.staff_call(edit state, call.number)
-  }
+  if call.channel_carrying(id).is_stranded_now() { staffing.staff_call(edit state, call.number) }
 }
 
 fn explain(edit state: State, name: Name, id: LineId, text: Str, now: Moment) {

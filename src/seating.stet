@@ -219,25 +219,15 @@ fn Channel.best_chain(self, candidates: [Interpreter], on_call: [Name]) -> List<
       })
   }
 
+  // Nobody is taken off a line that they're working on, so it's never sent to a second interpreter.
   refilled = @refilled_pair(candidates)
-  if not @can_start_over() {
-    if not @waits_on_empty_seat() { return refilled }
+  if not @is_idle_now() {
+    if not @is_stranded_now() { return refilled }
     return refilled else chains.shortest(@direction(), candidates, on_call)
   }
 
   fresh = chains.shortest(@direction(), candidates, on_call)
   if fresh?.size == 1 { fresh } else { refilled else fresh }
-}
-
-// Nobody is taken off a line that they're working on, so it's never sent to a second interpreter.
-fn Channel.can_start_over(self) -> Bool {
-  every at, seat in @seats { seat.is_empty() or @unfinished(at).is_empty() }
-}
-
-// The second of a pair isn't working on their lines while they wait for an answer that can't come.
-pub fn Channel.waits_on_empty_seat(self) -> Bool {
-  [first, second] = @seats else return false
-  first.is_empty() and not second.is_empty() and @has_asked_about_next(1)
 }
 
 // A chain of two as it is, but with somebody in each seat.
