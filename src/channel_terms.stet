@@ -242,7 +242,7 @@ spec fn Channel.writes(self, name: Name, language: Language) -> Bool {
 
 // Whether an interpreter's translation may name this language, or none.
 pub spec fn Channel.allows_language(self, name: Name, language: Language?) -> Bool {
-  if language is some(named) { @writes(name, named) } else { @moved != name }
+  if language is some(named) { @writes(name, named) } else { @who_must_name_language != name }
 }
 
 // Whether somebody who had lines to translate in `was` now has a seat that writes another language.
@@ -312,7 +312,7 @@ pub spec fn Channel.reminds_speaker(self, messages: [Message]) -> Bool {
 pub spec fn Channel.is_otherwise(self, was: Channel) -> Bool {
   (@call, @speaker, @listener, @finished) == (was.call, was.speaker, was.listener, was.finished)
     and identical(@seats, was.seats)
-    and @moved == was.moved
+    and @who_must_name_language == was.who_must_name_language
     and (@originals, @relayed, @questions) == (was.originals, was.relayed, was.questions)
 }
 

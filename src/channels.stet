@@ -30,7 +30,7 @@ pub type Channel {
   questions: List<Question> = [],
   // Whoever was moved in the middle of a line to a seat that writes another language, and has yet
   // to translate there. What they send may have been written for the old seat.
-  moved: Name? = none,
+  who_must_name_language: Name? = none,
 }
   claim chains.leads(@seats, Direction { source: @speaker.language, target: @listener.language })
   claim @seats.is_empty() == (@speaker.language == @listener.language)
@@ -107,7 +107,7 @@ pub fn Channel.language_read(self, name: Name) -> Language {
 pub fn Channel.accepts_language(self, name: Name, language: Language?) -> Bool {
   claim result == @allows_language(name, language)
 
-  named = language else return @moved != name
+  named = language else return @who_must_name_language != name
   @seat_of(name) is some(at) and @seats[at].direction.target == named
 }
 
@@ -146,7 +146,9 @@ pub fn Channel.say(edit self, text: Str, is_verbatim: Bool = false) -> List<Mess
 
   claim if succeeds and is_verbatim { @carries_verbatim(added.number, text, result) }
   claim if succeeds { @follows(old self, result) and @seats == old @seats }
-  claim if succeeds { have_lines_first(result) and @moved == old @moved }
+  claim if succeeds {
+    have_lines_first(result) and @who_must_name_language == old @who_must_name_language
+  }
 
   if @held + @originals.size >= max_undelivered { fail Refusal.backlog }
   line = Line { number: @spoken() + 1, text, is_verbatim }
@@ -197,7 +199,8 @@ pub fn Channel.render(edit self, name: Name, line: Line) -> List<Message> {
   }
 
   claim if succeeds {
-    @moved == if old @moved == name { none } else { old @moved }
+    @who_must_name_language
+      == if old @who_must_name_language == name { none } else { old @who_must_name_language }
   }
 
   claim if succeeds { @follows(old self, result) and @seats == old @seats }
@@ -205,7 +208,7 @@ pub fn Channel.render(edit self, name: Name, line: Line) -> List<Message> {
 
   at = @seat_of(name) else fail Refusal.not_yours
   if @unfinished(at).first()?.number != line.number { fail Refusal.not_next }
-  if @moved == name { @moved = none }
+  if @who_must_name_language == name { @who_must_name_language = none }
   passing = [line] + leading_verbatim(@unfinished(at)[1..])
   proof only_the_first_is_work(@unfinished(at), passing.size)
   proof only_the_first_is_work(passing, passing.size)

@@ -5,14 +5,19 @@ part of channels
 pub fn Channel.vacate(edit self, name: Name) -> List<Message> {
   claim add_no_lag(result)
   claim every seat in @seats { seat.holder() != name }
-  claim identical(self, Channel { ..old self, seats: @seats, moved: @moved })
-    and carry_no_lines(result)
+  claim identical(self, Channel {
+    ..old self,
+    seats: @seats,
+    who_must_name_language: @who_must_name_language,
+  }) and carry_no_lines(result)
+
   claim @follows(old self, result)
   claim every seat in @seats { seat.is_empty() or (old @seats).has(seat) }
   claim @seats == old @seats or @tells_chain(old @seats, result)
-  claim @moved == if old @moved == name { none } else { old @moved }
+  claim @who_must_name_language
+    == if old @who_must_name_language == name { none } else { old @who_must_name_language }
 
-  if @moved == name { @moved = none }
+  if @who_must_name_language == name { @who_must_name_language = none }
   at = @seat_of(name) else return []
   @seats[at] = Seat { direction: @seats[at].direction }
   @announcement(@seats)
@@ -101,9 +106,9 @@ pub fn Channel.staff(edit self, candidates: [Interpreter], on_call: [Name]) -> L
   // long as they keep that seat, and nobody else does.
   claim every name: Name {
     if @has_kept_seat(old self, name) {
-      (@moved == name) == (old @moved == name)
+      (@who_must_name_language == name) == (old @who_must_name_language == name)
     } else if @is_seated(name) {
-      (@moved == name) == @has_moved_mid_line(old self, name)
+      (@who_must_name_language == name) == @has_moved_mid_line(old self, name)
     }
   }
 
@@ -114,7 +119,7 @@ pub fn Channel.staff(edit self, candidates: [Interpreter], on_call: [Name]) -> L
   released = @seats.filter(seat => not chain.has(seat)).filter_map(seat => seat.holder())
   var messages = released.map(to => Message { to, notice: :released(@call, @speaker.name) })
 
-  @moved = @moved_in(chain)
+  @who_must_name_language = @who_must_name_language_in(chain)
   if not have_same_route(chain, @seats) { @forget_middle_language() }
   @hand_over_questions(chain.filter(seat => not @seats.has(seat)))
   prove every question in old @questions {
@@ -165,13 +170,13 @@ pub fn Channel.staff(edit self, candidates: [Interpreter], on_call: [Name]) -> L
   messages
 }
 
-// Who will have to name their language once this chain takes over from the broken one.
-fn Channel.moved_in(self, chain: [Seat]) -> Name? {
+// For a chain that's about to take over from this broken one, which has one interpreter at most.
+fn Channel.who_must_name_language_in(self, chain: [Seat]) -> Name? {
   at = try @seats.find_where(seat => not seat.is_empty())
   name = @seats[at].holder()
   next = try chain.first_where(seat => seat.holder() == name)
   must_name = if next == @seats[at] {
-    @moved == name
+    @who_must_name_language == name
   } else {
     next.direction.target != @seats[at].direction.target and not @unfinished(at).is_empty()
   }
