@@ -38,10 +38,6 @@ pub spec fn carry_no_lines(messages: [Message]) -> Bool {
   }
 }
 
-spec fn meet_in_same_language(these: [Seat], those: [Seat]) -> Bool {
-  these.size == 2 and those.size == 2 and these[0].direction.target == those[0].direction.target
-}
-
 // Who is at a place along the chain, counting from the speaker at 0 to the listener.
 spec fn Channel.person_at(self, place: Int) -> Name? {
   if place <= 0 { return @speaker.name }
@@ -245,17 +241,6 @@ pub spec fn Channel.allows_language(self, name: Name, language: Language?) -> Bo
   if language is some(named) { @writes(name, named) } else { @who_must_name_language != name }
 }
 
-// Whether somebody who had lines to translate in `was` now has a seat that writes another language.
-spec fn Channel.has_moved_mid_line(self, was: Channel, name: Name) -> Bool {
-  @is_seated(name) and any at, seat in was.seats {
-    seat.holder() == name and was.has_work(at) and not @writes(name, seat.direction.target)
-  }
-}
-
-spec fn Channel.has_kept_seat(self, was: Channel, name: Name) -> Bool {
-  any seat in was.seats { seat.holder() == name and @seats.has(seat) }
-}
-
 // Whether everyone whom these messages give a line reads this language.
 spec fn Channel.passes_on_as(self, language: Language, messages: [Message]) -> Bool {
   every message in messages {
@@ -372,19 +357,6 @@ spec fn Channel.sends_exactly_unfinished(self, was: Channel, at: Int, messages: 
 pub proof fn follows_itself(channel: Channel, messages: [Message]) {
   require carry_no_lines(messages), every message in messages { channel.may_send(message) }
   claim channel.follows(channel, messages)
-}
-
-proof fn restaffing_resends_exactly(channel: Channel, was: Channel, at: Int, messages: [Message]) {
-  require 0 <= at < channel.seats.size and not channel.seats[at].is_empty()
-  require channel.direction() == was.direction() and channel.originals == was.originals
-  require channel.relayed
-    == if meet_in_same_language(channel.seats, was.seats) { was.relayed } else { [] }
-  require if channel.seats[at].holder() is some(name) {
-    given_to(name, messages)
-      == if was.seats.has(channel.seats[at]) { [] } else { channel.work_at(at) }
-  }
-
-  claim channel.sends_exactly_unfinished(was, at, messages)
 }
 
 // Of a line and the verbatim ones that pass a seat with it.

@@ -1,6 +1,6 @@
 // One direction of a call: a speaker, a listener, the seats between them, and the lines on their
 // way. The methods return the messages that have to be sent.
-part channel_terms, questions, seating, waiting
+part channel_terms, questions, seating, seating_terms, waiting
 
 import ./chains { Interpreter, Seat }
 import ./notices { Message, Notice, add_no_lag, have_lines_first }

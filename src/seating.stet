@@ -1,4 +1,4 @@
-// Empties and fills a channel's seats.
+// Empties and fills a channel's seats. seating_terms.stet spells out the rules that `staff` claims.
 part of channels
 
 // Empties the seat of an interpreter who has left. Their unfinished lines stay at it.
@@ -27,174 +27,27 @@ pub fn Channel.vacate(edit self, name: Name) -> List<Message> {
 // lines that are unfinished at their seat. A chain that works is never changed.
 pub fn Channel.staff(edit self, candidates: [Interpreter], on_call: [Name]) -> List<Message> {
   proved require every candidate in candidates { not @is_caller(candidate.name) }
-
-  // **Replacement.** A newcomer is sent exactly their seat's unfinished lines, and others none.
-  claim every at, seat in @seats {
-    if seat.holder() is some(name) {
-      given_to(name, result) == if (old @seats).has(seat) { [] } else { @work_at(at) }
-    }
-  }
-
-  // Those are the lines that were there before, unless the chain now goes another way.
-  claim @originals == old @originals and heard(result) == []
-  claim @finished == old @finished and @held == old @held
-  claim @relayed == if meet_in_same_language(@seats, old @seats) { old @relayed } else { [] }
-
-  // A newcomer is also sent the open questions on both sides of them. Only one about a middle
-  // language that has left the chain is dropped.
-  claim every at, seat in @seats { (old @seats).has(seat) or @tells_open_questions(at, result) }
-  claim every question in old @questions {
-    if question.language == @speaker.language
-        or question.language == @listener.language
-        or have_same_route(@seats, old @seats) {
-      has_new_reader = any seat in @seats {
-        not (old @seats).has(seat) and seat.direction.source == question.language
-      }
-
-      @questions.has(Question { ..question, is_inherited: question.is_inherited or has_new_reader })
-    } else {
-      not @is_open(question.number, question.language)
-    }
-  }
-
-  // Whoever a newcomer is, the call counts as waiting for them if they've been sent a line, or owe
-  // an explanation.
-  claim every at, seat in @seats {
-    (old @seats).has(seat)
-      or @is_waiting_for(at) == (@has_work(at) or (at == 0 and @first_owes_explanation()))
-  }
-
-  claim every seat in @seats {
-    (old @seats).has(seat) or chains.is_filled_from(seat, candidates)
-  }
-
-  claim (old self).has_empty_seat() or @seats == old @seats
-  claim if @has_empty_seat() { identical(self, old self) }
+  claim @resends_unfinished_lines(old self, result)
+  claim @passes_on_open_questions(old self, result)
+  claim @times_newcomers(old self)
+  claim @mends_whole_or_not_at_all(old self, candidates)
+  claim @leaves_workers_seated(old self, candidates)
+  claim @is_stranded_only_without_a_chain(candidates)
+  claim @mends_with_fewest(old self, candidates)
+  claim @mends_like_for_like(old self, candidates)
+  claim @makes_movers_name_language(old self)
   claim @seats == old @seats or @tells_chain(old @seats, result)
-
-  // Nobody is taken off a line, unless it's held up by an empty seat that can't be filled.
-  claim (old self).is_stuck(candidates) or every at, seat in old @seats {
-    seat.is_empty()
-      or (old self).unfinished(at).is_empty()
-      or (@seats.size == (old @seats).size and @seats[at] == seat)
-  }
-
-  // **No stall.** Lines never wait on a question to an empty seat while a chain can be had.
-  claim if @is_stranded() {
-    not (chains.can_use_one(@direction(), candidates)
-      or chains.can_use_two(@direction(), candidates))
-  }
-
-  // **Shortest.** A broken chain that nobody is working on is mended if it can be, and has one
-  // interpreter if one will do.
-  claim if (old self).has_empty_seat()
-      and ((old self).is_idle() or (old self).is_stuck(candidates)) {
-    if chains.can_use_one(@direction(), candidates) {
-      @seats.size == 1 and not @has_empty_seat()
-    } else {
-      not (chains.can_use_two(@direction(), candidates) and @has_empty_seat())
-    }
-  }
-
-  // **Like for like.** A pair whose empty seats can be filled is mended, even while somebody is
-  // working on it. Unless one interpreter takes over, it keeps its middle language.
-  claim if chains.can_refill(old @seats, candidates) {
-    not @has_empty_seat() and (@seats.size == 1 or meet_in_same_language(@seats, old @seats))
-  }
-
-  // **Language.** Somebody has to name it from when they're moved in the middle of a line, for as
-  // long as they keep that seat, and nobody else does.
-  claim every name: Name {
-    if @has_kept_seat(old self, name) {
-      (@who_must_name_language == name) == (old @who_must_name_language == name)
-    } else if @is_seated(name) {
-      (@who_must_name_language == name) == @has_moved_mid_line(old self, name)
-    }
-  }
-
   claim @follows(old self, result) and add_no_lag(result)
 
   if not @has_empty_seat() { return [] }
   chain = @best_chain(candidates, on_call) else return []
-  released = @seats.filter(seat => not chain.has(seat)).filter_map(seat => seat.holder())
-  var messages = released.map(to => Message { to, notice: :released(@call, @speaker.name) })
-
-  @who_must_name_language = @who_must_name_language_in(chain)
-  if not have_same_route(chain, @seats) { @forget_middle_language() }
-  @hand_over_questions(chain.filter(seat => not @seats.has(seat)))
-  prove every question in old @questions {
-    if question.language == @speaker.language
-        or question.language == @listener.language
-        or have_same_route(chain, @seats) {
-      has_new_reader = any seat in chain {
-        not @seats.has(seat) and seat.direction.source == question.language
-      }
-
-      @questions.has(Question { ..question, is_inherited: question.is_inherited or has_new_reader })
-    }
-  }
-
-  prove every seat in chain {
-    @seats.has(seat) or every question in @questions {
-      question.is_inherited or question.language != seat.direction.source
-    }
-  }
-
-  former = replace(edit @seats, chain)
-  prove @relayed == if meet_in_same_language(@seats, former) { old @relayed } else { [] }
-  for at, seat in @seats {
-    invariant heard(messages) == [] and confirmed(messages) == [] and add_no_lag(messages)
-    invariant every message in messages { @may_send(message) }
-    invariant every i, each in @seats {
-      if each.holder() is some(name) {
-        given_to(name, messages) == if i < at and not former.has(each) { @work_at(i) } else { [] }
-      }
-    }
-
-    invariant every i in 0..at { former.has(@seats[i]) or @tells_open_questions(i, messages) }
-
-    if not former.has(seat) { messages.append(@briefing(at)) }
-  }
-
-  announcement = @announcement(former)
-  prove every name: Name {
-    given_to(name, messages + announcement) == given_to(name, messages)
-  }
-
-  messages.append(announcement)
-  prove @delivers_in_order(old self, messages)
-  prove every at in 0..@seats.size { @sends_exactly_unfinished(old self, at, messages) } by {
-    restaffing_resends_exactly(self, old self, at, messages)
-  }
-
+  former = @change_seats(chain)
+  messages = @news_of_seats(former)
+  proof restaffing_follows(self, old self, messages)
   messages
 }
 
-// For a chain that's about to take over from this broken one, which has one interpreter at most.
-fn Channel.who_must_name_language_in(self, chain: [Seat]) -> Name? {
-  at = try @seats.find_where(seat => not seat.is_empty())
-  name = @seats[at].holder()
-  next = try chain.first_where(seat => seat.holder() == name)
-  must_name = if next == @seats[at] {
-    @who_must_name_language == name
-  } else {
-    next.direction.target != @seats[at].direction.target and not @unfinished(at).is_empty()
-  }
-
-  if must_name { name } else { none }
-}
-
-fn have_same_route(these: [Seat], those: [Seat]) -> Bool {
-  these.size == those.size and every at, seat in these { seat.direction == those[at].direction }
-}
-
-// Half-translated lines are no use to a chain that goes another way, so it starts from their
-// originals. Nobody on it could answer a question about them, either.
-fn Channel.forget_middle_language(edit self) {
-  @relayed.clear()
-  ends = [@speaker.language, @listener.language]
-  @questions.retain(question => ends.has(question.language))
-}
+// ## Choosing a chain
 
 // Filling just the empty seats repeats the least work, so it wins a tie. It wins outright if a
 // question is waiting on the empty seat.
@@ -263,6 +116,102 @@ fn Channel.refilled_pair(self, candidates: [Interpreter]) -> List<Seat>? {
 
 fn refilled(seat: Seat, candidates: [Interpreter], partner: Name?) -> Seat? {
   if seat.is_empty() { chains.fill(seat.direction, candidates, partner) } else { seat }
+}
+
+// ## Changing seats
+
+// Returns the seats as they were.
+fn Channel.change_seats(edit self, take chain: List<Seat>) -> List<Seat> {
+  proved require @has_empty_seat() and @could_use(chain)
+  claim @seats == old chain and result == old @seats
+  claim @has_same_callers(old self) and @keeps_lines(old self)
+  claim @keeps_questions(old self)
+  claim @makes_movers_name_language(old self)
+  claim @times_newcomers(old self)
+
+  @who_must_name_language = @who_must_name_language_in(chain)
+  if not have_same_route(chain, @seats) { @forget_middle_language() }
+  @hand_over_questions(chain.filter(seat => not @seats.has(seat)))
+  prove every question in old @questions {
+    if question.language == @speaker.language
+        or question.language == @listener.language
+        or have_same_route(chain, @seats) {
+      has_new_reader = any seat in chain {
+        not @seats.has(seat) and seat.direction.source == question.language
+      }
+
+      @questions.has(Question { ..question, is_inherited: question.is_inherited or has_new_reader })
+    }
+  }
+
+  prove every seat in chain {
+    @seats.has(seat) or every question in @questions {
+      question.is_inherited or question.language != seat.direction.source
+    }
+  }
+
+  replace(edit @seats, chain)
+}
+
+// For a chain that's about to take over from this broken one, which has one interpreter at most.
+fn Channel.who_must_name_language_in(self, chain: [Seat]) -> Name? {
+  at = try @seats.find_where(seat => not seat.is_empty())
+  name = @seats[at].holder()
+  next = try chain.first_where(seat => seat.holder() == name)
+  must_name = if next == @seats[at] {
+    @who_must_name_language == name
+  } else {
+    next.direction.target != @seats[at].direction.target and not @unfinished(at).is_empty()
+  }
+
+  if must_name { name } else { none }
+}
+
+fn have_same_route(these: [Seat], those: [Seat]) -> Bool {
+  these.size == those.size and every at, seat in these { seat.direction == those[at].direction }
+}
+
+// Half-translated lines are no use to a chain that goes another way, so it starts from their
+// originals. Nobody on it could answer a question about them, either.
+fn Channel.forget_middle_language(edit self) {
+  @relayed.clear()
+  ends = [@speaker.language, @listener.language]
+  @questions.retain(question => ends.has(question.language))
+}
+
+// ## Telling people
+
+// What everyone is sent once the seats have been filled, in place of `former`.
+fn Channel.news_of_seats(self, former: [Seat]) -> List<Message> {
+  claim heard(result) == [] and confirmed(result) == [] and add_no_lag(result)
+  claim every message in result { @may_send(message) }
+  claim @gives_newcomers_their_lines(former, result)
+  claim @gives_newcomers_their_questions(former, result)
+  claim @tells_chain(former, result)
+
+  released = former.filter(seat => not @seats.has(seat)).filter_map(seat => seat.holder())
+  var messages = released.map(to => Message { to, notice: :released(@call, @speaker.name) })
+  for at, seat in @seats {
+    invariant heard(messages) == [] and confirmed(messages) == [] and add_no_lag(messages)
+    invariant every message in messages { @may_send(message) }
+    invariant every i, each in @seats {
+      if each.holder() is some(name) {
+        given_to(name, messages) == if i < at and not former.has(each) { @work_at(i) } else { [] }
+      }
+    }
+
+    invariant every i in 0..at { former.has(@seats[i]) or @tells_open_questions(i, messages) }
+
+    if not former.has(seat) { messages.append(@briefing(at)) }
+  }
+
+  announcement = @announcement(former)
+  prove every name: Name {
+    given_to(name, messages + announcement) == given_to(name, messages)
+  }
+
+  messages.append(announcement)
+  messages
 }
 
 // What an interpreter is sent as they take a seat.
