@@ -5,7 +5,7 @@ import ./chains { Interpreter }
 import ./channels { Channel, Line, Missed }
 import ./notices { Message, Notice, about, add_no_lag, deliver_nothing, have_lines_first }
 import ./refusal { Refusal }
-import ./words { Caller, Direction, Language, LineId, Name }
+import ./words { Caller, Direction, Language, LineId, LineKind, Name }
 
 // An answered call is waiting until it has first had a chain in both directions.
 pub type Phase = ringing | waiting | live
@@ -79,7 +79,7 @@ pub fn Call.farewells(self, by: Name) -> List<Message> {
 // ## Lines
 
 // Returns the new line's id, too.
-pub fn Call.say(edit self, name: Name, text: Str, is_verbatim: Bool) -> (LineId, List<Message>) {
+pub fn Call.say(edit self, name: Name, kind: LineKind, text: Str) -> (LineId, List<Message>) {
   claim succeeds == (old self).may_say(name)
   claim if succeeds { @follows(old self, result.1) and @has_same_seats(old self) }
   claim if succeeds {
@@ -87,7 +87,7 @@ pub fn Call.say(edit self, name: Name, text: Str, is_verbatim: Bool) -> (LineId,
   }
 
   claim if succeeds { @delivers_first(result.1, name) }
-  claim if succeeds and is_verbatim {
+  claim if succeeds and kind is :verbatim {
     every channel in @channels {
       channel.speaker.name != name or channel.carries_verbatim(result.0.number, text, result.1)
     }
@@ -96,7 +96,7 @@ pub fn Call.say(edit self, name: Name, text: Str, is_verbatim: Bool) -> (LineId,
   if @phase is :ringing { fail Refusal.no_call }
   side = @side_of(name) else fail Refusal.callers_only
   edit channel = @channels[side]
-  messages = channel.say(text, is_verbatim)
+  messages = channel.say(kind, text)
   id = channel.line_id(channel.spoken())
   proof follows_on_one_side(self, old self, side, messages)
   (id, messages)

@@ -5,9 +5,9 @@ spec fn are_numbered_after(last: Int, lines: [Line]) -> Bool {
   every i, line in lines { line.number == last + i + 1 }
 }
 
-spec fn begins_with_work(lines: [Line]) -> Bool { lines.size == 0 or not lines[0].is_verbatim }
+spec fn begins_with_work(lines: [Line]) -> Bool { lines.size == 0 or lines[0].kind is :ordinary }
 
-spec fn to_translate(lines: [Line]) -> [Line] { lines.filter(line => not line.is_verbatim) }
+spec fn to_translate(lines: [Line]) -> [Line] { lines.filter(line => line.kind is :ordinary) }
 
 // The lines that these messages deliver to anyone.
 spec fn heard(messages: [Message]) -> [Line] {
@@ -66,14 +66,14 @@ spec fn Channel.followers(self, was: Channel, at: Size) -> [Line] {
 // Whether this is a line that isn't finished, and wasn't sent verbatim.
 spec fn Channel.needs_translating(self, number: Int) -> Bool {
   @finished < number <= @finished + @originals.size
-    and not @originals[number - @finished - 1].is_verbatim
+    and @originals[number - @finished - 1].kind is :ordinary
 }
 
 // Whether this line is finished, or is waiting its turn as a verbatim one with just these words.
 pub spec fn Channel.keeps_verbatim(self, number: Int, text: Str) -> Bool {
   number <= @finished
     or (number <= @finished + @originals.size
-      and @originals[number - @finished - 1].is_verbatim
+      and @originals[number - @finished - 1].kind is :verbatim
       and @originals[number - @finished - 1].text == text)
 }
 
@@ -334,7 +334,7 @@ spec fn Channel.delivers_in_order(self, was: Channel, messages: [Message]) -> Bo
 // **Verbatim.** Such a line stays one, in the same words, until it's delivered in them or held.
 spec fn Channel.keeps_words(self, was: Channel, messages: [Message]) -> Bool {
   every line in was.originals {
-    if line.is_verbatim { @carries_verbatim(line.number, line.text, messages) }
+    if line.kind is :verbatim { @carries_verbatim(line.number, line.text, messages) }
   }
 }
 
@@ -361,7 +361,7 @@ pub proof fn follows_itself(channel: Channel, messages: [Message]) {
 
 // Of a line and the verbatim ones that pass a seat with it.
 proof fn only_the_first_is_work(lines: [Line], count: Int) {
-  require 1 <= count <= lines.size and not lines[0].is_verbatim
-  require every i in 1..count { lines[i].is_verbatim }
+  require 1 <= count <= lines.size and lines[0].kind is :ordinary
+  require every i in 1..count { lines[i].kind is :verbatim }
   claim to_translate(lines) == [lines[0]] + to_translate(lines[count..])
 }

@@ -5,12 +5,12 @@ part channel_terms, questions, seating, seating_terms, waiting
 import ./chains { Interpreter, Seat }
 import ./notices { Message, Notice, add_no_lag, have_lines_first }
 import ./refusal { Refusal }
-import ./words { Caller, Direction, Language, LineId, Name }
+import ./words { Caller, Direction, Language, LineId, LineKind, Name }
 
 const max_undelivered = 50
 
-// A verbatim line is sent to no interpreter. It passes each seat as soon as the line before it has.
-pub data Line { number: Int, text: Text, is_verbatim: Bool = false }
+// A verbatim line passes each seat as soon as the line before it has.
+pub data Line { number: Int, text: Text, kind: LineKind = :ordinary }
 
 pub type Channel {
   pub readonly call: Int,
@@ -62,7 +62,7 @@ pub type Channel {
   // first of a pair doesn't change it.
   claim begins_with_work(@originals) and begins_with_work(@originals[@relayed.size..])
   claim every i, line in @relayed {
-    line == @originals[i] or not (line.is_verbatim or @originals[i].is_verbatim)
+    line == @originals[i] or not (line.kind is :verbatim or @originals[i].kind is :verbatim)
   }
 
 pub fn Channel.new(call: Int, speaker: Caller, listener: Caller) -> Channel {
@@ -124,16 +124,16 @@ fn Channel.unfinished(self, at: Size) -> [Line] {
 // ## Passing lines along
 
 // The new line's number is what `spoken` then returns.
-pub fn Channel.say(edit self, text: Str, is_verbatim: Bool = false) -> List<Message> {
+pub fn Channel.say(edit self, kind: LineKind, text: Str) -> List<Message> {
   claim succeeds == (old @spoken() - old @delivered() < 50)
-  spec added = Line { number: old @spoken() + 1, text, is_verbatim }
+  spec added = Line { number: old @spoken() + 1, text, kind }
 
   // The line gets the next number. It's finished at once, or else it joins the first seat's work. A
   // verbatim one is nobody's work, and is finished at once if all the earlier ones are.
   claim if succeeds {
-    if @seats.is_empty() or (is_verbatim and old @finished == old @spoken()) {
+    if @seats.is_empty() or (kind is :verbatim and old @finished == old @spoken()) {
       @delivers_or_holds(old self, [added], result)
-    } else if is_verbatim {
+    } else if kind is :verbatim {
       result == [] and @finished == old @finished and @originals == old @originals + [added]
     } else {
       heard(result) == []
@@ -144,20 +144,20 @@ pub fn Channel.say(edit self, text: Str, is_verbatim: Bool = false) -> List<Mess
     }
   }
 
-  claim if succeeds and is_verbatim { @carries_verbatim(added.number, text, result) }
+  claim if succeeds and kind is :verbatim { @carries_verbatim(added.number, text, result) }
   claim if succeeds { @follows(old self, result) and @seats == old @seats }
   claim if succeeds {
     have_lines_first(result) and @who_must_name_language == old @who_must_name_language
   }
 
   if @held + @originals.size >= max_undelivered { fail Refusal.backlog }
-  line = Line { number: @spoken() + 1, text, is_verbatim }
-  if @seats.is_empty() or (is_verbatim and @originals.is_empty()) {
+  line = Line { number: @spoken() + 1, text, kind }
+  if @seats.is_empty() or (kind is :verbatim and @originals.is_empty()) {
     @finished += 1
     return @deliver([line])
   }
 
-  if is_verbatim and @unfinished(0).is_empty() { @relayed.push(line) }
+  if kind is :verbatim and @unfinished(0).is_empty() { @relayed.push(line) }
   @originals.push(line)
   @assignments(0, [line])
 }
@@ -165,7 +165,7 @@ pub fn Channel.say(edit self, text: Str, is_verbatim: Bool = false) -> List<Mess
 // Takes an interpreter's translation of their oldest unfinished line. The listener couldn't be
 // given a later one yet anyway. The verbatim lines that are right behind it go on with it.
 pub fn Channel.render(edit self, name: Name, line: Line) -> List<Message> {
-  proved require not line.is_verbatim
+  proved require line.kind is :ordinary
   claim succeeds == any at, seat in old @seats {
     seat.holder() == name and (old self).unfinished(at).first()?.number == line.number
   }
@@ -226,9 +226,9 @@ pub fn Channel.render(edit self, name: Name, line: Line) -> List<Message> {
 
 fn leading_verbatim(lines: [Line]) -> [Line] {
   claim result.is_prefix_of(lines) and begins_with_work(lines[result.size..])
-  claim every line in result { line.is_verbatim }
+  claim every line in result { line.kind is :verbatim }
 
-  lines[..lines.find_where(line => not line.is_verbatim) else lines.size]
+  lines[..lines.find_where(line => line.kind is :ordinary) else lines.size]
 }
 
 // Asks whoever is in a seat to translate those of these lines that need it. At an empty seat, they
@@ -236,7 +236,7 @@ fn leading_verbatim(lines: [Line]) -> [Line] {
 fn Channel.assignments(self, at: Size, lines: [Line]) -> List<Message> {
   seat = @seats[at]
   to = seat.holder() else return []
-  lines.filter(line => not line.is_verbatim).map(line => Message {
+  lines.filter(line => line.kind is :ordinary).map(line => Message {
     to,
     notice: :translate(@line_id(line.number), seat.direction, line.text),
   })

@@ -23,12 +23,13 @@ fn Channel.translate(edit self, name: Name, number: Int, text: Str) -> List<Text
 test "a line goes straight to a listener who shares its language" {
   var channel =
     Channel(7, Caller { name: "ann", language: "en" }, Caller { name: "bo", language: "en" })
-  expect shown(channel.say("hello")) == ["bo: LINE 7/ann/1 hello", "ann: DELIVERED 7/ann/1"]
+  expect shown(channel.say(:ordinary, "hello"))
+    == ["bo: LINE 7/ann/1 hello", "ann: DELIVERED 7/ann/1"]
 }
 
 test "a line keeps its number through two interpreters" {
   var channel = staffed_by(["ivo en>es", "mia es>fr"])
-  expect shown(channel.say("hello")) == ["ivo: TRANSLATE 7/ann/1 en>es hello"]
+  expect shown(channel.say(:ordinary, "hello")) == ["ivo: TRANSLATE 7/ann/1 en>es hello"]
   expect channel.translate("ivo", 1, "hola") == ["mia: TRANSLATE 7/ann/1 es>fr hola"]
   expect channel.translate("mia", 1, "bonjour")
     == ["bo: LINE 7/ann/1 bonjour", "ann: DELIVERED 7/ann/1"]
@@ -36,7 +37,7 @@ test "a line keeps its number through two interpreters" {
 
 test "an interpreter can only translate their oldest unfinished line" {
   var channel = staffed_by(["ivo en>es", "mia es>fr"])
-  for text in ["one", "two"] { _ = channel.say(text) }
+  for text in ["one", "two"] { _ = channel.say(:ordinary, text) }
   expect channel.translate("ivo", 2, "dos") fails :not_next
   expect channel.translate("mia", 1, "un") fails :not_next
   expect channel.translate(each("ann", "bo", "eve"), 1, "un") fails :not_yours
@@ -47,7 +48,7 @@ test "an interpreter can only translate their oldest unfinished line" {
 
 test "lines wait for a chain" {
   var channel = staffed_by(["ivo fr>en"])
-  expect channel.say("one").is_empty()
+  expect channel.say(:ordinary, "one").is_empty()
   expect channel.offer(["zoe en>fr"]) == [
     "zoe: ASSIGNED 7 ann en>fr",
     "zoe: TRANSLATE 7/ann/1 en>fr one",
@@ -58,11 +59,11 @@ test "lines wait for a chain" {
 
 test "a speaker can be fifty lines ahead of the listener" {
   var channel = staffed_by(["zoe en>fr"])
-  for _ in 0..50 { _ = channel.say("more") }
-  expect channel.say("too much") fails :backlog
+  for _ in 0..50 { _ = channel.say(:ordinary, "more") }
+  expect channel.say(:ordinary, "too much") fails :backlog
 
   _ = channel.translate("zoe", 1, "encore")
-  expect shown(channel.say("again")) == ["zoe: TRANSLATE 7/ann/51 en>fr again"]
+  expect shown(channel.say(:ordinary, "again")) == ["zoe: TRANSLATE 7/ann/51 en>fr again"]
 }
 
 // ## Replacing an interpreter
@@ -70,7 +71,7 @@ test "a speaker can be fifty lines ahead of the listener" {
 // Of Ann's four lines, Bo has the first, Mia is working on the second, and Ivo on the last two.
 fn busy_pair() -> Channel {
   var channel = staffed_by(["ivo en>es", "mia es>fr"])
-  for text in ["one", "two", "three", "four"] { _ = channel.say(text) }
+  for text in ["one", "two", "three", "four"] { _ = channel.say(:ordinary, text) }
   _ = channel.translate("ivo", 1, "uno")
   _ = channel.translate("ivo", 2, "dos")
   _ = channel.translate("mia", 1, "un")
@@ -173,7 +174,7 @@ test "an open question goes to the replacement, unless its language has left the
 test "a listener's twenty questions don't stop the interpreter from passing one back" {
   var channel = staffed_by(["zoe en>fr"])
   for number in 1..=21 {
-    _ = channel.say("more")
+    _ = channel.say(:ordinary, "more")
     _ = channel.translate("zoe", number, "encore")
   }
 
@@ -204,7 +205,7 @@ test "an inherited question to an empty seat lets nobody take over, until it's a
 
 test "if the asker moves to the empty seat, the middle language keeps its lines and questions" {
   var channel = staffed_by(["ivo en>es", "mia es>fr en>es"])
-  _ = channel.say("one")
+  _ = channel.say(:ordinary, "one")
   _ = channel.translate("ivo", 1, "uno")
   _ = channel.ask("mia", 1, "")
   _ = channel.vacate("ivo")
@@ -220,7 +221,7 @@ test "if the asker moves to the empty seat, the middle language keeps its lines 
 
 // ## Verbatim lines
 
-fn Channel.spell(edit self, text: Str) -> List<Text> { shown(@say(text, is_verbatim: true)) }
+fn Channel.spell(edit self, text: Str) -> List<Text> { shown(@say(:verbatim, text)) }
 
 test "a verbatim line goes straight to the listener, whoever is in the seats" {
   var channel = staffed_by(each<List<Str>>([], ["zoe en>fr"], ["ivo en>es", "mia es>fr"]))
@@ -230,9 +231,9 @@ test "a verbatim line goes straight to the listener, whoever is in the seats" {
 
 test "a verbatim line waits for the lines before it, and for no others" {
   var channel = staffed_by(["zoe en>fr"])
-  _ = channel.say("Spoiled:")
+  _ = channel.say(:ordinary, "Spoiled:")
   for text in ["315", "316"] { expect channel.spell(text).is_empty() }
-  _ = channel.say("Blank:")
+  _ = channel.say(:ordinary, "Blank:")
   expect channel.spell("12").is_empty()
   expect channel.translate("zoe", 2, "350") fails :not_next
 
@@ -252,10 +253,10 @@ test "a verbatim line waits for the lines before it, and for no others" {
 // Mia is working on Ann's first line, and Ivo on her third. The second and fourth are verbatim.
 fn pair_with_figures() -> Channel {
   var channel = staffed_by(["ivo en>es", "mia es>fr"])
-  _ = channel.say("one")
+  _ = channel.say(:ordinary, "one")
   _ = channel.translate("ivo", 1, "uno")
   expect channel.spell("2").is_empty() and channel.awaited() == ["mia"]
-  _ = channel.say("three")
+  _ = channel.say(:ordinary, "three")
   expect channel.spell("4").is_empty()
   channel
 }
@@ -273,7 +274,7 @@ test "a verbatim line passes both of a pair unseen" {
 
 test "a verbatim line doesn't wait for an empty seat that the lines before it have passed" {
   var channel = staffed_by(["ivo en>es", "mia es>fr"])
-  _ = channel.say("one")
+  _ = channel.say(:ordinary, "one")
   _ = channel.translate("ivo", 1, "uno")
   _ = channel.vacate("ivo")
   _ = channel.spell("2")
@@ -294,9 +295,9 @@ test "no replacement is sent a verbatim line, whichever way the chain goes" {
 
 test "verbatim lines that are waiting count among the fifty" {
   var channel = staffed_by(["zoe en>fr"])
-  _ = channel.say("one")
+  _ = channel.say(:ordinary, "one")
   for _ in 0..49 { _ = channel.spell("315") }
-  expect channel.say("too much", each(true, false)) fails :backlog
+  expect channel.say(each(LineKind.all), "too much") fails :backlog
   expect channel.translate("zoe", 1, "un").size == 100
 }
 

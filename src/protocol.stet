@@ -1,6 +1,6 @@
 // Parses the lines that clients send. README.md describes them.
 import ./refusal { Refusal }
-import ./words { Direction, Language, LineId, Name, Offers }
+import ./words { Direction, Language, LineId, LineKind, Name, Offers }
 
 const max_offers = 20
 const max_text_size = 2_000
@@ -21,8 +21,7 @@ pub type Command =
   | call(Name)
   | answer(Name)
   | hang_up
-  | say(Text)
-  | verbatim(Text)
+  | say(kind: LineKind, text: Text)
   | render(id: LineId, language: Language?, text: Text)
   | ask(id: LineId, note: Text)
   | explain(id: LineId, text: Text)
@@ -32,7 +31,7 @@ pub type Command =
 pub spec fn Command.line_id(self) -> LineId? {
   match self {
     :render(id, _, _) | :ask(id, _) | :explain(id, _) => id
-    :call(_) | :answer(_) | :hang_up | :say(_) | :verbatim(_) | :pass => none
+    :call(_) | :answer(_) | :hang_up | :say(_, _) | :pass => none
   }
 }
 
@@ -69,8 +68,8 @@ pub fn parse_request(line: [u8]) -> Request {
     "CALL" => :command(:call(parse_name(rest)))
     "ANSWER" => :command(:answer(parse_name(rest)))
     "HANGUP" => without_arguments(rest, :command(:hang_up))
-    "SAY" => :command(:say(parse_text(rest)))
-    "VERBATIM" => :command(:verbatim(parse_text(rest)))
+    "SAY" => :command(:say(:ordinary, parse_text(rest)))
+    "VERBATIM" => :command(:say(:verbatim, parse_text(rest)))
     "RENDER" => :command(parse_render(word, text))
     "ASK" =>
       :command(:ask(parse_line_id(word), if text.is_empty() { "" } else { parse_text(text) }))

@@ -59,8 +59,8 @@ test "only a translation may name a language" {
 }
 
 test "a text is one line of UTF-8, of up to 2000 bytes" {
-  expect parse_request("SAY \u{200f}نعم") == :command(:say("\u{200f}نعم"))
-  expect parse_request("SAY {"é".repeat(1_000)}") is :command(:say(_))
+  expect parse_request("SAY \u{200f}نعم") == :command(:say(:ordinary, "\u{200f}نعم"))
+  expect parse_request("SAY {"é".repeat(1_000)}") is :command(:say(:ordinary, _))
   expect parse_request("SAY {"é".repeat(1_000)}!") fails :too_long
   expect parse_request(
     "SAY {each("", "a\rb", "a\u{1b}b", "a\u{85}b", "a\u{2028}b")}"
@@ -83,8 +83,8 @@ test "a real line of every kind is read" {
   expect parse_request("CALL bo") == :command(:call("bo"))
   expect parse_request("ANSWER ann") == :command(:answer("ann"))
   expect parse_request("HANGUP") == :command(:hang_up)
-  expect parse_request("SAY May I see them?") == :command(:say("May I see them?"))
-  expect parse_request("VERBATIM PS-0417/B") == :command(:verbatim("PS-0417/B"))
+  expect parse_request("SAY May I see them?") == :command(:say(:ordinary, "May I see them?"))
+  expect parse_request("VERBATIM PS-0417/B") == :command(:say(:verbatim, "PS-0417/B"))
   expect parse_request("RENDER 1/ann/12 Scellée ?") == :command(:render(id, none, "Scellée ?"))
   expect parse_request("ASK 1/ann/12") == :command(:ask(id, ""))
   expect parse_request("ASK 1/ann/12 Which?") == :command(:ask(id, "Which?"))
@@ -99,9 +99,7 @@ test "no text that's accepted could pass for a notice of its own" (words: Text, 
   verb = each("SAY", "VERBATIM", "RENDER 1/ann/1", "ASK 1/ann/1", "EXPLAIN 1/ann/1")
   request = parse_request(concat(["{verb} {words}", tail])) catch _ { return }
   text = match request {
-    :command(
-      :say(text) | :verbatim(text) | :render(_, _, text) | :ask(_, text) | :explain(_, text)
-    ) => text
+    :command(:say(_, text) | :render(_, _, text) | :ask(_, text) | :explain(_, text)) => text
     else => panic("the text changed the request")
   }
 

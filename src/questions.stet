@@ -48,7 +48,7 @@ pub fn Channel.ask(edit self, name: Name, number: Int, note: Str) -> List<Messag
   if not (1 <= number <= @last_line_in(language)) { fail Refusal.not_yours }
 
   // Nobody has got a verbatim line that's still waiting for its turn.
-  if number > @finished and @originals[number - @finished - 1].is_verbatim {
+  if number > @finished and @originals[number - @finished - 1].kind is :verbatim {
     fail Refusal.not_yours
   }
 

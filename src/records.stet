@@ -1,6 +1,6 @@
 // The record of every call, which is kept on disk. Only this module edits it, and only by adding.
 import server/store
-import ./words { Caller, Language, LineId, Name }
+import ./words { Caller, Language, LineId, LineKind, Name }
 
 pub const page_size = 100
 
@@ -8,6 +8,15 @@ pub const page_size = 100
 pub data Heading { key: Text, dialer: Caller, dialed: Caller }
 
 pub type Stage = said | rendered | asked | explained | verbatim
+
+// The stage of a line's first entry. These cases are saved on disk and shown in ENTRY lines, so
+// they can't just hold the kind.
+pub fn Stage.of_original(kind: LineKind) -> Stage {
+  match kind {
+    :ordinary => :said
+    :verbatim => :verbatim
+  }
+}
 
 pub data Entry {
   line: LineId,

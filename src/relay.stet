@@ -11,7 +11,7 @@ import ./state {
   Link, Person, State, ending_keeps_valid, leaving_keeps_the_rest_valid,
   only_those_present_are_on_calls,
 }
-import ./words { Caller, Language, LineId, Name }
+import ./words { Caller, Language, LineId, LineKind, Name }
 
 pub const max_absence = 3m
 
@@ -119,8 +119,7 @@ pub fn run(edit state: State, name: Name, session: Str, command: Command, now: M
     :call(other) => return "OK {dial(edit state, name, other)}"
     :answer(dialer) => answer(edit state, name, dialer)
     :hang_up => hang_up(edit state, name)
-    :say(text) => return "OK {say(edit state, name, text, now).text()}"
-    :verbatim(text) => return "OK {say(edit state, name, text, now, is_verbatim: true).text()}"
+    :say(kind, text) => return "OK {say(edit state, name, kind, text, now).text()}"
     :render(id, language, text) => render(edit state, name, id, text, now, language)
     :ask(id, note) => ask(edit state, name, id, note, now)
     :explain(id, text) => explain(edit state, name, id, text, now)
@@ -241,7 +240,7 @@ fn issue_pass(edit state: State, name: Name) -> Text {
   pass
 }
 
-fn say(edit state: State, name: Name, text: Str, now: Moment, is_verbatim: Bool = false) -> LineId {
+fn say(edit state: State, name: Name, kind: LineKind, text: Str, now: Moment) -> LineId {
   claim if (old state).is_valid() { state.is_valid() }
   claim if (old state).is_valid() {
     succeeds == any number: Int {
@@ -255,18 +254,18 @@ fn say(edit state: State, name: Name, text: Str, now: Moment, is_verbatim: Bool 
     state.records.has_added(
       old state.records,
       result,
-      if is_verbatim { :verbatim } else { :said },
+      if kind is :verbatim { :verbatim } else { :said },
       name,
       text,
     )
   }
 
-  claim if succeeds and is_verbatim { state.carries_verbatim(result, text) }
+  claim if succeeds and kind is :verbatim { state.carries_verbatim(result, text) }
 
   var call = state.call_of(name) else fail Refusal.no_call
-  (id, messages) = call.say(name, text, is_verbatim)
+  (id, messages) = call.say(name, kind, text)
   check_listener(state, call, id)
-  state.records.add(entry(call, id, if is_verbatim { :verbatim } else { :said }, name, text, now))
+  state.records.add(entry(call, id, Stage.of_original(kind), name, text, now))
   state.save_call(call, messages)
   id
 }

@@ -129,7 +129,7 @@ fn Observer.step(edit self, edit rng: random.Rng, text: Str) {
       dialer = @pairing_of(caller)?.dialer else anyone
       @pick_up(caller, if rng.below(8) == 0 { anyone } else { dialer })
     }
-    13..=19 => @speak(caller, text)
+    13..=19 => @speak(caller, :ordinary, text)
     20..=22 => {
       // Anybody tries anything on any line, and mostly should be refused.
       stream = @streams.get(caller) else return
@@ -170,7 +170,7 @@ fn Observer.strain_a_pair(edit self, edit rng: random.Rng, text: Str) {
     some((number, _)) if is_first => @translate(edit rng, desk.name, stream.id(number), text)
     some((number, _)) => @question(desk.name, stream.id(number), text)
     none if is_first and not stream.is_idle() => @toggle_interpreter(edit rng, desk.name)
-    none => @speak(stream.speaker, text)
+    none => @speak(stream.speaker, :ordinary, text)
   }
 }
 
@@ -370,8 +370,9 @@ fn Observer.end_call_of(edit self, by: Name) {
   @pairings.retain(pairing => pairing.call != call)
 }
 
-fn Observer.speak(edit self, name: Name, text: Str, is_verbatim: Bool = false) {
-  command: Command = if is_verbatim { :verbatim(text) } else { :say(text) }
+fn Observer.speak(edit self, name: Name, kind: LineKind, text: Str) {
+  is_verbatim = kind is :verbatim
+  command = Command.say(kind, text)
   if @away.has(name) { return @expect_no_voice(name, command) }
   reply = @attempt(name, command)
   edit stream = @streams.get(name) else {
@@ -776,7 +777,7 @@ test "the rules hold while callers send some of their lines verbatim" {
     match rng.below(16) {
       0 => observer.strain_a_connection(edit rng, "session {step}")
       1..=3 => observer.strain_a_pair(edit rng, text)
-      4 | 5 => observer.speak(caller_names[rng.below(caller_names.size)], text, is_verbatim: true)
+      4 | 5 => observer.speak(caller_names[rng.below(caller_names.size)], :verbatim, text)
       else => observer.step(edit rng, text)
     }
   })
@@ -807,9 +808,9 @@ test "a translation for a listener who is being dropped is refused, and then rep
   for name in ["ann", "bo"] { _ = state.take_notices(name) }
 
   now = Moment.epoch()
-  var id = say(edit state, "ann", "more", now)
+  var id = say(edit state, "ann", :ordinary, "more", now)
   for _ in 0..1_000 {
-    next = say(edit state, "ann", "more", now)
+    next = say(edit state, "ann", :ordinary, "more", now)
     render(edit state, "ivo", id, "encore", now)
     for name in ["ann", "ivo"] { _ = state.take_notices(name) }
     id = next
@@ -827,7 +828,7 @@ test "a translation for a listener who is being dropped is refused, and then rep
 test "however much happens while a caller is away, their explanation and their lines are kept" {
   var state = call_through_ivo()
   now = Moment.epoch()
-  first = say(edit state, "bo", "un", now)
+  first = say(edit state, "bo", :ordinary, "un", now)
   render(edit state, "ivo", first, "one", now)
   ask(edit state, "ann", first, "", now)
   pass = issue_pass(edit state, "ann")
@@ -841,7 +842,7 @@ test "however much happens while a caller is away, their explanation and their l
   }
 
   explain(edit state, "ivo", first, "one box", now)
-  second = say(edit state, "bo", "deux", now)
+  second = say(edit state, "bo", :ordinary, "deux", now)
   render(edit state, "ivo", second, "two", now)
 
   catch_up = state.bring_back("ann", pass, 1, "ann again")
@@ -855,15 +856,15 @@ test "a translation that fills its listener's outbox still brings the verbatim l
 
   now = Moment.epoch()
   for _ in 0..999 {
-    _ = say(edit state, "ann", "315", now, is_verbatim: true)
+    _ = say(edit state, "ann", :verbatim, "315", now)
     _ = state.take_notices("ann")
   }
 
-  id = say(edit state, "ann", "more", now)
-  behind = List.filled_by(49, _ => say(edit state, "ann", "316", now, is_verbatim: true))
+  id = say(edit state, "ann", :ordinary, "more", now)
+  behind = List.filled_by(49, _ => say(edit state, "ann", :verbatim, "316", now))
   render(edit state, "ivo", id, "encore", now)
   expect state.take_notices("ann") == ([id] + behind).map(each => Notice.delivered(each))
   expect state.take_notices("bo")[999..]
     == [Notice.line(id, "encore")] + behind.map(each => Notice.line(each, "316")) + [:too_slow]
-  expect say(edit state, "ann", "317", now, is_verbatim: true) fails :unreachable
+  expect say(edit state, "ann", :verbatim, "317", now) fails :unreachable
 }

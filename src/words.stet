@@ -20,6 +20,9 @@ pub type Offers = Frozen<List<Direction>>
 
 pub data Caller { name: Name, language: Language }
 
+// How a caller sent a line. A verbatim one is given to no interpreter.
+pub type LineKind = ordinary | verbatim
+
 // Names one spoken line at every stage. It's written `7/ann/3`, for Ann's third line on call 7. The
 // call is part of it so that a late translation can't attach itself to a line of the next call.
 pub data LineId { call: Int, speaker: Name, number: Int }
