@@ -45,12 +45,7 @@ pub fn Channel.ask(edit self, name: Name, number: Int, note: Str) -> List<Messag
   }
 
   language = @language_read(name)
-  if not (1 <= number <= @last_line_in(language)) { fail Refusal.not_yours }
-
-  // Nobody has got a verbatim line that's still waiting for its turn.
-  if number > @finished and @originals[number - @finished - 1].kind is :verbatim {
-    fail Refusal.not_yours
-  }
+  if not @has_reached(number, language) { fail Refusal.not_yours }
 
   question = Question { number, language, note }
   if @find_question(number, language) is some(at) {
@@ -143,10 +138,13 @@ fn Channel.questions_in(self, language: Language) -> List<Question> {
   @questions.filter(question => question.language == language)
 }
 
-// The number of the latest line that has reached whoever reads this language.
-fn Channel.last_line_in(self, language: Language) -> Int {
-  if language == @listener.language { return @finished }
-  if language == @speaker.language { @spoken() } else { @finished + @relayed.size }
+// Whether whoever reads this language has got a line. Nobody has got a verbatim one that's still
+// waiting for its turn.
+fn Channel.has_reached(self, number: Int, language: Language) -> Bool {
+  if number <= @finished { return number >= 1 }
+  if language == @listener.language { return false }
+  on_their_way = if language == @speaker.language { @originals[..] } else { @relayed[..] }
+  on_their_way.get(number - @finished - 1)?.kind == :ordinary
 }
 
 // These two return none for an empty seat.
