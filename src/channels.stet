@@ -92,23 +92,35 @@ pub fn Channel.has_empty_seat(self) -> Bool { @seats.any(seat => seat.is_empty()
 
 fn Channel.seat_of(self, name: Name) -> Size? { @seats.find_where(seat => seat.holder() == name) }
 
+fn Channel.own_seat(self, name: Name) -> Size { @seat_of(name) else fail Refusal.not_yours }
+
 pub fn Channel.language_written(self, name: Name) -> Language {
   if name == @speaker.name { return @speaker.language }
-  at = @seat_of(name) else fail Refusal.not_yours
-  @seats[at].direction.target
+  @seats[@own_seat(name)].direction.target
 }
 
 pub fn Channel.language_read(self, name: Name) -> Language {
   if name == @listener.name { return @listener.language }
-  at = @seat_of(name) else fail Refusal.not_yours
-  @seats[at].direction.source
+  @seats[@own_seat(name)].direction.source
 }
 
-pub fn Channel.accepts_language(self, name: Name, language: Language?) -> Bool {
-  claim result == @allows_language(name, language)
+// An interpreter may only translate their oldest unfinished line. The listener couldn't be given a
+// later one yet anyway.
+pub fn Channel.check_turn(self, name: Name, number: Int) {
+  claim succeeds == @is_next_for(name, number)
 
-  named = language else return @who_must_name_language != name
-  @seat_of(name) is some(at) and @seats[at].direction.target == named
+  if @unfinished(@own_seat(name)).first()?.number != number { fail Refusal.not_next }
+}
+
+pub fn Channel.check_language(self, name: Name, language: Language?) {
+  claim succeeds == @allows_language(name, language)
+
+  is_allowed = match language {
+    some(named) => @seats[@own_seat(name)].direction.target == named
+    none => @who_must_name_language != name
+  }
+
+  if not is_allowed { fail Refusal.wrong_language }
 }
 
 // The lines that have reached a seat and haven't passed it, oldest first. The first isn't verbatim.
@@ -162,8 +174,8 @@ pub fn Channel.say(edit self, kind: LineKind, text: Str) -> List<Message> {
   @assignments(0, [line])
 }
 
-// Takes an interpreter's translation of their oldest unfinished line. The listener couldn't be
-// given a later one yet anyway. The verbatim lines that are right behind it go on with it.
+// Takes an interpreter's translation of their oldest unfinished line. The verbatim lines that are
+// right behind it go on with it.
 pub fn Channel.render(edit self, name: Name, line: Line) -> List<Message> {
   proved require line.kind is :ordinary
   claim succeeds == any at, seat in old @seats {
@@ -206,8 +218,8 @@ pub fn Channel.render(edit self, name: Name, line: Line) -> List<Message> {
   claim if succeeds { @follows(old self, result) and @seats == old @seats }
   claim if succeeds { have_lines_first(result) }
 
-  at = @seat_of(name) else fail Refusal.not_yours
-  if @unfinished(at).first()?.number != line.number { fail Refusal.not_next }
+  @check_turn(name, line.number)
+  at = @own_seat(name)
   if @who_must_name_language == name { @who_must_name_language = none }
   passing = [line] + leading_verbatim(@unfinished(at)[1..])
   proof only_the_first_is_work(@unfinished(at), passing.size)

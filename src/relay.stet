@@ -120,7 +120,7 @@ pub fn run(edit state: State, name: Name, session: Str, command: Command, now: M
     :answer(dialer) => answer(edit state, name, dialer)
     :hang_up => hang_up(edit state, name)
     :say(kind, text) => return "OK {say(edit state, name, kind, text, now).text()}"
-    :render(id, language, text) => render(edit state, name, id, text, now, language)
+    :render(id, language, text) => render(edit state, name, id, language, text, now)
     :ask(id, note) => ask(edit state, name, id, note, now)
     :explain(id, text) => explain(edit state, name, id, text, now)
     :pass => return "OK {issue_pass(edit state, name)}"
@@ -270,14 +270,7 @@ fn say(edit state: State, name: Name, kind: LineKind, text: Str, now: Moment) ->
   id
 }
 
-fn render(
-  edit state: State,
-  name: Name,
-  id: LineId,
-  text: Str,
-  now: Moment,
-  language: Language? = none,
-) {
+fn render(edit state: State, name: Name, id: LineId, language: Language?, text: Str, now: Moment) {
   claim if (old state).is_valid() { state.is_valid() }
   claim if (old state).is_valid() {
     succeeds == any number: Int {
@@ -298,10 +291,12 @@ fn render(
   }
 
   var call = state.call_of(name) else fail Refusal.no_call
-  is_right_language = call.channel_carrying(id).accepts_language(name, language)
-  messages = call.render(name, id, text)
+  channel = call.channel_carrying(id)
+  channel.check_turn(name, id.number)
   check_listener(state, call, id)
-  if not is_right_language { fail Refusal.wrong_language }  // Every other refusal comes first.
+  channel.check_language(name, language)  // Every other refusal comes first.
+
+  messages = call.render(name, id, text)
   state.records.add(entry(call, id, :rendered, name, text, now))
   state.save_call(call, messages)
 

@@ -811,15 +811,15 @@ test "a translation for a listener who is being dropped is refused, and then rep
   var id = say(edit state, "ann", :ordinary, "more", now)
   for _ in 0..1_000 {
     next = say(edit state, "ann", :ordinary, "more", now)
-    render(edit state, "ivo", id, "encore", now)
+    render(edit state, "ivo", id, none, "encore", now)
     for name in ["ann", "ivo"] { _ = state.take_notices(name) }
     id = next
   }
 
   // Bo's connection is still writing those out.
   expect state.take_notices("bo").last() == :too_slow
-  expect render(edit state, "ivo", id, "encore", now) fails :unreachable
-  expect render(edit state, "ivo", id, "mehr", now, "de") fails :unreachable
+  expect render(edit state, "ivo", id, none, "encore", now) fails :unreachable
+  expect render(edit state, "ivo", id, "de", "mehr", now) fails :unreachable
   leave(edit state, "bo", :connected("bo"))
   expect state.take_notices("ann") == [:undelivered(id), :ended(1, "bo")]
   expect not state.outboxes.has_notices("bo")
@@ -829,7 +829,7 @@ test "however much happens while a caller is away, their explanation and their l
   var state = call_through_ivo()
   now = Moment.epoch()
   first = say(edit state, "bo", :ordinary, "un", now)
-  render(edit state, "ivo", first, "one", now)
+  render(edit state, "ivo", first, none, "one", now)
   ask(edit state, "ann", first, "", now)
   pass = issue_pass(edit state, "ann")
   drop(edit state, "ann", "ann", Clock.monotonic())
@@ -843,7 +843,7 @@ test "however much happens while a caller is away, their explanation and their l
 
   explain(edit state, "ivo", first, "one box", now)
   second = say(edit state, "bo", :ordinary, "deux", now)
-  render(edit state, "ivo", second, "two", now)
+  render(edit state, "ivo", second, none, "two", now)
 
   catch_up = state.bring_back("ann", pass, 1, "ann again")
   expect reading.missed_lines(state, catch_up.missed, 0) == [:line(second, "two")]
@@ -862,7 +862,7 @@ test "a translation that fills its listener's outbox still brings the verbatim l
 
   id = say(edit state, "ann", :ordinary, "more", now)
   behind = List.filled_by(49, _ => say(edit state, "ann", :verbatim, "316", now))
-  render(edit state, "ivo", id, "encore", now)
+  render(edit state, "ivo", id, none, "encore", now)
   expect state.take_notices("ann") == ([id] + behind).map(each => Notice.delivered(each))
   expect state.take_notices("bo")[999..]
     == [Notice.line(id, "encore")] + behind.map(each => Notice.line(each, "316")) + [:too_slow]
