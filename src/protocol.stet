@@ -43,21 +43,17 @@ pub type Request = command(Command) | query(Query) | ping | quit
 
 pub fn parse_first_line(line: [u8]) -> FirstLine {
   (verb, rest) = split_verb(line)
-  if verb != "REJOIN" { return :greeting(parse_greeting(line)) }
-  (pass, number) = split_word(rest)
-  :rejoin(parse_text(pass), parse_number(number))
-}
-
-fn parse_greeting(line: [u8]) -> Greeting {
-  (verb, rest) = split_verb(line)
-  (name, details) = split_word(rest)
-  role: Role = match verb {
-    "CALLER" => :caller(parse_language(details))
-    "INTERPRETER" => :interpreter(parse_offers(details))
+  (word, details) = split_word(rest)
+  match verb {
+    "CALLER" => greeting_from(word, :caller(parse_language(details)))
+    "INTERPRETER" => greeting_from(word, :interpreter(parse_offers(details)))
+    "REJOIN" => :rejoin(parse_text(word), parse_number(details))
     else => fail Refusal.unknown
   }
+}
 
-  Greeting { name: parse_name(name), role }
+fn greeting_from(name: Str, take role: Role) -> FirstLine {
+  :greeting(Greeting { name: parse_name(name), role })
 }
 
 pub fn parse_request(line: [u8]) -> Request {

@@ -1,3 +1,8 @@
+fn parse_greeting(line: [u8]) -> Greeting {
+  :greeting(greeting) = parse_first_line(line) else panic("not a greeting")
+  greeting
+}
+
 test "a greeting is read in any case, with any spacing" {
   expect parse_greeting("caller  Ann pt-BR ") == Greeting { name: "ann", role: :caller("pt-br") }
 
