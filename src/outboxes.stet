@@ -1,5 +1,8 @@
 // The notices that each person has yet to be sent. Only a person's own task writes to their socket,
 // so their notices stay in order, and a slow reader delays nobody else.
+//
+// An outbox's *lag* is how many of its notices count toward dropping a slow reader, which not every
+// kind does (see `Notice.adds_lag`). It's *full* at a lag of 1,000, however many others it has.
 import server/store
 import ./notices { Message, Notice, add_no_lag, deliver_nothing, have_lines_first }
 import ./words { Name }
@@ -8,7 +11,6 @@ const max_lag = 1_000
 
 pub type Outboxes {
   notices: store.Table<(Name, Int), Notice, store.Unsaved> = store.Table(),
-  // How many of each person's notices are of the kinds that add lag.
   lags: store.Table<Name, Size, store.Unsaved> = store.Table(),
 }
 
@@ -19,7 +21,7 @@ pub fn Outboxes.new() -> Outboxes { Outboxes {} }
 // A full outbox takes nothing more, except the rest of the lines that filled it.
 pub fn Outboxes.post(edit self, messages: [Message]) {
   proved require @has_room_for_lines(messages)
-  claim @has_added(old self, messages)
+  claim @has_posted(old self, messages)
   claim if add_no_lag(messages) { @has_filled_none(old self) }
 
   // Its speaker is told that a line was delivered, so it's never thrown away.
@@ -30,16 +32,19 @@ pub fn Outboxes.post(edit self, messages: [Message]) {
 
   for at, message in messages {
     // The claims hold for the messages that have been posted so far.
-    invariant @has_added(old self, messages[..at])
+    invariant @has_posted(old self, messages[..at])
 
     spec before = self
     @add(message)
-    proof adds_one_more(self, before, old self, messages[..at], message)
+    proof posts_one_more(self, before, old self, messages[..at], message)
   }
 }
 
+// A line goes in even if the outbox is full, since its speaker is told that it was delivered. That
+// leaves no gap, because `post` requires that its lines come first, and that their outbox wasn't
+// full beforehand. For the same reason, only the lines of one post can go past the limit.
 fn Outboxes.add(edit self, message: Message) {
-  claim @has_added_one(old self, message)
+  claim @has_taken_if_admitted(old self, message)
 
   if @is_full(message.to) and message.notice is not :line(_, _) { return }
   @notices.insert((message.to, @notices.count_under(message.to)), message.notice)
@@ -59,8 +64,8 @@ pub fn Outboxes.has_notices(self, name: Name) -> Bool { @notices.has((name, 0)) 
 // A full outbox ends with :too_slow, which closes the connection, so nobody reads on past a gap. It
 // stays full until its owner has left, since they won't be sent anything more.
 pub fn Outboxes.drain(edit self, name: Name) -> List<Notice> {
-  claim @has_given(old self, name, result)
-  claim every other: Name { other == name or @has_gained(old self, other, []) }
+  claim @has_drained(old self, name, result)
+  claim @has_changed_only(old self, name)
 
   var unsent = @unsent(name)
   if @is_full(name) { unsent.push(:too_slow) } else { @clear(name) }
@@ -80,7 +85,7 @@ pub fn Outboxes.prune(edit self, name: Name) {
   claim @waiting(name)
     == admitted(0, (old self).waiting(name).filter(notice => notice is :explanation(_, _)))
   claim @has_no_lines(name)
-  claim every other: Name { other == name or @has_gained(old self, other, []) }
+  claim @has_changed_only(old self, name)
 
   kept = @unsent(name).filter(notice => notice.is_kept_while_away())
   @clear(name)
@@ -93,7 +98,7 @@ pub fn Outboxes.prune(edit self, name: Name) {
 
 pub fn Outboxes.clear(edit self, name: Name) {
   claim @waiting(name) == [] and @lag(name) == 0
-  claim every other: Name { other == name or @has_gained(old self, other, []) }
+  claim @has_changed_only(old self, name)
 
   for position in 0..@notices.count_under(name) {
     invariant @notices.count_in(:under(name)) == (old self).waiting(name).size - position
@@ -128,26 +133,34 @@ spec fn Outboxes.notice_at(self, name: Name, position: Int) -> Notice {
   }
 }
 
-// Whether each person's outbox is what it was, followed by the messages to them, in order.
-pub spec fn Outboxes.has_added(self, was: Outboxes, messages: [Message]) -> Bool {
-  every name: Name {
-    @has_gained(was, name, admitted(was.lag(name), sent_to(name, messages)))
-  }
-}
-
-spec fn Outboxes.has_added_one(self, was: Outboxes, message: Message) -> Bool {
-  every name: Name {
-    is_added = name == message.to and is_admitted(was.lag(name), message.notice)
-    @has_gained(was, name, if is_added { [message.notice] } else { [] })
-  }
-}
-
-spec fn Outboxes.has_gained(self, was: Outboxes, name: Name, notices: [Notice]) -> Bool {
+// Whether one person's outbox is what it was, followed by just these notices.
+spec fn Outboxes.outbox_grew_by(self, was: Outboxes, name: Name, notices: [Notice]) -> Bool {
   @waiting(name) == was.waiting(name) + notices and @lag(name) == was.lag(name) + lag_of(notices)
 }
 
-// Whether these are all of somebody's notices, and then a goodbye if their outbox is full.
-pub spec fn Outboxes.has_given(self, was: Outboxes, name: Name, notices: [Notice]) -> Bool {
+// Whether everyone else's outbox is as it was.
+spec fn Outboxes.has_changed_only(self, was: Outboxes, name: Name) -> Bool {
+  every other: Name { other == name or @outbox_grew_by(was, other, []) }
+}
+
+// What `post` does: each outbox has grown by the messages to its owner that it admits, in order.
+pub spec fn Outboxes.has_posted(self, was: Outboxes, messages: [Message]) -> Bool {
+  every name: Name {
+    @outbox_grew_by(was, name, admitted(was.lag(name), sent_to(name, messages)))
+  }
+}
+
+// What `add` does: the same for one message, which is the step that the proof of `post` repeats.
+spec fn Outboxes.has_taken_if_admitted(self, was: Outboxes, message: Message) -> Bool {
+  every name: Name {
+    is_added = name == message.to and is_admitted(was.lag(name), message.notice)
+    @outbox_grew_by(was, name, if is_added { [message.notice] } else { [] })
+  }
+}
+
+// What `drain` does: these are all of somebody's notices, and then a goodbye if their outbox is
+// full.
+pub spec fn Outboxes.has_drained(self, was: Outboxes, name: Name, notices: [Notice]) -> Bool {
   before = was.waiting(name)
   if was.lag(name) >= 1_000 {
     notices == before + [:too_slow] and @waiting(name) == before
@@ -201,17 +214,17 @@ spec fn admitted(lag: Int, notices: [Notice]) -> [Notice] {
   if is_admitted(lag + lag_of(earlier), last) { earlier + [last] } else { earlier }
 }
 
-proof fn adds_one_more(
+proof fn posts_one_more(
   outboxes: Outboxes,
   before: Outboxes,
   was: Outboxes,
   messages: [Message],
   next: Message,
 ) {
-  require before.has_added(was, messages) and outboxes.has_added_one(before, next)
-  claim outboxes.has_added(was, messages + [next])
+  require before.has_posted(was, messages) and outboxes.has_taken_if_admitted(before, next)
+  claim outboxes.has_posted(was, messages + [next])
 
   spec theirs = sent_to(next.to, messages)
   prove (theirs + [next.notice])[..theirs.size] == theirs
-  prove outboxes.has_gained(was, next.to, admitted(was.lag(next.to), theirs + [next.notice]))
+  prove outboxes.outbox_grew_by(was, next.to, admitted(was.lag(next.to), theirs + [next.notice]))
 }

@@ -834,7 +834,7 @@ test "however much happens while a caller is away, their explanation and their l
   pass = issue_pass(edit state, "ann")
   drop(edit state, "ann", "ann", Clock.monotonic())
 
-  // The notices of these would fill an outbox.
+  // These would send Ann 1,200 CHAIN notices, if she were there.
   for _ in 0..300 {
     leave(edit state, "ivo", :connected("ivo"))
     arrive(edit state, "ivo", ivos_role())

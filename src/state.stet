@@ -198,7 +198,7 @@ pub fn State.save_call(edit self, take call: Call, messages: [Message]) {
 
   claim identical(@calls.row(call.number), some(call))
     and @calls.differs_only_at(old @calls, call.number)
-  claim @outboxes.has_added(old @outboxes, call.worth_posting(messages))
+  claim @outboxes.has_posted(old @outboxes, call.worth_posting(messages))
   claim @outboxes.holds_lines(messages)
 
   @calls.put(call.number, call)
@@ -283,14 +283,14 @@ pub fn State.remove_call(edit self, call: Call, messages: [Message], by: Name) {
   claim @outboxes.has_filled_none(old @outboxes)
   claim if (old self).has_separate_calls() { @has_separate_calls() }
   claim @calls.row(call.number) is none and @calls.differs_only_at(old @calls, call.number)
-  claim @outboxes.has_added(old @outboxes, messages)
+  claim @outboxes.has_posted(old @outboxes, messages)
 
   @outboxes.post(messages)
   @calls.remove(call.number)
 }
 
 pub fn State.take_notices(edit self, name: Name) -> List<Notice> {
-  claim @outboxes.has_given(old @outboxes, name, result)
+  claim @outboxes.has_drained(old @outboxes, name, result)
   claim identical(@calls, old @calls) and identical(@people, old @people)
 
   @outboxes.drain(name)

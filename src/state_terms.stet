@@ -55,7 +55,7 @@ pub spec fn State.knows_interpreter(self, sitter: Interpreter) -> Bool {
   @role_of(sitter.name) is some(:interpreter(offers)) and offers == sitter.offers
 }
 
-// Whether whoever listens to this speaker is fewer than 1,000 notices behind.
+// Whether whoever listens to this speaker has an outbox that isn't full.
 pub spec fn State.can_reach_listener(self, call: Call, speaker: Name) -> Bool {
   every channel in call.channels {
     channel.speaker.name != speaker or @outboxes.lag(channel.listener.name) < 1_000
