@@ -11,18 +11,18 @@ spec fn to_translate(lines: [Line]) -> [Line] { lines.filter(line => line.kind i
 
 // The lines that these messages deliver to anyone.
 spec fn heard(messages: [Message]) -> [Line] {
-  messages.filter_map(message => {
-    if message.notice is :line(id, text) { Line { number: id.number, text } } else { none }
+  messages.flat_map(message => {
+    if message.notice is :line(id, text) { [Line { number: id.number, text }] } else { [] }
   })
 }
 
 // The lines that these messages ask somebody to translate.
 spec fn given_to(name: Name, messages: [Message]) -> [Line] {
-  messages.filter_map(message => {
+  messages.flat_map(message => {
     if message.to == name and message.notice is :translate(id, _, text) {
-      Line { number: id.number, text }
+      [Line { number: id.number, text }]
     } else {
-      none
+      []
     }
   })
 }
