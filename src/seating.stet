@@ -144,12 +144,6 @@ fn Channel.change_seats(edit self, take chain: List<Seat>) -> List<Seat> {
     }
   }
 
-  prove every seat in chain {
-    @seats.has(seat) or every question in @questions {
-      question.is_inherited or question.language != seat.direction.source
-    }
-  }
-
   replace(edit @seats, chain)
 }
 

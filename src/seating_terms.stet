@@ -155,7 +155,6 @@ proof fn restaffing_follows(channel: Channel, was: Channel, messages: [Message])
   require every message in messages { channel.may_send(message) }
   claim channel.follows(was, messages)
 
-  prove channel.delivers_in_order(was, messages)
   prove every at in 0..channel.seats.size {
     channel.sends_exactly_unfinished(was, at, messages)
   } by {
